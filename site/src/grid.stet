@@ -1,0 +1,70 @@
+// The grid that the clay lives in.
+//
+// Its cells are stacked like oranges, with every other layer shifted by half a cell, which is
+// called a body-centered cubic grid. Each cell shares a face with 14 others, and no two meet only
+// at an edge or a corner, as cubes do. So there's never any doubt about whether two cells touch, or
+// whether air can slip between them.
+//
+// The cells are numbered in one long row, so a neighbor is always the same number of steps away.
+import vectors { Vec3, vec3 }
+
+// A place or a direction, in cell widths from the middle of the grid. y is up.
+pub type Point = Vec3<F64>
+
+// The width is odd, so that half a cell across and half a cell up make a whole number of steps.
+const width = 37
+const layer_size = width * width
+const layer_count = 81
+
+pub const cell_count = layer_size * layer_count
+pub const middle = cell_count / 2
+
+// The steps to three neighbors in the next layers. Adding them up reaches every cell.
+pub const step_a = (width - 1) / 2 + layer_size
+pub const step_b = (1 - width) / 2 + layer_size
+pub const step_c = (width + 1) / 2 - layer_size
+
+// The steps to all 14 neighbors. The last seven are the opposites of the first seven.
+pub const steps: [Int; 14] = [
+  step_a,
+  step_b,
+  step_c,
+  step_a + step_b,
+  step_a + step_c,
+  step_b + step_c,
+  step_a + step_b + step_c,
+  -step_a,
+  -step_b,
+  -step_c,
+  -step_a - step_b,
+  -step_a - step_c,
+  -step_b - step_c,
+  -step_a - step_b - step_c,
+]
+
+const longest_step = step_a + step_b
+
+// A cell that has all its neighbors. Only these can ever hold clay.
+pub type Cell = Int where longest_step <= it < cell_count - longest_step
+
+// The tools keep the clay this close to the middle, which leaves open air all round it.
+pub const room_radius = 16.0
+
+pub fn position(cell: Int) -> Point {
+  layer = cell / layer_size
+  shift = layer % 2
+  within = cell % layer_size - shift * (width + 1) / 2
+  vec3(
+    F64(within.floor_mod(width) - width / 2) + F64(shift) / 2.0,
+    F64(within.floor_div(width) - width / 2) + F64(shift) / 2.0,
+    F64(layer - layer_count / 2) / 2.0,
+  )
+}
+
+// Says for each cell whether it's in the room and passes the test.
+pub fn cells_where(is_wanted: fn(Point) -> Bool) -> List<Bool> {
+  List.filled_by(cell_count, cell => {
+    point = position(cell)
+    point.length() < room_radius and is_wanted(point)
+  })
+}
