@@ -1,11 +1,17 @@
 // Counts a shape's pieces, tunnels and sealed cavities, by looking at the whole grid.
-import ./grid { cell_count, step_a, step_b, step_c }
+import ./grid { Cell, cell_count, step_a, step_b, step_c, steps }
+import ./neighbors { Neighbors, includes }
 import ./regions
+import ./safety
+
+part euler_proof
 
 pub data Counts { pieces: Int, tunnels: Int, cavities: Int }
 
 pub fn count(filled: [Bool]) -> Counts {
   require filled.size == cell_count
+  claim never panics
+  claim terminates
 
   pieces = regions.find(filled, true).seeds.size
 

@@ -23,6 +23,7 @@ fn find_touching() -> [u16; 14] {
 
 pub fn filled_around(filled: [Bool], cell: Cell) -> Neighbors {
   require filled.size == cell_count
+  claim every side in 0..14 { includes(result, side) == filled[cell + steps[side]] }
 
   var found: u16 = 0
   for side in 0..14 { found |= u16(filled[cell + steps[side]]) << side }
@@ -36,7 +37,7 @@ pub fn includes(group: u16, side: Int) -> Bool {
 }
 
 // Adds those of `group` that touch the patch.
-pub fn spread(patch: u16, group: u16) -> u16 {
+fn spread(patch: u16, group: u16) -> u16 {
   var reached = patch
   for side in 0..14 {
     if includes(patch, side) { reached |= touching[side] }
@@ -45,7 +46,7 @@ pub fn spread(patch: u16, group: u16) -> u16 {
   reached & group
 }
 
-pub fn first_of(group: u16) -> u16 { group & (0 -% group) }
+fn first_of(group: u16) -> u16 { group & (0 -% group) }
 
 // Whether the group has someone in it, and all of it can be reached from there.
 pub fn is_one_patch(group: Neighbors) -> Bool {
@@ -59,3 +60,38 @@ pub fn is_one_patch(group: Neighbors) -> Bool {
 // With no clay round it, the cell would be a piece by itself, and with no air it would be a cavity.
 // With two patches of clay it's a bridge between them, and with two of air it's a plug.
 pub fn is_safe(clay: Neighbors) -> Bool { is_one_patch(clay) and is_one_patch(clay ^ everyone) }
+
+pub spec fn member_of(group: Neighbors) -> Int {
+  claim if group != 0 { 0 <= result < 14 and includes(group, result) }
+
+  Int(group.trailing_zeros())
+}
+
+// If part of a patch touches none of the rest, then there's no rest.
+pub proof fn cannot_be_parted(group: Neighbors, part: Neighbors, first: Int) {
+  require is_one_patch(group)
+    and 0 <= first < 14
+    and includes(group, first)
+    and includes(part, first)
+  require every one in 0..14 {
+    every other in 0..14 {
+      if includes(group, one) and includes(group, other) and steps.has(steps[other] - steps[one]) {
+        includes(part, one) == includes(part, other)
+      }
+    }
+  }
+
+  claim every side in 0..14 {
+    if includes(group, side) { includes(part, side) }
+  }
+
+  prove every one in 0..14 {
+    every other in 0..14 {
+      includes(touching[one], other) == steps.has(steps[other] - steps[one])
+    }
+  }
+
+  prove spread(part & group, group) == part & group
+  prove part & group != 0
+  prove part & group == group by bits
+}

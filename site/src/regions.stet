@@ -43,6 +43,7 @@ pub spec fn are_the_regions(filled: [Bool], kind: Bool, found: Regions) -> Bool 
 }
 
 pub fn find(filled: [Bool], kind: Bool) -> Regions {
+  require filled.size == cell_count
   claim are_the_regions(filled, kind, result)
   claim never panics
   claim terminates
@@ -70,6 +71,7 @@ pub fn find(filled: [Bool], kind: Bool) -> Regions {
 
 // Gives a new label to the seed, and to every cell that's joined to it.
 fn flood(filled: [Bool], kind: Bool, seed: Int, label: Int, edit labels: List<Int>) {
+  proved require filled.size == cell_count
   proved require is_painting(filled, kind, labels) and is_of(filled, kind, seed)
   proved require labels[seed] == -1 and label >= 0 and every other in labels { other < label }
   claim is_painting(filled, kind, labels) and labels[seed] == label
@@ -86,6 +88,7 @@ fn flood(filled: [Bool], kind: Bool, seed: Int, label: Int, edit labels: List<In
       labels[it] != label or waiting.has(it) or is_surrounded(filled, kind, labels, it)
     }
 
+    invariant labels.count(it => it == -1) + waiting.size <= cell_count
     decreases labels.count(it => it == -1) + waiting.size
 
     label_neighbors(filled, kind, cell, edit labels, edit waiting)
@@ -100,6 +103,7 @@ fn label_neighbors(
   edit waiting: List<Int>,
 ) {
   proved require labels.size == filled.size and is_of(filled, kind, cell) and labels[cell] >= 0
+  proved require labels.size == cell_count and waiting.size <= cell_count
   claim is_surrounded(filled, kind, labels, cell)
   claim has_spread(filled, kind, cell, old labels, labels, old waiting, waiting)
   claim never panics

@@ -1,0 +1,63 @@
+// The clay itself, and the one way in which kneading can change it.
+import ./grid { Cell, cell_count }
+import ./holes { Counts }
+import ./neighbors
+import ./safety
+
+// `size` and `counts` are worked out once, when the clay is made. They're proved to stay right.
+pub type Clay {
+  pub readonly filled: List<Bool>,
+  pub readonly size: Int,
+  pub readonly counts: Counts,
+}
+  claim @filled.size == cell_count
+  claim @size == @filled.count(it => it)
+  claim @counts == holes.count(@filled)
+
+pub fn Clay.new(take filled: List<Bool>) -> Clay {
+  require filled.size == cell_count
+
+  Clay { size: filled.count(it => it), counts: holes.count(filled), filled }
+}
+
+// The rule of the page: as many filled cells as before, and as many pieces, tunnels and cavities.
+pub spec fn is_kneaded_from(after: Clay, before: Clay) -> Bool {
+  after.filled.count(it => it) == before.filled.count(it => it)
+    and holes.count(after.filled) == holes.count(before.filled)
+}
+
+pub fn Clay.is_safe(self, cell: Cell) -> Bool {
+  neighbors.is_safe(neighbors.filled_around(@filled, cell))
+}
+
+// Moves one bit of clay to an empty cell, if it's safe to lift it and then safe to put it down.
+pub fn Clay.move(edit self, from: Cell, to: Cell) -> Bool {
+  spec lifted = (old @filled).with_item_at(from, false)
+  claim is_kneaded_from(self, old self)
+  claim result
+    == (old @filled[from]
+      and not old @filled[to]
+      and old @is_safe(from)
+      and neighbors.is_safe(neighbors.filled_around(lifted, to)))
+  claim if result { @filled == lifted.with_item_at(to, true) } else { @filled == old @filled }
+
+  if not @filled[from] or @filled[to] or not @is_safe(from) { return false }
+  flip(edit @filled, from)
+  prove holes.count(@filled) returns _
+
+  // If it can't be put down there, it goes back where it was.
+  fits = neighbors.is_safe(neighbors.filled_around(@filled, to))
+  if fits { flip(edit @filled, to) } else { @filled[from] = true }
+  prove fits or identical(@filled, old @filled)
+  fits
+}
+
+fn flip(edit filled: List<Bool>, cell: Cell) {
+  proved require filled.size == cell_count
+    and neighbors.is_safe(neighbors.filled_around(filled, cell))
+  claim filled == (old filled).with_item_at(cell, not old filled[cell])
+  claim holes.count(filled) == holes.count(old filled)
+
+  filled[cell] = not filled[cell]
+  proof safety.keeps_counts(old filled, filled, cell)
+}
