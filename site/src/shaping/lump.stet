@@ -1,0 +1,102 @@
+// A lump is the clay's cells, and a finer record of where its skin lies between them.
+import ../rules/clay { Clay }
+import ../rules/grid { Cell, Point, cell_count, position, steps }
+import ./field
+
+// Depths are only measured this far from the skin.
+pub const deepest = 2.5
+
+// No cell's middle is quite on the skin.
+const shallowest = 0.002
+
+// A smooth skin always has a crossing about this near, measured along it.
+const crossing_gap = 0.5
+
+// `depth` is how far each cell is under the skin, and is negative in the air. The cells have the
+// last word: a depth is always brought round to agree with them.
+pub data Lump { clay: Clay, depth: List<F64> }
+
+pub fn Lump.shaped(depth_at: fn(Point) -> F64) -> Lump {
+  Lump.from_depth(List.filled_by(cell_count, cell => {
+    point = position(cell)
+    if headroom(point) < -1.0 { -deepest } else { min(depth_at(point), headroom(point)) }
+  }))
+}
+
+// Makes new clay, which is counted afresh. Kneading never comes this way.
+pub fn Lump.from_depth(depth: [F64]) -> Lump {
+  filled = depth.map(it => it > 0.0)
+  Lump { depth: remeasured(filled, depth), clay: Clay(filled) }
+}
+
+// How far a point is inside the room's wall.
+pub fn headroom(point: Point) -> F64 { grid.room_radius - point.length() }
+
+pub fn filled_cells(filled: [Bool]) -> List<Cell> {
+  var cells = List<Cell>()
+  for cell, is_filled in filled {
+    if is_filled { cells.push(cell) }
+  }
+
+  cells
+}
+
+// How far along the way from a filled cell to an empty one the skin is, from 0 to 1.
+pub fn crossing(inner_depth: F64, outer_depth: F64) -> F64 {
+  inner = max(inner_depth, shallowest)
+  inner / (inner + max(-outer_depth, shallowest))
+}
+
+// Turns rough depths back into distances from the skin, without moving the skin.
+pub fn remeasured(filled: [Bool], rough: [F64]) -> List<F64> {
+  var depth = filled.map(it => if it { deepest } else { -deepest })
+  for found in survey(filled, rough).sightings {
+    sign = if filled[found.cell] { 1.0 } else { -1.0 }
+
+    // The skin may pass a little nearer than its nearest crossing. A depth that fits is kept.
+    most = max(found.offset.length(), shallowest)
+    least = max(most * most - crossing_gap * crossing_gap, shallowest * shallowest).sqrt()
+    depth[found.cell] = sign * min(max(sign * rough[found.cell], least), min(most, deepest))
+  }
+
+  depth
+}
+
+// The way from a cell to the nearest place found so far where the skin crosses between two cells.
+data Sighting { cell: Cell, offset: Point }
+
+// `places` has the position of each cell's sighting, or -1.
+data Survey { sightings: List<Sighting>, places: List<i32> }
+
+fn survey(filled: [Bool], rough: [F64]) -> Survey {
+  var found = Survey { sightings: [], places: List.filled(cell_count, i32(-1)) }
+  for cell in filled_cells(filled) {
+    for side, step in steps {
+      if filled[cell + step] { continue }
+      along = crossing(rough[cell], rough[cell + step])
+      found.offer(cell, field.directions[side] * along)
+      found.offer(cell + step, field.directions[side] * (along - 1.0))
+    }
+  }
+
+  // Each cell then tells its neighbors what it can see, working outward from the skin.
+  var next = 0
+  while next < found.sightings.size {
+    Sighting { cell, offset } = found.sightings[next]
+    for side, step in steps { found.offer(cell + step, offset - field.directions[side]) }
+    next += 1
+  }
+
+  found
+}
+
+inline fn Survey.offer(edit self, cell: Int, offset: Point) {
+  if offset.length_squared() > deepest * deepest { return }
+  place = @places[cell]
+  if place < 0 {
+    @places[cell] = i32(@sightings.size)
+    @sightings.push(Sighting { cell, offset })
+  } else if offset.length_squared() < @sightings[place].offset.length_squared() {
+    @sightings[place].offset = offset
+  }
+}
