@@ -1,0 +1,17 @@
+import ../rules/holes
+import ./lump { Lump }
+import ./shapes { Shape }
+
+pub fn made(shape: Shape) -> Lump { Lump.shaped(point => shape.depth_at(point)) }
+
+// Pieces, tunnels and cavities, counted afresh.
+pub fn recount(dough: Lump) -> (Int, Int, Int) {
+  found = holes.count(dough.clay.filled)
+  (found.pieces, found.tunnels, found.cavities)
+}
+
+pub fn keeps_the_rules(after: Lump, before: Lump) -> Bool {
+  recount(after) == recount(before)
+    and after.clay.filled.count(it => it) == before.clay.filled.count(it => it)
+    and after.depth.map(it => it > 0.0) == after.clay.filled
+}

@@ -1,0 +1,121 @@
+// One step of kneading. A tool says where it would like more clay or less, and this works out which
+// cells should empty and which should fill. All of that is only a proposal: `Clay.move` decides.
+import ../rules/clay { Clay, is_kneaded_from }
+import ../rules/grid { Cell, Point, cell_count, position, steps }
+import ../rules/neighbors
+import ../rules/regions
+import ./lump { Lump }
+import ./rubber { Resistance, Rubber, Wish }
+
+// The skin moves no further than this in a step, so only cells beside it ever change.
+pub const longest_move = 0.4
+
+// `wished_at` is given a place and its depth, and says how much deeper it should be.
+pub fn knead(edit dough: Lump, wished_at: fn(Point, F64) -> F64) -> Resistance? {
+  claim is_kneaded_from(dough.clay, old dough.clay)
+
+  pieces = cells_near_skins(dough.clay.filled).map(cells => cells.map(cell => Wish {
+    cell,
+    change: wished_at(position(cell), dough.depth[cell]).clamp(-longest_move, longest_move),
+  }))
+
+  stiffness = Rubber(
+    dough.clay.filled,
+    dough.depth,
+    pieces.flat_map(wishes => balanced(dough.depth, wishes, (_, change) => change)),
+  )
+
+  for wishes in pieces {
+    invariant is_kneaded_from(dough.clay, old dough.clay)
+
+    granted = balanced(dough.depth, wishes, (cell, change) => stiffness.allow(cell, change))
+    for wish in granted { dough.depth[wish.cell] += wish.change }
+    follow_depth(edit dough.clay, dough.depth, wishes.map(wish => wish.cell))
+  }
+
+  dough.depth = lump.remeasured(dough.clay.filled, dough.depth)
+  stiffness.resistance(pieces.flat_map(wishes => wishes))
+}
+
+// For each piece, the cells within two of its skin. Pieces are kneaded one at a time, so that
+// denting one doesn't swell another.
+fn cells_near_skins(filled: [Bool]) -> List<List<Cell>> {
+  found = regions.find(filled, true)
+  var pieces = found.seeds.map(_ => List<Cell>()), is_taken = List.filled(cell_count, false)
+  for cell in lump.filled_cells(filled) {
+    is_taken[cell] = neighbors.filled_around(filled, cell) != neighbors.everyone
+    if is_taken[cell] { pieces[found.labels[cell]].push(cell) }
+  }
+
+  for _ in 0..2 {
+    for edit cells in pieces { add_neighbors(edit cells, edit is_taken) }
+  }
+
+  pieces
+}
+
+fn add_neighbors(edit cells: List<Cell>, edit is_taken: [Bool]) {
+  for cell in copy cells {
+    for step in steps {
+      if not is_taken[cell + step] { cells.push(cell + step) }
+      is_taken[cell + step] = true
+    }
+  }
+}
+
+// Clay can't be squashed, so what's pressed in at one place swells out everywhere else. This finds
+// the swelling at which as many cells would fill as would empty, and adds it to the wishes.
+fn balanced(depth: [F64], wishes: [Wish], allow: fn(Cell, F64) -> F64) -> List<Wish> {
+  at_stake = wishes
+    .filter(wish => depth[wish.cell].abs() <= longest_move)
+    .map(wish => (wish, most_gain(depth, wish.cell)))
+  var swelling = 0.0, stride = longest_move
+  for _ in 0..14 {
+    surplus = at_stake.sum(((wish, most)) => {
+      change = allow(wish.cell, (wish.change + swelling).clamp(-longest_move, most))
+      Int(depth[wish.cell] + change > 0.0) - Int(depth[wish.cell] > 0.0)
+    })
+
+    if surplus == 0 { break }
+    swelling += if surplus > 0 { -stride } else { stride }
+    stride /= 2.0
+  }
+
+  wishes.map(wish => Wish {
+    ..wish,
+    change: allow(
+      wish.cell,
+      (wish.change + swelling).clamp(-longest_move, most_gain(depth, wish.cell)),
+    ),
+  })
+}
+
+// The clay can't swell through the room's wall.
+fn most_gain(depth: [F64], cell: Cell) -> F64 {
+  (lump.headroom(position(cell)) - depth[cell]).clamp(0.0, longest_move)
+}
+
+// Moves clay from the cells that are now outside the skin to those that are now inside it, the most
+// urgent first. A cell that's refused, or has no partner, stays as it is.
+fn follow_depth(edit solid: Clay, depth: [F64], cells: [Cell]) {
+  claim is_kneaded_from(solid, old solid)
+
+  leaving =
+    cells.filter(cell => solid.filled[cell] and depth[cell] < 0.0).sorted_by(cell => depth[cell])
+  var arriving = cells
+    .filter(cell => not solid.filled[cell] and depth[cell] > 0.0)
+    .sorted_by(cell => -depth[cell])
+  for from in leaving {
+    invariant is_kneaded_from(solid, old solid)
+
+    if not solid.is_safe(from) { continue }
+    for place in 0..arriving.size {
+      invariant is_kneaded_from(solid, old solid)
+
+      if solid.move(from, arriving[place]) {
+        _ = arriving.remove(place)
+        break
+      }
+    }
+  }
+}

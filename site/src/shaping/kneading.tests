@@ -1,0 +1,66 @@
+import vectors { vec3 }
+import ./field { fade, sample }
+import ./helpers { keeps_the_rules, made }
+import ./rubber { Danger }
+
+// Keeps adding or taking clay round one place, and returns what the last step was held back from.
+fn work_at(edit dough: Lump, center: Point, radius: F64, change: F64, times: Int) -> Danger? {
+  var felt: Resistance? = none
+  for _ in 0..times {
+    felt = knead(
+      edit dough,
+      (point, _) => change * fade((point - center).length(), radius, radius + 2.0),
+    )
+  }
+
+  felt?.danger
+}
+
+test "with no wishes, nothing moves" {
+  var dough = made(:mug)
+  expect knead(edit dough, (_, _) => 0.0) is none
+  expect dough.clay == made(:mug).clay
+}
+
+test "a dent goes in freely, and the clay swells elsewhere" {
+  var dough = made(:ball)
+  expect work_at(edit dough, vec3(0.0, 6.0, 0.0), 3.0, -0.4, 8) is none
+  expect sample(dough.depth, vec3(0.0, 5.0, 0.0)) < 0.0
+  expect sample(dough.depth, vec3(0.0, -7.15, 0.0)) > 0.0
+  expect keeps_the_rules(dough, made(:ball))
+}
+
+test "a handle resists being torn, and stays thick enough to see" {
+  var dough = made(:doughnut)
+  expect work_at(edit dough, vec3(6.7, 0.0, 0.0), 4.0, -0.4, 25) == :tear
+  expect sample(dough.depth, vec3(6.7, 0.0, 0.0)) > 0.3
+  expect keeps_the_rules(dough, made(:doughnut))
+}
+
+test "a hole resists being sealed, and stays wide enough to see through" {
+  var dough = made(:doughnut)
+  expect work_at(edit dough, vec3(0.0, 0.0, 0.0), 4.0, 0.4, 25) == :seal
+  for z in -8..=8 { expect sample(dough.depth, vec3(0.0, 0.0, F64(z))) < -0.3 }
+  expect keeps_the_rules(dough, made(:doughnut))
+}
+
+test "the wall of a cavity resists being punctured" {
+  var dough = made(:coconut)
+  expect work_at(edit dough, vec3(0.0, 6.5, 0.0), 2.0, -0.4, 12) == :puncture
+  expect keeps_the_rules(dough, made(:coconut))
+}
+
+test "two pieces resist being welded, and each keeps its own clay" {
+  before = Lump.shaped(point => 4.0 - (point.abs() - vec3(6.0, 0.0, 0.0)).length())
+  var dough = copy before
+  expect work_at(edit dough, vec3(-1.0, 0.0, 0.0), 2.5, 0.4, 12) == :weld
+  expect keeps_the_rules(dough, before)
+  expect regions.find(dough.clay.filled, true).labels.count(it => it == 0) * 2 == before.clay.size
+}
+
+test "the clay can't be drawn out of the room" {
+  var dough = made(:pretzel)
+  _ = work_at(edit dough, vec3(15.0, 4.0, 0.0), 4.0, 0.4, 25)
+  furthest = lump.filled_cells(dough.clay.filled).map(cell => position(cell).length()).max()
+  expect furthest is some(it) and 15.5 < it < 16.0
+}
