@@ -1,0 +1,92 @@
+// Builds the smooth skin, as triangles.
+//
+// Any four cells that all touch make a tetrahedron, and the skin cuts each of those between its
+// filled corners and its empty ones. So the skin has just the holes that the cells have.
+import ../rules/grid { Cell, Point, cell_count, position, steps }
+import ../shaping/field
+import ../shaping/lump { Lump }
+
+pub data Vertex { at: Point, normal: Point }
+
+// Each triangle has the positions of three vertices.
+pub data Mesh { vertices: List<Vertex> = [], triangles: List<(Int, Int, Int)> = [] }
+
+// The steps from a cell to the other corners of each of the 24 tetrahedra that it's in.
+const tetrahedra: List<[Int; 3]> = find_tetrahedra()
+
+fn find_tetrahedra() -> List<[Int; 3]> {
+  var found = List<[Int; 3]>()
+  for a in steps {
+    for b in steps {
+      for c in steps {
+        all_touch = steps.has(b - a) and steps.has(c - a) and steps.has(c - b)
+        if a < b < c and all_touch { found.push([a, b, c]) }
+      }
+    }
+  }
+
+  found
+}
+
+pub fn of(dough: Lump) -> Mesh {
+  filled = dough.clay.filled
+  var mesh = Mesh {}, numbers = Map<Int, Int>(), surface = List<Cell>()
+  for cell in lump.filled_cells(filled) {
+    for step in steps {
+      if filled[cell + step] { continue }
+      if surface.last() != cell { surface.push(cell) }
+      numbers[edge(cell, cell + step)] = mesh.vertices.size
+      mesh.vertices.push(vertex_between(dough.depth, cell, cell + step))
+    }
+  }
+
+  for cell in surface {
+    for others in tetrahedra { cut(filled, numbers, cell, others, edit mesh.triangles) }
+  }
+
+  mesh
+}
+
+fn edge(inner: Int, outer: Int) -> Int { inner * cell_count + outer }
+
+fn vertex_between(depth: [F64], inner: Cell, outer: Cell) -> Vertex {
+  along = lump.crossing(depth[inner], depth[outer])
+  Vertex {
+    at: position(inner).mix(position(outer), along),
+    normal: -field.slope(depth, inner).mix(field.slope(depth, outer), along).normalize_or_zero(),
+  }
+}
+
+// Adds one tetrahedron's triangles, unless an earlier filled cell has done that already.
+fn cut(
+  filled: [Bool],
+  numbers: Map<Int, Int>,
+  a: Cell,
+  others: [Int; 3],
+  edit triangles: List<(Int, Int, Int)>,
+) {
+  // The other corners are put in order, with the filled ones first.
+  var corners = [0; 3], inside = 0, outside = 0
+  for step in others {
+    if not filled[a + step] {
+      outside += 1
+      corners[3 - outside] = a + step
+    } else if step > 0 {
+      corners[inside] = a + step
+      inside += 1
+    } else {
+      return
+    }
+  }
+
+  [b, c, d] = corners
+  match inside {
+    0 => triangles.push((numbers[edge(a, b)], numbers[edge(a, c)], numbers[edge(a, d)]))
+    1 => {
+      triangles.push((numbers[edge(a, c)], numbers[edge(a, d)], numbers[edge(b, d)]))
+      triangles.push((numbers[edge(a, c)], numbers[edge(b, c)], numbers[edge(b, d)]))
+    }
+    2 => triangles.push((numbers[edge(a, d)], numbers[edge(b, d)], numbers[edge(c, d)]))
+    else => {}
+  }
+}
