@@ -1,0 +1,34 @@
+const frame = Frame { width: 40.0, height: 40.0 }
+
+fn triangle(nearness: F64, color: Color, size: F64) -> [Corner; 3] {
+  [
+    Corner { x: 4.5, y: 4.5, nearness, color },
+    Corner { x: size, y: 4.5, nearness, color },
+    Corner { x: 4.5, y: size, nearness, color },
+  ]
+}
+
+fn Patch.bytes_at(self, x: Int, y: Int) -> List<u8> {
+  pixel = (y - @top) * @width + x - @left
+  @bytes[pixel * 4..pixel * 4 + 4]
+}
+
+test "the nearer triangle wins, whichever is drawn first, and one that's too large is cropped" {
+  var both = [triangle(5.0, vec3(1.0, 0.0, 0.0), 20.0), triangle(1.0, vec3(0.0, 0.0, 1.0), 500.0)]
+  if each(false, true) { both.reverse() }
+  var raster = Raster(frame, both.flat_map(it => it))
+  for [a, b, c] in both { raster.fill(a, b, c) }
+  patch = raster.finish()
+  expect patch.bytes_at(8, 8) == [255, 0, 0, 255] and patch.bytes_at(30, 30) == [0, 0, 255, 255]
+  expect patch.bytes_at(30, 4) == [0, 0, 255, 64] and patch.bytes_at(30, 3) == [0, 0, 0, 0]
+  expect patch.left + patch.width == 40 and patch.top + patch.height == 40
+}
+
+test "glazes show through each other" {
+  both = [triangle(5.0, vec3(1.0, 0.0, 0.0), 20.0), triangle(1.0, vec3(0.0, 0.0, 1.0), 20.0)]
+  var raster = Raster(frame, both[0])
+  for [a, b, c] in both { raster.glaze(a, b, c) }
+  expect raster.finish().bytes_at(8, 8) == [255, 0, 255, 255]
+}
+
+expect Raster(frame, []).finish().bytes.all(it => it == 0)
