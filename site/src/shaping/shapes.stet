@@ -25,7 +25,7 @@ pub fn Shape.depth_at(self, point: Point) -> F64 {
 // the rest shrinks to a handle, and then a dent sinks into the block.
 pub fn doughnut_to_mug(stage: F64, point: Point) -> F64 {
   swell = 1.0 - fade(stage, 0.0, 0.6)
-  sink = 1.0 - fade(stage, 0.45, 1.0)
+  sink = 1.0 - fade(stage, 0.3, 1.0)
   handle =
     ring(point - vec3(5.1 * swell, 0.0, 0.0), mix(6.7, 4.2, swell), mix(3.35, 1.55, swell * swell))
 
@@ -33,7 +33,7 @@ pub fn doughnut_to_mug(stage: F64, point: Point) -> F64 {
   half_height = mix(2.0, 6.4, swell.sqrt()) + 0.7 * sink
   rounding = min(half_height, mix(7.0, 1.2, swell.sqrt()))
   block = cylinder(within, mix(2.0, 5.6, swell.sqrt()) + sink, half_height, rounding)
-  dent = cylinder(within - vec3(0.0, mix(18.5, 5.5, sink), 0.0), mix(2.8, 4.15, sink), 10.0, 1.8)
+  dent = cylinder(within - vec3(0.0, mix(21.0, 5.5, sink), 0.0), mix(2.8, 4.15, sink), 10.0, 1.8)
   without(joined(handle, block), dent)
 }
 

@@ -1,0 +1,39 @@
+// Puts the studio's picture on the 2D canvas.
+import browser
+import ./picture/camera { Frame }
+import ./picture/raster { Patch }
+
+// Every pixel of the clay is worked out on the processor, so a large screen gets fewer than it has.
+const most_pixels_across = 1000.0
+
+// Gives the canvas as many pixels as suit its size on the page.
+pub fn fit(element: HTMLCanvasElement) -> Frame {
+  (across, down) = (F64(max(element.client_width, 1)), F64(max(element.client_height, 1)))
+  density = min(window.device_pixel_ratio, most_pixels_across / min(across, down))
+  width = (across * density).to_int_clamped(1, 10_000)
+  height = (down * density).to_int_clamped(1, 10_000)
+  if element.width != width { element.width = width }
+  if element.height != height { element.height = height }
+  Frame { width: F64(width), height: F64(height) }
+}
+
+pub fn draw(pen: CanvasRenderingContext2D, clay: Patch) {
+  pen.clear_rect(0, 0, pen.canvas.width, pen.canvas.height)
+  pen.put_image_data(ImageData(clay.bytes, clay.width, clay.height), clay.left, clay.top)
+  draw_shadow(pen, clay)
+}
+
+fn draw_shadow(pen: CanvasRenderingContext2D, clay: Patch) {
+  width = F64(clay.width)
+  pen.save()
+  pen.global_composite_operation = :destination_over
+  pen.translate(F64(clay.left) + width * 0.53, F64(clay.top + clay.height))
+  pen.scale(width * 0.6, width * 0.14)
+  shade = pen.create_radial_gradient(0, 0, 0, 0, 0, 1)
+  shade.add_color_stop(0, "rgb(2 8 14 / 0.55)")
+  shade.add_color_stop(0.55, "rgb(2 8 14 / 0.2)")
+  shade.add_color_stop(1, "rgb(2 8 14 / 0)")
+  pen.fill_style = shade
+  pen.fill_rect(-1, -1, 2, 2)
+  pen.restore()
+}

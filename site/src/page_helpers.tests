@@ -1,0 +1,35 @@
+import test_tabs { BrowserTab, TestColor, css, open_blank_tab, wait }
+
+// Twenty frames a second is the fewest at which the clay moves at full speed.
+pub fn open_page() -> BrowserTab {
+  tab = open_blank_tab()
+  tab.resize(1100, 720)
+  tab.visit("/")
+  tab.set_frame_rate(20)
+  wait(100ms)
+  tab
+}
+
+pub fn choose(tab: BrowserTab, target: Str) {
+  tab.click(target)
+  wait(100ms)
+}
+
+// Pieces, tunnels and cavities, as the page shows them.
+pub fn counts(tab: BrowserTab) -> Text { tab.texts(css(".tally dd"))[..3].join(" ") }
+
+pub fn cells(tab: BrowserTab) -> Text { tab.texts(css(".cells dd"))[0] }
+
+// A place is given in cell widths from the middle of the canvas, with y up.
+pub fn pixel_of(tab: BrowserTab, x: F64, y: F64) -> (F64, F64) {
+  box = tab.bounding_box(css("canvas"))
+  scale = min(box.width, box.height) / 31.0
+  (box.width / 2.0 + x * scale, box.height / 2.0 - y * scale)
+}
+
+pub fn color(tab: BrowserTab, x: F64, y: F64) -> TestColor {
+  (across, down) = pixel_of(tab, x, y)
+  tab.color_at(css("canvas"), across, down)
+}
+
+pub fn shows_clay(tab: BrowserTab, x: F64, y: F64) -> Bool { color(tab, x, y).a == 255 }

@@ -1,0 +1,33 @@
+// Runs the studio. Handlers leave their orders here, and each frame hands them over, draws the
+// result and keeps the report for the views.
+import browser
+import ./canvas
+import ./rules/holes { Counts }
+import ./studio/bench { Order, Report }
+import ./studio/studio
+
+// A slow machine kneads more slowly, rather than falling further behind at each frame.
+const most_steps_a_frame = 3
+
+var orders: List<Order> = []
+pub var report = Report { counts: Counts { pieces: 0, tunnels: 0, cavities: 0 }, size: 0 }
+
+pub fn send(order: Order) { @orders.push(order) }
+
+pub fn run(element: HTMLCanvasElement) {
+  pen = element.get_context("2d") else return
+  var workshop = studio.open(), last_frame = await Window.next_frame(), steps_due = 0.5
+  loop {
+    steps = steps_due.to_int_clamped(0, most_steps_a_frame)
+    steps_due -= steps_due.floor()
+    latest = workshop.advance(@orders, steps)
+    if not @orders.is_empty() { @orders.clear() }
+    if latest != @report { @report = latest }
+    is_still = Window.matches_media("(prefers-reduced-motion: reduce)")
+    canvas.draw(pen, workshop.picture(canvas.fit(element), is_still))
+
+    now = await Window.next_frame()
+    steps_due += (now - last_frame) / 1000.0 / bench.seconds_per_step
+    last_frame = now
+  }
+}
