@@ -1,7 +1,7 @@
 // One step of kneading. A tool says where it would like more clay or less, and this works out which
 // cells should empty and which should fill. All of that is only a proposal: `Clay.move` decides.
 import ../rules/clay { Clay, is_kneaded_from }
-import ../rules/grid { Cell, Point, cell_count, position, steps }
+import ../rules/grid { Cell, cell_count, position, steps }
 import ../rules/neighbors
 import ../rules/regions
 import ./lump { Lump }
@@ -10,13 +10,13 @@ import ./rubber { Resistance, Rubber, Wish }
 // The skin moves no further than this in a step, so only cells beside it ever change.
 pub const longest_move = 0.4
 
-// `wished_at` is given a place and its depth, and says how much deeper it should be.
-pub fn knead(edit dough: Lump, wished_at: fn(Point, F64) -> F64) -> Resistance? {
+// `wished_at` is given a cell and the depths, and says how much deeper that cell should be.
+pub fn knead(edit dough: Lump, wished_at: fn(Cell, [F64]) -> F64) -> Resistance? {
   claim is_kneaded_from(dough.clay, old dough.clay)
 
   pieces = cells_near_skins(dough.clay.filled).map(cells => cells.map(cell => Wish {
     cell,
-    change: wished_at(position(cell), dough.depth[cell]).clamp(-longest_move, longest_move),
+    change: wished_at(cell, dough.depth).clamp(-longest_move, longest_move),
   }))
 
   stiffness = Rubber(

@@ -1,4 +1,5 @@
 import vectors { vec3 }
+import ../rules/grid { Point }
 import ./field { fade, sample }
 import ./helpers { keeps_the_rules, made }
 import ./rubber { Danger }
@@ -9,7 +10,7 @@ fn work_at(edit dough: Lump, center: Point, radius: F64, change: F64, times: Int
   for _ in 0..times {
     felt = knead(
       edit dough,
-      (point, _) => change * fade((point - center).length(), radius, radius + 2.0),
+      (cell, _) => change * fade((position(cell) - center).length(), radius, radius + 2.0),
     )
   }
 
