@@ -46,8 +46,50 @@ button:not(.primary, :disabled):hover { background: rgb(190 220 240 / 0.14) }
 
 /* The stage */
 
-.stage { grid-area: stage; position: relative }
-canvas { position: absolute; inset: 0; width: 100%; height: 100%; touch-action: none }
+.stage { grid-area: stage; position: relative; container-type: size; overflow: clip; user-select: none }
+canvas { position: absolute; inset: 0; width: 100%; height: 100%; touch-action: none; cursor: crosshair }
+
+.ring {
+  position: absolute;
+  aspect-ratio: 1;
+  translate: -50% -50%;
+  border: 1.5px solid rgb(255 255 255 / 0.45);
+  border-radius: 50%;
+  pointer-events: none;
+}
+
+.caption { position: absolute; inset: auto 1rem 1.1rem; text-align: center; pointer-events: none }
+.caption small { display: block; color: var(--mist) }
+
+.caption p {
+  width: fit-content;
+  margin: 0 auto 0.3rem;
+  padding: 0.45rem 1rem;
+  border-radius: 1.2rem;
+  background: rgb(5 14 22 / 0.65);
+  font-size: 1.02rem;
+  text-wrap: balance;
+}
+
+[data-danger="tear"], [data-danger="puncture"] { color: var(--gold) }
+[data-danger="seal"], [data-danger="weld"] { color: var(--ice) }
+
+/* The tools */
+
+.toolbox {
+  grid-area: tools;
+  display: grid;
+  align-content: start;
+  gap: 1.1rem;
+  padding: 1.4rem 3rem 1rem 1.5rem;
+  overflow-y: auto;
+}
+
+.tools { display: grid; grid-template-columns: 1fr 1fr; gap: 0.35rem }
+.tools button { flex-direction: column; gap: 0.15rem; height: auto; padding: 0.5rem 0 0.4rem }
+.tools svg { width: 1.3rem; height: 1.3rem }
+.size { color: var(--mist) }
+main button[aria-pressed="true"]:not(:disabled), main button[aria-pressed="true"]:hover { color: #2a130c; background: var(--clay) }
 
 /* The counts */
 

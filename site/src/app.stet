@@ -1,6 +1,7 @@
 import site
 import ./ledger { Starters, Tally }
 import ./stage { Stage }
+import ./toolbox { Toolbox }
 
 const config = site.Config { base: "./", wasm: ["site/src/studio/studio"] }
 
@@ -10,6 +11,7 @@ view Page() {
       <h1>"Doughnut " <em>"into"</em> " Mug"</h1>
       <p>"Change anything about this lump, except the number of holes through it."</p>
     </header>
+    <Toolbox/>
     <Stage/>
     <Tally/>
     <aside class="lesson"><Starters/></aside>

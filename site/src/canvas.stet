@@ -24,11 +24,12 @@ pub fn draw(pen: CanvasRenderingContext2D, clay: Patch) {
 }
 
 fn draw_shadow(pen: CanvasRenderingContext2D, clay: Patch) {
-  width = F64(clay.width)
+  middle = F64(clay.left) + F64(clay.width) / 2.0
+  radius = min(0.6 * F64(clay.width), min(middle, F64(pen.canvas.width) - middle))
   pen.save()
   pen.global_composite_operation = :destination_over
-  pen.translate(F64(clay.left) + width * 0.53, F64(clay.top + clay.height))
-  pen.scale(width * 0.6, width * 0.14)
+  pen.translate(middle, F64(clay.top + clay.height))
+  pen.scale(radius, radius * 0.23)
   shade = pen.create_radial_gradient(0, 0, 0, 0, 0, 1)
   shade.add_color_stop(0, "rgb(2 8 14 / 0.55)")
   shade.add_color_stop(0.55, "rgb(2 8 14 / 0.2)")

@@ -33,3 +33,20 @@ pub fn color(tab: BrowserTab, x: F64, y: F64) -> TestColor {
 }
 
 pub fn shows_clay(tab: BrowserTab, x: F64, y: F64) -> Bool { color(tab, x, y).a == 255 }
+
+pub fn caption(tab: BrowserTab) -> Text { tab.texts(css(".caption p"))[0] }
+
+pub fn point(tab: BrowserTab, x: F64, y: F64) {
+  (across, down) = pixel_of(tab, x, y)
+  tab.point_at(css("canvas"), across, down)
+}
+
+pub fn press(tab: BrowserTab, x: F64, y: F64) {
+  point(tab, x, y)
+  tab.pointer_down()
+}
+
+pub fn release(tab: BrowserTab) {
+  tab.pointer_up()
+  wait(600ms)
+}

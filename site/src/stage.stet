@@ -1,9 +1,41 @@
-// The canvas, and what the pointer does on it.
+// The canvas, with the tool's ring over it and a caption below.
 import browser
+import ./picture/camera { span }
+import ./pointing
 import ./session
+import ./toolbox
+import ./words
 
 pub view Stage() {
+  live danger = session.report.danger
+
   <section class="stage">
-    <canvas role="img" aria-label="The clay" on.mount={await session.run(element)}></canvas>
+    <canvas
+      role="img"
+      aria-label="Clay with {words.describe(session.report.counts)}"
+      on.mount={await session.run(element)}
+      on.pointerdown={pointing.press(event)}
+      on.pointermove={pointing.move(event)}
+      on.pointerup={pointing.lift(event)}
+      on.pointercancel={pointing.lift(event)}
+      on.pointerleave={pointing.leave()}
+      on.contextmenu.prevent={}
+    ></canvas>
+    <Ring/>
+    <div class="caption">
+      <p role="status" data-danger={@danger?.name}>{words.caption(session.report, toolbox.tool)}</p>
+      <small>"Drag the background to turn it round."</small>
+    </div>
   </section>
+}
+
+view Ring() {
+  (x, y) = pointing.place else return
+
+  <div
+    class="ring"
+    style.left="{x}px"
+    style.top="{y}px"
+    style.width="{200.0 * toolbox.brush.radius / span}cqmin"
+  ></div>
 }

@@ -15,7 +15,7 @@ pub data Axes { right: Point, up: Point, toward: Point }
 pub data Frame { width: F64, height: F64 }
 
 // How many cell widths fit across a frame's shorter side.
-const span = 31.0
+pub const span = 31.0
 
 pub fn Camera.turned(self, yaw: F64, pitch: F64) -> Camera {
   Camera { yaw: @yaw + yaw, pitch: (@pitch + pitch).clamp(-pi / 2.0, pi / 2.0) }

@@ -2,7 +2,7 @@
 import ../rules/grid { Cell, Point, position, steps }
 import ./field { fade }
 
-pub type Tool = pull | push | dent | swell | smooth
+pub type Tool = pull | push | dent | pinch | swell | smooth
 
 // `radius` is in cell widths.
 pub data Brush { tool: Tool, radius: F64 }
@@ -10,25 +10,28 @@ pub data Brush { tool: Tool, radius: F64 }
 // Where a tool is, how far it's going in this step, and the way back to the person's eye.
 pub data Hand { at: Point, motion: Point, toward: Point }
 
-// How far a dent or a swelling moves the skin in a step.
+// How far a dent, a pinch or a swelling moves the skin in a step.
 const pressing_speed = 0.16
 
 pub fn Brush.wish(self, hand: Hand, cell: Cell, depth: [F64]) -> F64 {
   offset = position(cell) - hand.at
   grip = @grip(offset, hand.toward)
-  if grip == 0.0 { return 0.0 }
-  rounding = grip * bumpiness(depth, cell)
+
+  // Every tool smooths a little, and further out than it grips, so that it leaves no sharp rim.
+  softening = max(grip, fade(offset.length(), 1.3 * @radius, 2.2 * @radius))
+  if softening == 0.0 { return 0.0 }
+  rounding = softening * bumpiness(depth, cell)
   match @tool {
     :pull => {
       // The fingers keep hold of a ball of clay, so what's drawn out doesn't end in a spike.
       held = 0.62 * @radius - (offset - hand.motion).length()
-      change = carried(depth, cell, hand.motion * grip) + 0.35 * rounding
+      change = carried(depth, cell, hand.motion * grip) + 0.25 * rounding
       max(change, min(held - depth[cell], hand.motion.length()))
     }
     :push => carried(depth, cell, hand.motion * grip) + 0.2 * rounding
-    :dent => 0.4 * rounding - pressing_speed * grip
-    :swell => 0.4 * rounding + pressing_speed * grip
-    :smooth => 1.2 * rounding
+    :dent | :pinch => 0.3 * rounding - pressing_speed * grip
+    :swell => 0.3 * rounding + pressing_speed * grip
+    :smooth => 1.2 * grip * rounding
   }
 }
 
@@ -37,10 +40,10 @@ fn Brush.grip(self, offset: Point, toward: Point) -> F64 {
   match @tool {
     :pull => fade(offset.length(), 0.8 * @radius, 2.2 * @radius)
 
-    // A push moves all that's under it, right through to the back.
-    :push => fade(offset.cross(toward).length(), 0.3 * @radius, 2.0 * @radius)
-    :smooth => fade(offset.length(), @radius, 1.8 * @radius)
-    else => fade(offset.length(), 0.3 * @radius, 1.3 * @radius)
+    // These work on all that's under them, right through to the back.
+    :push | :pinch => fade(offset.cross(toward).length(), 0.3 * @radius, 2.0 * @radius)
+    :dent => fade(offset.length(), 0.2 * @radius, 1.4 * @radius)
+    else => fade(offset.length(), 0.7 * @radius, 2.0 * @radius)
   }
 }
 

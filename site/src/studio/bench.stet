@@ -1,43 +1,120 @@
 // All that's on the workbench, and what each of the page's orders does to it.
 import vectors { vec3 }
-import ../picture/camera { Camera }
+import ../picture/camera { Camera, Spot }
+import ../picture/glow { Glow }
 import ../picture/jelly { Jelly }
+import ../rules/clay { is_kneaded_from }
 import ../rules/holes { Counts }
 import ../shaping/lump { Lump }
+import ../shaping/rubber { Danger, Resistance }
 import ../shaping/shapes { Shape }
+import ../shaping/tools { Brush }
+import ./aim
+import ./stroke { Stroke }
 
-pub type Order = start_with(Shape) | turn(yaw: F64, pitch: F64)
+pub type Order =
+  | press(Brush, Spot)
+  | drag(Spot)
+  | release
+  | turn(yaw: F64, pitch: F64)
+  | start_with(Shape)
 
 // What the page shows beside the picture.
-pub data Report { counts: Counts, size: Int }
+pub data Report { counts: Counts, size: Int, danger: Danger? = none }
 
-pub type Bench { pub readonly dough: Lump, pub readonly camera: Camera, pub readonly jelly: Jelly }
+type Activity = idle | turning(Spot) | stroking(Stroke)
+
+pub type Bench {
+  pub readonly dough: Lump,
+  pub readonly camera: Camera = Camera {},
+  pub readonly jelly: Jelly = Jelly(),
+  pub readonly glow: Glow = Glow(),
+  activity: Activity = :idle,
+}
 
 pub const seconds_per_step = 1.0 / 60.0
 
+// A drag on the background turns the camera this many radians for each cell width.
+pub const turning_rate = 0.17
+
 pub fn Bench.new() -> Bench {
-  Bench {
-    dough: Lump.shaped(point => Shape.doughnut.depth_at(point)),
-    camera: Camera {},
-    jelly: Jelly(),
-  }
+  Bench { dough: Lump.shaped(point => Shape.doughnut.depth_at(point)) }
 }
 
 pub fn Bench.obey(edit self, order: Order) {
   match order {
+    :press(brush, spot) => @press(brush, spot)
+    :drag(spot) => @drag(spot)
+    :release => @release()
+    :turn(yaw, pitch) => @turn(yaw, pitch)
     :start_with(shape) => @start_with(shape)
-    :turn(yaw, pitch) => @camera = @camera.turned(yaw, pitch)
   }
 }
 
-pub fn Bench.step(edit self) { @jelly.advance(seconds_per_step) }
+// Lets a sixtieth of a second pass. All kneading happens here.
+pub fn Bench.step(edit self) {
+  claim is_kneaded_from(@dough.clay, old @dough.clay)
+
+  var felt: Resistance? = none
+  if edit @activity is :stroking(under_way) {
+    felt = under_way.step(edit @dough)
+    @jelly.hold(under_way.hand, under_way.stretch(), seconds_per_step)
+    if under_way.is_over() { @finish() }
+  }
+
+  @glow.step(felt)
+  @jelly.advance(seconds_per_step)
+}
 
 pub fn Bench.report(self) -> Report {
-  Report { counts: @dough.clay.counts, size: @dough.clay.size }
+  claim result.counts == holes.count(@dough.clay.filled)
+  claim result.size == @dough.clay.filled.count(it => it)
+
+  Report { counts: @dough.clay.counts, size: @dough.clay.size, danger: @glow.danger() }
+}
+
+fn Bench.press(edit self, brush: Brush, spot: Spot) {
+  @finish()
+  axes = @camera.axes()
+  landing = aim.landing(@dough, axes, spot, brush.radius + 1.0) else {
+    @activity = :turning(spot)
+    return
+  }
+
+  @jelly.poke(landing, axes.toward * -8.0 - axes.up * 4.0)
+  @activity = :stroking(Stroke(brush, axes, landing))
+}
+
+fn Bench.drag(edit self, spot: Spot) {
+  match edit @activity {
+    :stroking(under_way) => under_way.follow(spot)
+    :turning(last) => {
+      @camera = @camera.turned((spot.x - last.x) * turning_rate, (last.y - spot.y) * turning_rate)
+      last = spot
+    }
+    else => {}
+  }
+}
+
+fn Bench.release(edit self) {
+  match edit @activity {
+    :stroking(under_way) => under_way.let_go()
+    else => @finish()
+  }
+}
+
+// A tool is aimed by the view that it was pressed in, so turning the view lifts it.
+fn Bench.turn(edit self, yaw: F64, pitch: F64) {
+  @finish()
+  @camera = @camera.turned(yaw, pitch)
 }
 
 fn Bench.start_with(edit self, shape: Shape) {
+  @finish()
   @dough = Lump.shaped(point => shape.depth_at(point))
   @camera = Camera {}
+  @glow = Glow()
   @jelly.poke(vec3(0.0, 8.0, 0.0), vec3(4.0, -26.0, 0.0))
 }
+
+fn Bench.finish(edit self) { @activity = :idle }

@@ -56,7 +56,7 @@ pub fn Stroke.step(edit self, edit dough: Lump) -> Resistance? {
     return none
   }
 
-  if not @drags() { @hand = aim.skin_under(dough, @axes, @pointer) else @goal() }
+  if not @drags() { @hand = @place_on_skin(dough) }
   motion = limited(@goal() - @hand, longest_move * (1.0 - 0.85 * @tension))
   hand = Hand { at: @hand, motion, toward: @axes.toward }
   felt = kneading.knead(edit dough, (cell, depth) => @brush.wish(hand, cell, depth))
@@ -72,6 +72,15 @@ pub fn Stroke.stretch(self) -> Point {
     :swell => @axes.toward * (0.3 + @tension)
     else => -@axes.toward * (0.3 + @tension)
   }
+}
+
+// A dent follows the skin down as it sinks. The others only rise or fall as they slide over it, or
+// a swelling would grow into a pillar.
+fn Stroke.place_on_skin(self, dough: Lump) -> Point {
+  level = @goal()
+  on_skin = aim.skin_under(dough, @axes, @pointer) else return level
+  if @brush.tool == :dent { return on_skin }
+  level + limited(on_skin - level, 2.0 * (level - @hand).length())
 }
 
 fn Stroke.drags(self) -> Bool { @brush.tool is :pull | :push }

@@ -51,5 +51,5 @@ test "smoothing rounds off an edge" {
 }
 
 test "a pointer that's dragged far off the page does no harm" {
-  _ = stroked(made(:doughnut), Tool.all[each(0..5)], vec2(9.0, 0.0), vec2(9000.0, -400.0), 5)
+  _ = stroked(made(:doughnut), Tool.all[each(0..6)], vec2(9.0, 0.0), vec2(9000.0, -400.0), 5)
 }

@@ -37,7 +37,7 @@ export fn Studio.picture(edit self, frame: Frame, is_still: Bool) -> Patch {
       x: pixel.x,
       y: pixel.y,
       nearness: seen.z,
-      color: light.solid(vertex, axes, @model.crowding),
+      color: @bench.glow.tint(light.solid(vertex, axes, @model.crowding), vertex.at),
     }
   })
 

@@ -1,0 +1,75 @@
+import test_tabs { BrowserTab, css, wait }
+import ./page_helpers {
+  caption, cells, choose, color, counts, open_page, pixel_of, point, press, release, shows_clay,
+}
+
+with test_tabs
+
+const pull_hint = "Grab the clay and drag, to draw it out."
+
+fn is_still_a_doughnuts_worth(tab: BrowserTab) -> Bool {
+  counts(tab) == "1 1 0" and cells(tab) == "2,992"
+}
+
+test "pulling draws the clay after the pointer, and stops when it's let go" {
+  tab = open_page()
+  press(tab, 7.0, 3.0)
+  point(tab, 11.0, 7.0)
+  release(tab)
+  expect shows_clay(tab, 11.0, 7.0) and caption(tab) == pull_hint
+  point(tab, 12.0, -4.0)
+  wait(600ms)
+  expect shows_clay(tab, 11.0, 7.0) and not shows_clay(tab, 12.0, -4.0)
+  expect is_still_a_doughnuts_worth(tab)
+}
+
+test "a pinched ring glows gold and won't tear, and the warning fades afterward" {
+  tab = open_page()
+  tab.click("Pinch")
+  press(tab, 6.4, 0.8)
+  wait(1200ms)
+  expect caption(tab) == "It won't tear. Any thinner, and this strand would snap."
+  expect shows_clay(tab, 6.4, 0.8) and color(tab, 6.4, 0.8).g > 180
+  expect not shows_clay(tab, 9.0, 0.8) and is_still_a_doughnuts_worth(tab)
+  release(tab)
+  wait(1s)
+  expect caption(tab) == "Press and hold, to squeeze the clay thin."
+}
+
+test "a hole that's swollen shut stays open" {
+  tab = open_page()
+  tab.click("Swell")
+  press(tab, 0.0, 0.0)
+  wait(1500ms)
+  expect caption(tab) == "It won't close. Any tighter, and this hole would be sealed."
+  expect shows_clay(tab, 2.0, 0.0) and is_still_a_doughnuts_worth(tab)
+}
+
+test "dragging the background turns the doughnut edge on" {
+  tab = open_page()
+  press(tab, -14.0, 13.0)
+  point(tab, -3.0, 13.0)
+  release(tab)
+  expect shows_clay(tab, 0.0, 0.0) and not shows_clay(tab, 6.5, 0.0)
+}
+
+test "a touch that's interrupted lets go of the tool, and the next one works" {
+  tab = open_page()
+  tab.click("Pinch")
+  (x, y) = pixel_of(tab, 6.4, 0.8)
+  tab.finger_down(css("canvas"), x, y)
+  tab.cancel_touch()
+  wait(1s)
+  expect caption(tab) == "Press and hold, to squeeze the clay thin."
+  tab.finger_down(css("canvas"), x, y)
+  wait(1s)
+  expect caption(tab).starts_with("It won't tear.")
+}
+
+test "the ring is as wide as the tool" {
+  tab = open_page()
+  tab.type("Tool size", "9")
+  point(tab, 0.0, 0.0)
+  ten_cells = pixel_of(tab, 10.0, 0.0).0 - pixel_of(tab, 0.0, 0.0).0
+  expect tab.bounding_box(css(".ring")).width.is_near(ten_cells, 1.0)
+}
