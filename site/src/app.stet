@@ -1,4 +1,5 @@
 import site
+import ./keys
 import ./ledger { Starters, Tally }
 import ./stage { Stage }
 import ./toolbox { Toolbox }
@@ -6,7 +7,7 @@ import ./toolbox { Toolbox }
 const config = site.Config { base: "./", wasm: ["site/src/studio/studio"] }
 
 view Page() {
-  <main class="dark">
+  <main class="dark" on.keydown={keys.press(event)}>
     <header>
       <h1>"Doughnut " <em>"into"</em> " Mug"</h1>
       <p>"Change anything about this lump, except the number of holes through it."</p>

@@ -20,8 +20,10 @@ pub fn press(event: PointerEvent) {
   if @pointers.count() == 1 and event.button == 0 {
     @holder = event.id
     session.send(:press(toolbox.brush, spot_of(event)))
-  } else {
-    let_go()
+  } else if @holder is not none {
+    // The first of two fingers wasn't meant to leave a mark.
+    @holder = none
+    session.send(:cancel)
   }
 }
 

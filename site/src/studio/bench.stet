@@ -1,5 +1,6 @@
 // All that's on the workbench, and what each of the page's orders does to it.
 import vectors { vec3 }
+import extra/undo
 import ../picture/camera { Camera, Spot }
 import ../picture/glow { Glow }
 import ../picture/jelly { Jelly }
@@ -16,20 +17,32 @@ pub type Order =
   | press(Brush, Spot)
   | drag(Spot)
   | release
+  | cancel
   | turn(yaw: F64, pitch: F64)
   | start_with(Shape)
+  | undo
+  | redo
 
 // What the page shows beside the picture.
-pub data Report { counts: Counts, size: Int, danger: Danger? = none }
+pub data Report {
+  counts: Counts,
+  size: Int,
+  danger: Danger? = none,
+  can_undo: Bool = false,
+  can_redo: Bool = false,
+}
 
 type Activity = idle | turning(Spot) | stroking(Stroke)
 
+// `before` is the lump as it was when the activity began, if that's one that can change it.
 pub type Bench {
   pub readonly dough: Lump,
   pub readonly camera: Camera = Camera {},
   pub readonly jelly: Jelly = Jelly(),
   pub readonly glow: Glow = Glow(),
   activity: Activity = :idle,
+  before: Lump? = none,
+  history: undo.History<Lump> = undo.History<Lump>.new(max_steps: 50),
 }
 
 pub const seconds_per_step = 1.0 / 60.0
@@ -46,6 +59,8 @@ pub fn Bench.obey(edit self, order: Order) {
     :press(brush, spot) => @press(brush, spot)
     :drag(spot) => @drag(spot)
     :release => @release()
+    :cancel => @cancel()
+    :undo | :redo => @travel(order == :undo)
     :turn(yaw, pitch) => @turn(yaw, pitch)
     :start_with(shape) => @start_with(shape)
   }
@@ -70,7 +85,13 @@ pub fn Bench.report(self) -> Report {
   claim result.counts == holes.count(@dough.clay.filled)
   claim result.size == @dough.clay.filled.count(it => it)
 
-  Report { counts: @dough.clay.counts, size: @dough.clay.size, danger: @glow.danger() }
+  Report {
+    counts: @dough.clay.counts,
+    size: @dough.clay.size,
+    danger: @glow.danger(),
+    can_undo: @history.can_undo() or @before is not none,
+    can_redo: @history.can_redo() and @before is none,
+  }
 }
 
 fn Bench.press(edit self, brush: Brush, spot: Spot) {
@@ -81,6 +102,7 @@ fn Bench.press(edit self, brush: Brush, spot: Spot) {
     return
   }
 
+  @before = @dough
   @jelly.poke(landing, axes.toward * -8.0 - axes.up * 4.0)
   @activity = :stroking(Stroke(brush, axes, landing))
 }
@@ -111,10 +133,29 @@ fn Bench.turn(edit self, yaw: F64, pitch: F64) {
 
 fn Bench.start_with(edit self, shape: Shape) {
   @finish()
-  @dough = Lump.shaped(point => shape.depth_at(point))
+  @history.change(edit @dough, it => it = Lump.shaped(point => shape.depth_at(point)))
   @camera = Camera {}
   @glow = Glow()
   @jelly.poke(vec3(0.0, 8.0, 0.0), vec3(4.0, -26.0, 0.0))
 }
 
-fn Bench.finish(edit self) { @activity = :idle }
+fn Bench.travel(edit self, is_backward: Bool) {
+  @finish()
+  has_moved = if is_backward { @history.undo(edit @dough) } else { @history.redo(edit @dough) }
+  if not has_moved { return }
+  @glow = Glow()
+  @jelly.poke(vec3(0.0, 8.0, 0.0), vec3(-9.0, 0.0, 0.0))
+}
+
+// Ends the activity, and makes all that it did one step for Undo.
+fn Bench.finish(edit self) {
+  @activity = :idle
+  if @before.take() is some(earlier) and earlier != @dough { @history.record(earlier) }
+}
+
+// Ends the activity as if it had never begun.
+fn Bench.cancel(edit self) {
+  @activity = :idle
+  @glow = Glow()
+  if @before.take() is some(earlier) { @dough = earlier }
+}

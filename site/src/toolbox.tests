@@ -1,0 +1,63 @@
+import test_tabs { css, wait }
+
+import ./page_helpers {
+  caption, choose, counts, open_page, pixel_of, point, press, release, shows_clay,
+}
+
+with test_tabs
+
+test "a stroke is one step of Undo, and so is a fresh start" {
+  tab = open_page()
+  expect tab.is_disabled("Undo") and tab.is_disabled("Redo")
+  press(tab, 7.0, 3.0)
+  point(tab, 11.0, 7.0)
+  release(tab)
+  choose(tab, "Ball")
+  choose(tab, "Ball")
+  choose(tab, "Undo")
+  expect counts(tab) == "1 1 0" and shows_clay(tab, 11.0, 7.0)
+  choose(tab, "Undo")
+  expect not shows_clay(tab, 11.0, 7.0) and tab.is_disabled("Undo")
+  choose(tab, "Redo")
+  expect shows_clay(tab, 11.0, 7.0)
+}
+
+test "Escape or Undo in the middle of a stroke takes it back, and the rest of the drag does nothing" {
+  tab = open_page()
+  press(tab, 7.0, 3.0)
+  point(tab, 11.0, 7.0)
+  wait(400ms)
+  expect shows_clay(tab, 11.0, 7.0)
+  tab.press(each("escape", "ctrl+z"))
+  point(tab, 11.5, 7.5)
+  release(tab)
+  expect not shows_clay(tab, 11.0, 7.0) and tab.is_disabled("Undo")
+}
+
+test "a second finger turns the view, and takes back what the first one did" {
+  tab = open_page()
+  tab.click("Dent")
+  (x, y) = pixel_of(tab, -6.5, 0.0)
+  (far, _) = pixel_of(tab, 4.5, 0.0)
+  tab.finger_down(css("canvas"), x, y)
+  wait(200ms)
+  tab.finger_down(css("canvas"), x, y + 60.0, finger: 2)
+  tab.finger_move(css("canvas"), far, y)
+  tab.finger_move(css("canvas"), far, y + 60.0, finger: 2)
+  tab.finger_up()
+  tab.finger_up(finger: 2)
+  wait(200ms)
+  expect shows_clay(tab, 0.0, 0.0) and not shows_clay(tab, 6.5, 0.0) and tab.is_disabled("Undo")
+}
+
+test "keys pick a tool, size it and turn the view, but leave the slider its arrows" {
+  tab = open_page()
+  tab.press("3")
+  tab.press("]")
+  expect caption(tab) == "Press and hold, to sink a hollow." and tab.value("Tool size") == "5"
+  for _ in 0..8 { tab.press("left") }
+  wait(100ms)
+  expect shows_clay(tab, 0.0, 0.0) and not shows_clay(tab, 6.5, 0.0)
+  tab.press_in("Tool size", "right")
+  expect tab.value("Tool size") == "6"
+}
