@@ -88,6 +88,9 @@ canvas { position: absolute; inset: 0; width: 100%; height: 100%; touch-action: 
 .tools { display: grid; grid-template-columns: 1fr 1fr; gap: 0.35rem }
 .tools button { flex-direction: column; gap: 0.15rem; height: auto; padding: 0.5rem 0 0.4rem }
 .tools svg { width: 1.3rem; height: 1.3rem }
+.cutting { --clay: #ff8fb3 }
+.cutting h2 { color: var(--clay) }
+.ring.cutting { border: 2px dashed white }
 .size { color: var(--mist) }
 main button[aria-pressed="true"]:not(:disabled), main button[aria-pressed="true"]:hover { color: #2a130c; background: var(--clay) }
 

@@ -12,7 +12,9 @@ pub type Shortcut = pick(Tool) | resize(Int) | send(Order)
 // An arrow key turns the view by this many radians.
 const nudge = 0.15
 
-pub const commands: List<Command<Shortcut>> = Tool.all.map(picking) + [
+const all_tools = tools.kneading_tools + tools.cutting_tools
+
+pub const commands: List<Command<Shortcut>> = List.filled_by(all_tools.size, picking) + [
   Command { id: :resize(-1), label: "Smaller tool", keys: "[" },
   Command { id: :resize(1), label: "Larger tool", keys: "]" },
   Command { id: :send(:turn(-nudge, 0.0)), label: "Turn left", keys: "left" },
@@ -24,8 +26,9 @@ pub const commands: List<Command<Shortcut>> = Tool.all.map(picking) + [
   Command { id: :send(:cancel), label: "Call off a move", keys: "escape" },
 ]
 
-fn picking(tool: Tool) -> Command<Shortcut> {
-  Command { id: :pick(tool), label: words.tool_name(tool), keys: "{Int(tool) + 1}" }
+fn picking(place: Int) -> Command<Shortcut> {
+  tool = all_tools[place]
+  Command { id: :pick(tool), label: words.tool_name(tool), keys: "{place + 1}" }
 }
 
 var listener = shortcuts.Listener()

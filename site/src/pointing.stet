@@ -19,7 +19,7 @@ pub fn press(event: PointerEvent) {
   @place = (event.x, event.y)
   if @pointers.count() == 1 and event.button == 0 {
     @holder = event.id
-    session.send(:press(toolbox.brush, spot_of(event)))
+    session.send(:press(toolbox.tool, toolbox.radius, spot_of(event)))
   } else if @holder is not none {
     // The first of two fingers wasn't meant to leave a mark.
     @holder = none

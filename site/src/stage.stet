@@ -34,8 +34,9 @@ view Ring() {
 
   <div
     class="ring"
+    class.cutting={toolbox.tool is not :knead(_)}
     style.left="{x}px"
     style.top="{y}px"
-    style.width="{200.0 * toolbox.brush.radius / span}cqmin"
+    style.width="{200.0 * toolbox.radius / span}cqmin"
   ></div>
 }

@@ -1,15 +1,16 @@
 // The choice of tool, and its size.
 import icons { Icon }
 import ./session
-import ./shaping/tools { Brush, Tool }
+import ./shaping/tools { Tool }
 import ./words
 
 const largest_size = 9
 
-pub var tool = Tool.pull
+pub var tool = Tool.knead(:pull)
 var size = 4
 
-pub live brush = Brush { tool: @tool, radius: 1.4 + 0.4 * F64(@size) }
+// This is in cell widths. The punch and the glue are finer than a hand.
+pub live radius = (1.4 + 0.4 * F64(@size)) * if @tool is :knead(_) { 1.0 } else { 0.6 }
 
 pub fn pick(chosen: Tool) { @tool = chosen }
 
@@ -19,7 +20,11 @@ pub view Toolbox() {
   <aside class="toolbox">
     <section>
       <h2>"Knead"</h2>
-      <ToolButtons choices={Tool.all}/>
+      <ToolButtons choices={tools.kneading_tools}/>
+    </section>
+    <section class="cutting">
+      <h2>"Break the rules"</h2>
+      <ToolButtons choices={tools.cutting_tools}/>
     </section>
     // The slider keeps its arrow keys, which would otherwise turn the view.
     <label class="size">
@@ -45,7 +50,7 @@ pub view Toolbox() {
 
 view ToolButtons(choices: [Tool]) {
   <div class="tools">
-    for choice in choices {
+    for i, choice in choices key i {
       <button aria-pressed={choice == @tool} on.click={pick(choice)}>
         <Icon name={icon(choice)}/>
         {words.tool_name(choice)}
@@ -56,11 +61,13 @@ view ToolButtons(choices: [Tool]) {
 
 fn icon(of: Tool) -> icons.Drawing {
   match of {
-    :pull => icons.hand_grab
-    :push => icons.hand
-    :dent => icons.arrow_down_to_dot
-    :pinch => icons.shrink
-    :swell => icons.expand
-    :smooth => icons.waves
+    :knead(:pull) => icons.hand_grab
+    :knead(:push) => icons.hand
+    :knead(:dent) => icons.arrow_down_to_dot
+    :knead(:pinch) => icons.shrink
+    :knead(:swell) => icons.expand
+    :knead(:smooth) => icons.waves
+    :punch => icons.drill
+    :glue => icons.pipette
   }
 }

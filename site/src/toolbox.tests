@@ -1,7 +1,7 @@
 import test_tabs { css, wait }
 
 import ./page_helpers {
-  caption, choose, counts, open_page, pixel_of, point, press, release, shows_clay,
+  caption, cells, choose, counts, open_page, pixel_of, point, press, release, shows_clay,
 }
 
 with test_tabs
@@ -60,4 +60,31 @@ test "keys pick a tool, size it and turn the view, but leave the slider its arro
   expect shows_clay(tab, 0.0, 0.0) and not shows_clay(tab, 6.5, 0.0)
   tab.press_in("Tool size", "right")
   expect tab.value("Tool size") == "6"
+}
+
+test "the punch and the glue change the counts, and Undo changes them back" {
+  tab = open_page()
+  tab.click("Punch")
+  press(tab, 6.4, 0.0)
+  release(tab)
+  expect counts(tab) == "1 2 0" and cells(tab) < "2,992" and not shows_clay(tab, 6.4, 0.0)
+  expect tab.name_of(css("canvas")) == "Clay with 1 piece, 2 tunnels and 0 cavities"
+  choose(tab, "Undo")
+  expect counts(tab) == "1 1 0" and cells(tab) == "2,992"
+
+  tab.click("Glue")
+  press(tab, 0.0, 6.0)
+  point(tab, 0.0, -6.0)
+  release(tab)
+  expect counts(tab) == "1 2 0" and cells(tab) > "2,992" and shows_clay(tab, 0.0, 0.0)
+}
+
+test "picking the punch in the middle of a pull doesn't turn the pull into a cut" {
+  tab = open_page()
+  press(tab, 4.0, 0.0)
+  tab.press("7")
+  point(tab, 12.0, 0.0)
+  release(tab)
+  expect caption(tab) == "Click to punch right through, or drag to cut."
+  expect counts(tab) == "1 1 0" and cells(tab) == "2,992"
 }

@@ -5,21 +5,25 @@ import ./shaping/tools { Tool }
 import ./studio/bench { Report }
 
 pub table tool_name(tool: Tool) -> Str {
-  :pull   => "Pull"
-  :push   => "Push"
-  :dent   => "Dent"
-  :pinch  => "Pinch"
-  :swell  => "Swell"
-  :smooth => "Smooth"
+  :knead(:pull)   => "Pull"
+  :knead(:push)   => "Push"
+  :knead(:dent)   => "Dent"
+  :knead(:pinch)  => "Pinch"
+  :knead(:swell)  => "Swell"
+  :knead(:smooth) => "Smooth"
+  :punch          => "Punch"
+  :glue           => "Glue"
 }
 
 table tool_hint(tool: Tool) -> Str {
-  :pull   => "Grab the clay and drag, to draw it out."
-  :push   => "Drag into the clay, to shove it aside."
-  :dent   => "Press and hold, to sink a hollow."
-  :pinch  => "Press and hold, to squeeze the clay thin."
-  :swell  => "Press and hold, to gather clay from the rest of the lump."
-  :smooth => "Rub the clay, to round off its bumps."
+  :knead(:pull)   => "Grab the clay and drag, to draw it out."
+  :knead(:push)   => "Drag into the clay, to shove it aside."
+  :knead(:dent)   => "Press and hold, to sink a hollow."
+  :knead(:pinch)  => "Press and hold, to squeeze the clay thin."
+  :knead(:swell)  => "Press and hold, to gather clay from the rest of the lump."
+  :knead(:smooth) => "Rub the clay, to round off its bumps."
+  :punch          => "Click to punch right through, or drag to cut."
+  :glue           => "Drag from the clay, to bridge a gap or fill a hole."
 }
 
 table warning(danger: Danger) -> Str {
@@ -32,6 +36,10 @@ table warning(danger: Danger) -> Str {
 // The line under the picture.
 pub fn caption(report: Report, tool: Tool) -> Text {
   if report.danger is some(danger) { return warning(danger) }
+  if report.size == 0 {
+    return "There's no clay left. Undo, glue some on, or start again."
+  }
+
   tool_hint(tool)
 }
 

@@ -2,10 +2,15 @@
 import ../rules/grid { Cell, Point, position, steps }
 import ./field { fade }
 
-pub type Tool = pull | push | dent | pinch | swell | smooth
+pub type Kneader = pull | push | dent | pinch | swell | smooth
+
+pub type Tool = knead(Kneader) | punch | glue
+
+pub const kneading_tools: List<Tool> = Kneader.all.map(kneader => Tool.knead(kneader))
+pub const cutting_tools: List<Tool> = [:punch, :glue]
 
 // `radius` is in cell widths.
-pub data Brush { tool: Tool, radius: F64 }
+pub data Brush { tool: Kneader, radius: F64 }
 
 // Where a tool is, how far it's going in this step, and the way back to the person's eye.
 pub data Hand { at: Point, motion: Point, toward: Point }

@@ -28,10 +28,12 @@ pub fn nearest_clay(dough: Lump, axes: Axes, point: Point) -> Point? {
   position(nearest)
 }
 
-// Where a tool that's pressed at this spot lands. It's none if there's no clay within its reach.
+// Where a tool that's pressed at this spot lands. It's none if there's no clay within its reach,
+// unless there's none left at all, so that glue can start again from nothing.
 pub fn landing(dough: Lump, axes: Axes, spot: Spot, reach: F64) -> Point? {
   if skin_under(dough, axes, spot) is some(point) { return point }
-  beside = axes.seen(try nearest_clay(dough, axes, axes.point_at(spot, 0.0)))
+  level = axes.point_at(spot, 0.0)
+  beside = axes.seen(nearest_clay(dough, axes, level) else level)
   if (beside.xy() - spot).length() > reach { return none }
   axes.point_at(spot, beside.z)
 }

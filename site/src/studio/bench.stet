@@ -9,12 +9,13 @@ import ../rules/holes { Counts }
 import ../shaping/lump { Lump }
 import ../shaping/rubber { Danger, Resistance }
 import ../shaping/shapes { Shape }
-import ../shaping/tools { Brush }
+import ../shaping/tools { Brush, Tool }
 import ./aim
+import ./cut { Cut }
 import ./stroke { Stroke }
 
 pub type Order =
-  | press(Brush, Spot)
+  | press(tool: Tool, radius: F64, spot: Spot)
   | drag(Spot)
   | release
   | cancel
@@ -32,7 +33,7 @@ pub data Report {
   can_redo: Bool = false,
 }
 
-type Activity = idle | turning(Spot) | stroking(Stroke)
+type Activity = idle | turning(Spot) | stroking(Stroke) | cutting(Cut)
 
 // `before` is the lump as it was when the activity began, if that's one that can change it.
 pub type Bench {
@@ -55,14 +56,28 @@ pub fn Bench.new() -> Bench {
 }
 
 pub fn Bench.obey(edit self, order: Order) {
+  claim if not is_deliberate(order, old @activity) { identical(@dough, old @dough) }
+  claim if @activity is :cutting(_) {
+    old @activity is :cutting(_) or order is :press(:punch | :glue, _, _)
+  }
+
   match order {
-    :press(brush, spot) => @press(brush, spot)
+    :press(tool, radius, spot) => @press(tool, radius, spot)
     :drag(spot) => @drag(spot)
     :release => @release()
     :cancel => @cancel()
     :undo | :redo => @travel(order == :undo)
     :turn(yaw, pitch) => @turn(yaw, pitch)
     :start_with(shape) => @start_with(shape)
+  }
+}
+
+// These orders may put other clay on the bench. No other order changes it at all.
+spec fn is_deliberate(order: Order, activity: Activity) -> Bool {
+  match order {
+    :press(:punch | :glue, _, _) | :start_with(_) | :undo | :redo | :cancel => true
+    :drag(_) => activity is :cutting(_)
+    else => false
   }
 }
 
@@ -94,22 +109,32 @@ pub fn Bench.report(self) -> Report {
   }
 }
 
-fn Bench.press(edit self, brush: Brush, spot: Spot) {
+fn Bench.press(edit self, tool: Tool, radius: F64, spot: Spot) {
   @finish()
   axes = @camera.axes()
-  landing = aim.landing(@dough, axes, spot, brush.radius + 1.0) else {
+  landing = aim.landing(@dough, axes, spot, radius + 2.0) else {
     @activity = :turning(spot)
     return
   }
 
   @before = @dough
   @jelly.poke(landing, axes.toward * -8.0 - axes.up * 4.0)
-  @activity = :stroking(Stroke(brush, axes, landing))
+  if tool is :knead(kneader) {
+    @activity = :stroking(Stroke(Brush { tool: kneader, radius }, axes, landing))
+  } else {
+    begun = Cut(@dough, axes, landing, radius, tool == :glue)
+    @dough = begun.outcome()
+    @activity = :cutting(begun)
+  }
 }
 
 fn Bench.drag(edit self, spot: Spot) {
   match edit @activity {
     :stroking(under_way) => under_way.follow(spot)
+    :cutting(under_way) => {
+      under_way.follow(spot)
+      @dough = under_way.outcome()
+    }
     :turning(last) => {
       @camera = @camera.turned((spot.x - last.x) * turning_rate, (last.y - spot.y) * turning_rate)
       last = spot

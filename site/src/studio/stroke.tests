@@ -1,12 +1,12 @@
 import vectors { vec2, vec3 }
 import ../picture/camera { Camera }
 import ../shaping/helpers { keeps_the_rules, made }
-import ../shaping/tools { Tool }
+import ../shaping/tools { Kneader }
 
 const head_on = Camera { yaw: 0.0, pitch: 0.0 }.axes()
 
 // Presses at one spot, moves to another, waits for some steps, and lets go.
-fn stroked(before: Lump, tool: Tool, from: Spot, to: Spot, steps: Int) -> Lump {
+fn stroked(before: Lump, tool: Kneader, from: Spot, to: Spot, steps: Int) -> Lump {
   var dough = copy before
   landing = aim.landing(dough, head_on, from, 3.0) else panic("the stroke starts near the clay")
   var stroke = Stroke(Brush { tool, radius: 3.0 }, head_on, landing)
@@ -51,5 +51,5 @@ test "smoothing rounds off an edge" {
 }
 
 test "a pointer that's dragged far off the page does no harm" {
-  _ = stroked(made(:doughnut), Tool.all[each(0..6)], vec2(9.0, 0.0), vec2(9000.0, -400.0), 5)
+  _ = stroked(made(:doughnut), Kneader.all[each(0..6)], vec2(9.0, 0.0), vec2(9000.0, -400.0), 5)
 }

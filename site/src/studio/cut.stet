@@ -1,0 +1,49 @@
+// One press of the punch or the glue. It keeps up with the pointer, since nothing resists it.
+import ../picture/camera { Axes, Spot }
+import ../rules/grid { Point, room_radius }
+import ../shaping/field { limited }
+import ../shaping/lump { Lump }
+import ../shaping/surgery { Trail }
+import ./aim
+
+pub type Cut { is_glue: Bool, radius: F64, axes: Axes, original: Lump, trail: Trail, tip: Point }
+
+// The glue looks for the nearest clay each time that it has gone this far.
+const stride = 2.0
+
+pub fn Cut.new(original: Lump, axes: Axes, landing: Point, radius: F64, is_glue: Bool) -> Cut {
+  var cut = Cut { is_glue, radius, axes, original, trail: Trail(), tip: landing }
+  cut.extend_to(landing)
+  cut
+}
+
+pub fn Cut.follow(edit self, pointer: Spot) {
+  from = @axes.seen(@tip).xy()
+  to = @axes.seen(limited(@axes.point_at(pointer, 0.0), 2.0 * room_radius)).xy()
+  strides = ((to - from).length() / stride).ceil().to_int_clamped(0, 100)
+  for done in 1..=strides {
+    ahead = @axes.point_at(from.mix(to, F64(done) / F64(strides)), @tip.dot(@axes.toward))
+    @extend_to(if @is_glue { @clinging(ahead) } else { ahead })
+  }
+}
+
+pub fn Cut.outcome(self) -> Lump {
+  if @is_glue { surgery.glued(@original, @trail) } else { surgery.punched(@original, @trail) }
+}
+
+// Glue drifts toward or away from the eye, to meet the clay that it looks as if it's touching.
+fn Cut.clinging(self, ahead: Point) -> Point {
+  nearest = aim.nearest_clay(@original, @axes, ahead) else return ahead
+  drift = @axes.toward * (nearest - ahead).dot(@axes.toward)
+  ahead + limited(drift, 1.5 * (ahead - @tip).length())
+}
+
+fn Cut.extend_to(edit self, next: Point) {
+  if @is_glue {
+    @trail.add_rope(@tip, next, @radius)
+  } else {
+    @trail.add_slot(@tip, next, @radius, @axes.toward)
+  }
+
+  @tip = next
+}

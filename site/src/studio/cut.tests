@@ -1,0 +1,49 @@
+import vectors { vec2, vec3 }
+
+import ../picture/camera { Camera }
+import ../shaping/helpers { made, recount }
+
+const head_on = Camera { yaw: 0.0, pitch: 0.0 }.axes()
+const overhead = Camera { yaw: 0.0 }.turned(0.0, 9.0).axes()
+
+fn traced(
+  dough: Lump,
+  path: [Spot],
+  radius: F64,
+  is_glue: Bool = false,
+  axes: Axes = head_on,
+) -> Lump {
+  landing = aim.landing(dough, axes, path[0], 9.0) else panic("the path starts near the clay")
+  var cut = Cut(dough, axes, landing, radius, is_glue)
+  for spot in path { cut.follow(spot) }
+  cut.outcome()
+}
+
+test "the punch makes a tunnel, opens a ring, cuts it in two and opens a cavity" {
+  expect recount(traced(made(:ball), [vec2(0.0, 0.0)], 1.8)) == (1, 1, 0)
+  expect recount(traced(made(:doughnut), [vec2(11.0, 0.0), vec2(0.0, 0.0)], 1.8)) == (1, 0, 0)
+  expect recount(traced(made(:doughnut), [vec2(11.0, 0.0), vec2(-900.0, 0.0)], 1.8)) == (2, 0, 0)
+  expect recount(traced(made(:coconut), [vec2(0.0, 0.0)], 1.8)) == (1, 1, 0)
+}
+
+test "glue plugs a hole, bridges one, and adds a handle" {
+  expect recount(traced(made(:doughnut), [vec2(-0.6, 0.0), vec2(0.6, 0.0)], 3.0, is_glue: true))
+    == (1, 0, 0)
+  expect recount(traced(made(:doughnut), [vec2(-6.0, 0.0), vec2(6.0, 0.0)], 1.8, is_glue: true))
+    == (1, 2, 0)
+  arch = [vec2(5.0, 4.5), vec2(12.0, 4.0), vec2(12.0, -4.0), vec2(5.0, -4.5)]
+  expect recount(traced(made(:ball), arch, 1.8, is_glue: true)) == (1, 1, 0)
+}
+
+test "a lid that's glued over the mug seals a cavity" {
+  zigzag = [vec2(-9.0, 2.0), vec2(0.5, 2.0), vec2(0.5, -2.0), vec2(-9.0, -2.0)]
+  expect recount(traced(made(:mug), zigzag, 3.0, is_glue: true, axes: overhead)) == (1, 1, 1)
+}
+
+test "a crumb that the punch leaves is cleared, but a tiny cavity far from it is kept" {
+  pea = Lump.shaped(point => 2.1 - point.length())
+  expect traced(pea, [vec2(-1.7, 0.0)], 3.0).clay.size == 0
+  bubble =
+    Lump.shaped(point => min(7.0 - point.length(), (point - vec3(4.0, 0.0, 0.0)).length() - 0.6))
+  expect recount(traced(bubble, [vec2(-3.0, 0.0)], 1.8)) == (1, 1, 1)
+}
