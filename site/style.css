@@ -58,6 +58,8 @@ canvas { position: absolute; inset: 0; width: 100%; height: 100%; touch-action: 
   pointer-events: none;
 }
 
+.looks { position: absolute; top: 1.5rem; left: 50%; translate: -50%; flex-wrap: nowrap }
+
 .caption { position: absolute; inset: auto 1rem 1.1rem; text-align: center; pointer-events: none }
 .caption small { display: block; color: var(--mist) }
 

@@ -1,6 +1,8 @@
 // Puts the studio's picture on the 2D canvas.
 import browser
+import math
 import ./picture/camera { Frame }
+import ./picture/model { Picture, Wire }
 import ./picture/raster { Patch }
 
 // Every pixel of the clay is worked out on the processor, so a large screen gets fewer than it has.
@@ -17,10 +19,28 @@ pub fn fit(element: HTMLCanvasElement) -> Frame {
   Frame { width: F64(width), height: F64(height) }
 }
 
-pub fn draw(pen: CanvasRenderingContext2D, clay: Patch) {
+pub fn draw(pen: CanvasRenderingContext2D, picture: Picture) {
+  clay = picture.clay
   pen.clear_rect(0, 0, pen.canvas.width, pen.canvas.height)
   pen.put_image_data(ImageData(clay.bytes, clay.width, clay.height), clay.left, clay.top)
   draw_shadow(pen, clay)
+  draw_wires(pen, picture.wires)
+}
+
+fn draw_wires(pen: CanvasRenderingContext2D, wires: [Wire]) {
+  // The cage round a cavity has so many wires that they have to be fine.
+  thickness = F64(min(pen.canvas.width, pen.canvas.height)) / 150.0
+  pen.line_width = if wires.size > 600 { thickness / 4.0 } else { thickness }
+  pen.line_cap = :round
+  pen.stroke_style = "#b6ffd9"
+  pen.begin_path()
+  for wire in wires {
+    pen.move_to(wire.from.x, wire.from.y)
+    pen.line_to(wire.to.x, wire.to.y)
+    if wire.from == wire.to { pen.arc(wire.to.x, wire.to.y, thickness / 2.0, 0, math.tau) }
+  }
+
+  pen.stroke()
 }
 
 fn draw_shadow(pen: CanvasRenderingContext2D, clay: Patch) {

@@ -2,6 +2,7 @@
 // result and keeps the report for the views.
 import browser
 import ./canvas
+import ./picture/model { Look }
 import ./rules/holes { Counts }
 import ./studio/bench { Order, Report }
 import ./studio/studio
@@ -10,9 +11,12 @@ import ./studio/studio
 const most_steps_a_frame = 3
 
 var orders: List<Order> = []
+pub var look = Look.skin
 pub var report = Report { counts: Counts { pieces: 0, tunnels: 0, cavities: 0 }, size: 0 }
 
 pub fn send(order: Order) { @orders.push(order) }
+
+pub fn show(chosen: Look) { @look = chosen }
 
 pub fn run(element: HTMLCanvasElement) {
   pen = element.get_context("2d") else return
@@ -24,7 +28,7 @@ pub fn run(element: HTMLCanvasElement) {
     if not @orders.is_empty() { @orders.clear() }
     if latest != @report { @report = latest }
     is_still = Window.matches_media("(prefers-reduced-motion: reduce)")
-    canvas.draw(pen, workshop.picture(canvas.fit(element), is_still))
+    canvas.draw(pen, workshop.picture(canvas.fit(element), @look, is_still))
 
     now = await Window.next_frame()
     steps_due += (now - last_frame) / 1000.0 / bench.seconds_per_step

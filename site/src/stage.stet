@@ -1,6 +1,7 @@
 // The canvas, with the tool's ring over it and a caption below.
 import browser
 import ./picture/camera { span }
+import ./picture/model { Look }
 import ./pointing
 import ./session
 import ./toolbox
@@ -22,11 +23,22 @@ pub view Stage() {
       on.contextmenu.prevent={}
     ></canvas>
     <Ring/>
+    <Looks/>
     <div class="caption">
       <p role="status" data-danger={@danger?.name}>{words.caption(session.report, toolbox.tool)}</p>
-      <small>"Drag the background to turn it round."</small>
+      <small>{words.look_hint(session.look)}</small>
     </div>
   </section>
+}
+
+view Looks() {
+  <div class="looks choices" role="group" aria-label="How to show the clay">
+    for look in Look.all {
+      <button class="small" aria-pressed={look == session.look} on.click={session.show(look)}>
+        {look.label}
+      </button>
+    }
+  </div>
 }
 
 view Ring() {

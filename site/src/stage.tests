@@ -73,3 +73,37 @@ test "the ring is as wide as the tool" {
   ten_cells = pixel_of(tab, 10.0, 0.0).0 - pixel_of(tab, 0.0, 0.0).0
   expect tab.bounding_box(css(".ring")).width.is_near(ten_cells, 1.0)
 }
+
+// How many separate times a line across the middle of the canvas meets the green core.
+fn core_crossings(tab: BrowserTab) -> Int {
+  (left, y) = pixel_of(tab, -11.0, 0.0)
+  is_green = List.filled_by(125, n => tab.color_at(css("canvas"), left + 3.0 * F64(n), y).g > 200)
+  List.filled_by(124, n => is_green[n + 1] and not is_green[n]).count(it => it)
+}
+
+test "the X-ray shows a loop inside the doughnut" {
+  tab = open_page()
+  choose(tab, "X-ray")
+  expect core_crossings(tab) == 2 and not shows_clay(tab, 0.0, 0.0)
+}
+
+test "the cells make the same shape as the skin, but in facets" {
+  tab = open_page()
+  choose(tab, "Cells")
+  expect shows_clay(tab, 6.5, 0.0) and not shows_clay(tab, 0.0, 0.0)
+  reds = List.filled_by(12, n => color(tab, 5.5 + 0.15 * F64(n), 0.0).r)
+  expect List.filled_by(11, n => (reds[n + 1] - reds[n]).abs()).count(jump => jump > 20) >= 2
+}
+
+test "the skin quivers by itself, unless less motion was asked for" {
+  tab = open_page()
+  is_reduced = each(false, true)
+  tab.set_reduced_motion(is_reduced)
+  var outlines = Set<List<Int>>()
+  for _ in 0..3 {
+    wait(300ms)
+    _ = outlines.add(List.filled_by(12, n => color(tab, 9.5 + 0.06 * F64(n), 0.0).a))
+  }
+
+  expect (outlines.size == 1) == is_reduced
+}

@@ -1,4 +1,5 @@
 // What the page says.
+import ./picture/model { Look }
 import ./rules/holes { Counts }
 import ./shaping/rubber { Danger }
 import ./shaping/tools { Tool }
@@ -24,6 +25,12 @@ table tool_hint(tool: Tool) -> Str {
   :knead(:smooth) => "Rub the clay, to round off its bumps."
   :punch          => "Click to punch right through, or drag to cut."
   :glue           => "Drag from the clay, to bridge a gap or fill a hole."
+}
+
+pub table look_hint(look: Look) -> Str {
+  :skin  => "Drag the background to turn it round."
+  :cells => "A cell may change only if the clay beside it is one patch, and so is the air."
+  :x_ray => "The green core is what's left when every cell that can go has gone."
 }
 
 table warning(danger: Danger) -> Str {
