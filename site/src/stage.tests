@@ -28,7 +28,7 @@ test "a pinched ring glows gold and won't tear, and the warning fades afterward"
   tab.click("Pinch")
   press(tab, 6.4, 0.8)
   wait(1200ms)
-  expect caption(tab) == "It won't tear. Any thinner, and this strand would snap."
+  expect caption(tab) == "It won't tear. Going on would snap this strand."
   expect shows_clay(tab, 6.4, 0.8) and color(tab, 6.4, 0.8).g > 180
   expect not shows_clay(tab, 9.0, 0.8) and is_still_a_doughnuts_worth(tab)
   release(tab)
@@ -41,7 +41,7 @@ test "a hole that's swollen shut stays open" {
   tab.click("Swell")
   press(tab, 0.0, 0.0)
   wait(1500ms)
-  expect caption(tab) == "It won't close. Any tighter, and this hole would be sealed."
+  expect caption(tab) == "It won't close. Going on would seal this hole."
   expect shows_clay(tab, 2.0, 0.0) and is_still_a_doughnuts_worth(tab)
 }
 

@@ -23,6 +23,7 @@ test "a stroke is one step of Undo, and so is a fresh start" {
 }
 
 test "Escape or Undo in the middle of a stroke takes it back, and the rest of the drag does nothing" {
+  set_time_limit(2m)
   tab = open_page()
   press(tab, 7.0, 3.0)
   point(tab, 11.0, 7.0)

@@ -34,9 +34,9 @@ pub table look_hint(look: Look) -> Str {
 }
 
 table warning(danger: Danger) -> Str {
-  :tear     => "It won't tear. Any thinner, and this strand would snap."
+  :tear     => "It won't tear. Going on would snap this strand."
   :puncture => "It won't break through. That would put a hole in this wall."
-  :seal     => "It won't close. Any tighter, and this hole would be sealed."
+  :seal     => "It won't close. Going on would seal this hole."
   :weld     => "They won't stick. If these two parts met, they'd make a new join."
 }
 

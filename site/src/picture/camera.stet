@@ -6,7 +6,7 @@ import ../rules/grid { Point }
 
 pub type Spot = Vec2<F64>
 
-pub data Camera { yaw: F64 = -0.3, pitch: F64 = 0.42 }
+pub data Camera { yaw: F64 = -0.18, pitch: F64 = 0.36 }
 
 // The directions that point right, up and out of the screen.
 pub data Axes { right: Point, up: Point, toward: Point }

@@ -44,7 +44,25 @@ pub fn of(dough: Lump) -> Mesh {
     for others in tetrahedra { cut(filled, numbers, cell, others, edit mesh.triangles) }
   }
 
+  for _ in 0..2 { mesh.relax() }
   mesh
+}
+
+// Moves each vertex to the middle of the triangles round it, which irons out the grid's grain.
+fn Mesh.relax(edit self) {
+  zero = Point.zero()
+  var sums = List.filled(@vertices.size, (zero, zero, 0.0))
+  for (a, b, c) in @triangles {
+    at = @vertices[a].at + @vertices[b].at + @vertices[c].at
+    normal = @vertices[a].normal + @vertices[b].normal + @vertices[c].normal
+    for corner in [a, b, c] {
+      edit sum = sums[corner]
+      sum = (sum.0 + at, sum.1 + normal, sum.2 + 3.0)
+    }
+  }
+
+  @vertices =
+    sums.map(((at, normal, count)) => Vertex { at: at / count, normal: normal.normalize_or_zero() })
 }
 
 fn edge(inner: Int, outer: Int) -> Int { inner * cell_count + outer }

@@ -24,8 +24,10 @@ data Snag { cell: Cell, danger: Danger }
 // How freely each cell may lose and gain clay, from 0 to 1.
 pub type Rubber { snags: List<Snag>, may_lose: List<F32>, may_gain: List<F32> }
 
-// How much further than the real step the rehearsal goes.
-const margin = 0.55
+// How much further than the real step a rehearsal goes. A hole is given more room, so that it can
+// still be seen through from a little to one side.
+const narrow_margin = 0.55
+const hole_margin = 1.35
 
 // The clay is rigid this near to a snag, and is quite soft again this far from it.
 const rigid_within = 1.6
@@ -49,7 +51,9 @@ fn find_surroundings() -> List<(Int, F32)> {
 pub fn Rubber.new(filled: [Bool], depth: [F64], wishes: [Wish]) -> Rubber {
   free = List.filled(cell_count, F32(1.0))
   var may_lose = copy free, may_gain = free
-  snags = rehearse(filled, depth, wishes, true) + rehearse(filled, depth, wishes, false)
+  snags = rehearse(filled, depth, wishes, true, narrow_margin)
+    + rehearse(filled, depth, wishes, false, narrow_margin)
+    + rehearse(filled, depth, wishes, false, hole_margin).filter(snag => snag.danger == :seal)
   for snag in snags {
     edit freedom = if snag.danger.is_from_thinning() { may_lose } else { may_gain }
     for (step, share) in surroundings {
@@ -90,7 +94,13 @@ fn Rubber.held_back(self, wish: Wish) -> F64 {
 }
 
 // Wears away a copy of the clay, or of the air, to a margin beyond what's wished for.
-fn rehearse(filled: [Bool], depth: [F64], wishes: [Wish], is_clay: Bool) -> List<Snag> {
+fn rehearse(
+  filled: [Bool],
+  depth: [F64],
+  wishes: [Wish],
+  is_clay: Bool,
+  margin: F64,
+) -> List<Snag> {
   sign = if is_clay { 1.0 } else { -1.0 }
   var doomed = List<(F64, Cell)>()
   for wish in wishes {

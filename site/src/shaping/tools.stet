@@ -23,7 +23,7 @@ pub fn Brush.wish(self, hand: Hand, cell: Cell, depth: [F64]) -> F64 {
   grip = @grip(offset, hand.toward)
 
   // Every tool smooths a little, and further out than it grips, so that it leaves no sharp rim.
-  softening = max(grip, fade(offset.length(), 1.3 * @radius, 2.2 * @radius))
+  softening = max(grip, fade(offset.length(), 1.3 * @radius, 2.6 * @radius))
   if softening == 0.0 { return 0.0 }
   rounding = softening * bumpiness(depth, cell)
   match @tool {
@@ -34,7 +34,8 @@ pub fn Brush.wish(self, hand: Hand, cell: Cell, depth: [F64]) -> F64 {
       max(change, min(held - depth[cell], hand.motion.length()))
     }
     :push => carried(depth, cell, hand.motion * grip) + 0.2 * rounding
-    :dent | :pinch => 0.3 * rounding - pressing_speed * grip
+    :dent => 0.3 * rounding - pressing_speed * grip
+    :pinch => 0.7 * (rounding - pressing_speed * grip)
     :swell => 0.3 * rounding + pressing_speed * grip
     :smooth => 1.2 * grip * rounding
   }
