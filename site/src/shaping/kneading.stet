@@ -55,7 +55,8 @@ fn cells_near_skins(filled: [Bool]) -> List<List<Cell>> {
 }
 
 fn add_neighbors(edit cells: List<Cell>, edit is_taken: [Bool]) {
-  for cell in copy cells {
+  for place in 0..cells.size {
+    cell = cells[place]
     for step in steps {
       if not is_taken[cell + step] { cells.push(cell + step) }
       is_taken[cell + step] = true

@@ -49,8 +49,7 @@ fn find_surroundings() -> List<(Int, F32)> {
 }
 
 pub fn Rubber.new(filled: [Bool], depth: [F64], wishes: [Wish]) -> Rubber {
-  free = List.filled(cell_count, F32(1.0))
-  var may_lose = copy free, may_gain = free
+  var may_lose = List.filled(cell_count, F32(1.0)), may_gain = List.filled(cell_count, F32(1.0))
   snags = rehearse(filled, depth, wishes, true, narrow_margin)
     + rehearse(filled, depth, wishes, false, narrow_margin)
     + rehearse(filled, depth, wishes, false, hole_margin).filter(snag => snag.danger == :seal)

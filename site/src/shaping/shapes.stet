@@ -11,6 +11,9 @@ pub table Shape | label: Str {
   coconut       | "Coconut"
 }
 
+pub const doughnut_radius = 6.7
+pub const doughnut_thickness = 3.35
+
 pub fn Shape.depth_at(self, point: Point) -> F64 {
   match self {
     :doughnut => doughnut_to_mug(0.0, point)
@@ -26,10 +29,13 @@ pub fn Shape.depth_at(self, point: Point) -> F64 {
 pub fn doughnut_to_mug(stage: F64, point: Point) -> F64 {
   swell = 1.0 - fade(stage, 0.0, 0.6)
   sink = 1.0 - fade(stage, 0.3, 1.0)
-  handle =
-    ring(point - vec3(5.1 * swell, 0.0, 0.0), mix(6.7, 4.2, swell), mix(3.35, 1.55, swell * swell))
+  handle = ring(
+    point - vec3(5.1 * swell, 0.0, 0.0),
+    mix(doughnut_radius, 4.2, swell),
+    mix(doughnut_thickness, 1.55, swell * swell),
+  )
 
-  within = point - vec3(mix(-6.7, -3.1, swell) - sink, 0.0, 0.0)
+  within = point - vec3(mix(-doughnut_radius, -3.1, swell) - sink, 0.0, 0.0)
   half_height = mix(2.0, 6.4, swell.sqrt()) + 0.7 * sink
   rounding = min(half_height, mix(7.0, 1.2, swell.sqrt()))
   block = cylinder(within, mix(2.0, 5.6, swell.sqrt()) + sink, half_height, rounding)
@@ -65,4 +71,4 @@ fn cylinder(point: Point, radius: F64, half_height: F64, rounding: F64) -> F64 {
   rounding - min(max(out, up), 0.0) - vec3(max(out, 0.0), max(up, 0.0), 0.0).length()
 }
 
-fn mix(from: F64, to: F64, along: F64) -> F64 { from + (to - from) * along }
+pub fn mix(from: F64, to: F64, along: F64) -> F64 { from + (to - from) * along }

@@ -1,0 +1,103 @@
+// The page's own hands, which knead the lump toward a ready-made shape. They go by the same rules
+// as anyone's, so they only get there if the counts match.
+import ../rules/clay { is_kneaded_from }
+import ../rules/grid { Point, position }
+import ../rules/holes { Counts }
+import ../shaping/hoop { Hoop }
+import ../shaping/kneading
+import ../shaping/lump { Lump }
+import ../shaping/rubber { Resistance }
+import ../shaping/shapes { Shape }
+
+// `impossible` has the counts that the goal needs. `stuck` means that they matched, but these hands
+// didn't find a way.
+pub type Outcome = reached | impossible(Counts) | stuck
+
+// The shape that the clay is drawn toward in one step.
+type Mold = rounding(hoop: Hoop, progress: F64) | stage(F64) | whole(Shape)
+
+// `molds` has one for each step that's left, with the next at the end.
+pub type Molding {
+  pub readonly goal: Shape,
+  needed: Counts,
+  molds: List<Mold>,
+  tries: Int = 1,
+  is_resisted: Bool = false,
+}
+
+const rounding_steps = 130
+const doughnut_to_mug_steps = 260.0
+const settling_steps = 35
+const most_tries = 3
+
+pub fn Molding.new(dough: Lump, goal: Shape) -> Molding {
+  needed = Lump.shaped(point => goal.depth_at(point)).clay.counts
+  Molding { goal, needed, molds: plan(dough, goal, needed, closest_stage(dough)).reversed() }
+}
+
+pub fn Molding.step(edit self, edit dough: Lump) -> Resistance? {
+  claim is_kneaded_from(dough.clay, old dough.clay)
+
+  mold = try @molds.pop()
+  felt = kneading.knead(edit dough, (cell, depth) => mold.wish(position(cell), depth[cell]))
+  @is_resisted = felt is not none
+
+  // A tunnel that was missed has been squeezed small by now, which makes it easier to find.
+  if @outcome(dough) == :stuck and @tries < most_tries {
+    @tries += 1
+    @molds = plan(dough, @goal, @needed, none).reversed()
+  }
+
+  felt
+}
+
+// It's none until the work is over.
+pub fn Molding.outcome(self, dough: Lump) -> Outcome? {
+  if not @molds.is_empty() { return none }
+  if dough.clay.counts != @needed { return :impossible(@needed) }
+  if @is_resisted { :stuck } else { :reached }
+}
+
+fn plan(dough: Lump, goal: Shape, needed: Counts, stage: F64?) -> List<Mold> {
+  if dough.clay.counts != needed or goal is not :doughnut | :mug {
+    return List.filled(rounding_steps, Mold.whole(goal))
+  }
+
+  var molds = List<Mold>()
+  if stage is none and hoop.around_tunnel(dough) is some(found) {
+    molds =
+      List.filled_by(rounding_steps, done => Mold.rounding(found, F64(done) / F64(rounding_steps)))
+  }
+
+  (first, last) = (stage else 0.0, if goal == :mug { 1.0 } else { 0.0 })
+  count = ((last - first).abs() * doughnut_to_mug_steps).to_int_clamped(0, 1000)
+  for done in 0..count {
+    molds.push(:stage(shapes.mix(first, last, F64(done) / F64(count))))
+  }
+
+  molds + List.filled(settling_steps, Mold.stage(last))
+}
+
+// The stage between the doughnut and the mug that the lump is at, if it's close to one.
+fn closest_stage(dough: Lump) -> F64? {
+  points = lump.filled_cells(dough.clay.filled).map(cell => position(cell))
+  fits = List.filled_by(21, n => {
+    stage = F64(n) / 20.0
+    (points.count(point => shapes.doughnut_to_mug(stage, point) < -0.8), stage)
+  })
+
+  (strays, stage) = try fits.min_by(fit => fit.0)
+  if strays * 100 < points.size { stage } else { none }
+}
+
+fn Mold.wish(self, point: Point, depth: F64) -> F64 {
+  (wanted, speed) = match self {
+    :rounding(found, progress) => (found.depth_at(progress, point), 0.3)
+    :stage(stage) => (shapes.doughnut_to_mug(stage, point), 0.3)
+    :whole(shape) => (shape.depth_at(point), 0.12)
+  }
+
+  // The further there is to go, the nearer this comes to full speed.
+  gap = wanted - depth
+  speed * gap / (gap.abs() + 0.6)
+}
