@@ -70,7 +70,7 @@ canvas { position: absolute; inset: 0; width: 100%; height: 100%; touch-action: 
   border-radius: 1.2rem;
   background: rgb(5 14 22 / 0.65);
   font-size: 1.02rem;
-  text-wrap: balance;
+  text-wrap: pretty;
 }
 
 [data-danger="tear"], [data-danger="puncture"] { color: var(--gold) }
@@ -140,3 +140,7 @@ main button[aria-pressed="true"]:not(:disabled), main button[aria-pressed="true"
   padding: 1.3rem 1.5rem 1rem 0.5rem;
   overflow-y: auto;
 }
+
+.goals { display: grid; grid-template-columns: 1fr 1.4fr 1fr }
+.goals button, .starters button { padding-inline: 0.3rem }
+.starters { gap: 0.25rem }

@@ -1,6 +1,6 @@
 import site
 import ./keys
-import ./ledger { Starters, Tally }
+import ./ledger { Goals, Starters, Tally }
 import ./stage { Stage }
 import ./toolbox { Toolbox }
 
@@ -15,6 +15,6 @@ view Page() {
     <Toolbox/>
     <Stage/>
     <Tally/>
-    <aside class="lesson"><Starters/></aside>
+    <aside class="lesson"><Goals/><Starters/></aside>
   </main>
 }

@@ -1,4 +1,4 @@
-// The panel that keeps count, and offers shapes to start from.
+// The panels that keep count, and offer shapes to knead toward or to start from.
 import ./session
 import ./shaping/shapes { Shape }
 
@@ -21,10 +21,27 @@ view Figure(label: Str, number: Int) {
   <div><dt>{label}</dt><dd key={number}>{number}</dd></div>
 }
 
+pub view Goals() {
+  <section>
+    <h2>"Watch it knead into"</h2>
+    <div class="choices goals">
+      for goal in [Shape.mug, Shape.doughnut, Shape.ball] {
+        is_under_way = session.report.molding_into == goal
+        <button
+          class.primary={goal == :mug}
+          on.click={session.send(if is_under_way { :stop } else { :mold_into(goal) })}
+        >
+          if is_under_way { "Stop" } else { "A {goal.name}" }
+        </button>
+      }
+    </div>
+  </section>
+}
+
 pub view Starters() {
   <section>
     <h2>"Start again with a"</h2>
-    <div class="choices">
+    <div class="choices starters">
       for shape in Shape.all {
         <button class="small" on.click={session.send(:start_with(shape))}>{shape.label}</button>
       }

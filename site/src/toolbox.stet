@@ -12,7 +12,10 @@ var size = 4
 // This is in cell widths. The punch and the glue are finer than a hand.
 pub live radius = (1.4 + 0.4 * F64(@size)) * if @tool is :knead(_) { 1.0 } else { 0.6 }
 
-pub fn pick(chosen: Tool) { @tool = chosen }
+pub fn pick(chosen: Tool) {
+  @tool = chosen
+  session.send(:dismiss_news)
+}
 
 pub fn resize(by: Int) { @size = (@size + by).clamp(1, largest_size) }
 

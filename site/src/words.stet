@@ -3,7 +3,7 @@ import ./picture/model { Look }
 import ./rules/holes { Counts }
 import ./shaping/rubber { Danger }
 import ./shaping/tools { Tool }
-import ./studio/bench { Report }
+import ./studio/bench { News, Report }
 
 pub table tool_name(tool: Tool) -> Str {
   :knead(:pull)   => "Pull"
@@ -42,16 +42,47 @@ table warning(danger: Danger) -> Str {
 
 // The line under the picture.
 pub fn caption(report: Report, tool: Tool) -> Text {
-  if report.danger is some(danger) { return warning(danger) }
   if report.size == 0 {
     return "There's no clay left. Undo, glue some on, or start again."
   }
 
+  if report.news is some(news) { return tell(news, report.counts) }
+  if report.danger is some(danger) { return warning(danger) }
+  if report.molding_into is some(goal) { return "Kneading toward a {goal.name}. Watch the counts." }
   tool_hint(tool)
 }
 
-pub fn describe(counts: Counts) -> Text {
-  pieces = counts.pieces.with_noun("piece", "pieces")
-  tunnels = counts.tunnels.with_noun("tunnel", "tunnels")
-  "{pieces}, {tunnels} and {counts.cavities.with_noun("cavity", "cavities")}"
+fn tell(news: News, counts: Counts) -> Text {
+  match news {
+    :molded(:mug, :reached) => "It's a mug! The tunnel is its handle, and the cup is only a dent."
+    :molded(goal, :reached) => "It's a {goal.name}, and nothing was torn or sealed."
+    :molded(goal, :impossible(needed)) => "No kneading can do that. A {goal.name} has {unlike(needed, counts)}, and this has {unlike(counts, needed)}."
+    :molded(goal, :stuck) =>
+      "The counts match a {goal.name}'s, but the page found no way there. Can you?"
+    :cut(before) if before == counts => "The pieces, tunnels and cavities came out the same."
+    :cut(before) => "That's a new shape. It had {unlike(before, counts)}, and now it has {unlike(counts, before)}."
+  }
+}
+
+pub fn describe(counts: Counts) -> Text { listed(phrases(counts)) }
+
+// Describes only those counts that differ from another shape's.
+fn unlike(counts: Counts, other: Counts) -> Text {
+  listed(phrases(counts).filter(phrase => not phrases(other).has(phrase)))
+}
+
+fn phrases(counts: Counts) -> List<Text> {
+  [
+    counts.pieces.with_noun("piece", "pieces"),
+    counts.tunnels.with_noun("tunnel", "tunnels"),
+    counts.cavities.with_noun("cavity", "cavities"),
+  ]
+}
+
+fn listed(parts: [Text]) -> Text {
+  if parts is [first, second, third] {
+    "{first}, {second} and {third}"
+  } else {
+    parts.join(" and ")
+  }
 }

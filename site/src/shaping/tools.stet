@@ -59,7 +59,7 @@ fn carried(depth: [F64], cell: Cell, motion: Point) -> F64 {
 }
 
 // The change that would bring a cell level with its neighbors.
-fn bumpiness(depth: [F64], cell: Cell) -> F64 {
+pub fn bumpiness(depth: [F64], cell: Cell) -> F64 {
   var sum = 0.0
   for step in steps { sum += depth[cell + step] }
   sum / 14.0 - depth[cell]

@@ -12,6 +12,7 @@ import ../shaping/shapes { Shape }
 import ../shaping/tools { Brush, Tool }
 import ./aim
 import ./cut { Cut }
+import ./molding { Molding, Outcome }
 import ./stroke { Stroke }
 
 pub type Order =
@@ -21,21 +22,30 @@ pub type Order =
   | cancel
   | turn(yaw: F64, pitch: F64)
   | start_with(Shape)
+  | mold_into(Shape)
+  | stop
+  | dismiss_news
   | undo
   | redo
+
+// How the latest piece of work turned out.
+pub type News = molded(goal: Shape, outcome: Outcome) | cut(before: Counts)
 
 // What the page shows beside the picture.
 pub data Report {
   counts: Counts,
   size: Int,
   danger: Danger? = none,
+  molding_into: Shape? = none,
+  news: News? = none,
   can_undo: Bool = false,
   can_redo: Bool = false,
 }
 
-type Activity = idle | turning(Spot) | stroking(Stroke) | cutting(Cut)
+type Activity = idle | stroking(Stroke) | cutting(Cut) | molding(Molding)
 
-// `before` is the lump as it was when the activity began, if that's one that can change it.
+// `before` is the lump as it was when the activity began. `turning` is where the pointer is while
+// it drags the background, which can be done while the page is molding.
 pub type Bench {
   pub readonly dough: Lump,
   pub readonly camera: Camera = Camera {},
@@ -43,6 +53,8 @@ pub type Bench {
   pub readonly glow: Glow = Glow(),
   activity: Activity = :idle,
   before: Lump? = none,
+  turning: Spot? = none,
+  news: News? = none,
   history: undo.History<Lump> = undo.History<Lump>.new(max_steps: 50),
 }
 
@@ -66,6 +78,9 @@ pub fn Bench.obey(edit self, order: Order) {
     :drag(spot) => @drag(spot)
     :release => @release()
     :cancel => @cancel()
+    :mold_into(goal) => @mold_into(goal)
+    :stop => @finish()
+    :dismiss_news => @dismiss_news()
     :undo | :redo => @travel(order == :undo)
     :turn(yaw, pitch) => @turn(yaw, pitch)
     :start_with(shape) => @start_with(shape)
@@ -90,6 +105,13 @@ pub fn Bench.step(edit self) {
     felt = under_way.step(edit @dough)
     @jelly.hold(under_way.hand, under_way.stretch(), seconds_per_step)
     if under_way.is_over() { @finish() }
+  } else if edit @activity is :molding(under_way) {
+    felt = under_way.step(edit @dough)
+    @news = under_way.outcome(@dough).map(outcome => News.molded(under_way.goal, outcome))
+    if @news is not none {
+      @finish()
+      @bounce()
+    }
   }
 
   @glow.step(felt)
@@ -104,20 +126,22 @@ pub fn Bench.report(self) -> Report {
     counts: @dough.clay.counts,
     size: @dough.clay.size,
     danger: @glow.danger(),
+    molding_into: if @activity is :molding(under_way) { under_way.goal } else { none },
+    news: @news,
     can_undo: @history.can_undo() or @before is not none,
     can_redo: @history.can_redo() and @before is none,
   }
 }
 
 fn Bench.press(edit self, tool: Tool, radius: F64, spot: Spot) {
-  @finish()
   axes = @camera.axes()
   landing = aim.landing(@dough, axes, spot, radius + 2.0) else {
-    @activity = :turning(spot)
+    @lift_tool()
+    @turning = spot
     return
   }
 
-  @before = @dough
+  @begin()
   @jelly.poke(landing, axes.toward * -8.0 - axes.up * 4.0)
   if tool is :knead(kneader) {
     @activity = :stroking(Stroke(Brush { tool: kneader, radius }, axes, landing))
@@ -129,57 +153,87 @@ fn Bench.press(edit self, tool: Tool, radius: F64, spot: Spot) {
 }
 
 fn Bench.drag(edit self, spot: Spot) {
+  if @turning is some(last) {
+    @turn((spot.x - last.x) * turning_rate, (last.y - spot.y) * turning_rate)
+    @turning = spot
+  }
+
   match edit @activity {
     :stroking(under_way) => under_way.follow(spot)
     :cutting(under_way) => {
       under_way.follow(spot)
       @dough = under_way.outcome()
     }
-    :turning(last) => {
-      @camera = @camera.turned((spot.x - last.x) * turning_rate, (last.y - spot.y) * turning_rate)
-      last = spot
-    }
     else => {}
   }
 }
 
 fn Bench.release(edit self) {
+  @turning = none
   match edit @activity {
     :stroking(under_way) => under_way.let_go()
-    else => @finish()
+    else => @lift_tool()
   }
 }
 
 // A tool is aimed by the view that it was pressed in, so turning the view lifts it.
 fn Bench.turn(edit self, yaw: F64, pitch: F64) {
-  @finish()
+  @lift_tool()
   @camera = @camera.turned(yaw, pitch)
 }
 
 fn Bench.start_with(edit self, shape: Shape) {
+  @begin()
+  @dough = Lump.shaped(point => shape.depth_at(point))
   @finish()
-  @history.change(edit @dough, it => it = Lump.shaped(point => shape.depth_at(point)))
   @camera = Camera {}
-  @glow = Glow()
-  @jelly.poke(vec3(0.0, 8.0, 0.0), vec3(4.0, -26.0, 0.0))
+  @bounce()
 }
+
+fn Bench.mold_into(edit self, goal: Shape) {
+  @begin()
+  @activity = :molding(Molding(@dough, goal))
+}
+
+fn Bench.bounce(edit self) { @jelly.poke(vec3(0.0, 8.0, 0.0), vec3(4.0, -22.0, 0.0)) }
 
 fn Bench.travel(edit self, is_backward: Bool) {
   @finish()
   has_moved = if is_backward { @history.undo(edit @dough) } else { @history.redo(edit @dough) }
   if not has_moved { return }
+  @dismiss_news()
+  @bounce()
+}
+
+fn Bench.begin(edit self) {
+  @finish()
+  @before = @dough
+  @turning = none
+  @dismiss_news()
+}
+
+fn Bench.dismiss_news(edit self) {
+  @news = none
   @glow = Glow()
-  @jelly.poke(vec3(0.0, 8.0, 0.0), vec3(-9.0, 0.0, 0.0))
+}
+
+fn Bench.lift_tool(edit self) {
+  if @activity is not :molding(_) { @finish() }
 }
 
 // Ends the activity, and makes all that it did one step for Undo.
 fn Bench.finish(edit self) {
+  if @activity is :cutting(_) {
+    @news = @before.map(earlier => News.cut(earlier.clay.counts))
+  }
+
   @activity = :idle
   if @before.take() is some(earlier) and earlier != @dough { @history.record(earlier) }
 }
 
 // Ends the activity as if it had never begun.
 fn Bench.cancel(edit self) {
+  if @turning.take() is not none { return }
   @activity = :idle
   @glow = Glow()
   if @before.take() is some(earlier) { @dough = earlier }

@@ -1,13 +1,14 @@
 // The page's own hands, which knead the lump toward a ready-made shape. They go by the same rules
 // as anyone's, so they only get there if the counts match.
 import ../rules/clay { is_kneaded_from }
-import ../rules/grid { Point, position }
+import ../rules/grid { Cell, position }
 import ../rules/holes { Counts }
 import ../shaping/hoop { Hoop }
 import ../shaping/kneading
 import ../shaping/lump { Lump }
 import ../shaping/rubber { Resistance }
 import ../shaping/shapes { Shape }
+import ../shaping/tools
 
 // `impossible` has the counts that the goal needs. `stuck` means that they matched, but these hands
 // didn't find a way.
@@ -25,6 +26,7 @@ pub type Molding {
   is_resisted: Bool = false,
 }
 
+const one_tunnel = Counts { pieces: 1, tunnels: 1, cavities: 0 }
 const rounding_steps = 130
 const doughnut_to_mug_steps = 260.0
 const settling_steps = 35
@@ -32,20 +34,20 @@ const most_tries = 3
 
 pub fn Molding.new(dough: Lump, goal: Shape) -> Molding {
   needed = Lump.shaped(point => goal.depth_at(point)).clay.counts
-  Molding { goal, needed, molds: plan(dough, goal, needed, closest_stage(dough)).reversed() }
+  Molding { goal, needed, molds: plan(dough, goal, closest_stage(dough)).reversed() }
 }
 
 pub fn Molding.step(edit self, edit dough: Lump) -> Resistance? {
   claim is_kneaded_from(dough.clay, old dough.clay)
 
   mold = try @molds.pop()
-  felt = kneading.knead(edit dough, (cell, depth) => mold.wish(position(cell), depth[cell]))
+  felt = kneading.knead(edit dough, (cell, depth) => mold.wish(cell, depth))
   @is_resisted = felt is not none
 
   // A tunnel that was missed has been squeezed small by now, which makes it easier to find.
   if @outcome(dough) == :stuck and @tries < most_tries {
     @tries += 1
-    @molds = plan(dough, @goal, @needed, none).reversed()
+    @molds = plan(dough, @goal, none).reversed()
   }
 
   felt
@@ -58,18 +60,28 @@ pub fn Molding.outcome(self, dough: Lump) -> Outcome? {
   if @is_resisted { :stuck } else { :reached }
 }
 
-fn plan(dough: Lump, goal: Shape, needed: Counts, stage: F64?) -> List<Mold> {
-  if dough.clay.counts != needed or goal is not :doughnut | :mug {
-    return List.filled(rounding_steps, Mold.whole(goal))
+// A lump with one tunnel goes by way of the doughnut, even toward a ball. Any other lump is pressed
+// straight toward its goal.
+fn plan(dough: Lump, goal: Shape, stage: F64?) -> List<Mold> {
+  straight = List.filled(rounding_steps, Mold.whole(goal))
+  if dough.clay.counts != one_tunnel { return straight }
+  match goal {
+    :mug => route(dough, stage, 1.0)
+    :doughnut => route(dough, stage, 0.0)
+    _ if stage == 0.0 => straight
+    else => route(dough, stage, 0.0) + straight
   }
+}
 
+// Leads from one stage to another. A lump that isn't at any is first rounded into a doughnut.
+fn route(dough: Lump, stage: F64?, last: F64) -> List<Mold> {
   var molds = List<Mold>()
   if stage is none and hoop.around_tunnel(dough) is some(found) {
     molds =
       List.filled_by(rounding_steps, done => Mold.rounding(found, F64(done) / F64(rounding_steps)))
   }
 
-  (first, last) = (stage else 0.0, if goal == :mug { 1.0 } else { 0.0 })
+  first = stage else 0.0
   count = ((last - first).abs() * doughnut_to_mug_steps).to_int_clamped(0, 1000)
   for done in 0..count {
     molds.push(:stage(shapes.mix(first, last, F64(done) / F64(count))))
@@ -81,23 +93,23 @@ fn plan(dough: Lump, goal: Shape, needed: Counts, stage: F64?) -> List<Mold> {
 // The stage between the doughnut and the mug that the lump is at, if it's close to one.
 fn closest_stage(dough: Lump) -> F64? {
   points = lump.filled_cells(dough.clay.filled).map(cell => position(cell))
-  fits = List.filled_by(21, n => {
-    stage = F64(n) / 20.0
-    (points.count(point => shapes.doughnut_to_mug(stage, point) < -0.8), stage)
-  })
-
-  (strays, stage) = try fits.min_by(fit => fit.0)
+  stages = List.filled_by(21, n => F64(n) / 20.0)
+  stage = try stages.min_by(it => points.count(point => shapes.doughnut_to_mug(it, point) < 0.0))
+  strays = points.count(point => shapes.doughnut_to_mug(stage, point) < -0.8)
   if strays * 100 < points.size { stage } else { none }
 }
 
-fn Mold.wish(self, point: Point, depth: F64) -> F64 {
+fn Mold.wish(self, cell: Cell, depth: [F64]) -> F64 {
+  point = position(cell)
   (wanted, speed) = match self {
     :rounding(found, progress) => (found.depth_at(progress, point), 0.3)
     :stage(stage) => (shapes.doughnut_to_mug(stage, point), 0.3)
     :whole(shape) => (shape.depth_at(point), 0.12)
   }
 
-  // The further there is to go, the nearer this comes to full speed.
-  gap = wanted - depth
-  speed * gap / (gap.abs() + 0.6)
+  // The further there is to go, the nearer this comes to full speed. Smoothing makes a thin wall
+  // retreat from its rim, where it's free to move.
+  gap = wanted - depth[cell]
+  effort = gap / (gap.abs() + 0.6)
+  speed * effort + 0.7 * effort * effort * tools.bumpiness(depth, cell)
 }
