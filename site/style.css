@@ -144,3 +144,16 @@ main button[aria-pressed="true"]:not(:disabled), main button[aria-pressed="true"
 .goals { display: grid; grid-template-columns: 1fr 1.4fr 1fr }
 .goals button, .starters button { padding-inline: 0.3rem }
 .starters { gap: 0.25rem }
+
+.challenges { display: grid; gap: 0.45rem; margin: 0; padding: 0; color: var(--mist) }
+.challenges li { position: relative; display: grid; grid-template-columns: 1.7rem 1fr; align-items: center; margin: 0 }
+.challenges small { grid-column: 2; color: var(--clay) }
+.challenges .next { color: var(--cream) }
+.challenges .done svg { color: #8ff0bd }
+.finale { margin: 0.6rem 0 0; color: var(--clay); font-size: 0.85rem }
+
+.explanation { width: 38rem; background: #142633; line-height: 1.55 }
+.explanation p { color: var(--cream) }
+.explanation :is(h2, h3) { font-family: var(--font-heading) }
+.explanation h2 { font-size: 1.7rem; outline: none }
+.explanation h3 { color: var(--clay); font-size: 1.15rem }

@@ -1,6 +1,7 @@
 import site
 import ./keys
 import ./ledger { Goals, Starters, Tally }
+import ./lesson { Challenges, Explanation }
 import ./stage { Stage }
 import ./toolbox { Toolbox }
 
@@ -15,6 +16,6 @@ view Page() {
     <Toolbox/>
     <Stage/>
     <Tally/>
-    <aside class="lesson"><Goals/><Starters/></aside>
+    <aside class="lesson"><Goals/><Challenges/><Starters/><Explanation/></aside>
   </main>
 }

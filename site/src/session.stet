@@ -2,6 +2,7 @@
 // result and keeps the report for the views.
 import browser
 import ./canvas
+import ./challenges { Challenge }
 import ./picture/model { Look }
 import ./rules/holes { Counts }
 import ./studio/bench { Order, Report }
@@ -11,6 +12,7 @@ import ./studio/studio
 const most_steps_a_frame = 3
 
 var orders: List<Order> = []
+pub var achieved = Set<Challenge>()
 pub var look = Look.skin
 pub var report = Report { counts: Counts { pieces: 0, tunnels: 0, cavities: 0 }, size: 0 }
 
@@ -26,12 +28,19 @@ pub fn run(element: HTMLCanvasElement) {
     steps_due -= steps_due.floor()
     latest = workshop.advance(@orders, steps)
     if not @orders.is_empty() { @orders.clear() }
-    if latest != @report { @report = latest }
+    if latest != @report { take_note(latest) }
     is_still = Window.matches_media("(prefers-reduced-motion: reduce)")
     canvas.draw(pen, workshop.picture(canvas.fit(element), @look, is_still))
 
     now = await Window.next_frame()
     steps_due += (now - last_frame) / 1000.0 / bench.seconds_per_step
     last_frame = now
+  }
+}
+
+fn take_note(latest: Report) {
+  @report = latest
+  for challenge in Challenge.all {
+    if challenge.is_met_by(latest) { @achieved.add(challenge) }
   }
 }

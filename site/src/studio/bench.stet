@@ -79,7 +79,10 @@ pub fn Bench.obey(edit self, order: Order) {
     :release => @release()
     :cancel => @cancel()
     :mold_into(goal) => @mold_into(goal)
-    :stop => @finish()
+    :stop => {
+      @finish()
+      @dismiss_news()
+    }
     :dismiss_news => @dismiss_news()
     :undo | :redo => @travel(order == :undo)
     :turn(yaw, pitch) => @turn(yaw, pitch)

@@ -1,0 +1,58 @@
+import test_tabs { BrowserTab, css, role, wait }
+
+import ./page_helpers { choose, counts, open_page, point, press, release }
+
+with test_tabs
+
+fn done(tab: BrowserTab) -> Int { tab.count(css(".challenges .done")) }
+
+fn hold(tab: BrowserTab, tool: Str, x: F64, y: F64, time: Duration) {
+  tab.click(tool)
+  press(tab, x, y)
+  wait(time)
+  release(tab)
+}
+
+test "doing what each hint says ticks off the lesson, one line at a time" {
+  set_time_limit(5m)
+  tab = open_page()
+  expect done(tab) == 0 and tab.is_visible("Pick Pinch, and hold it on one side of the ring.")
+  hold(tab, "Pinch", 6.5, 0.0, 1200ms)
+  expect done(tab) == 1 and tab.is_visible("Pick Swell, and hold it in the middle of the hole.")
+  hold(tab, "Swell", 1.0, 0.0, 2s)
+  expect done(tab) == 2
+  tab.click("A mug")
+  wait(7500ms)
+  expect done(tab) == 3
+  tab.click("A ball")
+  wait(7500ms)
+  expect done(tab) == 4
+  hold(tab, "Punch", 4.3, 0.0, 0s)
+  expect done(tab) == 5
+
+  choose(tab, "Mug")
+  for _ in 0..9 { tab.press("down") }
+  tab.type("Tool size", "9")
+  tab.click("Glue")
+  press(tab, -9.0, 2.0)
+  for (x, y) in [(0.5, 2.0), (0.5, -1.5), (-9.0, -1.5)] { point(tab, x, y) }
+  release(tab)
+  expect done(tab) == 6 and counts(tab) == "1 1 1" and tab.count(css(".finale")) == 1
+}
+
+test "what the page runs into while it kneads isn't credited to the student" {
+  tab = open_page()
+  tab.click("A ball")
+  wait(1500ms)
+  expect tab.is_visible("It won't close. Going on would seal this hole.")
+  choose(tab, "Stop")
+  expect done(tab) == 0
+}
+
+test "the explanation opens, and Escape closes it" {
+  tab = open_page()
+  tab.click("Why are they the same?")
+  expect tab.is_visible("Why a doughnut is a mug")
+  tab.press("escape")
+  expect tab.count(role(:dialog)) == 0
+}
