@@ -14,7 +14,7 @@
   --line: rgb(190 220 240 / 0.14);
 }
 
-body { background: var(--night) }
+:root, body { background: var(--night) }
 
 main {
   display: grid;
@@ -157,3 +157,36 @@ main button[aria-pressed="true"]:not(:disabled), main button[aria-pressed="true"
 .explanation :is(h2, h3) { font-family: var(--font-heading) }
 .explanation h2 { font-size: 1.7rem; outline: none }
 .explanation h3 { color: var(--clay); font-size: 1.15rem }
+
+/* On a phone or a tablet held upright, the panels stack above and below the stage. */
+
+@media (max-width: 60rem) {
+  main {
+    grid-template: "title" "tally" "stage" min(118vw, max(60svh, 20rem)) "tools" "lesson" / minmax(0, 1fr);
+    height: auto;
+    background: linear-gradient(var(--night), #244252 32%, var(--night) 70%);
+  }
+
+  main > header { padding: 0.9rem 1rem 0 }
+  main > header p { margin-top: 0.3rem; font-size: 0.8rem }
+  h1 { font-size: 1.7rem }
+
+  .tally { padding: 0.7rem 1rem 0 }
+  .tally dl { grid-template-columns: 1fr 1fr 1fr 1.4fr }
+  .tally dl > :is(div, .cells) { grid-column: auto; flex-direction: column-reverse; padding: 0.35rem 0; border: 0 }
+  .tally dd, .tally .cells dd { font-size: 1.3rem }
+
+  .looks { top: 0.6rem }
+  .caption { inset: auto 0.5rem 0.2rem }
+  .caption p { font-size: 0.88rem }
+
+  .toolbox { grid-template-columns: repeat(4, 1fr); align-items: end; gap: 0.7rem 0.5rem; padding: 0.7rem 1rem 0 }
+  .toolbox > :first-child { grid-column: span 3 }
+  .toolbox > :is(.size, .history) { grid-column: span 2 }
+  .toolbox h2 { font-size: 0.6rem; letter-spacing: 0; white-space: nowrap }
+  .tools { grid-template-columns: none; grid-auto-flow: column; grid-auto-columns: 1fr; gap: 2px }
+  .tools button { min-width: 0; font-size: 0.66rem }
+  .history button { padding-inline: 0.4rem }
+
+  .lesson { padding: 1rem 1rem 2rem }
+}

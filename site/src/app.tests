@@ -25,3 +25,13 @@ test "each starting shape is drawn and counted" {
   choose(tab, "Coconut")
   expect counts(tab) == "1 0 1"
 }
+
+test "on a phone, the counts, the clay and the tools all fit on the first screen" {
+  tab = open_page()
+  tab.resize(375, 760, pixel_ratio: 2.0)
+  wait(100ms)
+  expect not tab.overflows_horizontally(css("html"))
+    and not tab.overflows_horizontally(css(".toolbox"))
+  expect tab.bounding_boxes(css(".tools")).all(box => box.y + box.height < 760.0)
+  expect shows_clay(tab, 6.5, 0.0) and not shows_clay(tab, 0.0, 0.0)
+}
