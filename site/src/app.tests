@@ -35,3 +35,10 @@ test "on a phone, the counts, the clay and the tools all fit on the first screen
   expect tab.bounding_boxes(css(".tools")).all(box => box.y + box.height < 760.0)
   expect shows_clay(tab, 6.5, 0.0) and not shows_clay(tab, 0.0, 0.0)
 }
+
+test "random clicks and keys never break the page" {
+  set_time_limit(5m)
+  tab = open_page()
+  tab.set_frame_rate(4)
+  tab.run_random_steps(30)
+}

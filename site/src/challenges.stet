@@ -1,13 +1,13 @@
 // Things for a student to try, in the order of a lesson.
 import ./studio/bench { Report }
 
-pub table Challenge | title: Str | hint: Str {
-  tear | "Try to tear it" | "Pick Pinch, and hold it on one side of the ring."
-  seal | "Try to close the hole" | "Pick Swell, and hold it in the middle of the hole."
-  mug | "See it become a mug" | "Press “A mug”, and keep your eye on the hole."
-  ball | "See it fail to become a ball" | "Press “A ball”. What gets in the way?"
-  tunnel | "Add a tunnel" | "Punch through a thick part, or glue a bridge over a hole."
-  cavity | "Trap a pocket of air" | "Start with a mug, look down into it, and glue a lid on at the largest size."
+pub table Challenge | title: Str                     | hint: Str {
+  tear              | "Try to tear it"               | "Pick Pinch, and hold it on one side of the ring."
+  seal              | "Try to close the hole"        | "Pick Swell, and hold it in the middle of the hole."
+  mug               | "See it become a mug"          | "Press “A mug”, and keep your eye on the hole."
+  ball              | "See it fail to become a ball" | "Press “A ball”. What gets in the way?"
+  tunnel            | "Add a tunnel"                 | "Punch through a thick part, or glue a bridge over a hole."
+  cavity            | "Trap a pocket of air"         | "Start with a mug, look down into it, and glue a lid on at the largest size."
 }
 
 pub fn Challenge.is_met_by(self, report: Report) -> Bool {

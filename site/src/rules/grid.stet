@@ -14,7 +14,10 @@ pub type Point = Vec3<F64>
 // The width is odd, so that half a cell across and half a cell up make a whole number of steps.
 const width = 37
 const layer_size = width * width
-const layer_count = 81
+
+// Layers are half a width apart. These reach five widths past the room, which is as far as the
+// rubber round a hole at its wall can spread.
+const layer_count = 85
 
 pub const cell_count = layer_size * layer_count
 pub const middle = cell_count / 2

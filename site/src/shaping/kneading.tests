@@ -65,3 +65,10 @@ test "the clay can't be drawn out of the room" {
   furthest = lump.filled_cells(dough.clay.filled).map(cell => position(cell).length()).max()
   expect furthest is some(it) and 15.5 < it < 16.0
 }
+
+test "a hole can be squeezed right at the room's wall" {
+  before = Lump.shaped(point => point.xy().length() - 0.8)
+  var dough = copy before
+  expect work_at(edit dough, vec3(0.0, 0.0, 15.0), 3.0, 0.4, 2) == :seal
+  expect keeps_the_rules(dough, before)
+}

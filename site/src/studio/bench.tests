@@ -1,0 +1,75 @@
+import vectors { vec2 }
+
+import ../picture/camera { Frame }
+import ../picture/model { Look, Model, Viewing }
+import ../shaping/helpers { keeps_the_rules, made }
+
+// Orders, with numbers in the ranges that the page can send.
+type Gesture =
+  | press(Tool, u8, i8, i8)
+  | drag(i8, i8)
+  | turn(i8, i8)
+  | release
+  | cancel
+  | undo
+  | redo
+  | stop
+  | start_with(Shape)
+  | mold_into(Shape)
+
+fn Gesture.order(self) -> Order {
+  match self {
+    :press(tool, size, x, y) => :press(tool, 1.0 + F64(size % 5), vec2(F64(x % 14), F64(y % 14)))
+    :drag(x, y) => :drag(vec2(F64(x), F64(y)))
+    :turn(yaw, pitch) => :turn(F64(yaw), F64(pitch) / 10.0)
+    :start_with(shape) => :start_with(shape)
+    :mold_into(shape) => :mold_into(shape)
+    :release => :release
+    :cancel => :cancel
+    :undo => :undo
+    :redo => :redo
+    :stop => :stop
+  }
+}
+
+fn Bench.is_visible(self, look: Look) -> Bool {
+  frame = Frame { width: 60.0, height: 60.0 }
+  viewing = Viewing { frame, axes: @camera.axes(), jelly: @jelly, glow: @glow }
+  Model(@dough, look).picture(viewing).clay.bytes.any(it => it > 0)
+}
+
+test "whatever orders come, time keeps the rules and Undo leads back to the doughnut" (
+  gestures: [Gesture; 8],
+  look: Look,
+) {
+  set_time_limit(5m)
+  var bench = Bench()
+  for gesture in gestures {
+    bench.obey(gesture.order())
+    before = copy bench.dough
+    for _ in 0..3 { bench.step() }
+    expect keeps_the_rules(bench.dough, before)
+  }
+
+  expect bench.is_visible(look) == (bench.report().size > 0)
+  while bench.report().can_undo { bench.obey(:undo) }
+  expect bench.dough == made(:doughnut)
+}
+
+test "all the clay can be punched away, and glue can start again from nothing" {
+  set_time_limit(2m)
+  var bench = Bench()
+  bench.obey(:press(:punch, 3.0, vec2(0.0, 0.0)))
+  for y in -10..=10 by 5 {
+    for x in [-12.0, 12.0] { bench.obey(:drag(vec2(x, F64(y)))) }
+  }
+
+  bench.obey(:mold_into(:mug))
+  bench.step()
+  bench.obey(:press(:knead(:pull), 3.0, vec2(0.0, 0.0)))
+  bench.obey(:drag(vec2(5.0, 0.0)))
+  bench.step()
+  expect bench.report().size == 0 and not Look.all.any(look => bench.is_visible(look))
+  bench.obey(:press(:glue, 2.0, vec2(0.0, 0.0)))
+  expect bench.report().counts == Counts { pieces: 1, tunnels: 0, cavities: 0 }
+}
