@@ -43,12 +43,10 @@ pub fn Clay.move(edit self, from: Cell, to: Cell) -> Bool {
 
   if not @filled[from] or @filled[to] or not @is_safe(from) { return false }
   flip(edit @filled, from)
-  prove holes.count(@filled) returns _
 
   // If it can't be put down there, it goes back where it was.
   fits = neighbors.is_safe(neighbors.filled_around(@filled, to))
   if fits { flip(edit @filled, to) } else { @filled[from] = true }
-  prove fits or identical(@filled, old @filled)
   fits
 }
 

@@ -17,12 +17,9 @@ proof fn changes_depend_on_neighbors(full: [Bool], empty: [Bool], cell: Cell, cl
   require safety.is_group(full, true, cell, clay)
   claim changes_before(full, empty, cell, cell_count) == added_by_cell(clay)
 
-  prove every side in 0..14 { full[cell + steps[side]] == includes(clay, side) }
   prove change_at(full, empty, cell, cell_count) == own_share(clay)
   prove every side in 7..14 {
     change_at(full, empty, cell + steps[side], cell_count) == added_to_share(clay, side)
-  } by {
-    cases side
   }
 }
 

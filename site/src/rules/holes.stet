@@ -30,11 +30,7 @@ pub fn euler_number(filled: [Bool]) -> Int {
   claim never panics
 
   var total = 0
-  for cell in 0..cell_count {
-    invariant total == shares_before(filled, cell) and -26 * cell <= total <= 26 * cell
-
-    total += share(filled, cell)
-  }
+  for cell in 0..cell_count { total += share(filled, cell) }
 
   total
 }

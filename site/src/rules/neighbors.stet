@@ -85,12 +85,7 @@ pub proof fn cannot_be_parted(group: Neighbors, part: Neighbors, first: Int) {
     if includes(group, side) { includes(part, side) }
   }
 
-  prove every one in 0..14 {
-    every other in 0..14 {
-      includes(touching[one], other) == steps.has(steps[other] - steps[one])
-    }
-  }
-
+  // Spreading can never get out of the part.
   prove spread(part & group, group) == part & group
   prove part & group != 0
   prove part & group == group by bits

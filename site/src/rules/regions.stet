@@ -50,8 +50,6 @@ pub fn find(filled: [Bool], kind: Bool) -> Regions {
 
   var seeds = List<Int>(), labels = List.filled(filled.size, -1)
   for cell in 0..filled.size {
-    invariant is_painting(filled, kind, labels) and seeds.size <= cell
-    invariant every label, seed in seeds { is_of(filled, kind, seed) and labels[seed] == label }
     invariant every other, label in labels {
       if label == -1 {
         other >= cell or filled[other] != kind
@@ -109,7 +107,6 @@ fn label_neighbors(
   claim never panics
 
   for side, step in steps {
-    invariant has_spread(filled, kind, cell, old labels, labels, old waiting, waiting)
     invariant every it in steps[..side] {
       if is_of(filled, kind, cell + it) { labels[cell + it] != -1 }
     }

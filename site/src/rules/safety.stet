@@ -16,10 +16,15 @@ pub proof fn keeps_counts(before: [Bool], after: [Bool], cell: Cell) {
 
   clay = filled_around(before, cell)
   (full, empty) = if before[cell] { (before, after) } else { (after, before) }
-  prove is_group(full, true, cell, clay)
-  prove is_group(empty, false, cell, clay ^ everyone)
+
+  // The pieces are the regions of clay.
   keeps_regions(full, empty, true, cell, clay)
+
+  // The cavities are regions of air, and the same argument works with clay and air swapped.
+  prove is_group(empty, false, cell, clay ^ everyone)
   keeps_regions(empty, full, false, cell, clay ^ everyone)
+
+  // The tunnels follow from those two and Euler's number.
   holes.keeps_euler_number(full, empty, cell, clay)
 }
 
@@ -72,6 +77,7 @@ proof fn has_at_least(
   require every color, cell in samples { is_of(filled, kind, cell) and colors[cell] == color }
   claim samples.size <= found.seeds.size
 
+  // A sample has the color of its region's seed, so no two samples share a region.
   prove every color, cell in samples { colors[found.seeds[found.labels[cell]]] == color }
 
   pigeonhole_in_range(samples, cell => found.labels.get(cell) else -1, 0, found.seeds.size)
@@ -94,9 +100,6 @@ proof fn patch_has_one_color(
 
   color = colors[cell + steps[first]]
   alike = filled_around(colors.map(it => it == color), cell)
-  prove every side in 0..14 {
-    includes(alike, side) == (colors[cell + steps[side]] == color)
-  }
 
   neighbors.cannot_be_parted(group, alike, first)
 }

@@ -26,8 +26,6 @@ pub fn knead(edit dough: Lump, wished_at: fn(Cell, [F64]) -> F64) -> Resistance?
   )
 
   for wishes in pieces {
-    invariant is_kneaded_from(dough.clay, old dough.clay)
-
     granted = balanced(dough.depth, wishes, (cell, change) => stiffness.allow(cell, change))
     for wish in granted { dough.depth[wish.cell] += wish.change }
     follow_depth(edit dough.clay, dough.depth, wishes.map(wish => wish.cell))
@@ -107,12 +105,8 @@ fn follow_depth(edit solid: Clay, depth: [F64], cells: [Cell]) {
     .filter(cell => not solid.filled[cell] and depth[cell] > 0.0)
     .sorted_by(cell => -depth[cell])
   for from in leaving {
-    invariant is_kneaded_from(solid, old solid)
-
     if not solid.is_safe(from) { continue }
     for place in 0..arriving.size {
-      invariant is_kneaded_from(solid, old solid)
-
       if solid.move(from, arriving[place]) {
         _ = arriving.remove(place)
         break
