@@ -30,6 +30,7 @@ test "a pinched ring glows gold and won't tear, and the warning fades afterward"
   wait(1200ms)
   expect caption(tab) == "It won't tear. Going on would snap this strand."
   expect shows_clay(tab, 6.4, 0.8) and color(tab, 6.4, 0.8).g > 180
+  expect color(tab, 6.4, 0.8).r > color(tab, 6.4, 0.8).b + 60
   expect not shows_clay(tab, 9.0, 0.8) and is_still_a_doughnuts_worth(tab)
   release(tab)
   wait(1s)

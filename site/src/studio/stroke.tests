@@ -1,6 +1,7 @@
 import vectors { vec2, vec3 }
 import ../picture/camera { Camera }
 import ../shaping/helpers { keeps_the_rules, made }
+import ../shaping/shapes { Shape }
 import ../shaping/tools { Kneader }
 
 const head_on = Camera { yaw: 0.0, pitch: 0.0 }.axes()
@@ -52,4 +53,17 @@ test "smoothing rounds off an edge" {
 
 test "a pointer that's dragged far off the page does no harm" {
   _ = stroked(made(:doughnut), Kneader.all[each(0..6)], vec2(9.0, 0.0), vec2(9000.0, -400.0), 5)
+}
+
+test "a push that would seal the hole is held back like rubber, where one into a ball flows" {
+  shape = each(Shape.doughnut, Shape.ball)
+  var dough = made(shape)
+  var stroke = Stroke(Brush { tool: :push, radius: 3.0 }, head_on, vec3(7.0, 0.0, 0.0))
+  stroke.follow(vec2(-9.0, 0.0))
+  for _ in 0..44 { _ = stroke.step(edit dough) }
+  if shape == :ball {
+    expect stroke.hand.x < -8.5 and stroke.stretch().length() < 0.1
+  } else {
+    expect stroke.hand.x > -6.0 and stroke.stretch().x < -1.0
+  }
 }
