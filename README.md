@@ -19,8 +19,20 @@ A wobbling lump of clay that lets you change anything about its shape, except th
 1. Kneading never changes the number of pieces, tunnels or sealed cavities.
 2. A bit of clay moves only if a check of its immediate neighbors shows that the move is safe.
 3. The number of filled cells stays the same while kneading.
+4. When the page has finished kneading, it says that it has made a shape exactly when the lump has that shape, by the rule below.
 
 The cells are stacked like oranges, so each shares a face with 14 others, and none meet only at a corner. A cell is safe to fill or empty if the clay among those 14 is one patch, and so is the air. A move lifts one safe cell and puts it down at another, which may be far off, since a dent in one place swells the rest. The clay stays inside an unseen ball 32 cells wide.
+
+### When a lump has a shape
+
+Take the ready-made mug, doughnut or ball, and resize it to have as much clay as the lump. **The lump has that shape if their counts match, no clay is more than 2½ cell widths outside it, and no air is more than 2 inside it, or ½ for the thin-walled mug.** Those widths are resized along with the shape.
+
+The rule has its limits:
+
+- A mug takes 500 to 14,000 cells, a doughnut 150 to 20,000, and a ball at least 20. No other amount passes, whatever it looks like.
+- It ignores any part of the shape that's outside the unseen ball. So a mug of more than about 6,500 cells has its corners rounded off, and the largest look like jugs.
+- It knows one of each shape, upright in the middle. A mug that's turned round, or a thin hoop, doesn't pass until the page has kneaded it into place.
+- A small crease or bump passes.
 
 ## What's proved
 

@@ -6,6 +6,7 @@ import ../picture/glow { Glow }
 import ../picture/jelly { Jelly }
 import ../rules/clay { is_kneaded_from }
 import ../rules/holes { Counts }
+import ../shaping/likeness { has_shape }
 import ../shaping/lump { Lump }
 import ../shaping/rubber { Danger, Resistance }
 import ../shaping/shapes { Shape }
@@ -57,6 +58,10 @@ pub type Bench {
   news: News? = none,
   history: undo.History<Lump> = undo.History<Lump>.new(max_steps: 50),
 }
+  // For as long as a verdict is shown, it agrees with the clay that's on the bench.
+  claim if @news is some(:molded(goal, outcome)) {
+    (outcome == :reached) == has_shape(@dough.clay, goal) and @activity is :idle and @before is none
+  }
 
 pub const seconds_per_step = 1.0 / 60.0
 
@@ -124,6 +129,9 @@ pub fn Bench.step(edit self) {
 pub fn Bench.report(self) -> Report {
   claim result.counts == holes.count(@dough.clay.filled)
   claim result.size == @dough.clay.filled.count(it => it)
+  claim if result.news is some(:molded(goal, outcome)) {
+    (outcome == :reached) == has_shape(@dough.clay, goal)
+  }
 
   Report {
     counts: @dough.clay.counts,

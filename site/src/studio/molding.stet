@@ -5,6 +5,7 @@ import ../rules/grid { Cell, position }
 import ../rules/holes { Counts }
 import ../shaping/hoop { Hoop }
 import ../shaping/kneading
+import ../shaping/likeness { has_shape }
 import ../shaping/lump { Lump }
 import ../shaping/rubber { Resistance }
 import ../shaping/shapes { Shape }
@@ -55,6 +56,8 @@ pub fn Molding.step(edit self, edit dough: Lump) -> Resistance? {
 
 // It's none until the work is over.
 pub fn Molding.outcome(self, dough: Lump) -> Outcome? {
+  claim (result == :reached) == (@molds.is_empty() and has_shape(dough.clay, @goal))
+
   if not @molds.is_empty() { return none }
   if dough.clay.counts != @needed { return :impossible(@needed) }
   if @is_resisted { :stuck } else { :reached }
