@@ -35,9 +35,59 @@ fn is_mug_ticked(tab: BrowserTab) -> Bool {
 }
 
 test "a punched ball becomes a mug, and the page says so and ticks the lesson's line" {
-  set_time_limit(2m)
-  tab = after_cut("Ball", "Punch", 7, [(0.0, 0.0)])
-  expect counts(tab) == "1 1 0" and cells(tab) == "2,330" and not is_mug_ticked(tab)
+  set_time_limit(10m)
+  size = each(1..=9)
+  left = ["2,780", "2,728", "2,672", "2,598", "2,520", "2,430", "2,330", "2,228", "2,114"]
+  tab = after_cut("Ball", "Punch", size, [(0.0, 0.0)])
+  expect counts(tab) == "1 1 0" and cells(tab) == left[size - 1] and not is_mug_ticked(tab)
   expect verdict_on(tab, "A mug") == its_a_mug and is_mug_ticked(tab)
   expect shows_clay(tab, 0.0, 0.0) and not shows_clay(tab, 4.6, 0.0) and shows_clay(tab, 8.5, 0.0)
+}
+
+fn hollowed_ball() -> BrowserTab {
+  tab = after_cut("Ball", "Punch", 9, [(-1.5, -1.5), (1.5, -1.5), (1.5, 1.5), (-1.5, 1.5)])
+  expect counts(tab) == "1 1 0" and cells(tab) == "1,081"
+  tab
+}
+
+test "a third of the clay makes a small mug" {
+  set_time_limit(2m)
+  tab = hollowed_ball()
+  expect verdict_on(tab, "A mug") == its_a_mug and is_mug_ticked(tab)
+  expect shows_clay(tab, -6.5, 3.5) and not shows_clay(tab, -9.0, 0.0)
+  expect not shows_clay(tab, 3.7, 0.2) and shows_clay(tab, 6.5, 0.2)
+}
+
+test "a third of the clay makes a small doughnut" {
+  set_time_limit(2m)
+  tab = hollowed_ball()
+  expect verdict_on(tab, "A doughnut") == "It's a doughnut, and nothing was torn or sealed."
+  expect not shows_clay(tab, 0.0, 0.0) and shows_clay(tab, 4.8, 0.0) and not is_mug_ticked(tab)
+}
+
+test "twice the clay makes a large mug" {
+  set_time_limit(3m)
+  top = [(9.0, 0.0), (8.0, 8.0), (0.0, 11.0), (-8.0, 8.0), (-11.0, 0.0)]
+  bottom = [(-8.0, -8.0), (0.0, -11.0), (8.0, -8.0), (11.0, 0.0)]
+  tab = after_cut("Doughnut", "Glue", 9, top[..] + bottom)
+  expect counts(tab) == "1 1 0" and cells(tab) == "6,297"
+  expect verdict_on(tab, "A mug") == its_a_mug and is_mug_ticked(tab)
+  expect shows_clay(tab, -12.5, 6.0)
+    and not shows_clay(tab, 6.5, 0.5)
+    and shows_clay(tab, 12.0, 0.5)
+}
+
+test "a lump that only looks like the shape is still told which count is wrong" {
+  set_time_limit(2m)
+  tab = open_page()
+  choose(tab, "Ball")
+  expect counts(tab) == "1 0 0" and cells(tab) == "2,891"
+  expect verdict_on(tab, "A mug")
+    == "No kneading can do that. A mug has 1 tunnel, and this has 0 tunnels."
+  expect not is_mug_ticked(tab)
+
+  choose(tab, "Coconut")
+  expect counts(tab) == "1 0 1" and cells(tab) == "2,948"
+  expect verdict_on(tab, "A ball")
+    == "No kneading can do that. A ball has 0 cavities, and this has 1 cavity."
 }

@@ -42,12 +42,14 @@ fn in_order(loop_of_clay: Core) -> List<Point> {
   visited.map(place => loop_of_clay.points[place])
 }
 
-// As `progress` goes from 0 to 1, the hoop fattens into a doughnut and glides to the middle.
-pub fn Hoop.depth_at(self, progress: F64, point: Point) -> F64 {
+// As `progress` goes from 0 to 1, the hoop fattens into a doughnut and glides to the middle. That
+// doughnut is `scale` times the size of the ready-made one.
+pub fn Hoop.depth_at(self, progress: F64, scale: F64, point: Point) -> F64 {
   fatten = 1.0 - fade(progress, 0.0, 0.7)
   glide = 1.0 - fade(progress, 0.2, 1.0)
   offset = point - @center * (1.0 - glide)
   axis = @axis.mix(vec3(0.0, 0.0, 1.0), glide).normalize_or_zero()
-  outward = offset.cross(axis).length() - mix(@radius, doughnut_radius, fatten)
-  mix(first_thickness, doughnut_thickness, fatten) - vec3(outward, offset.dot(axis), 0.0).length()
+  outward = offset.cross(axis).length() - mix(@radius, scale * doughnut_radius, fatten)
+  thickness = mix(first_thickness, scale * doughnut_thickness, fatten)
+  thickness - vec3(outward, offset.dot(axis), 0.0).length()
 }

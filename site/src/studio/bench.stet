@@ -115,9 +115,10 @@ pub fn Bench.step(edit self) {
     if under_way.is_over() { @finish() }
   } else if edit @activity is :molding(under_way) {
     felt = under_way.step(edit @dough)
-    @news = under_way.outcome(@dough).map(outcome => News.molded(under_way.goal, outcome))
-    if @news is not none {
+    if under_way.outcome(@dough) is some(outcome) {
+      verdict = News.molded(under_way.goal, outcome)
       @finish()
+      @news = verdict
       @bounce()
     }
   }
@@ -210,17 +211,18 @@ fn Bench.bounce(edit self) { @jelly.poke(vec3(0.0, 8.0, 0.0), vec3(4.0, -22.0, 0
 
 fn Bench.travel(edit self, is_backward: Bool) {
   @finish()
-  has_moved = if is_backward { @history.undo(edit @dough) } else { @history.redo(edit @dough) }
-  if not has_moved { return }
+  can_move = if is_backward { @history.can_undo() } else { @history.can_redo() }
+  if not can_move { return }
   @dismiss_news()
+  _ = if is_backward { @history.undo(edit @dough) } else { @history.redo(edit @dough) }
   @bounce()
 }
 
 fn Bench.begin(edit self) {
   @finish()
+  @dismiss_news()
   @before = @dough
   @turning = none
-  @dismiss_news()
 }
 
 fn Bench.dismiss_news(edit self) {

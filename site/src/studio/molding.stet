@@ -1,5 +1,5 @@
-// The page's own hands, which knead the lump toward a ready-made shape. They go by the same rules
-// as anyone's, so they only get there if the counts match.
+// The page's own hands, which knead the lump toward a ready-made shape that's resized to suit it.
+// They go by the same rules as anyone's, so they only get there if the counts match.
 import ../rules/clay { is_kneaded_from }
 import ../rules/grid { Cell, position }
 import ../rules/holes { Counts }
@@ -18,14 +18,9 @@ pub type Outcome = reached | impossible(Counts) | stuck
 // The shape that the clay is drawn toward in one step.
 type Mold = rounding(hoop: Hoop, progress: F64) | stage(F64) | whole(Shape)
 
-// `molds` has one for each step that's left, with the next at the end.
-pub type Molding {
-  pub readonly goal: Shape,
-  needed: Counts,
-  molds: List<Mold>,
-  tries: Int = 1,
-  is_resisted: Bool = false,
-}
+// `molds` has one for each step that's left, with the next at the end. They're all used at `scale`
+// times their ready-made size.
+pub type Molding { pub readonly goal: Shape, scale: F64, molds: List<Mold>, tries: Int = 1 }
 
 const one_tunnel = Counts { pieces: 1, tunnels: 1, cavities: 0 }
 const rounding_steps = 130
@@ -34,16 +29,15 @@ const settling_steps = 35
 const most_tries = 3
 
 pub fn Molding.new(dough: Lump, goal: Shape) -> Molding {
-  needed = Lump.shaped(point => goal.depth_at(point)).clay.counts
-  Molding { goal, needed, molds: plan(dough, goal, closest_stage(dough)).reversed() }
+  scale = likeness.scale_for(dough.clay, goal)
+  Molding { goal, scale, molds: plan(dough, goal, closest_stage(dough, scale)).reversed() }
 }
 
 pub fn Molding.step(edit self, edit dough: Lump) -> Resistance? {
   claim is_kneaded_from(dough.clay, old dough.clay)
 
   mold = try @molds.pop()
-  felt = kneading.knead(edit dough, (cell, depth) => mold.wish(cell, depth))
-  @is_resisted = felt is not none
+  felt = kneading.knead(edit dough, (cell, depth) => mold.wish(@scale, cell, depth))
 
   // A tunnel that was missed has been squeezed small by now, which makes it easier to find.
   if @outcome(dough) == :stuck and @tries < most_tries {
@@ -59,8 +53,9 @@ pub fn Molding.outcome(self, dough: Lump) -> Outcome? {
   claim (result == :reached) == (@molds.is_empty() and has_shape(dough.clay, @goal))
 
   if not @molds.is_empty() { return none }
-  if dough.clay.counts != @needed { return :impossible(@needed) }
-  if @is_resisted { :stuck } else { :reached }
+  needed = likeness.counts_of(@goal)
+  if dough.clay.counts != needed { return :impossible(needed) }
+  if has_shape(dough.clay, @goal) { :reached } else { :stuck }
 }
 
 // A lump with one tunnel goes by way of the doughnut, even toward a ball. Any other lump is pressed
@@ -94,20 +89,20 @@ fn route(dough: Lump, stage: F64?, last: F64) -> List<Mold> {
 }
 
 // The stage between the doughnut and the mug that the lump is at, if it's close to one.
-fn closest_stage(dough: Lump) -> F64? {
-  points = lump.filled_cells(dough.clay.filled).map(cell => position(cell))
+fn closest_stage(dough: Lump, scale: F64) -> F64? {
+  points = lump.filled_cells(dough.clay.filled).map(cell => position(cell) / scale)
   stages = List.filled_by(21, n => F64(n) / 20.0)
   stage = try stages.min_by(it => points.count(point => shapes.doughnut_to_mug(it, point) < 0.0))
   strays = points.count(point => shapes.doughnut_to_mug(stage, point) < -0.8)
   if strays * 100 < points.size { stage } else { none }
 }
 
-fn Mold.wish(self, cell: Cell, depth: [F64]) -> F64 {
+fn Mold.wish(self, scale: F64, cell: Cell, depth: [F64]) -> F64 {
   point = position(cell)
   (wanted, speed) = match self {
-    :rounding(found, progress) => (found.depth_at(progress, point), 0.3)
-    :stage(stage) => (shapes.doughnut_to_mug(stage, point), 0.3)
-    :whole(shape) => (shape.depth_at(point), 0.12)
+    :rounding(found, progress) => (found.depth_at(progress, scale, point), 0.3)
+    :stage(stage) => (scale * shapes.doughnut_to_mug(stage, point / scale), 0.3)
+    :whole(shape) => (scale * shape.depth_at(point / scale), 0.12)
   }
 
   // The further there is to go, the nearer this comes to full speed. Smoothing makes a thin wall
