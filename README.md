@@ -9,7 +9,7 @@ A wobbling lump of clay that lets you change anything about its shape, except th
 
 - **Knead** with Pull, Push, Dent, Pinch, Swell and Smooth. Where the clay would tear it glows gold and holds, and where it would seal it glows blue.
 - **Punch** and **Glue** break the rules on purpose, and the page says what changed. They also take away and add clay.
-- **Watch it knead into** a mug, a doughnut or a ball. The page goes by the same rules as you do, and says why if it can't be done. Now and then it misses a way that exists, and says that it's stuck.
+- **Watch it knead into** a mug, a doughnut or a ball. The page goes by the same rules as you do, and makes the shape as large or as small as the clay allows. If it can't be done, it says whether the counts or the amount of clay are to blame. Now and then it misses a way that exists, and says that it's stuck.
 - **Cells** shows the grid under the skin. **X-ray** shows the lump's core, which is one loop for both the doughnut and the mug.
 - To turn the lump, drag the background, or use two fingers, the right button or the arrow keys. Keys 1 to 8 pick a tool, and Escape calls off a move.
 - Undo goes back 50 steps. Nothing is kept after a reload.
@@ -29,7 +29,7 @@ Take the ready-made mug, doughnut or ball, and resize it to have as much clay as
 
 The rule has its limits:
 
-- A mug takes 500 to 14,000 cells, a doughnut 150 to 20,000, and a ball at least 20. No other amount passes, whatever it looks like.
+- A mug takes 500 to 14,000 cells, a doughnut 150 to 20,000, and a ball at least 20. No other amount passes, whatever it looks like. If the counts match, the page then says that there's too little or too much clay, without kneading.
 - It ignores any part of the shape that's outside the unseen ball. So a mug of more than about 6,500 cells has its corners rounded off, and the largest look like jugs.
 - It knows one of each shape, upright in the middle. A mug that's turned round, or a thin hoop, doesn't pass until the page has kneaded it into place.
 - A small crease or bump passes.

@@ -77,6 +77,16 @@ test "twice the clay makes a large mug" {
     and shows_clay(tab, 12.0, 0.5)
 }
 
+test "a handle alone is too little clay for a mug, and the lesson's line stays unticked" {
+  set_time_limit(2m)
+  cup = [(-8.0, 8.0), (-8.0, -8.0), (-1.5, -8.0), (-1.5, 8.0), (-5.0, 8.0), (-5.0, -8.0)]
+  tab = after_cut("Mug", "Punch", 9, cup)
+  expect counts(tab) == "1 1 0" and cells(tab) == "421"
+  expect verdict_on(tab, "A mug")
+    == "The counts match a mug's, but there's too little clay. Glue some more on."
+  expect not is_mug_ticked(tab)
+}
+
 test "a lump that only looks like the shape is still told which count is wrong" {
   set_time_limit(2m)
   tab = open_page()

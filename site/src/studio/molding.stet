@@ -1,19 +1,19 @@
 // The page's own hands, which knead the lump toward a ready-made shape that's resized to suit it.
 // They go by the same rules as anyone's, so they only get there if the counts match.
-import ../rules/clay { is_kneaded_from }
+import ../rules/clay { Clay, is_kneaded_from }
 import ../rules/grid { Cell, position }
 import ../rules/holes { Counts }
 import ../shaping/hoop { Hoop }
 import ../shaping/kneading
-import ../shaping/likeness { has_shape }
+import ../shaping/likeness { counts_of, fewest_cells, has_shape, most_cells }
 import ../shaping/lump { Lump }
 import ../shaping/rubber { Resistance }
 import ../shaping/shapes { Shape }
 import ../shaping/tools
 
-// `impossible` has the counts that the goal needs. `stuck` means that they matched, but these hands
-// didn't find a way.
-pub type Outcome = reached | impossible(Counts) | stuck
+// `impossible` has the counts that the goal needs. In every other case they matched. `stuck` means
+// that the amount of clay would do too, but these hands didn't find a way.
+pub type Outcome = reached | impossible(Counts) | too_little_clay | too_much_clay | stuck
 
 // The shape that the clay is drawn toward in one step.
 type Mold = rounding(hoop: Hoop, progress: F64) | stage(F64) | whole(Shape)
@@ -30,6 +30,12 @@ const most_tries = 3
 
 pub fn Molding.new(dough: Lump, goal: Shape) -> Molding {
   scale = likeness.scale_for(dough.clay, goal)
+
+  // With the wrong amount of clay there's nothing to try, so the page says so at once.
+  if judge(dough.clay, goal) is :too_little_clay | :too_much_clay {
+    return Molding { goal, scale, molds: [] }
+  }
+
   Molding { goal, scale, molds: plan(dough, goal, closest_stage(dough, scale)).reversed() }
 }
 
@@ -52,10 +58,22 @@ pub fn Molding.step(edit self, edit dough: Lump) -> Resistance? {
 pub fn Molding.outcome(self, dough: Lump) -> Outcome? {
   claim (result == :reached) == (@molds.is_empty() and has_shape(dough.clay, @goal))
 
-  if not @molds.is_empty() { return none }
-  needed = likeness.counts_of(@goal)
-  if dough.clay.counts != needed { return :impossible(needed) }
-  if has_shape(dough.clay, @goal) { :reached } else { :stuck }
+  if @molds.is_empty() { judge(dough.clay, @goal) } else { none }
+}
+
+fn judge(solid: Clay, goal: Shape) -> Outcome {
+  claim (result == :reached) == has_shape(solid, goal)
+
+  // The holes get the blame just when they're wrong, and nobody is dared to find a way with an
+  // amount of clay that could never pass.
+  claim (result is :impossible(_)) == (holes.count(solid.filled) != counts_of(goal))
+  claim if result == :stuck { fewest_cells(goal) <= solid.size <= most_cells(goal) }
+
+  if solid.counts != counts_of(goal) { return :impossible(counts_of(goal)) }
+  if has_shape(solid, goal) { return :reached }
+  if solid.size < fewest_cells(goal) { return :too_little_clay }
+  if solid.size > most_cells(goal) { return :too_much_clay }
+  :stuck
 }
 
 // A lump with one tunnel goes by way of the doughnut, even toward a ball. Any other lump is pressed

@@ -40,3 +40,38 @@ test "a ball with a tunnel that runs sideways, off center, is a doughnut too" {
   )
   expect molded(edit dough, :doughnut) == :reached and looks_like(dough, :doughnut)
 }
+
+fn bead(radius: F64) -> Lump {
+  Lump.shaped(point => min(radius - point.length(), point.xy().length() - 1.8))
+}
+
+test "a bead with nearly the least or the most clay that a shape takes becomes that shape" {
+  set_time_limit(10m)
+  (goal, radius) = each((Shape.mug, 4.5), (:mug, 11.9), (:doughnut, 3.3), (:doughnut, 13.4))
+  var dough = bead(radius)
+  expect dough.clay.size < fewest_cells(goal) + 100 or dough.clay.size > most_cells(goal) - 600
+  expect molded(edit dough, goal) == :reached
+}
+
+test "with a little less or more than that, the amount gets the blame and the clay is left alone" {
+  (goal, radius, outcome) = each(
+    (Shape.mug, 4.2, Outcome.too_little_clay),
+    (:mug, 12.1, :too_much_clay),
+    (:doughnut, 3.1, :too_little_clay),
+    (:doughnut, 13.6, :too_much_clay),
+  )
+  var dough = bead(radius)
+  expect molded(edit dough, goal) == outcome and dough == bead(radius)
+}
+
+test "when the holes and the amount are both wrong, the holes get the blame" {
+  var crumb = Lump.shaped(point => 1.1 - point.length())
+  expect molded(edit crumb, :ball) == :too_little_clay
+  expect molded(edit crumb, :mug) == :impossible(one_tunnel)
+}
+
+test "a hoop that's too thin to knead leaves the page stuck, though it has enough clay" {
+  set_time_limit(3m)
+  var wire = Lump.shaped(point => 1.0 - vec3(point.xy().length() - 12.0, point.z, 0.0).length())
+  expect molded(edit wire, :doughnut) == :stuck
+}
