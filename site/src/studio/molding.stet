@@ -1,8 +1,9 @@
 // The page's own hands, which knead the lump toward a ready-made shape that's resized to suit it.
 // They go by the same rules as anyone's, so they only get there if the counts match.
 import ../rules/clay { Clay, is_kneaded_from }
-import ../rules/grid { Cell, position }
+import ../rules/grid { Cell, Point, position }
 import ../rules/holes { Counts }
+import ../shaping/field { fade }
 import ../shaping/hoop { Hoop }
 import ../shaping/kneading
 import ../shaping/likeness { counts_of, fewest_cells, has_shape, most_cells }
@@ -16,7 +17,7 @@ import ../shaping/tools
 pub type Outcome = reached | impossible(Counts) | too_little_clay | too_much_clay | stuck
 
 // The shape that the clay is drawn toward in one step.
-type Mold = rounding(hoop: Hoop, progress: F64) | stage(F64) | whole(Shape)
+type Mold = rounding(hoop: Hoop, progress: F64) | stage(F64) | whole(shape: Shape, center: Point)
 
 // `molds` has one for each step that's left, with the next at the end. They're all used at `scale`
 // times their ready-made size.
@@ -79,7 +80,8 @@ fn judge(solid: Clay, goal: Shape) -> Outcome {
 // A lump with one tunnel goes by way of the doughnut, even toward a ball. Any other lump is pressed
 // straight toward its goal.
 fn plan(dough: Lump, goal: Shape, stage: F64?) -> List<Mold> {
-  straight = List.filled(rounding_steps, Mold.whole(goal))
+  if goal == :ball and dough.clay.counts == counts_of(:ball) { return roll_to_middle(dough) }
+  straight = List.filled(rounding_steps, Mold.whole(goal, Point.zero()))
   if dough.clay.counts != one_tunnel { return straight }
   match goal {
     :mug => route(dough, stage, 1.0)
@@ -87,6 +89,17 @@ fn plan(dough: Lump, goal: Shape, stage: F64?) -> List<Mold> {
     _ if stage == 0.0 => straight
     else => route(dough, stage, 0.0) + straight
   }
+}
+
+// The ball starts where the lump is, since a mold that's far off has no hold on a small one.
+fn roll_to_middle(dough: Lump) -> List<Mold> {
+  var start = Point.zero()
+  for cell in lump.filled_cells(dough.clay.filled) {
+    start += position(cell) / F64(dough.clay.size)
+  }
+
+  arrival = F64(rounding_steps - settling_steps)
+  List.filled_by(rounding_steps, done => Mold.whole(:ball, start * fade(F64(done), 0.0, arrival)))
 }
 
 // Leads from one stage to another. A lump that isn't at any is first rounded into a doughnut.
@@ -120,7 +133,7 @@ fn Mold.wish(self, scale: F64, cell: Cell, depth: [F64]) -> F64 {
   (wanted, speed) = match self {
     :rounding(found, progress) => (found.depth_at(progress, scale, point), 0.3)
     :stage(stage) => (scale * shapes.doughnut_to_mug(stage, point / scale), 0.3)
-    :whole(shape) => (scale * shape.depth_at(point / scale), 0.12)
+    :whole(shape, center) => (scale * shape.depth_at((point - center) / scale), 0.12)
   }
 
   // The further there is to go, the nearer this comes to full speed. Smoothing makes a thin wall

@@ -75,3 +75,10 @@ test "a hoop that's too thin to knead leaves the page stuck, though it has enoug
   var wire = Lump.shaped(point => 1.0 - vec3(point.xy().length() - 12.0, point.z, 0.0).length())
   expect molded(edit wire, :doughnut) == :stuck
 }
+
+test "a crumb near the room's wall is rolled to the middle, and becomes a ball" {
+  set_time_limit(3m)
+  var crumb = Lump.shaped(point => 1.7 - (point - vec3(14.0, 0.0, 0.0)).max_abs_component())
+  expect molded(edit crumb, :ball) == :reached
+  expect lump.filled_cells(crumb.clay.filled).all(cell => position(cell).length() < 2.6)
+}
