@@ -29,7 +29,7 @@ Take the ready-made mug, doughnut or ball, and resize it to have as much clay as
 
 The rule has its limits:
 
-- A mug takes 500 to 14,000 cells, a doughnut 150 to 20,000, and a ball at least 20. No other amount passes, whatever it looks like. If the counts match, the page then says that there's too little or too much clay, without kneading.
+- A mug takes 1,000 to 14,000 cells, a doughnut 150 to 20,000, and a ball at least 20. No other amount passes, whatever it looks like. If the counts match, the page then says that there's too little or too much clay, without kneading.
 - It ignores any part of the shape that's outside the unseen ball. So a mug of more than about 6,500 cells has its corners rounded off, and the largest look like jugs.
 - It knows one of each shape, upright in the middle. A mug that's turned round, or a thin hoop, doesn't pass until the page has kneaded it into place.
 - A small crease or bump passes.

@@ -16,9 +16,9 @@ table deepest_nick(shape: Shape) -> F64 {
   else => 2.0
 }
 
-// With less clay, a shape is too fine for the grid.
+// With less clay, a shape is too fine for the grid and the rubber.
 pub table fewest_cells(shape: Shape) -> Int {
-  :mug      => 500
+  :mug      => 1000
   :doughnut => 150
   else      => 20
 }

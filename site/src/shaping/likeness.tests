@@ -14,13 +14,13 @@ test "the tables describe the ready-made shapes" {
 
 test "a shape, small or large, passes for itself, and for no other" {
   shape = each(Shape.mug, :doughnut, :ball)
-  scale = each(0.6, 1.0, 1.5)
+  scale = each(0.72, 1.0, 1.5)
   solid = Lump.shaped(point => shape.depth_at(point / scale)).clay
   expect Shape.all.filter(it => has_shape(solid, it)) == [shape]
 }
 
 test "a mug that's too fine for the grid, or far too large for the room, doesn't pass" {
-  scale = each(0.53, 1.85)
+  scale = each(0.53, 0.66, 1.85)
   expect not has_shape(Lump.shaped(point => mug(point / scale)).clay, :mug)
 }
 
@@ -45,7 +45,7 @@ fn Flaw.depth_at(self, point: Point) -> F64 {
 
 test "a lump with a mug's counts isn't one unless it has the cup, and its tunnel is the handle" {
   flaw = Flaw.all[each(0..4)]
-  scale = each(0.6, 0.7, 1.0, 1.25)
+  scale = each(0.6, 0.7, 0.8, 1.0, 1.25)
   dough = Lump.shaped(point => flaw.depth_at(point / scale))
   expect recount(dough) == (1, 1, 0)
   expect not has_shape(dough.clay, :mug)

@@ -47,7 +47,7 @@ fn bead(radius: F64) -> Lump {
 
 test "a bead with nearly the least or the most clay that a shape takes becomes that shape" {
   set_time_limit(10m)
-  (goal, radius) = each((Shape.mug, 4.5), (:mug, 11.9), (:doughnut, 3.3), (:doughnut, 13.4))
+  (goal, radius) = each((Shape.mug, 5.3), (:mug, 11.9), (:doughnut, 3.3), (:doughnut, 13.4))
   var dough = bead(radius)
   expect dough.clay.size < fewest_cells(goal) + 100 or dough.clay.size > most_cells(goal) - 600
   expect molded(edit dough, goal) == :reached
@@ -55,7 +55,7 @@ test "a bead with nearly the least or the most clay that a shape takes becomes t
 
 test "with a little less or more than that, the amount gets the blame and the clay is left alone" {
   (goal, radius, outcome) = each(
-    (Shape.mug, 4.2, Outcome.too_little_clay),
+    (Shape.mug, 5.1, Outcome.too_little_clay),
     (:mug, 12.1, :too_much_clay),
     (:doughnut, 3.1, :too_little_clay),
     (:doughnut, 13.6, :too_much_clay),
