@@ -40,6 +40,8 @@ The rule has its limits:
 - A move is made exactly when it's from a filled cell to an empty one and both pass the check, and it changes no other cell.
 - Between steps, only the punch, the glue, Undo, Redo, calling off a move and starting again change the clay.
 - The four figures that are handed to the page always equal a fresh count.
+- Whenever a verdict is handed to the page, it says that the shape was made exactly when the clay as it now stands passes the check for that shape. A lump with the wrong counts never passes.
+- A verdict blames the counts exactly when they differ from the shape's, and only says that the page is stuck if the amount of clay is within that shape's limits.
 - The count finds exactly the connected regions of clay, and of air.
 
 Cavities are defined as the regions of air less one for the outside, and tunnels as pieces + cavities − Euler's number. That those are the cavities and tunnels you'd see is standard mathematics, and here it's only tested, on known shapes.
@@ -48,7 +50,8 @@ Cavities are defined as the regions of air less one for the outside, and tunnels
 
 - That the check lets safe moves through. Its test for one patch is compared with a slow one on all 16,384 neighborhoods.
 - What each tool does to the shape, and the rubber, which holds the clay back a little before the check would, so that a strand or a hole stays large enough to see.
-- That separate pieces each keep their own clay, and that the page can knead its way between the doughnut and the mug.
+- That separate pieces each keep their own clay, and that the page can knead its way to each shape, with more or less clay.
+- That the check for a shape measures what the rule above says, with those limits. It's tried on small and large shapes, and on spoiled ones such as a dish, or a mug whose tunnel is in its wall.
 - The picture, including that the skin has the same holes as the cells, and all of the page's handlers, figures and words.
 - That nothing panics. The proofs are about calls that return.
 
@@ -59,7 +62,7 @@ To check it all, run `stet prove --thorough` and `stet test --thorough --scripts
 | In site/src | What it has |
 |-|-|
 | rules/ | The grid, the check, the counts, the clay and their proofs |
-| shaping/ | Where the skin lies between cells, and the moves that each tool proposes |
+| shaping/ | Where the skin lies between cells, the moves that each tool proposes, and the rule for when a lump has a shape |
 | picture/ | Triangles, light and pixels |
 | studio/ | Strokes, history and the page's own kneading. With the folders above, it runs as Wasm |
 | the rest | The page's state and views |
