@@ -6,14 +6,13 @@ import ../picture/glow { Glow }
 import ../picture/jelly { Jelly }
 import ../rules/clay { is_kneaded_from }
 import ../rules/holes { Counts }
-import ../shaping/likeness { has_shape }
 import ../shaping/lump { Lump }
 import ../shaping/rubber { Danger, Resistance }
 import ../shaping/shapes { Shape }
 import ../shaping/tools { Brush, Tool }
 import ./aim
 import ./cut { Cut }
-import ./molding { Molding, Outcome }
+import ./molding { Molding, Outcome, is_fair }
 import ./stroke { Stroke }
 
 pub type Order =
@@ -60,7 +59,7 @@ pub type Bench {
 }
   // For as long as a verdict is shown, it agrees with the clay that's on the bench.
   claim if @news is some(:molded(goal, outcome)) {
-    (outcome == :reached) == has_shape(@dough.clay, goal) and @activity is :idle and @before is none
+    is_fair(outcome, @dough.clay, goal) and @activity is :idle and @before is none
   }
 
 pub const seconds_per_step = 1.0 / 60.0
@@ -130,9 +129,7 @@ pub fn Bench.step(edit self) {
 pub fn Bench.report(self) -> Report {
   claim result.counts == holes.count(@dough.clay.filled)
   claim result.size == @dough.clay.filled.count(it => it)
-  claim if result.news is some(:molded(goal, outcome)) {
-    (outcome == :reached) == has_shape(@dough.clay, goal)
-  }
+  claim if result.news is some(:molded(goal, outcome)) { is_fair(outcome, @dough.clay, goal) }
 
   Report {
     counts: @dough.clay.counts,

@@ -62,13 +62,16 @@ pub fn Molding.outcome(self, dough: Lump) -> Outcome? {
   if @molds.is_empty() { judge(dough.clay, @goal) } else { none }
 }
 
-fn judge(solid: Clay, goal: Shape) -> Outcome {
-  claim (result == :reached) == has_shape(solid, goal)
+// The shape is announced just when it's there, the holes get the blame just when they're wrong, and
+// nobody is dared to find a way with an amount of clay that could never pass.
+pub spec fn is_fair(verdict: Outcome, solid: Clay, goal: Shape) -> Bool {
+  (verdict == :reached) == has_shape(solid, goal)
+    and (verdict is :impossible(_)) == (holes.count(solid.filled) != counts_of(goal))
+    and (verdict != :stuck or fewest_cells(goal) <= solid.size <= most_cells(goal))
+}
 
-  // The holes get the blame just when they're wrong, and nobody is dared to find a way with an
-  // amount of clay that could never pass.
-  claim (result is :impossible(_)) == (holes.count(solid.filled) != counts_of(goal))
-  claim if result == :stuck { fewest_cells(goal) <= solid.size <= most_cells(goal) }
+fn judge(solid: Clay, goal: Shape) -> Outcome {
+  claim is_fair(result, solid, goal)
 
   if solid.counts != counts_of(goal) { return :impossible(counts_of(goal)) }
   if has_shape(solid, goal) { return :reached }
