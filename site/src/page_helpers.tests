@@ -50,3 +50,15 @@ pub fn release(tab: BrowserTab) {
   tab.pointer_up()
   wait(600ms)
 }
+
+// Opens a fresh page, and drags the punch or the glue through one of the ready-made shapes.
+pub fn after_cut(shape: Str, tool: Str, size: Int, path: [(F64, F64)]) -> BrowserTab {
+  tab = open_page()
+  choose(tab, shape)
+  tab.type("Tool size", "{size}")
+  tab.click(tool)
+  press(tab, path[0].0, path[0].1)
+  for (x, y) in path[1..] { point(tab, x, y) }
+  release(tab)
+  tab
+}

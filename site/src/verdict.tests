@@ -1,25 +1,11 @@
 // What the page says once it has kneaded, for lumps with more or less clay than it starts with.
 import test_tabs { BrowserTab, becomes_true, css }
 
-import ./page_helpers {
-  caption, cells, choose, counts, open_page, point, press, release, shows_clay,
-}
+import ./page_helpers { after_cut, caption, cells, choose, counts, open_page, shows_clay }
 
 with test_tabs
 
 const its_a_mug = "It's a mug! The tunnel is its handle, and the cup is only a dent."
-
-// Opens a fresh page, and drags the punch or the glue through one of the ready-made shapes.
-fn after_cut(shape: Str, tool: Str, size: Int, path: [(F64, F64)]) -> BrowserTab {
-  tab = open_page()
-  choose(tab, shape)
-  tab.type("Tool size", "{size}")
-  tab.click(tool)
-  press(tab, path[0].0, path[0].1)
-  for (x, y) in path[1..] { point(tab, x, y) }
-  release(tab)
-  tab
-}
 
 // Presses a goal's button, and returns what the page says when it stops.
 fn verdict_on(tab: BrowserTab, goal: Str) -> Text {
