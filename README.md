@@ -20,8 +20,13 @@ A wobbling lump of clay that lets you change anything about its shape, except th
 2. A bit of clay moves only if a check of its immediate neighbors shows that the move is safe.
 3. The number of filled cells stays the same while kneading.
 4. When the page has finished kneading, it says that it has made a shape exactly when the lump has that shape, by the rule below.
+5. A punch leaves no new tunnel that's too small to see, by the rule below, and changes no clay far from where it cuts.
 
 The cells are stacked like oranges, so each shares a face with 14 others, and none meet only at a corner. A cell is safe to fill or empty if the clay among those 14 is one patch, and so is the air. A move lifts one safe cell and puts it down at another, which may be far off, since a dent in one place swells the rest. The clay stays inside an unseen ball 32 cells wide.
+
+### When a tunnel is too small to see
+
+**A tunnel is too small to see if it would be plugged by putting back one layer of the cells that the punch took, going no more than ½ a cell width into the punch's path.** The punch leaves the wall whole there instead.
 
 ### When a lump has a shape
 

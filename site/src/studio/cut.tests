@@ -47,3 +47,22 @@ test "a crumb that the punch leaves is cleared, but a tiny cavity far from it is
     Lump.shaped(point => min(7.0 - point.length(), (point - vec3(4.0, 0.0, 0.0)).length() - 0.6))
   expect recount(traced(bubble, [vec2(-3.0, 0.0)], 1.8)) == (1, 1, 1)
 }
+
+// One click of the punch, in the page's first view. It's none if the click misses the clay.
+fn clicked(dough: Lump, size: Int, spot: Spot) -> Lump? {
+  radius = (1.4 + 0.4 * F64(size)) * 0.6
+  axes = Camera {}.axes()
+  Cut(dough, axes, try aim.landing(dough, axes, spot, radius + 2.0), radius, false).outcome()
+}
+
+test "one click on the ball leaves one tunnel or none, at every size and whole-numbered place" {
+  set_time_limit(10m)
+  size = each(1..=9)
+  ball = made(:ball)
+  for x in -10..=10 {
+    for y in -8..=8 {
+      counts = (clicked(ball, size, vec2(F64(x), F64(y))) else continue).clay.counts
+      expect counts.pieces == 1 and counts.tunnels <= 1 and counts.cavities == 0
+    }
+  }
+}

@@ -1,0 +1,54 @@
+import random
+import vectors { vec2 }
+
+import ../picture/camera { Camera }
+import ../rules/grid { steps }
+import ../rules/holes
+import ./helpers { made }
+import ./shapes { Shape }
+
+// A click or a short drag of the punch, at any size and from any side.
+fn any_trail(seed: u64) -> Trail {
+  var rng = random.new(seed), trail = Trail()
+  axes = Camera { yaw: 6.3 * rng.float(), pitch: 3.0 * rng.float() - 1.5 }.axes()
+  from = vec2(rng.float() - 0.5, rng.float() - 0.5) * 14.0
+  to = from + vec2(rng.float() - 0.5, rng.float() - 0.5) * F64(8 * rng.below(2))
+  radius = 1.08 + 0.24 * F64(rng.below(9))
+  trail.add_slot(axes.point_at(from, 0.0), axes.point_at(to, 0.0), radius, axes.toward)
+  trail
+}
+
+// README.md's rule, done the slow way: put back a whole layer of cells, and count again.
+fn has_pinhole(after: Lump, before: Lump, trail: Trail) -> Bool {
+  var coated = copy after.clay.filled
+  for cell in lump.filled_cells(before.clay.filled) {
+    if trail.depth[cell] < 0.5 and steps.any(step => after.clay.filled[cell + step]) {
+      coated[cell] = true
+    }
+  }
+
+  holes.count(coated).tunnels < after.clay.counts.tunnels
+}
+
+test "no punch leaves a tunnel that's too small to see, or changes clay far from its path" (
+  seed: u32,
+) {
+  set_time_limit(5m)
+  for kind, shape in Shape.all {
+    var dough = made(shape)
+    for turn in 0..4 {
+      trail = any_trail(u64(20 * Int(seed) + 4 * kind + turn))
+      after = punched(dough, trail)
+      expect not has_pinhole(after, dough, trail)
+
+      // Beyond the rounded lip, clay only goes as a crumb that has been cut loose.
+      for cell in lump.filled_cells(dough.clay.filled) {
+        if after.clay.filled[cell] or trail.depth[cell] > -1.2 { continue }
+        expect not steps.any(step => after.clay.filled[cell + step])
+      }
+
+      expect after.depth.map(it => it > 0.0) == after.clay.filled
+      dough = after
+    }
+  }
+}
