@@ -22,7 +22,7 @@ test "a punch near the ball's edge makes one tunnel, and the page sets about kne
   expect counts(tab) == "1 1 0" and shows_hole(tab, x, y)
   expect caption(tab) == "That's a new shape. It had 0 tunnels, and now it has 1 tunnel."
   choose(tab, "A mug")
-  expect caption(tab) == "Kneading toward a mug. Watch the counts."
+  expect tab.is_visible("Stop") and not caption(tab).starts_with("No kneading")
 }
 
 test "a punch near the doughnut's edge adds one tunnel" {

@@ -124,14 +124,15 @@ table danger_of(is_clay: Bool, is_sheet: Bool) -> Danger {
   false | true  => :weld
 }
 
-// Empties as many of the cells as is safe, trying them in order, and returns the rest.
-pub fn wear_away(edit solid: [Bool], take cells: List<Cell>) -> List<Cell> {
+// Empties as many of the cells as is safe, trying them in order, and returns the rest. If `is_clay`
+// is false, it's the air that's worn away, and they're filled.
+pub fn wear_away(edit solid: [Bool], take cells: List<Cell>, is_clay: Bool = true) -> List<Cell> {
   var left = cells
   loop {
     var stuck = List<Cell>()
     for cell in left {
       if neighbors.is_safe(neighbors.filled_around(solid, cell)) {
-        solid[cell] = false
+        solid[cell] = not is_clay
       } else {
         stuck.push(cell)
       }

@@ -44,7 +44,7 @@ pub fn doughnut_to_mug(stage: F64, point: Point) -> F64 {
 }
 
 // How wide a fillet is left where two shapes meet.
-const softness = 1.2
+pub const softness = 1.2
 
 pub fn joined(one: F64, other: F64) -> F64 {
   overlap = max(softness - (one - other).abs(), 0.0)

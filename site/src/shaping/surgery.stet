@@ -1,8 +1,10 @@
 // Punching and gluing. These skip the check of a cell's neighbors, take away or add clay, and count
 // the result afresh.
+import ../rules/clay { Clay }
 import ../rules/grid { Point, cell_count, position }
 import ../rules/regions
 import ./lump { Lump }
+import ./mending
 import ./shapes
 
 // The space that a tool has swept through, as the depth of each cell in it.
@@ -10,6 +12,10 @@ pub type Trail { depth: List<F64> }
 
 // A crumb or a bubble of fewer cells than this would be counted, but could hardly be seen.
 const smallest_speck = 6
+
+// A thin wall may be mended this far into the punch's path. Any line passes within 0.56 of an
+// unbroken row of cells, so that leaves even the smallest punch, of radius 1.08, a way through.
+const leeway = 0.5
 
 pub fn Trail.new() -> Trail { Trail { depth: List.filled(cell_count, -grid.room_radius) } }
 
@@ -33,17 +39,32 @@ fn from_line(point: Point, from: Point, to: Point) -> F64 {
   (point - from.mix(to, along.clamp(0.0, 1.0))).length()
 }
 
-pub fn punched(dough: Lump, trail: Trail) -> Lump { combined(dough, trail, shapes.without) }
+pub fn punched(dough: Lump, trail: Trail) -> Lump {
+  var depth = combined(dough, trail, shapes.without)
+  var filled = depth.map(it => it > 0.0)
+  edge = lump.filled_cells(dough.clay.filled)
+    .filter(cell => -shapes.softness < trail.depth[cell] < leeway)
+    .sorted_by(cell => -depth[cell])
+  mending.mend(
+    edit filled,
+    edit depth,
+    edge,
+    cell => min(dough.depth[cell], leeway - trail.depth[cell]),
+  )
+  Lump { depth: lump.remeasured(filled, depth), clay: Clay(filled) }
+}
 
-pub fn glued(dough: Lump, trail: Trail) -> Lump { combined(dough, trail, shapes.joined) }
+pub fn glued(dough: Lump, trail: Trail) -> Lump {
+  Lump.from_depth(combined(dough, trail, shapes.joined))
+}
 
-fn combined(dough: Lump, trail: Trail, combine: fn(F64, F64) -> F64) -> Lump {
+fn combined(dough: Lump, trail: Trail, combine: fn(F64, F64) -> F64) -> List<F64> {
   var depth = List.filled_by(cell_count, cell => {
     min(combine(dough.depth[cell], trail.depth[cell]), lump.headroom(position(cell)))
   })
 
   for kind in [true, false] { clear_specks(edit depth, trail, kind) }
-  Lump.from_depth(depth)
+  depth
 }
 
 // Only specks beside the trail are cleared, since a cavity elsewhere may have been kneaded small.

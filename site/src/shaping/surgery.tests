@@ -18,37 +18,35 @@ fn any_trail(seed: u64) -> Trail {
   trail
 }
 
+fn touches_clay(dough: Lump, cell: Int) -> Bool {
+  steps.any(step => dough.clay.filled[cell + step])
+}
+
 // README.md's rule, done the slow way: put back a whole layer of cells, and count again.
 fn has_pinhole(after: Lump, before: Lump, trail: Trail) -> Bool {
   var coated = copy after.clay.filled
   for cell in lump.filled_cells(before.clay.filled) {
-    if trail.depth[cell] < 0.5 and steps.any(step => after.clay.filled[cell + step]) {
-      coated[cell] = true
-    }
+    if trail.depth[cell] < 0.5 and touches_clay(after, cell) { coated[cell] = true }
   }
 
   holes.count(coated).tunnels < after.clay.counts.tunnels
 }
 
 test "no punch leaves a tunnel that's too small to see, or changes clay far from its path" (
+  shape: Shape,
   seed: u32,
 ) {
   set_time_limit(5m)
-  for kind, shape in Shape.all {
-    var dough = made(shape)
-    for turn in 0..4 {
-      trail = any_trail(u64(20 * Int(seed) + 4 * kind + turn))
-      after = punched(dough, trail)
-      expect not has_pinhole(after, dough, trail)
+  var dough = made(shape)
+  for turn in 0..4 {
+    trail = any_trail(4 * u64(seed) + u64(turn))
+    after = punched(dough, trail)
+    expect not has_pinhole(after, dough, trail)
 
-      // Beyond the rounded lip, clay only goes as a crumb that has been cut loose.
-      for cell in lump.filled_cells(dough.clay.filled) {
-        if after.clay.filled[cell] or trail.depth[cell] > -1.2 { continue }
-        expect not steps.any(step => after.clay.filled[cell + step])
-      }
-
-      expect after.depth.map(it => it > 0.0) == after.clay.filled
-      dough = after
-    }
+    // Beyond the rounded lip, clay only goes as a crumb that has been cut loose.
+    lost = lump.filled_cells(dough.clay.filled).filter(cell => not after.clay.filled[cell])
+    expect lost.all(cell => trail.depth[cell] > -1.2 or not touches_clay(after, cell))
+    expect after.depth.map(it => it > 0.0) == after.clay.filled
+    dough = after
   }
 }

@@ -1,0 +1,46 @@
+// Mends the walls that a punch has left too thin for the grid, by putting back some of their clay.
+//
+// The `edge` is the cells along the side of the cut that were clay before it. No others are touched.
+import ../rules/grid { Cell, position }
+import ../rules/neighbors
+import ./field { fade }
+import ./rubber { wear_away }
+import ./shapes { mix }
+
+// A wall is thickened for this far round a weak place.
+const patch_radius = 2.0
+
+// `fullest` gives the depth that a cell of the edge would have with all of the edge put back.
+pub fn mend(edit filled: List<Bool>, edit depth: [F64], edge: [Cell], fullest: fn(Cell) -> F64) {
+  // Mending one place can narrow a hole beside it, so this goes on until nothing more is plugged.
+  loop {
+    weak = plug_pinholes(edit filled, edge).map(cell => position(cell))
+    if weak.is_empty() { return }
+    for cell in edge {
+      here = position(cell)
+      firmness = weak.map(it => fade((it - here).length(), 0.0, patch_radius)).max() else 0.0
+      depth[cell] = mix(depth[cell], fullest(cell), firmness)
+    }
+
+    _ = wear_away(edit filled, edge.filter(cell => not filled[cell] and depth[cell] > 0.0), false)
+  }
+}
+
+// Gives a copy of the clay one more layer of the edge. If that closes any holes, it takes off again
+// all that it safely can, and returns the cells that have to stay.
+fn plug_pinholes(edit filled: List<Bool>, edge: [Cell]) -> List<Cell> {
+  layer = edge.filter(cell => not filled[cell] and neighbors.filled_around(filled, cell) != 0)
+  var coated = copy filled, has_plugged = false
+  var gaps = wear_away(edit coated, layer, false)
+
+  // A gap with one patch of clay round it is a hole. One with two is a crack, and stays open.
+  while gaps.find_where(cell => neighbors.is_one_patch(neighbors.filled_around(coated, cell))) is some(place) {
+    coated[gaps.remove(place)] = true
+    has_plugged = true
+    gaps = wear_away(edit coated, gaps, false)
+  }
+
+  if not has_plugged { return [] }
+  filled = coated
+  wear_away(edit filled, layer.filter(cell => filled[cell]).reversed())
+}
