@@ -1,6 +1,8 @@
 import vectors { vec2, vec3 }
 
-import ../picture/camera { Camera }
+import ../picture/camera { Camera, Frame }
+import ../picture/glow { Glow }
+import ../picture/model { Model, Viewing }
 import ../shaping/helpers { made, recount }
 
 const head_on = Camera { yaw: 0.0, pitch: 0.0 }.axes()
@@ -65,4 +67,30 @@ test "one click on the ball leaves one tunnel or none, at every size and whole-n
       expect counts.pieces == 1 and counts.tunnels <= 1 and counts.cavities == 0
     }
   }
+}
+
+// The patches of background that the clay closes off, on a phone's canvas in the first view.
+fn holes_on_screen(dough: Lump) -> Int {
+  frame = Frame { width: 300.0, height: 300.0 }
+  viewing = Viewing { frame, axes: Camera {}.axes(), jelly: none, glow: Glow() }
+  patch = Model(dough, :skin).picture(viewing).clay
+  var is_open = patch.bytes.chunks(4).map(pixel => pixel[3] <= 128), patches = 0
+  while is_open.find(true) is some(first) {
+    var waiting: List<Int> = [first]
+    while waiting.pop() is some(pixel) {
+      if is_open.get(pixel) != true { continue }
+      is_open[pixel] = false
+      waiting.extend([pixel - 1, pixel + 1, pixel - patch.width, pixel + patch.width])
+    }
+
+    patches += 1
+  }
+
+  // One of them is the outside.
+  patches - 1
+}
+
+test "a hole whose wall the punch leaves as thin as a hair still shows as a hole" {
+  after = clicked(made(:doughnut), 6, vec2(-7.0, 1.0)) else panic("that's on the doughnut")
+  expect recount(after) == (1, 2, 0) and holes_on_screen(after) == 2
 }
