@@ -50,9 +50,11 @@ test "a crumb that the punch leaves is cleared, but a tiny cavity far from it is
   expect recount(traced(bubble, [vec2(-3.0, 0.0)], 1.8)) == (1, 1, 1)
 }
 
+fn punch_radius(size: Int) -> F64 { (1.4 + 0.4 * F64(size)) * 0.6 }
+
 // One click of the punch, in the page's first view. It's none if the click misses the clay.
 fn clicked(dough: Lump, size: Int, spot: Spot) -> Lump? {
-  radius = (1.4 + 0.4 * F64(size)) * 0.6
+  radius = punch_radius(size)
   axes = Camera {}.axes()
   Cut(dough, axes, try aim.landing(dough, axes, spot, radius + 2.0), radius, false).outcome()
 }
@@ -93,4 +95,16 @@ fn holes_on_screen(dough: Lump) -> Int {
 test "a hole whose wall the punch leaves as thin as a hair still shows as a hole" {
   after = clicked(made(:doughnut), 6, vec2(-7.0, 1.0)) else panic("that's on the doughnut")
   expect recount(after) == (1, 2, 0) and holes_on_screen(after) == 2
+}
+
+test "where a punch leaves the ball a very thin wall, the picture and the count agree" {
+  set_time_limit(10m)
+  size = each(1..=9)
+  ball = made(:ball)
+  for turn in 0..24 {
+    wall = 0.5 + 0.02 * F64(turn)
+    spot = vec2(F64(turn).cos(), F64(turn).sin()) * (7.07 - wall - punch_radius(size))
+    after = clicked(ball, size, spot) else panic("that's on the ball")
+    expect recount(after) == (1, holes_on_screen(after), 0)
+  }
 }
