@@ -108,3 +108,13 @@ test "where a punch leaves the ball a very thin wall, the picture and the count 
     expect recount(after) == (1, holes_on_screen(after), 0)
   }
 }
+
+test "a tiny cavity or tunnel that's just beside the punch is kept" {
+  pinhole =
+    Lump.shaped(point => min(7.0 - point.length(), (point.xy() - vec2(4.0, 0.0)).length() - 0.3))
+  expect recount(pinhole) == (1, 1, 0)
+  expect recount(traced(pinhole, [vec2(0.5, 0.0)], 1.8)) == (1, 2, 0)
+  bubble =
+    Lump.shaped(point => min(7.0 - point.length(), (point - vec3(4.0, 0.0, 0.0)).length() - 0.6))
+  expect recount(traced(bubble, [vec2(0.5, 0.0)], 1.8)) == (1, 1, 1)
+}
