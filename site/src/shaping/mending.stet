@@ -47,7 +47,8 @@ fn plug_pinholes(edit filled: List<Bool>, edge: [Cell]) -> List<Cell> {
   var gaps = wear_away(edit coated, layer, false)
 
   // A gap with one patch of clay round it is a hole. One with two is a crack, and stays open.
-  while gaps.find_where(cell => neighbors.is_one_patch(neighbors.filled_around(coated, cell))) is some(place) {
+  while gaps.find_where(cell => neighbors.is_one_patch(neighbors.filled_around(coated, cell)))
+      is some(place) {
     coated[gaps.remove(place)] = true
     has_plugged = true
     gaps = wear_away(edit coated, gaps, false)

@@ -9,6 +9,7 @@ import ./shapes
 
 // The space that a tool has swept through, as the depth of each cell in it.
 pub type Trail { depth: List<F64> }
+  claim @depth.size == cell_count
 
 // A crumb or a bubble of fewer cells than this would be counted, but could hardly be seen.
 const smallest_speck = 6
@@ -16,6 +17,9 @@ const smallest_speck = 6
 // A thin wall may be mended this far into the punch's path. Any line passes within 0.56 of an
 // unbroken row of cells, so that leaves even the smallest punch, of radius 1.08, a way through.
 const leeway = 0.5
+
+// The punch changes no cell further than this from its path.
+const reach = 3.0
 
 pub fn Trail.new() -> Trail { Trail { depth: List.filled(cell_count, -grid.room_radius) } }
 
@@ -40,6 +44,16 @@ fn from_line(point: Point, from: Point, to: Point) -> F64 {
 }
 
 pub fn punched(dough: Lump, trail: Trail) -> Lump {
+  // It adds no clay, so it can't fill a hole that was there before, however small.
+  claim every cell in 0..cell_count { dough.clay.filled[cell] or not result.clay.filled[cell] }
+  claim every cell in 0..cell_count {
+    if trail.depth[cell] < -reach { result.clay.filled[cell] == dough.clay.filled[cell] }
+  }
+
+  claim every cell in 0..cell_count {
+    if trail.depth[cell] >= leeway { not result.clay.filled[cell] }
+  }
+
   var depth = combined(dough, trail, shapes.without)
   var filled = depth.map(it => it > 0.0)
   edge = lump.filled_cells(dough.clay.filled)
