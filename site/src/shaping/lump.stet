@@ -33,6 +33,8 @@ pub fn Lump.from_depth(depth: [F64]) -> Lump {
 pub fn headroom(point: Point) -> F64 { grid.room_radius - point.length() }
 
 pub fn filled_cells(filled: [Bool]) -> List<Cell> {
+  claim every cell in result { cell < filled.size and filled[cell] }
+
   var cells = List<Cell>()
   for cell, is_filled in filled {
     if is_filled { cells.push(cell) }

@@ -5,7 +5,7 @@
 import ../rules/grid { Cell, position }
 import ../rules/neighbors
 import ./field { fade }
-import ./rubber { wear_away }
+import ./rubber { differ_only_in, wear_away }
 import ./shapes { mix }
 
 // A strand of cells that are less deep than this has a skin too thin to be sure of seeing.
@@ -16,10 +16,14 @@ const patch_radius = 2.0
 
 // `fullest` gives the depth that a cell of the edge would have with all of the edge put back.
 pub fn mend(edit filled: List<Bool>, edit depth: [F64], edge: [Cell], fullest: fn(Cell) -> F64) {
+  claim differ_only_in(filled, old filled, edge)
+
   var weak = find_hairs(filled, depth, edge)
 
   // Thickening one place can narrow a hole beside it, so this goes on until there's none to plug.
   loop {
+    invariant differ_only_in(filled, old filled, edge)
+
     places = weak.map(cell => position(cell))
     for cell in edge {
       here = position(cell)
@@ -42,6 +46,8 @@ fn find_hairs(filled: [Bool], depth: [F64], edge: [Cell]) -> List<Cell> {
 // Gives a copy of the clay one more layer of the edge. If that closes any holes, it takes off again
 // all that it safely can, and returns the cells that have to stay.
 fn plug_pinholes(edit filled: List<Bool>, edge: [Cell]) -> List<Cell> {
+  claim differ_only_in(filled, old filled, edge)
+
   layer = edge.filter(cell => not filled[cell] and neighbors.filled_around(filled, cell) != 0)
   var coated = copy filled, has_plugged = false
   var gaps = wear_away(edit coated, layer, false)
@@ -49,6 +55,8 @@ fn plug_pinholes(edit filled: List<Bool>, edge: [Cell]) -> List<Cell> {
   // A gap with one patch of clay round it is a hole. One with two is a crack, and stays open.
   while gaps.find_where(cell => neighbors.is_one_patch(neighbors.filled_around(coated, cell)))
       is some(place) {
+    invariant differ_only_in(coated, filled, edge) and every cell in gaps { edge.has(cell) }
+
     coated[gaps.remove(place)] = true
     has_plugged = true
     gaps = wear_away(edit coated, gaps, false)

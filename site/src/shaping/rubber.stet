@@ -127,10 +127,18 @@ table danger_of(is_clay: Bool, is_sheet: Bool) -> Danger {
 // Empties as many of the cells as is safe, trying them in order, and returns the rest. If `is_clay`
 // is false, it's the air that's worn away, and they're filled.
 pub fn wear_away(edit solid: [Bool], take cells: List<Cell>, is_clay: Bool = true) -> List<Cell> {
+  claim differ_only_in(solid, old solid, cells)
+  claim every cell in result { cells.has(cell) }
+
+  spec given = cells
   var left = cells
   loop {
+    invariant differ_only_in(solid, old solid, given) and every cell in left { given.has(cell) }
+
     var stuck = List<Cell>()
     for cell in left {
+      invariant differ_only_in(solid, old solid, given) and every it in stuck { given.has(it) }
+
       if neighbors.is_safe(neighbors.filled_around(solid, cell)) {
         solid[cell] = not is_clay
       } else {
@@ -141,4 +149,9 @@ pub fn wear_away(edit solid: [Bool], take cells: List<Cell>, is_clay: Bool = tru
     if stuck.size == left.size { return stuck }
     left = stuck
   }
+}
+
+pub spec fn differ_only_in(one: [Bool], other: [Bool], cells: [Cell]) -> Bool {
+  one.size == other.size
+    and every it in 0..one.size { one[it] == other[it] or cells.any(cell => cell == it) }
 }

@@ -55,10 +55,16 @@ pub fn punched(dough: Lump, trail: Trail) -> Lump {
   }
 
   var depth = combined(dough, trail, shapes.without)
-  var filled = depth.map(it => it > 0.0)
+  clear_specks(edit depth, trail, true)
+  var filled = List.filled_by(cell_count, cell => {
+    is_spared = trail.depth[cell] < -reach or (trail.depth[cell] < leeway and depth[cell] > 0.0)
+    dough.clay.filled[cell] and is_spared
+  })
+
   edge = lump.filled_cells(dough.clay.filled)
     .filter(cell => -shapes.softness < trail.depth[cell] < leeway)
     .sorted_by(cell => -depth[cell])
+  prove every cell in edge { dough.clay.filled[cell] }
   mending.mend(
     edit filled,
     edit depth,
@@ -69,16 +75,15 @@ pub fn punched(dough: Lump, trail: Trail) -> Lump {
 }
 
 pub fn glued(dough: Lump, trail: Trail) -> Lump {
-  Lump.from_depth(combined(dough, trail, shapes.joined))
+  var depth = combined(dough, trail, shapes.joined)
+  for kind in [true, false] { clear_specks(edit depth, trail, kind) }
+  Lump.from_depth(depth)
 }
 
 fn combined(dough: Lump, trail: Trail, combine: fn(F64, F64) -> F64) -> List<F64> {
-  var depth = List.filled_by(cell_count, cell => {
+  List.filled_by(cell_count, cell => {
     min(combine(dough.depth[cell], trail.depth[cell]), lump.headroom(position(cell)))
   })
-
-  for kind in [true, false] { clear_specks(edit depth, trail, kind) }
-  depth
 }
 
 // Only specks beside the trail are cleared, since a cavity elsewhere may have been kneaded small.
