@@ -39,6 +39,17 @@ pub fn fade(distance: F64, near: F64, far: F64) -> F64 {
   t * t * (3.0 - 2.0 * t)
 }
 
+// The steps to the cells that are within `far` of any cell, and the fade at each.
+pub fn falloff(near: F64, far: F64) -> List<(Int, F64)> {
+  var found = List<(Int, F64)>()
+  for cell in 0..grid.cell_count {
+    distance = position(cell).length()
+    if distance < far { found.push((cell - middle, fade(distance, near, far))) }
+  }
+
+  found
+}
+
 // Mixes the values at the four cells round a point.
 fn blend(wanted: Point, value_at: fn(Cell) -> F64) -> F64 {
   point = limited(wanted, readable_radius)

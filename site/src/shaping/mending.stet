@@ -2,17 +2,17 @@
 //
 // The `edge` is the cells along the side of the cut that were clay before it, with the deepest
 // first. No others are touched.
-import ../rules/grid { Cell, position }
+import ../rules/grid { Cell, cell_count }
 import ../rules/neighbors
-import ./field { fade }
+import ./field
 import ./rubber { differ_only_in, wear_away }
 import ./shapes { mix }
 
 // A strand of cells that are less deep than this has a skin too thin to be sure of seeing.
 const faintest = 0.1
 
-// A wall is thickened for this far round a weak place.
-const patch_radius = 2.0
+// The steps to the cells round a weak place, and how fully the wall is thickened at each.
+const patch: List<(Int, F64)> = field.falloff(0.0, 2.0)
 
 // `fullest` gives the depth that a cell of the edge would have with all of the edge put back.
 pub fn mend(edit filled: List<Bool>, edit depth: [F64], edge: [Cell], fullest: fn(Cell) -> F64) {
@@ -24,17 +24,25 @@ pub fn mend(edit filled: List<Bool>, edit depth: [F64], edge: [Cell], fullest: f
   loop {
     invariant differ_only_in(filled, old filled, edge)
 
-    places = weak.map(cell => position(cell))
-    for cell in edge {
-      here = position(cell)
-      firmness = places.map(it => fade((it - here).length(), 0.0, patch_radius)).max() else 0.0
-      depth[cell] = mix(depth[cell], fullest(cell), firmness)
-    }
-
-    _ = wear_away(edit filled, edge.filter(cell => not filled[cell] and depth[cell] > 0.0), false)
+    shares = patches_round(weak)
+    for cell in edge { depth[cell] = mix(depth[cell], fullest(cell), shares[cell]) }
+    _ = wear_away(
+      edit filled,
+      edge.filter(cell => not filled[cell] and depth[cell] > 0.0),
+      is_clay: false,
+    )
     weak = plug_pinholes(edit filled, edge)
     if weak.is_empty() { return }
   }
+}
+
+fn patches_round(weak: [Cell]) -> List<F64> {
+  var shares = List.filled(cell_count, 0.0)
+  for cell in weak {
+    for (step, share) in patch { shares[cell + step] = max(shares[cell + step], share) }
+  }
+
+  shares
 }
 
 // The cells that hardly show, but that the counts depend on.
@@ -49,20 +57,24 @@ fn plug_pinholes(edit filled: List<Bool>, edge: [Cell]) -> List<Cell> {
   claim differ_only_in(filled, old filled, edge)
 
   layer = edge.filter(cell => not filled[cell] and neighbors.filled_around(filled, cell) != 0)
-  var coated = copy filled, has_plugged = false
-  var gaps = wear_away(edit coated, layer, false)
+  var coated = copy filled
+  gaps = wear_away(edit coated, layer, is_clay: false)
+  if not gaps.any(cell => can_plug(coated, cell)) { return [] }
+  while gaps.any(cell => can_plug(coated, cell)) {
+    invariant differ_only_in(coated, filled, edge)
 
-  // A gap with one patch of clay round it is a hole. One with two is a crack, and stays open.
-  while gaps.find_where(cell => neighbors.is_one_patch(neighbors.filled_around(coated, cell)))
-      is some(place) {
-    invariant differ_only_in(coated, filled, edge) and every cell in gaps { edge.has(cell) }
+    for cell in gaps {
+      invariant differ_only_in(coated, filled, edge)
 
-    coated[gaps.remove(place)] = true
-    has_plugged = true
-    gaps = wear_away(edit coated, gaps, false)
+      if can_plug(coated, cell) { coated[cell] = true }
+    }
   }
 
-  if not has_plugged { return [] }
   filled = coated
   wear_away(edit filled, layer.filter(cell => filled[cell]).reversed())
+}
+
+// A gap with one patch of clay round it is in a hole. One with two is in a crack, and stays open.
+fn can_plug(filled: [Bool], cell: Cell) -> Bool {
+  not filled[cell] and neighbors.is_one_patch(neighbors.filled_around(filled, cell))
 }

@@ -4,9 +4,9 @@
 // could see it. So each step is first rehearsed, going a little further than it means to. Where the
 // rehearsal gets stuck, the real step is held back. The page's rules don't depend on this file.
 import vectors { vec3 }
-import ../rules/grid { Cell, Point, cell_count, middle, position }
+import ../rules/grid { Cell, Point, cell_count, position }
 import ../rules/neighbors
-import ./field { fade }
+import ./field
 
 // How much deeper a tool would like a cell to be. It's negative to take clay away.
 pub data Wish { cell: Cell, change: F64 }
@@ -34,19 +34,8 @@ const rigid_within = 1.6
 const soft_beyond = 3.4
 
 // The steps to the cells round a snag, and how free each is.
-const surroundings: List<(Int, F32)> = find_surroundings()
-
-fn find_surroundings() -> List<(Int, F32)> {
-  var found = List<(Int, F32)>()
-  for cell in 0..cell_count {
-    distance = position(cell).length()
-    if distance < soft_beyond {
-      found.push((cell - middle, F32(1.0 - fade(distance, rigid_within, soft_beyond))))
-    }
-  }
-
-  found
-}
+const surroundings: List<(Int, F32)> =
+  field.falloff(rigid_within, soft_beyond).map(((step, share)) => (step, F32(1.0 - share)))
 
 pub fn Rubber.new(filled: [Bool], depth: [F64], wishes: [Wish]) -> Rubber {
   var may_lose = List.filled(cell_count, F32(1.0)), may_gain = List.filled(cell_count, F32(1.0))

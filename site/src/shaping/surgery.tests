@@ -42,6 +42,7 @@ test "no punch leaves a tunnel that's too small to see, or changes clay far from
     trail = any_trail(4 * u64(seed) + u64(turn))
     after = punched(dough, trail)
     expect not has_pinhole(after, dough, trail)
+    expect after.clay.counts.cavities <= dough.clay.counts.cavities
 
     // Beyond the rounded lip, clay only goes as a crumb that has been cut loose.
     lost = lump.filled_cells(dough.clay.filled).filter(cell => not after.clay.filled[cell])
