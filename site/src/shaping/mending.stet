@@ -45,10 +45,13 @@ fn patches_round(weak: [Cell]) -> List<F64> {
   shares
 }
 
-// The cells that hardly show, but that the counts depend on.
+// The cells of strands that hardly show, but that the counts depend on. A sheet shows however thin
+// it is, so those with one patch of clay round them are left out.
 fn find_hairs(filled: [Bool], depth: [F64], edge: [Cell]) -> List<Cell> {
   var worn: List<Bool> = copy filled
-  wear_away(edit worn, edge.filter(cell => filled[cell] and depth[cell] < faintest).reversed())
+  faint = edge.filter(cell => filled[cell] and depth[cell] < faintest).reversed()
+  stuck = wear_away(edit worn, faint)
+  stuck.filter(cell => not neighbors.is_one_patch(neighbors.filled_around(worn, cell)))
 }
 
 // Gives a copy of the clay one more layer of the edge. If that closes any holes, it takes off again

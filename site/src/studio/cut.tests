@@ -118,3 +118,8 @@ test "a tiny cavity or tunnel that's just beside the punch is kept" {
     Lump.shaped(point => min(7.0 - point.length(), (point - vec3(4.0, 0.0, 0.0)).length() - 0.6))
   expect recount(traced(bubble, [vec2(0.5, 0.0)], 1.8)) == (1, 1, 1)
 }
+
+test "a thick wall isn't mended, and a wide window in a thin one stays open" {
+  expect clicked(made(:ball), 4, vec2(-0.28, 3.35))?.clay.size == 2634
+  expect clicked(made(:coconut), 7, vec2(3.0, -7.0)).map(recount) == (1, 0, 0)
+}
