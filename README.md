@@ -26,7 +26,14 @@ The cells are stacked like oranges, so each shares a face with 14 others, and no
 
 ### When a tunnel is too small to see
 
-**A tunnel is too small to see if it would be plugged by putting back one layer of the cells that the punch took, going no more than ½ a cell width into the punch's path.** The punch leaves the wall whole there instead.
+**A tunnel is too small to see if it would be plugged by putting back one layer of the cells that the punch took, going no more than ½ a cell width into the punch's path.** That's a hole in a thin wall that's up to about 2 cell widths across, which is a little narrower than the smallest punch. The punch leaves the wall whole there instead. It also thickens a wall that it would leave as thin as a hair, so that the hole beside it shows as a hole. A cut that needs neither isn't mended at all.
+
+The rule has its limits:
+
+- A mended wall bulges into the hole by up to ½ a cell width. A long slit is plugged if it's narrow, and a cavity that the punch only nicks stays sealed.
+- The punch never adds clay, so any gap that was there before stays open, however small. If it cuts across a hole that's been squeezed thin, each narrow end may count as a tunnel.
+- The rule goes by size, and not by the view. A tunnel may be hidden inside the cup or round the back, and a groove's lips may overlap, until you turn the lump.
+- It isn't applied to the glue or to kneading.
 
 ### When a lump has a shape
 
@@ -44,6 +51,7 @@ The rule has its limits:
 - A step of kneading, by any tool or by the page, leaves a fresh count of pieces, tunnels, cavities and filled cells just as it was. The heart of that is in `rules/safety.stet`: for every grid, changing a cell that passes the check changes none of the first three.
 - A move is made exactly when it's from a filled cell to an empty one and both pass the check, and it changes no other cell.
 - Between steps, only the punch, the glue, Undo, Redo, calling off a move and starting again change the clay.
+- The punch never fills a cell that was empty, and changes none that's more than 3 cell widths from its path. It empties every cell that's at least ½ a cell width inside its path. Working out the path from the pointer is only tested.
 - The four figures that are handed to the page always equal a fresh count.
 - Whenever a verdict is handed to the page, it says that the shape was made exactly when the clay as it now stands passes the check for that shape. A lump with the wrong counts never passes.
 - A verdict blames the counts exactly when they differ from the shape's, and only says that the page is stuck if the amount of clay is within that shape's limits.
@@ -55,6 +63,8 @@ Cavities are defined as the regions of air less one for the outside, and tunnels
 
 - That the check lets safe moves through. Its test for one patch is compared with a slow one on all 16,384 neighborhoods.
 - What each tool does to the shape, and the rubber, which holds the clay back a little before the check would, so that a strand or a hole stays large enough to see.
+- That a punch leaves no tunnel that's too small to see, and seals no new cavity. It's tried on random clicks and drags through every ready-made shape, and on the ball at every size and whole-numbered place. Where the ball's wall is very thin, the count is compared with the holes in the picture.
+- That beyond its rounded lip, which is 1.2 cell widths wide, the punch takes only crumbs that it has cut loose.
 - That separate pieces each keep their own clay, and that the page can knead its way to each shape, with more or less clay.
 - That the check for a shape measures what the rule above says, with those limits. It's tried on small and large shapes, and on spoiled ones such as a dish, or a mug whose tunnel is in its wall.
 - The picture, including that the skin has the same holes as the cells, and all of the page's handlers, figures and words.
@@ -67,7 +77,7 @@ To check it all, run `stet prove --thorough` and `stet test --thorough --scripts
 | In site/src | What it has |
 |-|-|
 | rules/ | The grid, the check, the counts, the clay and their proofs |
-| shaping/ | Where the skin lies between cells, the moves that each tool proposes, and the rule for when a lump has a shape |
+| shaping/ | Where the skin lies between cells, the moves that each tool proposes, the punch and its mending, the glue, and the rule for when a lump has a shape |
 | picture/ | Triangles, light and pixels |
 | studio/ | Strokes, history and the page's own kneading. With the folders above, it runs as Wasm |
 | the rest | The page's state and views |
