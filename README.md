@@ -63,7 +63,7 @@ Cavities are defined as the regions of air less one for the outside, and tunnels
 
 - That the check lets safe moves through. Its test for one patch is compared with a slow one on all 16,384 neighborhoods.
 - What each tool does to the shape, and the rubber, which holds the clay back a little before the check would, so that a strand or a hole stays large enough to see.
-- That a punch leaves no tunnel that's too small to see, and seals no new cavity. It's tried on random clicks and drags through every ready-made shape, and on the ball at every size and whole-numbered place. Where the ball's wall is very thin, the count is compared with the holes in the picture.
+- That a punch leaves no tunnel that's too small to see, and seals no new cavity. It's tried on random clicks and drags through every ready-made shape. One click on the ball is tried at every size and whole-numbered place, and leaves at most one tunnel. Where the ball's wall is very thin, the count is compared with the holes in the picture.
 - That beyond its rounded lip, which is 1.2 cell widths wide, the punch takes only crumbs that it has cut loose.
 - That separate pieces each keep their own clay, and that the page can knead its way to each shape, with more or less clay.
 - That the check for a shape measures what the rule above says, with those limits. It's tried on small and large shapes, and on spoiled ones such as a dish, or a mug whose tunnel is in its wall.

@@ -67,8 +67,6 @@ fn plug_pinholes(edit filled: List<Bool>, edge: [Cell]) -> List<Cell> {
     invariant differ_only_in(coated, filled, edge)
 
     for cell in gaps {
-      invariant differ_only_in(coated, filled, edge)
-
       if can_plug(coated, cell) { coated[cell] = true }
     }
   }

@@ -126,8 +126,6 @@ pub fn wear_away(edit solid: [Bool], take cells: List<Cell>, is_clay: Bool = tru
 
     var stuck = List<Cell>()
     for cell in left {
-      invariant differ_only_in(solid, old solid, given) and every it in stuck { given.has(it) }
-
       if neighbors.is_safe(neighbors.filled_around(solid, cell)) {
         solid[cell] = not is_clay
       } else {

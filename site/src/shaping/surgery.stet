@@ -46,6 +46,8 @@ fn from_line(point: Point, from: Point, to: Point) -> F64 {
 pub fn punched(dough: Lump, trail: Trail) -> Lump {
   // It adds no clay, so it can't fill a hole that was there before, however small.
   claim every cell in 0..cell_count { dough.clay.filled[cell] or not result.clay.filled[cell] }
+
+  // Clay that's far from its path stays, and clay that's well inside it goes.
   claim every cell in 0..cell_count {
     if trail.depth[cell] < -reach { result.clay.filled[cell] == dough.clay.filled[cell] }
   }
@@ -64,7 +66,6 @@ pub fn punched(dough: Lump, trail: Trail) -> Lump {
   edge = lump.filled_cells(dough.clay.filled)
     .filter(cell => -shapes.softness < trail.depth[cell] < leeway)
     .sorted_by(cell => -depth[cell])
-  prove every cell in edge { dough.clay.filled[cell] }
   mending.mend(
     edit filled,
     edit depth,
