@@ -1,0 +1,27 @@
+import random
+import vectors { vec2 }
+
+import ../rules/grid { position }
+import ../shaping/lump
+import ../shaping/tools { Kneader, Tool }
+import ./bench { Bench }
+
+pub fn any_kneader(edit dice: random.Rng) -> Tool { :knead(Kneader.all[dice.below(6)]) }
+
+// Turns the view, presses a tool of any size on the clay, drags it twice, and lets go.
+pub fn use_anywhere(edit work: Bench, tool: Tool, edit dice: random.Rng) {
+  work.obey(:turn(6.3 * dice.float(), 2.0 * dice.float() - 1.0))
+  cells = lump.filled_cells(work.dough.clay.filled)
+  if cells.is_empty() { return }
+  var spot = work.camera.axes().seen(position(cells[dice.below(cells.size)])).xy()
+  radius = (1.8 + 0.4 * F64(dice.below(9))) * if tool is :knead(_) { 1.0 } else { 0.6 }
+  work.obey(:press(tool, radius, spot))
+  for _ in 0..2 {
+    for _ in 0..8 { work.step() }
+    spot += vec2(dice.float() - 0.5, dice.float() - 0.5) * 16.0
+    work.obey(:drag(spot))
+  }
+
+  for _ in 0..8 { work.step() }
+  work.obey(:stop)
+}
