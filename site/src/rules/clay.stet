@@ -1,5 +1,5 @@
 // The clay itself, and the one way in which kneading can change it.
-import ./grid { Cell, cell_count }
+import ./grid { Cell, cell_count, is_in_room }
 import ./holes { Counts }
 import ./neighbors
 import ./safety
@@ -10,12 +10,17 @@ pub type Clay {
   pub readonly size: Int,
   pub readonly counts: Counts,
 }
-  claim @filled.size == cell_count
+  claim @filled.size == cell_count and fits_in_room(@filled)
   claim @size == @filled.count(it => it)
   claim @counts == holes.count(@filled)
 
+pub spec fn fits_in_room(filled: [Bool]) -> Bool {
+  every cell in 0..filled.size { not filled[cell] or is_in_room(cell) }
+}
+
 pub fn Clay.new(take filled: List<Bool>) -> Clay {
   require filled.size == cell_count
+  proved require fits_in_room(filled)
 
   Clay { size: filled.count(it => it), counts: holes.count(filled), filled }
 }
@@ -30,18 +35,20 @@ pub fn Clay.is_safe(self, cell: Cell) -> Bool {
   neighbors.is_safe(neighbors.filled_around(@filled, cell))
 }
 
-// Moves one bit of clay to an empty cell, if it's safe to lift it and then safe to put it down.
+// Moves one bit of clay to an empty cell in the room, if it's safe to lift it and then safe to put
+// it down.
 pub fn Clay.move(edit self, from: Cell, to: Cell) -> Bool {
   spec lifted = (old @filled).with_item_at(from, false)
   claim is_kneaded_from(self, old self)
   claim result
     == (old @filled[from]
       and not old @filled[to]
+      and is_in_room(to)
       and old @is_safe(from)
       and neighbors.is_safe(neighbors.filled_around(lifted, to)))
   claim if result { @filled == lifted.with_item_at(to, true) } else { @filled == old @filled }
 
-  if not @filled[from] or @filled[to] or not @is_safe(from) { return false }
+  if not @filled[from] or @filled[to] or not is_in_room(to) or not @is_safe(from) { return false }
   flip(edit @filled, from)
 
   // If it can't be put down there, it goes back where it was.

@@ -24,6 +24,12 @@ test "a move that would snap a thread or strand a crumb is refused, and changes 
   expect clay == thread()
 }
 
+test "a thread can be moved up to the room's wall, but not through it" {
+  var clay = Clay(cells_where(it => it.xy().length() == 0.0 and 10.0 <= it.z <= 14.0))
+  expect clay.move(middle + 10 * along_z, middle + 15 * along_z)
+  expect not clay.move(middle + 11 * along_z, middle + 16 * along_z)
+}
+
 test "thousands of random moves in a ragged sponge leave a fresh count unchanged" {
   set_time_limit(2m)
   var dice = random.new(u64(each(1..4))), filled = cells_where(_ => false), cells = List<Cell>()

@@ -50,7 +50,7 @@ const longest_step = step_a + step_b
 // A cell that has all its neighbors. Only these can ever hold clay.
 pub type Cell = Int where longest_step <= it < cell_count - longest_step
 
-// The tools keep the clay this close to the middle, which leaves open air all round it.
+// The clay stays this close to the middle, which leaves open air all round it.
 pub const room_radius = 16.0
 
 pub fn position(cell: Int) -> Point {
@@ -64,10 +64,9 @@ pub fn position(cell: Int) -> Point {
   )
 }
 
+pub fn is_in_room(cell: Int) -> Bool { position(cell).length() < room_radius }
+
 // Says for each cell whether it's in the room and passes the test.
 pub fn cells_where(is_wanted: fn(Point) -> Bool) -> List<Bool> {
-  List.filled_by(cell_count, cell => {
-    point = position(cell)
-    point.length() < room_radius and is_wanted(point)
-  })
+  List.filled_by(cell_count, cell => is_in_room(cell) and is_wanted(position(cell)))
 }

@@ -1,3 +1,5 @@
+import ./regions
+
 expect position(middle) == vec3(0.0, 0.0, 0.0)
 
 test "a cell's neighbors are the eight at its corners and the six along the axes" {
@@ -7,11 +9,21 @@ test "a cell's neighbors are the eight at its corners and the six along the axes
 }
 
 test "a step goes the same way from every cell in the room, and never wraps round the grid" {
-  for cell, is_in_room in cells_where(_ => true) {
-    if not is_in_room { continue }
+  for cell in 0..cell_count {
+    if not is_in_room(cell) { continue }
     expect Cell.of(cell) is not none
     for step in steps {
       expect position(cell + step) - position(cell) == position(middle + step)
     }
   }
+}
+
+test "the room is a ball 32 cells wide, and all the air outside it is joined up" {
+  room = cells_where(_ => true)
+
+  // That's the ball's volume, at two cells to each cube.
+  expect F64(room.count(it => it)).is_near(34_315.0, 150.0)
+  expect is_in_room(middle + 15 * (step_a + step_b))
+  expect not is_in_room(middle + 16 * (step_a + step_b))
+  expect regions.find(room, false).seeds.size == 1
 }

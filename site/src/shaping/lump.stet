@@ -25,7 +25,7 @@ pub fn Lump.shaped(depth_at: fn(Point) -> F64) -> Lump {
 
 // Makes new clay, which is counted afresh. Kneading never comes this way.
 pub fn Lump.from_depth(depth: [F64]) -> Lump {
-  filled = depth.map(it => it > 0.0)
+  filled = List.filled_by(cell_count, cell => depth[cell] > 0.0 and grid.is_in_room(cell))
   Lump { depth: remeasured(filled, depth), clay: Clay(filled) }
 }
 
