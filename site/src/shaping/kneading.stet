@@ -3,7 +3,8 @@
 import ../rules/clay { Clay, is_kneaded_from }
 import ../rules/grid { Cell, cell_count, position, steps }
 import ../rules/neighbors
-import ../rules/regions
+import ../rules/pieces { follows, keeps_pieces }
+import ../rules/regions { Regions, is_painting }
 import ./lump { Lump }
 import ./rubber { Resistance, Rubber, Wish }
 
@@ -12,9 +13,10 @@ pub const longest_move = 0.4
 
 // `wished_at` is given a cell and the depths, and says how much deeper that cell should be.
 pub fn knead(edit dough: Lump, wished_at: fn(Cell, [F64]) -> F64) -> Resistance? {
-  claim is_kneaded_from(dough.clay, old dough.clay)
+  claim is_kneaded_from(dough.clay, old dough.clay) and keeps_pieces(dough.clay, old dough.clay)
 
-  pieces = cells_near_skins(dough.clay.filled).map(cells => cells.map(cell => Wish {
+  found = regions.find(dough.clay.filled, true)
+  skins = cells_near_skins(dough.clay.filled, found).map(cells => cells.map(cell => Wish {
     cell,
     change: wished_at(cell, dough.depth).clamp(-longest_move, longest_move),
   }))
@@ -22,34 +24,37 @@ pub fn knead(edit dough: Lump, wished_at: fn(Cell, [F64]) -> F64) -> Resistance?
   stiffness = Rubber(
     dough.clay.filled,
     dough.depth,
-    pieces.flat_map(wishes => balanced(dough.depth, wishes, (_, change) => change)),
+    skins.flat_map(wishes => balanced(dough.depth, wishes, (_, change) => change)),
   )
 
-  for wishes in pieces {
+  spec labels = found.labels
+  var owners = take found.labels
+  for wishes in skins {
+    invariant follows(dough.clay.filled, owners, old dough.clay.filled, labels)
+
     granted = balanced(dough.depth, wishes, (cell, change) => stiffness.allow(cell, change))
     for wish in granted { dough.depth[wish.cell] += wish.change }
-    follow_depth(edit dough.clay, dough.depth, wishes.map(wish => wish.cell))
+    follow_depth(edit dough.clay, edit owners, dough.depth, wishes.map(wish => wish.cell))
   }
 
   dough.depth = lump.remeasured(dough.clay.filled, dough.depth)
-  stiffness.resistance(pieces.flat_map(wishes => wishes))
+  stiffness.resistance(skins.flat_map(wishes => wishes))
 }
 
 // For each piece, the cells within two of its skin. Pieces are kneaded one at a time, so that
 // denting one doesn't swell another.
-fn cells_near_skins(filled: [Bool]) -> List<List<Cell>> {
-  found = regions.find(filled, true)
-  var pieces = found.seeds.map(_ => List<Cell>()), is_taken = List.filled(cell_count, false)
+fn cells_near_skins(filled: [Bool], found: Regions) -> List<List<Cell>> {
+  var skins = found.seeds.map(_ => List<Cell>()), is_taken = List.filled(cell_count, false)
   for cell in lump.filled_cells(filled) {
     is_taken[cell] = neighbors.filled_around(filled, cell) != neighbors.everyone
-    if is_taken[cell] { pieces[found.labels[cell]].push(cell) }
+    if is_taken[cell] { skins[found.labels[cell]].push(cell) }
   }
 
   for _ in 0..2 {
-    for edit cells in pieces { add_neighbors(edit cells, edit is_taken) }
+    for edit cells in skins { add_neighbors(edit cells, edit is_taken) }
   }
 
-  pieces
+  skins
 }
 
 fn add_neighbors(edit cells: List<Cell>, edit is_taken: [Bool]) {
@@ -96,8 +101,10 @@ fn most_gain(depth: [F64], cell: Cell) -> F64 {
 
 // Moves clay from the cells that are now outside the skin to those that are now inside it, the most
 // urgent first. A cell that's refused, or has no partner, stays as it is.
-fn follow_depth(edit solid: Clay, depth: [F64], cells: [Cell]) {
+fn follow_depth(edit solid: Clay, edit owners: List<Int>, depth: [F64], cells: [Cell]) {
+  proved require is_painting(solid.filled, true, owners)
   claim is_kneaded_from(solid, old solid)
+  claim follows(solid.filled, owners, old solid.filled, old owners)
 
   leaving =
     cells.filter(cell => solid.filled[cell] and depth[cell] < 0.0).sorted_by(cell => depth[cell])
@@ -107,7 +114,7 @@ fn follow_depth(edit solid: Clay, depth: [F64], cells: [Cell]) {
   for from in leaving {
     if not solid.is_safe(from) { continue }
     for place in 0..arriving.size {
-      if solid.move(from, arriving[place]) {
+      if pieces.move(edit solid, edit owners, from, arriving[place]) {
         _ = arriving.remove(place)
         break
       }

@@ -1,3 +1,4 @@
+import random
 import vectors { vec3 }
 import ../rules/grid { Point }
 import ./field { fade, sample }
@@ -57,6 +58,27 @@ test "two pieces resist being welded, and each keeps its own clay" {
   expect work_at(edit dough, vec3(-1.0, 0.0, 0.0), 2.5, 0.4, 12) == :weld
   expect keeps_the_rules(dough, before)
   expect regions.find(dough.clay.filled, true).labels.count(it => it == 0) * 2 == before.clay.size
+}
+
+fn piece_sizes(dough: Lump) -> List<Int> {
+  found = regions.find(dough.clay.filled, true)
+  List.filled_by(found.seeds.size, label => found.labels.count(it => it == label)).sorted()
+}
+
+test "pieces that almost touch each keep their own clay, whatever is wished for" {
+  set_time_limit(2m)
+  var dice = random.new(each(0..12))
+  before = Lump.shaped(
+    point => min(7.0 - point.length(), min((point.x - 0.25).abs(), (point.y - 0.25).abs()) - 0.5)
+  )
+  var dough = copy before
+  for _ in 0..12 {
+    wishes = List.filled_by(cell_count, _ => dice.float() - 0.5)
+    _ = knead(edit dough, (cell, _) => wishes[cell])
+    expect piece_sizes(dough) == piece_sizes(before)
+  }
+
+  expect before.clay.counts.pieces == 4 and dough.clay != before.clay
 }
 
 test "the clay can't be drawn out of the room" {

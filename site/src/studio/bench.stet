@@ -6,6 +6,7 @@ import ../picture/glow { Glow }
 import ../picture/jelly { Jelly }
 import ../rules/clay { is_kneaded_from }
 import ../rules/holes { Counts }
+import ../rules/pieces { keeps_pieces }
 import ../shaping/lump { Lump }
 import ../shaping/rubber { Danger, Resistance }
 import ../shaping/shapes { Shape }
@@ -105,7 +106,7 @@ spec fn is_deliberate(order: Order, activity: Activity) -> Bool {
 
 // Lets a sixtieth of a second pass. All kneading happens here.
 pub fn Bench.step(edit self) {
-  claim is_kneaded_from(@dough.clay, old @dough.clay)
+  claim is_kneaded_from(@dough.clay, old @dough.clay) and keeps_pieces(@dough.clay, old @dough.clay)
 
   var felt: Resistance? = none
   if edit @activity is :stroking(under_way) {

@@ -3,6 +3,7 @@
 import ../rules/clay { Clay, is_kneaded_from }
 import ../rules/grid { Cell, Point, position }
 import ../rules/holes { Counts }
+import ../rules/pieces { keeps_pieces }
 import ../shaping/field { fade }
 import ../shaping/hoop { Hoop }
 import ../shaping/kneading
@@ -41,7 +42,7 @@ pub fn Molding.new(dough: Lump, goal: Shape) -> Molding {
 }
 
 pub fn Molding.step(edit self, edit dough: Lump) -> Resistance? {
-  claim is_kneaded_from(dough.clay, old dough.clay)
+  claim is_kneaded_from(dough.clay, old dough.clay) and keeps_pieces(dough.clay, old dough.clay)
 
   mold = try @molds.pop()
   felt = kneading.knead(edit dough, (cell, depth) => mold.wish(@scale, cell, depth))

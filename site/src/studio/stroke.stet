@@ -2,6 +2,7 @@
 import ../picture/camera { Axes, Spot }
 import ../rules/clay { is_kneaded_from }
 import ../rules/grid { Point, room_radius }
+import ../rules/pieces { keeps_pieces }
 import ../shaping/field { limited }
 import ../shaping/kneading { longest_move }
 import ../shaping/lump { Lump }
@@ -47,7 +48,7 @@ pub fn Stroke.is_over(self) -> Bool {
 }
 
 pub fn Stroke.step(edit self, edit dough: Lump) -> Resistance? {
-  claim is_kneaded_from(dough.clay, old dough.clay)
+  claim is_kneaded_from(dough.clay, old dough.clay) and keeps_pieces(dough.clay, old dough.clay)
 
   @steps_taken += 1
   @steps_left = @steps_left.map(left => left - 1)
