@@ -1,7 +1,7 @@
 // Punching and gluing. These skip the check of a cell's neighbors, take away or add clay, and count
 // the result afresh.
 import ../rules/clay { Clay }
-import ../rules/grid { Point, cell_count, position }
+import ../rules/grid { Point, cell_count, position, steps }
 import ../rules/regions
 import ./lump { Lump }
 import ./mending
@@ -18,8 +18,11 @@ const smallest_speck = 6
 // unbroken row of cells, so that leaves even the smallest punch, of radius 1.08, a way through.
 const leeway = 0.5
 
-// The punch changes no cell further than this from its path.
+// Neither tool changes a cell further than this from its path.
 const reach = 3.0
+
+// Further from the middle than this, the room's wall may leave only a speck of the glue.
+const clear_of_wall = grid.room_radius - 2.0
 
 pub fn Trail.new() -> Trail { Trail { depth: List.filled(cell_count, -grid.room_radius) } }
 
@@ -43,21 +46,33 @@ fn from_line(point: Point, from: Point, to: Point) -> F64 {
   (point - from.mix(to, along.clamp(0.0, 1.0))).length()
 }
 
+// The punch adds no clay, so it can't fill a hole that was there before, however small. Clay that's
+// far from its path stays, and clay that's well inside it goes.
+pub spec fn is_punched_from(after: Clay, before: Clay, trail: Trail) -> Bool {
+  every cell in 0..cell_count {
+    (before.filled[cell] or not after.filled[cell])
+      and (if trail.depth[cell] < -reach { after.filled[cell] == before.filled[cell] })
+      and (if trail.depth[cell] >= leeway { not after.filled[cell] })
+  }
+}
+
+// The glue takes no clay away. Air that's far from its path stays, and air that's well inside it
+// goes, unless it's by the room's wall.
+pub spec fn is_glued_from(after: Clay, before: Clay, trail: Trail) -> Bool {
+  every cell in 0..cell_count {
+    (after.filled[cell] or not before.filled[cell])
+      and (if trail.depth[cell] < -reach { after.filled[cell] == before.filled[cell] })
+      and (if trail.depth[cell] >= leeway and position(cell).length() < clear_of_wall {
+        after.filled[cell]
+      })
+  }
+}
+
 pub fn punched(dough: Lump, trail: Trail) -> Lump {
-  // It adds no clay, so it can't fill a hole that was there before, however small.
-  claim every cell in 0..cell_count { dough.clay.filled[cell] or not result.clay.filled[cell] }
-
-  // Clay that's far from its path stays, and clay that's well inside it goes.
-  claim every cell in 0..cell_count {
-    if trail.depth[cell] < -reach { result.clay.filled[cell] == dough.clay.filled[cell] }
-  }
-
-  claim every cell in 0..cell_count {
-    if trail.depth[cell] >= leeway { not result.clay.filled[cell] }
-  }
+  claim is_punched_from(result.clay, dough.clay, trail)
 
   var depth = combined(dough, trail, shapes.without)
-  clear_specks(edit depth, trail, true)
+  clear_specks(edit depth, dough.clay.filled, trail, true)
   var filled = List.filled_by(cell_count, cell => {
     is_spared = trail.depth[cell] < -reach or (trail.depth[cell] < leeway and depth[cell] > 0.0)
     dough.clay.filled[cell] and is_spared
@@ -76,9 +91,17 @@ pub fn punched(dough: Lump, trail: Trail) -> Lump {
 }
 
 pub fn glued(dough: Lump, trail: Trail) -> Lump {
+  claim is_glued_from(result.clay, dough.clay, trail)
+
   var depth = combined(dough, trail, shapes.joined)
-  for kind in [true, false] { clear_specks(edit depth, trail, kind) }
-  Lump.from_depth(depth)
+  for kind in [true, false] { clear_specks(edit depth, dough.clay.filled, trail, kind) }
+  filled = List.filled_by(cell_count, cell => {
+    is_added = (trail.depth[cell] >= -reach and depth[cell] > 0.0)
+      or (trail.depth[cell] >= leeway and position(cell).length() < clear_of_wall)
+    dough.clay.filled[cell] or (is_added and grid.is_in_room(cell))
+  })
+
+  Lump { depth: lump.remeasured(filled, depth), clay: Clay(filled) }
 }
 
 fn combined(dough: Lump, trail: Trail, combine: fn(F64, F64) -> F64) -> List<F64> {
@@ -87,17 +110,25 @@ fn combined(dough: Lump, trail: Trail, combine: fn(F64, F64) -> F64) -> List<F64
   })
 }
 
-// Only specks beside the trail are cleared, since a cavity elsewhere may have been kneaded small.
-fn clear_specks(edit depth: [F64], trail: Trail, kind: Bool) {
+// A speck is cleared whole or not at all, and only if it's the tool's doing. One that was there
+// before, such as a cavity that's been kneaded small, is left.
+fn clear_specks(edit depth: [F64], before: [Bool], trail: Trail, kind: Bool) {
   found = regions.find(depth.map(it => it > 0.0), kind)
-  var sizes = List.filled(found.seeds.size, 0)
-  for label in found.labels {
-    if label >= 0 { sizes[label] += 1 }
+
+  // No more of a region's cells are kept than it takes to tell that it isn't a speck.
+  var members = found.seeds.map(_ => List<Int>())
+  for cell, label in found.labels {
+    if label >= 0 and members[label].size < smallest_speck { members[label].push(cell) }
   }
 
-  for cell, label in found.labels {
-    if label < 0 or sizes[label] >= smallest_speck { continue }
-    if trail.depth[found.seeds[label]] > -lump.deepest {
+  for cells in members {
+    if cells.size == smallest_speck or cells.any(cell => trail.depth[cell] < -reach) { continue }
+    is_new = cells.all(cell => before[cell] != kind)
+    is_cut_loose = cells.any(
+      cell => steps.any(step => before[cell + step] == kind and found.labels[cell + step] < 0)
+    )
+    if not is_new and not is_cut_loose { continue }
+    for cell in cells {
       depth[cell] = if kind { -1.0 } else { 1.0 }
     }
   }

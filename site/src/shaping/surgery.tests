@@ -1,8 +1,7 @@
 import random
-import vectors { vec2 }
+import vectors { vec2, vec3 }
 
 import ../picture/camera { Camera }
-import ../rules/grid { steps }
 import ../rules/holes
 import ./helpers { made }
 import ./shapes { Shape }
@@ -50,4 +49,51 @@ test "no punch leaves a tunnel that's too small to see, or changes clay far from
     expect after.depth.map(it => it > 0.0) == after.clay.filled
     dough = after
   }
+}
+
+// A short rope of glue, of any size, that may be anywhere in the room or partly outside it.
+fn any_rope(edit rng: random.Rng) -> Trail {
+  var trail = Trail()
+  from = vec3(rng.float() - 0.5, rng.float() - 0.5, rng.float() - 0.5) * 24.0
+  to = from + vec3(rng.float() - 0.5, rng.float() - 0.5, rng.float() - 0.5) * F64(16 * rng.below(2))
+  trail.add_rope(from, to, 1.08 + 0.24 * F64(rng.below(9)))
+  trail
+}
+
+// How many cells each piece has, or each region of air.
+fn region_sizes(dough: Lump, kind: Bool) -> List<Int> {
+  found = regions.find(dough.clay.filled, kind)
+  List.filled_by(found.seeds.size, label => found.labels.count(it => it == label))
+}
+
+test "glue leaves no crumb or bubble, and beyond its fillet it only fills bubbles" {
+  set_time_limit(5m)
+  seed = each(0..40)
+  var dough = made(Shape.all[seed % 5]), rng = random.new(seed)
+  for _ in 0..6 {
+    trail = any_rope(edit rng)
+    after = glued(dough, trail)
+    expect (region_sizes(after, true) + region_sizes(after, false)).all(size => size >= 6)
+    gained = lump.filled_cells(after.clay.filled).filter(cell => not dough.clay.filled[cell])
+    expect gained.all(
+      cell => trail.depth[cell] > -1.2 or steps.all(step => after.clay.filled[cell + step])
+    )
+    expect after.depth.map(it => it > 0.0) == after.clay.filled
+    dough = after
+  }
+}
+
+test "a dab of glue that's nearly all outside the room leaves nothing" {
+  var trail = Trail()
+  trail.add_rope(vec3(0.0, 0.0, 16.2), vec3(0.0, 0.0, 16.2), 1.3)
+  expect lump.filled_cells(grid.cells_where(_ => true)).any(cell => trail.depth[cell] > 0.0)
+  expect glued(made(:ball), trail).clay == made(:ball).clay
+}
+
+test "a thread that the punch cuts loose is left whole, if its far end is out of reach" {
+  thread = Lump.shaped(point => min(0.4 - point.xy().length(), 4.5 - point.z.abs()))
+  var trail = Trail()
+  trail.add_slot(vec3(0.0, 0.0, -3.0), vec3(0.0, 0.0, -3.0), 2.5, vec3(1.0, 0.0, 0.0))
+  after = punched(thread, trail)
+  expect after.clay.size == 5 and after.depth.count(it => it > 0.1) == 5
 }

@@ -119,6 +119,20 @@ test "a tiny cavity or tunnel that's just beside the punch is kept" {
   expect recount(traced(bubble, [vec2(0.5, 0.0)], 1.8)) == (1, 1, 1)
 }
 
+test "a crumb that was there before outlasts the punch or the glue, if they only pass beside it" {
+  is_glue = each(false, true)
+  crumb = Lump.shaped(point => 0.6 - (point - vec3(0.0, 0.0, 0.5)).length())
+  after = traced(crumb, [vec2(3.6, 0.0)], 1.8, is_glue: is_glue)
+  expect crumb.clay.size == 2 and recount(after) == (1 + Int(is_glue), 0, 0)
+  expect aim.skin_under(after, head_on, vec2(0.0, 0.0)) is not none
+}
+
+test "glue leaves a tiny cavity that it doesn't reach" {
+  bubble =
+    Lump.shaped(point => min(7.0 - point.length(), (point - vec3(4.0, 0.0, 0.0)).length() - 0.6))
+  expect recount(traced(bubble, [vec2(7.6, 0.0)], 1.8, is_glue: true)) == (1, 0, 1)
+}
+
 test "a thick wall isn't mended, and a wide window in a thin one stays open" {
   expect clicked(made(:ball), 4, vec2(-0.28, 3.35))?.clay.size == 2634
   expect clicked(made(:coconut), 7, vec2(3.0, -7.0)).map(recount) == (1, 0, 0)
