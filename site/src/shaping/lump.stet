@@ -2,6 +2,7 @@
 import ../rules/clay { Clay }
 import ../rules/grid { Cell, Point, cell_count, position, steps }
 import ./field
+import ./shapes { Shape }
 
 // Depths are only measured this far from the skin.
 pub const deepest = 2.5
@@ -22,6 +23,8 @@ pub fn Lump.shaped(depth_at: fn(Point) -> F64) -> Lump {
     if headroom(point) < -1.0 { -deepest } else { min(depth_at(point), headroom(point)) }
   }))
 }
+
+pub fn Lump.ready_made(shape: Shape) -> Lump { Lump.shaped(point => shape.depth_at(point)) }
 
 // Makes new clay, which is counted afresh. Kneading never comes this way.
 pub fn Lump.from_depth(depth: [F64]) -> Lump {

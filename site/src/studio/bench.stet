@@ -59,24 +59,56 @@ pub type Bench {
   history: undo.History<Lump> = undo.History<Lump>.new(max_steps: 50),
 }
   // For as long as a verdict is shown, it agrees with the clay that's on the bench.
-  claim if @news is some(:molded(goal, outcome)) {
-    is_fair(outcome, @dough.clay, goal) and @activity is :idle and @before is none
+  claim if @news is some(:molded(goal, outcome)) { is_fair(outcome, @dough.clay, goal) }
+  claim @news is none or @activity is :idle
+
+  // The clay is always what the activity's tool may make of the clay that it began on.
+  claim match (@activity, @before) {
+    (:idle, none) => true
+    (:stroking(_) | :molding(_), some(earlier)) => is_kneaded_from(@dough.clay, earlier.clay)
+    (:cutting(under_way), some(earlier)) => under_way.leads(earlier.clay, @dough.clay)
+    else => false
   }
+
+  claim @turning is none or @activity is :idle | :molding(_)
 
 pub const seconds_per_step = 1.0 / 60.0
 
 // A drag on the background turns the camera this many radians for each cell width.
 pub const turning_rate = 0.17
 
-pub fn Bench.new() -> Bench {
-  Bench { dough: Lump.shaped(point => Shape.doughnut.depth_at(point)) }
-}
+// A tool that's pressed this far beside the clay still lands on it.
+const landing_margin = 2.0
+
+pub fn Bench.new() -> Bench { Bench { dough: Lump.ready_made(:doughnut) } }
 
 pub fn Bench.obey(edit self, order: Order) {
   claim if not is_deliberate(order, old @activity) { identical(@dough, old @dough) }
   claim if @activity is :cutting(_) {
     old @activity is :cutting(_) or order is :press(:punch | :glue, _, _)
   }
+
+  // A press of the punch or the glue either misses, or begins a cut of the clay as it stands.
+  claim if order is :press(tool, radius, spot) and tool is :punch | :glue {
+    if aim.landing(old @dough, old @camera.axes(), spot, radius + landing_margin) is none {
+      identical(@dough, old @dough)
+    } else {
+      @activity is :cutting(begun)
+        and begun.is_glue == (tool == :glue)
+        and identical(begun.radius, radius)
+        and begun.leads(old @dough.clay, @dough.clay)
+    }
+  }
+
+  // A drag carries on with the same tool, on the clay that the press began on.
+  claim if order is :drag(_) and old @activity is :cutting(was) {
+    @activity is :cutting(now)
+      and now.is_glue == was.is_glue
+      and identical(now.radius, was.radius)
+      and identical(@before, old @before)
+  }
+
+  claim if order is :start_with(shape) { identical(@dough, Lump.ready_made(shape)) }
 
   match order {
     :press(tool, radius, spot) => @press(tool, radius, spot)
@@ -145,14 +177,15 @@ pub fn Bench.report(self) -> Report {
 
 fn Bench.press(edit self, tool: Tool, radius: F64, spot: Spot) {
   axes = @camera.axes()
-  landing = aim.landing(@dough, axes, spot, radius + 2.0) else {
+  landing = aim.landing(@dough, axes, spot, radius + landing_margin) else {
     @lift_tool()
     @turning = spot
     return
   }
 
-  @begin()
+  @make_way()
   @jelly.poke(landing, axes.toward * -8.0 - axes.up * 4.0)
+  @before = @dough
   if tool is :knead(kneader) {
     @activity = :stroking(Stroke(Brush { tool: kneader, radius }, axes, landing))
   } else {
@@ -193,15 +226,16 @@ fn Bench.turn(edit self, yaw: F64, pitch: F64) {
 }
 
 fn Bench.start_with(edit self, shape: Shape) {
-  @begin()
-  @dough = Lump.shaped(point => shape.depth_at(point))
-  @finish()
+  @make_way()
+  earlier = replace(edit @dough, Lump.ready_made(shape))
+  if earlier != @dough { @history.record(earlier) }
   @camera = Camera {}
   @bounce()
 }
 
 fn Bench.mold_into(edit self, goal: Shape) {
-  @begin()
+  @make_way()
+  @before = @dough
   @activity = :molding(Molding(@dough, goal))
 }
 
@@ -216,10 +250,9 @@ fn Bench.travel(edit self, is_backward: Bool) {
   @bounce()
 }
 
-fn Bench.begin(edit self) {
+fn Bench.make_way(edit self) {
   @finish()
   @dismiss_news()
-  @before = @dough
   @turning = none
 }
 

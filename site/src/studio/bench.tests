@@ -1,7 +1,9 @@
+import random
 import vectors { vec2 }
 
 import ../picture/camera { Frame }
 import ../picture/model { Look, Model, Viewing }
+import ../rules/grid { position }
 import ../shaping/helpers { keeps_the_rules, made }
 
 // Orders, with numbers in the ranges that the page can send.
@@ -72,4 +74,44 @@ test "all the clay can be punched away, and glue can start again from nothing" {
   expect bench.report().size == 0 and not Look.all.any(look => bench.is_visible(look))
   bench.obey(:press(:glue, 2.0, vec2(0.0, 0.0)))
   expect bench.report().counts == Counts { pieces: 1, tunnels: 0, cavities: 0 }
+}
+
+// How far a spot on the screen is from the pointer's path, by trying many places along it.
+fn distance_from(path: [Spot], spot: Spot) -> F64 {
+  var least = 99.0
+  for leg in 1..path.size {
+    for part in 0..=100 {
+      least = min(least, (path[leg - 1].mix(path[leg], F64(part) / 100.0) - spot).length())
+    }
+  }
+
+  least
+}
+
+test "from any side, the punch and the glue work where the pointer went, as wide as the ring" {
+  set_time_limit(3m)
+  tool = each(Tool.punch, :glue)
+  var dice = random.new(each(0..8)), bench = Bench()
+  bench.obey(:start_with(:ball))
+  bench.obey(:turn(6.3 * dice.float(), 2.0 * dice.float() - 1.0))
+  radius = 1.08 + 0.24 * F64(dice.below(9))
+  path = [3.0, 6.0, 10.0].map(far => vec2(dice.float() - 0.5, dice.float() - 0.5) * 2.0 * far)
+  bench.obey(:press(tool, radius, path[0]))
+  for spot in path[1..] { bench.obey(:drag(spot)) }
+  bench.obey(:release)
+
+  (before, after) = (made(:ball).clay.filled, bench.dough.clay.filled)
+  axes = bench.camera.axes()
+  for cell, was_clay in before {
+    if not was_clay and not after[cell] { continue }
+    gap = distance_from(path, axes.seen(position(cell)).xy()) - radius
+    if was_clay != after[cell] { expect gap < 1.3 and after[cell] == (tool == :glue) }
+    if tool == :punch and gap < -0.5 { expect not after[cell] }
+  }
+
+  for spot in path {
+    expect (aim.skin_under(bench.dough, axes, spot) is none) == (tool == :punch)
+  }
+
+  expect after != before
 }

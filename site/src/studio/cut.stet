@@ -1,17 +1,30 @@
 // One press of the punch or the glue. It keeps up with the pointer, since nothing resists it.
 import ../picture/camera { Axes, Spot }
+import ../rules/clay { Clay }
 import ../rules/grid { Point, room_radius }
 import ../shaping/field { limited }
 import ../shaping/lump { Lump }
-import ../shaping/surgery { Trail }
+import ../shaping/surgery { Trail, is_glued_from, is_punched_from }
 import ./aim
 
-pub type Cut { is_glue: Bool, radius: F64, axes: Axes, original: Lump, trail: Trail, tip: Point }
+pub type Cut {
+  pub readonly is_glue: Bool,
+  pub readonly radius: F64,
+  axes: Axes,
+  original: Lump,
+  trail: Trail,
+  tip: Point,
+}
+  // A cut keeps its tool, and the lump that it began on.
+  claim every method { identical(self, Cut { ..old self, trail: @trail, tip: @tip }) }
 
 // The glue looks for the nearest clay each time that it has gone this far.
 const stride = 2.0
 
 pub fn Cut.new(original: Lump, axes: Axes, landing: Point, radius: F64, is_glue: Bool) -> Cut {
+  claim result.is_glue == is_glue and identical(result.radius, radius)
+  claim identical(result.original, original)
+
   var cut = Cut { is_glue, radius, axes, original, trail: Trail(), tip: landing }
   cut.extend_to(landing)
   cut
@@ -27,7 +40,18 @@ pub fn Cut.follow(edit self, pointer: Spot) {
   }
 }
 
+// Whether this cut's tool, along its path so far, may turn the one clay into the other.
+pub spec fn Cut.leads(self, before: Clay, after: Clay) -> Bool {
+  before == @original.clay and if @is_glue {
+    is_glued_from(after, before, @trail)
+  } else {
+    is_punched_from(after, before, @trail)
+  }
+}
+
 pub fn Cut.outcome(self) -> Lump {
+  claim @leads(@original.clay, result.clay)
+
   if @is_glue { surgery.glued(@original, @trail) } else { surgery.punched(@original, @trail) }
 }
 
