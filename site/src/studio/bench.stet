@@ -15,6 +15,7 @@ import ./aim
 import ./cut { Cut }
 import ./molding { Molding, Outcome, is_fair }
 import ./stroke { Stroke }
+import ./timeline { Timeline }
 
 pub type Order =
   | press(tool: Tool, radius: F64, spot: Spot)
@@ -71,6 +72,7 @@ pub type Bench {
   }
 
   claim @turning is none or @activity is :idle | :molding(_)
+  claim @history.max_steps == 50
 
 pub const seconds_per_step = 1.0 / 60.0
 
@@ -108,7 +110,26 @@ pub fn Bench.obey(edit self, order: Order) {
       and identical(@before, old @before)
   }
 
-  claim if order is :start_with(shape) { identical(@dough, Lump.ready_made(shape)) }
+  // These put just the right lump on the bench. Calling off a turn of the view leaves it as it is.
+  claim match order {
+    :undo => @rests_at((old self).if_finished().undone())
+    :redo => @rests_at((old self).if_finished().redone())
+    :start_with(shape) => @rests_at((old self).if_finished().then(Lump.ready_made(shape)))
+    :cancel if old @turning is none => @rests_at((old self).if_called_off())
+    :cancel => identical(self, Bench { ..old self, turning: none })
+    else => true
+  }
+
+  // Any other order either ends the move, which makes it one step, or leaves its start as it was.
+  claim if order is not :undo | :redo | :start_with(_) | :cancel {
+    if @activity is :idle
+        or order is :mold_into(_)
+        or (order is :press(_, _, _) and @turning is none) {
+      identical(@if_called_off(), (old self).if_finished())
+    } else {
+      identical(@if_called_off(), (old self).if_called_off())
+    }
+  }
 
   match order {
     :press(tool, radius, spot) => @press(tool, radius, spot)
@@ -136,9 +157,29 @@ spec fn is_deliberate(order: Order, activity: Activity) -> Bool {
   }
 }
 
+// The lump and its history, as they'd be if the move that's under way had never begun.
+spec fn Bench.if_called_off(self) -> Timeline {
+  Timeline { now: @before else @dough, history: @history }
+}
+
+spec fn Bench.if_finished(self) -> Timeline {
+  if @before is none { @if_called_off() } else { @if_called_off().then(@dough) }
+}
+
+spec fn Bench.rests_at(self, line: Timeline) -> Bool {
+  @activity is :idle and identical(Timeline { now: @dough, history: @history }, line)
+}
+
 // Lets a sixtieth of a second pass. All kneading happens here.
 pub fn Bench.step(edit self) {
   claim is_kneaded_from(@dough.clay, old @dough.clay) and keeps_pieces(@dough.clay, old @dough.clay)
+
+  // A move that ends by itself is one step too.
+  spec start = (old self).if_called_off()
+  claim identical(
+    @if_called_off(),
+    if old @activity is not :idle and @activity is :idle { start.then(@dough) } else { start },
+  )
 
   var felt: Resistance? = none
   if edit @activity is :stroking(under_way) {

@@ -115,3 +115,51 @@ test "from any side, the punch and the glue work where the pointer went, as wide
 
   expect after != before
 }
+
+test "Undo goes back through the last 50 steps, and Redo comes forward through them" {
+  set_time_limit(2m)
+  var bench = Bench(), sizes: List<Int> = [bench.report().size]
+  for done in 0..53 {
+    if done % 10 == 0 {
+      bench.obey(:start_with(Shape.all[1 + done / 10 % 2]))
+    } else {
+      bench.obey(:press(:punch, 1.2, vec2(F64(done % 10) - 6.0, F64(done / 10) - 3.0)))
+      bench.obey(:release)
+    }
+
+    sizes.push(bench.report().size)
+  }
+
+  var went_back = List<Int>(), came_forward = List<Int>()
+  while bench.report().can_undo {
+    bench.obey(:undo)
+    went_back.push(bench.report().size)
+  }
+
+  while bench.report().can_redo {
+    bench.obey(:redo)
+    came_forward.push(bench.report().size)
+  }
+
+  expect went_back == sizes[3..53].reversed() and came_forward == sizes[4..]
+}
+
+test "calling off a cut, or the page's kneading, leaves what there was to undo and redo" {
+  order = each(
+    Order.press(:punch, 2.0, vec2(0.0, 0.0)),
+    :press(:glue, 2.0, vec2(7.0, 0.0)),
+    :mold_into(:mug),
+  )
+  var bench = Bench()
+  for shape in [Shape.ball, :pretzel] { bench.obey(:start_with(shape)) }
+  bench.obey(:undo)
+  bench.obey(order)
+  for _ in 0..5 { bench.step() }
+  expect bench.dough != made(:ball) and not bench.report().can_redo
+  bench.obey(:cancel)
+  expect bench.dough == made(:ball)
+  bench.obey(:redo)
+  expect bench.dough == made(:pretzel)
+  for _ in 0..2 { bench.obey(:undo) }
+  expect bench.dough == made(:doughnut) and not bench.report().can_undo
+}

@@ -16,7 +16,9 @@ pub type Cut {
   tip: Point,
 }
   // A cut keeps its tool, and the lump that it began on.
-  claim every method { identical(self, Cut { ..old self, trail: @trail, tip: @tip }) }
+  claim every method {
+    identical(self, Cut { ..old self, trail: @trail, tip: @tip })
+  }
 
 // The glue looks for the nearest clay each time that it has gone this far.
 const stride = 2.0
@@ -42,11 +44,12 @@ pub fn Cut.follow(edit self, pointer: Spot) {
 
 // Whether this cut's tool, along its path so far, may turn the one clay into the other.
 pub spec fn Cut.leads(self, before: Clay, after: Clay) -> Bool {
-  before == @original.clay and if @is_glue {
-    is_glued_from(after, before, @trail)
-  } else {
-    is_punched_from(after, before, @trail)
-  }
+  before == @original.clay
+    and if @is_glue {
+      is_glued_from(after, before, @trail)
+    } else {
+      is_punched_from(after, before, @trail)
+    }
 }
 
 pub fn Cut.outcome(self) -> Lump {
