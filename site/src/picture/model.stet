@@ -27,23 +27,32 @@ pub data Picture { clay: Patch, wires: List<Wire> }
 // There's no jelly for someone who has asked for less motion.
 pub data Viewing { frame: Frame, axes: Axes, jelly: Jelly?, glow: Glow }
 
-pub type Model { look: Look, depth: List<F64>, mesh: Mesh, crowding: List<F64>, wiring: Core }
+pub type Model {
+  pub readonly look: Look,
+  pub readonly dough: Lump,
+  mesh: Mesh,
+  crowding: List<F64>,
+  wiring: Core,
+}
+  claim identical(@mesh, mesh_of(@dough, @look))
 
 pub fn Model.new(dough: Lump, look: Look) -> Model {
   var wiring = if look == :x_ray { core.of(dough) } else { Core {} }
   wiring.tighten(4, _ => true)
   Model {
     look,
-    depth: dough.depth,
-    mesh: if look == :cells { facets.of(dough.clay.filled) } else { skin.of(dough) },
+    dough,
+    mesh: mesh_of(dough, look),
     crowding: light.crowding(dough.clay.filled),
     wiring,
   }
 }
 
-pub fn Model.shows(self, dough: Lump, look: Look) -> Bool {
-  @look == look and @depth == dough.depth
+fn mesh_of(dough: Lump, look: Look) -> Mesh {
+  if look == :cells { facets.of(dough.clay.filled) } else { skin.of(dough) }
 }
+
+pub fn Model.shows(self, dough: Lump, look: Look) -> Bool { @look == look and @dough == dough }
 
 pub fn Model.picture(self, viewing: Viewing) -> Picture {
   corners = @mesh.vertices.map(vertex => {

@@ -4,7 +4,7 @@ import extra/undo
 import ../picture/camera { Camera, Spot }
 import ../picture/glow { Glow }
 import ../picture/jelly { Jelly }
-import ../rules/clay { is_kneaded_from }
+import ../rules/clay { Clay, is_kneaded_from }
 import ../rules/holes { Counts }
 import ../rules/pieces { keeps_pieces }
 import ../shaping/lump { Lump }
@@ -42,6 +42,13 @@ pub data Report {
   news: News? = none,
   can_undo: Bool = false,
   can_redo: Bool = false,
+}
+
+// The figures are a fresh count of this clay, and any verdict is fair to it.
+pub spec fn Report.is_true_of(self, solid: Clay) -> Bool {
+  @counts == holes.count(solid.filled)
+    and @size == solid.filled.count(it => it)
+    and if @news is some(:molded(goal, outcome)) { is_fair(outcome, solid, goal) }
 }
 
 type Activity = idle | stroking(Stroke) | cutting(Cut) | molding(Molding)
@@ -157,6 +164,8 @@ spec fn is_deliberate(order: Order, activity: Activity) -> Bool {
   }
 }
 
+pub spec fn Bench.is_cutting(self) -> Bool { @activity is :cutting(_) }
+
 // The lump and its history, as they'd be if the move that's under way had never begun.
 spec fn Bench.if_called_off(self) -> Timeline {
   Timeline { now: @before else @dough, history: @history }
@@ -173,6 +182,9 @@ spec fn Bench.rests_at(self, line: Timeline) -> Bool {
 // Lets a sixtieth of a second pass. All kneading happens here.
 pub fn Bench.step(edit self) {
   claim is_kneaded_from(@dough.clay, old @dough.clay) and keeps_pieces(@dough.clay, old @dough.clay)
+
+  // Clay that's made afresh would skip the check of each cell's neighbors.
+  claim Clay.new never called
 
   // A move that ends by itself is one step too.
   spec start = (old self).if_called_off()
@@ -201,9 +213,7 @@ pub fn Bench.step(edit self) {
 }
 
 pub fn Bench.report(self) -> Report {
-  claim result.counts == holes.count(@dough.clay.filled)
-  claim result.size == @dough.clay.filled.count(it => it)
-  claim if result.news is some(:molded(goal, outcome)) { is_fair(outcome, @dough.clay, goal) }
+  claim result.is_true_of(@dough.clay)
 
   Report {
     counts: @dough.clay.counts,

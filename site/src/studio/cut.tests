@@ -4,6 +4,7 @@ import ../picture/camera { Camera, Frame }
 import ../picture/glow { Glow }
 import ../picture/model { Model, Viewing }
 import ../shaping/helpers { made, recount }
+import ./helpers as hands { holes_in }
 
 const head_on = Camera { yaw: 0.0, pitch: 0.0 }.axes()
 const overhead = Camera { yaw: 0.0 }.turned(0.0, 9.0).axes()
@@ -71,25 +72,11 @@ test "one click on the ball leaves one tunnel or none, at every size and whole-n
   }
 }
 
-// The patches of background that the clay closes off, on a phone's canvas in the first view.
+// These are on a phone's canvas in the first view.
 fn holes_on_screen(dough: Lump) -> Int {
   frame = Frame { width: 300.0, height: 300.0 }
   viewing = Viewing { frame, axes: Camera {}.axes(), jelly: none, glow: Glow() }
-  patch = Model(dough, :skin).picture(viewing).clay
-  var is_open = patch.bytes.chunks(4).map(pixel => pixel[3] <= 128), patches = 0
-  while is_open.find(true) is some(first) {
-    var waiting: List<Int> = [first]
-    while waiting.pop() is some(pixel) {
-      if is_open.get(pixel) != true { continue }
-      is_open[pixel] = false
-      waiting.extend([pixel - 1, pixel + 1, pixel - patch.width, pixel + patch.width])
-    }
-
-    patches += 1
-  }
-
-  // One of them is the outside.
-  patches - 1
+  holes_in(Model(dough, :skin).picture(viewing).clay)
 }
 
 test "a hole whose wall the punch leaves as thin as a hair still shows as a hole" {

@@ -1,6 +1,7 @@
 import random
 import vectors { vec2 }
 
+import ../picture/raster { Patch }
 import ../rules/grid { position }
 import ../shaping/lump
 import ../shaping/tools { Kneader, Tool }
@@ -24,4 +25,22 @@ pub fn use_anywhere(edit work: Bench, tool: Tool, edit dice: random.Rng) {
 
   for _ in 0..8 { work.step() }
   work.obey(:stop)
+}
+
+// The patches of background that the clay closes off.
+pub fn holes_in(patch: Patch) -> Int {
+  var is_open = patch.bytes.chunks(4).map(pixel => pixel[3] <= 128), patches = 0
+  while is_open.find(true) is some(first) {
+    var waiting: List<Int> = [first]
+    while waiting.pop() is some(pixel) {
+      if is_open.get(pixel) != true { continue }
+      is_open[pixel] = false
+      waiting.extend([pixel - 1, pixel + 1, pixel - patch.width, pixel + patch.width])
+    }
+
+    patches += 1
+  }
+
+  // One of them is the outside.
+  patches - 1
 }

@@ -2,9 +2,11 @@
 // and the grid stays in there.
 import ../picture/camera { Frame }
 import ../picture/model { Look, Model, Picture, Viewing }
+import ../rules/clay { is_kneaded_from }
 import ./bench { Bench, Order, Report }
 
 pub unique type Studio { bench: Bench, model: Model }
+  claim every method except [advance] { identical(@bench, old @bench) }
 
 export fn open() -> Studio {
   fresh = Bench()
@@ -12,12 +14,41 @@ export fn open() -> Studio {
 }
 
 export fn Studio.advance(edit self, orders: [Order], steps: Int) -> Report {
-  for order in orders { @bench.obey(order) }
+  claim result == @bench.report() and result.is_true_of(@bench.dough.clay)
+
+  // The figures only change if the student breaks the rules on purpose.
+  spec is_only_kneading = not old @bench.is_cutting() and not orders.any(breaks_the_rules)
+  claim if is_only_kneading {
+    is_kneaded_from(@bench.dough.clay, old @bench.dough.clay) and not @bench.is_cutting()
+  }
+
+  // No order is lost, repeated or taken out of turn.
+  claim before Bench.obey(_, order) { identical(some(order), orders.get(Bench.obey.calls.size)) }
+  claim Bench.obey.calls.size == orders.size and Bench.step.calls.size == max(steps, 0)
+
+  for order in orders {
+    invariant if is_only_kneading {
+      is_kneaded_from(@bench.dough.clay, old @bench.dough.clay) and not @bench.is_cutting()
+    }
+
+    @bench.obey(order)
+  }
+
   for _ in 0..steps { @bench.step() }
   @bench.report()
 }
 
+spec fn breaks_the_rules(order: Order) -> Bool {
+  order is :press(:punch | :glue, _, _) | :start_with(_) | :undo | :redo
+}
+
 export fn Studio.picture(edit self, frame: Frame, look: Look, is_still: Bool) -> Picture {
+  // What's drawn is never left over from another lump, or from another look.
+  claim before Model.picture(drawn, _) {
+    drawn.look == look
+      and (drawn.dough == old @bench.dough or identical(drawn.dough, old @bench.dough))
+  }
+
   if not @model.shows(@bench.dough, look) { @model = Model(@bench.dough, look) }
   jelly = if is_still { none } else { some(@bench.jelly) }
   @model.picture(Viewing { frame, axes: @bench.camera.axes(), jelly, glow: @bench.glow })

@@ -1,0 +1,27 @@
+import vectors { vec2 }
+
+import ../rules/holes { Counts }
+import ./helpers { holes_in }
+
+const frame = Frame { width: 155.0, height: 155.0 }
+
+fn Studio.holes_in_picture(edit self, look: Look) -> Int {
+  holes_in(@picture(frame, look, true).clay)
+}
+
+test "the picture keeps up with the figures, as the clay is glued, kneaded and taken back" {
+  set_time_limit(2m)
+  look = each(Look.skin, :cells)
+  var workshop = open()
+  expect workshop.holes_in_picture(look) == 1
+
+  bridge: List<Order> = [:press(:glue, 1.1, vec2(0.0, 6.0)), :drag(vec2(0.0, -6.0)), :release]
+  expect workshop.advance(bridge, 0).counts == Counts { pieces: 1, tunnels: 2, cavities: 0 }
+  expect workshop.holes_in_picture(look) == 2
+
+  pinched = workshop.advance([:press(:knead(:pinch), 3.0, vec2(7.0, 0.0))], 60)
+  expect pinched.danger == :tear and workshop.holes_in_picture(look) == 2
+
+  expect workshop.advance([:cancel, :undo], 0).counts.tunnels == 1
+  expect workshop.holes_in_picture(look) == 1
+}
