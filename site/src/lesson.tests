@@ -45,8 +45,11 @@ test "what the page runs into while it kneads isn't credited to the student" {
   tab.click("A ball")
   wait(1500ms)
   expect tab.is_visible("It won't close. Going on would seal this hole.")
-  choose(tab, "Stop")
-  expect done(tab) == 0
+
+  // Redo has nothing to bring back here, but its key still stops the page.
+  if each(false, true) { tab.press("ctrl+shift+z") } else { tab.click("Stop") }
+  wait(100ms)
+  expect not tab.is_visible("Stop") and done(tab) == 0
 }
 
 test "the explanation opens, and Escape closes it" {

@@ -40,7 +40,5 @@ pub fn run(element: HTMLCanvasElement) {
 
 fn take_note(latest: Report) {
   @report = latest
-  for challenge in Challenge.all {
-    if challenge.is_met_by(latest) { @achieved.add(challenge) }
-  }
+  challenges.tick_off(edit @achieved, latest)
 }

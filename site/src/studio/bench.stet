@@ -44,6 +44,11 @@ pub data Report {
   can_redo: Bool = false,
 }
 
+// What the student's own tool has run into, rather than the page's kneading.
+pub fn Report.danger_by_hand(self) -> Danger? {
+  if @molding_into is none and @news is none { @danger } else { none }
+}
+
 // The figures are a fresh count of this clay, and any verdict is fair to it.
 pub spec fn Report.is_true_of(self, solid: Clay) -> Bool {
   @counts == holes.count(solid.filled)
@@ -127,6 +132,25 @@ pub fn Bench.obey(edit self, order: Order) {
     else => true
   }
 
+  // No order can pass off what the page ran into as the student's doing.
+  claim @report().danger_by_hand() is none
+    or @report().danger_by_hand() == (old self).report().danger_by_hand()
+
+  // An order never makes up a verdict, and news of a cut has the counts from before that cut.
+  claim match @news {
+    none => true
+    some(:cut(counts)) if old @activity is :cutting(_) =>
+      counts == (old self).if_called_off().now.clay.counts and identical(@dough, old @dough)
+    else => @news == old @news and identical(@dough, old @dough)
+  }
+
+  // The page only kneads toward the shape that it was asked for.
+  claim if order is :mold_into(goal) {
+    @goal() == goal
+  } else {
+    @goal() is none or @goal() == (old self).goal()
+  }
+
   // Any other order either ends the move, which makes it one step, or leaves its start as it was.
   claim if order is not :undo | :redo | :start_with(_) | :cancel {
     if @activity is :idle
@@ -186,6 +210,18 @@ pub fn Bench.step(edit self) {
   // Clay that's made afresh would skip the check of each cell's neighbors.
   claim Clay.new never called
 
+  // The student is only credited with a danger that's met while a tool is in hand.
+  claim old @activity is :stroking(_)
+    or @report().danger_by_hand() is none
+    or @report().danger_by_hand() == (old self).report().danger_by_hand()
+
+  // The page's kneading goes on toward the same shape, or ends with a verdict on that shape.
+  claim if (old self).goal() is some(goal) {
+    @goal() == goal or (@news is some(:molded(judged, _)) and judged == goal)
+  } else {
+    @goal() is none and @news == old @news
+  }
+
   // A move that ends by itself is one step too.
   spec start = (old self).if_called_off()
   claim identical(
@@ -219,11 +255,15 @@ pub fn Bench.report(self) -> Report {
     counts: @dough.clay.counts,
     size: @dough.clay.size,
     danger: @glow.danger(),
-    molding_into: if @activity is :molding(under_way) { under_way.goal } else { none },
+    molding_into: @goal(),
     news: @news,
     can_undo: @history.can_undo() or @before is not none,
     can_redo: @history.can_redo() and @before is none,
   }
+}
+
+fn Bench.goal(self) -> Shape? {
+  if @activity is :molding(under_way) { under_way.goal } else { none }
 }
 
 fn Bench.press(edit self, tool: Tool, radius: F64, spot: Spot) {
@@ -293,6 +333,8 @@ fn Bench.mold_into(edit self, goal: Shape) {
 fn Bench.bounce(edit self) { @jelly.poke(vec3(0.0, 8.0, 0.0), vec3(4.0, -22.0, 0.0)) }
 
 fn Bench.travel(edit self, is_backward: Bool) {
+  // Even with no step to take, the page's glow has to go, or it would pass for the student's.
+  if @activity is :molding(_) { @dismiss_news() }
   @finish()
   can_move = if is_backward { @history.can_undo() } else { @history.can_redo() }
   if not can_move { return }
