@@ -1,9 +1,13 @@
 // What the page says.
 import ./picture/model { Look }
+import ./rules/clay { Clay }
 import ./rules/holes { Counts }
+import ./shaping/likeness { counts_of, has_shape }
 import ./shaping/rubber { Danger }
+import ./shaping/shapes { Shape }
 import ./shaping/tools { Tool }
 import ./studio/bench { News, Report }
+import ./studio/molding { Outcome }
 
 pub table tool_name(tool: Tool) -> Str {
   :knead(:pull)   => "Pull"
@@ -42,6 +46,19 @@ table warning(danger: Danger) -> Str {
 
 // The line under the picture.
 pub fn caption(report: Report, tool: Tool) -> Text {
+  claim result.starts_with("There's no clay") == (report.size == 0)
+  claim every goal: Shape { tells_verdict(result, goal, verdict_on(goal, report)) } by {
+    too = "The counts match a {goal.name}'s, but there's too "
+    goes_on_with(result, too, "little")
+    goes_on_with(result, too, "much")
+  }
+
+  claim result.starts_with("That's a new shape")
+      == (report.size != 0 and report.news is some(:cut(before)) and before != report.counts) by {
+    goes_on_with(result, "Th", "at's a new shape")
+    cases report.danger else :tear
+  }
+
   if report.size == 0 {
     return "There's no clay left. Undo, glue some on, or start again."
   }
@@ -50,6 +67,41 @@ pub fn caption(report: Report, tool: Tool) -> Text {
   if report.danger is some(danger) { return warning(danger) }
   if report.molding_into is some(goal) { return "Kneading toward a {goal.name}. Watch the counts." }
   tool_hint(tool)
+}
+
+// No student is told that a lump is what it isn't, or that it can't become what its counts allow.
+pub proof fn never_misleads(report: Report, solid: Clay, tool: Tool, goal: Shape) {
+  require report.is_true_of(solid)
+
+  spec said = caption(report, tool)
+  claim if said.starts_with("It's a {goal.name}") { has_shape(solid, goal) }
+  claim if said.starts_with("No kneading can do that. A {goal.name}") {
+    solid.counts != counts_of(goal)
+  }
+}
+
+spec fn verdict_on(goal: Shape, report: Report) -> Outcome? {
+  if report.size != 0 and report.news is some(:molded(judged, outcome)) and judged == goal {
+    outcome
+  } else {
+    none
+  }
+}
+
+spec fn tells_verdict(said: Str, goal: Shape, verdict: Outcome?) -> Bool {
+  counts_match = "The counts match a {goal.name}'s, but "
+  said.starts_with("It's a {goal.name}") == (verdict == :reached)
+    and said.starts_with("No kneading can do that. A {goal.name}")
+      == (verdict is some(:impossible(_)))
+    and said.starts_with(counts_match + "there's too little") == (verdict == :too_little_clay)
+    and said.starts_with(counts_match + "there's too much") == (verdict == :too_much_clay)
+    and said.starts_with(counts_match + "the page found no way") == (verdict == :stuck)
+}
+
+// This points the prover to the letter at which two sentences differ.
+proof fn goes_on_with(said: [u8], start: [u8], rest: [u8]) {
+  require rest.size > 0
+  claim if said.starts_with(start + rest) { said.size > start.size and said[start.size] == rest[0] }
 }
 
 fn tell(news: News, counts: Counts) -> Text {

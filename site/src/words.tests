@@ -12,3 +12,20 @@ expect said(:molded(:doughnut, :too_much_clay))
 
 expect said(:cut(Counts { ..ring, cavities: 1 }))
   .ends_with("It had 1 cavity, and now it has 0 cavities.")
+
+test "a caption names each count that differs, and only those, with the right number for each" {
+  before = Counts { pieces: 2, tunnels: 3, cavities: 4 }
+  expect said(:cut(before))
+    == "That's a new shape. It had 2 pieces, 3 tunnels and 4 cavities, and now it has 1 piece, 1 tunnel and 0 cavities."
+  needed = Counts { pieces: 1, tunnels: 0, cavities: 1 }
+  expect said(:molded(:coconut, :impossible(needed)))
+    == "No kneading can do that. A coconut has 0 tunnels and 1 cavity, and this has 1 tunnel and 0 cavities."
+}
+
+test "each danger has its own warning, which gives way to news" {
+  warned = Danger.all.map(danger => caption(Report { counts: ring, size: 9, danger }, :punch))
+  expect warned.map(it => it.cut('.').0)
+    == ["It won't tear", "It won't break through", "It won't close", "They won't stick"]
+  expect caption(Report { counts: ring, size: 9, danger: :seal, news: :cut(ring) }, :punch)
+    == said(:cut(ring))
+}

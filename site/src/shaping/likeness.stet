@@ -53,6 +53,7 @@ pub fn scale_for(solid: Clay, shape: Shape) -> F64 {
 pub fn has_shape(solid: Clay, shape: Shape) -> Bool {
   // However alike they look, a lump with the wrong holes never passes.
   claim if result { holes.count(solid.filled) == counts_of(shape) }
+  claim if result { fewest_cells(shape) <= solid.size <= most_cells(shape) }
 
   if solid.counts != counts_of(shape) { return false }
   if solid.size < fewest_cells(shape) or solid.size > most_cells(shape) { return false }

@@ -64,11 +64,16 @@ pub fn Molding.outcome(self, dough: Lump) -> Outcome? {
 }
 
 // The shape is announced just when it's there, the holes get the blame just when they're wrong, and
-// nobody is dared to find a way with an amount of clay that could never pass.
+// otherwise the amount does, just when it could never pass.
 pub spec fn is_fair(verdict: Outcome, solid: Clay, goal: Shape) -> Bool {
   (verdict == :reached) == has_shape(solid, goal)
     and (verdict is :impossible(_)) == (holes.count(solid.filled) != counts_of(goal))
-    and (verdict != :stuck or fewest_cells(goal) <= solid.size <= most_cells(goal))
+    and match verdict {
+      :impossible(needed) => needed == counts_of(goal)
+      :too_little_clay => solid.size < fewest_cells(goal)
+      :too_much_clay => solid.size > most_cells(goal)
+      :reached | :stuck => fewest_cells(goal) <= solid.size <= most_cells(goal)
+    }
 }
 
 fn judge(solid: Clay, goal: Shape) -> Outcome {
