@@ -17,6 +17,8 @@ import ./molding { Molding, Outcome, is_fair }
 import ./stroke { Stroke }
 import ./timeline { Timeline }
 
+part promises
+
 pub type Order =
   | press(tool: Tool, radius: F64, spot: Spot)
   | drag(Spot)
@@ -49,13 +51,6 @@ pub fn Report.danger_by_hand(self) -> Danger? {
   if @molding_into is none and @news is none { @danger } else { none }
 }
 
-// The figures are a fresh count of this clay, and any verdict is fair to it.
-pub spec fn Report.is_true_of(self, solid: Clay) -> Bool {
-  @counts == holes.count(solid.filled)
-    and @size == solid.filled.count(it => it)
-    and if @news is some(:molded(goal, outcome)) { is_fair(outcome, solid, goal) }
-}
-
 type Activity = idle | stroking(Stroke) | cutting(Cut) | molding(Molding)
 
 // `before` is the lump as it was when the activity began. `turning` is where the pointer is while
@@ -83,7 +78,10 @@ pub type Bench {
     else => false
   }
 
+  // The view is never dragged with a tool in hand, so Escape always calls off a tool's move.
   claim @turning is none or @activity is :idle | :molding(_)
+
+  // That's how far back Undo goes.
   claim @history.max_steps == 50
 
 pub const seconds_per_step = 1.0 / 60.0
@@ -98,68 +96,20 @@ pub fn Bench.new() -> Bench { Bench { dough: Lump.ready_made(:doughnut) } }
 
 pub fn Bench.obey(edit self, order: Order) {
   claim if not is_deliberate(order, old @activity) { identical(@dough, old @dough) }
-  claim if @activity is :cutting(_) {
-    old @activity is :cutting(_) or order is :press(:punch | :glue, _, _)
-  }
-
-  // A press of the punch or the glue either misses, or begins a cut of the clay as it stands.
-  claim if order is :press(tool, radius, spot) and tool is :punch | :glue {
-    if aim.landing(old @dough, old @camera.axes(), spot, radius + landing_margin) is none {
-      identical(@dough, old @dough)
-    } else {
-      @activity is :cutting(begun)
-        and begun.is_glue == (tool == :glue)
-        and identical(begun.radius, radius)
-        and begun.leads(old @dough.clay, @dough.clay)
-    }
-  }
-
-  // A drag carries on with the same tool, on the clay that the press began on.
-  claim if order is :drag(_) and old @activity is :cutting(was) {
-    @activity is :cutting(now)
-      and now.is_glue == was.is_glue
-      and identical(now.radius, was.radius)
-      and identical(@before, old @before)
-  }
-
-  // These put just the right lump on the bench. Calling off a turn of the view leaves it as it is.
-  claim match order {
-    :undo => @rests_at((old self).if_finished().undone())
-    :redo => @rests_at((old self).if_finished().redone())
-    :start_with(shape) => @rests_at((old self).if_finished().then(Lump.ready_made(shape)))
-    :cancel if old @turning is none => @rests_at((old self).if_called_off())
-    :cancel => identical(self, Bench { ..old self, turning: none })
-    else => true
-  }
+  claim if @is_cutting() { old @is_cutting() or order is :press(:punch | :glue, _, _) }
+  claim @cuts_as_told(old self, order)
+  claim @keeps_history(old self, order)
+  claim @has_true_news(old self)
+  claim if order is :release and old @is_cutting() { @news is some(:cut(_)) }
 
   // No order can pass off what the page ran into as the student's doing.
-  claim @report().danger_by_hand() is none
-    or @report().danger_by_hand() == (old self).report().danger_by_hand()
-
-  // An order never makes up a verdict, and news of a cut has the counts from before that cut.
-  claim match @news {
-    none => true
-    some(:cut(counts)) if old @activity is :cutting(_) =>
-      counts == (old self).if_called_off().now.clay.counts and identical(@dough, old @dough)
-    else => @news == old @news and identical(@dough, old @dough)
-  }
+  claim @credits_no_new_danger(old self)
 
   // The page only kneads toward the shape that it was asked for.
   claim if order is :mold_into(goal) {
     @goal() == goal
   } else {
-    @goal() is none or @goal() == (old self).goal()
-  }
-
-  // Any other order either ends the move, which makes it one step, or leaves its start as it was.
-  claim if order is not :undo | :redo | :start_with(_) | :cancel {
-    if @activity is :idle
-        or order is :mold_into(_)
-        or (order is :press(_, _, _) and @turning is none) {
-      identical(@if_called_off(), (old self).if_finished())
-    } else {
-      identical(@if_called_off(), (old self).if_called_off())
-    }
+    @goal() is none or @goal() == old @goal()
   }
 
   match order {
@@ -179,30 +129,6 @@ pub fn Bench.obey(edit self, order: Order) {
   }
 }
 
-// These orders may put other clay on the bench. No other order changes it at all.
-spec fn is_deliberate(order: Order, activity: Activity) -> Bool {
-  match order {
-    :press(:punch | :glue, _, _) | :start_with(_) | :undo | :redo | :cancel => true
-    :drag(_) => activity is :cutting(_)
-    else => false
-  }
-}
-
-pub spec fn Bench.is_cutting(self) -> Bool { @activity is :cutting(_) }
-
-// The lump and its history, as they'd be if the move that's under way had never begun.
-spec fn Bench.if_called_off(self) -> Timeline {
-  Timeline { now: @before else @dough, history: @history }
-}
-
-spec fn Bench.if_finished(self) -> Timeline {
-  if @before is none { @if_called_off() } else { @if_called_off().then(@dough) }
-}
-
-spec fn Bench.rests_at(self, line: Timeline) -> Bool {
-  @activity is :idle and identical(Timeline { now: @dough, history: @history }, line)
-}
-
 // Lets a sixtieth of a second pass. All kneading happens here.
 pub fn Bench.step(edit self) {
   claim is_kneaded_from(@dough.clay, old @dough.clay) and keeps_pieces(@dough.clay, old @dough.clay)
@@ -211,19 +137,17 @@ pub fn Bench.step(edit self) {
   claim Clay.new never called
 
   // The student is only credited with a danger that's met while a tool is in hand.
-  claim old @activity is :stroking(_)
-    or @report().danger_by_hand() is none
-    or @report().danger_by_hand() == (old self).report().danger_by_hand()
+  claim old @activity is :stroking(_) or @credits_no_new_danger(old self)
 
   // The page's kneading goes on toward the same shape, or ends with a verdict on that shape.
-  claim if (old self).goal() is some(goal) {
+  claim if old @goal() is some(goal) {
     @goal() == goal or (@news is some(:molded(judged, _)) and judged == goal)
   } else {
     @goal() is none and @news == old @news
   }
 
   // A move that ends by itself is one step too.
-  spec start = (old self).if_called_off()
+  spec start = old @if_called_off()
   claim identical(
     @if_called_off(),
     if old @activity is not :idle and @activity is :idle { start.then(@dough) } else { start },

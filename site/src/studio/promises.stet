@@ -1,0 +1,90 @@
+// What the bench's claims mean. Each rule compares the bench with how it `was` before one order or
+// one step. None of this file is ever run.
+part of bench
+
+// The figures are a fresh count of this clay, and any verdict is fair to it.
+pub spec fn Report.is_true_of(self, solid: Clay) -> Bool {
+  @counts == holes.count(solid.filled)
+    and @size == solid.filled.count(it => it)
+    and if @news is some(:molded(goal, outcome)) { is_fair(outcome, solid, goal) }
+}
+
+// These orders may put other clay on the bench. No other order changes it at all.
+spec fn is_deliberate(order: Order, activity: Activity) -> Bool {
+  match order {
+    :press(:punch | :glue, _, _) | :start_with(_) | :undo | :redo | :cancel => true
+    :drag(_) => activity is :cutting(_)
+    else => false
+  }
+}
+
+// A press of the punch or the glue either misses, or begins a cut of the clay as it stands. A drag
+// carries on with the same tool, on the clay that the press began on.
+spec fn Bench.cuts_as_told(self, was: Bench, order: Order) -> Bool {
+  match order {
+    :press(tool, radius, spot) if tool is :punch | :glue => {
+      if aim.landing(was.dough, was.camera.axes(), spot, radius + landing_margin) is none {
+        return identical(@dough, was.dough)
+      }
+
+      @activity is :cutting(begun)
+        and begun.is_glue == (tool == :glue)
+        and identical(begun.radius, radius)
+        and begun.leads(was.dough.clay, @dough.clay)
+    }
+    :drag(_) if was.activity is :cutting(earlier) => @activity is :cutting(now)
+      and now.is_glue == earlier.is_glue
+      and identical(now.radius, earlier.radius)
+      and identical(@before, was.before)
+    else => true
+  }
+}
+
+pub spec fn Bench.is_cutting(self) -> Bool { @activity is :cutting(_) }
+
+// The first four of these put just the right lump on the bench. Any other order either ends the
+// move, which makes it one step for Undo, or leaves its start as it was.
+spec fn Bench.keeps_history(self, was: Bench, order: Order) -> Bool {
+  match order {
+    :undo => @rests_at(was.if_finished().undone())
+    :redo => @rests_at(was.if_finished().redone())
+    :start_with(shape) => @rests_at(was.if_finished().then(Lump.ready_made(shape)))
+    :cancel if was.turning is none => @rests_at(was.if_called_off())
+    :cancel => identical(self, Bench { ..was, turning: none })
+    :mold_into(_) => @has_finished(was)
+    :press(_, _, _) if @turning is none => @has_finished(was)
+    _ if @activity is :idle => @has_finished(was)
+    else => identical(@if_called_off(), was.if_called_off())
+  }
+}
+
+// The lump and its history, as they'd be if the move that's under way had never begun.
+spec fn Bench.if_called_off(self) -> Timeline {
+  Timeline { now: @before else @dough, history: @history }
+}
+
+spec fn Bench.if_finished(self) -> Timeline {
+  if @before is none { @if_called_off() } else { @if_called_off().then(@dough) }
+}
+
+spec fn Bench.has_finished(self, was: Bench) -> Bool {
+  identical(@if_called_off(), was.if_finished())
+}
+
+spec fn Bench.rests_at(self, line: Timeline) -> Bool {
+  @activity is :idle and identical(Timeline { now: @dough, history: @history }, line)
+}
+
+// An order never makes up a verdict, and news of a cut has the counts from before that cut.
+spec fn Bench.has_true_news(self, was: Bench) -> Bool {
+  match @news {
+    none => true
+    some(:cut(counts)) if was.is_cutting() =>
+      counts == was.if_called_off().now.clay.counts and identical(@dough, was.dough)
+    else => @news == was.news and identical(@dough, was.dough)
+  }
+}
+
+spec fn Bench.credits_no_new_danger(self, was: Bench) -> Bool {
+  @report().danger_by_hand() is none or @report().danger_by_hand() == was.report().danger_by_hand()
+}
