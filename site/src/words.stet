@@ -56,7 +56,6 @@ pub fn caption(report: Report, tool: Tool) -> Text {
   claim result.starts_with("That's a new shape")
       == (report.size != 0 and report.news is some(:cut(before)) and before != report.counts) by {
     goes_on_with(result, "Th", "at's a new shape")
-    cases report.danger else :tear
   }
 
   if report.size == 0 {

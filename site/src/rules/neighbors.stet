@@ -87,6 +87,5 @@ pub proof fn cannot_be_parted(group: Neighbors, part: Neighbors, first: Int) {
 
   // Spreading can never get out of the part.
   prove spread(part & group, group) == part & group
-  prove part & group != 0
   prove part & group == group by bits
 }
