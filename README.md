@@ -18,11 +18,15 @@ A wobbling lump of clay that lets you change anything about its shape, except th
 
 1. Kneading never changes the number of pieces, tunnels or sealed cavities.
 2. A bit of clay moves only if a check of its immediate neighbors shows that the move is safe.
-3. The number of filled cells stays the same while kneading.
+3. The number of filled cells stays the same while kneading, and each piece keeps its own.
 4. When the page has finished kneading, it says that it has made a shape exactly when the lump has that shape, by the rule below.
 5. A punch leaves no new tunnel that's too small to see, by the rule below, and changes no clay far from where it cuts.
+6. The punch never adds clay, and the glue never takes any away.
+7. The skin has just the holes that the cells have.
 
-The cells are stacked like oranges, so each shares a face with 14 others, and none meet only at a corner. A cell is safe to fill or empty if the clay among those 14 is one patch, and so is the air. A move lifts one safe cell and puts it down at another, which may be far off, since a dent in one place swells the rest. The clay stays inside an unseen ball 32 cells wide.
+The cells are stacked like oranges, so each shares a face with 14 others, and none meet only at a corner. A cell is safe to fill or empty if the clay among those 14 is one patch, and so is the air. A move lifts one safe cell and puts it down at another, which may be far off, since a dent in one place swells the rest. The clay stays inside an unseen ball 32 cells wide, which is called the room.
+
+The punch and the glue clear away any crumb or bubble of fewer than six cells that they've made or cut into, since it could hardly be seen. They leave one that was there before, or that reaches more than 3 cell widths from their path. So about one punch in 3,000 leaves a faint thread, which counts as a piece.
 
 ### When a tunnel is too small to see
 
@@ -48,27 +52,52 @@ The rule has its limits:
 
 ## What's proved
 
+Every proof is about calls that return, and stops at what's handed to the page's views or to the drawing.
+
+**Kneading**
+
 - A step of kneading, by any tool or by the page, leaves a fresh count of pieces, tunnels, cavities and filled cells just as it was. The heart of that is in `rules/safety.stet`: for every grid, changing a cell that passes the check changes none of the first three.
-- A move is made exactly when it's from a filled cell to an empty one and both pass the check, and it changes no other cell.
+- In each step, every piece keeps as much clay as it had.
+- A move is only made from a filled cell to an empty one in the room, when both pass the check, and it changes no other cell. The check refuses no such move, though kneading also refuses one that would take clay to another piece. A step never gets round the check by making new clay.
+- No clay is ever outside the room, whatever made it.
+
+**The punch and the glue**
+
+- The punch never fills a cell that was empty, and the glue never empties one that was filled. Neither changes a cell that's more than 3 cell widths from its path.
+- The punch empties every cell that's at least ½ a cell width inside its path. The glue fills every such cell, unless it's within 2 widths of the room's wall.
+- That holds of the clay on the bench after the press and after every drag, for the tool that was pressed, against the clay as it was before the press. Working out the path from the pointer is only tested.
+
+**Undo and the other orders**
+
 - Between steps, only the punch, the glue, Undo, Redo, calling off a move and starting again change the clay.
-- The punch never fills a cell that was empty, and changes none that's more than 3 cell widths from its path. It empties every cell that's at least ½ a cell width inside its path. Working out the path from the pointer is only tested.
-- The four figures that are handed to the page always equal a fresh count.
-- Whenever a verdict is handed to the page, it says that the shape was made exactly when the clay as it now stands passes the check for that shape. A lump with the wrong counts never passes.
-- A verdict blames the counts exactly when they differ from the shape's, and only says that the page is stuck if the amount of clay is within that shape's limits.
+- Calling off a move brings back the very lump that it began on, and leaves what there was to undo and redo. If the background is being dragged, only that drag ends.
+- A move or a fresh start that changes the lump is one step, and Undo brings back the lump from before it. Undo and Redo cancel each other out, and with no step to take they leave the lump as it is. This rests on extra/undo, and going back all 50 steps in a row is only tested.
+
+**What the page is told**
+
+- In each frame, every order that the page hands over is obeyed once, in turn, and the four figures that come back equal a fresh count. They're the same as before unless a cut was under way, or the frame had a press of the punch or the glue, Undo, Redo or a fresh start.
+- A verdict is about the shape that was asked for, and says that it was made exactly when the clay as it now stands passes the check for that shape. A lump with the wrong counts never passes.
+- A verdict blames the counts exactly when they differ from the shape's. It only says that there's too little clay, or too much, if that's so, and only says that the page is stuck if the amount is within that shape's limits.
+- The caption begins with the words for a verdict exactly when there's that verdict, and says "That's a new shape" exactly when it has news of a cut that changed a count. With no clay left, it says that instead. The rest of each sentence, with its numbers, is only tested.
+- The lesson's lines for the mug and the ball are ticked just by a verdict that the clay bears out, and those for a tunnel and a cavity just by a cut that raised that count. The first two are only ticked by what the student's own tool ran into. A tick is never taken back.
+- Drawing never changes the bench, and always uses a skin that was built from the lump as it now stands.
 - The count finds exactly the connected regions of clay, and of air.
 
-Cavities are defined as the regions of air less one for the outside, and tunnels as pieces + cavities − Euler's number. That those are the cavities and tunnels you'd see is standard mathematics, and here it's only tested, on known shapes.
+Cavities are defined as the regions of air less one for the outside, and tunnels as pieces + cavities − Euler's number. That those are the cavities and tunnels you'd see is standard mathematics, and here it's only tested, on known shapes and against the skin.
 
 ## What's only tested
 
+- That the skin has the cells' holes. Its pieces, tunnels and cavities are counted from the triangles alone, for lumps that have been kneaded, glued and punched at random, or held against the rubber, and for ragged sponges. On the kneaded ones, it's also checked to pass between the clay and the air, to within about ¼ of a cell width.
 - That the check lets safe moves through. Its test for one patch is compared with a slow one on all 16,384 neighborhoods.
-- What each tool does to the shape, and the rubber, which holds the clay back a little before the check would, so that a strand or a hole stays large enough to see.
+- That the room is a ball 32 cells wide, with open air all round it.
+- What each tool does to the shape, and the rubber, which holds the clay back a little before the check would, so that a strand or a hole stays large enough to see. That includes which danger the clay is said to be in.
+- That the path of the punch or the glue is where the pointer went, from any side.
 - That a punch leaves no tunnel that's too small to see, and seals no new cavity. It's tried on random clicks and drags through every ready-made shape. One click on the ball is tried at every size and whole-numbered place, and leaves at most one tunnel. Where the ball's wall is very thin, the count is compared with the holes in the picture.
-- That beyond its rounded lip, which is 1.2 cell widths wide, the punch takes only crumbs that it has cut loose.
-- That separate pieces each keep their own clay, and that the page can knead its way to each shape, with more or less clay.
+- That beyond its rounded lip, which is 1.2 cell widths wide, the punch takes only crumbs that it has cut loose, and the glue fills only bubbles that it has made or shrunk.
+- That the page can knead its way to each shape, with more or less clay, and that its kneading comes to an end.
 - That the check for a shape measures what the rule above says, with those limits. It's tried on small and large shapes, and on spoiled ones such as a dish, or a mug whose tunnel is in its wall.
-- The picture, including that the skin has the same holes as the cells, and all of the page's handlers, figures and words.
-- That nothing panics. The proofs are about calls that return.
+- The pixels, and all of the page's handlers and views, including that they show the figures, ticks and caption that they're given.
+- That nothing panics.
 
 To check it all, run `stet prove --thorough` and `stet test --thorough --scripts`.
 
@@ -79,7 +108,7 @@ To check it all, run `stet prove --thorough` and `stet test --thorough --scripts
 | rules/ | The grid, the check, the counts, the clay and their proofs |
 | shaping/ | Where the skin lies between cells, the moves that each tool proposes, the punch and its mending, the glue, and the rule for when a lump has a shape |
 | picture/ | Triangles, light and pixels |
-| studio/ | Strokes, history and the page's own kneading. With the folders above, it runs as Wasm |
+| studio/ | Strokes, history and the page's own kneading. `promises.stet` and `timeline.stet` spell out what's claimed of each order. With the folders above, it runs as Wasm |
 | the rest | The page's state and views |
 
 It uses Stet's look, icons, dialog, shortcuts, extra/gestures and extra/undo. It leaves toasts, since the caption has to last just as long as the clay resists; tooltips, since every tool has a label and a hint in the caption; and tabs, since the three looks are settings of one canvas and not separate panels.
