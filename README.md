@@ -58,7 +58,7 @@ Every proof is about calls that return, and stops at what's handed to the page's
 
 - A step of kneading, by any tool or by the page, leaves a fresh count of pieces, tunnels, cavities and filled cells just as it was. The heart of that is in `rules/safety.stet`: for every grid, changing a cell that passes the check changes none of the first three.
 - In each step, every piece keeps as much clay as it had.
-- A move is only made from a filled cell to an empty one in the room, when both pass the check, and it changes no other cell. The check refuses no such move, though kneading also refuses one that would take clay to another piece. A step never gets round the check by making new clay.
+- A move is only made from a filled cell to an empty one in the room, when both pass the check, and it changes no other cell. `Clay.move` makes every such move that it's asked for, though kneading never asks for one that would take clay to another piece. A step never gets round the check by making new clay.
 - No clay is ever outside the room, whatever made it.
 
 **The punch and the glue**
@@ -79,7 +79,7 @@ Every proof is about calls that return, and stops at what's handed to the page's
 - A verdict is about the shape that was asked for, and says that it was made exactly when the clay as it now stands passes the check for that shape. A lump with the wrong counts never passes.
 - A verdict blames the counts exactly when they differ from the shape's. It only says that there's too little clay, or too much, if that's so, and only says that the page is stuck if the amount is within that shape's limits.
 - The caption begins with the words for a verdict exactly when there's that verdict, and says "That's a new shape" exactly when it has news of a cut that changed a count. With no clay left, it says that instead. The rest of each sentence, with its numbers, is only tested.
-- The lesson's lines for the mug and the ball are ticked just by a verdict that the clay bears out, and those for a tunnel and a cavity just by a cut that raised that count. The first two are only ticked by what the student's own tool ran into. A tick is never taken back.
+- The lesson's lines for the mug and the ball are ticked just by a verdict that the clay bears out, and those for a tunnel and a cavity just by a cut that raised that count. The first two are only ticked by what the student's own tool ran into.
 - Drawing never changes the bench, and always uses a skin that was built from the lump as it now stands.
 - The count finds exactly the connected regions of clay, and of air.
 
@@ -96,7 +96,7 @@ Cavities are defined as the regions of air less one for the outside, and tunnels
 - That beyond its rounded lip, which is 1.2 cell widths wide, the punch takes only crumbs that it has cut loose, and the glue fills only bubbles that it has made or shrunk.
 - That the page can knead its way to each shape, with more or less clay, and that its kneading comes to an end.
 - That the check for a shape measures what the rule above says, with those limits. It's tried on small and large shapes, and on spoiled ones such as a dish, or a mug whose tunnel is in its wall.
-- The pixels, and all of the page's handlers and views, including that they show the figures, ticks and caption that they're given.
+- The pixels, and all of the page's handlers and views, including that they pass on each order, keep the ticks, and show the latest figures and caption.
 - That nothing panics.
 
 To check it all, run `stet prove --thorough` and `stet test --thorough --scripts`.

@@ -46,13 +46,15 @@ fn from_line(point: Point, from: Point, to: Point) -> F64 {
   (point - from.mix(to, along.clamp(0.0, 1.0))).length()
 }
 
+// These two rules spell out README.md's limits, so that changing a constant can't loosen them.
+//
 // The punch adds no clay, so it can't fill a hole that was there before, however small. Clay that's
 // far from its path stays, and clay that's well inside it goes.
 pub spec fn is_punched_from(after: Clay, before: Clay, trail: Trail) -> Bool {
   every cell in 0..cell_count {
     (before.filled[cell] or not after.filled[cell])
-      and (if trail.depth[cell] < -reach { after.filled[cell] == before.filled[cell] })
-      and (if trail.depth[cell] >= leeway { not after.filled[cell] })
+      and (if trail.depth[cell] < -3.0 { after.filled[cell] == before.filled[cell] })
+      and (if trail.depth[cell] >= 0.5 { not after.filled[cell] })
   }
 }
 
@@ -61,10 +63,8 @@ pub spec fn is_punched_from(after: Clay, before: Clay, trail: Trail) -> Bool {
 pub spec fn is_glued_from(after: Clay, before: Clay, trail: Trail) -> Bool {
   every cell in 0..cell_count {
     (after.filled[cell] or not before.filled[cell])
-      and (if trail.depth[cell] < -reach { after.filled[cell] == before.filled[cell] })
-      and (if trail.depth[cell] >= leeway and position(cell).length() < clear_of_wall {
-        after.filled[cell]
-      })
+      and (if trail.depth[cell] < -3.0 { after.filled[cell] == before.filled[cell] })
+      and (if trail.depth[cell] >= 0.5 and position(cell).length() < 14.0 { after.filled[cell] })
   }
 }
 
