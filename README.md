@@ -20,7 +20,7 @@ A wobbling lump of clay that lets you change anything about its shape, except th
 2. A bit of clay moves only if a check of its immediate neighbors shows that the move is safe.
 3. The number of filled cells stays the same while kneading, and each piece keeps its own.
 4. When the page has finished kneading, it says that it has made a shape exactly when the lump has that shape, by the rule below.
-5. A punch leaves no new tunnel that's too small to see, by the rule below, and changes no clay far from where it cuts.
+5. The punch and the glue leave no new tunnel that's too small to see, each by its rule below, and change no clay more than 3 cell widths from their path.
 6. The punch never adds clay, and the glue never takes any away.
 7. The skin has just the holes that the cells have.
 
@@ -28,7 +28,7 @@ The cells are stacked like oranges, so each shares a face with 14 others, and no
 
 The punch and the glue clear away any crumb or bubble of fewer than six cells that they've made or cut into, since it could hardly be seen. They leave one that was there before, or that reaches more than 3 cell widths from their path. So about one punch in 3,000 leaves a faint thread, which counts as a piece.
 
-### When a tunnel is too small to see
+### When a punched tunnel is too small to see
 
 **A tunnel is too small to see if it would be plugged by putting back one layer of the cells that the punch took, going no more than ½ a cell width into the punch's path.** That's a hole in a thin wall that's up to about 2 cell widths across, which is a little narrower than the smallest punch. The punch leaves the wall whole there instead. It also thickens a wall that it would leave as thin as a hair, so that the hole beside it shows as a hole. A cut that needs neither isn't mended at all.
 
@@ -37,7 +37,19 @@ The rule has its limits:
 - A mended wall bulges into the hole by up to ½ a cell width. A long slit is plugged if it's narrow, and a cavity that the punch only nicks stays sealed.
 - The punch never adds clay, so any gap that was there before stays open, however small. If it cuts across a hole that's been squeezed thin, each narrow end may count as a tunnel.
 - The rule goes by size, and not by the view. A tunnel may be hidden inside the cup or round the back, and a groove's lips may overlap, until you turn the lump.
-- It isn't applied to the glue or to kneading.
+- It isn't applied to kneading.
+
+### When a glued tunnel is too small to see
+
+Call a cell of air a chink if it's in a gap that's less than ⅘ of a cell width from clay to clay, or is within ⅒ of a width of the skin. **A tunnel is too small to see if it would be plugged by filling the chinks that are within 3 cell widths of the glue's path.** The glue plugs it instead. It joins up any crack that those chinks would close, too, and thickens a join that it has barely made, so that it shows as a join. Glue that needs none of that isn't mended at all.
+
+The rule has its limits:
+
+- Gaps are measured at the cells, so a hole that's about 1 width across may go either way. A long slit is plugged if it's narrow.
+- A hole, a bubble or a crack that was there before stays, however small, unless the glue reaches it. The glue reaches as far as its fillet, which is up to 1.2 widths from its path, and the small bead that it raises round each mend.
+- A slit that runs on for more than 3 widths from the path can't be plugged, and counts as a tunnel.
+- Closing a gap may seal a pocket of air, which is then a cavity. So a lid with only a pinhole in it is airtight.
+- The rule goes by size, and not by the view. Until you turn the lump, a real hole may be hidden behind the glue or show as a speck, and glue that's clear of the clay may seem to touch it.
 
 ### When a lump has a shape
 

@@ -3,7 +3,7 @@ import vectors { vec2, vec3 }
 
 import ../picture/camera { Camera }
 import ../rules/holes
-import ./helpers { made }
+import ./helpers { made, recount }
 import ./shapes { Shape }
 
 // A click or a short drag of the punch, at any size and from any side.
@@ -80,6 +80,73 @@ test "glue leaves no crumb or bubble, and beyond its fillet it only fills bubble
     )
     expect after.depth.map(it => it > 0.0) == after.clay.filled
     dough = after
+  }
+}
+
+// A stroke of glue that starts and ends within a few widths of the clay, so that it often grazes
+// it.
+fn any_graze(dough: Lump, edit rng: random.Rng) -> Trail {
+  cells = lump.filled_cells(dough.clay.filled)
+  ends = List.filled_by(2, _ => {
+    aside = vec3(rng.float() - 0.5, rng.float() - 0.5, rng.float() - 0.5) * 10.0
+    position(cells[rng.below(cells.size)]) + aside
+  })
+
+  var trail = Trail()
+  trail.add_rope(ends[0], ends[min(rng.below(4), 1)], 1.08 + 0.24 * F64(rng.below(9)))
+  trail
+}
+
+// How far it is from a cell of air to the skin, on the way to a neighbor.
+fn to_skin(dough: Lump, cell: Int, step: Int) -> F64 {
+  if not dough.clay.filled[cell + step] { return 99.0 }
+  (air, clay) = (-dough.depth[cell], dough.depth[cell + step])
+  (position(cell + step) - position(cell)).length() * air / (air + clay)
+}
+
+// README.md's rule, done the slow way: fill every chink near the path, and count again.
+fn hangs_on_chinks(dough: Lump, trail: Trail, scale: F64 = 1.0) -> Bool {
+  coated = List.filled_by(cell_count, cell => {
+    if trail.depth[cell] < -3.0 or not grid.is_in_room(cell) { return dough.clay.filled[cell] }
+    dough.depth[cell] > -0.1 * scale
+      or steps.any(step => to_skin(dough, cell, step) + to_skin(dough, cell, -step) < 0.8 * scale)
+  })
+
+  holes.count(coated) != dough.clay.counts
+}
+
+test "no glue leaves a tunnel or a crack that's too small to see" (shape: Shape, seed: u32) {
+  set_time_limit(5m)
+  var dough = made(shape), rng = random.new(seed)
+  for _ in 0..4 {
+    trail = any_graze(dough, edit rng)
+    after = glued(dough, trail)
+
+    // One that was there before may stay, though the fillet has narrowed it a little.
+    expect not hangs_on_chinks(after, trail) or hangs_on_chinks(dough, trail, scale: 1.5)
+    dough = after
+  }
+}
+
+// Its faces pass just under a layer of cells, so the glue's fillet spreads as far as it ever can.
+fn slab(point: Point) -> F64 { min(8.0 - point.length(), 1.99 - point.z.abs()) }
+
+test "a pinhole, a bubble or a crack that the glue doesn't reach is kept" (seed: u32) {
+  set_time_limit(5m)
+  var rng = random.new(seed)
+  flaws = [
+    Lump.shaped(point => min(slab(point), point.xy().length() - 0.05)),
+    Lump.shaped(point => min(slab(point), point.length() - 0.05)),
+    Lump.shaped(point => min(slab(point), (point.x + 0.25).abs() - 0.3)),
+  ]
+  expect flaws.map(recount) == [(1, 1, 0), (1, 0, 1), (2, 0, 0)]
+  for dough in flaws {
+    // The dab stops from 1.2 to 3 widths short of the flaw, so its fillet doesn't get there.
+    radius = 1.08 + 0.24 * F64(rng.below(9))
+    at = vec3(radius + 1.2 + 1.8 * rng.float(), rng.float() - 0.5, 4.0 * rng.float() - 2.0)
+    var trail = Trail()
+    trail.add_rope(at, at, radius)
+    expect recount(glued(dough, trail)) == recount(dough)
   }
 }
 

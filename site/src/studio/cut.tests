@@ -51,11 +51,11 @@ test "a crumb that the punch leaves is cleared, but a tiny cavity far from it is
   expect recount(traced(bubble, [vec2(-3.0, 0.0)], 1.8)) == (1, 1, 1)
 }
 
-fn punch_radius(size: Int) -> F64 { (1.4 + 0.4 * F64(size)) * 0.6 }
+fn radius_of(size: Int) -> F64 { (1.4 + 0.4 * F64(size)) * 0.6 }
 
 // One click of the punch, in the page's first view. It's none if the click misses the clay.
 fn clicked(dough: Lump, size: Int, spot: Spot) -> Lump? {
-  radius = punch_radius(size)
+  radius = radius_of(size)
   axes = Camera {}.axes()
   Cut(dough, axes, try aim.landing(dough, axes, spot, radius + 2.0), radius, false).outcome()
 }
@@ -90,7 +90,7 @@ test "where a punch leaves the ball a very thin wall, the picture and the count 
   ball = made(:ball)
   for turn in 0..24 {
     wall = 0.5 + 0.02 * F64(turn)
-    spot = vec2(F64(turn).cos(), F64(turn).sin()) * (7.07 - wall - punch_radius(size))
+    spot = vec2(F64(turn).cos(), F64(turn).sin()) * (7.07 - wall - radius_of(size))
     after = clicked(ball, size, spot) else panic("that's on the ball")
     expect recount(after) == (1, holes_on_screen(after), 0)
   }
@@ -123,4 +123,52 @@ test "glue leaves a tiny cavity that it doesn't reach" {
 test "a thick wall isn't mended, and a wide window in a thin one stays open" {
   expect clicked(made(:ball), 4, vec2(-0.28, 3.35))?.clay.size == 2634
   expect clicked(made(:coconut), 7, vec2(3.0, -7.0)).map(recount) == (1, 0, 0)
+}
+
+// One straight stroke of the glue, in the page's first view.
+fn smeared(dough: Lump, size: Int, from: Spot, to: Spot) -> Lump {
+  traced(dough, [from, to], radius_of(size), is_glue: true, axes: Camera {}.axes())
+}
+
+test "a stroke of glue across the doughnut's hole adds one tunnel that shows, or none" {
+  set_time_limit(10m)
+  size = each(1..=9)
+  doughnut = made(:doughnut)
+  for halves in -8..=8 {
+    k = F64(halves) / 2.0
+    for (from, to) in [(vec2(k, 6.0), vec2(k, -6.0)), (vec2(-6.0, k), vec2(6.0, k))] {
+      after = smeared(doughnut, size, from, to)
+      (pieces, tunnels, cavities) = recount(after)
+      expect pieces == 1 and tunnels <= 2 and cavities == 0
+
+      // The largest glue can hide what's left of the old hole behind it.
+      shown = holes_on_screen(after)
+      expect shown == tunnels or (size == 9 and tunnels == 1 and shown == 0)
+    }
+  }
+}
+
+test "as the glue's end comes up to the far side of the hole, the picture and the count agree" {
+  set_time_limit(10m)
+  size = each(1..=5)
+  doughnut = made(:doughnut)
+  var seen = Set<Int>()
+  for step in 0..24 {
+    end = vec2(radius_of(size) - 3.0 + 0.05 * F64(step), 0.2)
+    after = smeared(doughnut, size, end, vec2(7.0, 3.2))
+    expect recount(after) == (1, holes_on_screen(after), 0)
+    seen.add(after.clay.counts.tunnels)
+  }
+
+  expect seen.has(1) and seen.has(2) and seen.size == 2
+}
+
+test "a thin bridge leaves a hole on each side, whichever way it runs" {
+  set_time_limit(5m)
+  size = each(1..=3)
+  for turn in 0..12 {
+    end = vec2((0.26 * F64(turn)).cos(), (0.26 * F64(turn)).sin()) * 6.0
+    after = smeared(made(:doughnut), size, end, -end)
+    expect recount(after) == (1, 2, 0) and holes_on_screen(after) == 2
+  }
 }
