@@ -10,7 +10,7 @@ test "glue that runs along one side of a hole leaves just the hole on its other 
   (shape, size, from, to, hole, seam) = each(
     ("Doughnut", 4, (-1.0, 6.0), (-1.0, -6.0), (2.0, 0.0), (-2.9, 0.0)),
     ("Doughnut", 4, (1.1, 4.2), (0.3, -4.1), (-2.0, 0.0), (2.8, -0.5)),
-    ("Mug", 3, (-2.2, 1.1), (6.9, -0.7), (5.5, -1.5), (5.8, 2.4)),
+    ("Mug", 3, (-2.2, 1.1), (6.9, -0.7), (5.1, -2.3), (5.8, 2.4)),
   )
   tab = after_cut(shape, "Glue", size, [from, to])
   expect counts(tab) == "1 1 0" and not caption(tab).starts_with("That's a new shape")

@@ -18,7 +18,7 @@ const patch: List<(Int, F64)> = field.falloff(0.0, 2.0)
 pub fn mend(edit filled: List<Bool>, edit depth: [F64], edge: [Cell], fullest: fn(Cell) -> F64) {
   claim differ_only_in(filled, old filled, edge)
 
-  var weak = find_hairs(filled, depth, edge)
+  var weak = find_hairs(filled, depth, edge, faintest)
 
   // Thickening one place can narrow a hole beside it, so this goes on until there's none to plug.
   loop {
@@ -36,7 +36,7 @@ pub fn mend(edit filled: List<Bool>, edit depth: [F64], edge: [Cell], fullest: f
   }
 }
 
-fn patches_round(weak: [Cell]) -> List<F64> {
+pub fn patches_round(weak: [Cell]) -> List<F64> {
   var shares = List.filled(cell_count, 0.0)
   for cell in weak {
     for (step, share) in patch { shares[cell + step] = max(shares[cell + step], share) }
@@ -45,11 +45,11 @@ fn patches_round(weak: [Cell]) -> List<F64> {
   shares
 }
 
-// The cells of strands that hardly show, but that the counts depend on. A sheet shows however thin
-// it is, so those with one patch of clay round them are left out.
-fn find_hairs(filled: [Bool], depth: [F64], edge: [Cell]) -> List<Cell> {
+// The cells of strands that are less deep than `least`, but that the counts depend on. A sheet
+// shows however thin it is, so those with one patch of clay round them are left out.
+pub fn find_hairs(filled: [Bool], depth: [F64], edge: [Cell], least: F64) -> List<Cell> {
   var worn: List<Bool> = copy filled
-  faint = edge.filter(cell => filled[cell] and depth[cell] < faintest).reversed()
+  faint = edge.filter(cell => filled[cell] and depth[cell] < least).reversed()
   stuck = wear_away(edit worn, faint)
   stuck.filter(cell => not neighbors.is_one_patch(neighbors.filled_around(worn, cell)))
 }

@@ -5,6 +5,7 @@ import ../rules/grid { Point, cell_count, position, steps }
 import ../rules/regions
 import ./lump { Lump }
 import ./mending
+import ./seams
 import ./shapes
 
 // The space that a tool has swept through, as the depth of each cell in it.
@@ -94,7 +95,13 @@ pub fn glued(dough: Lump, trail: Trail) -> Lump {
   claim is_glued_from(result.clay, dough.clay, trail)
 
   var depth = combined(dough, trail, shapes.joined)
-  for kind in [true, false] { clear_specks(edit depth, dough.clay.filled, trail, kind) }
+  clear_specks(edit depth, dough.clay.filled, trail, true)
+  near = lump.filled_cells(List.filled_by(cell_count, cell => {
+    trail.depth[cell] >= -reach and not dough.clay.filled[cell] and grid.is_in_room(cell)
+  }))
+
+  seams.close(edit depth, dough.clay.filled, near)
+  clear_specks(edit depth, dough.clay.filled, trail, false)
   filled = List.filled_by(cell_count, cell => {
     is_added = (trail.depth[cell] >= -reach and depth[cell] > 0.0)
       or (trail.depth[cell] >= leeway and position(cell).length() < clear_of_wall)

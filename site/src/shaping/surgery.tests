@@ -66,7 +66,17 @@ fn region_sizes(dough: Lump, kind: Bool) -> List<Int> {
   List.filled_by(found.seeds.size, label => found.labels.count(it => it == label))
 }
 
-test "glue leaves no crumb or bubble, and beyond its fillet it only fills bubbles" {
+// Whether the glue, just as it falls, would leave a count hanging on a chink or on a slight join.
+fn needs_mending(dough: Lump, trail: Trail) -> Bool {
+  depth = combined(dough, trail, shapes.joined)
+  plain = Lump.from_depth(depth)
+
+  // It's pared in two steps, since one join that breaks and one hole that opens would cancel out.
+  pared = [0.1, 0.2].map(layer => Lump.from_depth(depth.map(it => it - layer)))
+  hangs_on_chinks(plain, trail) or pared.any(it => it.clay.counts != plain.clay.counts)
+}
+
+test "glue leaves no crumb or bubble, and beyond its fillet it only fills bubbles and mends" {
   set_time_limit(5m)
   seed = each(0..40)
   var dough = made(Shape.all[seed % 5]), rng = random.new(seed)
@@ -75,9 +85,11 @@ test "glue leaves no crumb or bubble, and beyond its fillet it only fills bubble
     after = glued(dough, trail)
     expect (region_sizes(after, true) + region_sizes(after, false)).all(size => size >= 6)
     gained = lump.filled_cells(after.clay.filled).filter(cell => not dough.clay.filled[cell])
-    expect gained.all(
-      cell => trail.depth[cell] > -1.2 or steps.all(step => after.clay.filled[cell + step])
-    )
+    for cell in gained.filter(cell => trail.depth[cell] <= -1.2) {
+      is_mend = needs_mending(dough, trail) and dough.depth[cell] > -0.5
+      expect is_mend or steps.all(step => after.clay.filled[cell + step])
+    }
+
     expect after.depth.map(it => it > 0.0) == after.clay.filled
     dough = after
   }
