@@ -48,7 +48,7 @@ The rule has its limits:
 - Gaps are measured at the cells, so a hole that's about 1 width across may go either way. A long slit is plugged if it's narrow.
 - A hole, a bubble or a crack that was there before stays, however small, unless the glue reaches it. The glue reaches as far as its fillet, which is up to 1.2 widths from its path, and the small bead that it raises round each mend.
 - A slit that runs on for more than 3 widths from the path can't be plugged, and counts as a tunnel.
-- Closing a gap may seal a pocket of air, which is then a cavity. So a lid with only a pinhole in it is airtight.
+- Closing a gap may seal a pocket of air, which is then a cavity, so a lid with only a pinhole in it is airtight. Very rarely it's a mere bubble that's too far from the path to be cleared.
 - The rule goes by size, and not by the view. Until you turn the lump, a real hole may be hidden behind the glue or show as a speck, and glue that's clear of the clay may seem to touch it.
 
 ### When a lump has a shape
@@ -105,7 +105,9 @@ Cavities are defined as the regions of air less one for the outside, and tunnels
 - What each tool does to the shape, and the rubber, which holds the clay back a little before the check would, so that a strand or a hole stays large enough to see. That includes which danger the clay is said to be in.
 - That the path of the punch or the glue is where the pointer went, from any side.
 - That a punch leaves no tunnel that's too small to see, and seals no new cavity. It's tried on random clicks and drags through every ready-made shape. One click on the ball is tried at every size and whole-numbered place, and leaves at most one tunnel. Where the ball's wall is very thin, the count is compared with the holes in the picture.
-- That beyond its rounded lip, which is 1.2 cell widths wide, the punch takes only crumbs that it has cut loose, and the glue fills only bubbles that it has made or shrunk.
+- That the glue leaves no new tunnel or crack that's too small to see. It's tried on random dabs and strokes that graze every ready-made shape. The count is compared with the holes in the picture for 306 strokes across the doughnut's hole, and as the glue's end comes up to the clay.
+- That the glue leaves a hole on each side of a thin bridge, and keeps a pinhole, a bubble or a crack that it doesn't reach.
+- That beyond its rounded lip, which is 1.2 cell widths wide, the punch takes only crumbs that it has cut loose. Beyond its fillet, the glue fills only bubbles, and cells close to the clay when it has something to mend.
 - That the page can knead its way to each shape, with more or less clay, and that its kneading comes to an end.
 - That the check for a shape measures what the rule above says, with those limits. It's tried on small and large shapes, and on spoiled ones such as a dish, or a mug whose tunnel is in its wall.
 - The pixels, and all of the page's handlers and views, including that they pass on each order, keep the ticks, and show the latest figures and caption.
@@ -118,7 +120,7 @@ To check it all, run `stet prove --thorough` and `stet test --thorough --scripts
 | In site/src | What it has |
 |-|-|
 | rules/ | The grid, the check, the counts, the clay and their proofs |
-| shaping/ | Where the skin lies between cells, the moves that each tool proposes, the punch and its mending, the glue, and the rule for when a lump has a shape |
+| shaping/ | Where the skin lies between cells, the moves that each tool proposes, the punch and its mending, the glue and its seams, and the rule for when a lump has a shape |
 | picture/ | Triangles, light and pixels |
 | studio/ | Strokes, history and the page's own kneading. `promises.stet` and `timeline.stet` spell out what's claimed of each order. With the folders above, it runs as Wasm |
 | the rest | The page's state and views |
