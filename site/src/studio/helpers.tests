@@ -27,9 +27,14 @@ pub fn use_anywhere(edit work: Bench, tool: Tool, edit dice: random.Rng) {
   work.obey(:stop)
 }
 
-// The patches of background that the clay closes off.
-pub fn holes_in(patch: Patch) -> Int {
-  var is_open = patch.bytes.chunks(4).map(pixel => pixel[3] <= 128), patches = 0
+// The patches of background that the clay closes off. One more is the outside.
+pub fn holes_in(patch: Patch) -> Int { count_patches(patch, false) - 1 }
+
+// The separate patches of clay.
+pub fn pieces_in(patch: Patch) -> Int { count_patches(patch, true) }
+
+fn count_patches(patch: Patch, is_clay: Bool) -> Int {
+  var is_open = patch.bytes.chunks(4).map(pixel => (pixel[3] > 128) == is_clay), patches = 0
   while is_open.find(true) is some(first) {
     var waiting: List<Int> = [first]
     while waiting.pop() is some(pixel) {
@@ -41,6 +46,5 @@ pub fn holes_in(patch: Patch) -> Int {
     patches += 1
   }
 
-  // One of them is the outside.
-  patches - 1
+  patches
 }

@@ -1,7 +1,7 @@
 import vectors { vec2 }
 
 import ../rules/holes { Counts }
-import ./helpers { holes_in }
+import ./helpers { holes_in, pieces_in }
 
 const frame = Frame { width: 155.0, height: 155.0 }
 
@@ -24,4 +24,17 @@ test "the picture keeps up with the figures, as the clay is glued, kneaded and t
 
   expect workshop.advance([:cancel, :undo], 0).counts.tunnels == 1
   expect workshop.holes_in_picture(look) == 1
+}
+
+test "a bead that the smallest pull draws off the doughnut is seen to hang on to it" {
+  set_time_limit(2m)
+  (from, to) = (vec2(9.0, 6.0), vec2(15.0, 0.0))
+  var workshop = open()
+  _ = workshop.advance([:press(:knead(:pull), 1.8, from)], 0)
+  for done in 1..=57 {
+    _ = workshop.advance([:drag(from.mix(to, F64(done) / 57.0))], 1)
+  }
+
+  expect workshop.advance([:release], 31).counts.pieces == 1
+  expect pieces_in(workshop.picture(Frame { width: 524.0, height: 720.0 }, :skin, true).clay) == 1
 }
