@@ -26,7 +26,9 @@ A wobbling lump of clay that lets you change anything about its shape, except th
 
 The cells are stacked like oranges, so each shares a face with 14 others, and none meet only at a corner. A cell is safe to fill or empty if the clay among those 14 is one patch, and so is the air. A move lifts one safe cell and puts it down at another, which may be far off, since a dent in one place swells the rest. The clay stays inside an unseen ball 32 cells wide, which is called the room.
 
-The punch and the glue clear away any crumb or bubble of fewer than six cells that they've made or cut into, since it could hardly be seen. They leave one that was there before, or that reaches more than 3 cell widths from their path. So about one punch in 3,000 leaves a faint thread, which counts as a piece.
+The punch and the glue clear away any crumb or bubble of fewer than six cells that they've made or cut into, since it could hardly be seen. They leave one that was there before, or that reaches more than 3 cell widths from their path. So about one punch in 3,000 leaves a fine thread, which counts as a piece.
+
+However fine a strand, a thread, a pinhole or a crack is, it's drawn wide enough to see, at about ⅓ of a cell width. That changes no cell.
 
 ### When a punched tunnel is too small to see
 
@@ -100,6 +102,7 @@ Cavities are defined as the regions of air less one for the outside, and tunnels
 ## What's only tested
 
 - That the skin has the cells' holes. Its pieces, tunnels and cavities are counted from the triangles alone, for lumps that have been kneaded, glued and punched at random, or held against the rubber, and for ragged sponges. On the kneaded ones, it's also checked to pass between the clay and the air, to within about ¼ of a cell width.
+- That a piece shows as one piece in the pixels, however fine its strands are, and that a pinhole or a crack shows when it's looked along.
 - That the check lets safe moves through. Its test for one patch is compared with a slow one on all 16,384 neighborhoods.
 - That the room is a ball 32 cells wide, with open air all round it.
 - What each tool does to the shape, and the rubber, which holds the clay back a little before the check would, so that a strand or a hole stays large enough to see. That includes which danger the clay is said to be in.

@@ -5,11 +5,18 @@
 import ../rules/grid { Cell, Point, cell_count, position, steps }
 import ../shaping/field
 import ../shaping/lump { Lump }
+import ../shaping/rubber { wear_away }
 
 pub data Vertex { at: Point, normal: Point }
 
 // Each triangle has the positions of three vertices.
 pub data Mesh { vertices: List<Vertex> = [], triangles: List<(Int, Int, Int)> = [] }
+
+// The skin round a cell that's less deep than this may be too fine to cover a pixel.
+const faintest = 0.3
+
+// A hair is drawn as if it were this deep, which makes it about ⅓ of a cell width across.
+const hair_depth = 0.5
 
 // The steps from a cell to the other corners of each of the 24 tetrahedra that it's in.
 const tetrahedra: List<[Int; 3]> = find_tetrahedra()
@@ -30,13 +37,16 @@ fn find_tetrahedra() -> List<[Int; 3]> {
 
 pub fn of(dough: Lump) -> Mesh {
   filled = dough.clay.filled
+  var depth = copy dough.depth
+  for is_clay in [true, false] { widen_hairs(edit depth, filled, is_clay) }
+
   var mesh = Mesh {}, numbers = Map<Int, Int>(), surface = List<Cell>()
   for cell in lump.filled_cells(filled) {
     for step in steps {
       if filled[cell + step] { continue }
       if surface.last() != cell { surface.push(cell) }
       numbers[edge(cell, cell + step)] = mesh.vertices.size
-      mesh.vertices.push(vertex_between(dough.depth, cell, cell + step))
+      mesh.vertices.push(vertex_between(depth, cell, cell + step))
     }
   }
 
@@ -46,6 +56,21 @@ pub fn of(dough: Lump) -> Mesh {
 
   for _ in 0..2 { mesh.relax() }
   mesh
+}
+
+// Gives every hair of clay, or of air, enough depth to be seen. A faint cell is left as it is only
+// if it's a mere bump on a deeper one, which the counts don't depend on.
+fn widen_hairs(edit depth: [F64], filled: [Bool], is_clay: Bool) {
+  sign = if is_clay { 1.0 } else { -1.0 }
+  faint = lump.filled_cells(depth.map(it => 0.0 < sign * it < faintest))
+  bumps = faint
+    .filter(cell => steps.any(step => sign * depth[cell + step] >= faintest))
+    .sorted_by(cell => sign * depth[cell])
+  var worn: List<Bool> = copy filled
+  _ = wear_away(edit worn, bumps, is_clay: is_clay)
+  for cell in faint {
+    if worn[cell] == is_clay { depth[cell] = sign * hair_depth }
+  }
 }
 
 // Moves each vertex to the middle of the triangles round it, which irons out the grid's grain.
