@@ -89,3 +89,15 @@ test "picking the punch in the middle of a pull doesn't turn the pull into a cut
   expect caption(tab) == "Click to punch right through, or drag to cut."
   expect counts(tab) == "1 1 0" and cells(tab) == "2,992"
 }
+
+test "a punch that goes through the doughnut's hole and hits nothing leaves Redo its step" {
+  tab = open_page()
+  choose(tab, "Mug")
+  choose(tab, "Undo")
+  tab.click("Punch")
+  press(tab, 0.0, 0.0)
+  release(tab)
+  expect cells(tab) == "2,992" and tab.is_disabled("Undo") and not tab.is_disabled("Redo")
+  choose(tab, "Redo")
+  expect cells(tab) == "2,984"
+}
