@@ -1,5 +1,4 @@
 import random
-import vectors { vec3 }
 
 import ../rules/grid { cell_count, middle, position, steps }
 import ../shaping/helpers { recount }

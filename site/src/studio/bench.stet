@@ -78,6 +78,11 @@ pub type Bench {
     else => false
   }
 
+  // A cut that has changed no cell has changed nothing, so it can't use up a step of Undo or Redo.
+  claim if @activity is :cutting(_) and @before is some(earlier) and earlier.clay == @dough.clay {
+    identical(@dough, earlier)
+  }
+
   // The view is never dragged with a tool in hand, so Escape always calls off a tool's move.
   claim @turning is none or @activity is :idle | :molding(_)
 
