@@ -85,7 +85,7 @@ Every proof is about calls that return, and stops at what's handed to the page's
 
 - Between steps, only the punch, the glue, Undo, Redo, calling off a move and starting again change the clay.
 - Calling off a move brings back the very lump that it began on, and leaves what there was to undo and redo. If the background is being dragged, only that drag ends.
-- A move or a fresh start that changes the lump is one step, and Undo brings back the lump from before it. Undo and Redo cancel each other out, and with no step to take they leave the lump as it is. This rests on extra/undo, and going back all 50 steps in a row is only tested.
+- A move or a fresh start that changes the lump is one step, and Undo brings back the lump from before it. A cut that changes no cell leaves the lump just as it was. Undo and Redo cancel each other out, and with no step to take they leave the lump as it is. This rests on extra/undo, and going back all 50 steps in a row is only tested.
 
 **What the page is told**
 

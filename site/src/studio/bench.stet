@@ -74,7 +74,8 @@ pub type Bench {
   claim match (@activity, @before) {
     (:idle, none) => true
     (:stroking(_) | :molding(_), some(earlier)) => is_kneaded_from(@dough.clay, earlier.clay)
-    (:cutting(under_way), some(earlier)) => under_way.leads(earlier.clay, @dough.clay)
+    (:cutting(under_way), some(earlier)) =>
+      identical(under_way.original, earlier) and under_way.leads(earlier.clay, @dough.clay)
     else => false
   }
 

@@ -10,8 +10,8 @@ import ./aim
 pub type Cut {
   pub readonly is_glue: Bool,
   pub readonly radius: F64,
+  pub readonly original: Lump,
   axes: Axes,
-  original: Lump,
   trail: Trail,
   tip: Point,
 }
@@ -54,8 +54,16 @@ pub spec fn Cut.leads(self, before: Clay, after: Clay) -> Bool {
 
 pub fn Cut.outcome(self) -> Lump {
   claim @leads(@original.clay, result.clay)
+  claim if result.clay == @original.clay { identical(result, @original) }
 
-  if @is_glue { surgery.glued(@original, @trail) } else { surgery.punched(@original, @trail) }
+  after = if @is_glue {
+    surgery.glued(@original, @trail)
+  } else {
+    surgery.punched(@original, @trail)
+  }
+
+  // Even a miss changes the depths in the air, which would pass for a step to undo.
+  if after.clay == @original.clay { @original } else { after }
 }
 
 // Glue drifts toward or away from the eye, to meet the clay that it looks as if it's touching.
