@@ -1,0 +1,58 @@
+import test_tabs { BrowserTab, css, wait }
+
+import ./page_helpers { caption, cells, choose, counts, open_page, pixel_of, shows_clay }
+
+with test_tabs
+
+// They drag far enough to turn the doughnut edge on.
+fn turn_with_two_fingers(tab: BrowserTab, x: F64, y: F64, delay: Duration) {
+  (left, top) = pixel_of(tab, x, y)
+  (right, _) = pixel_of(tab, x + 11.0, y)
+  tab.finger_down(css("canvas"), left, top)
+  tab.finger_move(css("canvas"), left + 2.0, top)
+  wait(delay)
+  tab.finger_down(css("canvas"), left, top + 60.0, finger: 2)
+  tab.finger_move(css("canvas"), right, top)
+  tab.finger_move(css("canvas"), right, top + 60.0, finger: 2)
+  tab.finger_up()
+  tab.finger_up(finger: 2)
+}
+
+test "two fingers only turn the view, wherever they land and whatever tool is picked" {
+  set_time_limit(3m)
+  (tool, x, y, delay) = each(
+    ("Dent", -6.5, 0.0, 0ms),
+    ("Punch", -6.5, 0.0, 150ms),
+    ("Glue", -11.0, 0.0, 100ms),
+    ("Pull", -14.0, 13.0, 150ms),
+  )
+  tab = open_page()
+  tab.click(tool)
+  choose(tab, "A ball")
+  turn_with_two_fingers(tab, x, y, delay)
+  wait(100ms)
+  expect shows_clay(tab, 0.0, 0.0) and tab.is_visible("Stop")
+  wait(2500ms)
+  expect caption(tab).starts_with("No kneading can do that.") and cells(tab) == "2,992"
+
+  // All of the page's kneading is still one step.
+  choose(tab, "Undo")
+  expect tab.is_disabled("Undo")
+}
+
+test "one finger takes over from the page, whether it taps or is held" {
+  set_time_limit(2m)
+  is_held = each(false, true)
+  tab = open_page()
+  tab.click("Punch")
+  choose(tab, "A ball")
+  (x, y) = pixel_of(tab, -5.5, 0.0)
+  (edge, _) = pixel_of(tab, -13.0, 0.0)
+  (middle, _) = pixel_of(tab, 0.0, 0.0)
+  tab.finger_down(css("canvas"), x, y)
+  tab.finger_move(css("canvas"), edge, y)
+  tab.finger_move(css("canvas"), middle, y)
+  if not is_held { tab.finger_up() }
+  wait(if is_held { 400ms } else { 100ms })
+  expect not tab.is_visible("Stop") and counts(tab) == "1 0 0"
+}
