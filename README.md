@@ -11,7 +11,7 @@ A wobbling lump of clay that lets you change anything about its shape, except th
 - **Punch** and **Glue** break the rules on purpose, and the page says what changed. They also take away and add clay.
 - **Watch it knead into** a mug, a doughnut or a ball. The page goes by the same rules as you do, and makes the shape as large or as small as the clay allows. If it can't be done, it says whether the counts or the amount of clay are to blame. Now and then it misses a way that exists, and says that it's stuck.
 - **Cells** shows the grid under the skin. **X-ray** shows the lump's core, which is one loop for both the doughnut and the mug.
-- To turn the lump, drag the background, or use two fingers, the right button or the arrow keys. Keys 1 to 8 pick a tool, and Escape calls off a move.
+- To turn the lump, drag the background, or use two fingers, the right button or the arrow keys. That leaves the page kneading, though a finger that's alone on the clay for ¼ of a second takes over from it. Keys 1 to 8 pick a tool, and Escape calls off a move.
 - Undo goes back 50 steps. Nothing is kept after a reload.
 
 ## The rules

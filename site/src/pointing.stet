@@ -3,13 +3,19 @@
 import extra/gestures
 import ./picture/camera { Frame, Spot }
 import ./session
-import ./studio/bench { turning_rate }
+import ./studio/bench { Order, turning_rate }
 import ./toolbox
+
+// Of two fingers that are meant to land together, the second may be this late.
+const second_finger_delay = 250ms
 
 var pointers = gestures.Pointers.new()
 
 // The id of the pointer that's holding the tool.
 var holder: Int? = none
+
+// The orders of a finger that may yet turn out to be the first of two.
+var held_back: List<Order>? = none
 
 // Where the pointer is over the canvas, in pixels.
 pub var place: (F64, F64)? = none
@@ -19,11 +25,14 @@ pub fn press(event: PointerEvent) {
   @place = (event.x, event.y)
   if @pointers.count() == 1 and event.button == 0 {
     @holder = event.id
-    session.send(:press(toolbox.tool, toolbox.radius, spot_of(event)))
+
+    // A press ends the page's kneading, and calling it off wouldn't start that again.
+    if event.touch and session.report.molding_into is not none { wait_for_second_finger() }
+    send(:press(toolbox.tool, toolbox.radius, spot_of(event)))
   } else if @holder is not none {
     // The first of two fingers wasn't meant to leave a mark.
     @holder = none
-    session.send(:cancel)
+    if @held_back.take() is none { session.send(:cancel) }
   }
 }
 
@@ -31,7 +40,7 @@ pub fn move(event: PointerEvent) {
   @place = (event.x, event.y)
   motion = @pointers.move(event)
   if @holder == event.id {
-    session.send(:drag(spot_of(event)))
+    send(:drag(spot_of(event)))
   } else if motion is some(swipe) {
     rate = turning_rate / frame_of(event).pixels_per_cell()
     session.send(:turn(swipe.dx * rate, swipe.dy * rate))
@@ -45,7 +54,24 @@ pub fn lift(event: PointerEvent) {
 
 pub fn leave() { @place = none }
 
+action wait_for_second_finger() {
+  restart if running
+
+  @held_back = []
+  await sleep(second_finger_delay)
+  stop_waiting()
+}
+
+fn stop_waiting() {
+  for order in (@held_back.take() else return) { session.send(order) }
+}
+
+fn send(order: Order) {
+  if edit @held_back is some(orders) { orders.push(order) } else { session.send(order) }
+}
+
 fn let_go() {
+  stop_waiting()
   if @holder is not none { session.send(:release) }
   @holder = none
 }
