@@ -24,6 +24,15 @@ test "the nearer triangle wins, whichever is drawn first, and one that's too lar
   expect patch.left + patch.width == 40 and patch.top + patch.height == 40
 }
 
+test "clay that runs off the left of the frame leaves no line down the right" {
+  var corners = triangle(1.0, vec3(1.0, 0.0, 0.0), 20.0)
+  for edit corner in corners { corner.x -= 10.0 }
+  var raster = Raster(frame, corners)
+  raster.fill(corners[0], corners[1], corners[2])
+  patch = raster.finish()
+  expect patch.bytes_at(0, 8)[3] > 128 and patch.bytes_at(patch.width - 1, 8) == [0, 0, 0, 0]
+}
+
 test "glazes show through each other" {
   both = [triangle(5.0, vec3(1.0, 0.0, 0.0), 20.0), triangle(1.0, vec3(0.0, 0.0, 1.0), 20.0)]
   var raster = Raster(frame, both[0])
