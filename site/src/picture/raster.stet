@@ -64,6 +64,9 @@ pub fn Raster.finish(take self) -> Patch {
     across = (nearness[pixel - 1] - nearness[pixel + 1]).abs()
     down = (nearness[pixel - patch.width] - nearness[pixel + patch.width]).abs()
     if across + down < outline_gap { continue }
+
+    // The ends of a row have no neighbor on one side, but only the far end of another row.
+    if (pixel + 1) % patch.width < 2 { continue }
     (color, opacity) = patch.blurred(pixel)
     softened.push((pixel, color, opacity))
   }
