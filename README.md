@@ -5,13 +5,21 @@ A wobbling lump of clay that lets you change anything about its shape, except th
     stet run --watch    # serves it at http://127.0.0.1:8080
     stet release        # writes the site to site/dist
 
+## Open questions
+
+1. **Should a hole stay in sight while it's being squeezed?** Hold Swell in the doughnut's hole for a second, as the lesson says to, and you can no longer see through it until you turn the lump. After five seconds the tunnel has bent, and even a view from straight ahead may not show it. It's still over 2 cell widths wide, and is counted. The rubber could keep the line of sight clear too, but then the clay would act differently in each view.
+2. **May the page give up on a lump that could be kneaded into the shape?** It says that it's stuck on about 1 in 60 lumps that have had up to three random cuts. Most are long and curled, as a pretzel is once all its loops are cut. Their ends fold together, so what's left can seem to have handles, with 0 tunnels. Asking again didn't help. The page could draw in the ends first.
+3. **Should the clay be workable without a pointer?** The keyboard can pick a tool, turn the lump and ask the page to knead, but can't press a tool. So it can only tick two of the lesson's six lines. That would take a cursor that the keys move.
+4. **Should more work be kept?** A reload loses the lump and the ticks, with no warning. Redo can't bring back a move that's called off, and a second finger calls one off however long it has gone on, so a stray palm loses that stroke.
+
 ## Using it
 
 - **Knead** with Pull, Push, Dent, Pinch, Swell and Smooth. Where the clay would tear it glows gold and holds, and where it would seal it glows blue.
 - **Punch** and **Glue** break the rules on purpose, and the page says what changed. They also take away and add clay.
 - **Watch it knead into** a mug, a doughnut or a ball. The page goes by the same rules as you do, and makes the shape as large or as small as the clay allows. If it can't be done, it says whether the counts or the amount of clay are to blame. Now and then it misses a way that exists, and says that it's stuck.
 - **Cells** shows the grid under the skin. **X-ray** shows the lump's core, which is one loop for both the doughnut and the mug.
-- To turn the lump, drag the background, or use two fingers, the right button or the arrow keys. That leaves the page kneading, though a finger that's alone on the clay for ¼ of a second takes over from it. Keys 1 to 8 pick a tool, and Escape calls off a move.
+- To turn the lump, drag the background, or use two fingers, the right button or the arrow keys. Keys 1 to 8 pick a tool, and Escape calls off a move.
+- You can turn the lump while the page is kneading. Pressing a tool on the clay stops the page, and so does a finger, unless a second one follows within ¼ of a second.
 - Undo goes back 50 steps. Nothing is kept after a reload.
 
 ## The rules
@@ -105,7 +113,7 @@ Cavities are defined as the regions of air less one for the outside, and tunnels
 - That a piece shows as one piece in the pixels, however fine its strands are, and that a pinhole or a crack shows when it's looked along.
 - That the check lets safe moves through. Its test for one patch is compared with a slow one on all 16,384 neighborhoods.
 - That the room is a ball 32 cells wide, with open air all round it.
-- What each tool does to the shape, and the rubber, which holds the clay back a little before the check would, so that a strand or a hole stays large enough to see. That includes which danger the clay is said to be in.
+- What each tool does to the shape, and the rubber, which holds the clay back a little before the check would, so that a strand or a hole isn't squeezed too small to see. That includes which danger the clay is said to be in, and that a tool moves any clay at all. The rubber doesn't stop a small Pull from growing a strand that's one cell thick.
 - That the path of the punch or the glue is where the pointer went, from any side.
 - That a punch leaves no tunnel that's too small to see, and seals no new cavity. It's tried on random clicks and drags through every ready-made shape. One click on the ball is tried at every size and whole-numbered place, and leaves at most one tunnel. Where the ball's wall is very thin, the count is compared with the holes in the picture.
 - That the glue leaves no new tunnel or crack that's too small to see. It's tried on random dabs and strokes that graze every ready-made shape. The count is compared with the holes in the picture for 306 strokes across the doughnut's hole, and as the glue's end comes up to the clay.
