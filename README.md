@@ -8,7 +8,7 @@ A wobbling lump of clay that lets you change anything about its shape, except th
 ## Open questions
 
 1. **Should a hole stay in sight while it's being squeezed?** Hold Swell in the doughnut's hole for a second, as the lesson says to, and you can no longer see through it until you turn the lump. After five seconds the tunnel has bent, and even a view from straight ahead may not show it. It's still over 2 cell widths wide, and is counted. The rubber could keep the line of sight clear too, but then the clay would act differently in each view.
-2. **May the page give up on a lump that could be kneaded into the shape?** It says that it's stuck on about 1 in 60 lumps that have had up to three random cuts. Most are long and curled, as a pretzel is once all its loops are cut. Their ends fold together, so what's left can seem to have handles, with 0 tunnels. Asking again didn't help. The page could draw in the ends first.
+2. **May the page give up on a lump that could be kneaded into the shape?** It says that it's stuck on about 1 in 60 lumps that have the right counts after up to three random cuts. Most are long and curled, as a pretzel is once all its loops are cut. Their ends fold together, so what's left can seem to have handles, with 0 tunnels. Asking again didn't help. The page could draw in the ends first.
 3. **Should the clay be workable without a pointer?** The keyboard can pick a tool, turn the lump and ask the page to knead, but can't press a tool. So it can only tick two of the lesson's six lines. That would take a cursor that the keys move.
 4. **Should more work be kept?** A reload loses the lump and the ticks, with no warning. Redo can't bring back a move that's called off, and a second finger calls one off however long it has gone on, so a stray palm loses that stroke.
 
