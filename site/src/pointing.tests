@@ -56,3 +56,50 @@ test "one finger takes over from the page, whether it taps or is held" {
   wait(if is_held { 400ms } else { 100ms })
   expect not tab.is_visible("Stop") and counts(tab) == "1 0 0"
 }
+
+fn touch(tab: BrowserTab, x: F64, y: F64, finger: Int = 1) {
+  (across, down) = pixel_of(tab, x, y)
+  tab.finger_down(css("canvas"), across, down, finger: finger)
+}
+
+fn slide(tab: BrowserTab, x: F64, y: F64, finger: Int = 1) {
+  (across, down) = pixel_of(tab, x, y)
+  tab.finger_move(css("canvas"), across, down, finger: finger)
+}
+
+fn touch_again_and_lift_both(tab: BrowserTab) {
+  touch(tab, 12.0, -12.0, finger: 2)
+  tab.finger_up()
+  tab.finger_up(finger: 2)
+  wait(600ms)
+}
+
+test "a dent outlasts a stray second finger, unless that lands with the first" {
+  set_time_limit(2m)
+  (delay, is_kept) = each((2s, true), (150ms, false))
+  tab = open_page()
+  tab.click("Dent")
+  touch(tab, -6.5, 0.0)
+  wait(delay)
+  touch_again_and_lift_both(tab)
+  expect shows_clay(tab, -9.0, 0.0) != is_kept and tab.is_disabled("Undo") != is_kept
+  if not is_kept { return }
+  choose(tab, "Undo")
+  expect shows_clay(tab, -9.0, 0.0) and tab.is_disabled("Undo")
+  choose(tab, "Redo")
+  expect not shows_clay(tab, -9.0, 0.0)
+}
+
+test "a cut outlasts a stray second finger, as one step of Undo" {
+  set_time_limit(2m)
+  tab = open_page()
+  tab.click("Punch")
+  touch(tab, -8.0, 0.0)
+  for x in [-13.0, 0.0] { slide(tab, x, 0.0) }
+  wait(1s)
+  expect counts(tab) == "1 0 0"
+  touch_again_and_lift_both(tab)
+  expect counts(tab) == "1 0 0"
+  choose(tab, "Undo")
+  expect counts(tab) == "1 1 0" and tab.is_disabled("Undo")
+}
