@@ -1,6 +1,6 @@
 import test_tabs { BrowserTab, css, wait }
 
-import ./page_helpers { caption, cells, choose, counts, open_page, pixel_of, shows_clay }
+import ./page_helpers { caption, cells, choose, color, counts, open_page, pixel_of, shows_clay }
 
 with test_tabs
 
@@ -102,4 +102,59 @@ test "a cut outlasts a stray second finger, as one step of Undo" {
   expect counts(tab) == "1 0 0"
   choose(tab, "Undo")
   expect counts(tab) == "1 1 0" and tab.is_disabled("Undo")
+}
+
+// Makes a move with one finger, which a second finger may end, and then drags two fingers. Gives
+// what the page shows after that, and after Undo.
+fn story_of(tool: Str, is_kneading: Bool, time: Duration, is_interrupted: Bool) -> List<Text> {
+  tab = open_page()
+  tab.set_reduced_motion(true)
+  tab.click(tool)
+  if is_kneading { choose(tab, "A ball") }
+  touch(tab, -6.5, 2.0)
+  slide(tab, -10.0, 5.0)
+  wait(time)
+  if is_interrupted { touch(tab, 12.0, -12.0, finger: 2) } else { tab.finger_up() }
+
+  // A story takes a whole number of frames, so that the next one's frames fall in the same places.
+  wait(Duration.from_ms(650 - time.ms() % 50))
+  var story: List<Text> = [snapshot(tab)]
+  if not is_interrupted {
+    touch(tab, -10.0, 5.0)
+    touch(tab, 12.0, -12.0, finger: 2)
+  }
+
+  slide(tab, -7.0, 5.0)
+  slide(tab, 15.0, -12.0, finger: 2)
+  tab.finger_up()
+  tab.finger_up(finger: 2)
+  wait(100ms)
+  story.push(snapshot(tab))
+  tab.press("ctrl+z")
+  wait(100ms)
+  story.push(snapshot(tab))
+  tab.close()
+  story
+}
+
+fn snapshot(tab: BrowserTab) -> Text {
+  reds = List.filled_by(8, n => "{color(tab, F64(n) - 11.0, 3.0).r}").join(" ")
+  "{counts(tab)}, {cells(tab)}, {tab.is_disabled("Undo")}, {reds}"
+}
+
+test "whatever the tool, a second finger after a quarter of a second is like lifting the first" {
+  set_time_limit(10m)
+  (tool, is_kneading, time) = each(
+    ("Pull", false, 260ms),
+    ("Push", true, 400ms),
+    ("Dent", true, 260ms),
+    ("Pinch", false, 400ms),
+    ("Swell", false, 260ms),
+    ("Smooth", false, 700ms),
+    ("Punch", true, 260ms),
+    ("Glue", false, 3s),
+  )
+  lifted = story_of(tool, is_kneading, time, false)
+  expect story_of(tool, is_kneading, time, true) == lifted
+  expect lifted[0] != lifted[1] and lifted[1] != lifted[2]
 }
