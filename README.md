@@ -10,7 +10,7 @@ A wobbling lump of clay that lets you change anything about its shape, except th
 1. **Should a hole stay in sight while it's being squeezed?** Hold Swell in the doughnut's hole for a second, as the lesson says to, and you can no longer see through it until you turn the lump. After five seconds the tunnel has bent, and even a view from straight ahead may not show it. It's still over 2 cell widths wide, and is counted. The rubber could keep the line of sight clear too, but then the clay would act differently in each view.
 2. **May the page give up on a lump that could be kneaded into the shape?** It says that it's stuck on about 1 in 60 lumps that have the right counts after up to three random cuts. Most are long and curled, as a pretzel is once all its loops are cut. Their ends fold together, so what's left can seem to have handles, with 0 tunnels. Asking again didn't help. The page could draw in the ends first.
 3. **Should the clay be workable without a pointer?** The keyboard can pick a tool, turn the lump and ask the page to knead, but can't press a tool. So it can only tick two of the lesson's six lines. That would take a cursor that the keys move.
-4. **Should more work be kept?** A reload loses the lump and the ticks, with no warning. Redo can't bring back a move that's called off, and a second finger calls one off however long it has gone on, so a stray palm loses that stroke.
+4. **Should more work be kept?** A reload loses the lump and the ticks, with no warning.
 
 ## Using it
 
@@ -19,6 +19,7 @@ A wobbling lump of clay that lets you change anything about its shape, except th
 - **Watch it knead into** a mug, a doughnut or a ball. The page goes by the same rules as you do, and makes the shape as large or as small as the clay allows. If it can't be done, it says whether the counts or the amount of clay are to blame. Now and then it misses a way that exists, and says that it's stuck.
 - **Cells** shows the grid under the skin. **X-ray** shows the lump's core, which is one loop for both the doughnut and the mug.
 - To turn the lump, drag the background, or use two fingers, the right button or the arrow keys. Keys 1 to 8 pick a tool, and Escape calls off a move.
+- Two fingers that land within ¼ of a second of each other leave no mark. A second finger that lands later ends the move as lifting the first would, so it's kept as one step of Undo, and the two then turn the lump.
 - You can turn the lump while the page is kneading. Pressing a tool on the clay stops the page, and so does a finger, unless a second one follows within ¼ of a second.
 - Undo goes back 50 steps. Nothing is kept after a reload.
 
@@ -121,6 +122,7 @@ Cavities are defined as the regions of air less one for the outside, and tunnels
 - That beyond its rounded lip, which is 1.2 cell widths wide, the punch takes only crumbs that it has cut loose. Beyond its fillet, the glue fills only bubbles, and cells close to the clay when it has something to mend.
 - That the page can knead its way to each shape, with more or less clay, and that its kneading comes to an end.
 - That the check for a shape measures what the rule above says, with those limits. It's tried on small and large shapes, and on spoiled ones such as a dish, or a mug whose tunnel is in its wall.
+- That a late second finger is like lifting the first, with every tool.
 - The pixels, and all of the page's handlers and views, including that they pass on each order, keep the ticks, and show the latest figures and caption.
 - That nothing panics.
 

@@ -14,6 +14,9 @@ var pointers = gestures.Pointers.new()
 // The id of the pointer that's holding the tool.
 var holder: Int? = none
 
+// When it landed, by the events' own clock, since a busy page hears of them late.
+var landed_at = 0.0
+
 // The orders of a finger that may yet turn out to be the first of two.
 var held_back: List<Order>? = none
 
@@ -25,14 +28,14 @@ pub fn press(event: PointerEvent) {
   @place = (event.x, event.y)
   if @pointers.count() == 1 and event.button == 0 {
     @holder = event.id
+    @landed_at = event.time_stamp
 
     // A press ends the page's kneading, and calling it off wouldn't start that again.
     if event.touch and session.report.molding_into is not none { wait_for_second_finger() }
     send(:press(toolbox.tool, toolbox.radius, spot_of(event)))
   } else if @holder is not none {
-    // The first of two fingers wasn't meant to leave a mark.
-    @holder = none
-    if @held_back.take() is none { session.send(:cancel) }
+    is_late = event.time_stamp - @landed_at > F64(second_finger_delay.ms())
+    if is_late { let_go() } else { call_off() }
   }
 }
 
@@ -74,6 +77,12 @@ fn let_go() {
   stop_waiting()
   if @holder is not none { session.send(:release) }
   @holder = none
+}
+
+// The first of two fingers that land together wasn't meant to leave a mark.
+fn call_off() {
+  @holder = none
+  if @held_back.take() is none { session.send(:cancel) }
 }
 
 // A button that's let go in another window may never be reported.
