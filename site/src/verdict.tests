@@ -85,5 +85,5 @@ test "a lump that only looks like the shape is still told which count is wrong" 
   choose(tab, "Coconut")
   expect counts(tab) == "1 0 1" and cells(tab) == "2,948"
   expect verdict_on(tab, "A ball")
-    == "No kneading can do that. A ball has 0 cavities, and this has 1 cavity."
+    == "No kneading can do that. A ball has 0 cavities, and this has 1 cavity. X-ray shows what's inside."
 }
