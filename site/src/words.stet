@@ -58,6 +58,11 @@ pub fn caption(report: Report, tool: Tool) -> Text {
     goes_on_with(result, "Th", "at's a new shape")
   }
 
+  // A cavity can't be seen from outside, so a verdict that blames one says where to look.
+  claim if report.size != 0 and report.news is some(:molded(_, :impossible(needed))) {
+    result.ends_with("X-ray shows what's inside.") or report.counts.cavities <= needed.cavities
+  }
+
   if report.size == 0 {
     return "There's no clay left. Undo, glue some on, or start again."
   }

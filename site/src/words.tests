@@ -29,3 +29,14 @@ test "each danger has its own warning, which gives way to news" {
   expect caption(Report { counts: ring, size: 9, danger: :seal, news: :cut(ring) }, :punch)
     == said(:cut(ring))
 }
+
+test "a verdict points to the X-ray just when it blames a cavity that the lump has" {
+  goal = each(Shape.all)
+  counts = Counts { pieces: each(1, 2), tunnels: each(0, 1, 3), cavities: each(0, 1, 2) }
+  needed = counts_of(goal)
+  if counts == needed { return }
+  verdict = caption(Report { counts, size: 99, news: :molded(goal, :impossible(needed)) }, :punch)
+  is_blamed = counts.cavities > 0 and verdict.contains("cavit")
+  expect verdict.ends_with(". X-ray shows what's inside.") == is_blamed
+  expect not caption(Report { counts, size: 99, news: :cut(needed) }, :punch).contains("X-ray")
+}
