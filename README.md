@@ -16,7 +16,7 @@ A wobbling lump of clay that lets you change anything about its shape, except th
 
 - **Knead** with Pull, Push, Dent, Pinch, Swell and Smooth. Where the clay would tear it glows gold and holds, and where it would seal it glows blue.
 - **Punch** and **Glue** break the rules on purpose, and the page says what changed. They also take away and add clay.
-- **Watch it knead into** a mug, a doughnut or a ball. The page goes by the same rules as you do, and makes the shape as large or as small as the clay allows. If it can't be done, it says whether the counts or the amount of clay are to blame. Now and then it misses a way that exists, and says that it's stuck.
+- **Watch it knead into** a mug, a doughnut or a ball. The page goes by the same rules as you do, and makes the shape as large or as small as the clay allows. If it can't be done, it says whether the counts or the amount of clay are to blame, and if it blames a cavity, it points to the X-ray. Now and then it misses a way that exists, and says that it's stuck.
 - **Cells** shows the grid under the skin. **X-ray** shows the lump's core, which is one loop for both the doughnut and the mug.
 - To turn the lump, drag the background, or use two fingers, the right button or the arrow keys. Keys 1 to 8 pick a tool, and Escape calls off a move.
 - Two fingers that land within ¼ of a second of each other leave no mark. A second finger that lands later ends the move as lifting the first would, so it's kept as one step of Undo, and the two then turn the lump.
@@ -101,7 +101,7 @@ Every proof is about calls that return, and stops at what's handed to the page's
 - In each frame, every order that the page hands over is obeyed once, in turn, and the four figures that come back equal a fresh count. They're the same as before unless a cut was under way, or the frame had a press of the punch or the glue, Undo, Redo or a fresh start.
 - A verdict is about the shape that was asked for, and says that it was made exactly when the clay as it now stands passes the check for that shape. A lump with the wrong counts never passes.
 - A verdict blames the counts exactly when they differ from the shape's. It only says that there's too little clay, or too much, if that's so, and only says that the page is stuck if the amount is within that shape's limits.
-- The caption begins with the words for a verdict exactly when there's that verdict, and says "That's a new shape" exactly when it has news of a cut that changed a count. With no clay left, it says that instead. The rest of each sentence, with its numbers, is only tested.
+- The caption begins with the words for a verdict exactly when there's that verdict, and says "That's a new shape" exactly when it has news of a cut that changed a count. With no clay left, it says that instead. A verdict that blames a cavity of the lump's ends with "X-ray shows what's inside." The rest of each sentence, with its numbers, is only tested.
 - The lesson's lines for the mug and the ball are ticked just by a verdict that the clay bears out, and those for a tunnel and a cavity just by a cut that raised that count. The first two are only ticked by what the student's own tool ran into.
 - Drawing never changes the bench, and always uses a skin that was built from the lump as it now stands.
 - The count finds exactly the connected regions of clay, and of air.

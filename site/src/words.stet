@@ -112,7 +112,10 @@ fn tell(news: News, counts: Counts) -> Text {
   match news {
     :molded(:mug, :reached) => "It's a mug! The tunnel is its handle, and the cup is only a dent."
     :molded(goal, :reached) => "It's a {goal.name}, and nothing was torn or sealed."
-    :molded(goal, :impossible(needed)) => "No kneading can do that. A {goal.name} has {unlike(needed, counts)}, and this has {unlike(counts, needed)}."
+    :molded(goal, :impossible(needed)) => {
+      hint = if counts.cavities > needed.cavities { " X-ray shows what's inside." } else { "" }
+      "No kneading can do that. A {goal.name} has {unlike(needed, counts)}, and this has {unlike(counts, needed)}.{hint}"
+    }
     :molded(goal, :too_little_clay) =>
       "The counts match a {goal.name}'s, but there's too little clay. Glue some more on."
     :molded(goal, :too_much_clay) =>
