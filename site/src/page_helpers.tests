@@ -62,3 +62,12 @@ pub fn after_cut(shape: Str, tool: Str, size: Int, path: [(F64, F64)]) -> Browse
   release(tab)
   tab
 }
+
+// Whether the background shows in a gap that's 1 cell width across, within 1 width of this place.
+pub fn shows_gap(tab: BrowserTab, x: F64, y: F64) -> Bool {
+  nudges = [0.0, 0.5, -0.5, 1.0, -1.0]
+  rim = [(0.0, 0.0), (0.5, 0.0), (0.0, 0.5), (-0.5, 0.0), (0.0, -0.5)]
+  nudges.any(right => nudges.any(up => {
+    not rim.any(((across, above)) => shows_clay(tab, x + right + across, y + up + above))
+  }))
+}

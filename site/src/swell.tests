@@ -1,0 +1,49 @@
+// What the page shows while Swell is held in a hole.
+import test_tabs { BrowserTab, css, wait }
+
+import ./page_helpers {
+  caption, cells, choose, color, counts, open_page, press, release, shows_clay, shows_gap,
+}
+
+with test_tabs
+
+const warning = "It won't close. Going on would seal this hole."
+
+fn glows_blue(tab: BrowserTab, x: F64, y: F64) -> Bool {
+  seen = color(tab, x, y)
+  seen.a == 255 and seen.b > seen.r + 30
+}
+
+test "the doughnut's hole narrows and glows blue under Swell, but stays in sight" {
+  set_time_limit(3m)
+  size = each(4, 9)
+  tab = open_page()
+  tab.type("Tool size", "{size}")
+  tab.click("Swell")
+  press(tab, 0.0, 0.0)
+  for _ in 0..3 {
+    wait(1s)
+    expect shows_gap(tab, 0.0, 0.0) and caption(tab) == warning
+  }
+
+  expect shows_clay(tab, -2.0, 0.0) and glows_blue(tab, 2.0, 0.0)
+  expect tab.texts(css(".challenges .done")) == ["Try to close the hole (done)"]
+  release(tab)
+  expect shows_gap(tab, 0.0, 0.0) and counts(tab) == "1 1 0" and cells(tab) == "2,992"
+}
+
+test "so does a hole that's seen from one side, the mug's and the pretzel's" {
+  set_time_limit(3m)
+  (shape, turns, (x, y), middle, figures) = each(
+    ("Doughnut", 3, (0.0, 0.0), (0.0, 0.0), "1 1 0"),
+    ("Mug", 0, (6.5, -0.5), (5.0, -0.5), "1 1 0"),
+    ("Pretzel", 0, (-5.5, 4.0), (-5.5, 3.5), "1 3 0"),
+  )
+  tab = open_page()
+  choose(tab, shape)
+  for _ in 0..turns { tab.press("left") }
+  tab.click("Swell")
+  press(tab, x, y)
+  wait(5s)
+  expect shows_gap(tab, middle.0, middle.1) and caption(tab) == warning and counts(tab) == figures
+}
