@@ -1,6 +1,8 @@
 import random
 import vectors { vec2 }
 
+import ../picture/camera { Frame, Spot }
+import ../picture/model { Look, Model, Viewing }
 import ../picture/raster { Patch }
 import ../rules/grid { position }
 import ../shaping/lump
@@ -47,4 +49,77 @@ fn count_patches(patch: Patch, is_clay: Bool) -> Int {
   }
 
   patches
+}
+
+// What a student sees of the bench, quiver and all, at ten pixels to a cell width.
+pub type Screen { is_clay: List<Bool> }
+
+const side = 310
+const frame = Frame { width: 310.0, height: 310.0 }
+
+pub fn Screen.new(work: Bench, look: Look = :skin) -> Screen {
+  viewing = Viewing { frame, axes: work.camera.axes(), jelly: work.jelly, glow: work.glow }
+  patch = Model(work.dough, look).picture(viewing).clay
+  var is_clay = List.filled(side * side, false)
+  for place, pixel in patch.bytes.chunks(4) {
+    is_clay[(patch.top + place / patch.width) * side + patch.left + place % patch.width] =
+      pixel[3] > 128
+  }
+
+  Screen { is_clay }
+}
+
+// The pixels of background that the clay closes off, in all the holes.
+pub fn Screen.holes(self) -> List<Int> {
+  var is_other = copy @is_clay
+  _ = spread(edit is_other, 0)
+  List.filled_by(side * side, it => it).filter(pixel => not is_other[pixel])
+}
+
+// The pixels of the hole at this spot. There are none if it isn't in one.
+pub fn Screen.hole_at(self, spot: Spot) -> List<Int> {
+  at = frame.pixel_at(spot)
+  var is_other = copy @is_clay
+  found = spread(
+    edit is_other,
+    at.y.round().to_int_clamped(0, side) * side + at.x.round().to_int_clamped(0, side),
+  )
+  if found.has(0) { [] } else { found }
+}
+
+pub fn spot_of(pixel: Int) -> Spot { frame.spot_at(F64(pixel % side), F64(pixel / side)) }
+
+// How many cell widths across is the widest disc of background that's centered on one of these.
+pub fn Screen.gap_in(self, pixels: [Int]) -> F64 {
+  var left = pixels.filter(pixel => not @is_clay[pixel]), radius = 0
+  while not left.is_empty() and radius < 20 {
+    radius += 1
+    left.retain(pixel => @is_clear_round(pixel, radius))
+  }
+
+  F64(max(2 * radius - 1, 0)) / 10.0
+}
+
+fn Screen.is_clear_round(self, pixel: Int, radius: Int) -> Bool {
+  for x in -radius..=radius {
+    for y in -radius..=radius {
+      if x * x + y * y <= radius * radius and @is_clay.get(pixel + y * side + x) == true {
+        return false
+      }
+    }
+  }
+
+  true
+}
+
+fn spread(edit is_taken: [Bool], first: Int) -> List<Int> {
+  var found = List<Int>(), waiting: List<Int> = [first]
+  while waiting.pop() is some(pixel) {
+    if is_taken.get(pixel) != false { continue }
+    is_taken[pixel] = true
+    found.push(pixel)
+    waiting.extend([pixel - 1, pixel + 1, pixel - side, pixel + side])
+  }
+
+  found
 }
