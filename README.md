@@ -7,10 +7,9 @@ A wobbling lump of clay that lets you change anything about its shape, except th
 
 ## Open questions
 
-1. **Should a hole stay in sight while it's being squeezed?** Hold Swell in the doughnut's hole for a second, as the lesson says to, and you can no longer see through it until you turn the lump. After five seconds the tunnel has bent, and even a view from straight ahead may not show it. It's still over 2 cell widths wide, and is counted. The rubber could keep the line of sight clear too, but then the clay would act differently in each view.
-2. **May the page give up on a lump that could be kneaded into the shape?** It says that it's stuck on about 1 in 60 lumps that have the right counts after up to three random cuts. Most are long and curled, as a pretzel is once all its loops are cut. Their ends fold together, so what's left can seem to have handles, with 0 tunnels. Asking again didn't help. The page could draw in the ends first.
-3. **Should the clay be workable without a pointer?** The keyboard can pick a tool, turn the lump and ask the page to knead, but can't press a tool. So it can only tick two of the lesson's six lines. That would take a cursor that the keys move.
-4. **Should more work be kept?** A reload loses the lump and the ticks, with no warning.
+1. **May the page give up on a lump that could be kneaded into the shape?** It says that it's stuck on about 1 in 60 lumps that have the right counts after up to three random cuts. Most are long and curled, as a pretzel is once all its loops are cut. Their ends fold together, so what's left can seem to have handles, with 0 tunnels. Asking again didn't help. The page could draw in the ends first.
+2. **Should the clay be workable without a pointer?** The keyboard can pick a tool, turn the lump and ask the page to knead, but can't press a tool. So it can only tick two of the lesson's six lines. That would take a cursor that the keys move.
+3. **Should more work be kept?** A reload loses the lump and the ticks, with no warning.
 
 ## Using it
 
@@ -32,12 +31,26 @@ A wobbling lump of clay that lets you change anything about its shape, except th
 5. The punch and the glue leave no new tunnel that's too small to see, each by its rule below, and change no clay more than 3 cell widths from their path.
 6. The punch never adds clay, and the glue never takes any away.
 7. The skin has just the holes that the cells have.
+8. A hole that Swell is pressed in stays in sight, by the rule below.
+9. A second finger never loses a move that has gone on for more than ¼ of a second.
 
 The cells are stacked like oranges, so each shares a face with 14 others, and none meet only at a corner. A cell is safe to fill or empty if the clay among those 14 is one patch, and so is the air. A move lifts one safe cell and puts it down at another, which may be far off, since a dent in one place swells the rest. The clay stays inside an unseen ball 32 cells wide, which is called the room.
 
 The punch and the glue clear away any crumb or bubble of fewer than six cells that they've made or cut into, since it could hardly be seen. They leave one that was there before, or that reaches more than 3 cell widths from their path. So about one punch in 3,000 leaves a fine thread, which counts as a piece.
 
 However fine a strand, a thread, a pinhole or a crack is, it's drawn wide enough to see, at about ⅓ of a cell width. That changes no cell.
+
+### When a hole stays in sight
+
+A hole, here, is a patch of background with clay all round it in the picture. **When Swell is pressed in a hole, it brings no clay within 1.1 cell widths of the line of sight through that hole's widest part.** The clay closes in round that line, glows blue and says that it won't close. That leaves a gap of nearly 2 widths in the skin, and over 1 between the cells.
+
+The rule has its limits:
+
+- It goes by the view, so the same press acts differently from another side, and the hole may be hidden once you turn the lump. Two parts that only overlap in the picture make a hole too, and bring the same warning.
+- A hole that began narrower than that gap gets no narrower across, and may open a little. A speck that's under about ¼ of a width may be missed, or lost in the quiver.
+- Only the widest part is kept. The rest of that hole may fill in, even under the pointer, and other holes may be hidden. A small Swell at the edge of a large hole only narrows it on that side.
+- The line stays where it is until Swell is let go, even if it's dragged away. The other tools, the page's kneading, and Swell that's pressed on the clay or beside the lump have no such line.
+- Holes are found in the skin, even while the cells are shown.
 
 ### When a punched tunnel is too small to see
 
@@ -82,6 +95,7 @@ Every proof is about calls that return, and stops at what's handed to the page's
 - A step of kneading, by any tool or by the page, leaves a fresh count of pieces, tunnels, cavities and filled cells just as it was. The heart of that is in `rules/safety.stet`: for every grid, changing a cell that passes the check changes none of the first three.
 - In each step, every piece keeps as much clay as it had.
 - A move is only made from a filled cell to an empty one in the room, when both pass the check, and it changes no other cell. `Clay.move` makes every such move that it's asked for, though kneading never asks for one that would take clay to another piece. A step never gets round the check by making new clay.
+- Swell takes its line of sight when it's pressed, and no other tool has one. Until the stroke ends, the line and the view stay as they are, and no empty cell within 1.1 widths of the line is filled. Finding the hole and its widest part is only tested.
 - No clay is ever outside the room, whatever made it.
 
 **The punch and the glue**
@@ -112,6 +126,7 @@ Cavities are defined as the regions of air less one for the outside, and tunnels
 
 - That the skin has the cells' holes. Its pieces, tunnels and cavities are counted from the triangles alone, for lumps that have been kneaded, glued and punched at random, or held against the rubber, and for ragged sponges. On the kneaded ones, it's also checked to pass between the clay and the air, to within about ¼ of a cell width.
 - That a piece shows as one piece in the pixels, however fine its strands are, and that a pinhole or a crack shows when it's looked along.
+- That the background goes on showing through a hole that Swell is held in, and that the hole narrows, glows and brings the warning. The gap is measured in the pixels, for every size in the doughnut, and for random holes in kneaded and cut lumps, from any side.
 - That the check lets safe moves through. Its test for one patch is compared with a slow one on all 16,384 neighborhoods.
 - That the room is a ball 32 cells wide, with open air all round it.
 - What each tool does to the shape, and the rubber, which holds the clay back a little before the check would, so that a strand or a hole isn't squeezed too small to see. That includes which danger the clay is said to be in, and that a tool moves any clay at all. The rubber doesn't stop a small Pull from growing a strand that's one cell thick.
@@ -135,7 +150,7 @@ To check it all, run `stet prove --thorough` and `stet test --thorough --scripts
 | rules/ | The grid, the check, the counts, the clay and their proofs |
 | shaping/ | Where the skin lies between cells, the moves that each tool proposes, the punch and its mending, the glue and its seams, and the rule for when a lump has a shape |
 | picture/ | Triangles, light and pixels |
-| studio/ | Strokes, history and the page's own kneading. `promises.stet` and `timeline.stet` spell out what's claimed of each order. With the folders above, it runs as Wasm |
+| studio/ | Strokes, the hole that Swell keeps in sight, history and the page's own kneading. `promises.stet` and `timeline.stet` spell out what's claimed of each order. With the folders above, it runs as Wasm |
 | the rest | The page's state and views |
 
 It uses Stet's look, icons, dialog, shortcuts, extra/gestures and extra/undo. It leaves toasts, since the caption has to last just as long as the clay resists; tooltips, since every tool has a label and a hint in the caption; and tabs, since the three looks are settings of one canvas and not separate panels.

@@ -55,7 +55,7 @@ test "a hole that's been squeezed almost shut outlasts a punch beside it" {
   press(tab, 0.5, 0.0)
   wait(4s)
   release(tab)
-  expect counts(tab) == "1 1 0" and shows_clay(tab, 0.0, 0.0)
+  expect counts(tab) == "1 1 0" and shows_clay(tab, -2.0, 0.0) and shows_clay(tab, 2.0, 0.0)
   tab.type("Tool size", "1")
   tab.click("Punch")
   press(tab, -6.0, 0.0)

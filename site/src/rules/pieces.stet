@@ -33,6 +33,9 @@ pub fn move(edit solid: Clay, edit owners: List<Int>, from: Cell, to: Cell) -> B
   proved require is_painting(solid.filled, true, owners)
   claim is_kneaded_from(solid, old solid)
   claim follows(solid.filled, owners, old solid.filled, old owners)
+  claim every cell, is_filled in solid.filled {
+    not is_filled or old solid.filled[cell] or cell == to
+  }
 
   piece = owners[from]
   if owners[to] != -1 and owners[to] != piece { return false }

@@ -7,13 +7,20 @@ import ../rules/pieces { follows, keeps_pieces }
 import ../rules/regions { Regions, is_painting }
 import ./lump { Lump }
 import ./rubber { Resistance, Rubber, Wish }
+import ./sightline { Sightline, keeps_clear }
 
 // The skin moves no further than this in a step, so only cells beside it ever change.
 pub const longest_move = 0.4
 
-// `wished_at` is given a cell and the depths, and says how much deeper that cell should be.
-pub fn knead(edit dough: Lump, wished_at: fn(Cell, [F64]) -> F64) -> Resistance? {
+// `wished_at` is given a cell and the depths, and says how much deeper that cell should be. No clay
+// is put in the way of `sight`.
+pub fn knead(
+  edit dough: Lump,
+  wished_at: fn(Cell, [F64]) -> F64,
+  sight: Sightline? = none,
+) -> Resistance? {
   claim is_kneaded_from(dough.clay, old dough.clay) and keeps_pieces(dough.clay, old dough.clay)
+  claim keeps_clear(dough.clay, old dough.clay, sight)
 
   found = regions.find(dough.clay.filled, true)
   skins = cells_near_skins(dough.clay.filled, found).map(cells => cells.map(cell => Wish {
@@ -25,6 +32,7 @@ pub fn knead(edit dough: Lump, wished_at: fn(Cell, [F64]) -> F64) -> Resistance?
     dough.clay.filled,
     dough.depth,
     skins.flat_map(wishes => balanced(dough.depth, wishes, (_, change) => change)),
+    sight,
   )
 
   spec labels = found.labels
@@ -34,7 +42,7 @@ pub fn knead(edit dough: Lump, wished_at: fn(Cell, [F64]) -> F64) -> Resistance?
 
     granted = balanced(dough.depth, wishes, (cell, change) => stiffness.allow(cell, change))
     for wish in granted { dough.depth[wish.cell] += wish.change }
-    follow_depth(edit dough.clay, edit owners, dough.depth, wishes.map(wish => wish.cell))
+    follow_depth(edit dough.clay, edit owners, dough.depth, wishes.map(wish => wish.cell), sight)
   }
 
   dough.depth = lump.remeasured(dough.clay.filled, dough.depth)
@@ -101,17 +109,27 @@ fn most_gain(depth: [F64], cell: Cell) -> F64 {
 
 // Moves clay from the cells that are now outside the skin to those that are now inside it, the most
 // urgent first. A cell that's refused, or has no partner, stays as it is.
-fn follow_depth(edit solid: Clay, edit owners: List<Int>, depth: [F64], cells: [Cell]) {
+fn follow_depth(
+  edit solid: Clay,
+  edit owners: List<Int>,
+  depth: [F64],
+  cells: [Cell],
+  sight: Sightline?,
+) {
   proved require is_painting(solid.filled, true, owners)
   claim is_kneaded_from(solid, old solid)
   claim follows(solid.filled, owners, old solid.filled, old owners)
+  claim keeps_clear(solid, old solid, sight)
 
   leaving =
     cells.filter(cell => solid.filled[cell] and depth[cell] < 0.0).sorted_by(cell => depth[cell])
   var arriving = cells
-    .filter(cell => not solid.filled[cell] and depth[cell] > 0.0)
+    .filter(cell => not solid.filled[cell] and depth[cell] > 0.0 and sight?.covers(cell) != true)
     .sorted_by(cell => -depth[cell])
   for from in leaving {
+    invariant keeps_clear(solid, old solid, sight)
+    invariant every cell in arriving { sight?.covers(cell) != true }
+
     if not solid.is_safe(from) { continue }
     for place in 0..arriving.size {
       if pieces.move(edit solid, edit owners, from, arriving[place]) {

@@ -7,6 +7,7 @@ import vectors { vec3 }
 import ../rules/grid { Cell, Point, cell_count, position }
 import ../rules/neighbors
 import ./field
+import ./sightline { Sightline }
 
 // How much deeper a tool would like a cell to be. It's negative to take clay away.
 pub data Wish { cell: Cell, change: F64 }
@@ -33,11 +34,14 @@ const hole_margin = 1.35
 const rigid_within = 1.6
 const soft_beyond = 3.4
 
+// The clay slows this near to a line of sight. No step is longer, so none overshoots.
+const slowing_within = 0.5
+
 // The steps to the cells round a snag, and how free each is.
 const surroundings: List<(Int, F32)> =
   field.falloff(rigid_within, soft_beyond).map(((step, share)) => (step, F32(1.0 - share)))
 
-pub fn Rubber.new(filled: [Bool], depth: [F64], wishes: [Wish]) -> Rubber {
+pub fn Rubber.new(filled: [Bool], depth: [F64], wishes: [Wish], sight: Sightline?) -> Rubber {
   var may_lose = List.filled(cell_count, F32(1.0)), may_gain = List.filled(cell_count, F32(1.0))
   snags = rehearse(filled, depth, wishes, true, narrow_margin)
     + rehearse(filled, depth, wishes, false, narrow_margin)
@@ -49,7 +53,19 @@ pub fn Rubber.new(filled: [Bool], depth: [F64], wishes: [Wish]) -> Rubber {
     }
   }
 
-  Rubber { snags, may_lose, may_gain }
+  var stiffness = Rubber { snags, may_lose, may_gain }
+  if sight is some(line) { stiffness.hold_back_from(line, depth, wishes) }
+  stiffness
+}
+
+// The clay slows as it nears a line of sight, and stops short of it, as if the hole were sealing.
+fn Rubber.hold_back_from(edit self, line: Sightline, depth: [F64], wishes: [Wish]) {
+  for wish in wishes {
+    room = line.clearance(position(wish.cell)) - depth[wish.cell]
+    if room >= slowing_within { continue }
+    @may_gain[wish.cell] = min(@may_gain[wish.cell], F32(max(room, 0.0) / slowing_within))
+    @snags.push(Snag { cell: wish.cell, danger: :seal })
+  }
 }
 
 // The part of a change that the rubber lets through.

@@ -10,10 +10,12 @@ import ../rules/pieces { keeps_pieces }
 import ../shaping/lump { Lump }
 import ../shaping/rubber { Danger, Resistance }
 import ../shaping/shapes { Shape }
+import ../shaping/sightline { Sightline, keeps_clear }
 import ../shaping/tools { Brush, Tool }
 import ./aim
 import ./cut { Cut }
 import ./molding { Molding, Outcome, is_fair }
+import ./peephole
 import ./stroke { Stroke }
 import ./timeline { Timeline }
 
@@ -79,6 +81,11 @@ pub type Bench {
     else => false
   }
 
+  // All through a stroke, no clay has come into the line of sight that it keeps clear.
+  claim if @activity is :stroking(under_way) and @before is some(earlier) {
+    keeps_clear(@dough.clay, earlier.clay, under_way.sight)
+  }
+
   // A cut that has changed no cell has changed nothing, so it can't use up a step of Undo or Redo.
   claim if @activity is :cutting(_) and @before is some(earlier) and earlier.clay == @dough.clay {
     identical(@dough, earlier)
@@ -104,6 +111,7 @@ pub fn Bench.obey(edit self, order: Order) {
   claim if not is_deliberate(order, old @activity) { identical(@dough, old @dough) }
   claim if @is_cutting() { old @is_cutting() or order is :press(:punch | :glue, _, _) }
   claim @cuts_as_told(old self, order)
+  claim @keeps_sight(old self, order)
   claim @keeps_history(old self, order)
   claim @has_true_news(old self)
   claim if order is :release and old @is_cutting() { @news is some(:cut(_)) }
@@ -138,6 +146,9 @@ pub fn Bench.obey(edit self, order: Order) {
 // Lets a sixtieth of a second pass. All kneading happens here.
 pub fn Bench.step(edit self) {
   claim is_kneaded_from(@dough.clay, old @dough.clay) and keeps_pieces(@dough.clay, old @dough.clay)
+
+  // A hole that Swell is held in stays in sight, right to the stroke's last step.
+  claim keeps_clear(@dough.clay, old @dough.clay, old @sight())
 
   // Clay that's made afresh would skip the check of each cell's neighbors.
   claim Clay.new never called
@@ -208,7 +219,8 @@ fn Bench.press(edit self, tool: Tool, radius: F64, spot: Spot) {
   @jelly.poke(landing, axes.toward * -8.0 - axes.up * 4.0)
   @before = @dough
   if tool is :knead(kneader) {
-    @activity = :stroking(Stroke(Brush { tool: kneader, radius }, axes, landing))
+    sight = if kneader == :swell { peephole.line_through(@dough, axes, spot) } else { none }
+    @activity = :stroking(Stroke(Brush { tool: kneader, radius }, axes, landing, sight: sight))
   } else {
     begun = Cut(@dough, axes, landing, radius, tool == :glue)
     @dough = begun.outcome()

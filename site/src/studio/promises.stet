@@ -42,6 +42,21 @@ spec fn Bench.cuts_as_told(self, was: Bench, order: Order) -> Bool {
 
 pub spec fn Bench.is_cutting(self) -> Bool { @activity is :cutting(_) }
 
+spec fn Bench.sight(self) -> Sightline? {
+  if @activity is :stroking(under_way) { under_way.sight } else { none }
+}
+
+// Swell takes its line of sight from the hole that it's pressed in, and no other tool has one.
+// Until the stroke ends, no order changes that line or turns the view.
+spec fn Bench.keeps_sight(self, was: Bench, order: Order) -> Bool {
+  @activity is not :stroking(_)
+    or identical(@camera, was.camera) and identical(@sight(), match order {
+      :press(:knead(:swell), _, spot) => peephole.line_through(was.dough, was.camera.axes(), spot)
+      :press(_, _, _) => none
+      else => was.sight()
+    })
+}
+
 // The first four of these put just the right lump on the bench. Any other order either ends the
 // move, which makes it one step for Undo, or leaves its start as it was.
 spec fn Bench.keeps_history(self, was: Bench, order: Order) -> Bool {

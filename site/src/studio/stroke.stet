@@ -1,4 +1,5 @@
 // One press of a kneading tool, from when the pointer goes down until the clay has followed it.
+import vectors { vec2 }
 import ../picture/camera { Axes, Spot }
 import ../rules/clay { is_kneaded_from }
 import ../rules/grid { Point, room_radius }
@@ -7,26 +8,33 @@ import ../shaping/field { limited }
 import ../shaping/kneading { longest_move }
 import ../shaping/lump { Lump }
 import ../shaping/rubber { Resistance }
+import ../shaping/sightline { Sightline, keeps_clear }
 import ../shaping/tools { Brush, Hand }
 import ./aim
 
 // The hand chases the pointer, and `tension`, from 0 to 1, is how much the clay is holding it back.
-// `steps_left` is set once the pointer has let go.
+// `steps_left` is set once the pointer has let go. `sight` is kept clear for the whole stroke.
 pub type Stroke {
   brush: Brush,
   axes: Axes,
+  pub readonly sight: Sightline?,
   pointer: Spot,
   pub readonly hand: Point,
   tension: F64 = 0.0,
   steps_taken: Int = 0,
   steps_left: Int? = none,
 }
+  claim every method { identical(@sight, old @sight) }
 
 // A quick click or flick goes on for a little after it's let go, so that it leaves a mark.
 const fewest_steps = 10
 const longest_follow_through = 30
 
-pub fn Stroke.new(brush: Brush, axes: Axes, landing: Point) -> Stroke {
+// The lips of a hole that's been squeezed are about this far from its middle, on each side.
+const lip_distance = 2.0
+const sides = [vec2(1.0, 0.0), vec2(0.0, 1.0), vec2(-1.0, 0.0), vec2(0.0, -1.0)]
+
+pub fn Stroke.new(brush: Brush, axes: Axes, landing: Point, sight: Sightline? = none) -> Stroke {
   // A pull takes hold just under the skin.
   hand = if brush.tool == :pull {
     landing - axes.toward * min(0.5 * brush.radius, 1.6)
@@ -34,7 +42,7 @@ pub fn Stroke.new(brush: Brush, axes: Axes, landing: Point) -> Stroke {
     landing
   }
 
-  Stroke { brush, axes, pointer: axes.seen(landing).xy(), hand }
+  Stroke { brush, axes, sight, pointer: axes.seen(landing).xy(), hand }
 }
 
 pub fn Stroke.follow(edit self, pointer: Spot) { @pointer = pointer }
@@ -49,6 +57,7 @@ pub fn Stroke.is_over(self) -> Bool {
 
 pub fn Stroke.step(edit self, edit dough: Lump) -> Resistance? {
   claim is_kneaded_from(dough.clay, old dough.clay) and keeps_pieces(dough.clay, old dough.clay)
+  claim keeps_clear(dough.clay, old dough.clay, @sight)
 
   @steps_taken += 1
   @steps_left = @steps_left.map(left => left - 1)
@@ -60,10 +69,20 @@ pub fn Stroke.step(edit self, edit dough: Lump) -> Resistance? {
   if not @drags() { @hand = @place_on_skin(dough) }
   motion = limited(@goal() - @hand, longest_move * (1.0 - 0.85 * @tension))
   hand = Hand { at: @hand, motion, toward: @axes.toward }
-  felt = kneading.knead(edit dough, (cell, depth) => @brush.wish(hand, cell, depth))
+  felt = kneading.knead(edit dough, (cell, depth) => @brush.wish(hand, cell, depth), sight: @sight)
   @tension += 0.2 * ((felt?.force else 0.0) - @tension)
   @hand += motion * (1.0 - @tension * @tension)
-  felt
+  felt.map(it => Resistance { ..it, at: @mouth_of_hole(dough, it) else it.at })
+}
+
+// The near end of the hole that's kept in sight, if that's what resists. A glow that was further in
+// would hardly show.
+fn Stroke.mouth_of_hole(self, dough: Lump, felt: Resistance) -> Point? {
+  line = try @sight
+  if felt.danger != :seal or line.clearance(felt.at) > lip_distance { return none }
+  middle = @axes.seen(line.through).xy()
+  lips = sides.filter_map(side => aim.skin_under(dough, @axes, middle + side * lip_distance))
+  @axes.point_at(middle, try lips.map(lip => lip.dot(@axes.toward)).max())
 }
 
 // How far the skin should seem to be stretched at the hand, beyond where the cells have got to.
