@@ -1,6 +1,6 @@
 import test_tabs { BrowserTab, css, role, wait }
 
-import ./page_helpers { choose, counts, open_page, point, press, release }
+import ./page_helpers { caption, choose, counts, open_page, point, press, release, shows_gap }
 
 with test_tabs
 
@@ -38,6 +38,20 @@ test "doing what each hint says ticks off the lesson, one line at a time" {
   for (x, y) in [(0.5, 2.0), (0.5, -1.5), (-9.0, -1.5)] { point(tab, x, y) }
   release(tab)
   expect done(tab) == 6 and counts(tab) == "1 1 1" and tab.count(css(".finale")) == 1
+}
+
+test "through the first four lines, the hole is in sight after the Swell and at the end" {
+  set_time_limit(5m)
+  tab = open_page()
+  hold(tab, "Pinch", 6.5, 0.0, 2s)
+  hold(tab, "Swell", 0.0, 0.0, 3s)
+  expect shows_gap(tab, 2.0, 0.0)
+  tab.click("A mug")
+  wait(7500ms)
+  expect caption(tab).starts_with("It's a mug!")
+  tab.click("A ball")
+  wait(8s)
+  expect shows_gap(tab, 0.0, 0.0) and done(tab) == 4
 }
 
 test "what the page runs into while it kneads isn't credited to the student" {

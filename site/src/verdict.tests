@@ -1,7 +1,9 @@
 // What the page says once it has kneaded, for lumps with more or less clay than it starts with.
-import test_tabs { BrowserTab, becomes_true, css }
+import test_tabs { BrowserTab, becomes_true, css, wait }
 
-import ./page_helpers { after_cut, caption, cells, choose, counts, open_page, shows_clay }
+import ./page_helpers {
+  after_cut, caption, cells, choose, counts, open_page, shows_clay, shows_gap,
+}
 
 with test_tabs
 
@@ -86,4 +88,33 @@ test "a lump that only looks like the shape is still told which count is wrong" 
   expect counts(tab) == "1 0 1" and cells(tab) == "2,948"
   expect verdict_on(tab, "A ball")
     == "No kneading can do that. A ball has 0 cavities, and this has 1 cavity. X-ray shows what's inside."
+}
+
+const no_ball = "No kneading can do that. A ball has 0 tunnels, and this has 1 tunnel."
+
+test "a second after the page has failed to make a ball, the background shows through the tunnel" {
+  set_time_limit(3m)
+  shape = each("Doughnut", "Mug")
+  tab = open_page()
+  choose(tab, shape)
+  expect verdict_on(tab, "A ball") == no_ball
+  wait(900ms)
+  expect shows_gap(tab, 0.0, 0.0) and caption(tab) == no_ball
+  expect shows_clay(tab, 4.0, 0.0) and not shows_clay(tab, 9.0, 0.0)
+  choose(tab, "Undo")
+  expect shows_clay(tab, 9.0, 0.0) and tab.is_disabled("Undo") == (shape == "Doughnut")
+}
+
+test "the view stays where an arrow key put it while the page was kneading" {
+  set_time_limit(2m)
+  tab = open_page()
+  choose(tab, "A ball")
+  tab.press("down")
+  wait(4s)
+  expect caption(tab) == no_ball and not shows_gap(tab, 0.0, 0.0)
+
+  // Undoing that key, and the tilt of the first view, brings the tunnel into sight.
+  for key in ["up", "up", "up", "right"] { tab.press(key) }
+  wait(100ms)
+  expect shows_gap(tab, 0.0, 0.0)
 }
