@@ -5,9 +5,10 @@ import vectors { vec2 }
 import ../picture/camera { Spot }
 import ../picture/model { Look }
 import ../shaping/helpers as lumps { keeps_the_rules }
+import ../shaping/likeness { counts_of }
 import ../shaping/shapes { Shape }
 import ../shaping/tools
-import ./bench { Bench }
+import ./bench { Bench, Order }
 import ./helpers { Screen, any_kneader, spot_of, use_anywhere }
 
 fn run(edit work: Bench, steps: Int) {
@@ -72,4 +73,67 @@ test "any hole that Swell is pressed in stays in sight, from any side and at any
   work.obey(:release)
   run(edit work, 10)
   expect Screen(work).gap_in(hole) > narrowest and keeps_the_rules(work.dough, before)
+}
+
+fn knead_to_verdict(edit work: Bench) {
+  while work.report().news is none { work.step() }
+}
+
+test "a lump with one tunnel that fails to become a ball is turned smoothly to show it, in a second" {
+  set_time_limit(10m)
+  var dice = random.new(each(0..10)), work = with_any_hole(edit dice)
+  while work.report().counts != counts_of(:doughnut) { work = with_any_hole(edit dice) }
+  work.obey(:turn(60.0 * dice.float() - 30.0, 4.0 * dice.float() - 2.0))
+  work.obey(:mold_into(:ball))
+  knead_to_verdict(edit work)
+  (judged, verdict) = (copy work.dough, work.report())
+  for _ in 0..60 {
+    before = work.camera.axes()
+    work.step()
+    after = work.camera.axes()
+    expect (after.toward - before.toward).length() < 0.1 and (after.up - before.up).length() < 0.1
+  }
+
+  screen = Screen(work)
+  expect screen.gap_in(screen.holes()) > 1.0
+  expect work.dough == judged and work.report().news == verdict.news
+}
+
+test "once the student has turned the view, pressed a tool or moved on, the page leaves it alone" {
+  set_time_limit(10m)
+  var work = Bench()
+  work.obey(:mold_into(:ball))
+  run(edit work, 100)
+  is_judged = each(false, true)
+  if is_judged {
+    knead_to_verdict(edit work)
+    run(edit work, 10)
+  }
+
+  for order in [
+    Order.turn(0.0, 0.15),
+    :press(:knead(:dent), 3.0, vec2(4.0, 0.0)),
+    :press(:punch, 1.2, vec2(4.0, 0.0)),
+    :press(:knead(:pull), 3.0, vec2(-14.0, 13.0)),
+    :start_with(:mug),
+    :mold_into(:mug),
+    :undo,
+  ] {
+    var tried = copy work
+    tried.obey(order)
+    left_at = tried.camera
+    run(edit tried, 60)
+    expect tried.camera == left_at
+  }
+}
+
+test "no other verdict turns the view" {
+  set_time_limit(5m)
+  (shape, goal) = each((Shape.doughnut, Shape.doughnut), (:pretzel, :ball), (:coconut, :ball))
+  var work = Bench()
+  work.obey(:start_with(shape))
+  work.obey(:mold_into(goal))
+  knead_to_verdict(edit work)
+  run(edit work, 60)
+  expect work.camera == Bench().camera
 }
