@@ -52,6 +52,16 @@ The rule has its limits:
 - The line stays where it is until Swell is let go, even if it's dragged away. The other tools, the page's kneading, and Swell that's pressed on the clay or beside the lump have no such line.
 - Holes are found in the skin, even while the cells are shown.
 
+### When the page turns the view
+
+**When the page has failed to make a ball of a lump with one tunnel, it turns the view to look along that tunnel.** That takes ⅔ of a second from the verdict, and changes no cell. It leaves the view alone if you've turned it, or pressed on the canvas, since asking, and stops if you do that, start again, ask for another shape, undo or redo.
+
+The rule has its limits:
+
+- The page looks from straight in front or behind, whichever is nearer, since its kneading leads the tunnel to run that way. It doesn't search for a view.
+- It only leads the tunnel there in a lump that's one piece with no cavity. In any other, or one that's too thin to knead, the tunnel may stay hidden.
+- With two tunnels or more, or any other goal, the view isn't turned.
+
 ### When a punched tunnel is too small to see
 
 **A tunnel is too small to see if it would be plugged by putting back one layer of the cells that the punch took, going no more than ½ a cell width into the punch's path.** That's a hole in a thin wall that's up to about 2 cell widths across, which is a little narrower than the smallest punch. The punch leaves the wall whole there instead. It also thickens a wall that it would leave as thin as a hair, so that the hole beside it shows as a hole. A cut that needs neither isn't mended at all.
@@ -107,6 +117,7 @@ Every proof is about calls that return, and stops at what's handed to the page's
 **Undo and the other orders**
 
 - Between steps, only the punch, the glue, Undo, Redo, calling off a move and starting again change the clay.
+- The view only turns by itself after the page has been asked for a shape, and never once it's been turned or a tool has been pressed since then. A step that turns it changes no cell.
 - Calling off a move brings back the very lump that it began on, and leaves what there was to undo and redo. If the background is being dragged, only that drag ends.
 - A move or a fresh start that changes the lump is one step, and Undo brings back the lump from before it. A cut that changes no cell leaves the lump just as it was. Undo and Redo cancel each other out, and with no step to take they leave the lump as it is. This rests on extra/undo, and going back all 50 steps in a row is only tested.
 
@@ -136,6 +147,7 @@ Cavities are defined as the regions of air less one for the outside, and tunnels
 - That the glue leaves a hole on each side of a thin bridge, and keeps a pinhole, a bubble or a crack that it doesn't reach.
 - That beyond its rounded lip, which is 1.2 cell widths wide, the punch takes only crumbs that it has cut loose. Beyond its fillet, the glue fills only bubbles, and cells close to the clay when it has something to mend.
 - That the page can knead its way to each shape, with more or less clay, and that its kneading comes to an end.
+- That the page turns the view after just the verdicts above, smoothly, and that the tunnel then shows. It's tried on the doughnut, the mug and random lumps with their counts, from any view.
 - That the check for a shape measures what the rule above says, with those limits. It's tried on small and large shapes, and on spoiled ones such as a dish, or a mug whose tunnel is in its wall.
 - That a late second finger is like lifting the first, with every tool.
 - The pixels, and all of the page's handlers and views, including that they pass on each order, keep the ticks, and show the latest figures and caption.
@@ -150,7 +162,7 @@ To check it all, run `stet prove --thorough` and `stet test --thorough --scripts
 | rules/ | The grid, the check, the counts, the clay and their proofs |
 | shaping/ | Where the skin lies between cells, the moves that each tool proposes, the punch and its mending, the glue and its seams, and the rule for when a lump has a shape |
 | picture/ | Triangles, light and pixels |
-| studio/ | Strokes, the hole that Swell keeps in sight, history and the page's own kneading. `promises.stet` and `timeline.stet` spell out what's claimed of each order. With the folders above, it runs as Wasm |
+| studio/ | Strokes, the hole that Swell keeps in sight, history, and the page's own kneading and turning. `promises.stet` and `timeline.stet` spell out what's claimed of each order. With the folders above, it runs as Wasm |
 | the rest | The page's state and views |
 
 It uses Stet's look, icons, dialog, shortcuts, extra/gestures and extra/undo. It leaves toasts, since the caption has to last just as long as the clay resists; tooltips, since every tool has a label and a hint in the caption; and tabs, since the three looks are settings of one canvas and not separate panels.

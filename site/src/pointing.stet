@@ -60,6 +60,8 @@ pub fn leave() { @place = none }
 action wait_for_second_finger() {
   restart if running
 
+  // This turns nothing, but stops the page from turning the view under the finger meanwhile.
+  session.send(:turn(0.0, 0.0))
   @held_back = []
   await sleep(second_finger_delay)
   stop_waiting()

@@ -158,3 +158,27 @@ test "whatever the tool, a second finger after a quarter of a second is like lif
   expect story_of(tool, is_kneading, time, true) == lifted
   expect lifted[0] != lifted[1] and lifted[1] != lifted[2]
 }
+
+// The reds across the near end of the tunnel, after a finger has landed just before the verdict.
+fn dimple_after_late_touch(has_turned: Bool) -> List<Int> {
+  tab = open_page()
+  tab.set_reduced_motion(true)
+  tab.click("A ball")
+  if has_turned {
+    for key in ["left", "right"] { tab.press(key) }
+  }
+
+  wait(2100ms)
+  expect tab.is_visible("Stop")
+  touch(tab, -14.0, 13.0)
+  wait(1s)
+  expect caption(tab).starts_with("No kneading can do that.")
+  reds = List.filled_by(8, n => color(tab, 1.0, -0.5 * F64(n)).r)
+  tab.close()
+  reds
+}
+
+test "the page doesn't turn the view under a finger that's waiting for a second one" {
+  set_time_limit(3m)
+  expect dimple_after_late_touch(false) == dimple_after_late_touch(true)
+}

@@ -16,6 +16,7 @@ import ./aim
 import ./cut { Cut }
 import ./molding { Molding, Outcome, is_fair }
 import ./peephole
+import ./steering { Steering }
 import ./stroke { Stroke }
 import ./timeline { Timeline }
 
@@ -65,6 +66,7 @@ pub type Bench {
   activity: Activity = :idle,
   before: Lump? = none,
   turning: Spot? = none,
+  steering: Steering = :hands_off,
   news: News? = none,
   history: undo.History<Lump> = undo.History<Lump>.new(max_steps: 50),
 }
@@ -93,6 +95,9 @@ pub type Bench {
 
   // The view is never dragged with a tool in hand, so Escape always calls off a tool's move.
   claim @turning is none or @activity is :idle | :molding(_)
+
+  // The page only turns the view while the clay is at rest.
+  claim @steering is not :turning(_, _) or @activity is :idle
 
   // That's how far back Undo goes.
   claim @history.max_steps == 50
@@ -125,6 +130,10 @@ pub fn Bench.obey(edit self, order: Order) {
   } else {
     @goal() is none or @goal() == old @goal()
   }
+
+  // Once the student has turned the view or pressed a tool, it's theirs until they ask again.
+  claim if order is :turn(_, _) | :press(_, _, _) { @steering is :hands_off }
+  claim if old @steering is :hands_off and order is not :mold_into(_) { @steering is :hands_off }
 
   match order {
     :press(tool, radius, spot) => @press(tool, radius, spot)
@@ -163,6 +172,13 @@ pub fn Bench.step(edit self) {
     @goal() is none and @news == old @news
   }
 
+  // The page leaves the student's view alone, and its own turning changes no cell.
+  claim if old @steering is :hands_off {
+    @steering is :hands_off and identical(@camera, old @camera)
+  }
+
+  claim identical(@camera, old @camera) or identical(@dough, old @dough)
+
   // A move that ends by itself is one step too.
   spec start = old @if_called_off()
   claim identical(
@@ -170,6 +186,7 @@ pub fn Bench.step(edit self) {
     if old @activity is not :idle and @activity is :idle { start.then(@dough) } else { start },
   )
 
+  @camera = @steering.step(@camera)
   var felt: Resistance? = none
   if edit @activity is :stroking(under_way) {
     felt = under_way.step(edit @dough)
@@ -179,8 +196,10 @@ pub fn Bench.step(edit self) {
     felt = under_way.step(edit @dough)
     if under_way.outcome(@dough) is some(outcome) {
       verdict = News.molded(under_way.goal, outcome)
+      hides_tunnel = under_way.goal == :ball and @dough.clay.counts.tunnels == 1
       @finish()
       @news = verdict
+      if hides_tunnel and @steering is :awaiting_verdict { @steering = :turning(@camera, 0) }
       @bounce()
     }
   }
@@ -208,6 +227,7 @@ fn Bench.goal(self) -> Shape? {
 }
 
 fn Bench.press(edit self, tool: Tool, radius: F64, spot: Spot) {
+  @steering = :hands_off
   axes = @camera.axes()
   landing = aim.landing(@dough, axes, spot, radius + landing_margin) else {
     @lift_tool()
@@ -255,6 +275,7 @@ fn Bench.release(edit self) {
 // A tool is aimed by the view that it was pressed in, so turning the view lifts it.
 fn Bench.turn(edit self, yaw: F64, pitch: F64) {
   @lift_tool()
+  @steering = :hands_off
   @camera = @camera.turned(yaw, pitch)
 }
 
@@ -262,6 +283,7 @@ fn Bench.start_with(edit self, shape: Shape) {
   @make_way()
   earlier = replace(edit @dough, Lump.ready_made(shape))
   if earlier != @dough { @history.record(earlier) }
+  @steering = :hands_off
   @camera = Camera {}
   @bounce()
 }
@@ -269,6 +291,7 @@ fn Bench.start_with(edit self, shape: Shape) {
 fn Bench.mold_into(edit self, goal: Shape) {
   @make_way()
   @before = @dough
+  @steering = :awaiting_verdict
   @activity = :molding(Molding(@dough, goal))
 }
 
@@ -280,6 +303,7 @@ fn Bench.travel(edit self, is_backward: Bool) {
   @finish()
   can_move = if is_backward { @history.can_undo() } else { @history.can_redo() }
   if not can_move { return }
+  @steering = :hands_off
   @dismiss_news()
   _ = if is_backward { @history.undo(edit @dough) } else { @history.redo(edit @dough) }
   @bounce()

@@ -38,3 +38,12 @@ test "a bead that the smallest pull draws off the doughnut is seen to hang on to
   expect workshop.advance([:release], 31).counts.pieces == 1
   expect pieces_in(workshop.picture(Frame { width: 524.0, height: 720.0 }, :skin, true).clay) == 1
 }
+
+test "the view that the page turns to shows the tunnel and no specks, even with no quiver" {
+  set_time_limit(2m)
+  var workshop = open()
+  _ = workshop.advance([:mold_into(:ball)], 190)
+  for look in [Look.skin, :cells] {
+    expect holes_in(workshop.picture(Frame { width: 620.0, height: 620.0 }, look, true).clay) == 1
+  }
+}

@@ -1,0 +1,25 @@
+// The page's own turning of the view, to show the tunnel that kept a lump from becoming a ball.
+import math { pi }
+import ../picture/camera { Camera }
+import ../shaping/field { fade }
+import ../shaping/shapes { mix }
+
+// The page may only turn the view if the student has left it alone since asking for a shape.
+pub type Steering = hands_off | awaiting_verdict | turning(from: Camera, steps_done: Int)
+
+const turning_steps = 40
+
+// Exactly head on, rows of pixels would fall on the triangles' sides, and some would be missed.
+const head_on = Camera { yaw: 0.003, pitch: 0.002 }
+
+// Gives the view for the next step.
+pub fn Steering.step(edit self, current: Camera) -> Camera {
+  :turning(from, steps_done) = copy self else return current
+  done = steps_done + 1
+  self = if done < turning_steps { :turning(from, done) } else { :hands_off }
+
+  // The page kneads a tunnel until it runs from front to back, so the nearer end is faced.
+  to = head_on.turned((from.yaw / pi).round() * pi, 0.0)
+  along = 1.0 - fade(F64(done), 0.0, F64(turning_steps))
+  Camera { yaw: mix(from.yaw, to.yaw, along), pitch: mix(from.pitch, to.pitch, along) }
+}
