@@ -5,22 +5,24 @@ A wobbling lump of clay that lets you change anything about its shape, except th
     stet run --watch    # serves it at http://127.0.0.1:8080
     stet release        # writes the site to site/dist
 
-## Open questions
-
-1. **May the page give up on a lump that could be kneaded into the shape?** It says that it's stuck on about 1 in 60 lumps that have the right counts after up to three random cuts. Most are long and curled, as a pretzel is once all its loops are cut. Their ends fold together, so what's left can seem to have handles, with 0 tunnels. Asking again didn't help. The page could draw in the ends first.
-2. **Should the clay be workable without a pointer?** The keyboard can pick a tool, turn the lump and ask the page to knead, but can't press a tool. So it can only tick two of the lesson's six lines. That would take a cursor that the keys move.
-3. **Should more work be kept?** A reload loses the lump and the ticks, with no warning.
-
 ## Using it
 
-- **Knead** with Pull, Push, Dent, Pinch, Swell and Smooth. Where the clay would tear it glows gold and holds, and where it would seal it glows blue.
+- **Knead** with Pull, Push, Dent, Pinch, Swell and Smooth. Where the clay would tear it glows gold and holds, and where it would seal it glows blue. A hole that Swell is held in narrows, but can still be seen through.
 - **Punch** and **Glue** break the rules on purpose, and the page says what changed. They also take away and add clay.
 - **Watch it knead into** a mug, a doughnut or a ball. The page goes by the same rules as you do, and makes the shape as large or as small as the clay allows. If it can't be done, it says whether the counts or the amount of clay are to blame, and if it blames a cavity, it points to the X-ray. Now and then it misses a way that exists, and says that it's stuck.
 - **Cells** shows the grid under the skin. **X-ray** shows the lump's core, which is one loop for both the doughnut and the mug.
 - To turn the lump, drag the background, or use two fingers, the right button or the arrow keys. Keys 1 to 8 pick a tool, and Escape calls off a move.
 - Two fingers that land within ¼ of a second of each other leave no mark. A second finger that lands later ends the move as lifting the first would, so it's kept as one step of Undo, and the two then turn the lump.
 - You can turn the lump while the page is kneading. Pressing a tool on the clay stops the page, and so does a finger, unless a second one follows within ¼ of a second.
-- Undo goes back 50 steps. Nothing is kept after a reload.
+- Undo goes back 50 steps. Redo can't bring back a move that was called off.
+
+## Limits
+
+- The page says that it's stuck on about 1 in 60 lumps that have the right counts after up to three random cuts. Most are long and curled, as a pretzel is once all its loops are cut. Their ends are left folded together, so they can seem to have handles, with 0 tunnels.
+- The tools need a pointer. The keyboard can pick a tool, turn the lump and ask the page to knead, so it can only tick two of the lesson's six lines.
+- A reload starts afresh, and loses the lump and the ticks.
+- The canvas shows 31 cell widths of a room that's 32 wide, so clay at the room's wall can be cropped.
+- Each rule below has its own limits too, among them a large mug's rounded corners, the two slivers that a dab of glue can show, and the tunnels from a punch across a squeezed hole.
 
 ## The rules
 
@@ -83,7 +85,7 @@ The rule has its limits:
 - A hole, a bubble or a crack that was there before stays, however small, unless the glue reaches it. The glue reaches as far as its fillet, which is up to 1.2 widths from its path, and the small bead that it raises round each mend.
 - A slit that runs on for more than 3 widths from the path can't be plugged, and counts as a tunnel.
 - Closing a gap may seal a pocket of air, which is then a cavity, so a lid with only a pinhole in it is airtight. Very rarely it's a mere bubble that's too far from the path to be cleared.
-- The rule goes by size, and not by the view. Until you turn the lump, a real hole may be hidden behind the glue or show as a speck, and glue that's clear of the clay may seem to touch it.
+- The rule goes by size, and not by the view. Until you turn the lump, a real hole may be hidden behind the glue or show as a speck, and glue that's clear of the clay may seem to touch it. A big dab in the doughnut's hole can show two slivers for one tunnel.
 
 ### When a lump has a shape
 
