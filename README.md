@@ -44,7 +44,7 @@ However fine a strand, a thread, a pinhole or a crack is, it's drawn wide enough
 
 ### When a hole stays in sight
 
-A hole, here, is a patch of background with clay all round it in the picture. **When Swell is pressed in a hole, it brings no clay within 1.1 cell widths of the line of sight through that hole's widest part.** The clay closes in round that line, glows blue and says that it won't close. That leaves a gap of nearly 2 widths in the skin, and over 1 between the cells.
+A hole, here, is a patch of background with clay all round it in the picture. **When Swell is pressed in a hole, it fills no cell within 1.1 cell widths of the line of sight through that hole's widest part.** The clay closes in round that line, glows blue and says that it won't close. That leaves a gap of nearly 2 widths in the skin, and over 1 between the cells.
 
 The rule has its limits:
 
@@ -107,7 +107,7 @@ Every proof is about calls that return, and stops at what's handed to the page's
 - A step of kneading, by any tool or by the page, leaves a fresh count of pieces, tunnels, cavities and filled cells just as it was. The heart of that is in `rules/safety.stet`: for every grid, changing a cell that passes the check changes none of the first three.
 - In each step, every piece keeps as much clay as it had.
 - A move is only made from a filled cell to an empty one in the room, when both pass the check, and it changes no other cell. `Clay.move` makes every such move that it's asked for, though kneading never asks for one that would take clay to another piece. A step never gets round the check by making new clay.
-- Swell takes its line of sight when it's pressed, and no other tool has one. Until the stroke ends, the line and the view stay as they are, and no empty cell within 1.1 widths of the line is filled. Finding the hole and its widest part is only tested.
+- Swell takes its line of sight when it's pressed, and no other tool has one. Until the stroke ends, the line and the view stay as they are, and no empty cell within 1.1 widths of the line is filled. Finding the hole and its widest part, and measuring from the line, are only tested.
 - No clay is ever outside the room, whatever made it.
 
 **The punch and the glue**

@@ -172,12 +172,13 @@ pub fn Bench.step(edit self) {
     @goal() is none and @news == old @news
   }
 
-  // The page leaves the student's view alone, and its own turning changes no cell.
+  // The page leaves the student's view alone, and only turns it while the clay is at rest.
   claim if old @steering is :hands_off {
     @steering is :hands_off and identical(@camera, old @camera)
   }
 
-  claim identical(@camera, old @camera) or identical(@dough, old @dough)
+  claim identical(@camera, old @camera)
+    or (old @activity is :idle and identical(@dough, old @dough))
 
   // A move that ends by itself is one step too.
   spec start = old @if_called_off()
