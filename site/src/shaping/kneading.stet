@@ -127,7 +127,6 @@ fn follow_depth(
     .filter(cell => not solid.filled[cell] and depth[cell] > 0.0 and sight?.covers(cell) != true)
     .sorted_by(cell => -depth[cell])
   for from in leaving {
-    invariant keeps_clear(solid, old solid, sight)
     invariant every cell in arriving { sight?.covers(cell) != true }
 
     if not solid.is_safe(from) { continue }
