@@ -1,3 +1,4 @@
+import vectors { vec3 }
 import ../picture/camera { Camera }
 import ../shaping/helpers { made }
 
@@ -24,4 +25,22 @@ test "there's no line on the clay, beside it, in a notch, or far off the page" {
 test "a hole is found in a thin hoop that's as large as the room" {
   hoop = Lump.shaped(point => 0.6 - vec2(point.xy().length() - 15.3, point.z).length())
   expect middle_of(hoop, 14.0, 0.0) is some(middle) and middle.length() < 0.5
+}
+
+test "a hole is found from any side, even if only the finest strand closes it" {
+  set_time_limit(2m)
+
+  // Half a doughnut, with one row of cells from end to end that are all but on the skin.
+  bow = Lump.shaped(point => {
+    string = if point.x.abs() < 7.0 and point.y == 0.0 and point.z == 0.0 { 0.01 } else { -1.0 }
+    max(min(2.0 - vec2(point.xy().length() - 8.0, point.z).length(), 1.5 - point.y), string)
+  })
+
+  expect bow.clay.counts.tunnels == 1
+  for yaw in -8..=8 {
+    for pitch in -8..=8 {
+      axes = Camera { yaw: 0.1 * F64(yaw) + 0.01, pitch: 0.1 * F64(pitch) + 0.01 }.axes()
+      expect line_through(bow, axes, axes.seen(vec3(0.0, -2.5, 0.0)).xy()) is not none
+    }
+  }
 }
