@@ -11,6 +11,9 @@ A wobbling lump of clay that lets you change anything about its shape, except th
 - **Punch** and **Glue** break the rules on purpose, and the page says what changed. They also take away and add clay.
 - **Watch it knead into** a mug, a doughnut or a ball. The page goes by the same rules as you do, and makes the shape as large or as small as the clay allows. If it can't be done, it says whether the counts or the amount of clay are to blame, and if it blames a cavity, it points to the X-ray. Now and then it misses a way that exists, and says that it's stuck.
 - **Cells** shows the grid under the skin. **X-ray** shows the lump's core, which is one loop for both the doughnut and the mug.
+- **Coffee** fills every hollow to the brim, and a gauge counts it. A dent holds coffee, and a hole lets it out. Tools ignore it.
+- **Make your own** starts again with the doughnut and switches Coffee on. The gauge then gives the steps to a mug, which is the lesson's seventh line.
+- **From above** tips the view to look straight down, and **From the side** tips it back to the starting tilt.
 - To turn the lump, drag the background, or use two fingers, the right button or the arrow keys. Keys 1 to 8 pick a tool, and Escape calls off a move.
 - Two fingers that land within ¼ of a second of each other leave no mark. A second finger that lands later ends the move as lifting the first would, so it's kept as one step of Undo, and the two then turn the lump.
 - You can turn the lump while the page is kneading. Pressing a tool on the clay stops the page, and so does a finger, unless a second one follows within ¼ of a second.
@@ -19,7 +22,7 @@ A wobbling lump of clay that lets you change anything about its shape, except th
 ## Limits
 
 - The page says that it's stuck on about 1 in 60 lumps that have the right counts after up to three random cuts. Most are long and curled, as a pretzel is once all its loops are cut. Their ends are left folded together, so they can seem to have handles, with 0 tunnels.
-- The tools need a pointer. The keyboard can pick a tool, turn the lump and ask the page to knead, so it can only tick two of the lesson's six lines.
+- The tools need a pointer. The keyboard can pick a tool, turn the lump and ask the page to knead, so it can only tick two of the lesson's seven lines.
 - A reload starts afresh, and loses the lump and the ticks.
 - The canvas shows 31 cell widths of a room that's 32 wide, so clay at the room's wall can be cropped.
 - Each rule below has its own limits too, among them a large mug's rounded corners, the two slivers that a dab of glue can show, and the tunnels from a punch across a squeezed hole.
@@ -35,12 +38,37 @@ A wobbling lump of clay that lets you change anything about its shape, except th
 7. The skin has just the holes that the cells have.
 8. A hole that Swell is pressed in stays in sight, by the rule below.
 9. A second finger never loses a move that has gone on for more than ¼ of a second.
+10. The gauge gives exactly the cells that hold coffee, by the rule below.
+11. Only a handmade lump that holds 250 cells of coffee or more earns the seventh tick, or is told "You made a mug!"
+12. Coffee changes no cell, count, verdict or step of Undo.
 
 The cells are stacked like oranges, so each shares a face with 14 others, and none meet only at a corner. A cell is safe to fill or empty if the clay among those 14 is one patch, and so is the air. A move lifts one safe cell and puts it down at another, which may be far off, since a dent in one place swells the rest. The clay stays inside an unseen ball 32 cells wide, which is called the room.
 
 The punch and the glue clear away any crumb or bubble of fewer than six cells that they've made or cut into, since it could hardly be seen. They leave one that was there before, or that reaches more than 3 cell widths from their path. So about one punch in 3,000 leaves a fine thread, which counts as a piece.
 
 However fine a strand, a thread, a pinhole or a crack is, it's drawn wide enough to see, at about ⅓ of a cell width. That changes no cell.
+
+### When a cell holds coffee
+
+**An empty cell holds coffee exactly when there's a way from it out of the room, through empty cells that share a face, but every such way goes higher than that cell.** So a cavity holds none. Up is the ready-made mug's up, whatever the view. The coffee is worked out afresh in each frame in which the clay has changed.
+
+The rule has its limits:
+
+- Nothing is poured, so turning the lump spills nothing, and a pocket that opens downward into a full cup is full too.
+- It goes by the cells, which come in layers ½ a width apart. So the gauge jumps as a brim passes a layer, one missing cell can drain a cup, and a crease can hold a few cells.
+- A way ends at its first cell outside the room, and that cell's height counts.
+
+### When a mug is made by hand
+
+A lump is handmade if it came from the ready-made doughnut by the six kneading tools alone. It stops being so once Punch, Glue or the page's kneading has changed a cell, even if the page was stopped early. Undo, Redo and calling off a move bring back a lump as handmade as it was. **The seventh line is ticked when Coffee is on, the clay is at rest, and a handmade lump holds 250 cells or more.** It then stays ticked.
+
+Until then, the advice for a handmade lump is to swell one side into a body, then to look from above, and then to dent the body.
+
+The rule has its limits:
+
+- Any shape will do, however narrow its handle, and all its hollows count together.
+- The clay isn't at rest while a tool is held on it, even if it's held still.
+- A cut that changes no cell leaves the lump handmade. A cell that the page moves and then puts back doesn't.
 
 ### When a hole stays in sight
 
@@ -56,13 +84,20 @@ The rule has its limits:
 
 ### When the page turns the view
 
-**When the page has failed to make a ball of a lump with one tunnel, it turns the view to look along that tunnel.** That takes ⅔ of a second from the verdict, and changes no cell. It leaves the view alone if you've turned it, or pressed on the canvas, since asking, and stops if you do that, start again, ask for another shape, undo or redo.
+**When the page has failed to make a ball of a lump with one tunnel, it turns the view to look along that tunnel.** That takes ⅔ of a second from the verdict, or jumps for someone who has asked for less motion, and changes no cell. It leaves the view alone if you've turned it, or pressed on the canvas, since asking, and stops if you do that, start again, ask for another shape, undo or redo.
 
 The rule has its limits:
 
 - The page looks from straight in front or behind, whichever is nearer, since its kneading leads the tunnel to run that way. It doesn't search for a view.
 - It only leads the tunnel there in a lump that's one piece with no cavity. In any other, or one that's too thin to knead, the tunnel may stay hidden.
 - With two tunnels or more, or any other goal, the view isn't turned.
+
+### When the view is tipped
+
+"From above" and "From the side" count as your own turn, as an arrow key does. So they end a move as letting go would, leave the page kneading, and stop it from turning the view. They only change the tilt. That takes ⅖ of a second, or jumps for someone who has asked for less motion.
+
+- The button reads "From the side" whenever the view is within about 6° of straight down, however it got there.
+- A tool that's pressed while the view is tipping is aimed by the final view, which then shows at once.
 
 ### When a punched tunnel is too small to see
 
