@@ -27,6 +27,9 @@ pub const step_a = (width - 1) / 2 + layer_size
 pub const step_b = (1 - width) / 2 + layer_size
 pub const step_c = (width + 1) / 2 - layer_size
 
+// The step to the neighbor that's straight above.
+pub const step_up = step_a + step_c
+
 // The steps to all 14 neighbors. The last seven are the opposites of the first seven.
 pub const steps: [Int; 14] = [
   step_a,
@@ -62,6 +65,15 @@ pub fn position(cell: Int) -> Point {
     F64(within.floor_div(width) - width / 2) + F64(shift) / 2.0,
     F64(layer - layer_count / 2) / 2.0,
   )
+}
+
+// How high a cell is, in half widths above the middle.
+pub fn height(cell: Int) -> Int {
+  claim -37 <= result <= 37
+
+  shift = cell.floor_div(layer_size).floor_mod(2)
+  within = cell.floor_mod(layer_size) - shift * (width + 1) / 2
+  2 * (within.floor_div(width) - width / 2) + shift
 }
 
 pub fn is_in_room(cell: Int) -> Bool { position(cell).length() < room_radius }

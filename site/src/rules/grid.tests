@@ -1,6 +1,11 @@
 import ./regions
 
 expect position(middle) == vec3(0.0, 0.0, 0.0)
+expect position(middle + step_up) == vec3(0.0, 1.0, 0.0)
+
+test "a cell's height is where it's drawn, in half widths" {
+  for cell in 0..cell_count { expect F64(height(cell)) == 2.0 * position(cell).y }
+}
 
 test "a cell's neighbors are the eight at its corners and the six along the axes" {
   distances = steps.map(step => position(middle + step).length_squared())
