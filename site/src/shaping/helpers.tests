@@ -2,7 +2,7 @@ import ../rules/holes
 import ./lump { Lump }
 import ./shapes { Shape }
 
-pub fn made(shape: Shape) -> Lump { Lump.shaped(point => shape.depth_at(point)) }
+pub fn made(shape: Shape) -> Lump { Lump.ready_made(shape) }
 
 // Pieces, tunnels and cavities, counted afresh.
 pub fn recount(dough: Lump) -> (Int, Int, Int) {

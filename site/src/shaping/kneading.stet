@@ -21,6 +21,7 @@ pub fn knead(
 ) -> Resistance? {
   claim is_kneaded_from(dough.clay, old dough.clay) and keeps_pieces(dough.clay, old dough.clay)
   claim keeps_clear(dough.clay, old dough.clay, sight)
+  claim dough.is_handmade == old dough.is_handmade
 
   found = regions.find(dough.clay.filled, true)
   skins = cells_near_skins(dough.clay.filled, found).map(cells => cells.map(cell => Wish {

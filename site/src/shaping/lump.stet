@@ -15,7 +15,9 @@ const crossing_gap = 0.5
 
 // `depth` is how far each cell is under the skin, and is negative in the air. The cells have the
 // last word: a depth is always brought round to agree with them.
-pub data Lump { clay: Clay, depth: List<F64> }
+//
+// A lump is handmade if it came from the ready-made doughnut by the student's own kneading alone.
+pub data Lump { clay: Clay, depth: List<F64>, is_handmade: Bool = false }
 
 pub fn Lump.shaped(depth_at: fn(Point) -> F64) -> Lump {
   Lump.from_depth(List.filled_by(cell_count, cell => {
@@ -24,7 +26,11 @@ pub fn Lump.shaped(depth_at: fn(Point) -> F64) -> Lump {
   }))
 }
 
-pub fn Lump.ready_made(shape: Shape) -> Lump { Lump.shaped(point => shape.depth_at(point)) }
+pub fn Lump.ready_made(shape: Shape) -> Lump {
+  claim result.is_handmade == (shape == :doughnut)
+
+  Lump { ..Lump.shaped(point => shape.depth_at(point)), is_handmade: shape == :doughnut }
+}
 
 // Makes new clay, which is counted afresh. Kneading never comes this way.
 pub fn Lump.from_depth(depth: [F64]) -> Lump {

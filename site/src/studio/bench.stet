@@ -93,6 +93,11 @@ pub type Bench {
     identical(@dough, earlier)
   }
 
+  // A lump that the punch, the glue or the page has changed isn't handmade.
+  claim if @activity is :cutting(_) | :molding(_) and @before is some(earlier) {
+    not @dough.is_handmade or (earlier.is_handmade and earlier.clay == @dough.clay)
+  }
+
   // The view is never dragged with a tool in hand, so Escape always calls off a tool's move.
   claim @turning is none or @activity is :idle | :molding(_)
 
@@ -158,6 +163,10 @@ pub fn Bench.step(edit self) {
 
   // A hole that Swell is held in stays in sight, right to the stroke's last step.
   claim keeps_clear(@dough.clay, old @dough.clay, old @sight())
+
+  // The student's own kneading leaves a lump as handmade as it was, and the page's doesn't.
+  claim @dough.is_handmade
+    == (old @dough.is_handmade and (old @goal() is none or @dough.clay == old @dough.clay))
 
   // Clay that's made afresh would skip the check of each cell's neighbors.
   claim Clay.new never called

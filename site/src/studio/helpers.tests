@@ -11,6 +11,10 @@ import ./bench { Bench }
 
 pub fn any_kneader(edit dice: random.Rng) -> Tool { :knead(Kneader.all[dice.below(6)]) }
 
+pub fn run(edit work: Bench, steps: Int) {
+  for _ in 0..steps { work.step() }
+}
+
 // Turns the view, presses a tool of any size on the clay, drags it twice, and lets go.
 pub fn use_anywhere(edit work: Bench, tool: Tool, edit dice: random.Rng) {
   work.obey(:turn(6.3 * dice.float(), 2.0 * dice.float() - 1.0))

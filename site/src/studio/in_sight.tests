@@ -9,11 +9,7 @@ import ../shaping/likeness { counts_of }
 import ../shaping/shapes { Shape }
 import ../shaping/tools
 import ./bench { Bench, Order }
-import ./helpers { Screen, any_kneader, spot_of, use_anywhere }
-
-fn run(edit work: Bench, steps: Int) {
-  for _ in 0..steps { work.step() }
-}
+import ./helpers { Screen, any_kneader, run, spot_of, use_anywhere }
 
 fn press_swell(edit work: Bench, size: Int, spot: Spot) {
   work.obey(:press(:knead(:swell), 1.4 + 0.4 * F64(size), spot))

@@ -43,9 +43,12 @@ pub fn Molding.new(dough: Lump, goal: Shape) -> Molding {
 
 pub fn Molding.step(edit self, edit dough: Lump) -> Resistance? {
   claim is_kneaded_from(dough.clay, old dough.clay) and keeps_pieces(dough.clay, old dough.clay)
+  claim dough.is_handmade == (old dough.is_handmade and dough.clay == old dough.clay)
 
   mold = try @molds.pop()
+  earlier = copy dough.clay
   felt = kneading.knead(edit dough, (cell, depth) => mold.wish(@scale, cell, depth))
+  if dough.clay != earlier { dough.is_handmade = false }
 
   // A tunnel that was missed has been squeezed small by now, which makes it easier to find.
   if @outcome(dough) == :stuck and @tries < most_tries {
