@@ -58,7 +58,20 @@ canvas { position: absolute; inset: 0; width: 100%; height: 100%; touch-action: 
   pointer-events: none;
 }
 
-.looks { position: absolute; top: 1.5rem; left: 50%; translate: -50%; flex-wrap: nowrap }
+.controls {
+  position: absolute;
+  inset: 1.5rem 0.25rem auto;
+  display: flex;
+  flex-wrap: wrap;
+  justify-content: center;
+  gap: 0.35rem clamp(0.35rem, 10cqw - 2rem, 1.5rem);
+  pointer-events: none;
+}
+
+.controls > * { pointer-events: auto }
+
+/* This keeps its width when its words change. */
+.controls > button { min-width: 6.5rem }
 
 .caption { position: absolute; inset: auto 1rem 1.1rem; text-align: center; pointer-events: none }
 .caption small { display: block; color: var(--mist) }
@@ -176,7 +189,7 @@ main button[aria-pressed="true"]:not(:disabled), main button[aria-pressed="true"
   .tally dl > :is(div, .cells) { grid-column: auto; flex-direction: column-reverse; padding: 0.35rem 0; border: 0 }
   .tally dd, .tally .cells dd { font-size: 1.3rem }
 
-  .looks { top: 0.6rem }
+  .controls { top: 0.6rem }
   .caption { inset: auto 0.5rem 0.2rem }
   .caption p { font-size: 0.88rem }
 

@@ -26,10 +26,10 @@ pub fn run(element: HTMLCanvasElement) {
   loop {
     steps = steps_due.to_int_clamped(0, most_steps_a_frame)
     steps_due -= steps_due.floor()
-    latest = workshop.advance(@orders, steps)
+    is_still = Window.matches_media("(prefers-reduced-motion: reduce)")
+    latest = workshop.advance(@orders, steps, is_still: is_still)
     if not @orders.is_empty() { @orders.clear() }
     if latest != @report { take_note(latest) }
-    is_still = Window.matches_media("(prefers-reduced-motion: reduce)")
     canvas.draw(pen, workshop.picture(canvas.fit(element), @look, is_still))
 
     now = await Window.next_frame()

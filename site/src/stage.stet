@@ -23,12 +23,23 @@ pub view Stage() {
       on.contextmenu.prevent={}
     ></canvas>
     <Ring/>
-    <Looks/>
+    <div class="controls"><Tilt/><Looks/></div>
     <div class="caption">
       <p role="status" data-danger={@danger?.name}>{words.caption(session.report, toolbox.tool)}</p>
       <small>{words.look_hint(session.look)}</small>
     </div>
   </section>
+}
+
+view Tilt() {
+  live is_from_above = session.report.is_from_above
+
+  <button
+    class="small"
+    on.click={session.send(if @is_from_above { :look_from_the_side } else { :look_from_above })}
+  >
+    if @is_from_above { "From the side" } else { "From above" }
+  </button>
 }
 
 view Looks() {

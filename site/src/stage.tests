@@ -54,6 +54,32 @@ test "dragging the background turns the doughnut edge on" {
   expect shows_clay(tab, 0.0, 0.0) and not shows_clay(tab, 6.5, 0.0)
 }
 
+test "the view tips to look from above and back, and jumps if less motion was asked for" {
+  tab = open_page()
+  is_reduced = each(false, true)
+  tab.set_reduced_motion(is_reduced)
+  choose(tab, "From above")
+  expect shows_clay(tab, 0.0, 7.0) != is_reduced and not tab.is_visible("From above")
+  wait(400ms)
+  expect shows_clay(tab, 0.0, 0.0) and not shows_clay(tab, 0.0, 7.0)
+  choose(tab, "From the side")
+  expect shows_clay(tab, 0.0, 0.0) != is_reduced and not tab.is_visible("From the side")
+  wait(400ms)
+  expect not shows_clay(tab, 0.0, 0.0) and shows_clay(tab, 0.0, 7.0) and tab.is_disabled("Undo")
+}
+
+test "the button for tipping follows the view, however that was turned" {
+  tab = open_page()
+  for _ in 0..8 { tab.press("down") }
+  wait(100ms)
+  expect tab.is_visible("From the side")
+  tab.press("up")
+  wait(100ms)
+  choose(tab, "From above")
+  choose(tab, "Mug")
+  expect tab.is_visible("From above") and not shows_clay(tab, 5.0, 0.5)
+}
+
 test "a touch that's interrupted lets go of the tool, and the next one works" {
   tab = open_page()
   tab.click("Pinch")

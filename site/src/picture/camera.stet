@@ -21,6 +21,9 @@ pub fn Camera.turned(self, yaw: F64, pitch: F64) -> Camera {
   Camera { yaw: @yaw + yaw, pitch: (@pitch + pitch).clamp(-pi / 2.0, pi / 2.0) }
 }
 
+// Whether it looks straight down, or so nearly that it seems to.
+pub fn Camera.is_from_above(self) -> Bool { @pitch > pi / 2.0 - 0.1 }
+
 pub fn Camera.axes(self) -> Axes {
   right = vec3(@yaw.cos(), 0.0, @yaw.sin())
   toward = vec3(-@yaw.sin() * @pitch.cos(), @pitch.sin(), @yaw.cos() * @pitch.cos())

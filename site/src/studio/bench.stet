@@ -1,4 +1,5 @@
 // All that's on the workbench, and what each of the page's orders does to it.
+import math { pi }
 import vectors { vec3 }
 import extra/undo
 import ../picture/camera { Camera, Spot }
@@ -19,6 +20,7 @@ import ./peephole
 import ./steering { Steering }
 import ./stroke { Stroke }
 import ./timeline { Timeline }
+import ./tipping { Tipping }
 
 part promises
 
@@ -28,6 +30,8 @@ pub type Order =
   | release
   | cancel
   | turn(yaw: F64, pitch: F64)
+  | look_from_above
+  | look_from_the_side
   | start_with(Shape)
   | mold_into(Shape)
   | stop
@@ -47,6 +51,7 @@ pub data Report {
   news: News? = none,
   can_undo: Bool = false,
   can_redo: Bool = false,
+  is_from_above: Bool = false,
 }
 
 // What the student's own tool has run into, rather than the page's kneading.
@@ -67,6 +72,7 @@ pub type Bench {
   before: Lump? = none,
   turning: Spot? = none,
   steering: Steering = :hands_off,
+  tipping: Tipping? = none,
   news: News? = none,
   history: undo.History<Lump> = undo.History<Lump>.new(max_steps: 50),
 }
@@ -104,6 +110,9 @@ pub type Bench {
   // The page only turns the view while the clay is at rest.
   claim @steering is not :turning(_, _) or @activity is :idle
 
+  // A tool is aimed by the very view that's shown.
+  claim @tipping is none or @activity is :idle | :molding(_)
+
   // That's how far back Undo goes.
   claim @history.max_steps == 50
 
@@ -137,7 +146,7 @@ pub fn Bench.obey(edit self, order: Order) {
   }
 
   // Once the student has turned the view or pressed a tool, it's theirs until they ask again.
-  claim if order is :turn(_, _) | :press(_, _, _) { @steering is :hands_off }
+  claim if order is :turn(_, _) | :look_from_above | :look_from_the_side | :press(_, _, _) { @steering is :hands_off }
   claim if old @steering is :hands_off and order is not :mold_into(_) { @steering is :hands_off }
 
   match order {
@@ -153,12 +162,15 @@ pub fn Bench.obey(edit self, order: Order) {
     :dismiss_news => @dismiss_news()
     :undo | :redo => @travel(order == :undo)
     :turn(yaw, pitch) => @turn(yaw, pitch)
+    :look_from_above => @tip_to(pi / 2.0)
+    :look_from_the_side => @tip_to(Camera {}.pitch)
     :start_with(shape) => @start_with(shape)
   }
 }
 
-// Lets a sixtieth of a second pass. All kneading happens here.
-pub fn Bench.step(edit self) {
+// Lets a sixtieth of a second pass. All kneading happens here. `is_still` is for someone who has
+// asked for less motion.
+pub fn Bench.step(edit self, is_still: Bool = false) {
   claim is_kneaded_from(@dough.clay, old @dough.clay) and keeps_pieces(@dough.clay, old @dough.clay)
 
   // A hole that Swell is held in stays in sight, right to the stroke's last step.
@@ -196,7 +208,8 @@ pub fn Bench.step(edit self) {
     if old @activity is not :idle and @activity is :idle { start.then(@dough) } else { start },
   )
 
-  @camera = @steering.step(@camera)
+  @camera = @steering.step(@camera, is_still)
+  @tipping = if is_still { none } else { @tipping?.next() }
   var felt: Resistance? = none
   if edit @activity is :stroking(under_way) {
     felt = under_way.step(edit @dough)
@@ -229,8 +242,12 @@ pub fn Bench.report(self) -> Report {
     news: @news,
     can_undo: @history.can_undo() or @before is not none,
     can_redo: @history.can_redo() and @before is none,
+    is_from_above: @camera.is_from_above(),
   }
 }
+
+// The view to draw, which trails the camera while it's being tipped.
+pub fn Bench.shown_camera(self) -> Camera { @tipping?.shown(@camera) else @camera }
 
 fn Bench.goal(self) -> Shape? {
   if @activity is :molding(under_way) { under_way.goal } else { none }
@@ -246,6 +263,7 @@ fn Bench.press(edit self, tool: Tool, radius: F64, spot: Spot) {
   }
 
   @make_way()
+  @tipping = none
   @jelly.poke(landing, axes.toward * -8.0 - axes.up * 4.0)
   @before = @dough
   if tool is :knead(kneader) {
@@ -289,12 +307,20 @@ fn Bench.turn(edit self, yaw: F64, pitch: F64) {
   @camera = @camera.turned(yaw, pitch)
 }
 
+fn Bench.tip_to(edit self, pitch: F64) {
+  @lift_tool()
+  @steering = :hands_off
+  @tipping = Tipping(@shown_camera().pitch - pitch)
+  @camera = Camera { ..@camera, pitch }
+}
+
 fn Bench.start_with(edit self, shape: Shape) {
   @make_way()
   earlier = replace(edit @dough, Lump.ready_made(shape))
   if earlier != @dough { @history.record(earlier) }
   @steering = :hands_off
   @camera = Camera {}
+  @tipping = none
   @bounce()
 }
 

@@ -11,6 +11,7 @@ type Gesture =
   | press(Tool, u8, i8, i8)
   | drag(i8, i8)
   | turn(i8, i8)
+  | tip(is_down: Bool)
   | release
   | cancel
   | undo
@@ -24,6 +25,7 @@ fn Gesture.order(self) -> Order {
     :press(tool, size, x, y) => :press(tool, 1.0 + F64(size % 5), vec2(F64(x % 14), F64(y % 14)))
     :drag(x, y) => :drag(vec2(F64(x), F64(y)))
     :turn(yaw, pitch) => :turn(F64(yaw), F64(pitch) / 10.0)
+    :tip(is_down) => if is_down { :look_from_above } else { :look_from_the_side }
     :start_with(shape) => :start_with(shape)
     :mold_into(shape) => :mold_into(shape)
     :release => :release

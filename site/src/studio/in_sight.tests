@@ -108,6 +108,8 @@ test "once the student has turned the view, pressed a tool or moved on, the page
 
   for order in [
     Order.turn(0.0, 0.15),
+    :look_from_above,
+    :look_from_the_side,
     :press(:knead(:dent), 3.0, vec2(4.0, 0.0)),
     :press(:punch, 1.2, vec2(4.0, 0.0)),
     :press(:knead(:pull), 3.0, vec2(-14.0, 13.0)),
@@ -121,6 +123,17 @@ test "once the student has turned the view, pressed a tool or moved on, the page
     run(edit tried, 60)
     expect tried.camera == left_at
   }
+}
+
+test "for someone who has asked for less motion, the view jumps to where it would have turned" {
+  set_time_limit(2m)
+  var work = Bench()
+  work.obey(:mold_into(:ball))
+  knead_to_verdict(edit work)
+  var still = copy work
+  still.step(is_still: true)
+  run(edit work, 60)
+  expect still.camera == work.camera and still.camera != Bench().camera
 }
 
 test "no other verdict turns the view" {

@@ -12,10 +12,10 @@ const turning_steps = 40
 // Exactly head on, rows of pixels would fall on the triangles' sides, and some would be missed.
 const head_on = Camera { yaw: 0.003, pitch: 0.002 }
 
-// Gives the view for the next step.
-pub fn Steering.step(edit self, current: Camera) -> Camera {
+// Gives the view for the next step. It jumps for someone who has asked for less motion.
+pub fn Steering.step(edit self, current: Camera, is_still: Bool) -> Camera {
   :turning(from, steps_done) = copy self else return current
-  done = steps_done + 1
+  done = if is_still { turning_steps } else { steps_done + 1 }
   self = if done < turning_steps { :turning(from, done) } else { :hands_off }
 
   // The page kneads a tunnel until it runs from front to back, so the nearer end is faced.

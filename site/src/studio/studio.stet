@@ -13,7 +13,7 @@ export fn open() -> Studio {
   Studio { model: Model(fresh.dough, :skin), bench: fresh }
 }
 
-export fn Studio.advance(edit self, orders: [Order], steps: Int) -> Report {
+export fn Studio.advance(edit self, orders: [Order], steps: Int, is_still: Bool = false) -> Report {
   claim result == @bench.report() and result.is_true_of(@bench.dough.clay)
 
   // The figures only change if the student breaks the rules on purpose.
@@ -34,7 +34,7 @@ export fn Studio.advance(edit self, orders: [Order], steps: Int) -> Report {
     @bench.obey(order)
   }
 
-  for _ in 0..steps { @bench.step() }
+  for _ in 0..steps { @bench.step(is_still: is_still) }
   @bench.report()
 }
 
@@ -51,5 +51,5 @@ export fn Studio.picture(edit self, frame: Frame, look: Look, is_still: Bool) ->
 
   if not @model.shows(@bench.dough, look) { @model = Model(@bench.dough, look) }
   jelly = if is_still { none } else { some(@bench.jelly) }
-  @model.picture(Viewing { frame, axes: @bench.camera.axes(), jelly, glow: @bench.glow })
+  @model.picture(Viewing { frame, axes: @bench.shown_camera().axes(), jelly, glow: @bench.glow })
 }
