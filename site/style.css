@@ -11,6 +11,7 @@
   --clay: #ffab80;
   --gold: #ffd866;
   --ice: #7fe3f0;
+  --crema: #d9a566;
   --line: rgb(190 220 240 / 0.14);
 }
 
@@ -20,6 +21,7 @@ main {
   display: grid;
   grid-template:
     "title stage tally" auto
+    "tools stage gauge" auto
     "tools stage lesson" minmax(0, 1fr) / 16.5rem minmax(0, 1fr) 19.5rem;
   height: 100dvh;
   color: var(--cream);
@@ -72,6 +74,7 @@ canvas { position: absolute; inset: 0; width: 100%; height: 100%; touch-action: 
 
 /* This keeps its width when its words change. */
 .controls > button { min-width: 6.5rem }
+.controls > label { display: flex; align-items: center; gap: 0.35rem; font-size: 0.82rem }
 
 .caption { position: absolute; inset: auto 1rem 1.1rem; text-align: center; pointer-events: none }
 .caption small { display: block; color: var(--mist) }
@@ -143,6 +146,19 @@ main button[aria-pressed="true"]:not(:disabled), main button[aria-pressed="true"
   .tally dd { animation: none }
 }
 
+/* The gauge */
+
+.gauge {
+  grid-area: gauge;
+  margin: 0.7rem 1.5rem 0 0.5rem;
+  padding: 0.55rem 0.8rem;
+  border: 1px solid rgb(217 165 102 / 0.4);
+  border-radius: var(--radius);
+  background: #231a16;
+}
+
+.gauge > h2 { margin: 0; color: var(--crema); font-size: 1rem; font-variant-numeric: tabular-nums; letter-spacing: 0; text-transform: none }
+
 /* The lesson */
 
 .lesson {
@@ -175,7 +191,7 @@ main button[aria-pressed="true"]:not(:disabled), main button[aria-pressed="true"
 
 @media (max-width: 60rem) {
   main {
-    grid-template: "title" "tally" "stage" min(118vw, max(60svh, 20rem)) "tools" "lesson" / minmax(0, 1fr);
+    grid-template: "title" "tally" "stage" min(118vw, max(60svh, 20rem)) "gauge" "tools" "lesson" / minmax(0, 1fr);
     height: auto;
     background: linear-gradient(var(--night), #244252 32%, var(--night) 70%);
   }
@@ -192,6 +208,9 @@ main button[aria-pressed="true"]:not(:disabled), main button[aria-pressed="true"
   .controls { top: 0.6rem }
   .caption { inset: auto 0.5rem 0.2rem }
   .caption p { font-size: 0.88rem }
+
+  /* Being under the stage, it never moves the clay. In a short window it sticks to the bottom. */
+  .gauge { position: sticky; bottom: 0; margin: 0.2rem 1rem 0 }
 
   .toolbox { grid-template-columns: repeat(4, 1fr); align-items: end; gap: 0.7rem 0.5rem; padding: 0.7rem 1rem 0 }
   .toolbox > :first-child { grid-column: span 3 }

@@ -1,6 +1,6 @@
 import site
 import ./keys
-import ./ledger { Goals, Starters, Tally }
+import ./ledger { CoffeeGauge, Goals, Starters, Tally }
 import ./lesson { Challenges, Explanation }
 import ./stage { Stage }
 import ./toolbox { Toolbox }
@@ -16,6 +16,7 @@ view Page() {
     <Toolbox/>
     <Stage/>
     <Tally/>
+    <CoffeeGauge/>
     <aside class="lesson"><Goals/><Challenges/><Starters/><Explanation/></aside>
   </main>
 }

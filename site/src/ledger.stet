@@ -1,6 +1,7 @@
 // The panels that keep count, and offer shapes to knead toward or to start from.
 import ./session
 import ./shaping/shapes { Shape }
+import ./words
 
 pub view Tally() {
   live counts = session.report.counts
@@ -19,6 +20,14 @@ pub view Tally() {
 // The key makes a new element for each new number, which flashes as it appears.
 view Figure(label: Str, number: Int) {
   <div><dt>{label}</dt><dd key={number}>{number}</dd></div>
+}
+
+pub view CoffeeGauge() {
+  reading = session.gauge else return
+
+  <section class="gauge" aria-label="Gauge">
+    <h2>{words.amount(reading.cells)}</h2>
+  </section>
 }
 
 pub view Goals() {

@@ -1,17 +1,10 @@
 import test_tabs { BrowserTab, css, role, wait }
 
-import ./page_helpers { caption, choose, counts, open_page, point, press, release, shows_gap }
+import ./page_helpers { caption, choose, counts, hold, open_page, point, press, release, shows_gap }
 
 with test_tabs
 
 fn done(tab: BrowserTab) -> Int { tab.count(css(".challenges .done")) }
-
-fn hold(tab: BrowserTab, tool: Str, x: F64, y: F64, time: Duration) {
-  tab.click(tool)
-  press(tab, x, y)
-  wait(time)
-  release(tab)
-}
 
 test "doing what each hint says ticks off the lesson, one line at a time" {
   set_time_limit(5m)

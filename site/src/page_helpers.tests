@@ -51,6 +51,28 @@ pub fn release(tab: BrowserTab) {
   wait(600ms)
 }
 
+pub fn hold(tab: BrowserTab, tool: Str, x: F64, y: F64, time: Duration) {
+  tab.click(tool)
+  press(tab, x, y)
+  wait(time)
+  release(tab)
+}
+
+// A fresh page, with Coffee switched on.
+pub fn with_coffee(shape: Str) -> BrowserTab {
+  tab = open_page()
+  tab.click("Coffee")
+  choose(tab, shape)
+  tab
+}
+
+pub fn gauge(tab: BrowserTab) -> Text { tab.texts(css(".gauge h2"))[0] }
+
+pub fn look_from_above(tab: BrowserTab) {
+  tab.click("From above")
+  wait(500ms)
+}
+
 // Opens a fresh page, and drags the punch or the glue through one of the ready-made shapes.
 pub fn after_cut(shape: Str, tool: Str, size: Int, path: [(F64, F64)]) -> BrowserTab {
   tab = open_page()

@@ -6,6 +6,7 @@ import ./challenges { Challenge }
 import ./picture/model { Look }
 import ./rules/holes { Counts }
 import ./studio/bench { Order, Report }
+import ./studio/gauge { Gauge }
 import ./studio/studio
 
 // A slow machine kneads more slowly, rather than falling further behind at each frame.
@@ -15,10 +16,16 @@ var orders: List<Order> = []
 pub var achieved = Set<Challenge>()
 pub var look = Look.skin
 pub var report = Report { counts: Counts { pieces: 0, tunnels: 0, cavities: 0 }, size: 0 }
+pub var is_coffee_on = false
+
+// It's none while Coffee is off.
+pub var gauge: Gauge? = none
 
 pub fn send(order: Order) { @orders.push(order) }
 
 pub fn show(chosen: Look) { @look = chosen }
+
+pub fn switch_coffee(is_on: Bool) { @is_coffee_on = is_on }
 
 pub fn run(element: HTMLCanvasElement) {
   pen = element.get_context("2d") else return
@@ -29,7 +36,8 @@ pub fn run(element: HTMLCanvasElement) {
     is_still = Window.matches_media("(prefers-reduced-motion: reduce)")
     latest = workshop.advance(@orders, steps, is_still: is_still)
     if not @orders.is_empty() { @orders.clear() }
-    if latest != @report { take_note(latest) }
+    reading = if @is_coffee_on { some(workshop.gauge()) } else { none }
+    if latest != @report or reading != @gauge { take_note(latest, reading) }
     canvas.draw(pen, workshop.picture(canvas.fit(element), @look, is_still))
 
     now = await Window.next_frame()
@@ -38,7 +46,8 @@ pub fn run(element: HTMLCanvasElement) {
   }
 }
 
-fn take_note(latest: Report) {
+fn take_note(latest: Report, reading: Gauge?) {
   @report = latest
+  @gauge = reading
   challenges.tick_off(edit @achieved, latest)
 }

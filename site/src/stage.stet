@@ -23,7 +23,7 @@ pub view Stage() {
       on.contextmenu.prevent={}
     ></canvas>
     <Ring/>
-    <div class="controls"><Tilt/><Looks/></div>
+    <div class="controls"><Tilt/><Looks/><CoffeeSwitch/></div>
     <div class="caption">
       <p role="status" data-danger={@danger?.name}>{words.caption(session.report, toolbox.tool)}</p>
       <small>{words.look_hint(session.look)}</small>
@@ -50,6 +50,13 @@ view Looks() {
       </button>
     }
   </div>
+}
+
+view CoffeeSwitch() {
+  <label>
+    <input type="checkbox" role="switch" checked={session.is_coffee_on} on.change={session.switch_coffee(checked)}/>
+    "Coffee"
+  </label>
 }
 
 view Ring() {

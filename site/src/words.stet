@@ -127,6 +127,8 @@ fn tell(news: News, counts: Counts) -> Text {
   }
 }
 
+pub fn amount(cells: Int) -> Text { "{cells.with_noun("cell", "cells")} of coffee" }
+
 pub fn describe(counts: Counts) -> Text { listed(phrases(counts)) }
 
 // Describes only those counts that differ from another shape's.

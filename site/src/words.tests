@@ -13,6 +13,9 @@ expect said(:molded(:doughnut, :too_much_clay))
 expect said(:cut(Counts { ..ring, cavities: 1 }))
   .ends_with("It had 1 cavity, and now it has 0 cavities.")
 
+expect [0, 1, 1250].map(cells => amount(cells))
+  == ["0 cells of coffee", "1 cell of coffee", "1,250 cells of coffee"]
+
 test "a caption names each count that differs, and only those, with the right number for each" {
   before = Counts { pieces: 2, tunnels: 3, cavities: 4 }
   expect said(:cut(before))

@@ -3,14 +3,17 @@
 import ../picture/camera { Frame }
 import ../picture/model { Look, Model, Picture, Viewing }
 import ../rules/clay { is_kneaded_from }
+import ../rules/coffee { Coffee, cells_of_coffee }
 import ./bench { Bench, Order, Report }
+import ./gauge { Gauge }
 
-pub unique type Studio { bench: Bench, model: Model }
+// The coffee is kept apart from the bench, so it can't change a cell, a verdict or a step of Undo.
+pub unique type Studio { bench: Bench, model: Model, coffee: Coffee }
   claim every method except [advance] { identical(@bench, old @bench) }
 
 export fn open() -> Studio {
   fresh = Bench()
-  Studio { model: Model(fresh.dough, :skin), bench: fresh }
+  Studio { model: Model(fresh.dough, :skin), coffee: Coffee(fresh.dough.clay), bench: fresh }
 }
 
 export fn Studio.advance(edit self, orders: [Order], steps: Int, is_still: Bool = false) -> Report {
@@ -40,6 +43,17 @@ export fn Studio.advance(edit self, orders: [Order], steps: Int, is_still: Bool 
 
 spec fn breaks_the_rules(order: Order) -> Bool {
   order is :press(:punch | :glue, _, _) | :start_with(_) | :undo | :redo
+}
+
+export fn Studio.gauge(edit self) -> Gauge {
+  claim result.cells == cells_of_coffee(@bench.dough.clay.filled)
+
+  @refill()
+  Gauge { cells: @coffee.cells.size }
+}
+
+fn Studio.refill(edit self) {
+  if @coffee.solid != @bench.dough.clay { @coffee = Coffee(@bench.dough.clay) }
 }
 
 export fn Studio.picture(edit self, frame: Frame, look: Look, is_still: Bool) -> Picture {

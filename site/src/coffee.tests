@@ -1,0 +1,76 @@
+// The Coffee switch, and what the gauge counts.
+import test_tabs { BrowserTab, css, wait }
+
+import ./page_helpers {
+  caption, cells, choose, counts, gauge, hold, look_from_above, open_page, point, press, release,
+  shows_clay, with_coffee,
+}
+
+with test_tabs
+
+test "Coffee is off at first, and the gauge only shows while it's on" {
+  tab = open_page()
+  expect not tab.is_checked("Coffee") and tab.count(css(".gauge")) == 0
+  choose(tab, "Coffee")
+  expect tab.is_checked("Coffee") and gauge(tab) == "0 cells of coffee"
+  expect not tab.has_text(css(".tally"), "coffee")
+  choose(tab, "Coffee")
+  expect tab.count(css(".gauge")) == 0
+}
+
+test "only the mug holds coffee, whichever way it's seen" {
+  tab = with_coffee("Doughnut")
+  for shape in ["Ball", "Pretzel", "Coconut"] {
+    choose(tab, shape)
+    expect gauge(tab) == "0 cells of coffee"
+  }
+
+  choose(tab, "Mug")
+  expect gauge(tab) == "1,250 cells of coffee" and counts(tab) == "1 1 0" and cells(tab) == "2,984"
+  for _ in 0..14 { tab.press("up") }
+  wait(100ms)
+  expect gauge(tab) == "1,250 cells of coffee" and not shows_clay(tab, -4.0, 6.5)
+}
+
+test "a punched mug drains down to the hole, and Undo fills it again" {
+  set_time_limit(2m)
+  tab = with_coffee("Mug")
+  for (size, x, y, is_from_above, after, held) in [
+    ("1", -4.0, 4.0, false, "1 2 0", "535"),
+    ("1", -4.0, 0.0, false, "1 3 0", "109"),
+    ("4", 9.3, 0.0, false, "1 0 0", "1,250"),
+    ("4", -4.0, -1.0, true, "1 2 0", "0"),
+  ] {
+    if is_from_above { look_from_above(tab) }
+    tab.type("Tool size", size)
+    hold(tab, "Punch", x, y, 0s)
+    expect counts(tab) == after and gauge(tab) == "{held} cells of coffee"
+    choose(tab, "Undo")
+    expect gauge(tab) == "1,250 cells of coffee"
+  }
+}
+
+fn lidded_mug() -> BrowserTab {
+  tab = with_coffee("Mug")
+  look_from_above(tab)
+  tab.type("Tool size", "9")
+  tab.click("Glue")
+  press(tab, -9.0, 2.0)
+  for (x, y) in [(0.5, 2.0), (0.5, -1.5), (-9.0, -1.5)] { point(tab, x, y) }
+  release(tab)
+  tab
+}
+
+test "a mug with a lid on holds coffee only in the lid's creases" {
+  set_time_limit(2m)
+  tab = lidded_mug()
+  expect counts(tab) == "1 1 1" and (gauge(tab).cut(' ').0.to_int() else 999) < 30
+}
+
+test "the keys still work while the switch has the focus" {
+  tab = with_coffee("Mug")
+  tab.press_in("Coffee", "3")
+  tab.press_in("Coffee", "ctrl+z")
+  wait(100ms)
+  expect caption(tab) == "Press and hold, to sink a hollow." and cells(tab) == "2,992"
+}

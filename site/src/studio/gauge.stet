@@ -1,0 +1,3 @@
+// What the page shows while Coffee is on.
+
+pub data Gauge { cells: Int }
