@@ -2,8 +2,8 @@
 import test_tabs { BrowserTab, css, wait }
 
 import ./page_helpers {
-  caption, cells, choose, counts, gauge, hold, look_from_above, open_page, point, press, release,
-  shows_clay, with_coffee,
+  caption, cells, choose, color, counts, gauge, hold, look_from_above, open_page, point, press,
+  release, shows_clay, with_coffee,
 }
 
 with test_tabs
@@ -30,6 +30,22 @@ test "only the mug holds coffee, whichever way it's seen" {
   for _ in 0..14 { tab.press("up") }
   wait(100ms)
   expect gauge(tab) == "1,250 cells of coffee" and not shows_clay(tab, -4.0, 6.5)
+}
+
+fn shows_coffee(tab: BrowserTab, x: F64, y: F64) -> Bool {
+  seen = color(tab, x, y)
+  seen.a == 255 and seen.r < 100 and seen.r > seen.g > seen.b + 8
+}
+
+test "the mug's coffee shows at the brim in every look, and through the wall only in X-ray" {
+  look = each("Skin", "Cells", "X-ray")
+  tab = with_coffee("Mug")
+  choose(tab, look)
+  wait(600ms)
+  expect shows_coffee(tab, -4.0, 6.3) and not shows_clay(tab, 5.0, 0.5)
+  expect shows_coffee(tab, -4.0, 0.0) == (look == "X-ray")
+  choose(tab, "Coffee")
+  expect not shows_coffee(tab, -4.0, 6.3) and not shows_coffee(tab, -4.0, 0.0)
 }
 
 test "a punched mug drains down to the hole, and Undo fills it again" {
@@ -65,6 +81,12 @@ test "a mug with a lid on holds coffee only in the lid's creases" {
   set_time_limit(2m)
   tab = lidded_mug()
   expect counts(tab) == "1 1 1" and (gauge(tab).cut(' ').0.to_int() else 999) < 30
+  choose(tab, "From the side")
+  choose(tab, "X-ray")
+  wait(400ms)
+  expect not shows_coffee(tab, -4.0, 0.0)
+  choose(tab, "Undo")
+  expect shows_coffee(tab, -4.0, 0.0)
 }
 
 test "the keys still work while the switch has the focus" {

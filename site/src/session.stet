@@ -38,7 +38,10 @@ pub fn run(element: HTMLCanvasElement) {
     if not @orders.is_empty() { @orders.clear() }
     reading = if @is_coffee_on { some(workshop.gauge()) } else { none }
     if latest != @report or reading != @gauge { take_note(latest, reading) }
-    canvas.draw(pen, workshop.picture(canvas.fit(element), @look, is_still))
+    canvas.draw(
+      pen,
+      workshop.picture(canvas.fit(element), @look, is_still, has_coffee: @is_coffee_on),
+    )
 
     now = await Window.next_frame()
     steps_due += (now - last_frame) / 1000.0 / bench.seconds_per_step

@@ -54,7 +54,12 @@ view Looks() {
 
 view CoffeeSwitch() {
   <label>
-    <input type="checkbox" role="switch" checked={session.is_coffee_on} on.change={session.switch_coffee(checked)}/>
+    <input
+      type="checkbox"
+      role="switch"
+      checked={session.is_coffee_on}
+      on.change={session.switch_coffee(checked)}
+    />
     "Coffee"
   </label>
 }

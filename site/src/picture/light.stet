@@ -10,6 +10,8 @@ const lit_clay = vec3(1.0, 0.7, 0.5)
 const plain_clay = vec3(0.89, 0.44, 0.32)
 const shaded_clay = vec3(0.33, 0.11, 0.17)
 const rim_light = vec3(0.2, 0.33, 0.42)
+const black_coffee = vec3(0.2, 0.105, 0.05)
+const crema = vec3(0.66, 0.4, 0.19)
 
 // These point toward the main lamp and its highlight, as the camera sees them.
 const lamp = vec3(-0.5, 0.68, 0.54)
@@ -54,6 +56,13 @@ pub fn solid(vertex: Vertex, axes: Axes, crowded: [F64]) -> Color {
   sheen = max(normal.dot(highlight), 0.0).powi(40) * 0.2 * sunshine
   rim = (1.0 - normal.z.abs()).powi(2) * max(0.3 + 0.7 * normal.x, 0.0) * openness
   body + vec3(sheen, sheen, sheen * 1.2) + rim_light * rim
+}
+
+// Coffee is dark, with a ring of foam where its top meets the clay. `depth` is the clay's.
+pub fn coffee(vertex: Vertex, axes: Axes, depth: [F64]) -> Color {
+  foam = fade(-field.sample(depth, vertex.at), -0.3, 1.0) * max(vertex.normal.y, 0.0)
+  facing = max(axes.seen(vertex.normal).dot(lamp), 0.0)
+  (black_coffee * (1.0 + 0.6 * facing)).mix(crema, 0.8 * foam)
 }
 
 // Glass shows most where it's seen edge on.

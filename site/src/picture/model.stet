@@ -2,10 +2,12 @@
 // is turned, so it's kept until the clay changes.
 import vectors { Vec2 }
 
+import ../rules/coffee { Coffee }
 import ../rules/grid { Point }
 import ../shaping/core { Core }
 import ../shaping/lump { Lump }
 import ./camera { Axes, Frame }
+import ./drink
 import ./facets
 import ./glow { Glow }
 import ./jelly { Jelly }
@@ -30,19 +32,32 @@ pub data Viewing { frame: Frame, axes: Axes, jelly: Jelly?, glow: Glow }
 pub type Model {
   pub readonly look: Look,
   pub readonly dough: Lump,
+  pub readonly has_coffee: Bool,
   mesh: Mesh,
+  coffee_mesh: Mesh,
   crowding: List<F64>,
   wiring: Core,
 }
   claim identical(@mesh, mesh_of(@dough, @look))
 
-pub fn Model.new(dough: Lump, look: Look) -> Model {
+// This is nearer than any clay.
+const in_front = 100.0
+
+pub fn Model.new(dough: Lump, look: Look, held: read Coffee? = none) -> Model {
+  proved require if held is some(it) { it.solid == dough.clay }
+
   var wiring = if look == :x_ray { core.of(dough) } else { Core {} }
   wiring.tighten(4, _ => true)
   Model {
     look,
     dough,
+    has_coffee: held is not none,
     mesh: mesh_of(dough, look),
+    coffee_mesh: held.map(it => if look == :x_ray {
+      drink.whole(it, dough.depth)
+    } else {
+      drink.top(it)
+    }) else Mesh {},
     crowding: light.crowding(dough.clay.filled),
     wiring,
   }
@@ -52,7 +67,9 @@ fn mesh_of(dough: Lump, look: Look) -> Mesh {
   if look == :cells { facets.of(dough.clay.filled) } else { skin.of(dough) }
 }
 
-pub fn Model.shows(self, dough: Lump, look: Look) -> Bool { @look == look and @dough == dough }
+pub fn Model.shows(self, dough: Lump, look: Look, has_coffee: Bool) -> Bool {
+  @look == look and @has_coffee == has_coffee and @dough == dough
+}
 
 pub fn Model.picture(self, viewing: Viewing) -> Picture {
   corners = @mesh.vertices.map(vertex => {
@@ -69,7 +86,23 @@ pub fn Model.picture(self, viewing: Viewing) -> Picture {
     }
   }
 
+  @draw_coffee(edit canvas, viewing)
   Picture { clay: canvas.finish(), wires: @wires(viewing) }
+}
+
+// Clay that's in front of the coffee hides it, except in X-ray.
+fn Model.draw_coffee(self, edit canvas: Raster, viewing: Viewing) {
+  corners = @coffee_mesh.vertices.map(vertex => {
+    (pixel, nearness) = viewing.project(vertex.at)
+    Corner {
+      x: pixel.x,
+      y: pixel.y,
+      nearness: if @look == :x_ray { nearness + in_front } else { nearness },
+      color: light.coffee(vertex, viewing.axes, @dough.depth),
+    }
+  })
+
+  for (a, b, c) in @coffee_mesh.triangles { canvas.fill(corners[a], corners[b], corners[c]) }
 }
 
 fn Model.color(self, vertex: Vertex, viewing: Viewing) -> Color {

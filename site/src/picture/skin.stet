@@ -39,14 +39,18 @@ pub fn of(dough: Lump) -> Mesh {
   filled = dough.clay.filled
   var depth = copy dough.depth
   for is_clay in [true, false] { widen_hairs(edit depth, filled, is_clay) }
+  around(filled, (inner, outer) => vertex_between(depth, inner, outer))
+}
 
+// `vertex_at` says where the skin passes between a filled cell and an empty neighbor.
+pub fn around(filled: [Bool], vertex_at: fn(Cell, Cell) -> Vertex) -> Mesh {
   var mesh = Mesh {}, numbers = Map<Int, Int>(), surface = List<Cell>()
   for cell in lump.filled_cells(filled) {
     for step in steps {
       if filled[cell + step] { continue }
       if surface.last() != cell { surface.push(cell) }
       numbers[edge(cell, cell + step)] = mesh.vertices.size
-      mesh.vertices.push(vertex_between(depth, cell, cell + step))
+      mesh.vertices.push(vertex_at(cell, cell + step))
     }
   }
 
@@ -92,7 +96,7 @@ fn Mesh.relax(edit self) {
 
 fn edge(inner: Int, outer: Int) -> Int { inner * cell_count + outer }
 
-fn vertex_between(depth: [F64], inner: Cell, outer: Cell) -> Vertex {
+pub fn vertex_between(depth: [F64], inner: Cell, outer: Cell) -> Vertex {
   along = lump.crossing(depth[inner], depth[outer])
   Vertex {
     at: position(inner).mix(position(outer), along),

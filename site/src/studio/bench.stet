@@ -146,7 +146,10 @@ pub fn Bench.obey(edit self, order: Order) {
   }
 
   // Once the student has turned the view or pressed a tool, it's theirs until they ask again.
-  claim if order is :turn(_, _) | :look_from_above | :look_from_the_side | :press(_, _, _) { @steering is :hands_off }
+  claim if order is :turn(_, _) | :look_from_above | :look_from_the_side | :press(_, _, _) {
+    @steering is :hands_off
+  }
+
   claim if old @steering is :hands_off and order is not :mold_into(_) { @steering is :hands_off }
 
   match order {

@@ -54,7 +54,11 @@ pub spec fn Cut.leads(self, before: Clay, after: Clay) -> Bool {
 
 pub fn Cut.outcome(self) -> Lump {
   claim @leads(@original.clay, result.clay)
-  claim if result.clay == @original.clay { identical(result, @original) } else { not result.is_handmade }
+  claim if result.clay == @original.clay {
+    identical(result, @original)
+  } else {
+    not result.is_handmade
+  }
 
   after = if @is_glue {
     surgery.glued(@original, @trail)

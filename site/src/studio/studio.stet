@@ -56,14 +56,25 @@ fn Studio.refill(edit self) {
   if @coffee.solid != @bench.dough.clay { @coffee = Coffee(@bench.dough.clay) }
 }
 
-export fn Studio.picture(edit self, frame: Frame, look: Look, is_still: Bool) -> Picture {
+export fn Studio.picture(
+  edit self,
+  frame: Frame,
+  look: Look,
+  is_still: Bool,
+  has_coffee: Bool = false,
+) -> Picture {
   // What's drawn is never left over from another lump, or from another look.
   claim before Model.picture(drawn, _) {
     drawn.look == look
+      and drawn.has_coffee == has_coffee
       and (drawn.dough == old @bench.dough or identical(drawn.dough, old @bench.dough))
   }
 
-  if not @model.shows(@bench.dough, look) { @model = Model(@bench.dough, look) }
+  if not @model.shows(@bench.dough, look, has_coffee) {
+    if has_coffee { @refill() }
+    @model = Model(@bench.dough, look, held: if has_coffee { some(@coffee) } else { none })
+  }
+
   jelly = if is_still { none } else { some(@bench.jelly) }
   @model.picture(Viewing { frame, axes: @bench.shown_camera().axes(), jelly, glow: @bench.glow })
 }
