@@ -249,6 +249,9 @@ pub fn Bench.report(self) -> Report {
   }
 }
 
+// No tool is in hand, and the page isn't kneading.
+pub fn Bench.is_at_rest(self) -> Bool { @activity is :idle }
+
 // The view to draw, which trails the camera while it's being tipped.
 pub fn Bench.shown_camera(self) -> Camera { @tipping?.shown(@camera) else @camera }
 

@@ -3,9 +3,9 @@
 import ../picture/camera { Frame }
 import ../picture/model { Look, Model, Picture, Viewing }
 import ../rules/clay { is_kneaded_from }
-import ../rules/coffee { Coffee, cells_of_coffee }
+import ../rules/coffee { Coffee }
 import ./bench { Bench, Order, Report }
-import ./gauge { Gauge }
+import ./gauge { Advice, Gauge }
 
 // The coffee is kept apart from the bench, so it can't change a cell, a verdict or a step of Undo.
 pub unique type Studio { bench: Bench, model: Model, coffee: Coffee }
@@ -45,11 +45,12 @@ spec fn breaks_the_rules(order: Order) -> Bool {
   order is :press(:punch | :glue, _, _) | :start_with(_) | :undo | :redo
 }
 
-export fn Studio.gauge(edit self) -> Gauge {
-  claim result.cells == cells_of_coffee(@bench.dough.clay.filled)
+// `last` is the advice that's showing.
+export fn Studio.gauge(edit self, last: Advice?) -> Gauge {
+  claim result.is_true_of(@bench)
 
   @refill()
-  Gauge { cells: @coffee.cells.size }
+  Gauge(@bench, @coffee, last)
 }
 
 fn Studio.refill(edit self) {

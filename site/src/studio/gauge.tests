@@ -1,0 +1,110 @@
+import random
+import vectors { vec2 }
+
+import ../shaping/tools { Kneader }
+import ./helpers { any_kneader, run, use_anywhere }
+
+fn reading(work: Bench, last: Advice? = none) -> Gauge {
+  Gauge(work, Coffee(work.dough.clay), last)
+}
+
+fn press(edit work: Bench, tool: Kneader, size: Int, spot: Spot) {
+  work.obey(:press(:knead(tool), 1.4 + 0.4 * F64(size), spot))
+}
+
+fn hold(edit work: Bench, tool: Kneader, size: Int, spot: Spot, steps: Int) {
+  press(edit work, tool, size, spot)
+  run(edit work, steps)
+  work.obey(:release)
+  while not work.is_at_rest() { work.step() }
+}
+
+// Does what the advice says until there's a mug, or it has gone on too long, and returns what it
+// said. Each press misses the mark by up to `slip` cell widths, and lasts from 1½ to 2½ seconds.
+fn follow(edit work: Bench, slip: F64, edit dice: random.Rng) -> List<Advice> {
+  var said = List<Advice>()
+  while said.size < 20 {
+    now = reading(work)
+    said.push(now.advice)
+    angle = 6.3 * dice.float()
+    miss = vec2(angle.cos(), angle.sin()) * slip * dice.float().sqrt()
+    steps = 90 + dice.below(61)
+    match (now.advice, now.mark) {
+      (:swell, some(mark)) => hold(edit work, :swell, 9, mark + miss, steps)
+      (:dent, some(mark)) => hold(edit work, :dent, 7, mark + miss, steps)
+      (:look_down, none) => {
+        work.obey(:look_from_above)
+        run(edit work, 24)
+      }
+      (:turn_round, none) => work.obey(:turn(1.0, -work.camera.pitch))
+      else => break
+    }
+  }
+
+  said
+}
+
+test "from the doughnut, the three steps make a mug, even with an unsteady hand" {
+  set_time_limit(3m)
+  var dice = random.new(each(0..6)), work = Bench()
+  expect (reading(work).mark else vec2(0.0, 0.0)).x < -5.0
+  expect follow(edit work, 0.5, edit dice) == [:swell, :look_down, :dent, :made_a_mug]
+}
+
+test "letting go of each tool as soon as the gauge moves on makes a mug too" {
+  set_time_limit(3m)
+  var work = Bench(), now = reading(work)
+  for (tool, size, step) in [(Kneader.swell, 9, Advice.swell), (:dent, 7, :dent)] {
+    expect now.advice == step
+    press(edit work, tool, size, now.mark else panic("there's a mark"))
+    for _ in 0..120 {
+      if now.advice != step or now.cells >= 250 { break }
+      work.step()
+      now = reading(work, last: now.advice)
+    }
+
+    expect now.advice == if tool == :swell { Advice.look_down } else { :dent }
+    work.obey(:look_from_above)
+    now = reading(work, last: now.advice)
+  }
+
+  expect now.advice == :made_a_mug
+}
+
+test "the advice leads to a mug from any side, whatever kneading came first" {
+  set_time_limit(10m)
+  var dice = random.new(each(0..10)), work = Bench()
+  for _ in 0..1 + dice.below(6) { use_anywhere(edit work, any_kneader(edit dice), edit dice) }
+  expect follow(edit work, 0.5, edit dice).last() == :made_a_mug
+}
+
+test "a dent that was too short is taken further, and one that was spoiled is swollen again" {
+  set_time_limit(3m)
+  (spot, steps, next) =
+    each((vec2(-7.0, -2.0), 30, Advice.dent), (vec2(-7.0, 0.5), 120, Advice.swell))
+  var dice = random.new(1), work = Bench()
+  hold(edit work, :swell, 9, vec2(-7.0, 0.0), 120)
+  work.obey(:look_from_above)
+  hold(edit work, :dent, 7, spot, steps)
+  said = follow(edit work, 0.5, edit dice)
+  expect said[0] == next and said.last() == :made_a_mug
+}
+
+test "a body that's under its own handle isn't ready to dent" {
+  set_time_limit(3m)
+  var dice = random.new(1), work = Bench()
+  work.obey(:turn(0.0, -3.0))
+  hold(edit work, :swell, 9, vec2(0.0, 0.0), 120)
+  work.obey(:look_from_above)
+  said = follow(edit work, 0.5, edit dice)
+  expect said[0] == :swell and said.last() == :made_a_mug
+}
+
+test "a body that's squashed against the room's wall is turned round, and swollen elsewhere" {
+  set_time_limit(3m)
+  var dice = random.new(1), work = Bench()
+  work.obey(:look_from_above)
+  for _ in 0..3 { hold(edit work, :swell, 9, vec2(0.0, 0.0), 120) }
+  said = follow(edit work, 0.5, edit dice)
+  expect said[0] == :turn_round and said.last() == :made_a_mug
+}
