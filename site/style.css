@@ -60,6 +60,17 @@ canvas { position: absolute; inset: 0; width: 100%; height: 100%; touch-action: 
   pointer-events: none;
 }
 
+.mark {
+  position: absolute;
+  inset: 50% auto auto 50%;
+  width: 1.1rem;
+  aspect-ratio: 1;
+  translate: -50% -50%;
+  background: linear-gradient(white 0 0) center / 100% 2px no-repeat, linear-gradient(white 0 0) center / 2px 100% no-repeat;
+  filter: drop-shadow(0 0 1px black) drop-shadow(0 0 1px black);
+  pointer-events: none;
+}
+
 .controls {
   position: absolute;
   inset: 1.5rem 0.25rem auto;
@@ -150,6 +161,10 @@ main button[aria-pressed="true"]:not(:disabled), main button[aria-pressed="true"
 
 .gauge {
   grid-area: gauge;
+  display: grid;
+  grid-template-columns: minmax(9.6rem, auto) 1fr;
+  align-items: center;
+  gap: 0.25rem 0.6rem;
   margin: 0.7rem 1.5rem 0 0.5rem;
   padding: 0.55rem 0.8rem;
   border: 1px solid rgb(217 165 102 / 0.4);
@@ -158,6 +173,11 @@ main button[aria-pressed="true"]:not(:disabled), main button[aria-pressed="true"
 }
 
 .gauge > h2 { margin: 0; color: var(--crema); font-size: 1rem; font-variant-numeric: tabular-nums; letter-spacing: 0; text-transform: none }
+.gauge .bar { display: flex; align-items: center; gap: 0.35rem; min-width: 0; color: var(--mist) }
+.gauge progress { flex: 1; width: 0 }
+
+/* It keeps two lines, so that the buttons below don't move as the advice does. */
+.gauge > p { grid-column: 1 / -1; min-height: 2lh; margin: 0; font-size: 0.85rem; line-height: 1.3 }
 
 /* The lesson */
 
@@ -179,7 +199,7 @@ main button[aria-pressed="true"]:not(:disabled), main button[aria-pressed="true"
 .challenges small { grid-column: 2; color: var(--clay) }
 .challenges .next { color: var(--cream) }
 .challenges .done svg { color: #8ff0bd }
-.finale { margin: 0.6rem 0 0; color: var(--clay); font-size: 0.85rem }
+.make { width: 100%; margin-top: 0.6rem }
 
 .explanation { width: 38rem; background: #142633; line-height: 1.55 }
 .explanation p { color: var(--cream) }
@@ -193,6 +213,7 @@ main button[aria-pressed="true"]:not(:disabled), main button[aria-pressed="true"
   main {
     grid-template: "title" "tally" "stage" min(118vw, max(60svh, 20rem)) "gauge" "tools" "lesson" / minmax(0, 1fr);
     height: auto;
+    overflow-anchor: none;
     background: linear-gradient(var(--night), #244252 32%, var(--night) 70%);
   }
 
@@ -206,6 +227,7 @@ main button[aria-pressed="true"]:not(:disabled), main button[aria-pressed="true"
   .tally dd, .tally .cells dd { font-size: 1.3rem }
 
   .controls { top: 0.6rem }
+  .controls button { padding-inline: 0.5rem }
   .caption { inset: auto 0.5rem 0.2rem }
   .caption p { font-size: 0.88rem }
 

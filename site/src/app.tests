@@ -1,5 +1,5 @@
 import test_tabs { css, wait }
-import ./page_helpers { cells, choose, color, counts, open_page, shows_clay }
+import ./page_helpers { cells, choose, color, counts, open_page, pixel_of, shows_clay }
 
 with test_tabs
 
@@ -34,6 +34,26 @@ test "on a phone, the counts, the clay and the tools all fit on the first screen
     and not tab.overflows_horizontally(css(".toolbox"))
   expect tab.bounding_boxes(css(".tools")).all(box => box.y + box.height < 760.0)
   expect shows_clay(tab, 6.5, 0.0) and not shows_clay(tab, 0.0, 0.0)
+}
+
+test "the gauge is in sight along with the clay, and doesn't move it, on a laptop and on a phone" {
+  set_time_limit(2m)
+  (width, height) = each((1280, 640), (1100, 720), (390, 844), (360, 640))
+  tab = open_page()
+  tab.resize(width, height)
+  wait(100ms)
+  stage = tab.bounding_box(css("canvas"))
+  choose(tab, "Coffee")
+  expect tab.bounding_box(css("canvas")) == stage
+
+  // On a phone, the page is scrolled down to the second of these buttons.
+  for button in ["Skin", "Make your own"] {
+    choose(tab, button)
+    (clay, gauge) = (tab.bounding_box(css("canvas")), tab.bounding_box(css(".gauge")))
+    expect clay.y > -1.0 and gauge.y > 0.0 and gauge.y + gauge.height <= F64(height)
+    expect gauge.x >= clay.x + clay.width or gauge.y > clay.y + pixel_of(tab, 0.0, -13.0).1
+    expect not tab.overflows_horizontally(css("html"))
+  }
 }
 
 test "random clicks and keys never break the page" {

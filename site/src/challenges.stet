@@ -1,8 +1,10 @@
 // Things for a student to try, in the order of a lesson.
 import ./rules/clay { Clay }
+import ./rules/coffee { cells_of_coffee }
 import ./rules/holes
 import ./shaping/likeness { has_shape }
-import ./studio/bench { Report }
+import ./studio/bench { Bench, Report }
+import ./studio/gauge { Gauge }
 
 pub table Challenge | title: Str                     | hint: Str {
   tear              | "Try to tear it"               | "Pick Pinch, and hold it on one side of the ring."
@@ -11,9 +13,11 @@ pub table Challenge | title: Str                     | hint: Str {
   ball              | "See it fail to become a ball" | "Press “A ball”. What gets in the way?"
   tunnel            | "Add a tunnel"                 | "Punch through a thick part, or glue a bridge over a hole."
   cavity            | "Trap a pocket of air"         | "Start with a mug, look down into it, and glue a lid on at the largest size."
+  handmade          | "Make a mug by hand"           | "Press “Make your own”, and do what the coffee gauge says."
 }
 
-pub fn Challenge.is_met_by(self, report: Report) -> Bool {
+// There's no reading while Coffee is off.
+pub fn Challenge.is_met_by(self, report: Report, reading: Gauge?) -> Bool {
   match self {
     :tear => report.danger_by_hand() is some(:tear | :puncture)
     :seal => report.danger_by_hand() == :seal
@@ -21,39 +25,51 @@ pub fn Challenge.is_met_by(self, report: Report) -> Bool {
     :ball => report.news is some(:molded(:ball, :impossible(_)))
     :tunnel => report.news is some(:cut(before)) and report.counts.tunnels > before.tunnels
     :cavity => report.news is some(:cut(before)) and report.counts.cavities > before.cavities
+    :handmade => reading?.advice == :made_a_mug
   }
 }
 
-pub fn tick_off(edit achieved: Set<Challenge>, report: Report) {
+pub fn tick_off(edit achieved: Set<Challenge>, report: Report, reading: Gauge?) {
   claim every line: Challenge {
-    achieved.has(line) == ((old achieved).has(line) or line.is_met_by(report))
+    achieved.has(line) == ((old achieved).has(line) or line.is_met_by(report, reading))
   }
 
   for line in Challenge.all {
-    if line.is_met_by(report) { achieved.add(line) }
+    if line.is_met_by(report, reading) { achieved.add(line) }
   }
 }
 
-// The last four lines go by the clay itself. `Studio.advance` only gives reports that are true of
-// it.
-pub proof fn ticks_follow_the_clay(report: Report, solid: Clay) {
+// The third to sixth lines go by the clay itself. `Studio.advance` only gives reports that are true
+// of it.
+pub proof fn ticks_follow_the_clay(report: Report, reading: Gauge?, solid: Clay) {
   require report.is_true_of(solid)
 
   spec counts = holes.count(solid.filled)
-  claim Challenge.mug.is_met_by(report)
+  claim Challenge.mug.is_met_by(report, reading)
     == (report.news is some(:molded(:mug, _)) and has_shape(solid, :mug))
-  claim Challenge.ball.is_met_by(report)
+  claim Challenge.ball.is_met_by(report, reading)
     == (report.news is some(:molded(:ball, _))
       and (counts.pieces, counts.tunnels, counts.cavities) != (1, 0, 0))
-  claim Challenge.tunnel.is_met_by(report)
+  claim Challenge.tunnel.is_met_by(report, reading)
     == (report.news is some(:cut(before)) and counts.tunnels > before.tunnels)
-  claim Challenge.cavity.is_met_by(report)
+  claim Challenge.cavity.is_met_by(report, reading)
     == (report.news is some(:cut(before)) and counts.cavities > before.cavities)
 }
 
 // The first two are for the student's own hands.
-pub proof fn ticks_follow_the_hands(report: Report) {
-  claim Challenge.tear.is_met_by(report)
+pub proof fn ticks_follow_the_hands(report: Report, reading: Gauge?) {
+  claim Challenge.tear.is_met_by(report, reading)
     == (report.danger_by_hand() is some(danger) and danger.is_from_thinning())
-  claim Challenge.seal.is_met_by(report) == (report.danger_by_hand() == :seal)
+  claim Challenge.seal.is_met_by(report, reading) == (report.danger_by_hand() == :seal)
+}
+
+// The seventh goes by the bench. `Studio.gauge` only gives readings that are true of it.
+pub proof fn ticks_follow_the_coffee(report: Report, reading: Gauge, work: Bench) {
+  require reading.is_true_of(work)
+
+  claim Challenge.handmade.is_met_by(report, reading)
+    == (work.dough.is_handmade
+      and work.is_at_rest()
+      and cells_of_coffee(work.dough.clay.filled) >= 250)
+  claim not Challenge.handmade.is_met_by(report, none)
 }

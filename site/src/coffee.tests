@@ -2,8 +2,8 @@
 import test_tabs { BrowserTab, css, wait }
 
 import ./page_helpers {
-  caption, cells, choose, color, counts, gauge, hold, look_from_above, open_page, point, press,
-  release, shows_clay, with_coffee,
+  advice, caption, cells, choose, color, counts, gauge, hold, look_from_above, open_page, point,
+  press, release, shows_clay, with_coffee,
 }
 
 with test_tabs
@@ -27,6 +27,8 @@ test "only the mug holds coffee, whichever way it's seen" {
 
   choose(tab, "Mug")
   expect gauge(tab) == "1,250 cells of coffee" and counts(tab) == "1 1 0" and cells(tab) == "2,984"
+  expect advice(tab) == "To make your own mug, knead the doughnut by hand."
+  expect tab.count(css(".challenges .done")) == 0
   for _ in 0..14 { tab.press("up") }
   wait(100ms)
   expect gauge(tab) == "1,250 cells of coffee" and not shows_clay(tab, -4.0, 6.5)

@@ -1,6 +1,7 @@
 // The panels that keep count, and offer shapes to knead toward or to start from.
 import ./session
 import ./shaping/shapes { Shape }
+import ./studio/gauge { mugful }
 import ./words
 
 pub view Tally() {
@@ -27,6 +28,15 @@ pub view CoffeeGauge() {
 
   <section class="gauge" aria-label="Gauge">
     <h2>{words.amount(reading.cells)}</h2>
+    <div class="bar">
+      <progress
+        aria-label="Toward a mug"
+        max={mugful}
+        value={min(reading.cells, mugful)}
+      ></progress>
+      <small>{mugful}</small>
+    </div>
+    <p aria-live="polite">{words.advice(reading, session.report.counts)}</p>
   </section>
 }
 

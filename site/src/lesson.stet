@@ -23,12 +23,18 @@ pub view Challenges() {
         </li>
       }
     </ol>
-    if @next is none {
-      <p class="finale">
-        "That's all six. Now make a mug by hand: Swell one side of the doughnut, Pinch the other, and Dent it from above."
-      </p>
-    }
+    <button class="small make" on.click={make_your_own()}>
+      <Icon name={icons.coffee}/>"Make your own"
+    </button>
   </section>
+}
+
+fn make_your_own() {
+  session.send(:start_with(:doughnut))
+  session.switch_coffee(true)
+
+  // On a phone, this button is far below the clay.
+  Window.scroll_into_view("stage")
 }
 
 pub view Explanation() {

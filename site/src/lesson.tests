@@ -1,10 +1,27 @@
 import test_tabs { BrowserTab, css, role, wait }
 
-import ./page_helpers { caption, choose, counts, hold, open_page, point, press, release, shows_gap }
+import ./page_helpers {
+  advice, caption, choose, counts, hold, look_from_above, open_page, point, press, release,
+  shows_gap,
+}
 
 with test_tabs
 
 fn done(tab: BrowserTab) -> Int { tab.count(css(".challenges .done")) }
+
+fn hold_at_cross(tab: BrowserTab, tool: Str, size: Str) {
+  tab.click(tool)
+  tab.type("Tool size", size)
+  (cross, stage) = (tab.bounding_box(css(".mark")), tab.bounding_box(css("canvas")))
+  tab.point_at(
+    css("canvas"),
+    cross.x + cross.width / 2.0 - stage.x,
+    cross.y + cross.height / 2.0 - stage.y,
+  )
+  tab.pointer_down()
+  wait(2s)
+  release(tab)
+}
 
 test "doing what each hint says ticks off the lesson, one line at a time" {
   set_time_limit(5m)
@@ -30,7 +47,19 @@ test "doing what each hint says ticks off the lesson, one line at a time" {
   press(tab, -9.0, 2.0)
   for (x, y) in [(0.5, 2.0), (0.5, -1.5), (-9.0, -1.5)] { point(tab, x, y) }
   release(tab)
-  expect done(tab) == 6 and counts(tab) == "1 1 1" and tab.count(css(".finale")) == 1
+  expect done(tab) == 6 and counts(tab) == "1 1 1"
+  expect tab.texts(css(".challenges .next span")) == ["Make a mug by hand"]
+
+  choose(tab, "Make your own")
+  expect advice(tab)
+    == "Hold Swell at size 9 on one side, at the cross, for 2 seconds to make a body."
+  hold_at_cross(tab, "Swell", "9")
+  expect advice(tab) == "That's a body. Press “From above” to look down on it."
+  look_from_above(tab)
+  expect advice(tab)
+    == "Hold Dent at size 7 in the middle of the body, at the cross, for 2 seconds."
+  hold_at_cross(tab, "Dent", "7")
+  expect done(tab) == 7 and tab.count(css(".mark")) == 0
 }
 
 test "through the first four lines, the hole is in sight after the Swell and at the end" {

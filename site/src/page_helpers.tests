@@ -68,6 +68,8 @@ pub fn with_coffee(shape: Str) -> BrowserTab {
 
 pub fn gauge(tab: BrowserTab) -> Text { tab.texts(css(".gauge h2"))[0] }
 
+pub fn advice(tab: BrowserTab) -> Text { tab.texts(css(".gauge p"))[0] }
+
 pub fn look_from_above(tab: BrowserTab) {
   tab.click("From above")
   wait(500ms)

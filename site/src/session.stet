@@ -52,5 +52,5 @@ pub fn run(element: HTMLCanvasElement) {
 fn take_note(latest: Report, reading: Gauge?) {
   @report = latest
   @gauge = reading
-  challenges.tick_off(edit @achieved, latest)
+  challenges.tick_off(edit @achieved, latest, reading)
 }

@@ -10,7 +10,7 @@ import ./words
 pub view Stage() {
   live danger = session.report.danger
 
-  <section class="stage">
+  <section id="stage" class="stage">
     <canvas
       role="img"
       aria-label="Clay with {words.describe(session.report.counts)}"
@@ -22,6 +22,7 @@ pub view Stage() {
       on.pointerleave={pointing.leave()}
       on.contextmenu.prevent={}
     ></canvas>
+    <Mark/>
     <Ring/>
     <div class="controls"><Tilt/><Looks/><CoffeeSwitch/></div>
     <div class="caption">
@@ -62,6 +63,17 @@ view CoffeeSwitch() {
     />
     "Coffee"
   </label>
+}
+
+// The cross that the gauge's advice points to.
+view Mark() {
+  spot = session.gauge?.mark else return
+
+  <div
+    class="mark"
+    style.margin-left="{100.0 * spot.x / span}cqmin"
+    style.margin-top="{-100.0 * spot.y / span}cqmin"
+  ></div>
 }
 
 view Ring() {

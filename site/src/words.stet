@@ -7,6 +7,7 @@ import ./shaping/rubber { Danger }
 import ./shaping/shapes { Shape }
 import ./shaping/tools { Tool }
 import ./studio/bench { News, Report }
+import ./studio/gauge { Gauge }
 import ./studio/molding { Outcome }
 
 pub table tool_name(tool: Tool) -> Str {
@@ -128,6 +129,20 @@ fn tell(news: News, counts: Counts) -> Text {
 }
 
 pub fn amount(cells: Int) -> Text { "{cells.with_noun("cell", "cells")} of coffee" }
+
+// The line under the gauge.
+pub fn advice(reading: Gauge, counts: Counts) -> Text {
+  claim result.starts_with("You made a mug!") == (reading.advice == :made_a_mug)
+
+  match reading.advice {
+    :knead_by_hand => "To make your own mug, knead the doughnut by hand."
+    :turn_round => "There's nowhere to swell from this side. Turn the lump until a cross shows."
+    :swell => "Hold Swell at size 9 on one side, at the cross, for 2 seconds to make a body."
+    :look_down => "That's a body. Press “From above” to look down on it."
+    :dent => "Hold Dent at size 7 in the middle of the body, at the cross, for 2 seconds."
+    :made_a_mug => "You made a mug! It holds {amount(reading.cells)}, and still has {counts.tunnels.with_noun("tunnel", "tunnels")}."
+  }
+}
 
 pub fn describe(counts: Counts) -> Text { listed(phrases(counts)) }
 

@@ -47,3 +47,34 @@ test "the view that the page turns to shows the tunnel and no specks, even with 
     expect holes_in(workshop.picture(Frame { width: 620.0, height: 620.0 }, look, true).clay) == 1
   }
 }
+
+test "the same moves leave the very same cells and steps of Undo, however Coffee is switched" {
+  set_time_limit(3m)
+  var dry = open(), full = open(), frames = 0
+  moves: List<(Order, Int)> = [
+    (:mold_into(:mug), 20),
+    (:stop, 1),
+    (:undo, 1),
+    (:press(:knead(:swell), 5.0, vec2(-7.0, 0.0)), 40),
+    (:look_from_above, 1),
+    (:press(:knead(:dent), 4.2, vec2(-7.0, -2.0)), 40),
+    (:release, 1),
+  ]
+
+  for (order, count) in moves {
+    for done in 0..count {
+      orders: List<Order> = if done == 0 { [order] } else { [] }
+      expect dry.advance(orders, 3) == full.advance(orders, 3)
+      frames += 1
+      is_on = frames % 7 < 4
+      if is_on { _ = full.gauge(none) }
+      _ = full.picture(frame, :skin, false, has_coffee: is_on)
+    }
+  }
+
+  expect full.gauge(none).advice == :made_a_mug
+  for _ in 0..3 {
+    expect dry.bench.dough == full.bench.dough
+    expect dry.advance([:undo], 0) == full.advance([:undo], 0)
+  }
+}
