@@ -1,12 +1,13 @@
 // What the page says.
 import ./picture/model { Look }
 import ./rules/clay { Clay }
+import ./rules/coffee { cells_of_coffee }
 import ./rules/holes { Counts }
 import ./shaping/likeness { counts_of, has_shape }
 import ./shaping/rubber { Danger }
 import ./shaping/shapes { Shape }
 import ./shaping/tools { Tool }
-import ./studio/bench { News, Report }
+import ./studio/bench { Bench, News, Report }
 import ./studio/gauge { Gauge }
 import ./studio/molding { Outcome }
 
@@ -141,6 +142,15 @@ pub fn advice(reading: Gauge, counts: Counts) -> Text {
     :look_down => "That's a body. Press “From above” to look down on it."
     :dent => "Hold Dent at size 7 in the middle of the body, at the cross, for 2 seconds."
     :made_a_mug => "You made a mug! It holds {amount(reading.cells)}, and still has {counts.tunnels.with_noun("tunnel", "tunnels")}."
+  }
+}
+
+// No student is praised for a mug that they didn't make, or that holds too little.
+pub proof fn never_flatters(reading: Gauge, counts: Counts, work: Bench) {
+  require reading.is_true_of(work)
+
+  claim if advice(reading, counts).starts_with("You made a mug!") {
+    work.dough.is_handmade and cells_of_coffee(work.dough.clay.filled) >= 250
   }
 }
 
