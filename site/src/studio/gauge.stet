@@ -29,14 +29,17 @@ pub fn Gauge.new(work: Bench, held: Coffee, last: Advice?) -> Gauge {
 
   cells = held.cells.size
   if not work.dough.is_handmade { return Gauge { cells, advice: :knead_by_hand } }
-  if work.is_at_rest() and cells >= mugful { return Gauge { cells, advice: :made_a_mug } }
-  thickest = body.of(held) else panic("a handmade lump has the doughnut's clay")
+  is_from_above = work.camera.is_from_above()
+  if not work.is_at_rest() {
+    // A dent hollows the body before it holds anything, so the advice never goes back in a move.
+    has_body = last is some(:look_down | :dent | :made_a_mug) or body_of(held).is_ready
+    return Gauge { cells, advice: next_step(has_body, is_from_above) }
+  }
 
-  // A dent hollows the body before it holds anything, so the advice never goes back during a move.
-  had_body = not work.is_at_rest() and last is some(:look_down | :dent | :made_a_mug)
-  advice = next_step(thickest.is_ready or had_body, work.camera.is_from_above())
-  if advice == :look_down or not work.is_at_rest() { return Gauge { cells, advice } }
-  axes = work.camera.axes()
+  if cells >= mugful { return Gauge { cells, advice: :made_a_mug } }
+  (thickest, axes) = (body_of(held), work.camera.axes())
+  advice = next_step(thickest.is_ready, is_from_above)
+  if advice == :look_down { return Gauge { cells, advice } }
   if advice == :dent {
     return Gauge { cells, advice, mark: axes.seen(thickest.middle).xy() }
   }
@@ -44,6 +47,8 @@ pub fn Gauge.new(work: Bench, held: Coffee, last: Advice?) -> Gauge {
   mark = thickest.place_to_swell(work.dough, axes)
   Gauge { cells, advice: if mark is none { :turn_round } else { :swell }, mark }
 }
+
+fn body_of(held: Coffee) -> body.Body { body.of(held) else panic("a handmade lump has clay") }
 
 table next_step(has_body: Bool, is_from_above: Bool) -> Advice {
   false | _     => :swell
