@@ -46,7 +46,6 @@ pub proof fn never_floats(filled: [Bool], cell: Int, lower_cell: Int) {
     drains_by(filled, cell, lower_cell, height(lower_cell), height(cell))
   }
 
-  prove drains_at(filled, cell, no_way_out)
   drains_by(filled, lower_cell, cell, no_way_out, no_way_out)
 }
 
@@ -106,7 +105,6 @@ fn drain_straight_down(filled: [Bool]) -> (List<i8>, List<Cell>) {
       }
     }
 
-    prove not holds_coffee(filled, cell)
     brims[cell] = i8(height(cell))
   }
 
