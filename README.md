@@ -56,19 +56,23 @@ The rule has its limits:
 
 - Nothing is poured, so turning the lump spills nothing, and a pocket that opens downward into a full cup is full too.
 - It goes by the cells, which come in layers ½ a width apart. So the gauge jumps as a brim passes a layer, one missing cell can drain a cup, and a crease can hold a few cells.
-- A way ends at its first cell outside the room, and that cell's height counts.
+- A way has to reach a cell outside the room, and that cell's height counts too.
+- The top is drawn a little under the brim, and quivers with the skin. A film that's one layer deep may be hidden by the skin, though it's counted. In X-ray the coffee is drawn in front of all the clay.
 
 ### When a mug is made by hand
 
 A lump is handmade if it came from the ready-made doughnut by the six kneading tools alone. It stops being so once Punch, Glue or the page's kneading has changed a cell, even if the page was stopped early. Undo, Redo and calling off a move bring back a lump as handmade as it was. **The seventh line is ticked when Coffee is on, the clay is at rest, and a handmade lump holds 250 cells or more.** It then stays ticked.
 
-Until then, the advice for a handmade lump is to swell one side into a body, then to look from above, and then to dent the body.
+The advice for any other handmade lump is to swell one side into a body, then to look from above, and then to dent the body. A cross on the clay shows where to hold each tool. The advice goes by the lump and the view, so it follows Undo, and it goes back to Swell once a dent has spoiled the body. It never goes back in the middle of a move.
 
 The rule has its limits:
 
 - Any shape will do, however narrow its handle, and all its hollows count together.
 - The clay isn't at rest while a tool is held on it, even if it's held still.
 - A cut that changes no cell leaves the lump handmade. A cell that the page moves and then puts back doesn't.
+- From the doughnut, the three steps are enough if each press is within about ½ a cell width of the cross. A dent that's 1½ widths off usually breaks the cup's wall down.
+- A lump that's been kneaded another way first may need Swell more than once. About 1 in 20 that were kneaded at random needed it three times or more, and the worst needed it a dozen times. If there's nowhere in sight to swell, as when the body is squashed against the room's wall, the advice is to turn the lump first.
+- While Coffee is on, the gauge pushes the lesson down on a laptop, and the tools down on a phone, so they may need scrolling. It never moves the clay.
 
 ### When a hole stays in sight
 
@@ -154,9 +158,17 @@ Every proof is about calls that return, and stops at what's handed to the page's
 **Undo and the other orders**
 
 - Between steps, only the punch, the glue, Undo, Redo, calling off a move and starting again change the clay.
-- The view only turns by itself after the page has been asked for a shape, and never once it's been turned or a tool has been pressed since then. A step that turns it changes no cell.
+- The view only turns by itself after the page has been asked for a shape, and never once it's been turned or a tool has been pressed since then. A step that turns it changes no cell. Tipping it counts as turning it, and the picture is never still catching up while a tool is in hand.
 - Calling off a move brings back the very lump that it began on, and leaves what there was to undo and redo. If the background is being dragged, only that drag ends.
 - A move or a fresh start that changes the lump is one step, and Undo brings back the lump from before it. A cut that changes no cell leaves the lump just as it was. Undo and Redo cancel each other out, and with no step to take they leave the lump as it is. This rests on extra/undo, and going back all 50 steps in a row is only tested.
+
+**Coffee, and a mug by hand**
+
+- The number that's handed to the gauge is exactly how many cells hold coffee by the rule above, in the clay as it now stands, whether or not it's at rest. The rule is spelled out in `rules/coffee.stet`. That a cell's height is where it's drawn is only tested.
+- Coffee never hangs in the air or stays above a hole: any empty neighbor of it that's no higher has coffee too.
+- Working out the coffee, reading the gauge and drawing never change the bench, which has the cells, the counts, the verdict and the steps of Undo. Coffee is drawn only when it's asked for, and only from the lump as it now stands.
+- Of the ready-made shapes, just the doughnut is handmade. The student's kneading leaves a lump as handmade as it was. A cut, or a step of the page's kneading, that changes a cell leaves it not handmade. Undo, Redo and calling off a move bring that back with the lump.
+- The seventh line is earned, and the advice begins "You made a mug!", exactly when there's a gauge, the clay is at rest, and a handmade lump holds 250 cells or more. The advice to knead the doughnut by hand is chosen exactly when the lump isn't handmade. Which step is advised otherwise is only tested.
 
 **What the page is told**
 
@@ -186,6 +198,10 @@ Cavities are defined as the regions of air less one for the outside, and tunnels
 - That the page can knead its way to each shape, with more or less clay, and that its kneading comes to an end.
 - That the page turns the view after just the verdicts above, smoothly, and that the tunnel then shows. It's tried on the doughnut, the mug and random lumps with their counts, from any view.
 - That the check for a shape measures what the rule above says, with those limits. It's tried on small and large shapes, and on spoiled ones such as a dish, or a mug whose tunnel is in its wall.
+- That doing what the advice says makes a mug. It's tried with an unsteady hand, from the doughnut, from lumps that were kneaded at random, and after a spoiled dent.
+- That the coffee's top is level at each hollow's brim, and that clay hides it except in X-ray.
+- That the view tips to where it should, smoothly, and jumps for someone who has asked for less motion.
+- That the gauge is in sight with the clay, at two sizes of laptop and two of phone, that there's a gauge just while Coffee is on, and that the switch interrupts nothing.
 - That a late second finger is like lifting the first, with every tool.
 - The pixels, and all of the page's handlers and views, including that they pass on each order, keep the ticks, and show the latest figures and caption.
 - That nothing panics.
@@ -196,10 +212,10 @@ To check it all, run `stet prove --thorough` and `stet test --thorough --scripts
 
 | In site/src | What it has |
 |-|-|
-| rules/ | The grid, the check, the counts, the clay and their proofs |
+| rules/ | The grid, the check, the counts, the clay, the coffee and their proofs |
 | shaping/ | Where the skin lies between cells, the moves that each tool proposes, the punch and its mending, the glue and its seams, and the rule for when a lump has a shape |
 | picture/ | Triangles, light and pixels |
-| studio/ | Strokes, the hole that Swell keeps in sight, history, and the page's own kneading and turning. `promises.stet` and `timeline.stet` spell out what's claimed of each order. With the folders above, it runs as Wasm |
+| studio/ | Strokes, the hole that Swell keeps in sight, history, the page's own kneading and turning, and the gauge and its advice. `promises.stet` and `timeline.stet` spell out what's claimed of each order. With the folders above, it runs as Wasm |
 | the rest | The page's state and views |
 
 It uses Stet's look, icons, dialog, shortcuts, extra/gestures and extra/undo. It leaves toasts, since the caption has to last just as long as the clay resists; tooltips, since every tool has a label and a hint in the caption; and tabs, since the three looks are settings of one canvas and not separate panels.
