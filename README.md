@@ -14,6 +14,8 @@ A wobbling lump of clay that lets you change anything about its shape, except th
 - **Coffee** fills every hollow to the brim, and a gauge counts it. A dent holds coffee, and a hole lets it out. Tools ignore it.
 - **Make your own** starts again with the doughnut and switches Coffee on. The gauge then gives the steps to a mug, which is the lesson's seventh line.
 - **From above** tips the view to look straight down, and **From the side** tips it back to the starting tilt.
+- **Center** slides the lump back to the middle of the room, where there's space to go on kneading.
+- The number beside **Tool size** is the size that the gauge's advice means, from 1 to 9.
 - To turn the lump, drag the background, or use two fingers, the right button or the arrow keys. Keys 1 to 8 pick a tool, and Escape calls off a move.
 - Two fingers that land within ¼ of a second of each other leave no mark. A second finger that lands later ends the move as lifting the first would, so it's kept as one step of Undo, and the two then turn the lump.
 - You can turn the lump while the page is kneading. Pressing a tool on the clay stops the page, and so does a finger, unless a second one follows within ¼ of a second.
@@ -41,12 +43,27 @@ A wobbling lump of clay that lets you change anything about its shape, except th
 10. The gauge gives exactly the cells that hold coffee, by the rule below.
 11. Only a handmade lump that holds 250 cells of coffee or more earns the seventh tick, or is told "You made a mug!"
 12. Coffee changes no cell, count, verdict or step of Undo.
+13. Center only slides the lump, by the rule below. A second press, straight after the first, changes no cell, and one Undo takes back a slide exactly.
 
 The cells are stacked like oranges, so each shares a face with 14 others, and none meet only at a corner. A cell is safe to fill or empty if the clay among those 14 is one patch, and so is the air. A move lifts one safe cell and puts it down at another, which may be far off, since a dent in one place swells the rest. The clay stays inside an unseen ball 32 cells wide, which is called the room.
 
 The punch and the glue clear away any crumb or bubble of fewer than six cells that they've made or cut into, since it could hardly be seen. They leave one that was there before, or that reaches more than 3 cell widths from their path. So about one punch in 3,000 leaves a fine thread, which counts as a piece.
 
 However fine a strand, a thread, a pinhole or a crack is, it's drawn wide enough to see, at about ⅓ of a cell width. That changes no cell.
+
+### Where Center puts the lump
+
+The lump's middle is the average position of its cells. **Of all the slides that take cells onto cells and keep the clay in the room, Center takes one that brings the lump's middle nearest to the room's, and of those a shortest.** All pieces slide together, at once and with Undo's wobble. Nothing is turned, the view stays as it is, and the counts, the coffee and whether the lump is handmade don't change. A slide isn't kneading, so it needs no check of a cell's neighbors.
+
+Center first ends any move that's under way, or stops the page's kneading with no verdict, and what was done so far is kept as a step of Undo. The slide is then one more step. If there's nothing to gain, or no clay, it changes no cell and uses up no step of Undo or Redo.
+
+The rule has its limits:
+
+- It goes by whole cells, so the lump's middle may be left up to 0.56 of a cell width from the room's.
+- No clay is cut off or squashed to make way. If a long arm or a far piece meets the room's wall, the lump stops short, or slides sideways if that's nearer. One that reaches from wall to wall may not move at all.
+- It goes by the clay, and not by the outline or the coffee. A mug's handle sticks out further than its body does, and the ready-made mug slides too.
+- A side that the wall has flattened stays flat.
+- A slide clears the caption and stops the page from turning the view, as Undo does. A mug that's been slid no longer has the mug's shape by the rule below, until the page has kneaded it back into place. But if Center has ended a cut, the page still says what the cut changed.
 
 ### When a cell holds coffee
 
@@ -61,7 +78,7 @@ The rule has its limits:
 
 ### When a mug is made by hand
 
-A lump is handmade if it came from the ready-made doughnut by the six kneading tools alone. It stops being so once Punch, Glue or the page's kneading has changed a cell, even if the page was stopped early. Undo, Redo and calling off a move bring back a lump as handmade as it was. **The seventh line is ticked when Coffee is on, the clay is at rest, and a handmade lump holds 250 cells or more.** It then stays ticked.
+A lump is handmade if it came from the ready-made doughnut by the six kneading tools and Center alone. It stops being so once Punch, Glue or the page's kneading has changed a cell, even if the page was stopped early. Undo, Redo and calling off a move bring back a lump as handmade as it was. **The seventh line is ticked when Coffee is on, the clay is at rest, and a handmade lump holds 250 cells or more.** It then stays ticked.
 
 The advice for any other handmade lump is to swell one side into a body, then to look from above, and then to dent the body. A cross on the clay shows where to hold each tool. The advice goes by the lump and the view, so it follows Undo, and it goes back to Swell once a dent has spoiled the body. It never goes back in the middle of a move.
 
@@ -88,7 +105,7 @@ The rule has its limits:
 
 ### When the page turns the view
 
-**When the page has failed to make a ball of a lump with one tunnel, it turns the view to look along that tunnel.** That takes ⅔ of a second from the verdict, or jumps for someone who has asked for less motion, and changes no cell. It leaves the view alone if you've turned it, or pressed on the canvas, since asking, and stops if you do that, start again, ask for another shape, undo or redo.
+**When the page has failed to make a ball of a lump with one tunnel, it turns the view to look along that tunnel.** That takes ⅔ of a second from the verdict, or jumps for someone who has asked for less motion, and changes no cell. It leaves the view alone if you've turned it, or pressed on the canvas, since asking, and stops if you do that, start again, ask for another shape, undo, redo or slide the lump with Center.
 
 The rule has its limits:
 
