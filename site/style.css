@@ -120,7 +120,9 @@ canvas { position: absolute; inset: 0; width: 100%; height: 100%; touch-action: 
 .cutting { --clay: #ff8fb3 }
 .cutting h2 { color: var(--clay) }
 .ring.cutting { border: 2px dashed white }
-.size { color: var(--mist) }
+.size { display: grid; grid-template-columns: auto 1fr; align-items: baseline; gap: 0.35rem 0.5rem; color: var(--mist) }
+.size b { color: var(--cream); font-size: 0.875rem }
+.size input { grid-column: 1 / -1 }
 main button[aria-pressed="true"]:not(:disabled), main button[aria-pressed="true"]:hover { color: #2a130c; background: var(--clay) }
 
 /* The counts */

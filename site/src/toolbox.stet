@@ -30,16 +30,18 @@ pub view Toolbox() {
       <ToolButtons choices={tools.cutting_tools}/>
     </section>
     // The slider keeps its arrow keys, which would otherwise turn the view.
-    <label class="size">
-      "Tool size"
+    <div class="size">
+      <label for="size">"Tool size"</label>
+      <b aria-hidden="true">{@size}</b>
       <input
+        id="size"
         type="range"
         min="1"
         max={largest_size}
         value={edit @size}
         on.keydown={if event.key.starts_with("Arrow") { event.stop_propagation() }}
       />
-    </label>
+    </div>
     <div class="choices history">
       <button disabled={not session.report.can_undo} on.click={session.send(:undo)}>
         <Icon name={icons.undo_2}/>"Undo"

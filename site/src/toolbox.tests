@@ -1,7 +1,8 @@
 import test_tabs { css, wait }
 
 import ./page_helpers {
-  caption, cells, choose, counts, open_page, pixel_of, point, press, release, shows_clay,
+  caption, cells, choose, counts, is_in_sight, open_page, pixel_of, point, press, release,
+  shows_clay,
 }
 
 with test_tabs
@@ -61,6 +62,31 @@ test "keys pick a tool, size it and turn the view, but leave the slider its arro
   expect shows_clay(tab, 0.0, 0.0) and not shows_clay(tab, 6.5, 0.0)
   tab.press_in("Tool size", "right")
   expect tab.value("Tool size") == "6"
+}
+
+test "the tool's size is shown as a number, which keeps up with the slider and the keys" {
+  tab = open_page()
+  expect tab.texts(css(".size b")) == ["4"]
+  slider = tab.bounding_box(css(".size input"))
+  tab.point_at(css(".size input"), slider.width / 2.0, slider.height / 2.0)
+  tab.pointer_down()
+  expect tab.texts(css(".size b")) == ["5"]
+  tab.point_at(css(".size input"), slider.width - 1.0, slider.height / 2.0)
+  expect tab.texts(css(".size b")) == ["9"]
+  tab.pointer_up()
+  for _ in 0..2 { tab.press_in("Tool size", "left") }
+  expect tab.texts(css(".size b")) == ["7"]
+  tab.press_in("Pull", "[")
+  expect tab.texts(css(".size b")) == ["6"]
+}
+
+test "the number is in sight along with the slider, on a laptop and on a phone" {
+  (width, height) = each((1100, 720), (390, 780))
+  tab = open_page()
+  tab.resize(width, height)
+  wait(100ms)
+  expect is_in_sight(tab, ".size b", width, height)
+  expect is_in_sight(tab, ".size input", width, height)
 }
 
 test "the punch and the glue change the counts, and Undo changes them back" {
