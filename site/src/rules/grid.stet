@@ -76,6 +76,33 @@ pub fn height(cell: Int) -> Int {
   2 * (within.floor_div(width) - width / 2) + shift
 }
 
+// A place or a direction in half widths, which makes it exact.
+pub data Offset { x: Int = 0, y: Int = 0, z: Int = 0 }
+
+// Where a cell is, from the middle.
+pub fn offset(cell: Int) -> Offset {
+  require 0 <= cell < cell_count
+
+  layer = cell / layer_size
+  shift = layer % 2
+  within = cell % layer_size - shift * (width + 1) / 2
+  x = 2 * (within.floor_mod(width) - width / 2) + shift
+  Offset { x, y: height(cell), z: layer - layer_count / 2 }
+}
+
+// The step from any cell to the one that lies this far from it, if there is one.
+pub fn Offset.step(self) -> Int { (@x + width * @y) / 2 + layer_size * @z }
+
+pub fn Offset.plus(self, other: Offset) -> Offset {
+  Offset { x: @x + other.x, y: @y + other.y, z: @z + other.z }
+}
+
+pub fn Offset.times(self, factor: Int) -> Offset {
+  Offset { x: factor * @x, y: factor * @y, z: factor * @z }
+}
+
+pub fn Offset.length_squared(self) -> Int { @x * @x + @y * @y + @z * @z }
+
 pub fn is_in_room(cell: Int) -> Bool { position(cell).length() < room_radius }
 
 // Says for each cell whether it's in the room and passes the test.

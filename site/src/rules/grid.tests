@@ -7,6 +7,14 @@ test "a cell's height is where it's drawn, in half widths" {
   for cell in 0..cell_count { expect F64(height(cell)) == 2.0 * position(cell).y }
 }
 
+test "a cell's offset is where it's drawn, in half widths, and is as many steps from the middle" {
+  for cell in 0..cell_count {
+    found = offset(cell)
+    expect vec3(F64(found.x), F64(found.y), F64(found.z)) == position(cell) * 2.0
+    expect middle + found.step() == cell
+  }
+}
+
 test "a cell's neighbors are the eight at its corners and the six along the axes" {
   distances = steps.map(step => position(middle + step).length_squared())
   expect distances.count(it => it == 0.75) == 8 and distances.count(it => it == 1.0) == 6
