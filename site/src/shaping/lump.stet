@@ -1,6 +1,7 @@
 // A lump is the clay's cells, and a finer record of where its skin lies between them.
 import ../rules/clay { Clay }
-import ../rules/grid { Cell, Point, cell_count, position, steps }
+import ../rules/grid { Cell, Offset, Point, cell_count, position, steps }
+import ../rules/sliding
 import ./field
 import ./shapes { Shape }
 
@@ -17,6 +18,7 @@ const crossing_gap = 0.5
 // last word: a depth is always brought round to agree with them.
 //
 // A lump is handmade if it came from the ready-made doughnut by the student's own kneading alone.
+// Sliding it makes no difference to that.
 pub data Lump { clay: Clay, depth: List<F64>, is_handmade: Bool = false }
 
 pub fn Lump.shaped(depth_at: fn(Point) -> F64) -> Lump {
@@ -36,6 +38,17 @@ pub fn Lump.ready_made(shape: Shape) -> Lump {
 pub fn Lump.from_depth(depth: [F64]) -> Lump {
   filled = List.filled_by(cell_count, cell => depth[cell] > 0.0 and grid.is_in_room(cell))
   Lump { depth: remeasured(filled, depth), clay: Clay(filled) }
+}
+
+// The same lump, skin and all, in the middle of the room. It's none if there's nothing to gain.
+pub fn Lump.centered(self) -> Lump? {
+  slide = sliding.toward_middle(@clay)
+  if slide == Offset {} { return none }
+  step = slide.step()
+
+  // Beyond the grid's ends there's only open air.
+  depth = List.filled_by(cell_count, cell => @depth.get(cell - step) else -deepest)
+  Lump { clay: sliding.slid(@clay, slide), depth, is_handmade: @is_handmade }
 }
 
 // How far a point is inside the room's wall.

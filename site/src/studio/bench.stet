@@ -34,6 +34,7 @@ pub type Order =
   | look_from_the_side
   | start_with(Shape)
   | mold_into(Shape)
+  | center
   | stop
   | dismiss_news
   | undo
@@ -158,6 +159,7 @@ pub fn Bench.obey(edit self, order: Order) {
     :release => @release()
     :cancel => @cancel()
     :mold_into(goal) => @mold_into(goal)
+    :center => @center()
     :stop => {
       @finish()
       @dismiss_news()
@@ -335,6 +337,20 @@ fn Bench.mold_into(edit self, goal: Shape) {
   @before = @dough
   @steering = :awaiting_verdict
   @activity = :molding(Molding(@dough, goal))
+}
+
+fn Bench.center(edit self) {
+  // Even with nothing to gain, the page's glow has to go, or it would pass for the student's.
+  if @activity is :molding(_) { @dismiss_news() }
+  ends_a_cut = @activity is :cutting(_)
+  @finish()
+  centered = @dough.centered() else return
+  @steering = :hands_off
+
+  // A verdict may no longer be true, but the student has yet to hear what a cut has changed.
+  if not ends_a_cut { @dismiss_news() }
+  @history.record(replace(edit @dough, centered))
+  @bounce()
 }
 
 fn Bench.bounce(edit self) { @jelly.poke(vec3(0.0, 8.0, 0.0), vec3(4.0, -22.0, 0.0)) }

@@ -16,6 +16,7 @@ type Gesture =
   | cancel
   | undo
   | redo
+  | center
   | stop
   | start_with(Shape)
   | mold_into(Shape)
@@ -32,6 +33,7 @@ fn Gesture.order(self) -> Order {
     :cancel => :cancel
     :undo => :undo
     :redo => :redo
+    :center => :center
     :stop => :stop
   }
 }

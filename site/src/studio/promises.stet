@@ -12,7 +12,7 @@ pub spec fn Report.is_true_of(self, solid: Clay) -> Bool {
 // These orders may put other clay on the bench. No other order changes it at all.
 spec fn is_deliberate(order: Order, activity: Activity) -> Bool {
   match order {
-    :press(:punch | :glue, _, _) | :start_with(_) | :undo | :redo | :cancel => true
+    :press(:punch | :glue, _, _) | :start_with(_) | :center | :undo | :redo | :cancel => true
     :drag(_) => activity is :cutting(_)
     else => false
   }

@@ -1,0 +1,144 @@
+// What Center does to the bench.
+import random
+import vectors { vec2 }
+
+import ../rules/coffee { Coffee }
+import ../rules/grid { Point, position }
+import ../shaping/helpers as lumps { keeps_the_rules, made }
+import ../shaping/lump { Lump }
+import ../shaping/tools { Tool }
+import ./bench { Bench, Order }
+import ./helpers { any_kneader, run, use_anywhere }
+
+fn points(dough: Lump) -> List<Point> {
+  lump.filled_cells(dough.clay.filled).map(cell => position(cell))
+}
+
+// How far every cell has gone. It's none unless they've all gone the same way.
+fn slide_between(before: Lump, after: Lump) -> Point? {
+  slide = points(after)[0] - points(before)[0]
+  if points(after) == points(before).map(point => point + slide) { slide } else { none }
+}
+
+fn off_middle(dough: Lump) -> F64 {
+  var sum = Point.zero()
+  for point in points(dough) { sum += point }
+  sum.length() / F64(dough.clay.size)
+}
+
+fn with_mug() -> Bench {
+  var work = Bench()
+  work.obey(:start_with(:mug))
+  work
+}
+
+test "any lump only slides, once, and Undo takes that back exactly" {
+  set_time_limit(5m)
+  var dice = random.new(each(0..10)), work = Bench()
+  if dice.below(2) == 0 { work.obey(:start_with(:mug)) }
+  for _ in 0..4 {
+    choices = [any_kneader(edit dice), any_kneader(edit dice), :knead(:swell), :punch, :glue]
+    use_anywhere(edit work, choices[dice.below(5)], edit dice)
+  }
+
+  before = copy work
+  work.obey(:center)
+  centered = copy work.dough
+  expect slide_between(before.dough, centered) is not none
+  expect off_middle(centered) <= off_middle(before.dough)
+  expect keeps_the_rules(centered, before.dough) and work.camera == before.camera
+  expect centered.is_handmade == before.dough.is_handmade
+  expect Coffee(centered.clay).cells.size == Coffee(before.dough.clay).cells.size
+  work.obey(:center)
+  expect work.dough == centered
+  if centered != before.dough { work.obey(:undo) }
+  expect work.dough == before.dough
+}
+
+test "the skin slides with the cells, and wobbles as it does for Undo" {
+  var work = with_mug(), undone = with_mug()
+  work.obey(:center)
+  undone.obey(:undo)
+  expect work.jelly == undone.jelly
+  expect slide_between(made(:mug), work.dough) == vectors.vec3(3.0, 1.0, 0.0)
+  is_near_skin = made(:mug).depth.filter(depth => depth > -lump.deepest)
+  expect work.dough.depth.filter(depth => depth > -lump.deepest) == is_near_skin
+}
+
+test "a move that's under way is ended, and kept as a step of its own" {
+  set_time_limit(2m)
+  order = each(
+    Order.press(:knead(:dent), 3.0, vec2(-4.0, 0.0)),
+    :press(:punch, 1.8, vec2(-4.0, 0.0)),
+    :press(:glue, 1.8, vec2(-4.0, 0.0)),
+    :mold_into(:doughnut),
+  )
+  var work = with_mug()
+  work.obey(order)
+  run(edit work, 20)
+  so_far = copy work.dough
+  work.obey(:center)
+  centered = copy work.dough
+  expect so_far != made(:mug) and centered != so_far and slide_between(so_far, centered) is not none
+  expect work.is_at_rest() and work.report().danger is none
+
+  // The rest of the drag does nothing.
+  for late in [Order.drag(vec2(5.0, 5.0)), :release, :cancel] { work.obey(late) }
+  run(edit work, 5)
+  expect work.dough == centered
+  work.obey(:undo)
+  expect work.dough == so_far
+  work.obey(:undo)
+  expect work.dough == made(:mug)
+}
+
+test "with nothing to gain, a move is still ended, and is the only step" {
+  order = each(Order.press(:knead(:dent), 1.8, vec2(7.0, 0.0)), :mold_into(:ball))
+  var work = Bench()
+  work.obey(order)
+  run(edit work, 10)
+  so_far = copy work.dough
+  work.obey(:center)
+  expect work.is_at_rest() and work.dough == so_far and work.report().news is none
+  work.obey(:undo)
+  expect work.dough == made(:doughnut) and not work.report().can_undo
+}
+
+test "a slide takes away a verdict, but a cut that it ends is still told of" {
+  set_time_limit(2m)
+  var work = with_mug()
+  work.obey(:mold_into(:mug))
+  while not work.is_at_rest() { work.step() }
+  expect work.report().news == :molded(:mug, :reached)
+  work.obey(:center)
+  expect work.report().news is none
+
+  work = with_mug()
+  work.obey(:press(:punch, 1.8, vec2(-4.0, 0.0)))
+  work.obey(:center)
+  expect work.report().news == :cut(made(:mug).clay.counts) and work.report().counts.tunnels > 1
+}
+
+test "an arm that meets the wall stops the lump short, and can then be kneaded and cut as ever" {
+  set_time_limit(3m)
+  var dice = random.new(1), work = Bench()
+  work.obey(:start_with(:ball))
+  work.obey(:turn(0.18, -0.36))
+  for (radius, x, y) in [(1.1, -13.5, 0.0), (3.0, 12.0, 4.0), (3.0, 12.0, -4.0)] {
+    work.obey(:press(:glue, radius, vec2(x, y) * 0.5))
+    work.obey(:drag(vec2(x, y)))
+  }
+
+  before = copy work.dough
+  work.obey(:center)
+  expect 0.6 < off_middle(work.dough) < off_middle(before) - 0.5
+  expect points(work.dough).any(point => point.length() > 15.5)
+  for tool in tools.kneading_tools {
+    work.obey(:press(tool, 5.0, vec2(-15.0, 0.0)))
+    run(edit work, 20)
+    expect keeps_the_rules(work.dough, before)
+  }
+
+  for tool in [Tool.glue, :punch] { use_anywhere(edit work, tool, edit dice) }
+  expect work.dough.depth.map(it => it > 0.0) == work.dough.clay.filled
+}
