@@ -84,8 +84,13 @@ canvas { position: absolute; inset: 0; width: 100%; height: 100%; touch-action: 
 .controls > * { pointer-events: auto }
 
 /* This keeps its width when its words change. */
-.controls > button { min-width: 6.5rem }
+.tilt { min-width: 6.5rem }
 .controls > label { display: flex; align-items: center; gap: 0.35rem; font-size: 0.82rem }
+
+/* Where the row is full, Center goes under it, in a corner, since the room is round. */
+@container (max-width: 30rem) {
+  .center { position: absolute; top: calc(100% + 0.35rem); left: 0.75rem }
+}
 
 .caption { position: absolute; inset: auto 1rem 1.1rem; text-align: center; pointer-events: none }
 .caption small { display: block; color: var(--mist) }

@@ -24,7 +24,12 @@ pub view Stage() {
     ></canvas>
     <Mark/>
     <Ring/>
-    <div class="controls"><Tilt/><Looks/><CoffeeSwitch/></div>
+    <div class="controls">
+      <button class="small center" on.click={session.send(:center)}>"Center"</button>
+      <Tilt/>
+      <Looks/>
+      <CoffeeSwitch/>
+    </div>
     <div class="caption">
       <p role="status" data-danger={@danger?.name}>{words.caption(session.report, toolbox.tool)}</p>
       <small>{words.look_hint(session.look)}</small>
@@ -36,7 +41,7 @@ view Tilt() {
   live is_from_above = session.report.is_from_above
 
   <button
-    class="small"
+    class="small tilt"
     on.click={session.send(if @is_from_above { :look_from_the_side } else { :look_from_above })}
   >
     if @is_from_above { "From the side" } else { "From above" }

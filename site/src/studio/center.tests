@@ -142,3 +142,39 @@ test "an arm that meets the wall stops the lump short, and can then be kneaded a
   for tool in [Tool.glue, :punch] { use_anywhere(edit work, tool, edit dice) }
   expect work.dough.depth.map(it => it > 0.0) == work.dough.clay.filled
 }
+
+test "a ball that was swollen against the wall ends within 0.6 of the middle" {
+  set_time_limit(3m)
+  var work = Bench()
+  work.obey(:start_with(:ball))
+  for x in [6.0, 11.0] {
+    work.obey(:press(:knead(:swell), 5.0, vec2(x, 0.0)))
+    run(edit work, 180)
+    work.obey(:stop)
+  }
+
+  expect off_middle(work.dough) > 8.0
+  work.obey(:center)
+  expect off_middle(work.dough) < 0.6
+}
+
+test "so does a lump that the page has kneaded halfway to a mug" {
+  set_time_limit(3m)
+  var work = Bench()
+  work.obey(:mold_into(:mug))
+  run(edit work, 120)
+  expect off_middle(work.dough) > 0.6
+  work.obey(:center)
+  expect off_middle(work.dough) < 0.6
+}
+
+test "both pieces of a cut doughnut slide 2 widths toward the smaller one" {
+  var work = Bench()
+  work.obey(:press(:punch, 3.0, vec2(3.0, -11.0)))
+  work.obey(:drag(vec2(3.0, 11.0)))
+  work.obey(:release)
+  before = copy work.dough
+  work.obey(:center)
+  expect before.clay.counts.pieces == 2
+  expect slide_between(before, work.dough) == vectors.vec3(2.0, 0.0, 0.0)
+}
