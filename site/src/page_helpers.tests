@@ -37,7 +37,8 @@ pub fn shows_clay(tab: BrowserTab, x: F64, y: F64) -> Bool { color(tab, x, y).a 
 // Whether all of it is inside the window, as that's scrolled now.
 pub fn is_in_sight(tab: BrowserTab, selector: Str, width: Int, height: Int) -> Bool {
   box = tab.bounding_box(css(selector))
-  0.0 <= box.x < box.x + box.width <= F64(width) and 0.0 <= box.y < box.y + box.height <= F64(height)
+  0.0 <= box.x < box.x + box.width <= F64(width)
+    and 0.0 <= box.y < box.y + box.height <= F64(height)
 }
 
 pub fn caption(tab: BrowserTab) -> Text { tab.texts(css(".caption p"))[0] }

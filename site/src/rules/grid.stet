@@ -48,7 +48,7 @@ pub const steps: [Int; 14] = [
   -step_a - step_b - step_c,
 ]
 
-const longest_step = step_a + step_b
+pub const longest_step = step_a + step_b
 
 // A cell that has all its neighbors. Only these can ever hold clay.
 pub type Cell = Int where longest_step <= it < cell_count - longest_step
@@ -82,6 +82,9 @@ pub data Offset { x: Int = 0, y: Int = 0, z: Int = 0 }
 // Where a cell is, from the middle.
 pub fn offset(cell: Int) -> Offset {
   require 0 <= cell < cell_count
+  claim 2 * (cell - middle) == result.x + width * result.y + 2 * layer_size * result.z
+  claim -37 <= result.x <= 37 and -37 <= result.y <= 37 and -42 <= result.z <= 42
+  claim never panics
 
   layer = cell / layer_size
   shift = layer % 2
@@ -104,6 +107,19 @@ pub fn Offset.times(self, factor: Int) -> Offset {
 pub fn Offset.length_squared(self) -> Int { @x * @x + @y * @y + @z * @z }
 
 pub fn is_in_room(cell: Int) -> Bool { position(cell).length() < room_radius }
+
+// The grid begins and ends with open air.
+pub proof fn room_is_clear_of_ends(cell: Int) {
+  require 0 <= cell < cell_count and is_in_room(cell)
+  claim longest_step <= cell < cell_count - longest_step
+
+  point = position(cell)
+  prove -19.0 <= point.x <= 19.0 and -19.0 <= point.y <= 19.0 and -22.0 <= point.z <= 22.0
+  if cell < longest_step or cell >= cell_count - longest_step {
+    prove point.z <= -20.0 or point.z >= 20.0
+    prove point.length_squared() >= 399.0
+  }
+}
 
 // Says for each cell whether it's in the room and passes the test.
 pub fn cells_where(is_wanted: fn(Point) -> Bool) -> List<Bool> {

@@ -41,7 +41,7 @@ pub spec fn shares_before(filled: [Bool], end: Int) -> Int {
 
 // Each line, triangle and tetrahedron is counted at one of its corners: the one from which the
 // steps a, b and c lead to the others.
-fn share(filled: [Bool], cell: Int) -> Int {
+pub fn share(filled: [Bool], cell: Int) -> Int {
   require 0 <= cell < cell_count
   claim -26 <= result <= 26
 

@@ -66,7 +66,7 @@ proof fn keeps_regions(more: [Bool], fewer: [Bool], kind: Bool, cell: Cell, grou
 }
 
 // There are at least as many regions as a painting has colors. `samples` has a cell of each color.
-proof fn has_at_least(
+pub proof fn has_at_least(
   filled: [Bool],
   kind: Bool,
   found: Regions,

@@ -1,35 +1,192 @@
 // Slides all the clay together, to the middle of the room. It's worked out in whole numbers, so two
 // slides that are equally good tie exactly, and the lump never hops between them.
-import ./clay { Clay }
+import ./clay { Clay, is_kneaded_from }
 import ./grid { Offset, cell_count, is_in_room, offset }
+import ./regions { is_of }
+import ./shifting { is_shifted, up_to }
 
-// The slide that brings the clay's middle nearest to the room's, and is the shortest such.
-pub fn toward_middle(solid: Clay) -> Offset {
-  (cells, total) = survey(solid.filled)
-  anchor = cells.first() else return Offset {}
+part sliding_proof
 
-  // A slide that fits takes the anchor to some cell of the room, so these are all that there are.
-  var slides = List<Offset>()
-  for to in 0..cell_count {
-    if not is_in_room(to) { continue }
-    slide = offset(to).plus(offset(anchor).times(-1))
-    if miss(total, solid.size, slide) < total.length_squared() { slides.push(slide) }
-  }
-
-  slides.sort_by(slide => (miss(total, solid.size, slide), slide.length_squared()))
-
-  // The cells that stick out are the likeliest to meet the wall, so they're tried first.
-  outermost = cells.sorted_by(cell => -miss(total, -solid.size, offset(cell)))
-  slides.first_where(slide => outermost.all(cell => stays_in_room(cell, slide))) else Offset {}
+// The slide takes the one cell onto the other.
+pub spec fn leads(slide: Offset, from: Int, to: Int) -> Bool {
+  0 <= from < cell_count
+    and 0 <= to < cell_count
+    and offset(to).x == offset(from).x + slide.x
+    and offset(to).y == offset(from).y + slide.y
+    and offset(to).z == offset(from).z + slide.z
 }
 
+// Every bit of clay has gone just this far, and none has come from anywhere else.
+pub spec fn is_slid(after: Clay, before: Clay, slide: Offset) -> Bool {
+  (every from in 0..cell_count {
+    if before.filled[from] {
+      any to in 0..cell_count { after.filled[to] and leads(slide, from, to) }
+    }
+  })
+    and every to in 0..cell_count {
+      if after.filled[to] {
+        any from in 0..cell_count { before.filled[from] and leads(slide, from, to) }
+      }
+    }
+}
+
+// The slide takes every bit of clay onto a cell of the room.
+pub spec fn fits(solid: Clay, slide: Offset) -> Bool {
+  every from in 0..cell_count {
+    if solid.filled[from] { lands_in_room(from, slide) }
+  }
+}
+
+pub spec fn lands_in_room(from: Int, slide: Offset) -> Bool {
+  any to in 0..cell_count { is_in_room(to) and leads(slide, from, to) }
+}
+
+pub spec data Sum { x: Int, y: Int, z: Int }
+
+// The sum of the clay's offsets. Divided by its size, that's the clay's middle.
+pub spec fn sum_before(filled: [Bool], end: Int) -> Sum {
+  if end <= 0 { return Sum { x: 0, y: 0, z: 0 } }
+  rest = sum_before(filled, end - 1)
+  if end > cell_count or not is_of(filled, true, end - 1) { return rest }
+  last = offset(end - 1)
+  Sum { x: rest.x + last.x, y: rest.y + last.y, z: rest.z + last.z }
+}
+
+pub spec fn squared(x: Int, y: Int, z: Int) -> Int {
+  opaque
+
+  claim result >= 0 and (result == 0) == (x == 0 and y == 0 and z == 0)
+
+  x * x + y * y + z * z
+}
+
+// How far a slide would leave the clay's middle from the room's, times its size, and then squared.
+pub spec fn distance_after(solid: Clay, slide: Offset) -> Int {
+  opaque
+  (sum, size) = (sum_before(solid.filled, cell_count), solid.size)
+  squared(sum.x + size * slide.x, sum.y + size * slide.y, sum.z + size * slide.z)
+}
+
+// The rule: no slide that fits ends nearer, and none that ends as near is shorter.
+pub spec fn is_best(solid: Clay, slide: Offset) -> Bool {
+  fits(solid, slide) and every other: Offset {
+    if fits(solid, other) { is_as_good(solid, slide, other) }
+  }
+}
+
+pub spec fn is_as_good(solid: Clay, slide: Offset, other: Offset) -> Bool {
+  distance_after(solid, slide) < distance_after(solid, other)
+    or (distance_after(solid, slide) == distance_after(solid, other)
+      and squared(slide.x, slide.y, slide.z) <= squared(other.x, other.y, other.z))
+}
+
+// A slide, with the two numbers that it's judged by.
+data Choice { slide: Offset, distance: Int, length: Int }
+
+spec fn Choice.is_true_of(self, solid: Clay) -> Bool {
+  @distance == distance_after(solid, @slide) and @length == squared(@slide.x, @slide.y, @slide.z)
+}
+
+pub fn toward_middle(solid: Clay) -> Offset {
+  claim is_best(solid, result)
+
+  (cells, total) = survey(solid.filled)
+  anchor = cells.first() else {
+    prove solid.size == 0
+    proof stays_if_no_gain(solid)
+    return Offset {}
+  }
+
+  choices = gainful_choices(solid, total, anchor).sorted_by(it => (it.distance, it.length))
+  prove every other: Offset {
+    if fits(solid, other) and is_gainful(solid, other) {
+      any it in choices { it.slide == other }
+    }
+  } by {
+    prove lands_in_room(anchor, other)
+  }
+
+  // The cells that stick out are the likeliest to meet the wall, so they're tried first.
+  outermost = cells.sorted_by(cell => -total.plus(offset(cell).times(-solid.size)).length_squared())
+  for tried, choice in choices {
+    invariant every it in choices[..tried] { not fits(solid, it.slide) }
+
+    if outermost.all(cell => stays_in_room(cell, choice.slide)) { return choice.slide }
+  }
+
+  proof stays_if_no_gain(solid)
+  Offset {}
+}
+
+// The slides that would bring the clay's middle nearer, and keep one cell of it in the room.
+fn gainful_choices(solid: Clay, total: Offset, anchor: Int) -> List<Choice> {
+  proved require is_of(solid.filled, true, anchor) and is_total(total, solid.filled)
+  claim every it in result { it.is_true_of(solid) and is_gainful(solid, it.slide) }
+  claim every slide: Offset {
+    if is_gainful(solid, slide) and lands_in_room(anchor, slide) {
+      any it in result { it.slide == slide }
+    }
+  }
+
+  staying = weigh(solid, total, Offset {})
+  var choices = List<Choice>()
+  for to in 0..cell_count {
+    invariant every it in choices { it.is_true_of(solid) and is_gainful(solid, it.slide) }
+    invariant every slide: Offset {
+      every done in 0..to {
+        if is_gainful(solid, slide) and is_in_room(done) and leads(slide, anchor, done) {
+          any it in choices { it.slide == slide }
+        }
+      }
+    }
+
+    if not is_in_room(to) { continue }
+    choice = weigh(solid, total, offset(to).plus(offset(anchor).times(-1)))
+    prove every other: Offset {
+      if leads(other, anchor, to) { other == choice.slide }
+    }
+
+    if choice.distance < staying.distance { choices.push(choice) }
+  }
+
+  choices
+}
+
+fn weigh(solid: Clay, total: Offset, slide: Offset) -> Choice {
+  proved require is_total(total, solid.filled)
+  claim result.slide == slide and result.is_true_of(solid)
+
+  distance = total.plus(slide.times(solid.size)).length_squared()
+  Choice { slide, distance, length: slide.length_squared() }
+}
+
+spec fn is_total(total: Offset, filled: [Bool]) -> Bool {
+  sum_before(filled, cell_count) == Sum { x: total.x, y: total.y, z: total.z }
+}
+
+spec fn is_gainful(solid: Clay, slide: Offset) -> Bool {
+  distance_after(solid, slide) < distance_after(solid, Offset {})
+}
+
+// The new clay is counted afresh, though it's proved to come out the same.
 pub fn slid(solid: Clay, slide: Offset) -> Clay {
+  proved require fits(solid, slide)
+  claim is_slid(result, solid, slide)
+
   step = slide.step()
   Clay(List.filled_by(cell_count, cell => solid.filled.get(cell - step) == true))
 }
 
 // The filled cells, and the sum of their offsets.
 fn survey(filled: [Bool]) -> (List<Int>, Offset) {
+  proved require filled.size == cell_count
+  claim every cell in result.0 { is_of(filled, true, cell) }
+  claim every cell in 0..cell_count {
+    if filled[cell] { result.0.has(cell) }
+  }
+
+  claim is_total(result.1, filled)
+
   var cells = List<Int>(), total = Offset {}
   for cell, is_filled in filled {
     if not is_filled { continue }
@@ -40,13 +197,11 @@ fn survey(filled: [Bool]) -> (List<Int>, Offset) {
   (cells, total)
 }
 
-// This grows with how far from the room's middle a slide would leave the clay's.
-fn miss(total: Offset, size: Int, slide: Offset) -> Int {
-  total.plus(slide.times(size)).length_squared()
-}
-
 // A long step can wrap round the grid's side and come back into the room, which doesn't count.
 fn stays_in_room(cell: Int, slide: Offset) -> Bool {
+  require 0 <= cell < cell_count
+  claim result == lands_in_room(cell, slide)
+
   to = cell + slide.step()
   0 <= to < cell_count and is_in_room(to) and offset(to) == offset(cell).plus(slide)
 }

@@ -1,7 +1,7 @@
 // A lump is the clay's cells, and a finer record of where its skin lies between them.
-import ../rules/clay { Clay }
+import ../rules/clay { Clay, is_kneaded_from }
 import ../rules/grid { Cell, Offset, Point, cell_count, position, steps }
-import ../rules/sliding
+import ../rules/sliding { is_best, is_slid }
 import ./field
 import ./shapes { Shape }
 
@@ -42,13 +42,28 @@ pub fn Lump.from_depth(depth: [F64]) -> Lump {
 
 // The same lump, skin and all, in the middle of the room. It's none if there's nothing to gain.
 pub fn Lump.centered(self) -> Lump? {
+  claim (result is none) == is_best(@clay, Offset {})
+  claim if result is some(after) {
+    after.is_handmade == @is_handmade
+      and any slide: Offset { is_best(@clay, slide) and is_slid(after.clay, @clay, slide) }
+  }
+
+  // No clay is lost, and no hole is made or closed.
+  claim if result is some(after) { is_kneaded_from(after.clay, @clay) }
+
+  // A step of Undo is never spent on nothing, and a second slide has nothing to gain.
+  claim if result is some(after) { after.clay != @clay and is_best(after.clay, Offset {}) }
+
   slide = sliding.toward_middle(@clay)
   if slide == Offset {} { return none }
   step = slide.step()
 
   // Beyond the grid's ends there's only open air.
   depth = List.filled_by(cell_count, cell => @depth.get(cell - step) else -deepest)
-  Lump { clay: sliding.slid(@clay, slide), depth, is_handmade: @is_handmade }
+  solid = sliding.slid(@clay, slide)
+  proof sliding.keeps_the_figures(solid, @clay, slide)
+  proof sliding.leaves_nothing_to_gain(solid, @clay, slide)
+  Lump { clay: solid, depth, is_handmade: @is_handmade }
 }
 
 // How far a point is inside the room's wall.

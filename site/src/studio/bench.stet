@@ -133,8 +133,17 @@ pub fn Bench.obey(edit self, order: Order) {
   claim @cuts_as_told(old self, order)
   claim @keeps_sight(old self, order)
   claim @keeps_history(old self, order)
-  claim @has_true_news(old self)
+  claim @has_true_news(old self, order)
   claim if order is :release and old @is_cutting() { @news is some(:cut(_)) }
+
+  // Center changes neither a figure nor the view, and neither makes nor spoils a handmade lump.
+  claim if order is :center {
+    is_kneaded_from(@dough.clay, old @dough.clay)
+      and @dough.is_handmade == old @dough.is_handmade
+      and identical(@shown_camera(), old @shown_camera())
+      and identical(@camera, old @camera)
+      and (@steering is :hands_off or identical(@dough, old @dough))
+  }
 
   // No order can pass off what the page ran into as the student's doing.
   claim @credits_no_new_danger(old self)

@@ -57,13 +57,17 @@ spec fn Bench.keeps_sight(self, was: Bench, order: Order) -> Bool {
     })
 }
 
-// The first four of these put just the right lump on the bench. Any other order either ends the
+// The first five of these put just the right lump on the bench. Any other order either ends the
 // move, which makes it one step for Undo, or leaves its start as it was.
 spec fn Bench.keeps_history(self, was: Bench, order: Order) -> Bool {
   match order {
     :undo => @rests_at(was.if_finished().undone())
     :redo => @rests_at(was.if_finished().redone())
     :start_with(shape) => @rests_at(was.if_finished().then(Lump.ready_made(shape)))
+    :center => @rests_at(match was.dough.centered() {
+      some(centered) => was.if_finished().then(centered)
+      none => was.if_finished()
+    })
     :cancel if was.turning is none => @rests_at(was.if_called_off())
     :cancel => identical(self, Bench { ..was, turning: none })
     :mold_into(_) => @has_finished(was)
@@ -90,16 +94,36 @@ spec fn Bench.rests_at(self, line: Timeline) -> Bool {
   @activity is :idle and identical(Timeline { now: @dough, history: @history }, line)
 }
 
-// An order never makes up a verdict, and news of a cut has the counts from before that cut.
-spec fn Bench.has_true_news(self, was: Bench) -> Bool {
+// An order never makes up a verdict, and news of a cut has the counts from before that cut. The
+// lump is as the cut left it, unless Center ended the cut and slid it.
+spec fn Bench.has_true_news(self, was: Bench, order: Order) -> Bool {
   match @news {
     none => true
-    some(:cut(counts)) if was.is_cutting() =>
-      counts == was.if_called_off().now.clay.counts and identical(@dough, was.dough)
+    some(:cut(counts)) if was.is_cutting() => counts == was.if_called_off().now.clay.counts
+      and identical(
+        @dough,
+        if order is :center { was.dough.centered() else was.dough } else { was.dough },
+      )
     else => @news == was.news and identical(@dough, was.dough)
   }
 }
 
 spec fn Bench.credits_no_new_danger(self, was: Bench) -> Bool {
   @report().danger_by_hand() is none or @report().danger_by_hand() == was.report().danger_by_hand()
+}
+
+// A second press of Center changes no cell and takes no step, and one Undo takes back a slide.
+pub fn centers_once_and_undoes(take work: Bench) -> ProofOnly<Bool> {
+  claim result
+
+  start = copy work.dough
+  work.obey(:center)
+  once = copy work
+  work.obey(:center)
+  twice = copy work
+  work.obey(:undo)
+  proof_only(
+    identical(twice.if_called_off(), once.if_called_off())
+      and (identical(once.dough, start) or identical(work.dough, start))
+  )
 }
