@@ -114,7 +114,6 @@ pub proof fn room_is_clear_of_ends(cell: Int) {
   claim longest_step <= cell < cell_count - longest_step
 
   point = position(cell)
-  prove -19.0 <= point.x <= 19.0 and -19.0 <= point.y <= 19.0 and -22.0 <= point.z <= 22.0
   if cell < longest_step or cell >= cell_count - longest_step {
     prove point.z <= -20.0 or point.z >= 20.0
     prove point.length_squared() >= 399.0

@@ -23,6 +23,7 @@ pub proof fn keeps_counts(after: [Bool], before: [Bool], step: Int) {
   claim holes.count(after) == holes.count(before)
   claim after.count(it => it) == before.count(it => it)
 
+  // Neither has fewer regions than the other, of clay or of air.
   loses_no_region(after, before, step, true)
   loses_no_region(before, after, -step, true)
   loses_no_region(after, before, step, false)
@@ -118,8 +119,5 @@ proof fn run_has_one_color(filled: [Bool], colors: [Int], first: Int, last: Int)
   claim colors[first] == colors[last]
   decreases last - first
 
-  if first < last {
-    run_has_one_color(filled, colors, first, last - 1)
-    prove touch(last - 1, last)
-  }
+  if first < last { run_has_one_color(filled, colors, first, last - 1) }
 }

@@ -91,20 +91,8 @@ pub fn toward_middle(solid: Clay) -> Offset {
   claim is_best(solid, result)
 
   (cells, total) = survey(solid.filled)
-  anchor = cells.first() else {
-    prove solid.size == 0
-    proof stays_if_no_gain(solid)
-    return Offset {}
-  }
-
+  anchor = cells.first() else return Offset {}
   choices = gainful_choices(solid, total, anchor).sorted_by(it => (it.distance, it.length))
-  prove every other: Offset {
-    if fits(solid, other) and is_gainful(solid, other) {
-      any it in choices { it.slide == other }
-    }
-  } by {
-    prove lands_in_room(anchor, other)
-  }
 
   // The cells that stick out are the likeliest to meet the wall, so they're tried first.
   outermost = cells.sorted_by(cell => -total.plus(offset(cell).times(-solid.size)).length_squared())
@@ -114,7 +102,6 @@ pub fn toward_middle(solid: Clay) -> Offset {
     if outermost.all(cell => stays_in_room(cell, choice.slide)) { return choice.slide }
   }
 
-  proof stays_if_no_gain(solid)
   Offset {}
 }
 
@@ -131,7 +118,6 @@ fn gainful_choices(solid: Clay, total: Offset, anchor: Int) -> List<Choice> {
   staying = weigh(solid, total, Offset {})
   var choices = List<Choice>()
   for to in 0..cell_count {
-    invariant every it in choices { it.is_true_of(solid) and is_gainful(solid, it.slide) }
     invariant every slide: Offset {
       every done in 0..to {
         if is_gainful(solid, slide) and is_in_room(done) and leads(slide, anchor, done) {
@@ -142,9 +128,6 @@ fn gainful_choices(solid: Clay, total: Offset, anchor: Int) -> List<Choice> {
 
     if not is_in_room(to) { continue }
     choice = weigh(solid, total, offset(to).plus(offset(anchor).times(-1)))
-    prove every other: Offset {
-      if leads(other, anchor, to) { other == choice.slide }
-    }
 
     if choice.distance < staying.distance { choices.push(choice) }
   }

@@ -9,8 +9,6 @@ pub proof fn keeps_the_figures(after: Clay, before: Clay, slide: Offset) {
   if before.filled.has(true) {
     is_a_shift(after, before, slide)
     shifting.keeps_counts(after.filled, before.filled, step_of(slide))
-  } else {
-    prove after.filled == before.filled
   }
 }
 
@@ -39,19 +37,7 @@ pub proof fn leaves_nothing_to_gain(after: Clay, before: Clay, slide: Offset) {
   }
 }
 
-proof fn stays_if_no_gain(solid: Clay) {
-  require solid.size == 0
-    or every other: Offset { not (fits(solid, other) and is_gainful(solid, other)) }
-  claim is_best(solid, Offset {})
-
-  stays_put(solid)
-}
-
-proof fn stays_put(solid: Clay) {
-  claim fits(solid, Offset {})
-
-  prove every cell in 0..cell_count { leads(Offset {}, cell, cell) }
-}
+proof fn stays_put(solid: Clay) { claim fits(solid, Offset {}) }
 
 proof fn is_short(solid: Clay, slide: Offset, cell: Int) {
   require fits(solid, slide) and is_of(solid.filled, true, cell)
