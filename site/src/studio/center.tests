@@ -178,3 +178,24 @@ test "both pieces of a cut doughnut slide 2 widths toward the smaller one" {
   expect before.clay.counts.pieces == 2
   expect slide_between(before, work.dough) == vectors.vec3(2.0, 0.0, 0.0)
 }
+
+test "the page can knead a mug that's been slid back into place" {
+  set_time_limit(3m)
+  var work = with_mug()
+  for order in [Order.center, :mold_into(:mug)] { work.obey(order) }
+  while not work.is_at_rest() { work.step() }
+  expect work.report().news == :molded(:mug, :reached)
+}
+
+test "with nothing to gain, a verdict stays, and the page goes on turning to the tunnel" {
+  set_time_limit(3m)
+  var work = Bench()
+  work.obey(:mold_into(:ball))
+  while not work.is_at_rest() { work.step() }
+  var left_alone = copy work
+  work.obey(:center)
+  run(edit work, 40)
+  run(edit left_alone, 40)
+  expect work.report() == left_alone.report() and work.report().news is not none
+  expect work.camera == left_alone.camera and work.camera != Bench().camera
+}

@@ -78,6 +78,14 @@ test "the advice leads to a mug from any side, whatever kneading came first" {
   expect follow(edit work, 0.5, edit dice).last() == :made_a_mug
 }
 
+test "the advice leads to a mug from a lump that's been kneaded and then centered" {
+  set_time_limit(10m)
+  var dice = random.new(each(0..5)), work = Bench()
+  for _ in 0..1 + dice.below(6) { use_anywhere(edit work, any_kneader(edit dice), edit dice) }
+  work.obey(:center)
+  expect follow(edit work, 0.5, edit dice).last() == :made_a_mug
+}
+
 test "a dent that was too short is taken further, and one that was spoiled is swollen again" {
   set_time_limit(3m)
   (spot, steps, next) =
