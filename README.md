@@ -63,7 +63,8 @@ The rule has its limits:
 - No clay is cut off or squashed to make way. If a long arm or a far piece meets the room's wall, the lump stops short, or slides sideways if that's nearer. One that reaches from wall to wall may not move at all.
 - It goes by the clay, and not by the outline or the coffee. A mug's handle sticks out further than its body does, and the ready-made mug slides too.
 - A side that the wall has flattened stays flat.
-- A slide clears the caption and stops the page from turning the view, as Undo does. A mug that's been slid no longer has the mug's shape by the rule below, until the page has kneaded it back into place. But if Center has ended a cut, the page still says what the cut changed.
+- On a phone the button is at the top left of the picture, and on a small one it can cover clay that's near the room's wall.
+- A slide clears the caption and stops the page from turning the view, as Undo does. A mug that's been slid may no longer have the mug's shape by the rule below, until the page has kneaded it back into place. But if Center has ended a cut, the page still says what the cut changed.
 
 ### When a cell holds coffee
 
@@ -172,9 +173,16 @@ Every proof is about calls that return, and stops at what's handed to the page's
 - The punch empties every cell that's at least ½ a cell width inside its path. The glue fills every such cell, unless it's within 2 widths of the room's wall.
 - That holds of the clay on the bench after the press and after every drag, for the tool that was pressed, against the clay as it was before the press. Working out the path from the pointer is only tested.
 
+**Center**
+
+- It moves every filled cell by the same distance in the same direction, and fills no other. No slide that keeps the clay in the room ends nearer the middle, and none that ends as near is shorter. If staying put is best, it leaves the lump just as it is. The rule is spelled out in `rules/sliding.stet`. That a cell's place there is where it's drawn is only tested.
+- It leaves a fresh count of pieces, tunnels, cavities and filled cells just as it was, and so too the view, and whether the lump is handmade.
+- It ends what's under way, which is kept as a step if it changed the lump. A slide is one more step, and with no slide there's none.
+- A second press, straight after the first, changes neither the lump nor the steps of Undo and Redo. One Undo after a slide brings back the very lump from before it.
+
 **Undo and the other orders**
 
-- Between steps, only the punch, the glue, Undo, Redo, calling off a move and starting again change the clay.
+- Between steps, only the punch, the glue, Center, Undo, Redo, calling off a move and starting again change the clay.
 - The view only turns by itself after the page has been asked for a shape, and never once it's been turned or a tool has been pressed since then. A step that turns it changes no cell. Tipping it counts as turning it, and the picture is never still catching up while a tool is in hand.
 - Calling off a move brings back the very lump that it began on, and leaves what there was to undo and redo. If the background is being dragged, only that drag ends.
 - A move or a fresh start that changes the lump is one step, and Undo brings back the lump from before it. A cut that changes no cell leaves the lump just as it was. Undo and Redo cancel each other out, and with no step to take they leave the lump as it is. This rests on extra/undo, and going back all 50 steps in a row is only tested.
@@ -215,10 +223,12 @@ Cavities are defined as the regions of air less one for the outside, and tunnels
 - That the page can knead its way to each shape, with more or less clay, and that its kneading comes to an end.
 - That the page turns the view after just the verdicts above, smoothly, and that the tunnel then shows. It's tried on the doughnut, the mug and random lumps with their counts, from any view.
 - That the check for a shape measures what the rule above says, with those limits. It's tried on small and large shapes, and on spoiled ones such as a dish, or a mug whose tunnel is in its wall.
-- That doing what the advice says makes a mug. It's tried with an unsteady hand, from the doughnut, from lumps that were kneaded at random, and after a spoiled dent.
+- That doing what the advice says makes a mug. It's tried with an unsteady hand, from the doughnut, from lumps that were kneaded at random, after Center, and after a spoiled dent.
 - That the coffee's top is level at each hollow's brim, and that clay hides it except in X-ray.
 - That the view tips to where it should, smoothly, and jumps for someone who has asked for less motion.
 - That the gauge is in sight with the clay, at two sizes of laptop and two of phone, that there's a gauge just while Coffee is on, and that the switch interrupts nothing.
+- That Center takes the skin along with the cells, wobbles as Undo does and leaves as much coffee, and that the cross follows. Its slide is also compared with trying every one, for scattered pieces.
+- That Center is in sight with the clay, and the tool's size with its slider, on a laptop and on a phone.
 - That a late second finger is like lifting the first, with every tool.
 - The pixels, and all of the page's handlers and views, including that they pass on each order, keep the ticks, and show the latest figures and caption.
 - That nothing panics.
@@ -229,7 +239,7 @@ To check it all, run `stet prove --thorough` and `stet test --thorough --scripts
 
 | In site/src | What it has |
 |-|-|
-| rules/ | The grid, the check, the counts, the clay, the coffee and their proofs |
+| rules/ | The grid, the check, the counts, the clay, the coffee, the slide to the middle and their proofs |
 | shaping/ | Where the skin lies between cells, the moves that each tool proposes, the punch and its mending, the glue and its seams, and the rule for when a lump has a shape |
 | picture/ | Triangles, light and pixels |
 | studio/ | Strokes, the hole that Swell keeps in sight, history, the page's own kneading and turning, and the gauge and its advice. `promises.stet` and `timeline.stet` spell out what's claimed of each order. With the folders above, it runs as Wasm |
