@@ -157,55 +157,61 @@ The rule has its limits:
 
 ## What's proved
 
-Every proof is about calls that return, and stops at what's handed to the page's views or to the drawing.
+The proofs are about the cells, and about the numbers and words that are worked out from them. They all share these gaps:
+
+- They start once a press or a key has become an order to the clay, and stop at what's handed over to be shown. The page's handlers, its views and the pixels are only tested.
+- They don't say that a tool moves any clay, that the page reaches a shape, or that the advice leads to a mug. Nor do they rule out a panic or a hang.
+- They take the grid as given. Which cells touch, where each is drawn, and the room's size are only tested.
+- Cavities are defined as the regions of air less one for the outside, and tunnels as pieces + cavities − Euler's number. That those are the cavities and tunnels you'd see is standard mathematics, and here it's only tested, on known shapes and against the skin.
 
 **Kneading**
 
-- A step of kneading, by any tool or by the page, leaves a fresh count of pieces, tunnels, cavities and filled cells just as it was. The heart of that is in `rules/safety.stet`: for every grid, changing a cell that passes the check changes none of the first three.
-- In each step, every piece keeps as much clay as it had.
-- A move is only made from a filled cell to an empty one in the room, when both pass the check, and it changes no other cell. `Clay.move` makes every such move that it's asked for, though kneading never asks for one that would take clay to another piece. A step never gets round the check by making new clay.
-- Swell takes its line of sight when it's pressed, and no other tool has one. Until the stroke ends, the line and the view stay as they are, and no empty cell within 1.1 widths of the line is filled. Finding the hole and its widest part, and measuring from the line, are only tested.
+- Kneading, by any tool or by the page, never changes the number of pieces, tunnels, cavities or filled cells. The heart of that is in `rules/safety.stet`: in any grid, changing a cell that passes the check of its neighbors changes none of the first three.
+- Every piece keeps as much clay as it had.
+- Kneading only moves a bit of clay from a filled cell to an empty one in the room, when both pass the check. That changes no other cell, and kneading never gets round the check by making new clay.
+- Only Swell has a line of sight, which is fixed when it's pressed. Until the stroke ends, the line and the view stay as they are, and no empty cell near the line is filled. That the line goes through the hole, and that "near" is 1.1 widths, are only tested.
 - No clay is ever outside the room, whatever made it.
 
 **The punch and the glue**
 
 - The punch never fills a cell that was empty, and the glue never empties one that was filled. Neither changes a cell that's more than 3 cell widths from its path.
 - The punch empties every cell that's at least ½ a cell width inside its path. The glue fills every such cell, unless it's within 2 widths of the room's wall.
-- That holds of the clay on the bench after the press and after every drag, for the tool that was pressed, against the clay as it was before the press. Working out the path from the pointer is only tested.
+- Both rules hold all through a drag, compared with the clay before the press. Where the path runs, how wide it is, and how far each cell is from it are only tested.
 
 **Center**
 
-- It moves every filled cell by the same distance in the same direction, and fills no other. No slide that keeps the clay in the room ends nearer the middle, and none that ends as near is shorter. If staying put is best, it leaves the lump just as it is. The rule is spelled out in `rules/sliding.stet`. That a cell's place there is where it's drawn is only tested.
-- It leaves a fresh count of pieces, tunnels, cavities and filled cells just as it was, and so too the view, and whether the lump is handmade.
-- It ends what's under way, which is kept as a step if it changed the lump. A slide is one more step, and with no slide there's none.
+- It moves every filled cell by the same distance in the same direction, and fills no other. No slide that keeps the clay in the room ends nearer the middle, and none that ends as near is shorter. If staying put is best, it leaves the lump just as it is. The rule is spelled out in `rules/sliding.stet`.
+- It doesn't change the number of pieces, tunnels, cavities or filled cells, the view, or whether the lump is handmade. That the coffee stays the same, and that the skin goes with the cells, are only tested.
+- It ends any move that's under way, which is kept as a step of Undo if it changed the lump. A slide is one more step, and with no slide there's none.
 - A second press, straight after the first, changes neither the lump nor the steps of Undo and Redo. One Undo after a slide brings back the very lump from before it.
 
-**Undo and the other orders**
+**Undo and the view**
 
-- Between steps, only the punch, the glue, Center, Undo, Redo, calling off a move and starting again change the clay.
-- The view only turns by itself after the page has been asked for a shape, and never once it's been turned or a tool has been pressed since then. A step that turns it changes no cell. Tipping it counts as turning it, and the picture is never still catching up while a tool is in hand.
+- Apart from kneading, only the punch, the glue, Center, Undo, Redo, calling off a move and starting again change the clay.
 - Calling off a move brings back the very lump that it began on, and leaves what there was to undo and redo. If the background is being dragged, only that drag ends.
-- A move or a fresh start that changes the lump is one step, and Undo brings back the lump from before it. A cut that changes no cell leaves the lump just as it was. Undo and Redo cancel each other out, and with no step to take they leave the lump as it is. This rests on extra/undo, and going back all 50 steps in a row is only tested.
+- A move or a fresh start that changes the lump is one step, and Undo brings back the lump from before it. A cut that changes no cell leaves the lump just as it was.
+- Undo and Redo cancel each other out, and with no step to take they leave the lump as it is. This rests on extra/undo, and going back all 50 steps in a row is only tested.
+- The view only turns by itself after you've asked for a shape, and not if you've turned it, tipped it or pressed a tool since. No cell changes as it turns. That it then shows the tunnel isn't proved.
+- The picture is never still tipping while a tool is in hand.
 
 **Coffee, and a mug by hand**
 
-- The number that's handed to the gauge is exactly how many cells hold coffee by the rule above, in the clay as it now stands, whether or not it's at rest. The rule is spelled out in `rules/coffee.stet`. That a cell's height is where it's drawn is only tested.
+- The gauge's number is exactly how many cells hold coffee by the rule above, in the clay as it now stands, even in the middle of a move. The rule is spelled out in `rules/coffee.stet`.
 - Coffee never hangs in the air or stays above a hole: any empty neighbor of it that's no higher has coffee too.
-- Working out the coffee, reading the gauge and drawing never change the bench, which has the cells, the counts, the verdict and the steps of Undo. Coffee is drawn only when it's asked for, and only from the lump as it now stands.
-- Of the ready-made shapes, just the doughnut is handmade. The student's kneading leaves a lump as handmade as it was. A cut, or a step of the page's kneading, that changes a cell leaves it not handmade. Undo, Redo and calling off a move bring that back with the lump.
-- The seventh line is earned, and the advice begins "You made a mug!", exactly when there's a gauge, the clay is at rest, and a handmade lump holds 250 cells or more. The advice to knead the doughnut by hand is chosen exactly when the lump isn't handmade. Which step is advised otherwise is only tested.
+- Working out the coffee, reading the gauge and drawing change no cell, count, verdict or step of Undo.
+- Of the ready-made shapes, just the doughnut is handmade. Your own kneading leaves a lump as handmade as it was. Once a cut or the page's kneading has changed a cell, it isn't. Undo, Redo and calling off a move bring back a lump as handmade as it was.
+- While there's a gauge, it says "You made a mug!" and earns the seventh tick exactly when the clay is at rest, and a handmade lump holds 250 cells or more. It says to knead the doughnut by hand exactly when the lump isn't handmade. The rest of the advice, and its cross, are only tested.
 
-**What the page is told**
+**What the page says**
 
-- In each frame, every order that the page hands over is obeyed once, in turn, and the four figures that come back equal a fresh count. They're the same as before unless a cut was under way, or the frame had a press of the punch or the glue, Undo, Redo or a fresh start.
-- A verdict is about the shape that was asked for, and says that it was made exactly when the clay as it now stands passes the check for that shape. A lump with the wrong counts never passes.
-- A verdict blames the counts exactly when they differ from the shape's. It only says that there's too little clay, or too much, if that's so, and only says that the page is stuck if the amount is within that shape's limits.
-- The caption begins with the words for a verdict exactly when there's that verdict, and says "That's a new shape" exactly when it has news of a cut that changed a count. With no clay left, it says that instead. A verdict that blames a cavity of the lump's ends with "X-ray shows what's inside." The rest of each sentence, with its numbers, is only tested.
-- The lesson's lines for the mug and the ball are ticked just by a verdict that the clay bears out, and those for a tunnel and a cavity just by a cut that raised that count. The first two are only ticked by what the student's own tool ran into.
-- Drawing never changes the bench, and always uses a skin that was built from the lump as it now stands.
-- The count finds exactly the connected regions of clay, and of air.
-
-Cavities are defined as the regions of air less one for the outside, and tunnels as pieces + cavities − Euler's number. That those are the cavities and tunnels you'd see is standard mathematics, and here it's only tested, on known shapes and against the skin.
+- In each frame, every order is obeyed once, in turn. The pieces, tunnels, cavities and cells of clay that come back equal a fresh count, and that count finds exactly the connected regions of clay and of air.
+- Those four figures only change with the punch, the glue, Undo, Redo or a fresh start, or when a cut is called off.
+- A verdict is about the shape that you asked for. It says that the shape was made exactly when the clay as it now stands passes the check for that shape. A lump with the wrong counts never passes, but that one which passes looks like the shape is only tested.
+- A verdict blames the counts exactly when they differ from the shape's. It only says "too little clay" or "too much" if the amount is beyond that shape's limit, and only says that the page is stuck if it's within the limits. The counts and limits that are listed for each shape are only tested.
+- The caption begins with a verdict's words exactly when there's that verdict. It says "That's a new shape" exactly when it's telling of a cut that changed a count. With no clay left, it says that instead. A verdict that blames a cavity in the lump ends with "X-ray shows what's inside." The rest of each sentence, with its numbers, is only tested.
+- The lesson's lines for becoming a mug and failing to become a ball are only ticked by a verdict that's true of the clay. Those for a tunnel and a pocket of air are only ticked by a cut that raised that count.
+- "Try to tear it" and "Try to close the hole" are only ticked by a warning that your own tool brought on, and never by the page's kneading. That it's the right warning is only tested.
+- The picture is always built from the lump as it now stands, and is given that lump's coffee only when coffee is asked for.
 
 ## What's only tested
 
