@@ -45,3 +45,30 @@ Each case starts on a fresh page at 1100 by 720, and was seen in the built site 
 - Escape in a move and in the dialog, letting go outside the canvas, the slider with its number and keys, early and late second fingers, a canceled touch, and ten sizes of window.
 - No clay, a crumb of 12 cells, and a room that was glued nearly full, with 31,137. On that, Center and each look took about ½ a second or less, and "A ball" took 6 seconds.
 - "A mug", "A doughnut" and "A ball" on 60 lumps that had been kneaded at random and centered. Each was reached whenever the counts allowed.
+
+## 2027-01-08, a second review, at 71c2c4a
+
+No new bug. The code hasn't changed since the review above, so its three are still open. This one looked where that one didn't, and gives its cases and rates in the same way.
+
+### For the owner to decide
+
+- **The page can get stuck on a doughnut that has only been kneaded.** README.md allows for that "now and then", but its limits only speak of cut lumps, and this is the page's main lesson.
+  - Input: Push at size 6 from (3, 6) to (4, 14), and at size 9 from (-1, -3) to (13, -15), each moved at once and held for 2 seconds. That leaves a plain, stretched ring. Press "A doughnut".
+  - It ends as a cracked ring with a thin loop hanging off it, over "the page found no way there". Asking again doesn't help, even after Center. From the stretched ring, "A mug" works, and so does Center and then "A doughnut".
+  - How often: 1 of 70 doughnuts after two to four large Pushes, and 2 of 160 after up to a dozen long moves. It was also stuck on 5 of 74 that had been glued larger, punched and left with one tunnel.
+- **Much of the background doesn't turn the lump, though the caption says "Drag the background to turn it round".** A press that's up to about 2 widths beyond the tool's ring uses the tool, and README.md doesn't say so. At size 9 that's about half of the background round the doughnut on a laptop, and two thirds on a phone.
+  - Input: make a mug by the gauge's three steps, which leaves Dent at size 7, and press "From the side". Drag from (12, 1), which is 3 widths clear of the clay, to (-4, 1) in 1 second.
+  - The view stays, the cup is spoiled, and the coffee falls from 442 cells to 102. Undo mends it. From (-7, -11) to (8, -11), where even the ring starts clear of the clay, it falls to 388.
+- **The hint to "glue a lid on" leaves out that the glue has to start on the rim.** Take the Mug, "From above" and Glue at size 9. Two strokes from the rim, (-9, -0.7) to (1, -0.7) and (-9, 2) to (1, 2), trap the air. A stroke from (-7, -0.7) lands on the cup's floor instead, and eight clicks at (-4, -0.7) build a pillar. A zigzag over the whole mouth, from just outside it at (-9, -5.7), goes round the mug's foot. Those only say that the counts "came out the same".
+- **A dent is called a hole, and earns the tick for closing one.** Take the Ball, and hold Dent at size 4 at (0, 0) for 1½ seconds. Beside "0 tunnels", the page says "It won't close. Going on would seal this hole", and ticks "Try to close the hole". The warning is fair, since the dent's neck is narrowing, but the lesson is that a dent isn't a hole. It came in 10 of 16 dents at sizes 1 to 4, and in none that were larger.
+- **Dent or Pinch on a round crumb of 15 cells says "Going on would snap this strand".**
+- **At 390 by 780, "Start again with a" is too far down to be seen with the clay,** and doesn't scroll back as "Make your own" does. "A mug", pressed from there, says "Watch the counts" with the counts and nearly all of the clay out of sight.
+
+### What was tried, and held
+
+- The lesson's first four lines in order, in 45 ways. The advice after its first line, from 23 tilts, and with holds of 1 to 5 seconds. Each ended in a mug.
+- 3,751 punches and dabs or strokes of glue on 100 kneaded lumps. None left a crumb or a bubble of under six cells, and no punch sealed a cavity.
+- "A mug" and "A doughnut" on punched balls, balls at the wall, glued handles, cut-down lumps and handmade mugs, and "A ball" on 50 pulled balls. Of about 600, it was stuck on one cut pretzel and one glued lump. The X-ray's core had no branch in any of 160 kneaded doughnuts.
+- In Chromium, 500 random moves with every tool, among Center, Undo, Redo and the three looks. No kneading changed a figure, and nothing panicked.
+- Coffee in all three looks and in a punched mug, asking for a shape twice or changing it midway, a key or a resize in the middle of a cut, keys with the focus on the slider, the switch or the dialog, three fingers, and Redo after two.
+- The gauge's three steps by the real clock, at three sizes of laptop and one of phone. The page kept to 25 frames a second or more.
