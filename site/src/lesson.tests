@@ -1,27 +1,13 @@
 import test_tabs { BrowserTab, css, role, wait }
 
 import ./page_helpers {
-  advice, caption, choose, counts, hold, look_from_above, open_page, point, press, release,
+  advice, caption, choose, counts, hold, hold_at_cross, look_from_above, open_page, point, press, release,
   shows_gap,
 }
 
 with test_tabs
 
 fn done(tab: BrowserTab) -> Int { tab.count(css(".challenges .done")) }
-
-fn hold_at_cross(tab: BrowserTab, tool: Str, size: Str) {
-  tab.click(tool)
-  tab.type("Tool size", size)
-  (cross, stage) = (tab.bounding_box(css(".mark")), tab.bounding_box(css("canvas")))
-  tab.point_at(
-    css("canvas"),
-    cross.x + cross.width / 2.0 - stage.x,
-    cross.y + cross.height / 2.0 - stage.y,
-  )
-  tab.pointer_down()
-  wait(2s)
-  release(tab)
-}
 
 test "doing what each hint says ticks off the lesson, one line at a time" {
   set_time_limit(5m)

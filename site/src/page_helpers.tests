@@ -82,6 +82,50 @@ pub fn look_from_above(tab: BrowserTab) {
   wait(500ms)
 }
 
+pub fn hold_at_cross(tab: BrowserTab, tool: Str, size: Str) {
+  tab.click(tool)
+  tab.type("Tool size", size)
+  (cross, stage) = (tab.bounding_box(css(".mark")), tab.bounding_box(css("canvas")))
+  tab.point_at(
+    css("canvas"),
+    cross.x + cross.width / 2.0 - stage.x,
+    cross.y + cross.height / 2.0 - stage.y,
+  )
+  tab.pointer_down()
+  wait(2s)
+  release(tab)
+}
+
+// Does what the gauge says, twelve times at most, and returns how many steps that took.
+pub fn follow_the_advice(tab: BrowserTab) -> Int {
+  for steps in 0..12 {
+    said = advice(tab)
+    if said.starts_with("Hold Swell at size 9") {
+      hold_at_cross(tab, "Swell", "9")
+    } else if said.starts_with("Hold Dent at size 7") {
+      hold_at_cross(tab, "Dent", "7")
+    } else if said.contains("Press “From above”") {
+      look_from_above(tab)
+    } else if said.contains("Turn the lump") {
+      press_arrow(tab, "left", 5)
+    } else {
+      return steps
+    }
+  }
+
+  12
+}
+
+// The slider would keep the arrow keys for itself, so this takes the focus elsewhere.
+pub fn press_arrow(tab: BrowserTab, key: Str, times: Int) {
+  for _ in 0..times {
+    tab.press_in("Skin", key)
+    wait(50ms)
+  }
+
+  wait(50ms)
+}
+
 // Opens a fresh page, and drags the punch or the glue through one of the ready-made shapes.
 pub fn after_cut(shape: Str, tool: Str, size: Int, path: [(F64, F64)]) -> BrowserTab {
   tab = open_page()
