@@ -1,0 +1,93 @@
+// Does what the gauge says, by the same calls as the page makes.
+import random
+import vectors { vec2 }
+
+import ../picture/camera { Spot }
+import ../shaping/tools { Kneader }
+import ./bench { Order }
+import ./gauge { Advice, Gauge }
+import ./studio { Studio }
+
+// A student with Coffee on, who sees the gauge after each thing that they do.
+unique type Student { workshop: Studio, reading: Gauge, dice: random.Rng }
+
+fn Student.new(seed: Int) -> Student {
+  var workshop = studio.open()
+  Student { reading: workshop.gauge(none), workshop, dice: random.new(seed) }
+}
+
+fn Student.send(edit self, order: Order, steps: Int = 1) {
+  _ = @workshop.advance([order], steps)
+  @reading = @workshop.gauge(@reading.advice)
+}
+
+fn Student.hold(edit self, tool: Kneader, size: Int, from: Spot, to: Spot, steps: Int) {
+  @send(:press(:knead(tool), 1.4 + 0.4 * F64(size), from), steps: 0)
+  @send(:drag(to), steps: steps)
+  @send(:release, steps: 31)
+}
+
+fn Student.any_spot(edit self, across: F64) -> Spot {
+  vec2(@dice.float() - 0.5, @dice.float() - 0.5) * across
+}
+
+// One view in six is from straight above or below.
+fn Student.turn_anywhere(edit self) {
+  @send(:look_from_the_side)
+  @send(:turn(6.3 * @dice.float(), 3.8 * @dice.float() - 2.26))
+}
+
+// Each press misses the cross by up to ½ a cell width, and lasts from 1½ to 2½ seconds. It returns
+// false if the advice asks for nothing.
+fn Student.take_step(edit self) -> Bool {
+  (miss, steps) = (@any_spot(0.7), 90 + @dice.below(61))
+  match (@reading.advice, @reading.mark) {
+    (:swell, some(mark)) => @hold(:swell, 9, mark + miss, mark + miss, steps)
+    (:dent, some(mark)) => @hold(:dent, 7, mark + miss, mark + miss, steps)
+    (:look_down, none) => @send(:look_from_above, steps: 24)
+    (:turn_round, none) => {
+      for _ in 0..5 { @send(:turn(-0.15, 0.0)) }
+    }
+    else => return false
+  }
+
+  true
+}
+
+// It's none if the advice still asks for more after that many steps.
+fn Student.follow(edit self, most_steps: Int) -> Advice? {
+  for _ in 0..=most_steps {
+    if not @take_step() { return @reading.advice }
+  }
+
+  none
+}
+
+test "from any view of the fresh doughnut, three steps make a mug" {
+  set_time_limit(10m)
+  var student = Student(each(0..40))
+  student.turn_anywhere()
+  expect student.follow(3) == :made_a_mug
+}
+
+test "from any handmade lump and view, the advice ends within twelve steps" {
+  set_time_limit(20m)
+  var student = Student(each(0..8))
+
+  // Long holds of a large Swell bury the tunnel from in front, and squash the lump against the wall
+  // from above or below.
+  student.send(:turn(0.0, each(0.0, 2.0, -2.0)))
+  for _ in 0..1 + student.dice.below(4) {
+    spot = student.any_spot(2.0)
+    student.hold(:swell, 7 + student.dice.below(3), spot, spot, 120 + student.dice.below(60))
+  }
+
+  for _ in 0..student.dice.below(3) {
+    (tool, size) = (Kneader.all[student.dice.below(6)], 1 + student.dice.below(9))
+    (from, to) = (student.any_spot(12.0), student.any_spot(24.0))
+    student.hold(tool, size, from, to, 60)
+    if student.dice.below(2) == 0 { student.turn_anywhere() }
+  }
+
+  expect student.follow(12) is not none and student.reading.mark is none
+}
