@@ -88,7 +88,7 @@ The rule has its limits:
 - Any shape will do, however narrow its handle, and all its hollows count together.
 - The clay isn't at rest while a tool is held on it, even if it's held still.
 - A cut that changes no cell leaves the lump handmade. A cell that the page moves and then puts back doesn't.
-- From the doughnut, the three steps are enough if each press is within about ½ a cell width of the cross. A dent that's 1½ widths off usually breaks the cup's wall down.
+- From the fresh doughnut, three steps are enough from every view, and two from above, if each press is within about ½ a cell width of the cross. A dent that's 1½ widths off usually breaks the cup's wall down.
 - A lump that's been kneaded another way first may need Swell more than once. About 1 in 20 that were kneaded at random needed it three times or more, and the worst needed it a dozen times. If there's nowhere in sight to swell, as when the body is squashed against the room's wall, the advice is to turn the lump first.
 - While Coffee is on, the gauge pushes the lesson down on a laptop, and the tools down on a phone, so they may need scrolling. It never moves the clay.
 

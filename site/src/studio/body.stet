@@ -5,6 +5,7 @@ import vectors { vec2 }
 import ../picture/camera { Axes, Spot }
 import ../rules/coffee { Coffee }
 import ../rules/grid { Point, position }
+import ../shaping/field
 import ../shaping/lump { Lump }
 import ./aim
 
@@ -42,15 +43,32 @@ pub fn of(held: Coffee) -> Body? {
 pub fn Body.place_to_swell(self, dough: Lump, axes: Axes) -> Spot? {
   near = axes.seen(@middle).xy()
   spots = List.filled_by(21 * 21, n => near + vec2(F64(n % 21 - 10), F64(n / 21 - 10)) * 1.5)
+  center = mean(lump.filled_cells(dough.clay.filled).map(cell => position(cell)))
   best = try spots
     .filter_map(spot => aim.skin_under(dough, axes, spot))
     .filter(point => trouble_at(point) < 2.5)
-    .min_by(point => (axes.seen(point).xy() - near).length() + 4.0 * trouble_at(point))
+    .min_by(point => {
+      detour = (axes.seen(point).xy() - near).length()
+      detour + 4.0 * trouble_at(point) + 8.0 * risk_of_burying(dough, axes, center, point)
+    })
   axes.seen(best).xy()
 }
 
 // A body that's far out is squashed by the room's wall, and one that's low hangs under its handle.
 fn trouble_at(middle: Point) -> F64 { max(middle.length() - 8.5, 0.0) + max(-3.0 - middle.y, 0.0) }
+
+// A body that's gathered on the tunnel's wall, near the lump's center, has the tunnel inside it, and
+// more Swell seldom gets it out. A press on skin that's seen edge on may slip off onto that wall.
+fn risk_of_burying(dough: Lump, axes: Axes, center: Point, landing: Point) -> F64 {
+  slant = max(field.sample(dough.depth, landing + axes.toward) + 0.75, 0.0)
+  max(5.7 - (landing - center).length(), 0.0) + 2.0 * slant
+}
+
+fn mean(points: [Point]) -> Point {
+  var sum = Point.zero()
+  for point in points { sum += point }
+  sum / F64(points.size)
+}
 
 fn is_near(point: Point, middle: Point) -> Bool {
   (point - middle).length_squared() < radius * radius
