@@ -44,6 +44,7 @@ A wobbling lump of clay that lets you change anything about its shape, except th
 11. Only a handmade lump that holds 250 cells of coffee or more earns the seventh tick, or is told "You made a mug!"
 12. Coffee changes no cell, count, verdict or step of Undo.
 13. Center only slides the lump, by the rule below. A second press, straight after the first, changes no cell, and one Undo takes back a slide exactly.
+14. Following the advice ends within twelve steps, in a mug or in being told to start again.
 
 The cells are stacked like oranges, so each shares a face with 14 others, and none meet only at a corner. A cell is safe to fill or empty if the clay among those 14 is one patch, and so is the air. A move lifts one safe cell and puts it down at another, which may be far off, since a dent in one place swells the rest. The clay stays inside an unseen ball 32 cells wide, which is called the room.
 
@@ -81,7 +82,7 @@ The rule has its limits:
 
 A lump is handmade if it came from the ready-made doughnut by the six kneading tools and Center alone. It stops being so once Punch, Glue or the page's kneading has changed a cell, even if the page was stopped early. Undo, Redo and calling off a move bring back a lump as handmade as it was. **The seventh line is ticked when Coffee is on, the clay is at rest, and a handmade lump holds 250 cells or more.** It then stays ticked.
 
-The advice for any other handmade lump is to swell one side into a body, then to look from above, and then to dent the body. A cross on the clay shows where to hold each tool. The advice goes by the lump and the view, so it follows Undo, and it goes back to Swell once a dent has spoiled the body. It never goes back in the middle of a move.
+The advice for any other handmade lump is to swell one side into a body, then to look from above, and then to dent the body. A cross on the clay shows where to hold each tool. The advice goes by the lump, the view and how much of it has been followed. It follows Undo, and it goes back to Swell once a dent has spoiled the body. It never goes back in the middle of a move.
 
 The rule has its limits:
 
@@ -89,8 +90,20 @@ The rule has its limits:
 - The clay isn't at rest while a tool is held on it, even if it's held still.
 - A cut that changes no cell leaves the lump handmade. A cell that the page moves and then puts back doesn't.
 - From the fresh doughnut, three steps are enough from every view, and two from above, if each press is within about ½ a cell width of the cross. A dent that's 1½ widths off usually breaks the cup's wall down.
-- A lump that's been kneaded another way first may need Swell more than once. About 1 in 20 that were kneaded at random needed it three times or more, and the worst needed it a dozen times. If there's nowhere in sight to swell, as when the body is squashed against the room's wall, the advice is to turn the lump first.
+- A lump that's been kneaded another way first may need Swell more than once. About 1 in 10 that were kneaded at random needed more than three steps. If there's nowhere in sight to swell, as when the body is squashed against the room's wall, the advice is to turn the lump first.
 - While Coffee is on, the gauge pushes the lesson down on a laptop, and the tools down on a phone, so they may need scrolling. It never moves the clay.
+
+### When the advice ends
+
+A step is one hold, one turn or "From above". **From any handmade lump and view, following the advice ends within twelve steps.** Once too few are left to make a mug, the cross goes, and the gauge says "This lump is hard to make into a mug. Press “Make your own” to start again." The student may still knead on and earn the tick. The fresh doughnut ends in a mug, and so did all but 2 of 400 lumps that were kneaded at random.
+
+The rule has its limits:
+
+- Only following the advice is counted, while Coffee is on. A hold counts if it's of the tool and size that are named, has the cross inside its ring, and lasts ½ a second. That's by the clay's clock, which runs slow below 20 frames a second.
+- A dent counts as two steps, with its "From above", so tipping the view to and fro costs nothing.
+- While a turn is asked for, each drag or each 40° is one, which is five presses of an arrow key. From straight above or below, turning left or right shows nothing new, so it uses the steps up.
+- "Hard" only means that the steps ran out. Turning the view or Center doesn't bring the advice back, but a body that the student makes may, for one more dent.
+- Undo, Redo and calling off a move bring back the count with the lump, for the last 100 lumps. Starting again or making a mug sets it back to 0.
 
 ### When a hole stays in sight
 

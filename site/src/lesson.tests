@@ -1,8 +1,8 @@
 import test_tabs { BrowserTab, css, role, wait }
 
 import ./page_helpers {
-  advice, caption, choose, counts, hold, hold_at_cross, look_from_above, open_page, point, press, release,
-  shows_gap,
+  advice, caption, choose, counts, hold, hold_at_cross, look_from_above, open_page, point, press,
+  release, shows_gap,
 }
 
 with test_tabs

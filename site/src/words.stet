@@ -141,6 +141,7 @@ pub fn advice(reading: Gauge, counts: Counts) -> Text {
     :swell => "Hold Swell at size 9 on one side, at the cross, for 2 seconds to make a body."
     :look_down => "That's a body. Press “From above” to look down on it."
     :dent => "Hold Dent at size 7 in the middle of the body, at the cross, for 2 seconds."
+    :start_again => "This lump is hard to make into a mug. Press “Make your own” to start again."
     :made_a_mug => "You made a mug! It holds {amount(reading.cells)}, and still has {counts.tunnels.with_noun("tunnel", "tunnels")}."
   }
 }

@@ -51,14 +51,16 @@ pub fn Body.place_to_swell(self, dough: Lump, axes: Axes) -> Spot? {
       detour = (axes.seen(point).xy() - near).length()
       detour + 4.0 * trouble_at(point) + 8.0 * risk_of_burying(dough, axes, center, point)
     })
+
   axes.seen(best).xy()
 }
 
 // A body that's far out is squashed by the room's wall, and one that's low hangs under its handle.
 fn trouble_at(middle: Point) -> F64 { max(middle.length() - 8.5, 0.0) + max(-3.0 - middle.y, 0.0) }
 
-// A body that's gathered on the tunnel's wall, near the lump's center, has the tunnel inside it, and
-// more Swell seldom gets it out. A press on skin that's seen edge on may slip off onto that wall.
+// A body that's gathered on the tunnel's wall, near the lump's center, has the tunnel inside it,
+// and more Swell seldom gets it out. A press on skin that's seen edge on may slip off onto that
+// wall.
 fn risk_of_burying(dough: Lump, axes: Axes, center: Point, landing: Point) -> F64 {
   slant = max(field.sample(dough.depth, landing + axes.toward) + 0.75, 0.0)
   max(5.7 - (landing - center).length(), 0.0) + 2.0 * slant

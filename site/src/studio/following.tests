@@ -91,3 +91,87 @@ test "from any handmade lump and view, the advice ends within twelve steps" {
 
   expect student.follow(12) is not none and student.reading.mark is none
 }
+
+// From above, no turn to the left or right shows anywhere to swell this lump.
+fn with_squashed_lump() -> Student {
+  var student = Student(1), middle = vec2(0.0, 0.0)
+  student.send(:look_from_above)
+  for _ in 0..3 { student.hold(:swell, 9, middle, middle, 120) }
+  student
+}
+
+test "being told to start again follows Undo and Redo, and outlasts a move or a turn" {
+  set_time_limit(5m)
+  var student = with_squashed_lump()
+  expect student.follow(10) == :start_again
+  for order in [Order.look_from_the_side, :press(:knead(:smooth), 3.0, vec2(0.0, 9.0)), :release] {
+    student.send(order, steps: 30)
+    expect student.reading.advice == :start_again and student.reading.mark is none
+  }
+
+  for (order, is_told) in [
+    (Order.undo, true),
+    (Order.undo, false),
+    (Order.redo, true),
+    (Order.start_with(:doughnut), false),
+    (Order.undo, true),
+  ] {
+    student.send(order)
+    expect (student.reading.advice == :start_again) == is_told
+  }
+}
+
+test "a student who's been told to start again can still knead a mug" {
+  set_time_limit(5m)
+  var student = with_squashed_lump(), guide = with_squashed_lump()
+  expect student.follow(10) == :start_again
+  for _ in 0..10 { student.send(:turn(0.75, 0.0)) }
+
+  // The guide turns the same lump in a better way, and the student does what the guide is told.
+  for order in [Order.center, :turn(1.0, -1.5)] {
+    student.send(order)
+    guide.send(order)
+  }
+
+  while guide.reading.advice != :made_a_mug {
+    student.reading = guide.reading
+    expect student.take_step() and guide.take_step()
+  }
+
+  expect student.reading.advice == :made_a_mug
+}
+
+test "a student whose dents always break the wall down is told to start again" {
+  set_time_limit(5m)
+  var student = Student(1), steps = 0
+  while student.reading.advice != :start_again {
+    if student.reading.advice == :dent {
+      student.reading.mark = student.reading.mark.map(mark => mark + vec2(0.0, 3.5))
+    }
+
+    expect student.take_step()
+    steps += 1
+    expect steps <= 12
+  }
+}
+
+test "other moves, turns and holds that are taken back use up no steps of the advice" {
+  set_time_limit(10m)
+  var student = Student(1)
+  for _ in 0..13 {
+    mark = student.reading.mark else panic("there's a cross")
+    student.send(:press(:knead(:swell), 5.0, mark), steps: 30)
+    student.send(:cancel)
+    student.hold(:swell, 9, mark, mark, 30)
+    student.send(:undo)
+    student.hold(:smooth, 1, mark, mark, 30)
+    student.send(:turn(0.75, 0.0))
+  }
+
+  expect student.take_step() and student.reading.advice == :look_down
+  for _ in 0..13 {
+    for order in [Order.look_from_above, :look_from_the_side] { student.send(order) }
+  }
+
+  expect student.follow(2) == :made_a_mug
+}

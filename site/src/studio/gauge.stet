@@ -1,14 +1,21 @@
 // What the page shows while Coffee is on.
 import ../picture/camera { Spot }
 import ../rules/coffee { Coffee, cells_of_coffee }
-import ./bench { Bench }
+import ./bench { Bench, Order }
 import ./body
 
 // This many cells of coffee make a mug.
 pub const mugful = 250
 
+// Following the advice never takes more steps than this.
+const most_steps = 12
+
+// The radii of the tools that the advice names.
+const size_9 = 5.0
+const size_7 = 4.2
+
 // `turn_round` comes before `swell` if there's nowhere in sight to do that.
-pub type Advice = knead_by_hand | turn_round | swell | look_down | dent | made_a_mug
+pub type Advice = knead_by_hand | turn_round | swell | look_down | dent | made_a_mug | start_again
 
 // `mark` is where to hold the tool, since a dent that's a little off the middle lets the coffee
 // out.
@@ -22,15 +29,29 @@ pub spec fn Gauge.is_true_of(self, work: Bench) -> Bool {
     and (@advice == :made_a_mug) == (work.dough.is_handmade and work.is_at_rest() and @cells >= 250)
 }
 
-// `last` is the advice that's showing.
-pub fn Gauge.new(work: Bench, held: Coffee, last: Advice?) -> Gauge {
+// After this many steps of the advice, it only asks for more if a mug could still be made by the
+// twelfth. It doesn't give up before the tenth, and then shows no cross.
+pub spec fn Gauge.keeps_to_twelve(self, steps: Int) -> Bool {
+  match @advice {
+    :turn_round | :swell => steps + 3 <= 12
+    :look_down | :dent => steps + 2 <= 12
+    :start_again => steps >= 10 and @mark is none
+    :made_a_mug | :knead_by_hand => @mark is none
+  }
+}
+
+// `last` is the advice that's showing, and `steps` is how many steps of it have been followed.
+pub fn Gauge.new(work: Bench, held: Coffee, last: Advice?, steps: Int) -> Gauge {
   proved require held.solid == work.dough.clay
   claim result.is_true_of(work)
+  claim if work.is_at_rest() { result.keeps_to_twelve(steps) }
 
   cells = held.cells.size
   if not work.dough.is_handmade { return Gauge { cells, advice: :knead_by_hand } }
   is_from_above = work.camera.is_from_above()
   if not work.is_at_rest() {
+    if last == :start_again { return Gauge { cells, advice: :start_again } }
+
     // A dent hollows the body before it holds anything, so the advice never goes back in a move.
     has_body = last is some(:look_down | :dent | :made_a_mug) or body_of(held).is_ready
     return Gauge { cells, advice: next_step(has_body, is_from_above) }
@@ -38,6 +59,8 @@ pub fn Gauge.new(work: Bench, held: Coffee, last: Advice?) -> Gauge {
 
   if cells >= mugful { return Gauge { cells, advice: :made_a_mug } }
   (thickest, axes) = (body_of(held), work.camera.axes())
+  steps_needed = if thickest.is_ready { 2 } else { 3 }
+  if steps + steps_needed > most_steps { return Gauge { cells, advice: :start_again } }
   advice = next_step(thickest.is_ready, is_from_above)
   if advice == :look_down { return Gauge { cells, advice } }
   if advice == :dent {
@@ -46,6 +69,18 @@ pub fn Gauge.new(work: Bench, held: Coffee, last: Advice?) -> Gauge {
 
   mark = thickest.place_to_swell(work.dough, axes)
   Gauge { cells, advice: if mark is none { :turn_round } else { :swell }, mark }
+}
+
+// Whether it's a press of the tool that's asked for, at that size, with the cross inside its ring.
+pub fn Gauge.is_followed_by(self, order: Order) -> Bool {
+  (:press(:knead(tool), radius, spot), some(mark)) = (order, @mark) else return false
+  is_asked_for = match (@advice, tool) {
+    (:swell, :swell) => radius.is_near(size_9, 0.1)
+    (:dent, :dent) => radius.is_near(size_7, 0.1)
+    else => false
+  }
+
+  is_asked_for and (spot - mark).length() <= radius
 }
 
 fn body_of(held: Coffee) -> body.Body { body.of(held) else panic("a handmade lump has clay") }

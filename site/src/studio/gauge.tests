@@ -5,7 +5,7 @@ import ../shaping/tools { Kneader }
 import ./helpers { any_kneader, run, use_anywhere }
 
 fn reading(work: Bench, last: Advice? = none) -> Gauge {
-  Gauge(work, Coffee(work.dough.clay), last)
+  Gauge(work, Coffee(work.dough.clay), last, 0)
 }
 
 fn press(edit work: Bench, tool: Kneader, size: Int, spot: Spot) {

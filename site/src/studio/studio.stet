@@ -5,10 +5,12 @@ import ../picture/model { Look, Model, Picture, Viewing }
 import ../rules/clay { is_kneaded_from }
 import ../rules/coffee { Coffee }
 import ./bench { Bench, Order, Report }
+import ./course { Course }
 import ./gauge { Advice, Gauge }
 
-// The coffee is kept apart from the bench, so it can't change a cell, a verdict or a step of Undo.
-pub unique type Studio { bench: Bench, model: Model, coffee: Coffee }
+// The coffee and the course of its advice are kept apart from the bench, so they can't change a
+// cell, a verdict or a step of Undo.
+pub unique type Studio { bench: Bench, model: Model, coffee: Coffee, course: Course = Course() }
   claim every method except [advance] { identical(@bench, old @bench) }
 
 export fn open() -> Studio {
@@ -34,10 +36,13 @@ export fn Studio.advance(edit self, orders: [Order], steps: Int, is_still: Bool 
       is_kneaded_from(@bench.dough.clay, old @bench.dough.clay) and not @bench.is_cutting()
     }
 
+    @course.set_out(order, @bench.dough.clay)
     @bench.obey(order)
+    @course.arrive(order, @bench.dough.clay)
   }
 
   for _ in 0..steps { @bench.step(is_still: is_still) }
+  @course.wait(steps, @bench.camera)
   @bench.report()
 }
 
@@ -48,9 +53,12 @@ spec fn breaks_the_rules(order: Order) -> Bool {
 // `last` is the advice that's showing.
 export fn Studio.gauge(edit self, last: Advice?) -> Gauge {
   claim result.is_true_of(@bench)
+  claim if @bench.is_at_rest() { result.keeps_to_twelve(old @course.steps) }
 
   @refill()
-  Gauge(@bench, @coffee, last)
+  reading = Gauge(@bench, @coffee, last, @course.steps)
+  @course.show(reading)
+  reading
 }
 
 fn Studio.refill(edit self) {
