@@ -2,7 +2,8 @@
 import test_tabs { BrowserTab, becomes_true, css, wait }
 
 import ./page_helpers {
-  after_cut, caption, cells, choose, counts, open_page, shows_clay, shows_gap,
+  after_cut, caption, cells, choose, counts, hold, look_from_above, open_page, point, press,
+  press_arrow, release, shows_clay, shows_gap,
 }
 
 with test_tabs
@@ -103,6 +104,38 @@ test "a second after the page has failed to make a ball, the background shows th
   expect shows_clay(tab, 4.0, 0.0) and not shows_clay(tab, 9.0, 0.0)
   choose(tab, "Undo")
   expect shows_clay(tab, 9.0, 0.0) and tab.is_disabled("Undo") == (shape == "Doughnut")
+}
+
+fn drag_and_hold(tab: BrowserTab, tool: Str, size: Str, from: (F64, F64), to: (F64, F64)) {
+  tab.click(tool)
+  tab.type("Tool size", size)
+  press(tab, from.0, from.1)
+  point(tab, to.0, to.1)
+  wait(2s)
+  release(tab)
+}
+
+test "a failed ball whose tunnel can't be seen through points to the X-ray" {
+  set_time_limit(3m)
+  tab = open_page()
+  if each(true, false) {
+    press_arrow(tab, "right", 9)
+    drag_and_hold(tab, "Push", "9", (7.0, 0.0), (-12.0, 0.0))
+  } else {
+    look_from_above(tab)
+    drag_and_hold(tab, "Pull", "7", (0.0, 0.0), (1.0, 12.0))
+    tab.type("Tool size", "9")
+    hold(tab, "Swell", -7.0, 0.0, 3s)
+  }
+
+  verdict = verdict_on(tab, "A ball")
+  wait(900ms)
+  expect shows_clay(tab, 0.0, 0.0) and not shows_gap(tab, 0.0, 0.0)
+  expect verdict == "{no_ball} X-ray shows what's inside." and caption(tab) == verdict
+
+  // The hint belongs to that verdict alone.
+  choose(tab, "Doughnut")
+  expect verdict_on(tab, "A ball") == no_ball
 }
 
 test "the view stays where an arrow key put it while the page was kneading" {
