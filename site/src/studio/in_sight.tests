@@ -8,6 +8,7 @@ import ../shaping/helpers as lumps { keeps_the_rules }
 import ../shaping/likeness { counts_of }
 import ../shaping/shapes { Shape }
 import ../shaping/tools
+import ../words
 import ./bench { Bench, Order }
 import ./helpers { Screen, any_kneader, run, spot_of, use_anywhere }
 
@@ -93,6 +94,46 @@ test "a lump with one tunnel that fails to become a ball is turned smoothly to s
   screen = Screen(work)
   expect screen.gap_in(screen.holes()) > 1.0
   expect work.dough == judged and work.report().news == verdict.news
+}
+
+// The tunnel may run any way, and the lump may have a loose piece or a cavity too.
+fn with_any_tunnel(edit dice: random.Rng) -> Bench {
+  var work = Bench()
+  while not work.report().can_undo or work.report().counts.tunnels != 1 {
+    work.obey(:start_with([Shape.doughnut, :ball, :coconut][dice.below(3)]))
+    for _ in 0..1 + dice.below(3) {
+      work.obey(:turn(6.3 * dice.float(), 2.0 * dice.float() - 1.0))
+      from = vec2(12.0 * dice.float() - 6.0, 12.0 * dice.float() - 6.0)
+      work.obey(:press(:punch, 1.1 + dice.float(), from))
+      if dice.below(2) == 0 {
+        for y in [-12.0, 12.0] { work.obey(:drag(vec2(from.x, y))) }
+      }
+    }
+
+    use_anywhere(edit work, any_kneader(edit dice), edit dice)
+  }
+
+  work
+}
+
+test "once the page has turned to a tunnel, the background shows, or else it points to the X-ray" {
+  set_time_limit(10m)
+  var dice = random.new(each(0..24)), work = with_any_tunnel(edit dice)
+  work.obey(:mold_into(:ball))
+  knead_to_verdict(edit work)
+  run(edit work, 60)
+  said = words.caption(work.report(), :punch)
+  gaps = Look.all.map(look => {
+    screen = Screen(work, look: look)
+    screen.gap_in(screen.holes())
+  })
+
+  if said.ends_with(". X-ray shows what's inside.") {
+    expect said.split_text("X-ray").count(_ => true) == 2
+    expect gaps[0] < 2.0 or work.report().counts.cavities > 0
+  } else {
+    expect gaps.all(gap => gap > 0.4) and not said.contains("X-ray")
+  }
 }
 
 test "once the student has turned the view, pressed a tool or moved on, the page leaves it alone" {
