@@ -9,7 +9,7 @@ A wobbling lump of clay that lets you change anything about its shape, except th
 
 - **Knead** with Pull, Push, Dent, Pinch, Swell and Smooth. Where the clay would tear it glows gold and holds, and where it would seal it glows blue. A hole that Swell is held in narrows, but can still be seen through.
 - **Punch** and **Glue** break the rules on purpose, and the page says what changed. They also take away and add clay.
-- **Watch it knead into** a mug, a doughnut or a ball. The page goes by the same rules as you do, and makes the shape as large or as small as the clay allows. If it can't be done, it says whether the counts or the amount of clay are to blame, and if it blames a cavity, it points to the X-ray. Now and then it misses a way that exists, and says that it's stuck.
+- **Watch it knead into** a mug, a doughnut or a ball. The page goes by the same rules as you do, and makes the shape as large or as small as the clay allows. If it can't be done, it says whether the counts or the amount of clay are to blame, and if it blames a cavity or a tunnel that it can't show, it points to the X-ray. Now and then it misses a way that exists, and says that it's stuck.
 - **Cells** shows the grid under the skin. **X-ray** shows the lump's core, which is one loop for both the doughnut and the mug.
 - **Coffee** fills every hollow to the brim, and a gauge counts it. A dent holds coffee, and a hole lets it out. Tools ignore it.
 - **Make your own** starts again with the doughnut and switches Coffee on. The gauge then gives the steps to a mug, which is the lesson's seventh line.
@@ -121,10 +121,14 @@ The rule has its limits:
 
 **When the page has failed to make a ball of a lump with one tunnel, it turns the view to look along that tunnel.** That takes ⅔ of a second from the verdict, or jumps for someone who has asked for less motion, and changes no cell. It leaves the view alone if you've turned it, or pressed on the canvas, since asking, and stops if you do that, start again, ask for another shape, undo, redo or slide the lump with Center.
 
+**When it turns the view, either the background shows through the lump, or the verdict ends with "X-ray shows what's inside."** That's said once, even if there's a cavity too.
+
 The rule has its limits:
 
 - The page looks from straight in front or behind, whichever is nearer, since its kneading leads the tunnel to run that way. It doesn't search for a view.
-- It only leads the tunnel there in a lump that's one piece with no cavity. In any other, or one that's too thin to knead, the tunnel may stay hidden.
+- It only leads the tunnel there in a lump that's one piece with no cavity. In any other, or one that's too thin to knead, the tunnel may stay hidden, and now and then it ends up bent.
+- The hint is left out only for a gap that's about 1⅓ cell widths across in the skin, so it may come with a narrower one. Any gap counts, even one between two parts that only overlap in the picture.
+- The hint goes by the view that the page is turning to. It comes with the verdict, and stays if you then turn the lump. If you've turned it since asking, the page neither turns it nor gives this hint.
 - With two tunnels or more, or any other goal, the view isn't turned.
 
 ### When the view is tipped

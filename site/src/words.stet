@@ -60,16 +60,17 @@ pub fn caption(report: Report, tool: Tool) -> Text {
     goes_on_with(result, "Th", "at's a new shape")
   }
 
-  // A cavity can't be seen from outside, so a verdict that blames one says where to look.
+  // A verdict that blames a cavity, or a tunnel that's hidden, says where to look.
   claim if report.size != 0 and report.news is some(:molded(_, :impossible(needed))) {
-    result.ends_with("X-ray shows what's inside.") or report.counts.cavities <= needed.cavities
+    result.ends_with("X-ray shows what's inside.")
+      or (report.counts.cavities <= needed.cavities and not report.is_tunnel_hidden)
   }
 
   if report.size == 0 {
     return "There's no clay left. Undo, glue some on, or start again."
   }
 
-  if report.news is some(news) { return tell(news, report.counts) }
+  if report.news is some(news) { return tell(news, report.counts, report.is_tunnel_hidden) }
   if report.danger is some(danger) { return warning(danger) }
   if report.molding_into is some(goal) { return "Kneading toward a {goal.name}. Watch the counts." }
   tool_hint(tool)
@@ -110,12 +111,13 @@ proof fn goes_on_with(said: [u8], start: [u8], rest: [u8]) {
   claim if said.starts_with(start + rest) { said.size > start.size and said[start.size] == rest[0] }
 }
 
-fn tell(news: News, counts: Counts) -> Text {
+fn tell(news: News, counts: Counts, is_tunnel_hidden: Bool) -> Text {
   match news {
     :molded(:mug, :reached) => "It's a mug! The tunnel is its handle, and the cup is only a dent."
     :molded(goal, :reached) => "It's a {goal.name}, and nothing was torn or sealed."
     :molded(goal, :impossible(needed)) => {
-      hint = if counts.cavities > needed.cavities { " X-ray shows what's inside." } else { "" }
+      is_out_of_sight = is_tunnel_hidden or counts.cavities > needed.cavities
+      hint = if is_out_of_sight { " X-ray shows what's inside." } else { "" }
       "No kneading can do that. A {goal.name} has {unlike(needed, counts)}, and this has {unlike(counts, needed)}.{hint}"
     }
     :molded(goal, :too_little_clay) =>

@@ -17,7 +17,7 @@ import ./aim
 import ./cut { Cut }
 import ./molding { Molding, Outcome, is_fair }
 import ./peephole
-import ./steering { Steering }
+import ./steering { Steering, facing_tunnel }
 import ./stroke { Stroke }
 import ./timeline { Timeline }
 import ./tipping { Tipping }
@@ -43,13 +43,15 @@ pub type Order =
 // How the latest piece of work turned out.
 pub type News = molded(goal: Shape, outcome: Outcome) | cut(before: Counts)
 
-// What the page shows beside the picture.
+// What the page shows beside the picture. `is_tunnel_hidden` goes with a verdict, and says that
+// the view which the page turns to can't be seen through.
 pub data Report {
   counts: Counts,
   size: Int,
   danger: Danger? = none,
   molding_into: Shape? = none,
   news: News? = none,
+  is_tunnel_hidden: Bool = false,
   can_undo: Bool = false,
   can_redo: Bool = false,
   is_from_above: Bool = false,
@@ -75,6 +77,7 @@ pub type Bench {
   steering: Steering = :hands_off,
   tipping: Tipping? = none,
   news: News? = none,
+  is_tunnel_hidden: Bool = false,
   history: undo.History<Lump> = undo.History<Lump>.new(max_steps: 50),
 }
   // For as long as a verdict is shown, it agrees with the clay that's on the bench.
@@ -110,6 +113,11 @@ pub type Bench {
 
   // The page only turns the view while the clay is at rest.
   claim @steering is not :turning(_, _) or @activity is :idle
+
+  // The page never turns to a view with no gap in it, under a verdict that doesn't say so.
+  claim if @steering is :turning(from, _) and @news is not none {
+    @is_tunnel_hidden == not peephole.shows_gap(@dough, facing_tunnel(from).axes())
+  }
 
   // A tool is aimed by the very view that's shown.
   claim @tipping is none or @activity is :idle | :molding(_)
@@ -236,7 +244,11 @@ pub fn Bench.step(edit self, is_still: Bool = false) {
       hides_tunnel = under_way.goal == :ball and @dough.clay.counts.tunnels == 1
       @finish()
       @news = verdict
-      if hides_tunnel and @steering is :awaiting_verdict { @steering = :turning(@camera, 0) }
+      if hides_tunnel and @steering is :awaiting_verdict {
+        @steering = :turning(@camera, 0)
+        @is_tunnel_hidden = not peephole.shows_gap(@dough, facing_tunnel(@camera).axes())
+      }
+
       @bounce()
     }
   }
@@ -254,6 +266,7 @@ pub fn Bench.report(self) -> Report {
     danger: @glow.danger(),
     molding_into: @goal(),
     news: @news,
+    is_tunnel_hidden: @is_tunnel_hidden,
     can_undo: @history.can_undo() or @before is not none,
     can_redo: @history.can_redo() and @before is none,
     is_from_above: @camera.is_from_above(),
@@ -384,6 +397,7 @@ fn Bench.make_way(edit self) {
 
 fn Bench.dismiss_news(edit self) {
   @news = none
+  @is_tunnel_hidden = false
   @glow = Glow()
 }
 

@@ -12,6 +12,9 @@ const pixels_per_cell = 6.0
 // This takes in the whole room, with a border of background.
 const side = 204
 
+// A gap with this radius stays open through the quiver, and between the cells when they're shown.
+const plain_gap = 0.65
+
 // The line of sight through the widest part of the hole at this spot. It's none if the spot is on
 // the clay, or on background that the clay doesn't close off.
 pub fn line_through(dough: Lump, axes: Axes, spot: Spot) -> Sightline? {
@@ -25,6 +28,18 @@ pub fn line_through(dough: Lump, axes: Axes, spot: Spot) -> Sightline? {
   middle =
     try inside.max_by(place => rim.map(edge => (edge - place).length_squared()).min() else 0.0)
   Sightline { through: axes.point_at(middle, 0.0), along: axes.toward }
+}
+
+// Whether the background shows through the lump, as more than a speck.
+pub fn shows_gap(dough: Lump, axes: Axes) -> Bool {
+  is_clay = outline(dough, axes)
+  is_outside = outside(is_clay)
+  for pixel, is_covered in is_clay {
+    if is_covered or is_outside[pixel] { continue }
+    if not is_clay_near(is_clay, spot_at(pixel), plain_gap) { return true }
+  }
+
+  false
 }
 
 // Says for each pixel whether the skin covers it.
@@ -45,6 +60,26 @@ fn outline(dough: Lump, axes: Axes) -> List<Bool> {
   }
 
   is_clay
+}
+
+// Says for each pixel whether it's background that the clay doesn't close off.
+fn outside(is_clay: [Bool]) -> List<Bool> {
+  var is_outside = List.filled(is_clay.size, false), waiting: List<Int> = [0]
+  while waiting.pop() is some(pixel) {
+    if is_outside.get(pixel) != false or is_clay[pixel] { continue }
+    is_outside[pixel] = true
+    waiting.extend([pixel - 1, pixel + 1, pixel - side, pixel + side])
+  }
+
+  is_outside
+}
+
+fn is_clay_near(is_clay: [Bool], spot: Spot, distance: F64) -> Bool {
+  for pixel, is_covered in is_clay {
+    if is_covered and (spot_at(pixel) - spot).length() <= distance { return true }
+  }
+
+  false
 }
 
 // The spots in the hole that has this pixel, and those on the clay round it.
