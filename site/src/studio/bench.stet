@@ -141,6 +141,7 @@ pub fn Bench.obey(edit self, order: Order) {
   claim @cuts_as_told(old self, order)
   claim @keeps_sight(old self, order)
   claim @keeps_history(old self, order)
+  claim @turns_for_free(old self, order)
   claim @has_true_news(old self, order)
   claim if order is :release and old @is_cutting() { @news is some(:cut(_)) }
 

@@ -93,6 +93,16 @@ pub fn Screen.hole_at(self, spot: Spot) -> List<Int> {
 
 pub fn spot_of(pixel: Int) -> Spot { frame.spot_at(F64(pixel % side), F64(pixel / side)) }
 
+// How many cell widths this spot is from the nearest pixel of clay.
+pub fn Screen.distance_to_clay(self, spot: Spot) -> F64 {
+  var least = 99.0
+  for pixel, is_clay in @is_clay {
+    if is_clay { least = min(least, (spot_of(pixel) - spot).length()) }
+  }
+
+  least
+}
+
 // How many cell widths across is the widest disc of background that's centered on one of these.
 pub fn Screen.gap_in(self, pixels: [Int]) -> F64 {
   var left = pixels.filter(pixel => not @is_clay[pixel]), radius = 0

@@ -57,6 +57,18 @@ spec fn Bench.keeps_sight(self, was: Bench, order: Order) -> Bool {
     })
 }
 
+// A drag only turns the view if its press took hold of the background. Then neither that press, the
+// drag nor letting go changes the lump, or what there is to undo and redo.
+spec fn Bench.turns_for_free(self, was: Bench, order: Order) -> Bool {
+  is_free = identical(@dough, was.dough) and identical(@if_finished(), was.if_finished())
+  match order {
+    :press(_, _, _) => @turning is none or is_free
+    :drag(_) | :release if was.turning is none => identical(@camera, was.camera)
+    :drag(_) | :release | :turn(_, _) => is_free
+    else => true
+  }
+}
+
 // The first five of these put just the right lump on the bench. Any other order either ends the
 // move, which makes it one step for Undo, or leaves its start as it was.
 spec fn Bench.keeps_history(self, was: Bench, order: Order) -> Bool {

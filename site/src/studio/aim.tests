@@ -1,0 +1,44 @@
+// Whether a press uses the tool or turns the view, going by the pixels alone.
+import random
+import vectors { vec2 }
+
+import ../shaping/shapes { Shape }
+import ../shaping/tools { Tool }
+import ./bench { Bench }
+import ./helpers { Screen, any_kneader, run, use_anywhere }
+
+const all_tools = tools.kneading_tools + tools.cutting_tools
+
+// A ready-made shape, with arms drawn out every way, that's been left to settle.
+fn with_any_lump(edit dice: random.Rng) -> Bench {
+  var work = Bench()
+  work.obey(:start_with(Shape.all[dice.below(5)]))
+  for tool in [Tool.knead(:pull), :glue, :glue, any_kneader(edit dice)] {
+    use_anywhere(edit work, tool, edit dice)
+  }
+
+  work.obey(:turn(6.3 * dice.float(), 3.0 * dice.float() - 1.5))
+  run(edit work, 90)
+  work
+}
+
+test "a press beside any lump turns the view or uses the tool, by how far off it looks" {
+  set_time_limit(10m)
+  var dice = random.new(each(0..12)), work = with_any_lump(edit dice)
+  (screen, axes, before) = (Screen(work), work.camera.axes(), copy work.dough)
+  for _ in 0..150 {
+    spot = vec2(dice.float() - 0.5, dice.float() - 0.5) * 26.0
+    (tool, radius) = (all_tools[dice.below(8)], 1.8 + 0.4 * F64(dice.below(9)))
+    distance = screen.distance_to_clay(spot)
+    if distance > 7.5 or distance < 0.15 { continue }
+
+    work.obey(:press(tool, radius, spot))
+    is_in_use = not work.is_at_rest()
+    work.obey(:cancel)
+    if tool is :knead(:push) | :punch | :glue or not screen.hole_at(spot).is_empty() {
+      expect is_in_use == (landing(before, axes, spot, radius + 2.0) is not none)
+    } else {
+      expect if is_in_use { distance <= 2.0 } else { distance > 1.0 }
+    }
+  }
+}
