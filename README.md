@@ -45,6 +45,7 @@ A wobbling lump of clay that lets you change anything about its shape, except th
 12. Coffee changes no cell, count, verdict or step of Undo.
 13. Center only slides the lump, by the rule below. A second press, straight after the first, changes no cell, and one Undo takes back a slide exactly.
 14. Following the advice ends within twelve steps, in a mug or in being told to start again.
+15. A drag that turns the view changes no cell, and uses no step of Undo.
 
 The cells are stacked like oranges, so each shares a face with 14 others, and none meet only at a corner. A cell is safe to fill or empty if the clay among those 14 is one patch, and so is the air. A move lifts one safe cell and puts it down at another, which may be far off, since a dent in one place swells the rest. The clay stays inside an unseen ball 32 cells wide, which is called the room.
 
@@ -104,6 +105,17 @@ The rule has its limits:
 - While a turn is asked for, each drag or each 40° is one, which is five presses of an arrow key. From straight above or below, turning left or right shows nothing new, so it uses the steps up.
 - "Hard" only means that the steps ran out. Turning the view or Center doesn't bring the advice back, but a body that the student makes may, for one more dent.
 - Undo, Redo and calling off a move bring back the count with the lump, for the last 100 lumps. Starting again or making a mug sets it back to 0.
+
+### When a drag turns the view
+
+**With Pull, Dent, Pinch, Swell or Smooth, at any size, a press more than 2 cell widths outside the lump's outline turns the view, and one within 1 width uses the tool.** The line between the two is at about 1½.
+
+The rule has its limits:
+
+- Push, Punch and Glue often start beside the clay, so they're used from up to about 2 widths beyond their ring. At size 9 that's much of the background.
+- Every tool has that same reach in a hole, which is a patch of background with clay all round it in the picture. A notch that's open at one end is outside the outline.
+- Only the press decides. A drag that began by turning the view goes on turning it as it crosses the clay.
+- The outline is the skin's at rest, even while the cells are shown or the lump is wobbling. With no clay there's none, so those five tools turn the view.
 
 ### When a hole stays in sight
 

@@ -1,8 +1,43 @@
 // Finds the place in the grid that the pointer means.
+import vectors { vec3 }
 import ../picture/camera { Axes, Spot }
 import ../rules/grid { Point, position, room_radius }
 import ../shaping/field
 import ../shaping/lump { Lump }
+import ../shaping/tools { Tool }
+import ./peephole
+
+// Push, the punch and the glue often start beside the clay, so they land from this far beyond their
+// ring. So does any tool in a hole.
+pub const landing_margin = 2.0
+
+// The others land from this far outside the lump's outline, whatever their size.
+const outline_margin = 1.5
+
+// Where a tool lands. It's none if the press is on the background, and should turn the view.
+pub fn landing_of(tool: Tool, radius: F64, dough: Lump, axes: Axes, spot: Spot) -> Point? {
+  reach = radius + landing_margin
+  if tool is :knead(:push) | :punch | :glue { return landing(dough, axes, spot, reach) }
+  if skin_under(dough, axes, spot) is some(point) { return point }
+  match peephole.place_of(dough, axes, spot, outline_margin) {
+    :in_hole => landing(dough, axes, spot, reach)
+    :near => beside_outline(dough, axes, spot)
+    :clear => none
+  }
+}
+
+// This is level with the clay that makes the outline there, however near to the eye or far it is.
+fn beside_outline(dough: Lump, axes: Axes, spot: Spot) -> Point? {
+  seen = lump.filled_cells(dough.clay.filled).map(cell => axes.seen(position(cell)))
+  beside = try seen.min_by(point => {
+    gap = point - vec3(spot.x, spot.y, 0.0)
+
+    // The skin is up to a width beyond its cells.
+    (gap.xy().length() > outline_margin + 1.0, remoteness(gap))
+  })
+
+  axes.point_at(spot, beside.z)
+}
 
 // Where the line of sight through a spot first meets the skin.
 pub fn skin_under(dough: Lump, axes: Axes, spot: Spot) -> Point? {
@@ -20,13 +55,12 @@ pub fn skin_under(dough: Lump, axes: Axes, spot: Spot) -> Point? {
 // The filled cell that looks closest to a point, as the camera sees it. Of those that look about as
 // close as each other, it prefers one that's at the point's own distance from the eye.
 pub fn nearest_clay(dough: Lump, axes: Axes, point: Point) -> Point? {
-  nearest = try lump.filled_cells(dough.clay.filled).min_by(cell => {
-    gap = axes.seen(position(cell) - point)
-    gap.xy().length_squared() + 0.2 * gap.z * gap.z
-  })
-
+  nearest = try lump.filled_cells(dough.clay.filled)
+    .min_by(cell => remoteness(axes.seen(position(cell) - point)))
   position(nearest)
 }
+
+fn remoteness(gap: Point) -> F64 { gap.xy().length_squared() + 0.2 * gap.z * gap.z }
 
 // Where a tool that's pressed at this spot lands. It's none if there's no clay within its reach,
 // unless there's none left at all, so that glue can start again from nothing.

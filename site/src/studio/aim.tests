@@ -42,3 +42,13 @@ test "a press beside any lump turns the view or uses the tool, by how far off it
     }
   }
 }
+
+test "the smallest tool lands on an arm that it's pressed beside, however near the eye that is" {
+  arm = Lump.shaped(point => {
+    max(5.0 - point.length(), 1.5 - (point - vectors.vec3(8.0, 0.0, 12.0)).length())
+  })
+
+  axes = camera.Camera { yaw: 0.0, pitch: 0.0 }.axes()
+  expect landing_of(:knead(:dent), 1.8, arm, axes, vec2(10.3, 0.0)) is some(point)
+    and point.z > 10.0
+}

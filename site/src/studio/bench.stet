@@ -130,9 +130,6 @@ pub const seconds_per_step = 1.0 / 60.0
 // A drag on the background turns the camera this many radians for each cell width.
 pub const turning_rate = 0.17
 
-// A tool that's pressed this far beside the clay still lands on it.
-const landing_margin = 2.0
-
 pub fn Bench.new() -> Bench { Bench { dough: Lump.ready_made(:doughnut) } }
 
 pub fn Bench.obey(edit self, order: Order) {
@@ -287,7 +284,7 @@ fn Bench.goal(self) -> Shape? {
 fn Bench.press(edit self, tool: Tool, radius: F64, spot: Spot) {
   @steering = :hands_off
   axes = @camera.axes()
-  landing = aim.landing(@dough, axes, spot, radius + landing_margin) else {
+  landing = aim.landing_of(tool, radius, @dough, axes, spot) else {
     @lift_tool()
     @turning = spot
     return

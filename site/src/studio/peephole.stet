@@ -1,10 +1,13 @@
-// Finds where the background shows through a hole in the lump.
+// Finds where the background shows, round the lump and through its holes.
 import vectors { Vec2, vec2 }
 import ../picture/camera { Axes, Frame, Spot }
 import ../picture/raster { Color, Corner, Raster }
 import ../picture/skin
 import ../shaping/lump { Lump }
 import ../shaping/sightline { Sightline }
+
+// Where a spot is in the picture. One that's on the clay is `near` it.
+pub type Place = in_hole | near | clear
 
 // The finest strand is two pixels wide, so it's never missed.
 const pixels_per_cell = 6.0
@@ -19,8 +22,7 @@ const plain_gap = 0.65
 // the clay, or on background that the clay doesn't close off.
 pub fn line_through(dough: Lump, axes: Axes, spot: Spot) -> Sightline? {
   is_clay = outline(dough, axes)
-  at = pixel_at(spot) + vec2(0.5, 0.5)
-  first = at.y.to_int_clamped(0, side - 1) * side + at.x.to_int_clamped(0, side - 1)
+  first = pixel_under(spot)
 
   // The skin quivers, so a press that looked to be in the hole may be just outside it.
   (inside, rim) =
@@ -40,6 +42,13 @@ pub fn shows_gap(dough: Lump, axes: Axes) -> Bool {
   }
 
   false
+}
+
+// A spot that's in no hole is near if it's within `margin` cell widths of the lump's outline.
+pub fn place_of(dough: Lump, axes: Axes, spot: Spot, margin: F64) -> Place {
+  (is_clay, pixel) = (outline(dough, axes), pixel_under(spot))
+  if not is_clay[pixel] and not outside(is_clay)[pixel] { return :in_hole }
+  if is_clay_near(is_clay, spot, margin) { :near } else { :clear }
 }
 
 // Says for each pixel whether the skin covers it.
@@ -103,6 +112,12 @@ fn hole_at(is_clay: [Bool], first: Int) -> (List<Spot>, List<Spot>)? {
 }
 
 fn pixel_at(spot: Spot) -> Vec2<F64> { spot * pixels_per_cell + vec2(F64(side / 2), F64(side / 2)) }
+
+// A spot that's off the picture gets a pixel of its border.
+fn pixel_under(spot: Spot) -> Int {
+  at = pixel_at(spot) + vec2(0.5, 0.5)
+  at.y.to_int_clamped(0, side - 1) * side + at.x.to_int_clamped(0, side - 1)
+}
 
 fn spot_at(pixel: Int) -> Spot {
   vec2(F64(pixel % side - side / 2), F64(pixel / side - side / 2)) / pixels_per_cell

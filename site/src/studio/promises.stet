@@ -23,7 +23,7 @@ spec fn is_deliberate(order: Order, activity: Activity) -> Bool {
 spec fn Bench.cuts_as_told(self, was: Bench, order: Order) -> Bool {
   match order {
     :press(tool, radius, spot) if tool is :punch | :glue => {
-      if aim.landing(was.dough, was.camera.axes(), spot, radius + landing_margin) is none {
+      if aim.landing(was.dough, was.camera.axes(), spot, radius + aim.landing_margin) is none {
         return identical(@dough, was.dough)
       }
 
