@@ -1,4 +1,4 @@
-// What the page shows while Swell is held in a hole.
+// What the page shows while Swell is held in a hole, or a hollow narrows.
 import test_tabs { BrowserTab, css, wait }
 
 import ./page_helpers {
@@ -46,4 +46,31 @@ test "so does a hole that's seen from one side, the mug's and the pretzel's" {
   press(tab, x, y)
   wait(5s)
   expect shows_gap(tab, middle.0, middle.1) and caption(tab) == warning and counts(tab) == figures
+}
+
+test "the smallest Swell earns the tick in the doughnut's hole too" {
+  tab = open_page()
+  tab.type("Tool size", "1")
+  tab.click("Swell")
+  press(tab, 0.0, 0.0)
+  wait(3s)
+  expect caption(tab) == warning
+  expect tab.texts(css(".challenges .done")) == ["Try to close the hole (done)"]
+}
+
+test "a narrow dent in the ball glows blue, but is called a hollow and earns no tick" {
+  tab = open_page()
+  choose(tab, "Ball")
+  tab.click("Dent")
+  press(tab, 0.0, 0.0)
+  wait(1500ms)
+  expect caption(tab) == "It won't close. Going on would seal this hollow."
+    and counts(tab) == "1 0 0"
+  expect [-2.0, -1.0, 0.0, 1.0, 2.0].any(x => glows_blue(tab, x, 0.0))
+
+  // The warning mustn't outlast the ball, and be taken for the doughnut's.
+  tab.press("ctrl+z")
+  tab.press("ctrl+z")
+  release(tab)
+  expect counts(tab) == "1 1 0" and tab.count(css(".challenges .done")) == 0
 }
