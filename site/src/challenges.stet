@@ -39,12 +39,13 @@ pub fn tick_off(edit achieved: Set<Challenge>, report: Report, reading: Gauge?) 
   }
 }
 
-// The third to sixth lines go by the clay itself. `Studio.advance` only gives reports that are true
-// of it.
+// The second to sixth lines go by the clay itself. `Studio.advance` only gives reports that are
+// true of it.
 pub proof fn ticks_follow_the_clay(report: Report, reading: Gauge?, solid: Clay) {
   require report.is_true_of(solid)
 
   spec counts = holes.count(solid.filled)
+  claim if Challenge.seal.is_met_by(report, reading) { counts.tunnels > 0 }
   claim Challenge.mug.is_met_by(report, reading)
     == (report.news is some(:molded(:mug, _)) and has_shape(solid, :mug))
   claim Challenge.ball.is_met_by(report, reading)

@@ -87,6 +87,18 @@ pub proof fn never_misleads(report: Report, solid: Clay, tool: Tool, goal: Shape
   }
 }
 
+// Only a lump with a tunnel is said to have a hole, and only one with none to have a mere hollow.
+pub proof fn tells_holes_from_hollows(report: Report, solid: Clay, tool: Tool) {
+  require report.is_true_of(solid)
+
+  spec said = caption(report, tool)
+  spec is_warned = report.size != 0 and report.news is none and report.danger == :seal
+  claim (said == "It won't close. Going on would seal this hole.")
+    == (is_warned and solid.counts.tunnels > 0)
+  claim (said == "It won't close. Going on would seal this hollow.")
+    == (is_warned and solid.counts.tunnels <= 0)
+}
+
 spec fn verdict_on(goal: Shape, report: Report) -> Outcome? {
   if report.size != 0 and report.news is some(:molded(judged, outcome)) and judged == goal {
     outcome
