@@ -46,6 +46,7 @@ A wobbling lump of clay that lets you change anything about its shape, except th
 13. Center only slides the lump, by the rule below. A second press, straight after the first, changes no cell, and one Undo takes back a slide exactly.
 14. Following the advice ends within twelve steps, in a mug or in being told to start again.
 15. A drag that turns the view changes no cell, and uses no step of Undo.
+16. A lump with no tunnel never earns "Try to close the hole".
 
 The cells are stacked like oranges, so each shares a face with 14 others, and none meet only at a corner. A cell is safe to fill or empty if the clay among those 14 is one patch, and so is the air. A move lifts one safe cell and puts it down at another, which may be far off, since a dent in one place swells the rest. The clay stays inside an unseen ball 32 cells wide, which is called the room.
 
@@ -123,11 +124,20 @@ A hole, here, is a patch of background with clay all round it in the picture. **
 
 The rule has its limits:
 
-- It goes by the view, so the same press acts differently from another side, and the hole may be hidden once you turn the lump. Two parts that only overlap in the picture make a hole too, and bring the same warning.
+- It goes by the view, so the same press acts differently from another side, and the hole may be hidden once you turn the lump. Two parts that only overlap in the picture make a hole too, and bring a warning.
 - A hole that began narrower than that gap gets no narrower across, and may open a little. A speck that's under about ¼ of a width may be missed, or lost in the quiver.
 - Only the widest part is kept. The rest of that hole may fill in, even under the pointer, and other holes may be hidden. A small Swell at the edge of a large hole only narrows it on that side.
 - The line stays where it is until Swell is let go, even if it's dragged away. The other tools, the page's kneading, and Swell that's pressed on the clay or beside the lump have no such line.
 - Holes are found in the skin, even while the cells are shown.
+
+### When a hollow isn't called a hole
+
+**While the lump has no tunnel, the blue warning reads "It won't close. Going on would seal this hollow.", and earns no tick.** The clay glows and holds just as it does for a hole.
+
+The rule has its limits:
+
+- It goes by the count of tunnels, and not by the place that glows. With a tunnel anywhere, a narrow dent is called a hole, and earns the tick.
+- With no tunnel, a gap between two parts that only overlap in the picture is called a hollow too.
 
 ### When the page turns the view
 

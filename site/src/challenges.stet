@@ -20,7 +20,7 @@ pub table Challenge | title: Str                     | hint: Str {
 pub fn Challenge.is_met_by(self, report: Report, reading: Gauge?) -> Bool {
   match self {
     :tear => report.danger_by_hand() is some(:tear | :puncture)
-    :seal => report.danger_by_hand() == :seal
+    :seal => report.danger_by_hand() == :seal and report.counts.tunnels > 0
     :mug => report.news is some(:molded(:mug, :reached))
     :ball => report.news is some(:molded(:ball, :impossible(_)))
     :tunnel => report.news is some(:cut(before)) and report.counts.tunnels > before.tunnels
@@ -61,7 +61,7 @@ pub proof fn ticks_follow_the_clay(report: Report, reading: Gauge?, solid: Clay)
 pub proof fn ticks_follow_the_hands(report: Report, reading: Gauge?) {
   claim Challenge.tear.is_met_by(report, reading)
     == (report.danger_by_hand() is some(danger) and danger.is_from_thinning())
-  claim Challenge.seal.is_met_by(report, reading) == (report.danger_by_hand() == :seal)
+  claim Challenge.seal.is_met_by(report, reading) == (report.danger_by_hand() == :seal and report.counts.tunnels > 0)
 }
 
 // The seventh goes by the bench. `Studio.gauge` only gives readings that are true of it.

@@ -39,11 +39,12 @@ pub table look_hint(look: Look) -> Str {
   :x_ray => "The green core is what's left when every cell that can go has gone."
 }
 
-table warning(danger: Danger) -> Str {
-  :tear     => "It won't tear. Going on would snap this strand."
-  :puncture => "It won't break through. That would put a hole in this wall."
-  :seal     => "It won't close. Going on would seal this hole."
-  :weld     => "They won't stick. If these two parts met, they'd make a new join."
+table warning(danger: Danger, has_tunnel: Bool) -> Str {
+  :tear     | _     => "It won't tear. Going on would snap this strand."
+  :puncture | _     => "It won't break through. That would put a hole in this wall."
+  :seal     | true  => "It won't close. Going on would seal this hole."
+  :seal     | false => "It won't close. Going on would seal this hollow."
+  :weld     | _     => "They won't stick. If these two parts met, they'd make a new join."
 }
 
 // The line under the picture.
@@ -71,7 +72,7 @@ pub fn caption(report: Report, tool: Tool) -> Text {
   }
 
   if report.news is some(news) { return tell(news, report.counts, report.is_tunnel_hidden) }
-  if report.danger is some(danger) { return warning(danger) }
+  if report.danger is some(danger) { return warning(danger, report.counts.tunnels > 0) }
   if report.molding_into is some(goal) { return "Kneading toward a {goal.name}. Watch the counts." }
   tool_hint(tool)
 }
