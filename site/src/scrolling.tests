@@ -40,3 +40,38 @@ test "on a laptop, neither moves the canvas" {
     expect tab.bounding_box(css("canvas")) == before
   }
 }
+
+// This finds the buttons on the page, so it covers one that's added later.
+test "every button for a shape shows the counts and the clay, in any window that they fit" {
+  set_time_limit(5m)
+  (width, height) = each((390, 780), (375, 667), (320, 568), (412, 1000), (768, 1024), (900, 450))
+  tab = open_at(width, height)
+  tab.set_frame_rate(4)
+  buttons = tab.texts(css(".lesson section button"))
+  expect buttons.size >= 9
+  for button in buttons {
+    scroll_down(tab, 5000.0)
+    choose(tab, button)
+    expect shows_counts_and_clay(tab, width, height)
+    tab.press("escape")
+    wait(300ms)
+  }
+}
+
+test "nothing scrolls if they're in sight already, even with only just room for the counts" {
+  set_time_limit(2m)
+  (button, is_at_top) = (each("A mug", "Make your own"), each(true, false))
+  tab = open_at(390, 1100)
+  if not is_at_top { scroll_down(tab, tab.bounding_box(css(".tally dl")).y - 1.0) }
+  before = tab.bounding_box(css("canvas"))
+  expect shows_counts_and_clay(tab, 390, 1100)
+  choose(tab, button)
+  expect tab.bounding_box(css("canvas")) == before
+}
+
+test "where they don't fit together, the clay is shown" {
+  tab = open_at(780, 390)
+  scroll_down(tab, 5000.0)
+  choose(tab, "Pretzel")
+  expect is_in_sight(tab, "canvas", 780, 390)
+}
