@@ -160,6 +160,16 @@ The rule has its limits:
 - The button reads "From the side" whenever the view is within about 6° of straight down, however it got there.
 - A tool that's pressed while the view is tipping is aimed by the final view, which then shows at once.
 
+### When the page scrolls
+
+**Starting again with a shape, which "Make your own" does too, or asking the page to knead one, brings the counts and the whole canvas into sight.** If they're in sight already, nothing scrolls. The page jumps, and goes no further than it has to.
+
+The rule has its limits:
+
+- Where they don't fit together, as on a phone that's held sideways, the canvas comes first. In a short window the gauge can cover the bottom of it.
+- The button may go out of sight, and so may "Stop". A touch of the clay stops the page too.
+- Stop, Undo and Redo don't scroll.
+
 ### When a punched tunnel is too small to see
 
 **A tunnel is too small to see if it would be plugged by putting back one layer of the cells that the punch took, going no more than ½ a cell width into the punch's path.** That's a hole in a thin wall that's up to about 2 cell widths across, which is a little narrower than the smallest punch. The punch leaves the wall whole there instead. It also thickens a wall that it would leave as thin as a hair, so that the hole beside it shows as a hole. A cut that needs neither isn't mended at all.

@@ -228,6 +228,9 @@ main button[aria-pressed="true"]:not(:disabled), main button[aria-pressed="true"
   main > header p { margin-top: 0.3rem; font-size: 0.8rem }
   h1 { font-size: 1.7rem }
 
+  /* A scroll goes by whole pixels, and would otherwise cut off part of one. */
+  .tally, .stage { scroll-margin: 1px }
+
   .tally { padding: 0.7rem 1rem 0 }
   .tally dl { grid-template-columns: 1fr 1fr 1fr 1.4fr }
   .tally dl > :is(div, .cells) { grid-column: auto; flex-direction: column-reverse; padding: 0.35rem 0; border: 0 }

@@ -7,7 +7,7 @@ import ./words
 pub view Tally() {
   live counts = session.report.counts
 
-  <section class="tally" aria-label="Counts">
+  <section id="tally" class="tally" aria-label="Counts">
     <h2>"Kneading can't change these"</h2>
     <dl>
       <Figure label="Pieces" number={@counts.pieces}/>

@@ -32,9 +32,6 @@ pub view Challenges() {
 fn make_your_own() {
   session.send(:start_with(:doughnut))
   session.switch_coffee(true)
-
-  // On a phone, this button is far below the clay.
-  Window.scroll_into_view("stage")
 }
 
 pub view Explanation() {

@@ -1,4 +1,3 @@
-// On a phone, the buttons that change the whole lump are far below it.
 import test_tabs { BrowserTab, css, wait }
 import ./page_helpers { choose, is_in_sight, open_page }
 
@@ -61,10 +60,10 @@ test "every button for a shape shows the counts and the clay, in any window that
 test "nothing scrolls if they're in sight already, even with only just room for the counts" {
   set_time_limit(2m)
   (button, is_at_top) = (each("A mug", "Make your own"), each(true, false))
-  tab = open_at(390, 1100)
+  tab = open_at(390, 1130)
   if not is_at_top { scroll_down(tab, tab.bounding_box(css(".tally dl")).y - 1.0) }
   before = tab.bounding_box(css("canvas"))
-  expect shows_counts_and_clay(tab, 390, 1100)
+  expect shows_counts_and_clay(tab, 390, 1130)
   choose(tab, button)
   expect tab.bounding_box(css("canvas")) == before
 }

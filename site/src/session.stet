@@ -5,6 +5,7 @@ import ./canvas
 import ./challenges { Challenge }
 import ./picture/model { Look }
 import ./rules/holes { Counts }
+import ./scrolling
 import ./studio/bench { Order, Report }
 import ./studio/gauge { Gauge }
 import ./studio/studio
@@ -21,7 +22,10 @@ pub var is_coffee_on = false
 // It's none while Coffee is off.
 pub var gauge: Gauge? = none
 
-pub fn send(order: Order) { @orders.push(order) }
+pub fn send(order: Order) {
+  @orders.push(order)
+  if order is :start_with(_) | :mold_into(_) { scrolling.show_counts_and_clay() }
+}
 
 pub fn show(chosen: Look) { @look = chosen }
 
