@@ -240,7 +240,9 @@ The proofs are about the cells, and about the numbers and words that are worked 
 - Calling off a move brings back the very lump that it began on, and leaves what there was to undo and redo. If the background is being dragged, only that drag ends.
 - A move or a fresh start that changes the lump is one step, and Undo brings back the lump from before it. A cut that changes no cell leaves the lump just as it was.
 - Undo and Redo cancel each other out, and with no step to take they leave the lump as it is. This rests on extra/undo, and going back all 50 steps in a row is only tested.
-- The view only turns by itself after you've asked for a shape, and not if you've turned it, tipped it or pressed a tool since. No cell changes as it turns. That it then shows the tunnel isn't proved.
+- A drag only turns the view if its press took hold of the background. Neither that press, the drag nor letting go changes the lump, or what there is to undo and redo, and nor does any other turn of yours. Which presses are on the background is only tested.
+- The view only turns by itself after you've asked for a shape, and not if you've turned it, tipped it or pressed a tool since. No cell changes as it turns.
+- While it turns under a verdict, the tunnel is marked as hidden exactly when the check for a gap fails in the view that it's heading for. That it ends in that view, and that the check agrees with the picture, are only tested.
 - The picture is never still tipping while a tool is in hand.
 
 **Coffee, and a mug by hand**
@@ -249,7 +251,9 @@ The proofs are about the cells, and about the numbers and words that are worked 
 - Coffee never hangs in the air or stays above a hole: any empty neighbor of it that's no higher has coffee too.
 - Working out the coffee, reading the gauge and drawing change no cell, count, verdict or step of Undo.
 - Of the ready-made shapes, just the doughnut is handmade. Your own kneading leaves a lump as handmade as it was. Once a cut or the page's kneading has changed a cell, it isn't. Undo, Redo and calling off a move bring back a lump as handmade as it was.
-- While there's a gauge, it says "You made a mug!" and earns the seventh tick exactly when the clay is at rest, and a handmade lump holds 250 cells or more. It says to knead the doughnut by hand exactly when the lump isn't handmade. The rest of the advice, and its cross, are only tested.
+- While there's a gauge, it says "You made a mug!" and earns the seventh tick exactly when the clay is at rest, and a handmade lump holds 250 cells or more. It says to knead the doughnut by hand exactly when the lump isn't handmade. Which step it asks for, and where its cross is, are only tested.
+- With the clay at rest, the gauge doesn't ask for Swell or a turn once ten steps have been counted, or for anything once eleven have. It only says to start again after ten, and then shows no cross.
+- The count of steps only goes down with Undo, Redo, calling off a move, starting again or making a mug. That each step you follow is counted, and so that the advice ends within twelve, is only tested.
 
 **What the page says**
 
@@ -257,9 +261,10 @@ The proofs are about the cells, and about the numbers and words that are worked 
 - Those four figures only change with the punch, the glue, Undo, Redo or a fresh start, or when a cut is called off.
 - A verdict is about the shape that you asked for. It says that the shape was made exactly when the clay as it now stands passes the check for that shape. A lump with the wrong counts never passes, but that one which passes looks like the shape is only tested.
 - A verdict blames the counts exactly when they differ from the shape's. It only says "too little clay" or "too much" if the amount is beyond that shape's limit, and only says that the page is stuck if it's within the limits. The counts and limits that are listed for each shape are only tested.
-- The caption begins with a verdict's words exactly when there's that verdict. It says "That's a new shape" exactly when it's telling of a cut that changed a count. With no clay left, it says that instead. A verdict that blames a cavity in the lump ends with "X-ray shows what's inside." The rest of each sentence, with its numbers, is only tested.
+- The caption begins with a verdict's words exactly when there's that verdict. It says "That's a new shape" exactly when it's telling of a cut that changed a count. With no clay left, it says that instead. A verdict that blames a cavity in the lump, or a tunnel that's marked as hidden, ends with "X-ray shows what's inside." The rest of each sentence, with its numbers, is only tested.
 - The lesson's lines for becoming a mug and failing to become a ball are only ticked by a verdict that's true of the clay. Those for a tunnel and a pocket of air are only ticked by a cut that raised that count.
 - "Try to tear it" and "Try to close the hole" are only ticked by a warning that your own tool brought on, and never by the page's kneading. That it's the right warning is only tested.
+- A lump with no tunnel never earns "Try to close the hole". The warning about sealing says "hole" exactly when the lump has a tunnel, and otherwise says "hollow".
 - The picture is always built from the lump as it now stands, and is given that lump's coffee only when coffee is asked for.
 
 ## What's only tested
@@ -276,9 +281,12 @@ The proofs are about the cells, and about the numbers and words that are worked 
 - That the glue leaves a hole on each side of a thin bridge, and keeps a pinhole, a bubble or a crack that it doesn't reach.
 - That beyond its rounded lip, which is 1.2 cell widths wide, the punch takes only crumbs that it has cut loose. Beyond its fillet, the glue fills only bubbles, and cells close to the clay when it has something to mend.
 - That the page can knead its way to each shape, with more or less clay, and that its kneading comes to an end.
-- That the page turns the view after just the verdicts above, smoothly, and that the tunnel then shows. It's tried on the doughnut, the mug and random lumps with their counts, from any view.
+- That the page turns the view after just the verdicts above, smoothly, and that the tunnel then shows. It's tried on the doughnut, the mug and random lumps with their counts, from any view. For lumps with a tunnel that runs any way, or with a loose piece or a cavity, the picture is compared with whether the verdict points to the X-ray.
+- That a press uses the tool or turns the view as the rule above says. It's measured in the pixels, for every tool and size, beside random lumps from any side.
 - That the check for a shape measures what the rule above says, with those limits. It's tried on small and large shapes, and on spoiled ones such as a dish, or a mug whose tunnel is in its wall.
-- That doing what the advice says makes a mug. It's tried with an unsteady hand, from the doughnut, from lumps that were kneaded at random, after Center, and after a spoiled dent.
+- That doing what the advice says makes a mug. It's tried with an unsteady hand, from the doughnut, from lumps that were kneaded at random, after Center, and after a spoiled dent. Three steps are tried from 40 random views of the fresh doughnut.
+- That the advice ends within twelve steps, and that its count follows Undo and leaves out your own moves. It's tried on lumps whose tunnel is buried or that are squashed against the wall, and with dents that always miss.
+- That each button for a shape brings the counts and the canvas into sight, in six sizes of window, and scrolls nothing if they're there already.
 - That the coffee's top is level at each hollow's brim, and that clay hides it except in X-ray.
 - That the view tips to where it should, smoothly, and jumps for someone who has asked for less motion.
 - That the gauge is in sight with the clay, at two sizes of laptop and two of phone, that there's a gauge just while Coffee is on, and that the switch interrupts nothing.
@@ -297,7 +305,7 @@ To check it all, run `stet prove --thorough` and `stet test --thorough --scripts
 | rules/ | The grid, the check, the counts, the clay, the coffee, the slide to the middle and their proofs |
 | shaping/ | Where the skin lies between cells, the moves that each tool proposes, the punch and its mending, the glue and its seams, and the rule for when a lump has a shape |
 | picture/ | Triangles, light and pixels |
-| studio/ | Strokes, the hole that Swell keeps in sight, history, the page's own kneading and turning, and the gauge and its advice. `promises.stet` and `timeline.stet` spell out what's claimed of each order. With the folders above, it runs as Wasm |
+| studio/ | Where a press lands, strokes, the lump's outline and its holes, history, the page's own kneading and turning, and the gauge, its advice and the count of steps followed. `promises.stet` and `timeline.stet` spell out what's claimed of each order. With the folders above, it runs as Wasm |
 | the rest | The page's state and views |
 
 It uses Stet's look, icons, dialog, shortcuts, extra/gestures and extra/undo. It leaves toasts, since the caption has to last just as long as the clay resists; tooltips, since every tool has a label and a hint in the caption; and tabs, since the three looks are settings of one canvas and not separate panels.
