@@ -91,7 +91,7 @@ The rule has its limits:
 - Any shape will do, however narrow its handle, and all its hollows count together.
 - The clay isn't at rest while a tool is held on it, even if it's held still.
 - A cut that changes no cell leaves the lump handmade. A cell that the page moves and then puts back doesn't.
-- From the fresh doughnut, three steps are enough from every view, and two from above, if each press is within about ½ a cell width of the cross. A dent that's 1½ widths off usually breaks the cup's wall down.
+- From the fresh doughnut, three steps are enough from any view, and two from above, if each press is within about ½ a cell width of the cross. That held for each of 1,200 random views, edge on and from below among them. A dent that's 1½ widths off usually breaks the cup's wall down.
 - A lump that's been kneaded another way first may need Swell more than once. About 1 in 10 that were kneaded at random needed more than three steps. If there's nowhere in sight to swell, as when the body is squashed against the room's wall, the advice is to turn the lump first.
 - While Coffee is on, the gauge pushes the lesson down on a laptop, and the tools down on a phone, so they may need scrolling. It never moves the clay.
 
@@ -252,7 +252,7 @@ The proofs are about the cells, and about the numbers and words that are worked 
 - Working out the coffee, reading the gauge and drawing change no cell, count, verdict or step of Undo.
 - Of the ready-made shapes, just the doughnut is handmade. Your own kneading leaves a lump as handmade as it was. Once a cut or the page's kneading has changed a cell, it isn't. Undo, Redo and calling off a move bring back a lump as handmade as it was.
 - While there's a gauge, it says "You made a mug!" and earns the seventh tick exactly when the clay is at rest, and a handmade lump holds 250 cells or more. It says to knead the doughnut by hand exactly when the lump isn't handmade. Which step it asks for, and where its cross is, are only tested.
-- With the clay at rest, the gauge doesn't ask for Swell or a turn once ten steps have been counted, or for anything once eleven have. It only says to start again after ten, and then shows no cross.
+- With the clay at rest, the gauge doesn't ask for Swell or a turn once ten steps have been counted, or for any step once eleven have, and it only says to start again after ten, and with no cross.
 - The count of steps only goes down with Undo, Redo, calling off a move, starting again or making a mug. That each step you follow is counted, and so that the advice ends within twelve, is only tested.
 
 **What the page says**

@@ -61,7 +61,8 @@ pub proof fn ticks_follow_the_clay(report: Report, reading: Gauge?, solid: Clay)
 pub proof fn ticks_follow_the_hands(report: Report, reading: Gauge?) {
   claim Challenge.tear.is_met_by(report, reading)
     == (report.danger_by_hand() is some(danger) and danger.is_from_thinning())
-  claim Challenge.seal.is_met_by(report, reading) == (report.danger_by_hand() == :seal and report.counts.tunnels > 0)
+  claim Challenge.seal.is_met_by(report, reading)
+    == (report.danger_by_hand() == :seal and report.counts.tunnels > 0)
 }
 
 // The seventh goes by the bench. `Studio.gauge` only gives readings that are true of it.

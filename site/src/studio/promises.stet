@@ -58,13 +58,14 @@ spec fn Bench.keeps_sight(self, was: Bench, order: Order) -> Bool {
 }
 
 // A drag only turns the view if its press took hold of the background. Then neither that press, the
-// drag nor letting go changes the lump, or what there is to undo and redo.
+// drag nor letting go changes the lump, or what there is to undo and redo. Nor does any other
+// turn.
 spec fn Bench.turns_for_free(self, was: Bench, order: Order) -> Bool {
   is_free = identical(@dough, was.dough) and identical(@if_finished(), was.if_finished())
   match order {
     :press(_, _, _) => @turning is none or is_free
     :drag(_) | :release if was.turning is none => identical(@camera, was.camera)
-    :drag(_) | :release | :turn(_, _) => is_free
+    :drag(_) | :release | :turn(_, _) | :look_from_above | :look_from_the_side => is_free
     else => true
   }
 }
