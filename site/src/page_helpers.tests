@@ -43,6 +43,11 @@ pub fn is_in_sight(tab: BrowserTab, selector: Str, width: Int, height: Int) -> B
 
 pub fn caption(tab: BrowserTab) -> Text { tab.texts(css(".caption p"))[0] }
 
+// The lines of the lesson that are ticked.
+pub fn ticks(tab: BrowserTab) -> List<Text> {
+  tab.texts(css(".challenges .done")).map(line => line.replace(" (done)", ""))
+}
+
 pub fn point(tab: BrowserTab, x: F64, y: F64) {
   (across, down) = pixel_of(tab, x, y)
   tab.point_at(css("canvas"), across, down)

@@ -1,5 +1,5 @@
 import test_tabs { BrowserTab, css, wait }
-import ./page_helpers { choose, is_in_sight, open_page }
+import ./page_helpers { choose, counts, is_in_sight, open_page }
 
 with test_tabs
 
@@ -37,6 +37,19 @@ test "on a laptop, neither moves the canvas" {
   for button in ["Pretzel", "A mug"] {
     choose(tab, button)
     expect tab.bounding_box(css("canvas")) == before
+  }
+}
+
+test "Undo and Redo don't scroll, even with the counts out of sight" {
+  set_time_limit(2m)
+  tab = open_at(390, 780)
+  choose(tab, "Pretzel")
+  scroll_down(tab, 300.0)
+  expect not is_in_sight(tab, ".tally dl", 390, 780)
+  before = tab.bounding_box(css("canvas"))
+  for (button, after) in [("Undo", "1 1 0"), ("Redo", "1 3 0")] {
+    choose(tab, button)
+    expect counts(tab) == after and tab.bounding_box(css("canvas")) == before
   }
 }
 

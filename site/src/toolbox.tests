@@ -64,6 +64,19 @@ test "keys pick a tool, size it and turn the view, but leave the slider its arro
   expect tab.value("Tool size") == "6"
 }
 
+test "keys 1 to 8 pick the tools in order, and the brackets stop at sizes 9 and 1" {
+  tab = open_page()
+  for place, name in ["Pull", "Push", "Dent", "Pinch", "Swell", "Smooth", "Punch", "Glue"] {
+    tab.press("{place + 1}")
+    expect tab.texts(css(".tools [aria-pressed=true]")) == [name]
+  }
+
+  for _ in 0..7 { tab.press("]") }
+  expect tab.texts(css(".size b")) == ["9"]
+  for _ in 0..10 { tab.press("[") }
+  expect tab.texts(css(".size b")) == ["1"]
+}
+
 test "the tool's size is shown as a number, which keeps up with the slider and the keys" {
   tab = open_page()
   expect tab.texts(css(".size b")) == ["4"]

@@ -3,7 +3,7 @@ import test_tabs { BrowserTab, becomes_true, css, wait }
 
 import ./page_helpers {
   after_cut, caption, cells, choose, counts, hold, look_from_above, open_page, point, press,
-  press_arrow, release, shows_clay, shows_gap,
+  press_arrow, release, shows_clay, shows_gap, ticks,
 }
 
 with test_tabs
@@ -91,6 +91,19 @@ test "a lump that only looks like the shape is still told which count is wrong" 
     == "No kneading can do that. A ball has 0 cavities, and this has 1 cavity. X-ray shows what's inside."
 }
 
+test "the pretzel becomes neither a mug nor a ball, and only the ball earns a tick" {
+  set_time_limit(2m)
+  tab = open_page()
+  choose(tab, "Pretzel")
+  expect verdict_on(tab, "A mug")
+    == "No kneading can do that. A mug has 1 tunnel, and this has 3 tunnels."
+  expect ticks(tab).is_empty()
+  expect verdict_on(tab, "A ball")
+    == "No kneading can do that. A ball has 0 tunnels, and this has 3 tunnels."
+  expect ticks(tab) == ["See it fail to become a ball"]
+  expect counts(tab) == "1 3 0" and cells(tab) == "2,949"
+}
+
 const no_ball = "No kneading can do that. A ball has 0 tunnels, and this has 1 tunnel."
 
 test "a second after the page has failed to make a ball, the background shows through the tunnel" {
@@ -136,6 +149,23 @@ test "a failed ball whose tunnel can't be seen through points to the X-ray" {
   // The hint belongs to that verdict alone.
   choose(tab, "Doughnut")
   expect verdict_on(tab, "A ball") == no_ball
+}
+
+test "that hint outlasts a turn after the verdict, but isn't given after a turn before it" {
+  set_time_limit(3m)
+  tab = open_page()
+  press_arrow(tab, "right", 9)
+  drag_and_hold(tab, "Push", "9", (7.0, 0.0), (-12.0, 0.0))
+  if each(true, false) {
+    expect verdict_on(tab, "A ball") == "{no_ball} X-ray shows what's inside."
+    press_arrow(tab, "left", 5)
+    expect caption(tab) == "{no_ball} X-ray shows what's inside."
+  } else {
+    choose(tab, "A ball")
+    press_arrow(tab, "left", 1)
+    expect becomes_true(10s, () => not tab.is_visible("Stop"))
+    expect caption(tab) == no_ball
+  }
 }
 
 test "the view stays where an arrow key put it while the page was kneading" {
