@@ -2,8 +2,8 @@
 import test_tabs { BrowserTab, css, wait }
 
 import ./page_helpers {
-  advice, after_cut, caption, cells, choose, counts, gauge, hold, is_in_sight, look_from_above,
-  open_page, pixel_of, point, press, release, shows_clay, with_coffee,
+  advice, after_cut, caption, cells, choose, counts, cross, drag, gauge, hold, is_in_sight,
+  look_from_above, open_page, pixel_of, shows_clay, ticks, with_coffee,
 }
 
 with test_tabs
@@ -12,16 +12,6 @@ with test_tabs
 fn settle_after(tab: BrowserTab, button: Str) {
   tab.click(button)
   wait(1s)
-}
-
-// Where the advice's cross is, in cell widths.
-fn cross(tab: BrowserTab) -> (F64, F64) {
-  (mark, box) = (tab.bounding_box(css(".mark")), tab.bounding_box(css("canvas")))
-  (left, top) = pixel_of(tab, 0.0, 0.0)
-  scale = pixel_of(tab, 1.0, 0.0).0 - left
-  x = mark.x + mark.width / 2.0 - box.x
-  y = mark.y + mark.height / 2.0 - box.y
-  ((x - left) / scale, (top - y) / scale)
 }
 
 test "a ball that's squashed against the wall comes back to the middle, as one step" {
@@ -81,7 +71,7 @@ test "a handmade lump stays so, and the cross and the coffee follow it" {
   expect advice(tab).contains("Dent") and x * x + y * y < 4.0
   tab.type("Tool size", "7")
   hold(tab, "Dent", x, y, 2s)
-  expect tab.texts(css(".challenges .done")).any(line => line.contains("Make a mug by hand"))
+  expect ticks(tab).has("Make a mug by hand")
   praise = advice(tab)
   choose(tab, "Center")
   expect praise.starts_with("You made a mug!") and advice(tab) == praise
@@ -114,9 +104,7 @@ test "with no clay, Center changes nothing" {
   set_time_limit(2m)
   tab = after_cut("Ball", "Punch", 9, [(-7.0, 5.0), (7.0, 5.0), (7.0, 0.0), (-7.0, 0.0)])
   left = cells(tab)
-  press(tab, -7.0, -5.0)
-  point(tab, 7.0, -5.0)
-  release(tab)
+  drag(tab, [(-7.0, -5.0), (7.0, -5.0)])
   choose(tab, "Center")
   expect cells(tab) == "0" and caption(tab).starts_with("There's no clay left.")
   choose(tab, "Undo")

@@ -2,8 +2,8 @@
 import test_tabs { BrowserTab, css, wait }
 
 import ./page_helpers {
-  advice, caption, cells, choose, color, counts, gauge, hold, look_from_above, open_page, point,
-  press, release, shows_clay, with_coffee,
+  advice, caption, cells, choose, color, counts, drag, gauge, hold, look_from_above, open_page,
+  pick, shows_clay, ticks, with_coffee,
 }
 
 with test_tabs
@@ -28,7 +28,7 @@ test "only the mug holds coffee, whichever way it's seen" {
   choose(tab, "Mug")
   expect gauge(tab) == "1,250 cells of coffee" and counts(tab) == "1 1 0" and cells(tab) == "2,984"
   expect advice(tab) == "To make your own mug, knead the doughnut by hand."
-  expect tab.count(css(".challenges .done")) == 0
+  expect ticks(tab).is_empty()
   for _ in 0..14 { tab.press("up") }
   wait(100ms)
   expect gauge(tab) == "1,250 cells of coffee" and not shows_clay(tab, -4.0, 6.5)
@@ -71,11 +71,8 @@ test "a punched mug drains down to the hole, and Undo fills it again" {
 fn lidded_mug() -> BrowserTab {
   tab = with_coffee("Mug")
   look_from_above(tab)
-  tab.type("Tool size", "9")
-  tab.click("Glue")
-  press(tab, -9.0, 2.0)
-  for (x, y) in [(0.5, 2.0), (0.5, -1.5), (-9.0, -1.5)] { point(tab, x, y) }
-  release(tab)
+  pick(tab, "Glue", 9)
+  drag(tab, [(-9.0, 2.0), (0.5, 2.0), (0.5, -1.5), (-9.0, -1.5)])
   tab
 }
 

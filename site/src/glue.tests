@@ -1,7 +1,7 @@
 // What the page counts and shows after one stroke of the glue.
-import test_tabs { wait }
+import test_tabs
 
-import ./page_helpers { after_cut, caption, cells, counts, open_page, press, release, shows_clay }
+import ./page_helpers { after_cut, caption, cells, counts, drag, hold, open_page, pick, shows_clay }
 
 with test_tabs
 
@@ -45,15 +45,10 @@ test "glue plugs the doughnut's hole" {
 test "a hole that's been squeezed almost shut outlasts a dab of glue elsewhere" {
   set_time_limit(3m)
   tab = open_page()
-  tab.click("Swell")
-  press(tab, 0.5, 0.0)
-  wait(4s)
-  release(tab)
+  hold(tab, "Swell", 0.5, 0.0, 4s)
   expect counts(tab) == "1 1 0" and shows_clay(tab, -2.0, 0.0) and shows_clay(tab, 2.0, 0.0)
   before = cells(tab)
-  tab.type("Tool size", "1")
-  tab.click("Glue")
-  press(tab, 6.0, 6.0)
-  release(tab)
+  pick(tab, "Glue", 1)
+  drag(tab, [(6.0, 6.0)])
   expect counts(tab) == "1 1 0" and cells(tab) > before
 }

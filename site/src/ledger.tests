@@ -1,7 +1,7 @@
 import test_tabs { becomes_true, css, wait }
 
 import ./page_helpers {
-  caption, cells, choose, counts, open_page, pixel_of, point, press, release, shows_clay,
+  caption, cells, choose, counts, drag, open_page, pixel_of, press, release, shows_clay,
 }
 
 with test_tabs
@@ -37,9 +37,7 @@ test "turning the view leaves the page kneading, but Stop or a touch of the clay
   set_time_limit(2m)
   tab = open_page()
   choose(tab, "A mug")
-  press(tab, -14.0, 13.0)
-  point(tab, -13.0, 13.0)
-  release(tab)
+  drag(tab, [(-14.0, 13.0), (-13.0, 13.0)])
   choose(tab, "Stop")
   expect not tab.is_visible("Stop")
   choose(tab, "A mug")
@@ -67,9 +65,7 @@ test "two fingers on the clay turn the view, and leave the page kneading" {
 test "the page says what a cut changed" {
   tab = open_page()
   tab.click("Punch")
-  press(tab, 0.0, 11.0)
-  point(tab, 0.0, -12.0)
-  release(tab)
+  drag(tab, [(0.0, 11.0), (0.0, -12.0)])
   expect counts(tab) == "2 0 0"
   expect caption(tab)
     == "That's a new shape. It had 1 piece and 1 tunnel, and now it has 2 pieces and 0 tunnels."

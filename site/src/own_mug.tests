@@ -3,16 +3,14 @@ import test_tabs { BrowserTab, css, wait }
 
 import ./page_helpers {
   advice, caption, cells, choose, counts, gauge, hold, look_from_above, open_page, press, release,
-  shows_clay, with_coffee,
+  shows_clay, ticks, with_coffee,
 }
 
 with test_tabs
 
 const by_hand = "To make your own mug, knead the doughnut by hand."
 
-fn is_ticked(tab: BrowserTab) -> Bool {
-  tab.texts(css(".challenges .done")).any(line => line.contains("Make a mug by hand"))
-}
+fn is_ticked(tab: BrowserTab) -> Bool { ticks(tab).has("Make a mug by hand") }
 
 fn held(tab: BrowserTab) -> Int {
   gauge(tab).cut(' ').0.replace(",", "").to_int() else panic("the gauge begins with a number")

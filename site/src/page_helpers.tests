@@ -43,9 +43,10 @@ pub fn is_in_sight(tab: BrowserTab, selector: Str, width: Int, height: Int) -> B
 
 pub fn caption(tab: BrowserTab) -> Text { tab.texts(css(".caption p"))[0] }
 
-// The lines of the lesson that are ticked.
+// The lines of the lesson that are ticked. Each has to tell a screen reader so, too.
 pub fn ticks(tab: BrowserTab) -> List<Text> {
-  tab.texts(css(".challenges .done")).map(line => line.replace(" (done)", ""))
+  tab.texts(css(".challenges .done"))
+    .map(line => line.strip_suffix(" (done)") else panic("“{line}” isn't read out as done"))
 }
 
 pub fn point(tab: BrowserTab, x: F64, y: F64) {
@@ -63,11 +64,27 @@ pub fn release(tab: BrowserTab) {
   wait(600ms)
 }
 
+pub fn pick(tab: BrowserTab, tool: Str, size: Int) {
+  tab.type("Tool size", "{size}")
+  tab.click(tool)
+}
+
+// Presses at the path's first place, and moves to each of the others with a `pause` after it. It
+// lets go once it has been `held_for` that much longer.
+pub fn drag(tab: BrowserTab, path: [(F64, F64)], pause: Duration = 0s, held_for: Duration = 0s) {
+  press(tab, path[0].0, path[0].1)
+  for (x, y) in path[1..] {
+    point(tab, x, y)
+    if pause > 0s { wait(pause) }
+  }
+
+  if held_for > 0s { wait(held_for) }
+  release(tab)
+}
+
 pub fn hold(tab: BrowserTab, tool: Str, x: F64, y: F64, time: Duration) {
   tab.click(tool)
-  press(tab, x, y)
-  wait(time)
-  release(tab)
+  drag(tab, [(x, y)], held_for: time)
 }
 
 // A fresh page, with Coffee switched on.
@@ -87,18 +104,19 @@ pub fn look_from_above(tab: BrowserTab) {
   wait(500ms)
 }
 
-pub fn hold_at_cross(tab: BrowserTab, tool: Str, size: Str) {
-  tab.click(tool)
-  tab.type("Tool size", size)
-  (cross, stage) = (tab.bounding_box(css(".mark")), tab.bounding_box(css("canvas")))
-  tab.point_at(
-    css("canvas"),
-    cross.x + cross.width / 2.0 - stage.x,
-    cross.y + cross.height / 2.0 - stage.y,
-  )
-  tab.pointer_down()
-  wait(2s)
-  release(tab)
+// Where the advice's cross is, in cell widths.
+pub fn cross(tab: BrowserTab) -> (F64, F64) {
+  (mark, box) = (tab.bounding_box(css(".mark")), tab.bounding_box(css("canvas")))
+  (left, top) = pixel_of(tab, 0.0, 0.0)
+  scale = pixel_of(tab, 1.0, 0.0).0 - left
+  x = mark.x + mark.width / 2.0 - box.x
+  y = mark.y + mark.height / 2.0 - box.y
+  ((x - left) / scale, (top - y) / scale)
+}
+
+pub fn hold_at_cross(tab: BrowserTab, tool: Str, size: Int) {
+  pick(tab, tool, size)
+  drag(tab, [cross(tab)], held_for: 2s)
 }
 
 // Does what the gauge says, twelve times at most, and returns how many steps that took.
@@ -106,9 +124,9 @@ pub fn follow_the_advice(tab: BrowserTab) -> Int {
   for steps in 0..12 {
     said = advice(tab)
     if said.starts_with("Hold Swell at size 9") {
-      hold_at_cross(tab, "Swell", "9")
+      hold_at_cross(tab, "Swell", 9)
     } else if said.starts_with("Hold Dent at size 7") {
-      hold_at_cross(tab, "Dent", "7")
+      hold_at_cross(tab, "Dent", 7)
     } else if said.contains("Press “From above”") {
       look_from_above(tab)
     } else if said.contains("Turn the lump") {
@@ -135,11 +153,8 @@ pub fn press_arrow(tab: BrowserTab, key: Str, times: Int) {
 pub fn after_cut(shape: Str, tool: Str, size: Int, path: [(F64, F64)]) -> BrowserTab {
   tab = open_page()
   choose(tab, shape)
-  tab.type("Tool size", "{size}")
-  tab.click(tool)
-  press(tab, path[0].0, path[0].1)
-  for (x, y) in path[1..] { point(tab, x, y) }
-  release(tab)
+  pick(tab, tool, size)
+  drag(tab, path)
   tab
 }
 

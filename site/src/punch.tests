@@ -1,8 +1,8 @@
 // What the page counts and shows after one click of the punch.
-import test_tabs { BrowserTab, wait }
+import test_tabs { BrowserTab }
 
 import ./page_helpers {
-  after_cut, caption, cells, choose, counts, open_page, press, release, shows_clay,
+  after_cut, caption, cells, choose, counts, drag, hold, open_page, pick, shows_clay,
 }
 
 with test_tabs
@@ -51,14 +51,9 @@ test "a punch on the ball's edge makes a groove" {
 test "a hole that's been squeezed almost shut outlasts a punch beside it" {
   set_time_limit(3m)
   tab = open_page()
-  tab.click("Swell")
-  press(tab, 0.5, 0.0)
-  wait(4s)
-  release(tab)
+  hold(tab, "Swell", 0.5, 0.0, 4s)
   expect counts(tab) == "1 1 0" and shows_clay(tab, -2.0, 0.0) and shows_clay(tab, 2.0, 0.0)
-  tab.type("Tool size", "1")
-  tab.click("Punch")
-  press(tab, -6.0, 0.0)
-  release(tab)
+  pick(tab, "Punch", 1)
+  drag(tab, [(-6.0, 0.0)])
   expect counts(tab) == "1 2 0"
 }

@@ -1,6 +1,7 @@
 import test_tabs { BrowserTab, css, wait }
 import ./page_helpers {
-  caption, cells, choose, color, counts, open_page, pixel_of, point, press, release, shows_clay,
+  caption, cells, choose, color, counts, drag, open_page, pixel_of, point, press, release,
+  shows_clay,
 }
 
 with test_tabs
@@ -13,9 +14,7 @@ fn is_still_a_doughnuts_worth(tab: BrowserTab) -> Bool {
 
 test "pulling draws the clay after the pointer, and stops when it's let go" {
   tab = open_page()
-  press(tab, 7.0, 3.0)
-  point(tab, 11.0, 7.0)
-  release(tab)
+  drag(tab, [(7.0, 3.0), (11.0, 7.0)])
   expect shows_clay(tab, 11.0, 7.0) and caption(tab) == pull_hint
   point(tab, 12.0, -4.0)
   wait(600ms)
@@ -48,9 +47,7 @@ test "a hole that's swollen shut stays open" {
 
 test "dragging the background turns the doughnut edge on" {
   tab = open_page()
-  press(tab, -14.0, 13.0)
-  point(tab, -3.0, 13.0)
-  release(tab)
+  drag(tab, [(-14.0, 13.0), (-3.0, 13.0)])
   expect shows_clay(tab, 0.0, 0.0) and not shows_clay(tab, 6.5, 0.0)
 }
 

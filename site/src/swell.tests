@@ -1,8 +1,9 @@
 // What the page shows while Swell is held in a hole, or a hollow narrows.
-import test_tabs { BrowserTab, css, wait }
+import test_tabs { BrowserTab, wait }
 
 import ./page_helpers {
-  caption, cells, choose, color, counts, open_page, press, release, shows_clay, shows_gap,
+  caption, cells, choose, color, counts, open_page, pick, press, release, shows_clay, shows_gap,
+  ticks,
 }
 
 with test_tabs
@@ -18,8 +19,7 @@ test "the doughnut's hole narrows and glows blue under Swell, but stays in sight
   set_time_limit(3m)
   size = each(4, 9)
   tab = open_page()
-  tab.type("Tool size", "{size}")
-  tab.click("Swell")
+  pick(tab, "Swell", size)
   press(tab, 0.0, 0.0)
   for _ in 0..3 {
     wait(1s)
@@ -27,7 +27,7 @@ test "the doughnut's hole narrows and glows blue under Swell, but stays in sight
   }
 
   expect shows_clay(tab, -2.0, 0.0) and glows_blue(tab, 2.0, 0.0)
-  expect tab.texts(css(".challenges .done")) == ["Try to close the hole (done)"]
+  expect ticks(tab) == ["Try to close the hole"]
   release(tab)
   expect shows_gap(tab, 0.0, 0.0) and counts(tab) == "1 1 0" and cells(tab) == "2,992"
 }
@@ -50,12 +50,11 @@ test "so does a hole that's seen from one side, the mug's and the pretzel's" {
 
 test "the smallest Swell earns the tick in the doughnut's hole too" {
   tab = open_page()
-  tab.type("Tool size", "1")
-  tab.click("Swell")
+  pick(tab, "Swell", 1)
   press(tab, 0.0, 0.0)
   wait(3s)
   expect caption(tab) == warning
-  expect tab.texts(css(".challenges .done")) == ["Try to close the hole (done)"]
+  expect ticks(tab) == ["Try to close the hole"]
 }
 
 test "a narrow dent in the ball glows blue, but is called a hollow and earns no tick" {
@@ -72,5 +71,5 @@ test "a narrow dent in the ball glows blue, but is called a hollow and earns no 
   tab.press("ctrl+z")
   tab.press("ctrl+z")
   release(tab)
-  expect counts(tab) == "1 1 0" and tab.count(css(".challenges .done")) == 0
+  expect counts(tab) == "1 1 0" and ticks(tab).is_empty()
 }

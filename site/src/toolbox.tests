@@ -1,7 +1,7 @@
 import test_tabs { css, wait }
 
 import ./page_helpers {
-  caption, cells, choose, counts, is_in_sight, open_page, pixel_of, point, press, release,
+  caption, cells, choose, counts, drag, is_in_sight, open_page, pixel_of, point, press, release,
   shows_clay,
 }
 
@@ -10,9 +10,7 @@ with test_tabs
 test "a stroke is one step of Undo, and so is a fresh start" {
   tab = open_page()
   expect tab.is_disabled("Undo") and tab.is_disabled("Redo")
-  press(tab, 7.0, 3.0)
-  point(tab, 11.0, 7.0)
-  release(tab)
+  drag(tab, [(7.0, 3.0), (11.0, 7.0)])
   choose(tab, "Ball")
   choose(tab, "Ball")
   choose(tab, "Undo")
@@ -113,9 +111,7 @@ test "the punch and the glue change the counts, and Undo changes them back" {
   expect counts(tab) == "1 1 0" and cells(tab) == "2,992"
 
   tab.click("Glue")
-  press(tab, 0.0, 6.0)
-  point(tab, 0.0, -6.0)
-  release(tab)
+  drag(tab, [(0.0, 6.0), (0.0, -6.0)])
   expect counts(tab) == "1 2 0" and cells(tab) > "2,992" and shows_clay(tab, 0.0, 0.0)
 }
 

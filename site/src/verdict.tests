@@ -1,9 +1,9 @@
 // What the page says once it has kneaded, for lumps with more or less clay than it starts with.
-import test_tabs { BrowserTab, becomes_true, css, wait }
+import test_tabs { BrowserTab, becomes_true, wait }
 
 import ./page_helpers {
-  after_cut, caption, cells, choose, counts, hold, look_from_above, open_page, point, press,
-  press_arrow, release, shows_clay, shows_gap, ticks,
+  after_cut, caption, cells, choose, counts, drag, hold, look_from_above, open_page, pick,
+  press_arrow, shows_clay, shows_gap, ticks,
 }
 
 with test_tabs
@@ -19,9 +19,7 @@ fn verdict_on(tab: BrowserTab, goal: Str) -> Text {
   caption(tab)
 }
 
-fn is_mug_ticked(tab: BrowserTab) -> Bool {
-  tab.texts(css(".challenges .done")).any(line => line.contains("See it become a mug"))
-}
+fn is_mug_ticked(tab: BrowserTab) -> Bool { ticks(tab).has("See it become a mug") }
 
 test "a punched ball becomes a mug, and the page says so and ticks the lesson's line" {
   set_time_limit(10m)
@@ -119,24 +117,17 @@ test "a second after the page has failed to make a ball, the background shows th
   expect shows_clay(tab, 9.0, 0.0) and tab.is_disabled("Undo") == (shape == "Doughnut")
 }
 
-fn drag_and_hold(tab: BrowserTab, tool: Str, size: Str, from: (F64, F64), to: (F64, F64)) {
-  tab.click(tool)
-  tab.type("Tool size", size)
-  press(tab, from.0, from.1)
-  point(tab, to.0, to.1)
-  wait(2s)
-  release(tab)
-}
-
 test "a failed ball whose tunnel can't be seen through points to the X-ray" {
   set_time_limit(3m)
   tab = open_page()
   if each(true, false) {
     press_arrow(tab, "right", 9)
-    drag_and_hold(tab, "Push", "9", (7.0, 0.0), (-12.0, 0.0))
+    pick(tab, "Push", 9)
+    drag(tab, [(7.0, 0.0), (-12.0, 0.0)], held_for: 2s)
   } else {
     look_from_above(tab)
-    drag_and_hold(tab, "Pull", "7", (0.0, 0.0), (1.0, 12.0))
+    pick(tab, "Pull", 7)
+    drag(tab, [(0.0, 0.0), (1.0, 12.0)], held_for: 2s)
     tab.type("Tool size", "9")
     hold(tab, "Swell", -7.0, 0.0, 3s)
   }
@@ -155,7 +146,8 @@ test "that hint outlasts a turn after the verdict, but isn't given after a turn 
   set_time_limit(3m)
   tab = open_page()
   press_arrow(tab, "right", 9)
-  drag_and_hold(tab, "Push", "9", (7.0, 0.0), (-12.0, 0.0))
+  pick(tab, "Push", 9)
+  drag(tab, [(7.0, 0.0), (-12.0, 0.0)], held_for: 2s)
   if each(true, false) {
     expect verdict_on(tab, "A ball") == "{no_ball} X-ray shows what's inside."
     press_arrow(tab, "left", 5)

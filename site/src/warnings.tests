@@ -2,7 +2,7 @@
 import test_tabs { wait }
 
 import ./page_helpers {
-  after_cut, caption, cells, choose, counts, open_page, press, release, ticks,
+  after_cut, caption, cells, choose, counts, open_page, pick, press, release, ticks,
 }
 
 with test_tabs
@@ -23,8 +23,7 @@ test "two pieces that are swollen toward each other won't stick, and no line is 
   set_time_limit(2m)
   tab = after_cut("Doughnut", "Punch", 1, [(0.0, 11.0), (0.0, -12.0)])
   expect counts(tab) == "2 0 0" and cells(tab) == "2,634"
-  tab.type("Tool size", "4")
-  tab.click("Swell")
+  pick(tab, "Swell", 4)
   press(tab, 0.0, 6.5)
   wait(2s)
   expect caption(tab) == "They won't stick. If these two parts met, they'd make a new join."
@@ -36,8 +35,7 @@ test "with a tunnel anywhere in the lump, a narrow dent is called a hole and ear
   set_time_limit(2m)
   tab = after_cut("Ball", "Punch", 1, [(-4.0, 0.0)])
   expect counts(tab) == "1 1 0" and cells(tab) == "2,799"
-  tab.type("Tool size", "4")
-  tab.click("Dent")
+  pick(tab, "Dent", 4)
   press(tab, 2.0, 0.0)
   wait(1s)
   expect caption(tab) == "It won't close. Going on would seal this hole."
