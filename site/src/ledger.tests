@@ -1,7 +1,7 @@
-import test_tabs { becomes_true, css, wait }
+import test_tabs { wait }
 
 import ./page_helpers {
-  caption, cells, choose, counts, drag, open_page, pixel_of, press, release, shows_clay,
+  caption, cells, choose, counts, drag, open_page, press, release, shows_clay,
 }
 
 with test_tabs
@@ -45,21 +45,6 @@ test "turning the view leaves the page kneading, but Stop or a touch of the clay
   press(tab, -6.0, 0.0)
   release(tab)
   expect not tab.is_visible("Stop")
-}
-
-test "two fingers on the clay turn the view, and leave the page kneading" {
-  set_time_limit(2m)
-  tab = open_page()
-  choose(tab, "A mug")
-  (x, y) = pixel_of(tab, -6.5, 0.0)
-  tab.finger_down(css("canvas"), x, y)
-  tab.finger_down(css("canvas"), x, y + 60.0, finger: 2)
-  tab.finger_move(css("canvas"), x + 30.0, y)
-  tab.finger_move(css("canvas"), x + 30.0, y + 60.0, finger: 2)
-  tab.finger_up()
-  tab.finger_up(finger: 2)
-  wait(500ms)
-  expect tab.is_visible("Stop")
 }
 
 test "the page says what a cut changed" {

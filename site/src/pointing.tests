@@ -1,21 +1,54 @@
+// What one finger does, and what a second one does to it.
 import test_tabs { BrowserTab, css, wait }
 
 import ./page_helpers { caption, cells, choose, color, counts, open_page, pixel_of, shows_clay }
 
 with test_tabs
 
-// They drag far enough to turn the doughnut edge on.
-fn turn_with_two_fingers(tab: BrowserTab, x: F64, y: F64, delay: Duration) {
-  (left, top) = pixel_of(tab, x, y)
-  (right, _) = pixel_of(tab, x + 11.0, y)
-  tab.finger_down(css("canvas"), left, top)
-  tab.finger_move(css("canvas"), left + 2.0, top)
-  wait(delay)
-  tab.finger_down(css("canvas"), left, top + 60.0, finger: 2)
-  tab.finger_move(css("canvas"), right, top)
-  tab.finger_move(css("canvas"), right, top + 60.0, finger: 2)
+fn touch(tab: BrowserTab, x: F64, y: F64, finger: Int = 1) {
+  (across, down) = pixel_of(tab, x, y)
+  tab.finger_down(css("canvas"), across, down, finger: finger)
+}
+
+fn slide(tab: BrowserTab, x: F64, y: F64, finger: Int = 1) {
+  (across, down) = pixel_of(tab, x, y)
+  tab.finger_move(css("canvas"), across, down, finger: finger)
+}
+
+fn lift_both(tab: BrowserTab) {
   tab.finger_up()
   tab.finger_up(finger: 2)
+}
+
+// The second finger lands below the first, after `delay`, and both then go to the right. Unless
+// they're told otherwise, they go far enough to turn the doughnut edge on.
+fn turn_with_two_fingers(tab: BrowserTab, x: F64, y: F64, delay: Duration, distance: F64 = 11.0) {
+  touch(tab, x, y)
+
+  // No finger lands quite still.
+  slide(tab, x + 0.12, y)
+  wait(delay)
+  touch(tab, x, y - 3.5, finger: 2)
+  slide(tab, x + distance, y)
+  slide(tab, x + distance, y - 3.5, finger: 2)
+  lift_both(tab)
+}
+
+test "a second finger turns the view, and takes back what the first one did" {
+  tab = open_page()
+  tab.click("Dent")
+  turn_with_two_fingers(tab, -6.5, 0.0, 200ms)
+  wait(200ms)
+  expect shows_clay(tab, 0.0, 0.0) and not shows_clay(tab, 6.5, 0.0) and tab.is_disabled("Undo")
+}
+
+test "two fingers on the clay turn the view, and leave the page kneading" {
+  set_time_limit(2m)
+  tab = open_page()
+  choose(tab, "A mug")
+  turn_with_two_fingers(tab, -6.5, 0.0, 0ms, distance: 1.8)
+  wait(500ms)
+  expect tab.is_visible("Stop")
 }
 
 test "two fingers only turn the view, wherever they land and whatever tool is picked" {
@@ -46,31 +79,16 @@ test "one finger takes over from the page, whether it taps or is held" {
   tab = open_page()
   tab.click("Punch")
   choose(tab, "A ball")
-  (x, y) = pixel_of(tab, -5.5, 0.0)
-  (edge, _) = pixel_of(tab, -13.0, 0.0)
-  (middle, _) = pixel_of(tab, 0.0, 0.0)
-  tab.finger_down(css("canvas"), x, y)
-  tab.finger_move(css("canvas"), edge, y)
-  tab.finger_move(css("canvas"), middle, y)
+  touch(tab, -5.5, 0.0)
+  for x in [-13.0, 0.0] { slide(tab, x, 0.0) }
   if not is_held { tab.finger_up() }
   wait(if is_held { 400ms } else { 100ms })
   expect not tab.is_visible("Stop") and counts(tab) == "1 0 0"
 }
 
-fn touch(tab: BrowserTab, x: F64, y: F64, finger: Int = 1) {
-  (across, down) = pixel_of(tab, x, y)
-  tab.finger_down(css("canvas"), across, down, finger: finger)
-}
-
-fn slide(tab: BrowserTab, x: F64, y: F64, finger: Int = 1) {
-  (across, down) = pixel_of(tab, x, y)
-  tab.finger_move(css("canvas"), across, down, finger: finger)
-}
-
 fn touch_again_and_lift_both(tab: BrowserTab) {
   touch(tab, 12.0, -12.0, finger: 2)
-  tab.finger_up()
-  tab.finger_up(finger: 2)
+  lift_both(tab)
   wait(600ms)
 }
 
@@ -126,8 +144,7 @@ fn story_of(tool: Str, is_kneading: Bool, time: Duration, is_interrupted: Bool) 
 
   slide(tab, -7.0, 5.0)
   slide(tab, 15.0, -12.0, finger: 2)
-  tab.finger_up()
-  tab.finger_up(finger: 2)
+  lift_both(tab)
   wait(100ms)
   story.push(snapshot(tab))
   tab.press("ctrl+z")

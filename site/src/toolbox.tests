@@ -1,8 +1,7 @@
 import test_tabs { css, wait }
 
 import ./page_helpers {
-  caption, cells, choose, counts, drag, is_in_sight, open_page, pixel_of, point, press, release,
-  shows_clay,
+  caption, cells, choose, counts, drag, is_in_sight, open_page, point, press, release, shows_clay,
 }
 
 with test_tabs
@@ -32,22 +31,6 @@ test "Escape or Undo in the middle of a stroke takes it back, and the rest of th
   point(tab, 11.5, 7.5)
   release(tab)
   expect not shows_clay(tab, 11.0, 7.0) and tab.is_disabled("Undo")
-}
-
-test "a second finger turns the view, and takes back what the first one did" {
-  tab = open_page()
-  tab.click("Dent")
-  (x, y) = pixel_of(tab, -6.5, 0.0)
-  (far, _) = pixel_of(tab, 4.5, 0.0)
-  tab.finger_down(css("canvas"), x, y)
-  wait(200ms)
-  tab.finger_down(css("canvas"), x, y + 60.0, finger: 2)
-  tab.finger_move(css("canvas"), far, y)
-  tab.finger_move(css("canvas"), far, y + 60.0, finger: 2)
-  tab.finger_up()
-  tab.finger_up(finger: 2)
-  wait(200ms)
-  expect shows_clay(tab, 0.0, 0.0) and not shows_clay(tab, 6.5, 0.0) and tab.is_disabled("Undo")
 }
 
 test "keys pick a tool, size it and turn the view, but leave the slider its arrows" {
