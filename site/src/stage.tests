@@ -36,15 +36,6 @@ test "a pinched ring glows gold and won't tear, and the warning fades afterward"
   expect caption(tab) == "Press and hold, to squeeze the clay thin."
 }
 
-test "a hole that's swollen shut stays open" {
-  tab = open_page()
-  tab.click("Swell")
-  press(tab, 0.0, 0.0)
-  wait(1500ms)
-  expect caption(tab) == "It won't close. Going on would seal this hole."
-  expect shows_clay(tab, 2.0, 0.0) and is_still_a_doughnuts_worth(tab)
-}
-
 test "dragging the background turns the doughnut edge on" {
   tab = open_page()
   drag(tab, [(-14.0, 13.0), (-3.0, 13.0)])

@@ -21,9 +21,10 @@ test "the doughnut's hole narrows and glows blue under Swell, but stays in sight
   tab = open_page()
   pick(tab, "Swell", size)
   press(tab, 0.0, 0.0)
-  for _ in 0..3 {
-    wait(1s)
-    expect shows_gap(tab, 0.0, 0.0) and caption(tab) == warning
+  for time in [1s, 500ms, 500ms, 1s] {
+    wait(time)
+    expect shows_gap(tab, 0.0, 0.0) and shows_clay(tab, 2.0, 0.0) and caption(tab) == warning
+    expect counts(tab) == "1 1 0" and cells(tab) == "2,992"
   }
 
   expect shows_clay(tab, -2.0, 0.0) and glows_blue(tab, 2.0, 0.0)

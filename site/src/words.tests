@@ -33,13 +33,14 @@ test "each danger has its own warning, which gives way to news" {
     == said(:cut(ring))
 }
 
-test "a verdict points to the X-ray just when it blames a cavity that the lump has" {
-  goal = each(Shape.all)
+test "a verdict points to the X-ray just when it blames a cavity, or a tunnel that's hidden" {
+  (goal, is_tunnel_hidden) = (each(Shape.all), each(false, true))
   counts = Counts { pieces: each(1, 2), tunnels: each(0, 1, 3), cavities: each(0, 1, 2) }
   needed = counts_of(goal)
   if counts == needed { return }
-  verdict = caption(Report { counts, size: 99, news: :molded(goal, :impossible(needed)) }, :punch)
-  is_blamed = counts.cavities > 0 and verdict.contains("cavit")
-  expect verdict.ends_with(". X-ray shows what's inside.") == is_blamed
+  news = News.molded(goal, :impossible(needed))
+  verdict = caption(Report { counts, size: 99, news, is_tunnel_hidden }, :punch)
+  blames_a_cavity = counts.cavities > 0 and verdict.contains("cavit")
+  expect verdict.ends_with(". X-ray shows what's inside.") == (blames_a_cavity or is_tunnel_hidden)
   expect not caption(Report { counts, size: 99, news: :cut(needed) }, :punch).contains("X-ray")
 }
