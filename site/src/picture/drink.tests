@@ -4,16 +4,14 @@ import ../rules/grid { Point }
 import ../shaping/helpers { made }
 import ../shaping/lump { Lump }
 import ../shaping/shapes { Shape }
-import ./camera { Camera, Frame }
-import ./glow { Glow }
-import ./model { Look, Model, Viewing }
+import ./camera { Camera }
+import ./helpers as pixels { drawn }
+import ./model { Look }
 
 // How many pixels the coffee changes.
 fn pixels_of_coffee(dough: Lump, look: Look, camera: Camera) -> Int {
-  frame = Frame { width: 310.0, height: 310.0 }
-  viewing = Viewing { frame, axes: camera.axes(), jelly: none, glow: Glow() }
-  dry = Model(dough, look).picture(viewing).clay.bytes.chunks(4).list()
-  full = Model(dough, look, held: Coffee(dough.clay)).picture(viewing).clay.bytes.chunks(4).list()
+  dry = drawn(dough, camera, 310, look: look).bytes.chunks(4).list()
+  full = drawn(dough, camera, 310, look: look, held: Coffee(dough.clay)).bytes.chunks(4).list()
   List.filled_by(dry.size, it => it).count(pixel => dry[pixel] != full[pixel])
 }
 

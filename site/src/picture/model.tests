@@ -2,15 +2,11 @@ import random
 
 import ../rules/grid { cell_count, middle, position, steps }
 import ../shaping/helpers { recount }
-import ../studio/helpers as hands { holes_in, pieces_in }
 import ./camera { Camera }
+import ./helpers as pixels { drawn, holes_in, pieces_in }
 
 // This is a phone's canvas, at one pixel to a point.
-fn seen(dough: Lump, camera: Camera) -> Patch {
-  frame = Frame { width: 375.0, height: 375.0 }
-  Model(dough, :skin)
-    .picture(Viewing { frame, axes: camera.axes(), jelly: none, glow: Glow() }).clay
-}
+const phone = 375
 
 // Most of these are all but on the skin.
 fn any_slight_depth(edit dice: random.Rng) -> F64 { 0.002 + 0.5 * dice.float().powi(4) }
@@ -41,7 +37,8 @@ test "a piece shows as one piece from any side, however fine its strands are" (s
   dough = hairy_ball(5.0 * F64(dice.below(2)), edit dice)
   expect dough.clay.counts.pieces == 1
   for _ in 0..3 {
-    expect pieces_in(seen(dough, Camera { yaw: 6.3 * dice.float(), pitch: dice.float() })) == 1
+    view = Camera { yaw: 6.3 * dice.float(), pitch: dice.float() }
+    expect pieces_in(drawn(dough, view, phone)) == 1
   }
 }
 
@@ -53,9 +50,9 @@ test "a pinhole or a crack shows when it's looked along, however fine it is" (se
   head_on = Camera { yaw: 0.003, pitch: 0.002 }
   gap = any_slight_depth(edit dice) / 2.0
   pierced = Lump.shaped(point => min(disc(point), point.xy().length() - gap))
-  expect recount(pierced) == (1, 1, 0) and holes_in(seen(pierced, head_on)) == 1
+  expect recount(pierced) == (1, 1, 0) and holes_in(drawn(pierced, head_on, phone)) == 1
   cracked = Lump.shaped(point => min(disc(point), (point.x + point.y).abs() * 0.7 - gap))
-  expect recount(cracked) == (2, 0, 0) and pieces_in(seen(cracked, head_on)) == 2
+  expect recount(cracked) == (2, 0, 0) and pieces_in(drawn(cracked, head_on, phone)) == 2
 }
 
 fn disc(point: Point) -> F64 { min(6.0 - point.length(), 1.2 - point.z.abs()) }

@@ -1,8 +1,8 @@
 import random
 import vectors { vec2 }
 
-import ../picture/camera { Frame }
-import ../picture/model { Look, Model, Viewing }
+import ../picture/helpers as pixels { drawn }
+import ../picture/model { Look }
 import ../rules/grid { position }
 import ../shaping/helpers { keeps_the_rules, made }
 
@@ -39,9 +39,7 @@ fn Gesture.order(self) -> Order {
 }
 
 fn Bench.is_visible(self, look: Look) -> Bool {
-  frame = Frame { width: 60.0, height: 60.0 }
-  viewing = Viewing { frame, axes: @camera.axes(), jelly: @jelly, glow: @glow }
-  Model(@dough, look).picture(viewing).clay.bytes.any(it => it > 0)
+  drawn(@dough, @camera, 60, look: look, jelly: @jelly, glow: @glow).bytes.any(it => it > 0)
 }
 
 test "whatever orders come, time keeps the rules and Undo leads back to the doughnut" (

@@ -1,10 +1,8 @@
 import vectors { vec2, vec3 }
 
-import ../picture/camera { Camera, Frame }
-import ../picture/glow { Glow }
-import ../picture/model { Model, Viewing }
+import ../picture/camera { Camera }
+import ../picture/helpers as pixels { drawn, holes_in }
 import ../shaping/helpers { made, recount }
-import ./helpers as hands { holes_in }
 
 const head_on = Camera { yaw: 0.0, pitch: 0.0 }.axes()
 const overhead = Camera { yaw: 0.0 }.turned(0.0, 9.0).axes()
@@ -73,11 +71,7 @@ test "one click on the ball leaves one tunnel or none, at every size and whole-n
 }
 
 // These are on a phone's canvas in the first view.
-fn holes_on_screen(dough: Lump) -> Int {
-  frame = Frame { width: 300.0, height: 300.0 }
-  viewing = Viewing { frame, axes: Camera {}.axes(), jelly: none, glow: Glow() }
-  holes_in(Model(dough, :skin).picture(viewing).clay)
-}
+fn holes_on_screen(dough: Lump) -> Int { holes_in(drawn(dough, Camera {}, 300)) }
 
 test "a hole whose wall the punch leaves as thin as a hair still shows as a hole" {
   after = clicked(made(:doughnut), 6, vec2(-7.0, 1.0)) else panic("that's on the doughnut")

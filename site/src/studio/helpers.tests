@@ -1,9 +1,10 @@
+// Works the bench's tools at random, and measures what a student would see.
 import random
 import vectors { vec2 }
 
 import ../picture/camera { Frame, Spot }
-import ../picture/model { Look, Model, Viewing }
-import ../picture/raster { Patch }
+import ../picture/helpers { clay_in, drawn, spread }
+import ../picture/model { Look }
 import ../rules/grid { position }
 import ../shaping/lump
 import ../shaping/tools { Kneader, Tool }
@@ -33,28 +34,6 @@ pub fn use_anywhere(edit work: Bench, tool: Tool, edit dice: random.Rng) {
   work.obey(:stop)
 }
 
-// The patches of background that the clay closes off. One more is the outside.
-pub fn holes_in(patch: Patch) -> Int { count_patches(patch, false) - 1 }
-
-// The separate patches of clay.
-pub fn pieces_in(patch: Patch) -> Int { count_patches(patch, true) }
-
-fn count_patches(patch: Patch, is_clay: Bool) -> Int {
-  var is_open = patch.bytes.chunks(4).map(pixel => (pixel[3] > 128) == is_clay), patches = 0
-  while is_open.find(true) is some(first) {
-    var waiting: List<Int> = [first]
-    while waiting.pop() is some(pixel) {
-      if is_open.get(pixel) != true { continue }
-      is_open[pixel] = false
-      waiting.extend([pixel - 1, pixel + 1, pixel - patch.width, pixel + patch.width])
-    }
-
-    patches += 1
-  }
-
-  patches
-}
-
 // What a student sees of the bench, quiver and all, at ten pixels to a cell width.
 pub type Screen { is_clay: List<Bool> }
 
@@ -62,12 +41,10 @@ const side = 310
 const frame = Frame { width: 310.0, height: 310.0 }
 
 pub fn Screen.new(work: Bench, look: Look = :skin) -> Screen {
-  viewing = Viewing { frame, axes: work.camera.axes(), jelly: work.jelly, glow: work.glow }
-  patch = Model(work.dough, look).picture(viewing).clay
+  patch = drawn(work.dough, work.camera, side, look: look, jelly: work.jelly, glow: work.glow)
   var is_clay = List.filled(side * side, false)
-  for place, pixel in patch.bytes.chunks(4) {
-    is_clay[(patch.top + place / patch.width) * side + patch.left + place % patch.width] =
-      pixel[3] > 128
+  for place, is_covered in clay_in(patch) {
+    is_clay[(patch.top + place / patch.width) * side + patch.left + place % patch.width] = is_covered
   }
 
   Screen { is_clay }
@@ -76,7 +53,7 @@ pub fn Screen.new(work: Bench, look: Look = :skin) -> Screen {
 // The pixels of background that the clay closes off, in all the holes.
 pub fn Screen.holes(self) -> List<Int> {
   var is_other = copy @is_clay
-  _ = spread(edit is_other, 0)
+  _ = spread(edit is_other, side, 0)
   List.filled_by(side * side, it => it).filter(pixel => not is_other[pixel])
 }
 
@@ -86,6 +63,7 @@ pub fn Screen.hole_at(self, spot: Spot) -> List<Int> {
   var is_other = copy @is_clay
   found = spread(
     edit is_other,
+    side,
     at.y.round().to_int_clamped(0, side) * side + at.x.round().to_int_clamped(0, side),
   )
   if found.has(0) { [] } else { found }
@@ -124,16 +102,4 @@ fn Screen.is_clear_round(self, pixel: Int, radius: Int) -> Bool {
   }
 
   true
-}
-
-fn spread(edit is_taken: [Bool], first: Int) -> List<Int> {
-  var found = List<Int>(), waiting: List<Int> = [first]
-  while waiting.pop() is some(pixel) {
-    if is_taken.get(pixel) != false { continue }
-    is_taken[pixel] = true
-    found.push(pixel)
-    waiting.extend([pixel - 1, pixel + 1, pixel - side, pixel + side])
-  }
-
-  found
 }

@@ -1,7 +1,7 @@
 import vectors { vec2 }
 
+import ../picture/helpers { holes_in, pieces_in }
 import ../rules/holes { Counts }
-import ./helpers { holes_in, pieces_in }
 
 const frame = Frame { width: 155.0, height: 155.0 }
 
