@@ -1,16 +1,14 @@
 // The choice of tool, and its size.
 import icons { Icon }
 import ./session
-import ./shaping/tools { Tool }
+import ./shaping/tools { Tool, largest_size }
 import ./words
-
-const largest_size = 9
 
 pub var tool = Tool.knead(:pull)
 var size = 4
 
-// This is in cell widths. The punch and the glue are finer than a hand.
-pub live radius = (1.4 + 0.4 * F64(@size)) * if @tool is :knead(_) { 1.0 } else { 0.6 }
+// This is in cell widths.
+pub live radius = @tool.radius(@size)
 
 pub fn pick(chosen: Tool) {
   @tool = chosen

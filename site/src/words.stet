@@ -8,7 +8,7 @@ import ./shaping/rubber { Danger }
 import ./shaping/shapes { Shape }
 import ./shaping/tools { Tool }
 import ./studio/bench { Bench, News, Report }
-import ./studio/gauge { Gauge }
+import ./studio/gauge { Gauge, dent_size, swell_size }
 import ./studio/molding { Outcome }
 
 pub table tool_name(tool: Tool) -> Str {
@@ -153,9 +153,9 @@ pub fn advice(reading: Gauge, counts: Counts) -> Text {
   match reading.advice {
     :knead_by_hand => "To make your own mug, knead the doughnut by hand."
     :turn_round => "There's nowhere to swell from this side. Turn the lump until a cross shows."
-    :swell => "Hold Swell at size 9 on one side, at the cross, for 2 seconds to make a body."
+    :swell => "Hold Swell at size {swell_size} on one side, at the cross, for 2 seconds to make a body."
     :look_down => "That's a body. Press “From above” to look down on it."
-    :dent => "Hold Dent at size 7 in the middle of the body, at the cross, for 2 seconds."
+    :dent => "Hold Dent at size {dent_size} in the middle of the body, at the cross, for 2 seconds."
     :start_again => "This lump is hard to make into a mug. Press “Make your own” to start again."
     :made_a_mug => "You made a mug! It holds {amount(reading.cells)}, and still has {counts.tunnels.with_noun("tunnel", "tunnels")}."
   }

@@ -1,8 +1,13 @@
+import random
+
 import ../rules/holes
 import ./lump { Lump }
 import ./shapes { Shape }
+import ./tools { Tool }
 
 pub fn made(shape: Shape) -> Lump { Lump.ready_made(shape) }
+
+pub fn any_radius(tool: Tool, edit dice: random.Rng) -> F64 { tool.radius(1 + dice.below(9)) }
 
 // Pieces, tunnels and cavities, counted afresh.
 pub fn recount(dough: Lump) -> (Int, Int, Int) {

@@ -3,7 +3,7 @@ import vectors { vec2, vec3 }
 
 import ../picture/camera { Camera }
 import ../rules/holes
-import ./helpers { made, recount }
+import ./helpers { any_radius, made, recount }
 import ./shapes { Shape }
 
 // A click or a short drag of the punch, at any size and from any side.
@@ -12,7 +12,7 @@ fn any_trail(seed: u64) -> Trail {
   axes = Camera { yaw: 6.3 * rng.float(), pitch: 3.0 * rng.float() - 1.5 }.axes()
   from = vec2(rng.float() - 0.5, rng.float() - 0.5) * 14.0
   to = from + vec2(rng.float() - 0.5, rng.float() - 0.5) * F64(8 * rng.below(2))
-  radius = 1.08 + 0.24 * F64(rng.below(9))
+  radius = any_radius(:punch, edit rng)
   trail.add_slot(axes.point_at(from, 0.0), axes.point_at(to, 0.0), radius, axes.toward)
   trail
 }
@@ -56,7 +56,7 @@ fn any_rope(edit rng: random.Rng) -> Trail {
   var trail = Trail()
   from = vec3(rng.float() - 0.5, rng.float() - 0.5, rng.float() - 0.5) * 24.0
   to = from + vec3(rng.float() - 0.5, rng.float() - 0.5, rng.float() - 0.5) * F64(16 * rng.below(2))
-  trail.add_rope(from, to, 1.08 + 0.24 * F64(rng.below(9)))
+  trail.add_rope(from, to, any_radius(:glue, edit rng))
   trail
 }
 
@@ -105,7 +105,7 @@ fn any_graze(dough: Lump, edit rng: random.Rng) -> Trail {
   })
 
   var trail = Trail()
-  trail.add_rope(ends[0], ends[min(rng.below(4), 1)], 1.08 + 0.24 * F64(rng.below(9)))
+  trail.add_rope(ends[0], ends[min(rng.below(4), 1)], any_radius(:glue, edit rng))
   trail
 }
 
@@ -154,7 +154,7 @@ test "a pinhole, a bubble or a crack that the glue doesn't reach is kept" (seed:
   expect flaws.map(recount) == [(1, 1, 0), (1, 0, 1), (2, 0, 0)]
   for dough in flaws {
     // The dab stops from 1.2 to 3 widths short of the flaw, so its fillet doesn't get there.
-    radius = 1.08 + 0.24 * F64(rng.below(9))
+    radius = any_radius(:glue, edit rng)
     at = vec3(radius + 1.2 + 1.8 * rng.float(), rng.float() - 0.5, 4.0 * rng.float() - 2.0)
     var trail = Trail()
     trail.add_rope(at, at, radius)

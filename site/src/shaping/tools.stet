@@ -1,4 +1,4 @@
-// The tools, and what each of the kneading ones wishes for.
+// The tools, their sizes, and what each of the kneading ones wishes for.
 import ../rules/grid { Cell, Point, position, steps }
 import ./field { fade }
 
@@ -8,6 +8,14 @@ pub type Tool = knead(Kneader) | punch | glue
 
 pub const kneading_tools: List<Tool> = Kneader.all.map(kneader => Tool.knead(kneader))
 pub const cutting_tools: List<Tool> = [:punch, :glue]
+
+// Sizes run from 1 up to this.
+pub const largest_size = 9
+
+// This is in cell widths. The punch and the glue are finer than a hand.
+pub fn Tool.radius(self, size: Int) -> F64 {
+  (1.4 + 0.4 * F64(size)) * if self is :knead(_) { 1.0 } else { 0.6 }
+}
 
 // `radius` is in cell widths.
 pub data Brush { tool: Kneader, radius: F64 }

@@ -2,6 +2,7 @@
 import random
 import vectors { vec2 }
 
+import ../shaping/helpers as lumps { any_radius }
 import ../shaping/shapes { Shape }
 import ../shaping/tools { Tool }
 import ./bench { Bench }
@@ -28,7 +29,9 @@ test "a press beside any lump turns the view or uses the tool, by how far off it
   (screen, axes, before) = (Screen(work), work.camera.axes(), copy work.dough)
   for _ in 0..150 {
     spot = vec2(dice.float() - 0.5, dice.float() - 0.5) * 26.0
-    (tool, radius) = (all_tools[dice.below(8)], 1.8 + 0.4 * F64(dice.below(9)))
+
+    // Even the punch and the glue are tried at a hand's sizes, which reach further.
+    (tool, radius) = (all_tools[dice.below(8)], any_radius(:knead(:pull), edit dice))
     distance = screen.distance_to_clay(spot)
     if distance > 7.5 or distance < 0.15 { continue }
 

@@ -4,7 +4,7 @@ import vectors { vec2 }
 import ../picture/helpers as pixels { drawn }
 import ../picture/model { Look }
 import ../rules/grid { position }
-import ../shaping/helpers { keeps_the_rules, made }
+import ../shaping/helpers { any_radius, keeps_the_rules, made }
 
 // Orders, with numbers in the ranges that the page can send.
 type Gesture =
@@ -96,7 +96,7 @@ test "from any side, the punch and the glue work where the pointer went, as wide
   var dice = random.new(each(0..8)), bench = Bench()
   bench.obey(:start_with(:ball))
   bench.obey(:turn(6.3 * dice.float(), 2.0 * dice.float() - 1.0))
-  radius = 1.08 + 0.24 * F64(dice.below(9))
+  radius = any_radius(tool, edit dice)
   path = [3.0, 6.0, 10.0].map(far => vec2(dice.float() - 0.5, dice.float() - 0.5) * 2.0 * far)
   bench.obey(:press(tool, radius, path[0]))
   for spot in path[1..] { bench.obey(:drag(spot)) }

@@ -3,25 +3,26 @@ import vectors { vec2 }
 import ../shaping/helpers { made }
 import ../shaping/tools { Kneader }
 import ./gauge { Advice }
+import ./helpers as hands { pressing }
 
 fn asking_for(advice: Advice) -> Gauge {
   Gauge { cells: 0, advice, mark: if advice is :swell | :dent { vec2(-7.0, 0.0) } else { none } }
 }
 
 test "a hold counts once, if it's of the tool and size that are asked for, on the cross and no tap" {
-  (advice, tool, radius, x, ticks, steps) = each(
-    (Advice.swell, Kneader.swell, 5.0, -7.0, 300, 1),
-    (:swell, :swell, 5.0, -2.5, 30, 1),
-    (:dent, :dent, 4.2, -7.0, 120, 2),
-    (:swell, :swell, 5.0, -7.0, 29, 0),
-    (:swell, :swell, 5.0, -1.5, 120, 0),
-    (:swell, :swell, 4.6, -7.0, 120, 0),
-    (:swell, :dent, 4.2, -7.0, 120, 0),
-    (:look_down, :swell, 5.0, -7.0, 120, 0),
+  (advice, tool, size, x, ticks, steps) = each(
+    (Advice.swell, Kneader.swell, 9, -7.0, 300, 1),
+    (:swell, :swell, 9, -2.5, 30, 1),
+    (:dent, :dent, 7, -7.0, 120, 2),
+    (:swell, :swell, 9, -7.0, 29, 0),
+    (:swell, :swell, 9, -1.5, 120, 0),
+    (:swell, :swell, 8, -7.0, 120, 0),
+    (:swell, :dent, 7, -7.0, 120, 0),
+    (:look_down, :swell, 9, -7.0, 120, 0),
   )
   var course = Course(), solid = made(:doughnut).clay
   course.show(asking_for(advice))
-  course.set_out(:press(:knead(tool), radius, vec2(x, 0.0)), solid)
+  course.set_out(pressing(tool, size, vec2(x, 0.0)), solid)
   for _ in 0..ticks { course.wait(1, Camera {}) }
   course.set_out(:release, solid)
   course.wait(60, Camera {})

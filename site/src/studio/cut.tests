@@ -3,6 +3,7 @@ import vectors { vec2, vec3 }
 import ../picture/camera { Camera }
 import ../picture/helpers as pixels { drawn, holes_in }
 import ../shaping/helpers { made, recount }
+import ../shaping/tools { Tool }
 
 const head_on = Camera { yaw: 0.0, pitch: 0.0 }.axes()
 const overhead = Camera { yaw: 0.0 }.turned(0.0, 9.0).axes()
@@ -49,11 +50,9 @@ test "a crumb that the punch leaves is cleared, but a tiny cavity far from it is
   expect recount(traced(bubble, [vec2(-3.0, 0.0)], 1.8)) == (1, 1, 1)
 }
 
-fn radius_of(size: Int) -> F64 { (1.4 + 0.4 * F64(size)) * 0.6 }
-
 // One click of the punch, in the page's first view. It's none if the click misses the clay.
 fn clicked(dough: Lump, size: Int, spot: Spot) -> Lump? {
-  radius = radius_of(size)
+  radius = Tool.punch.radius(size)
   axes = Camera {}.axes()
   Cut(dough, axes, try aim.landing(dough, axes, spot, radius + 2.0), radius, false).outcome()
 }
@@ -84,7 +83,7 @@ test "where a punch leaves the ball a very thin wall, the picture and the count 
   ball = made(:ball)
   for turn in 0..24 {
     wall = 0.5 + 0.02 * F64(turn)
-    spot = vec2(F64(turn).cos(), F64(turn).sin()) * (7.07 - wall - radius_of(size))
+    spot = vec2(F64(turn).cos(), F64(turn).sin()) * (7.07 - wall - Tool.punch.radius(size))
     after = clicked(ball, size, spot) else panic("that's on the ball")
     expect recount(after) == (1, holes_on_screen(after), 0)
   }
@@ -121,7 +120,7 @@ test "a thick wall isn't mended, and a wide window in a thin one stays open" {
 
 // One straight stroke of the glue, in the page's first view.
 fn smeared(dough: Lump, size: Int, from: Spot, to: Spot) -> Lump {
-  traced(dough, [from, to], radius_of(size), is_glue: true, axes: Camera {}.axes())
+  traced(dough, [from, to], Tool.glue.radius(size), is_glue: true, axes: Camera {}.axes())
 }
 
 test "a stroke of glue across the doughnut's hole adds one tunnel that shows, or none" {
@@ -148,7 +147,7 @@ test "as the glue's end comes up to the far side of the hole, the picture and th
   doughnut = made(:doughnut)
   var seen = Set<Int>()
   for step in 0..24 {
-    end = vec2(radius_of(size) - 3.0 + 0.05 * F64(step), 0.2)
+    end = vec2(Tool.glue.radius(size) - 3.0 + 0.05 * F64(step), 0.2)
     after = smeared(doughnut, size, end, vec2(7.0, 3.2))
     expect recount(after) == (1, holes_on_screen(after), 0)
     seen.add(after.clay.counts.tunnels)

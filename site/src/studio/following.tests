@@ -6,6 +6,7 @@ import ../picture/camera { Spot }
 import ../shaping/tools { Kneader }
 import ./bench { Order }
 import ./gauge { Advice, Gauge }
+import ./helpers { pressing }
 import ./studio { Studio }
 
 // A student with Coffee on, who sees the gauge after each thing that they do.
@@ -22,7 +23,7 @@ fn Student.send(edit self, order: Order, steps: Int = 1) {
 }
 
 fn Student.hold(edit self, tool: Kneader, size: Int, from: Spot, to: Spot, steps: Int) {
-  @send(:press(:knead(tool), 1.4 + 0.4 * F64(size), from), steps: 0)
+  @send(pressing(tool, size, from), steps: 0)
   @send(:drag(to), steps: steps)
   @send(:release, steps: 31)
 }
@@ -160,7 +161,7 @@ test "other moves, turns and holds that are taken back use up no steps of the ad
   var student = Student(1)
   for _ in 0..13 {
     mark = student.reading.mark else panic("there's a cross")
-    student.send(:press(:knead(:swell), 5.0, mark), steps: 30)
+    student.send(pressing(:swell, 9, mark), steps: 30)
     student.send(:cancel)
     student.hold(:swell, 9, mark, mark, 30)
     student.send(:undo)

@@ -10,9 +10,9 @@ pub const mugful = 250
 // Following the advice never takes more steps than this.
 const most_steps = 12
 
-// The radii of the tools that the advice names.
-const size_9 = 5.0
-const size_7 = 4.2
+// The sizes at which the advice asks for its two tools.
+pub const swell_size = 9
+pub const dent_size = 7
 
 // `turn_round` comes before `swell` if there's nowhere in sight to do that.
 pub type Advice = knead_by_hand | turn_round | swell | look_down | dent | made_a_mug | start_again
@@ -73,14 +73,14 @@ pub fn Gauge.new(work: Bench, held: Coffee, last: Advice?, steps: Int) -> Gauge 
 
 // Whether it's a press of the tool that's asked for, at that size, with the cross inside its ring.
 pub fn Gauge.is_followed_by(self, order: Order) -> Bool {
-  (:press(:knead(tool), radius, spot), some(mark)) = (order, @mark) else return false
-  is_asked_for = match (@advice, tool) {
-    (:swell, :swell) => radius.is_near(size_9, 0.1)
-    (:dent, :dent) => radius.is_near(size_7, 0.1)
-    else => false
+  (:press(tool, radius, spot), some(mark)) = (order, @mark) else return false
+  size = match (@advice, tool) {
+    (:swell, :knead(:swell)) => swell_size
+    (:dent, :knead(:dent)) => dent_size
+    else => return false
   }
 
-  is_asked_for and (spot - mark).length() <= radius
+  radius.is_near(tool.radius(size), 0.1) and (spot - mark).length() <= radius
 }
 
 fn body_of(held: Coffee) -> body.Body { body.of(held) else panic("a handmade lump has clay") }

@@ -2,18 +2,14 @@ import random
 import vectors { vec2 }
 
 import ../shaping/tools { Kneader }
-import ./helpers { any_kneader, run, use_anywhere }
+import ./helpers { any_kneader, pressing, run, use_anywhere }
 
 fn reading(work: Bench, last: Advice? = none) -> Gauge {
   Gauge(work, Coffee(work.dough.clay), last, 0)
 }
 
-fn press(edit work: Bench, tool: Kneader, size: Int, spot: Spot) {
-  work.obey(:press(:knead(tool), 1.4 + 0.4 * F64(size), spot))
-}
-
 fn hold(edit work: Bench, tool: Kneader, size: Int, spot: Spot, steps: Int) {
-  press(edit work, tool, size, spot)
+  work.obey(pressing(tool, size, spot))
   run(edit work, steps)
   work.obey(:release)
   while not work.is_at_rest() { work.step() }
@@ -56,7 +52,7 @@ test "letting go of each tool as soon as the gauge moves on makes a mug too" {
   var work = Bench(), now = reading(work)
   for (tool, size, step) in [(Kneader.swell, 9, Advice.swell), (:dent, 7, :dent)] {
     expect now.advice == step
-    press(edit work, tool, size, now.mark else panic("there's a mark"))
+    work.obey(pressing(tool, size, now.mark else panic("there's a mark")))
     for _ in 0..120 {
       if now.advice != step or now.cells >= 250 { break }
       work.step()

@@ -6,11 +6,17 @@ import ../picture/camera { Frame, Spot }
 import ../picture/helpers { clay_in, drawn, spread }
 import ../picture/model { Look }
 import ../rules/grid { position }
+import ../shaping/helpers as lumps { any_radius }
 import ../shaping/lump
 import ../shaping/tools { Kneader, Tool }
-import ./bench { Bench }
+import ./bench { Bench, Order }
 
 pub fn any_kneader(edit dice: random.Rng) -> Tool { :knead(Kneader.all[dice.below(6)]) }
+
+// The order that the page sends for a press at this tool size.
+pub fn pressing(tool: Kneader, size: Int, spot: Spot) -> Order {
+  :press(:knead(tool), Tool.knead(tool).radius(size), spot)
+}
 
 pub fn run(edit work: Bench, steps: Int) {
   for _ in 0..steps { work.step() }
@@ -22,8 +28,7 @@ pub fn use_anywhere(edit work: Bench, tool: Tool, edit dice: random.Rng) {
   cells = lump.filled_cells(work.dough.clay.filled)
   if cells.is_empty() { return }
   var spot = work.camera.axes().seen(position(cells[dice.below(cells.size)])).xy()
-  radius = (1.8 + 0.4 * F64(dice.below(9))) * if tool is :knead(_) { 1.0 } else { 0.6 }
-  work.obey(:press(tool, radius, spot))
+  work.obey(:press(tool, any_radius(tool, edit dice), spot))
   for _ in 0..2 {
     for _ in 0..8 { work.step() }
     spot += vec2(dice.float() - 0.5, dice.float() - 0.5) * 16.0

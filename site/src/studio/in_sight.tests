@@ -10,18 +10,14 @@ import ../shaping/shapes { Shape }
 import ../shaping/tools
 import ../words
 import ./bench { Bench, Order }
-import ./helpers { Screen, any_kneader, run, spot_of, use_anywhere }
-
-fn press_swell(edit work: Bench, size: Int, spot: Spot) {
-  work.obey(:press(:knead(:swell), 1.4 + 0.4 * F64(size), spot))
-}
+import ./helpers { Screen, any_kneader, pressing, run, spot_of, use_anywhere }
 
 test "at every size, the doughnut's hole shrinks by half under Swell, and can be seen for 10 seconds" {
   set_time_limit(10m)
   (size, spot) = (each(1..=9), vec2(each(0.0, 0.5), 0.0))
   var work = Bench()
   hole = Screen(work).hole_at(spot)
-  press_swell(edit work, size, spot)
+  work.obey(pressing(:swell, size, spot))
   for seconds in 1..=10 {
     run(edit work, 60)
     screen = Screen(work)
@@ -60,7 +56,7 @@ test "any hole that Swell is pressed in stays in sight, from any side and at any
 
   // The quiver can take 0.2 off a gap, and a gap is measured to 0.2.
   narrowest = min(first.gap_in(hole) - 0.3, 1.0)
-  press_swell(edit work, 1 + dice.below(9), spot)
+  work.obey(pressing(:swell, 1 + dice.below(9), spot))
   for _ in 0..8 {
     run(edit work, 15)
     expect Screen(work).gap_in(hole) > narrowest
