@@ -1,4 +1,4 @@
-// Does what the gauge says, by the same calls as the page makes.
+// Where the advice ends. This goes by the same calls as the page makes, so its steps are counted.
 import random
 import vectors { vec2 }
 
@@ -7,6 +7,7 @@ import ../shaping/tools { Kneader }
 import ./bench { Order }
 import ./gauge { Advice, Gauge }
 import ./helpers { pressing }
+import ./moves { Move, advised, holding }
 import ./studio { Studio }
 
 // A student with Coffee on, who sees the gauge after each thing that they do.
@@ -22,10 +23,8 @@ fn Student.send(edit self, order: Order, steps: Int = 1) {
   @reading = @workshop.gauge(@reading.advice)
 }
 
-fn Student.hold(edit self, tool: Kneader, size: Int, from: Spot, to: Spot, steps: Int) {
-  @send(pressing(tool, size, from), steps: 0)
-  @send(:drag(to), steps: steps)
-  @send(:release, steps: 31)
+fn Student.play(edit self, moves: [Move]) {
+  for move in moves { @send(move.order, steps: move.steps) }
 }
 
 fn Student.any_spot(edit self, across: F64) -> Spot {
@@ -38,21 +37,14 @@ fn Student.turn_anywhere(edit self) {
   @send(:turn(6.3 * @dice.float(), 3.8 * @dice.float() - 2.26))
 }
 
-// Each press misses the cross by up to ½ a cell width, and lasts from 1½ to 2½ seconds. It returns
-// false if the advice asks for nothing.
+// It returns false if the advice asks for nothing. These tests count steps, so the hand is a little
+// steadier than in gauge.tests: it misses by up to 0.35 of a width across, and as much up or down.
+// It only turns with the left arrow, which shows nothing new from above, so the steps can run out.
 fn Student.take_step(edit self) -> Bool {
-  (miss, steps) = (@any_spot(0.7), 90 + @dice.below(61))
-  match (@reading.advice, @reading.mark) {
-    (:swell, some(mark)) => @hold(:swell, 9, mark + miss, mark + miss, steps)
-    (:dent, some(mark)) => @hold(:dent, 7, mark + miss, mark + miss, steps)
-    (:look_down, none) => @send(:look_from_above, steps: 24)
-    (:turn_round, none) => {
-      for _ in 0..5 { @send(:turn(-0.15, 0.0)) }
-    }
-    else => return false
-  }
-
-  true
+  miss = @any_spot(0.7)
+  step = advised(@reading, miss, List.filled(5, Order.turn(-0.15, 0.0)), edit @dice)
+  @play(step)
+  not step.is_empty()
 }
 
 // It's none if the advice still asks for more after that many steps.
@@ -71,6 +63,15 @@ test "from any view of the fresh doughnut, three steps make a mug" {
   expect student.follow(3) == :made_a_mug
 }
 
+test "a first Swell that misses by nearly ½ a width, and so needs more steps, still ends in a mug" {
+  set_time_limit(5m)
+  var student = Student(8)
+  student.turn_anywhere()
+  mark = student.reading.mark else panic("there's a cross")
+  student.play(holding(:swell, 9, mark + vec2(-0.39, -0.29), 114))
+  expect student.reading.advice == :swell and student.follow(11) == :made_a_mug
+}
+
 test "from any handmade lump and view, the advice ends within twelve steps" {
   set_time_limit(20m)
   var student = Student(each(0..8))
@@ -80,13 +81,13 @@ test "from any handmade lump and view, the advice ends within twelve steps" {
   student.send(:turn(0.0, each(0.0, 2.0, -2.0)))
   for _ in 0..1 + student.dice.below(4) {
     spot = student.any_spot(2.0)
-    student.hold(:swell, 7 + student.dice.below(3), spot, spot, 120 + student.dice.below(60))
+    student.play(holding(:swell, 7 + student.dice.below(3), spot, 120 + student.dice.below(60)))
   }
 
   for _ in 0..student.dice.below(3) {
     (tool, size) = (Kneader.all[student.dice.below(6)], 1 + student.dice.below(9))
     (from, to) = (student.any_spot(12.0), student.any_spot(24.0))
-    student.hold(tool, size, from, to, 60)
+    student.play(holding(tool, size, from, 60, to: to))
     if student.dice.below(2) == 0 { student.turn_anywhere() }
   }
 
@@ -97,7 +98,7 @@ test "from any handmade lump and view, the advice ends within twelve steps" {
 fn with_squashed_lump() -> Student {
   var student = Student(1), middle = vec2(0.0, 0.0)
   student.send(:look_from_above)
-  for _ in 0..3 { student.hold(:swell, 9, middle, middle, 120) }
+  for _ in 0..3 { student.play(holding(:swell, 9, middle, 120)) }
   student
 }
 
@@ -163,9 +164,9 @@ test "other moves, turns and holds that are taken back use up no steps of the ad
     mark = student.reading.mark else panic("there's a cross")
     student.send(pressing(:swell, 9, mark), steps: 30)
     student.send(:cancel)
-    student.hold(:swell, 9, mark, mark, 30)
+    student.play(holding(:swell, 9, mark, 30))
     student.send(:undo)
-    student.hold(:smooth, 1, mark, mark, 30)
+    student.play(holding(:smooth, 1, mark, 30))
     student.send(:turn(0.75, 0.0))
   }
 

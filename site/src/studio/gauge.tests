@@ -1,40 +1,35 @@
+// Where the advice leads, when there's no limit on its steps.
 import random
 import vectors { vec2 }
 
 import ../shaping/tools { Kneader }
 import ./helpers { any_kneader, pressing, run, use_anywhere }
+import ./moves { Move, advised, holding }
 
 fn reading(work: Bench, last: Advice? = none) -> Gauge {
   Gauge(work, Coffee(work.dough.clay), last, 0)
 }
 
-fn hold(edit work: Bench, tool: Kneader, size: Int, spot: Spot, steps: Int) {
-  work.obey(pressing(tool, size, spot))
-  run(edit work, steps)
-  work.obey(:release)
-  while not work.is_at_rest() { work.step() }
+fn play(edit work: Bench, moves: [Move]) {
+  for move in moves {
+    work.obey(move.order)
+    run(edit work, move.steps)
+  }
 }
 
 // Does what the advice says until there's a mug, or it has gone on too long, and returns what it
-// said. Each press misses the mark by up to `slip` cell widths, and lasts from 1½ to 2½ seconds.
-fn follow(edit work: Bench, slip: F64, edit dice: random.Rng) -> List<Advice> {
+// said. Each press misses the cross by up to ½ a cell width. These tests need a mug in the end, so
+// each turn also brings the view level, since one from straight above would show nothing new.
+fn follow(edit work: Bench, edit dice: random.Rng) -> List<Advice> {
   var said = List<Advice>()
   while said.size < 20 {
     now = reading(work)
     said.push(now.advice)
     angle = 6.3 * dice.float()
-    miss = vec2(angle.cos(), angle.sin()) * slip * dice.float().sqrt()
-    steps = 90 + dice.below(61)
-    match (now.advice, now.mark) {
-      (:swell, some(mark)) => hold(edit work, :swell, 9, mark + miss, steps)
-      (:dent, some(mark)) => hold(edit work, :dent, 7, mark + miss, steps)
-      (:look_down, none) => {
-        work.obey(:look_from_above)
-        run(edit work, 24)
-      }
-      (:turn_round, none) => work.obey(:turn(1.0, -work.camera.pitch))
-      else => break
-    }
+    miss = vec2(angle.cos(), angle.sin()) * 0.5 * dice.float().sqrt()
+    step = advised(now, miss, [Order.turn(1.0, -work.camera.pitch)], edit dice)
+    if step.is_empty() { break }
+    play(edit work, step)
   }
 
   said
@@ -44,7 +39,7 @@ test "from the doughnut, the three steps make a mug, even with an unsteady hand"
   set_time_limit(3m)
   var dice = random.new(each(0..6)), work = Bench()
   expect (reading(work).mark else vec2(0.0, 0.0)).x < -5.0
-  expect follow(edit work, 0.5, edit dice) == [:swell, :look_down, :dent, :made_a_mug]
+  expect follow(edit work, edit dice) == [:swell, :look_down, :dent, :made_a_mug]
 }
 
 test "letting go of each tool as soon as the gauge moves on makes a mug too" {
@@ -71,7 +66,7 @@ test "the advice leads to a mug from any side, whatever kneading came first" {
   set_time_limit(10m)
   var dice = random.new(each(0..10)), work = Bench()
   for _ in 0..1 + dice.below(6) { use_anywhere(edit work, any_kneader(edit dice), edit dice) }
-  expect follow(edit work, 0.5, edit dice).last() == :made_a_mug
+  expect follow(edit work, edit dice).last() == :made_a_mug
 }
 
 test "the advice leads to a mug from a lump that's been kneaded and then centered" {
@@ -79,7 +74,7 @@ test "the advice leads to a mug from a lump that's been kneaded and then centere
   var dice = random.new(each(0..5)), work = Bench()
   for _ in 0..1 + dice.below(6) { use_anywhere(edit work, any_kneader(edit dice), edit dice) }
   work.obey(:center)
-  expect follow(edit work, 0.5, edit dice).last() == :made_a_mug
+  expect follow(edit work, edit dice).last() == :made_a_mug
 }
 
 test "a dent that was too short is taken further, and one that was spoiled is swollen again" {
@@ -87,10 +82,10 @@ test "a dent that was too short is taken further, and one that was spoiled is sw
   (spot, steps, next) =
     each((vec2(-7.0, -2.0), 30, Advice.dent), (vec2(-7.0, 0.5), 120, Advice.swell))
   var dice = random.new(1), work = Bench()
-  hold(edit work, :swell, 9, vec2(-7.0, 0.0), 120)
+  play(edit work, holding(:swell, 9, vec2(-7.0, 0.0), 120))
   work.obey(:look_from_above)
-  hold(edit work, :dent, 7, spot, steps)
-  said = follow(edit work, 0.5, edit dice)
+  play(edit work, holding(:dent, 7, spot, steps))
+  said = follow(edit work, edit dice)
   expect said[0] == next and said.last() == :made_a_mug
 }
 
@@ -98,9 +93,9 @@ test "a body that's under its own handle isn't ready to dent" {
   set_time_limit(3m)
   var dice = random.new(1), work = Bench()
   work.obey(:turn(0.0, -3.0))
-  hold(edit work, :swell, 9, vec2(0.0, 0.0), 120)
+  play(edit work, holding(:swell, 9, vec2(0.0, 0.0), 120))
   work.obey(:look_from_above)
-  said = follow(edit work, 0.5, edit dice)
+  said = follow(edit work, edit dice)
   expect said[0] == :swell and said.last() == :made_a_mug
 }
 
@@ -108,7 +103,7 @@ test "a body that's squashed against the room's wall is turned round, and swolle
   set_time_limit(3m)
   var dice = random.new(1), work = Bench()
   work.obey(:look_from_above)
-  for _ in 0..3 { hold(edit work, :swell, 9, vec2(0.0, 0.0), 120) }
-  said = follow(edit work, 0.5, edit dice)
+  for _ in 0..3 { play(edit work, holding(:swell, 9, vec2(0.0, 0.0), 120)) }
+  said = follow(edit work, edit dice)
   expect said[0] == :turn_round and said.last() == :made_a_mug
 }
