@@ -21,8 +21,8 @@ pub fn Challenge.is_met_by(self, report: Report, reading: Gauge?) -> Bool {
   match self {
     :tear => report.danger_by_hand() is some(:tear | :puncture)
     :seal => report.danger_by_hand() == :seal and report.counts.tunnels > 0
-    :mug => report.news is some(:molded(:mug, :reached))
-    :ball => report.news is some(:molded(:ball, :impossible(_)))
+    :mug => report.news is some(:molded(:mug, :reached, _))
+    :ball => report.news is some(:molded(:ball, :impossible(_), _))
     :tunnel => report.news is some(:cut(before)) and report.counts.tunnels > before.tunnels
     :cavity => report.news is some(:cut(before)) and report.counts.cavities > before.cavities
     :handmade => reading?.advice == :made_a_mug
@@ -47,9 +47,9 @@ pub proof fn ticks_follow_the_clay(report: Report, reading: Gauge?, solid: Clay)
   spec counts = holes.count(solid.filled)
   claim if Challenge.seal.is_met_by(report, reading) { counts.tunnels > 0 }
   claim Challenge.mug.is_met_by(report, reading)
-    == (report.news is some(:molded(:mug, _)) and has_shape(solid, :mug))
+    == (report.news is some(:molded(:mug, _, _)) and has_shape(solid, :mug))
   claim Challenge.ball.is_met_by(report, reading)
-    == (report.news is some(:molded(:ball, _))
+    == (report.news is some(:molded(:ball, _, _))
       and (counts.pieces, counts.tunnels, counts.cavities) != (1, 0, 0))
   claim Challenge.tunnel.is_met_by(report, reading)
     == (report.news is some(:cut(before)) and counts.tunnels > before.tunnels)

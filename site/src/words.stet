@@ -62,16 +62,17 @@ pub fn caption(report: Report, tool: Tool) -> Text {
   }
 
   // A verdict that blames a cavity, or a tunnel that's hidden, says where to look.
-  claim if report.size != 0 and report.news is some(:molded(_, :impossible(needed))) {
+  claim if report.size != 0
+      and report.news is some(:molded(_, :impossible(needed), is_tunnel_hidden)) {
     result.ends_with("X-ray shows what's inside.")
-      or (report.counts.cavities <= needed.cavities and not report.is_tunnel_hidden)
+      or (report.counts.cavities <= needed.cavities and not is_tunnel_hidden)
   }
 
   if report.size == 0 {
     return "There's no clay left. Undo, glue some on, or start again."
   }
 
-  if report.news is some(news) { return tell(news, report.counts, report.is_tunnel_hidden) }
+  if report.news is some(news) { return tell(news, report.counts) }
   if report.danger is some(danger) { return warning(danger, report.counts.tunnels > 0) }
   if report.molding_into is some(goal) { return "Kneading toward a {goal.name}. Watch the counts." }
   tool_hint(tool)
@@ -101,7 +102,7 @@ pub proof fn tells_holes_from_hollows(report: Report, solid: Clay, tool: Tool) {
 }
 
 spec fn verdict_on(goal: Shape, report: Report) -> Outcome? {
-  if report.size != 0 and report.news is some(:molded(judged, outcome)) and judged == goal {
+  if report.size != 0 and report.news is some(:molded(judged, outcome, _)) and judged == goal {
     outcome
   } else {
     none
@@ -124,20 +125,21 @@ proof fn goes_on_with(said: [u8], start: [u8], rest: [u8]) {
   claim if said.starts_with(start + rest) { said.size > start.size and said[start.size] == rest[0] }
 }
 
-fn tell(news: News, counts: Counts, is_tunnel_hidden: Bool) -> Text {
+fn tell(news: News, counts: Counts) -> Text {
   match news {
-    :molded(:mug, :reached) => "It's a mug! The tunnel is its handle, and the cup is only a dent."
-    :molded(goal, :reached) => "It's a {goal.name}, and nothing was torn or sealed."
-    :molded(goal, :impossible(needed)) => {
+    :molded(:mug, :reached, _) =>
+      "It's a mug! The tunnel is its handle, and the cup is only a dent."
+    :molded(goal, :reached, _) => "It's a {goal.name}, and nothing was torn or sealed."
+    :molded(goal, :impossible(needed), is_tunnel_hidden) => {
       is_out_of_sight = is_tunnel_hidden or counts.cavities > needed.cavities
       hint = if is_out_of_sight { " X-ray shows what's inside." } else { "" }
       "No kneading can do that. A {goal.name} has {unlike(needed, counts)}, and this has {unlike(counts, needed)}.{hint}"
     }
-    :molded(goal, :too_little_clay) =>
+    :molded(goal, :too_little_clay, _) =>
       "The counts match a {goal.name}'s, but there's too little clay. Glue some more on."
-    :molded(goal, :too_much_clay) =>
+    :molded(goal, :too_much_clay, _) =>
       "The counts match a {goal.name}'s, but there's too much clay. Punch some off."
-    :molded(goal, :stuck) =>
+    :molded(goal, :stuck, _) =>
       "The counts match a {goal.name}'s, but the page found no way there. Can you?"
     :cut(before) if before == counts => "The pieces, tunnels and cavities came out the same."
     :cut(before) => "That's a new shape. It had {unlike(before, counts)}, and now it has {unlike(counts, before)}."
@@ -153,7 +155,8 @@ pub fn advice(reading: Gauge, counts: Counts) -> Text {
   match reading.advice {
     :knead_by_hand => "To make your own mug, knead the doughnut by hand."
     :turn_round => "There's nowhere to swell from this side. Turn the lump until a cross shows."
-    :swell => "Hold Swell at size {swell_size} on one side, at the cross, for 2 seconds to make a body."
+    :swell =>
+      "Hold Swell at size {swell_size} on one side, at the cross, for 2 seconds to make a body."
     :look_down => "That's a body. Press “From above” to look down on it."
     :dent => "Hold Dent at size {dent_size} in the middle of the body, at the cross, for 2 seconds."
     :start_again => "This lump is hard to make into a mug. Press “Make your own” to start again."

@@ -40,18 +40,17 @@ pub type Order =
   | undo
   | redo
 
-// How the latest piece of work turned out.
-pub type News = molded(goal: Shape, outcome: Outcome) | cut(before: Counts)
+// How the latest piece of work turned out. `molded` is the verdict on the page's kneading, and its
+// tunnel is hidden if the page then turns to a view that can't be seen through.
+pub type News = molded(goal: Shape, outcome: Outcome, is_tunnel_hidden: Bool) | cut(before: Counts)
 
-// What the page shows beside the picture. `is_tunnel_hidden` goes with a verdict, and says that
-// the view which the page turns to can't be seen through.
+// What the page shows beside the picture.
 pub data Report {
   counts: Counts,
   size: Int,
   danger: Danger? = none,
   molding_into: Shape? = none,
   news: News? = none,
-  is_tunnel_hidden: Bool = false,
   can_undo: Bool = false,
   can_redo: Bool = false,
   is_from_above: Bool = false,
@@ -77,11 +76,10 @@ pub type Bench {
   steering: Steering = :hands_off,
   tipping: Tipping? = none,
   news: News? = none,
-  is_tunnel_hidden: Bool = false,
   history: undo.History<Lump> = undo.History<Lump>.new(max_steps: 50),
 }
   // For as long as a verdict is shown, it agrees with the clay that's on the bench.
-  claim if @news is some(:molded(goal, outcome)) { is_fair(outcome, @dough.clay, goal) }
+  claim if @news is some(:molded(goal, outcome, _)) { is_fair(outcome, @dough.clay, goal) }
   claim @news is none or @activity is :idle
 
   // The clay is always what the activity's tool may make of the clay that it began on.
@@ -115,8 +113,9 @@ pub type Bench {
   claim @steering is not :turning(_, _) or @activity is :idle
 
   // The page never turns to a view with no gap in it, under a verdict that doesn't say so.
-  claim if @steering is :turning(from, _) and @news is not none {
-    @is_tunnel_hidden == not peephole.shows_gap(@dough, facing_tunnel(from).axes())
+  claim if @steering is :turning(from, _) and @news is some(shown) {
+    shown is :molded(_, _, is_tunnel_hidden)
+      and is_tunnel_hidden == not peephole.shows_gap(@dough, facing_tunnel(from).axes())
   }
 
   // A tool is aimed by the very view that's shown.
@@ -208,7 +207,7 @@ pub fn Bench.step(edit self, is_still: Bool = false) {
 
   // The page's kneading goes on toward the same shape, or ends with a verdict on that shape.
   claim if old @goal() is some(goal) {
-    @goal() == goal or (@news is some(:molded(judged, _)) and judged == goal)
+    @goal() == goal or (@news is some(:molded(judged, _, _)) and judged == goal)
   } else {
     @goal() is none and @news == old @news
   }
@@ -230,27 +229,8 @@ pub fn Bench.step(edit self, is_still: Bool = false) {
 
   @camera = @steering.step(@camera, is_still)
   @tipping = if is_still { none } else { @tipping?.next() }
-  var felt: Resistance? = none
-  if edit @activity is :stroking(under_way) {
-    felt = under_way.step(edit @dough)
-    @jelly.hold(under_way.hand, under_way.stretch(), seconds_per_step)
-    if under_way.is_over() { @finish() }
-  } else if edit @activity is :molding(under_way) {
-    felt = under_way.step(edit @dough)
-    if under_way.outcome(@dough) is some(outcome) {
-      verdict = News.molded(under_way.goal, outcome)
-      hides_tunnel = under_way.goal == :ball and @dough.clay.counts.tunnels == 1
-      @finish()
-      @news = verdict
-      if hides_tunnel and @steering is :awaiting_verdict {
-        @steering = :turning(@camera, 0)
-        @is_tunnel_hidden = not peephole.shows_gap(@dough, facing_tunnel(@camera).axes())
-      }
-
-      @bounce()
-    }
-  }
-
+  felt = @knead()
+  @finish_if_over()
   @glow.step(felt)
   @jelly.advance(seconds_per_step)
 }
@@ -264,7 +244,6 @@ pub fn Bench.report(self) -> Report {
     danger: @glow.danger(),
     molding_into: @goal(),
     news: @news,
-    is_tunnel_hidden: @is_tunnel_hidden,
     can_undo: @history.can_undo() or @before is not none,
     can_redo: @history.can_redo() and @before is none,
     is_from_above: @camera.is_from_above(),
@@ -279,6 +258,36 @@ pub fn Bench.shown_camera(self) -> Camera { @tipping?.shown(@camera) else @camer
 
 fn Bench.goal(self) -> Shape? {
   if @activity is :molding(under_way) { under_way.goal } else { none }
+}
+
+// One step of the student's stroke, or of the page's own kneading.
+fn Bench.knead(edit self) -> Resistance? {
+  match edit @activity {
+    :stroking(under_way) => {
+      felt = under_way.step(edit @dough)
+      @jelly.hold(under_way.hand, under_way.stretch(), seconds_per_step)
+      felt
+    }
+    :molding(under_way) => under_way.step(edit @dough)
+    else => none
+  }
+}
+
+fn Bench.finish_if_over(edit self) {
+  if @activity is :stroking(under_way) and under_way.is_over() { @finish() }
+  if @activity is :molding(under_way) and under_way.outcome(@dough) is some(outcome) {
+    @give_verdict(under_way.goal, outcome)
+  }
+}
+
+// If one tunnel kept the lump from becoming a ball, the page goes on to show it.
+fn Bench.give_verdict(edit self, goal: Shape, outcome: Outcome) {
+  @finish()
+  turns = goal == :ball and @dough.clay.counts.tunnels == 1 and @steering is :awaiting_verdict
+  is_tunnel_hidden = turns and not peephole.shows_gap(@dough, facing_tunnel(@camera).axes())
+  @news = :molded(goal, outcome, is_tunnel_hidden)
+  if turns { @steering = :turning(@camera, 0) }
+  @bounce()
 }
 
 fn Bench.press(edit self, tool: Tool, radius: F64, spot: Spot) {
@@ -395,7 +404,6 @@ fn Bench.make_way(edit self) {
 
 fn Bench.dismiss_news(edit self) {
   @news = none
-  @is_tunnel_hidden = false
   @glow = Glow()
 }
 

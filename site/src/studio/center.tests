@@ -109,7 +109,7 @@ test "a slide takes away a verdict, but a cut that it ends is still told of" {
   var work = with_mug()
   work.obey(:mold_into(:mug))
   while not work.is_at_rest() { work.step() }
-  expect work.report().news == :molded(:mug, :reached)
+  expect work.report().news == :molded(:mug, :reached, is_tunnel_hidden: false)
   work.obey(:center)
   expect work.report().news is none
 
@@ -184,7 +184,7 @@ test "the page can knead a mug that's been slid back into place" {
   var work = with_mug()
   for order in [Order.center, :mold_into(:mug)] { work.obey(order) }
   while not work.is_at_rest() { work.step() }
-  expect work.report().news == :molded(:mug, :reached)
+  expect work.report().news == :molded(:mug, :reached, is_tunnel_hidden: false)
 }
 
 test "with nothing to gain, a verdict stays, and the page goes on turning to the tunnel" {

@@ -6,7 +6,7 @@ part of bench
 pub spec fn Report.is_true_of(self, solid: Clay) -> Bool {
   @counts == holes.count(solid.filled)
     and @size == solid.filled.count(it => it)
-    and if @news is some(:molded(goal, outcome)) { is_fair(outcome, solid, goal) }
+    and if @news is some(:molded(goal, outcome, _)) { is_fair(outcome, solid, goal) }
 }
 
 // These orders may put other clay on the bench. No other order changes it at all.
