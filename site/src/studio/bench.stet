@@ -63,8 +63,9 @@ pub fn Report.danger_by_hand(self) -> Danger? {
 
 type Activity = idle | stroking(Stroke) | cutting(Cut) | molding(Molding)
 
-// `before` is the lump as it was when the activity began. `turning` is where the pointer is while
-// it drags the background, which can be done while the page is molding.
+// `before` is the lump as it was when the activity began. `background_drag` is where the pointer is
+// while the student drags the view round, which can be done while the page is molding. `steering`
+// is the page's own turning of the view.
 pub type Bench {
   pub readonly dough: Lump,
   pub readonly camera: Camera = Camera {},
@@ -72,7 +73,7 @@ pub type Bench {
   pub readonly glow: Glow = Glow(),
   activity: Activity = :idle,
   before: Lump? = none,
-  turning: Spot? = none,
+  background_drag: Spot? = none,
   steering: Steering = :hands_off,
   tipping: Tipping? = none,
   news: News? = none,
@@ -107,13 +108,13 @@ pub type Bench {
   }
 
   // The view is never dragged with a tool in hand, so Escape always calls off a tool's move.
-  claim @turning is none or @activity is :idle | :molding(_)
+  claim @background_drag is none or @activity is :idle | :molding(_)
 
   // The page only turns the view while the clay is at rest.
-  claim @steering is not :turning(_, _) or @activity is :idle
+  claim @steering is not :showing_tunnel(_, _) or @activity is :idle
 
   // The page never turns to a view with no gap in it, under a verdict that doesn't say so.
-  claim if @steering is :turning(from, _) and @news is some(shown) {
+  claim if @steering is :showing_tunnel(from, _) and @news is some(shown) {
     shown is :molded(_, _, is_tunnel_hidden)
       and is_tunnel_hidden == not peephole.shows_gap(@dough, facing_tunnel(from).axes())
   }
@@ -286,7 +287,7 @@ fn Bench.give_verdict(edit self, goal: Shape, outcome: Outcome) {
   turns = goal == :ball and @dough.clay.counts.tunnels == 1 and @steering is :awaiting_verdict
   is_tunnel_hidden = turns and not peephole.shows_gap(@dough, facing_tunnel(@camera).axes())
   @news = :molded(goal, outcome, is_tunnel_hidden)
-  if turns { @steering = :turning(@camera, 0) }
+  if turns { @steering = :showing_tunnel(@camera, 0) }
   @bounce()
 }
 
@@ -295,7 +296,7 @@ fn Bench.press(edit self, tool: Tool, radius: F64, spot: Spot) {
   axes = @camera.axes()
   landing = aim.landing_of(tool, radius, @dough, axes, spot) else {
     @lift_tool()
-    @turning = spot
+    @background_drag = spot
     return
   }
 
@@ -314,9 +315,9 @@ fn Bench.press(edit self, tool: Tool, radius: F64, spot: Spot) {
 }
 
 fn Bench.drag(edit self, spot: Spot) {
-  if @turning is some(last) {
+  if @background_drag is some(last) {
     @turn((spot.x - last.x) * turning_rate, (last.y - spot.y) * turning_rate)
-    @turning = spot
+    @background_drag = spot
   }
 
   match edit @activity {
@@ -330,7 +331,7 @@ fn Bench.drag(edit self, spot: Spot) {
 }
 
 fn Bench.release(edit self) {
-  @turning = none
+  @background_drag = none
   match edit @activity {
     :stroking(under_way) => under_way.let_go()
     else => @lift_tool()
@@ -369,10 +370,8 @@ fn Bench.mold_into(edit self, goal: Shape) {
 }
 
 fn Bench.center(edit self) {
-  // Even with nothing to gain, the page's glow has to go, or it would pass for the student's.
-  if @activity is :molding(_) { @dismiss_news() }
   ends_a_cut = @activity is :cutting(_)
-  @finish()
+  @interrupt()
   centered = @dough.centered() else return
   @steering = :hands_off
 
@@ -385,9 +384,7 @@ fn Bench.center(edit self) {
 fn Bench.bounce(edit self) { @jelly.poke(vec3(0.0, 8.0, 0.0), vec3(4.0, -22.0, 0.0)) }
 
 fn Bench.travel(edit self, is_backward: Bool) {
-  // Even with no step to take, the page's glow has to go, or it would pass for the student's.
-  if @activity is :molding(_) { @dismiss_news() }
-  @finish()
+  @interrupt()
   can_move = if is_backward { @history.can_undo() } else { @history.can_redo() }
   if not can_move { return }
   @steering = :hands_off
@@ -396,10 +393,17 @@ fn Bench.travel(edit self, is_backward: Bool) {
   @bounce()
 }
 
+// Ends the activity, for an order that may then find nothing to do. Even so, the page's glow has to
+// go, or it would pass for the student's.
+fn Bench.interrupt(edit self) {
+  if @activity is :molding(_) { @glow = Glow() }
+  @finish()
+}
+
 fn Bench.make_way(edit self) {
   @finish()
   @dismiss_news()
-  @turning = none
+  @background_drag = none
 }
 
 fn Bench.dismiss_news(edit self) {
@@ -423,7 +427,7 @@ fn Bench.finish(edit self) {
 
 // Ends the activity as if it had never begun.
 fn Bench.cancel(edit self) {
-  if @turning.take() is not none { return }
+  if @background_drag.take() is not none { return }
   @activity = :idle
   @glow = Glow()
   if @before.take() is some(earlier) { @dough = earlier }

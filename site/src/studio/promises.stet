@@ -63,8 +63,8 @@ spec fn Bench.keeps_sight(self, was: Bench, order: Order) -> Bool {
 spec fn Bench.turns_for_free(self, was: Bench, order: Order) -> Bool {
   is_free = identical(@dough, was.dough) and identical(@if_finished(), was.if_finished())
   match order {
-    :press(_, _, _) => @turning is none or is_free
-    :drag(_) | :release if was.turning is none => identical(@camera, was.camera)
+    :press(_, _, _) => @background_drag is none or is_free
+    :drag(_) | :release if was.background_drag is none => identical(@camera, was.camera)
     :drag(_) | :release | :turn(_, _) | :look_from_above | :look_from_the_side => is_free
     else => true
   }
@@ -81,10 +81,10 @@ spec fn Bench.keeps_history(self, was: Bench, order: Order) -> Bool {
       some(centered) => was.if_finished().then(centered)
       none => was.if_finished()
     })
-    :cancel if was.turning is none => @rests_at(was.if_called_off())
-    :cancel => identical(self, Bench { ..was, turning: none })
+    :cancel if was.background_drag is none => @rests_at(was.if_called_off())
+    :cancel => identical(self, Bench { ..was, background_drag: none })
     :mold_into(_) => @has_finished(was)
-    :press(_, _, _) if @turning is none => @has_finished(was)
+    :press(_, _, _) if @background_drag is none => @has_finished(was)
     _ if @activity is :idle => @has_finished(was)
     else => identical(@if_called_off(), was.if_called_off())
   }

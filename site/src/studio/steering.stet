@@ -5,7 +5,7 @@ import ../shaping/field { fade }
 import ../shaping/shapes { mix }
 
 // The page may only turn the view if the student has left it alone since asking for a shape.
-pub type Steering = hands_off | awaiting_verdict | turning(from: Camera, steps_done: Int)
+pub type Steering = hands_off | awaiting_verdict | showing_tunnel(from: Camera, steps_done: Int)
 
 const turning_steps = 40
 
@@ -17,9 +17,9 @@ pub fn facing_tunnel(from: Camera) -> Camera { head_on.turned((from.yaw / pi).ro
 
 // Gives the view for the next step. It jumps for someone who has asked for less motion.
 pub fn Steering.step(edit self, current: Camera, is_still: Bool) -> Camera {
-  :turning(from, steps_done) = copy self else return current
+  :showing_tunnel(from, steps_done) = copy self else return current
   done = if is_still { turning_steps } else { steps_done + 1 }
-  self = if done < turning_steps { :turning(from, done) } else { :hands_off }
+  self = if done < turning_steps { :showing_tunnel(from, done) } else { :hands_off }
 
   to = facing_tunnel(from)
   along = 1.0 - fade(F64(done), 0.0, F64(turning_steps))
