@@ -40,7 +40,7 @@ pub fn run(element: HTMLCanvasElement) {
     is_still = Window.matches_media("(prefers-reduced-motion: reduce)")
     latest = workshop.advance(@orders, steps, is_still: is_still)
     if not @orders.is_empty() { @orders.clear() }
-    reading = if @is_coffee_on { some(workshop.gauge(@gauge?.advice)) } else { none }
+    reading = workshop.gauge(@is_coffee_on)
     if latest != @report or reading != @gauge { take_note(latest, reading) }
     canvas.draw(
       pen,

@@ -1,19 +1,22 @@
-// Counts the steps of the advice that the student has followed, so that it can't go on for ever.
-// Their own moves, and their own turns of the view, aren't counted.
+// Keeps the advice that's on show, and counts the steps of it that the student has followed, so
+// that it can't go on for ever. Their own moves, and their own turns of the view, aren't counted.
 import ../picture/camera { Camera }
 import ../rules/clay { Clay }
 import ./bench { Order }
-import ./gauge { Gauge }
+import ./gauge { Gauge, dent_steps, swell_steps }
 
 // The advised tool is on the cross. It's `worth` that many steps once it's been there long enough.
 data Hold { worth: Int, ticks_left: Int }
 
-// `shown` is the reading that the student is acting on. `turn_left` is how many more radians belong
-// to the turn that was last counted. `left_behind` has the count for lumps that Undo or Redo may
-// bring back, unless it's 0.
+// `shown` is the reading on the page, and is none while Coffee is off. After Undo or the like it
+// `is_outdated`, but is kept, since the next reading goes on from it.
+//
+// `turn_left` is how many more radians belong to the turn that was last counted. `left_behind` has
+// the count for lumps that Undo or Redo may bring back, unless it's 0.
 pub type Course {
   pub readonly steps: Int = 0,
-  shown: Gauge? = none,
+  pub readonly shown: Gauge? = none,
+  is_outdated: Bool = false,
   hold: Hold? = none,
   view: Camera = Camera {},
   turn_left: F64 = 0.0,
@@ -33,32 +36,31 @@ const most_left_behind = 100
 pub fn Course.new() -> Course { Course {} }
 
 // A mug ends the course, so the advice for one that's then spoiled starts afresh.
-pub fn Course.show(edit self, reading: Gauge) {
-  claim @steps == if reading.advice == :made_a_mug { 0 } else { old @steps }
+pub fn Course.show(edit self, reading: Gauge?) {
+  claim @steps == if reading?.advice == :made_a_mug { 0 } else { old @steps }
 
   @shown = reading
-  if reading.advice == :made_a_mug { @steps = 0 }
+  @is_outdated = false
+  if reading?.advice == :made_a_mug { @steps = 0 }
 }
 
-// This comes just before an order is obeyed.
-pub fn Course.set_out(edit self, order: Order, solid: Clay) {
+// This comes just before an order is obeyed. If the order may begin or end a move, it saves the
+// lump's count, and starts timing a press that follows the advice.
+pub fn Course.note_order(edit self, order: Order, solid: Clay) {
   claim @steps == old @steps
 
   if order is :drag(_) | :turn(_, _) | :dismiss_news { return }
-  @left_behind.retain(it => it.0 != solid)
-  if @steps > 0 { @left_behind.push((solid, @steps)) }
-  if @left_behind.size > most_left_behind { _ = @left_behind.remove(0) }
-
+  @save_count(solid)
   @turn_left = 0.0
   @hold = none
-  if @shown is some(reading) and reading.is_followed_by(order) {
-    // "From above" is counted with the dent, so that it costs nothing to tip the view to and fro.
-    @hold = Hold { worth: if reading.advice == :dent { 2 } else { 1 }, ticks_left: shortest_hold }
+  if @to_follow() is some(reading) and reading.is_followed_by(order) {
+    worth = if reading.advice == :dent { dent_steps } else { swell_steps }
+    @hold = Hold { worth, ticks_left: shortest_hold }
   }
 }
 
-// This comes just after it. The count goes back and forth with the lump.
-pub fn Course.arrive(edit self, order: Order, solid: Clay) {
+// This comes just after it. If the order brought back a lump, that lump's count comes back too.
+pub fn Course.restore_count(edit self, order: Order, solid: Clay) {
   claim @steps == old @steps or order is :undo | :redo | :cancel | :start_with(_)
   claim if order is :start_with(_) { @steps == 0 }
 
@@ -68,16 +70,20 @@ pub fn Course.arrive(edit self, order: Order, solid: Clay) {
     else => return
   }
 
-  @shown = none
+  @is_outdated = true
 }
 
-// Lets some sixtieths of a second pass. `view` is where all the orders so far have left the camera.
-pub fn Course.wait(edit self, ticks: Int, view: Camera) {
+// Counts a hold that has now lasted long enough, or a turn that was asked for. `ticks` is how many
+// sixtieths of a second have passed, and `view` is where all the orders so far have left the
+// camera.
+pub fn Course.count_steps(edit self, ticks: Int, view: Camera) {
   claim @steps >= old @steps
   claim if old @hold is some(it) and ticks >= it.ticks_left { @steps >= old @steps + it.worth }
 
   // The student has only followed advice that was there to be read.
-  claim if old @hold is none and old @shown?.advice != :turn_round { @steps == old @steps }
+  claim if old @hold is none and (old @shown?.advice != :turn_round or old @is_outdated) {
+    @steps == old @steps
+  }
 
   if @hold.take() is some(it) {
     if ticks >= it.ticks_left {
@@ -88,14 +94,22 @@ pub fn Course.wait(edit self, ticks: Int, view: Camera) {
   }
 
   angle = (view.yaw - @view.yaw).abs() + (view.pitch - @view.pitch).abs()
-  if angle > 0.0 and @turn_left <= 0.0 and @shown?.advice == :turn_round {
+  if angle > 0.0 and @turn_left <= 0.0 and @to_follow()?.advice == :turn_round {
     @steps += 1
     @turn_left = one_turn
   }
 
   @turn_left -= angle
   @view = view
+}
 
-  // There'll be no other reading if Coffee has been switched off.
-  @shown = none
+// Advice that was meant for another lump can't be followed.
+fn Course.to_follow(self) -> Gauge? {
+  if @is_outdated { none } else { @shown }
+}
+
+fn Course.save_count(edit self, solid: Clay) {
+  @left_behind.retain(it => it.0 != solid)
+  if @steps > 0 { @left_behind.push((solid, @steps)) }
+  if @left_behind.size > most_left_behind { _ = @left_behind.remove(0) }
 }

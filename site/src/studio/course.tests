@@ -22,10 +22,10 @@ test "a hold counts once, if it's of the tool and size that are asked for, on th
   )
   var course = Course(), solid = made(:doughnut).clay
   course.show(asking_for(advice))
-  course.set_out(pressing(tool, size, vec2(x, 0.0)), solid)
-  for _ in 0..ticks { course.wait(1, Camera {}) }
-  course.set_out(:release, solid)
-  course.wait(60, Camera {})
+  course.note_order(pressing(tool, size, vec2(x, 0.0)), solid)
+  for _ in 0..ticks { course.count_steps(1, Camera {}) }
+  course.note_order(:release, solid)
+  course.count_steps(60, Camera {})
   expect course.steps == steps
 }
 
@@ -34,11 +34,22 @@ test "five presses of an arrow key are one turn, if it's asked for while Coffee 
   var course = Course(), view = Camera {}
   course.show(asking_for(advice))
   for _ in 0..15 {
-    course.wait(1, view)
-    if is_coffee_on { course.show(asking_for(advice)) }
+    course.count_steps(1, view)
+    course.show(if is_coffee_on { asking_for(advice) } else { none })
     view = view.turned(-0.15, 0.0)
-    course.wait(1, view)
+    course.count_steps(1, view)
   }
 
   expect course.steps == if advice == :turn_round and is_coffee_on { 3 } else { 0 }
+}
+
+test "advice isn't followed once Undo has changed the lump, until the gauge has been read again" {
+  (advice, is_read_again) = (each(Advice.turn_round, :swell), each(true, false))
+  var course = Course(), solid = made(:doughnut).clay
+  course.show(asking_for(advice))
+  course.restore_count(:undo, solid)
+  if is_read_again { course.show(asking_for(advice)) }
+  course.note_order(pressing(:swell, 9, vec2(-7.0, 0.0)), solid)
+  course.count_steps(60, Camera {}.turned(0.15, 0.0))
+  expect course.steps == Int(is_read_again)
 }

@@ -13,14 +13,16 @@ import ./studio { Studio }
 // A student with Coffee on, who sees the gauge after each thing that they do.
 unique type Student { workshop: Studio, reading: Gauge, dice: random.Rng }
 
+fn read_gauge(edit workshop: Studio) -> Gauge { workshop.gauge(true) else panic("Coffee is on") }
+
 fn Student.new(seed: Int) -> Student {
   var workshop = studio.open()
-  Student { reading: workshop.gauge(none), workshop, dice: random.new(seed) }
+  Student { reading: read_gauge(edit workshop), workshop, dice: random.new(seed) }
 }
 
 fn Student.send(edit self, order: Order, steps: Int = 1) {
   _ = @workshop.advance([order], steps)
-  @reading = @workshop.gauge(@reading.advice)
+  @reading = read_gauge(edit @workshop)
 }
 
 fn Student.play(edit self, moves: [Move]) {

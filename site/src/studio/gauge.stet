@@ -10,6 +10,11 @@ pub const mugful = 250
 // Following the advice never takes more steps than this.
 const most_steps = 12
 
+// What each hold is worth. "From above" is counted with the dent, so that it costs nothing to tip
+// the view to and fro.
+pub const swell_steps = 1
+pub const dent_steps = 2
+
 // The sizes at which the advice asks for its two tools.
 pub const swell_size = 9
 pub const dent_size = 7
@@ -59,7 +64,7 @@ pub fn Gauge.new(work: Bench, held: Coffee, last: Advice?, steps: Int) -> Gauge 
 
   if cells >= mugful { return Gauge { cells, advice: :made_a_mug } }
   (thickest, axes) = (body_of(held), work.camera.axes())
-  steps_needed = if thickest.is_ready { 2 } else { 3 }
+  steps_needed = if thickest.is_ready { dent_steps } else { swell_steps + dent_steps }
   if steps + steps_needed > most_steps { return Gauge { cells, advice: :start_again } }
   advice = next_step(thickest.is_ready, is_from_above)
   if advice == :look_down { return Gauge { cells, advice } }

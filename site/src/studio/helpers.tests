@@ -49,7 +49,8 @@ pub fn Screen.new(work: Bench, look: Look = :skin) -> Screen {
   patch = drawn(work.dough, work.camera, side, look: look, jelly: work.jelly, glow: work.glow)
   var is_clay = List.filled(side * side, false)
   for place, is_covered in clay_in(patch) {
-    is_clay[(patch.top + place / patch.width) * side + patch.left + place % patch.width] = is_covered
+    is_clay[(patch.top + place / patch.width) * side + patch.left + place % patch.width] =
+      is_covered
   }
 
   Screen { is_clay }

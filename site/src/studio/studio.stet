@@ -6,7 +6,7 @@ import ../rules/clay { is_kneaded_from }
 import ../rules/coffee { Coffee }
 import ./bench { Bench, Order, Report }
 import ./course { Course }
-import ./gauge { Advice, Gauge }
+import ./gauge { Gauge }
 
 // The coffee and the course of its advice are kept apart from the bench, so they can't change a
 // cell, a verdict or a step of Undo.
@@ -36,13 +36,13 @@ export fn Studio.advance(edit self, orders: [Order], steps: Int, is_still: Bool 
       is_kneaded_from(@bench.dough.clay, old @bench.dough.clay) and not @bench.is_cutting()
     }
 
-    @course.set_out(order, @bench.dough.clay)
+    @course.note_order(order, @bench.dough.clay)
     @bench.obey(order)
-    @course.arrive(order, @bench.dough.clay)
+    @course.restore_count(order, @bench.dough.clay)
   }
 
   for _ in 0..steps { @bench.step(is_still: is_still) }
-  @course.wait(steps, @bench.camera)
+  @course.count_steps(steps, @bench.camera)
   @bench.report()
 }
 
@@ -50,15 +50,22 @@ spec fn breaks_the_rules(order: Order) -> Bool {
   order is :press(:punch | :glue, _, _) | :start_with(_) | :undo | :redo
 }
 
-// `last` is the advice that's showing.
-export fn Studio.gauge(edit self, last: Advice?) -> Gauge {
-  claim result.is_true_of(@bench)
-  claim if @bench.is_at_rest() { result.keeps_to_twelve(old @course.steps) }
+// The page asks after each `advance`, even while Coffee is off, so the course knows what's on show.
+export fn Studio.gauge(edit self, is_coffee_on: Bool) -> Gauge? {
+  claim (result is not none) == is_coffee_on
+  claim if result is some(reading) { reading.is_true_of(@bench) }
+  claim if result is some(reading) and @bench.is_at_rest() {
+    reading.keeps_to_twelve(old @course.steps)
+  }
 
-  @refill()
-  reading = Gauge(@bench, @coffee, last, @course.steps)
-  @course.show(reading)
-  reading
+  if is_coffee_on {
+    @refill()
+    @course.show(Gauge(@bench, @coffee, @course.shown?.advice, @course.steps))
+  } else {
+    @course.show(none)
+  }
+
+  @course.shown
 }
 
 fn Studio.refill(edit self) {

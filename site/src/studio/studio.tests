@@ -67,12 +67,12 @@ test "the same moves leave the very same cells and steps of Undo, however Coffee
       expect dry.advance(orders, 3) == full.advance(orders, 3)
       frames += 1
       is_on = frames % 7 < 4
-      if is_on { _ = full.gauge(none) }
+      _ = full.gauge(is_on)
       _ = full.picture(frame, :skin, false, has_coffee: is_on)
     }
   }
 
-  expect full.gauge(none).advice == :made_a_mug
+  expect full.gauge(true)?.advice == :made_a_mug
   for _ in 0..3 {
     expect dry.bench.dough == full.bench.dough
     expect dry.advance([:undo], 0) == full.advance([:undo], 0)
