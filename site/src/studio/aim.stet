@@ -5,7 +5,7 @@ import ../rules/grid { Point, position, room_radius }
 import ../shaping/field
 import ../shaping/lump { Lump }
 import ../shaping/tools { Tool }
-import ./peephole
+import ./outline { Outline }
 
 // Push, the punch and the glue often start beside the clay, so they land from this far beyond their
 // ring. So does any tool in a hole.
@@ -14,16 +14,28 @@ pub const landing_margin = 2.0
 // The others land from this far outside the lump's outline, whatever their size.
 const outline_margin = 1.5
 
-// Where a tool lands. It's none if the press is on the background, and should turn the view.
-pub fn landing_of(tool: Tool, radius: F64, dough: Lump, axes: Axes, spot: Spot) -> Point? {
+// Decides a press, by the rule for its tool. It's none if the press is on the background, and
+// should turn the view.
+pub fn where_tool_lands(tool: Tool, radius: F64, dough: Lump, axes: Axes, spot: Spot) -> Point? {
   reach = radius + landing_margin
-  if tool is :knead(:push) | :punch | :glue { return landing(dough, axes, spot, reach) }
+  if tool is :knead(:push) | :punch | :glue { return within_reach(dough, axes, spot, reach) }
   if skin_under(dough, axes, spot) is some(point) { return point }
-  match peephole.place_of(dough, axes, spot, outline_margin) {
-    :in_hole => landing(dough, axes, spot, reach)
+  match Outline(dough, axes).place_of(spot, outline_margin) {
+    :in_hole => within_reach(dough, axes, spot, reach)
     :near => beside_outline(dough, axes, spot)
     :clear => none
   }
+}
+
+// The skin under a spot, or else a place that's level with the clay beside it. It's none if there's
+// no clay within `reach`, unless there's none left at all, so that glue can start again from
+// nothing. This is only one of the rules that `where_tool_lands` picks from.
+pub fn within_reach(dough: Lump, axes: Axes, spot: Spot, reach: F64) -> Point? {
+  if skin_under(dough, axes, spot) is some(point) { return point }
+  level = axes.point_at(spot, 0.0)
+  beside = axes.seen(nearest_clay(dough, axes, level) else level)
+  if (beside.xy() - spot).length() > reach { return none }
+  axes.point_at(spot, beside.z)
 }
 
 // This is level with the clay that makes the outline there, however near to the eye or far it is.
@@ -61,13 +73,3 @@ pub fn nearest_clay(dough: Lump, axes: Axes, point: Point) -> Point? {
 }
 
 fn remoteness(gap: Point) -> F64 { gap.xy().length_squared() + 0.2 * gap.z * gap.z }
-
-// Where a tool that's pressed at this spot lands. It's none if there's no clay within its reach,
-// unless there's none left at all, so that glue can start again from nothing.
-pub fn landing(dough: Lump, axes: Axes, spot: Spot, reach: F64) -> Point? {
-  if skin_under(dough, axes, spot) is some(point) { return point }
-  level = axes.point_at(spot, 0.0)
-  beside = axes.seen(nearest_clay(dough, axes, level) else level)
-  if (beside.xy() - spot).length() > reach { return none }
-  axes.point_at(spot, beside.z)
-}

@@ -39,7 +39,7 @@ test "a press beside any lump turns the view or uses the tool, by how far off it
     is_in_use = not work.is_at_rest()
     work.obey(:cancel)
     if tool is :knead(:push) | :punch | :glue or not screen.hole_at(spot).is_empty() {
-      expect is_in_use == (landing(before, axes, spot, radius + 2.0) is not none)
+      expect is_in_use == (within_reach(before, axes, spot, radius + 2.0) is not none)
     } else {
       expect if is_in_use { distance <= 2.0 } else { distance > 1.0 }
     }
@@ -52,6 +52,6 @@ test "the smallest tool lands on an arm that it's pressed beside, however near t
   })
 
   axes = camera.Camera { yaw: 0.0, pitch: 0.0 }.axes()
-  expect landing_of(:knead(:dent), 1.8, arm, axes, vec2(10.3, 0.0)) is some(point)
+  expect where_tool_lands(:knead(:dent), 1.8, arm, axes, vec2(10.3, 0.0)) is some(point)
     and point.z > 10.0
 }

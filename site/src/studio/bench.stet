@@ -16,7 +16,7 @@ import ../shaping/tools { Brush, Tool }
 import ./aim
 import ./cut { Cut }
 import ./molding { Molding, Outcome, is_fair }
-import ./peephole
+import ./outline { Outline }
 import ./steering { Steering, facing_tunnel }
 import ./stroke { Stroke }
 import ./timeline { Timeline }
@@ -116,7 +116,7 @@ pub type Bench {
   // The page never turns to a view with no gap in it, under a verdict that doesn't say so.
   claim if @steering is :showing_tunnel(from, _) and @news is some(shown) {
     shown is :molded(_, _, is_tunnel_hidden)
-      and is_tunnel_hidden == not peephole.shows_gap(@dough, facing_tunnel(from).axes())
+      and is_tunnel_hidden == not Outline(@dough, facing_tunnel(from).axes()).shows_gap()
   }
 
   // A tool is aimed by the very view that's shown.
@@ -285,7 +285,7 @@ fn Bench.finish_if_over(edit self) {
 fn Bench.give_verdict(edit self, goal: Shape, outcome: Outcome) {
   @finish()
   turns = goal == :ball and @dough.clay.counts.tunnels == 1 and @steering is :awaiting_verdict
-  is_tunnel_hidden = turns and not peephole.shows_gap(@dough, facing_tunnel(@camera).axes())
+  is_tunnel_hidden = turns and not Outline(@dough, facing_tunnel(@camera).axes()).shows_gap()
   @news = :molded(goal, outcome, is_tunnel_hidden)
   if turns { @steering = :showing_tunnel(@camera, 0) }
   @bounce()
@@ -294,7 +294,7 @@ fn Bench.give_verdict(edit self, goal: Shape, outcome: Outcome) {
 fn Bench.press(edit self, tool: Tool, radius: F64, spot: Spot) {
   @steering = :hands_off
   axes = @camera.axes()
-  landing = aim.landing_of(tool, radius, @dough, axes, spot) else {
+  landing = aim.where_tool_lands(tool, radius, @dough, axes, spot) else {
     @lift_tool()
     @background_drag = spot
     return
@@ -305,7 +305,7 @@ fn Bench.press(edit self, tool: Tool, radius: F64, spot: Spot) {
   @jelly.poke(landing, axes.toward * -8.0 - axes.up * 4.0)
   @before = @dough
   if tool is :knead(kneader) {
-    sight = if kneader == :swell { peephole.line_through(@dough, axes, spot) } else { none }
+    sight = if kneader == :swell { Outline(@dough, axes).line_through(spot) } else { none }
     @activity = :stroking(Stroke(Brush { tool: kneader, radius }, axes, landing, sight: sight))
   } else {
     begun = Cut(@dough, axes, landing, radius, tool == :glue)

@@ -15,7 +15,7 @@ fn traced(
   is_glue: Bool = false,
   axes: Axes = head_on,
 ) -> Lump {
-  landing = aim.landing(dough, axes, path[0], 9.0) else panic("the path starts near the clay")
+  landing = aim.within_reach(dough, axes, path[0], 9.0) else panic("the path starts near the clay")
   var cut = Cut(dough, axes, landing, radius, is_glue)
   for spot in path { cut.follow(spot) }
   cut.outcome()
@@ -54,7 +54,7 @@ test "a crumb that the punch leaves is cleared, but a tiny cavity far from it is
 fn clicked(dough: Lump, size: Int, spot: Spot) -> Lump? {
   radius = Tool.punch.radius(size)
   axes = Camera {}.axes()
-  Cut(dough, axes, try aim.landing(dough, axes, spot, radius + 2.0), radius, false).outcome()
+  Cut(dough, axes, try aim.within_reach(dough, axes, spot, radius + 2.0), radius, false).outcome()
 }
 
 test "one click on the ball leaves one tunnel or none, at every size and whole-numbered place" {

@@ -23,7 +23,7 @@ spec fn is_deliberate(order: Order, activity: Activity) -> Bool {
 spec fn Bench.cuts_as_told(self, was: Bench, order: Order) -> Bool {
   match order {
     :press(tool, radius, spot) if tool is :punch | :glue => {
-      if aim.landing(was.dough, was.camera.axes(), spot, radius + aim.landing_margin) is none {
+      if aim.within_reach(was.dough, was.camera.axes(), spot, radius + aim.landing_margin) is none {
         return identical(@dough, was.dough)
       }
 
@@ -51,7 +51,7 @@ spec fn Bench.sight(self) -> Sightline? {
 spec fn Bench.keeps_sight(self, was: Bench, order: Order) -> Bool {
   @activity is not :stroking(_)
     or identical(@camera, was.camera) and identical(@sight(), match order {
-      :press(:knead(:swell), _, spot) => peephole.line_through(was.dough, was.camera.axes(), spot)
+      :press(:knead(:swell), _, spot) => Outline(was.dough, was.camera.axes()).line_through(spot)
       :press(_, _, _) => none
       else => was.sight()
     })

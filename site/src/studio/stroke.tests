@@ -9,7 +9,8 @@ const head_on = Camera { yaw: 0.0, pitch: 0.0 }.axes()
 // Presses at one spot, moves to another, waits for some steps, and lets go.
 fn stroked(before: Lump, tool: Kneader, from: Spot, to: Spot, steps: Int) -> Lump {
   var dough = copy before
-  landing = aim.landing(dough, head_on, from, 3.0) else panic("the stroke starts near the clay")
+  landing =
+    aim.within_reach(dough, head_on, from, 3.0) else panic("the stroke starts near the clay")
   var stroke = Stroke(Brush { tool, radius: 3.0 }, head_on, landing)
   stroke.follow(to)
   for _ in 0..steps { _ = stroke.step(edit dough) }
@@ -24,8 +25,8 @@ fn front_at(dough: Lump, x: F64, y: F64) -> F64? { aim.skin_under(dough, head_on
 test "a tool lands on the skin, or beside it, but not far from it" {
   ball = made(:ball)
   expect front_at(ball, 0.0, 0.0) is some(z) and z.is_near(7.07, 0.1)
-  expect aim.landing(ball, head_on, vec2(9.0, 0.0), 3.0) == vec3(9.0, 0.0, 0.0)
-  expect aim.landing(ball, head_on, vec2(11.0, 0.0), 3.0) is none
+  expect aim.within_reach(ball, head_on, vec2(9.0, 0.0), 3.0) == vec3(9.0, 0.0, 0.0)
+  expect aim.within_reach(ball, head_on, vec2(11.0, 0.0), 3.0) is none
 }
 
 test "a flick of a pull draws out a limb as far as the pointer went" {

@@ -5,7 +5,7 @@ import ../shaping/helpers { made }
 const head_on = Camera { yaw: 0.0, pitch: 0.0 }.axes()
 
 fn middle_of(dough: Lump, x: F64, y: F64) -> Spot? {
-  line_through(dough, head_on, vec2(x, y))?.through.xy()
+  Outline(dough, head_on).line_through(vec2(x, y))?.through.xy()
 }
 
 test "the line goes through the middle of the hole that was pressed in, and no other" {
@@ -40,7 +40,7 @@ test "a hole is found from any side, even if only the finest strand closes it" {
   for yaw in -8..=8 {
     for pitch in -8..=8 {
       axes = Camera { yaw: 0.1 * F64(yaw) + 0.01, pitch: 0.1 * F64(pitch) + 0.01 }.axes()
-      expect line_through(bow, axes, axes.seen(vec3(0.0, -2.5, 0.0)).xy()) is not none
+      expect Outline(bow, axes).line_through(axes.seen(vec3(0.0, -2.5, 0.0)).xy()) is not none
     }
   }
 }
