@@ -5,7 +5,7 @@
 import ../rules/grid { Cell, Point, cell_count, position, steps }
 import ../shaping/field
 import ../shaping/lump { Lump }
-import ../shaping/rubber { wear_away }
+import ../shaping/wearing { wear_away }
 
 pub data Vertex { at: Point, normal: Point }
 

@@ -2,7 +2,7 @@
 // down to a dot, a tunnel leaves a loop round it, and a cavity leaves a cage.
 import ../rules/grid { Point, position, steps }
 import ./lump { Lump }
-import ./rubber
+import ./wearing { wear_away }
 
 // `links` has, for each point, the positions of those that it touches.
 pub data Core { points: List<Point> = [], links: List<List<Int>> = [] }
@@ -10,7 +10,7 @@ pub data Core { points: List<Point> = [], links: List<List<Int>> = [] }
 pub fn of(dough: Lump) -> Core {
   var solid = copy dough.clay.filled
   shallow_first = lump.filled_cells(solid).sorted_by(cell => dough.depth[cell])
-  cells = rubber.wear_away(edit solid, shallow_first)
+  cells = wear_away(edit solid, shallow_first)
   var places = Map<Int, Int>()
   for place, cell in cells { places[cell] = place }
   Core {

@@ -2,17 +2,14 @@
 //
 // The `edge` is the cells along the side of the cut that were clay before it, with the deepest
 // first. No others are touched.
-import ../rules/grid { Cell, cell_count }
+import ../rules/grid { Cell }
 import ../rules/neighbors
-import ./field
-import ./rubber { differ_only_in, wear_away }
 import ./shapes { mix }
+import ./weak_places { find_hairs, patches_round }
+import ./wearing { differ_only_in, wear_away }
 
 // A strand of cells that are less deep than this has a skin too thin to be sure of seeing.
 const faintest = 0.1
-
-// The steps to the cells round a weak place, and how fully the wall is thickened at each.
-const patch: List<(Int, F64)> = field.falloff(0.0, 2.0)
 
 // `fullest` gives the depth that a cell of the edge would have with all of the edge put back.
 pub fn mend(edit filled: List<Bool>, edit depth: [F64], edge: [Cell], fullest: fn(Cell) -> F64) {
@@ -34,24 +31,6 @@ pub fn mend(edit filled: List<Bool>, edit depth: [F64], edge: [Cell], fullest: f
     weak = plug_pinholes(edit filled, edge)
     if weak.is_empty() { return }
   }
-}
-
-pub fn patches_round(weak: [Cell]) -> List<F64> {
-  var shares = List.filled(cell_count, 0.0)
-  for cell in weak {
-    for (step, share) in patch { shares[cell + step] = max(shares[cell + step], share) }
-  }
-
-  shares
-}
-
-// The cells of strands that are less deep than `least`, but that the counts depend on. A sheet
-// shows however thin it is, so those with one patch of clay round them are left out.
-pub fn find_hairs(filled: [Bool], depth: [F64], edge: [Cell], least: F64) -> List<Cell> {
-  var worn: List<Bool> = copy filled
-  faint = edge.filter(cell => filled[cell] and depth[cell] < least).reversed()
-  stuck = wear_away(edit worn, faint)
-  stuck.filter(cell => not neighbors.is_one_patch(neighbors.filled_around(worn, cell)))
 }
 
 // Gives a copy of the clay one more layer of the edge. If that closes any holes, it takes off again

@@ -2,12 +2,14 @@
 //
 // The check of a cell's neighbors would let a handle thin to a hair, or a hole shrink until nobody
 // could see it. So each step is first rehearsed, going a little further than it means to. Where the
-// rehearsal gets stuck, the real step is held back. The page's rules don't depend on this file.
+// rehearsal gets stuck, the real step is held back. The counts don't depend on that, since
+// `Clay.move` checks each move anyway.
 import vectors { vec3 }
 import ../rules/grid { Cell, Point, cell_count, position }
 import ../rules/neighbors
 import ./field
 import ./sightline { Sightline }
+import ./wearing { wear_away }
 
 // How much deeper a tool would like a cell to be. It's negative to take clay away.
 pub data Wish { cell: Cell, change: F64 }
@@ -127,34 +129,4 @@ table danger_of(is_clay: Bool, is_sheet: Bool) -> Danger {
   true  | true  => :puncture
   false | false => :seal
   false | true  => :weld
-}
-
-// Empties as many of the cells as is safe, trying them in order, and returns the rest. If `is_clay`
-// is false, it's the air that's worn away, and they're filled.
-pub fn wear_away(edit solid: [Bool], take cells: List<Cell>, is_clay: Bool = true) -> List<Cell> {
-  claim differ_only_in(solid, old solid, cells)
-  claim every cell in result { cells.has(cell) }
-
-  spec given = cells
-  var left = cells
-  loop {
-    invariant differ_only_in(solid, old solid, given) and every cell in left { given.has(cell) }
-
-    var stuck = List<Cell>()
-    for cell in left {
-      if neighbors.is_safe(neighbors.filled_around(solid, cell)) {
-        solid[cell] = not is_clay
-      } else {
-        stuck.push(cell)
-      }
-    }
-
-    if stuck.size == left.size { return stuck }
-    left = stuck
-  }
-}
-
-pub spec fn differ_only_in(one: [Bool], other: [Bool], cells: [Cell]) -> Bool {
-  one.size == other.size
-    and every it in 0..one.size { one[it] == other[it] or cells.any(cell => cell == it) }
 }

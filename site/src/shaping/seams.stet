@@ -4,8 +4,8 @@ import ../rules/grid { Cell, position, steps }
 import ../rules/neighbors { filled_around, is_one_patch }
 import ./field
 import ./lump
-import ./mending
-import ./rubber { wear_away }
+import ./weak_places { find_hairs, patches_round }
+import ./wearing { wear_away }
 
 // A cell of air is a chink if the clay on either side of it is less than this far apart.
 const narrowest_gap = 0.8
@@ -22,7 +22,7 @@ const bead = 0.3
 // `near` is the cells that were air `before` the glue, and that it may fill. No others are touched.
 pub fn close(edit depth: [F64], before: [Bool], near: [Cell]) {
   var filled = depth.map(it => it > 0.0)
-  var weak = mending.find_hairs(filled, depth, near.sorted_by(cell => -depth[cell]), slightest_join)
+  var weak = find_hairs(filled, depth, near.sorted_by(cell => -depth[cell]), slightest_join)
 
   // A bead can narrow a gap beside it, so this goes on until there's none to close.
   loop {
@@ -40,7 +40,7 @@ pub fn close(edit depth: [F64], before: [Bool], near: [Cell]) {
 
 // Thickens the clay round each weak cell, as far as it can without changing the counts.
 fn raise_beads(edit filled: [Bool], edit depth: [F64], near: [Cell], weak: [Cell]) {
-  shares = mending.patches_round(weak)
+  shares = patches_round(weak)
   for cell in near {
     depth[cell] = min(depth[cell] + bead * shares[cell], lump.headroom(position(cell)))
   }

@@ -2,7 +2,6 @@
 import random
 import vectors { vec2 }
 
-import ../picture/camera { Spot }
 import ../picture/model { Look }
 import ../shaping/helpers as lumps { keeps_the_rules }
 import ../shaping/likeness { counts_of }
