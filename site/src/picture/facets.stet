@@ -4,7 +4,6 @@ import vectors { vec3 }
 
 import ../rules/grid { Point, position, steps }
 import ../shaping/field { directions }
-import ../shaping/lump
 import ./skin { Mesh, Vertex }
 
 // The corners of each face, in order round it.
@@ -23,7 +22,7 @@ fn face_toward(neighbor: Point) -> List<Point> {
 
 pub fn of(filled: [Bool]) -> Mesh {
   var mesh = Mesh {}
-  for cell in lump.filled_cells(filled) {
+  for cell in grid.flagged_cells(filled) {
     for side, step in steps {
       if filled[cell + step] { continue }
       first = mesh.vertices.size

@@ -1,7 +1,7 @@
 // The light that shows where the clay is resisting. It comes on quickly, and dies away slowly.
 import vectors { vec3 }
 import ../rules/grid { Point }
-import ../shaping/field { fade }
+import ../shaping/arithmetic { fade }
 import ../shaping/rubber { Danger, Resistance }
 import ./raster { Color }
 

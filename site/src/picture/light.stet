@@ -1,7 +1,8 @@
 // How the clay is lit. The lamps move with the camera, so the side that's in view is never dark.
 import vectors { vec3 }
-import ../rules/grid { Point, cell_count, step_a, step_b, step_c }
-import ../shaping/field { fade }
+import ../rules/grid { cell_count, step_a, step_b, step_c }
+import ../shaping/arithmetic { fade }
+import ../shaping/field
 import ./camera { Axes }
 import ./raster { Color }
 import ./skin { Vertex }

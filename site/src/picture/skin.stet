@@ -45,7 +45,7 @@ pub fn of(dough: Lump) -> Mesh {
 // `vertex_at` says where the skin passes between a filled cell and an empty neighbor.
 pub fn around(filled: [Bool], vertex_at: fn(Cell, Cell) -> Vertex) -> Mesh {
   var mesh = Mesh {}, numbers = Map<Int, Int>(), surface = List<Cell>()
-  for cell in lump.filled_cells(filled) {
+  for cell in grid.flagged_cells(filled) {
     for step in steps {
       if filled[cell + step] { continue }
       if surface.last() != cell { surface.push(cell) }
@@ -66,7 +66,7 @@ pub fn around(filled: [Bool], vertex_at: fn(Cell, Cell) -> Vertex) -> Mesh {
 // if it's a mere bump on a deeper one, which the counts don't depend on.
 fn widen_hairs(edit depth: [F64], filled: [Bool], is_clay: Bool) {
   sign = if is_clay { 1.0 } else { -1.0 }
-  faint = lump.filled_cells(depth.map(it => 0.0 < sign * it < faintest))
+  faint = grid.flagged_cells(depth.map(it => 0.0 < sign * it < faintest))
   bumps = faint
     .filter(cell => steps.any(step => sign * depth[cell + step] >= faintest))
     .sorted_by(cell => sign * depth[cell])

@@ -1,5 +1,5 @@
 // The clay itself, and the one way in which kneading can change it.
-import ./grid { Cell, cell_count, is_in_room }
+import ./grid { Cell, Point, cell_count, is_in_room, position }
 import ./holes { Counts }
 import ./neighbors
 import ./safety
@@ -30,6 +30,11 @@ pub spec fn is_kneaded_from(after: Clay, before: Clay) -> Bool {
   after.filled.count(it => it) == before.filled.count(it => it)
     and holes.count(after.filled) == holes.count(before.filled)
 }
+
+pub fn Clay.cells(self) -> List<Cell> { grid.flagged_cells(@filled) }
+
+// Where each filled cell is.
+pub fn Clay.points(self) -> List<Point> { @cells().map(cell => position(cell)) }
 
 pub fn Clay.is_safe(self, cell: Cell) -> Bool {
   neighbors.is_safe(neighbors.filled_around(@filled, cell))

@@ -124,3 +124,15 @@ pub proof fn room_is_clear_of_ends(cell: Int) {
 pub fn cells_where(is_wanted: fn(Point) -> Bool) -> List<Bool> {
   List.filled_by(cell_count, cell => is_in_room(cell) and is_wanted(position(cell)))
 }
+
+// Lists the cells whose flag is set.
+pub fn flagged_cells(flags: [Bool]) -> List<Cell> {
+  claim every cell in result { cell < flags.size and flags[cell] }
+
+  var cells = List<Cell>()
+  for cell, is_set in flags {
+    if is_set { cells.push(cell) }
+  }
+
+  cells
+}

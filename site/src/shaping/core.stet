@@ -9,7 +9,7 @@ pub data Core { points: List<Point> = [], links: List<List<Int>> = [] }
 
 pub fn of(dough: Lump) -> Core {
   var solid = copy dough.clay.filled
-  shallow_first = lump.filled_cells(solid).sorted_by(cell => dough.depth[cell])
+  shallow_first = grid.flagged_cells(solid).sorted_by(cell => dough.depth[cell])
   cells = wear_away(edit solid, shallow_first)
   var places = Map<Int, Int>()
   for place, cell in cells { places[cell] = place }

@@ -1,6 +1,7 @@
 // A field has a number for each cell of the grid. These read one smoothly, between the cells.
 import vectors { vec3 }
 import ../rules/grid { Cell, Point, middle, position, step_a, step_b, step_c, steps }
+import ./arithmetic { fade, limited }
 
 // Which way each of `grid.steps` goes.
 pub const directions: List<Point> = steps.map(step => position(middle + step))
@@ -23,20 +24,6 @@ pub fn sample(values: [F64], point: Point) -> F64 { blend(point, cell => values[
 // Unlike `sample`, this follows a curve, so a shape that's moved many times doesn't melt away.
 pub fn sample_closely(values: [F64], point: Point) -> F64 {
   blend(point, cell => values[cell] + slope(values, cell).dot(point - position(cell)) / 2.0)
-}
-
-pub fn limited(point: Point, longest: F64) -> Point {
-  if point.length_squared() > longest * longest {
-    point * (longest / point.length())
-  } else {
-    point
-  }
-}
-
-// Falls smoothly from 1 at `near` to 0 at `far`.
-pub fn fade(distance: F64, near: F64, far: F64) -> F64 {
-  t = ((far - distance) / (far - near)).clamp(0.0, 1.0)
-  t * t * (3.0 - 2.0 * t)
 }
 
 // The steps to the cells that are within `far` of any cell, and the fade at each.

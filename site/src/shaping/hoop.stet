@@ -3,10 +3,11 @@
 import vectors { vec3 }
 
 import ../rules/grid { Point }
+import ./arithmetic { fade, mix }
 import ./core { Core }
-import ./field { fade }
+import ./field
 import ./lump { Lump }
-import ./shapes { doughnut_radius, doughnut_thickness, mix }
+import ./shapes { doughnut_radius, doughnut_thickness }
 
 // A ring that fits closely round a tunnel.
 pub data Hoop { center: Point, axis: Point, radius: F64 }

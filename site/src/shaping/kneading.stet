@@ -54,7 +54,7 @@ pub fn knead(
 // denting one doesn't swell another.
 fn cells_near_skins(filled: [Bool], found: Regions) -> List<List<Cell>> {
   var skins = found.seeds.map(_ => List<Cell>()), is_taken = List.filled(cell_count, false)
-  for cell in lump.filled_cells(filled) {
+  for cell in grid.flagged_cells(filled) {
     is_taken[cell] = neighbors.filled_around(filled, cell) != neighbors.everyone
     if is_taken[cell] { skins[found.labels[cell]].push(cell) }
   }

@@ -1,7 +1,8 @@
 import random
 import vectors { vec3 }
 import ../rules/grid { Point }
-import ./field { fade, sample }
+import ./arithmetic { fade }
+import ./field { sample }
 import ./helpers { keeps_the_rules, made }
 import ./rubber { Danger }
 
@@ -84,7 +85,7 @@ test "pieces that almost touch each keep their own clay, whatever is wished for"
 test "the clay can't be drawn out of the room" {
   var dough = made(:pretzel)
   _ = work_at(edit dough, vec3(15.0, 4.0, 0.0), 4.0, 0.4, 25)
-  furthest = lump.filled_cells(dough.clay.filled).map(cell => position(cell).length()).max()
+  furthest = dough.clay.cells().map(cell => position(cell).length()).max()
   expect furthest is some(it) and 15.5 < it < 16.0
 }
 

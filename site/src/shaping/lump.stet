@@ -69,17 +69,6 @@ pub fn Lump.centered(self) -> Lump? {
 // How far a point is inside the room's wall.
 pub fn headroom(point: Point) -> F64 { grid.room_radius - point.length() }
 
-pub fn filled_cells(filled: [Bool]) -> List<Cell> {
-  claim every cell in result { cell < filled.size and filled[cell] }
-
-  var cells = List<Cell>()
-  for cell, is_filled in filled {
-    if is_filled { cells.push(cell) }
-  }
-
-  cells
-}
-
 // How far along the way from a filled cell to an empty one the skin is, from 0 to 1.
 pub fn crossing(inner_depth: F64, outer_depth: F64) -> F64 {
   inner = max(inner_depth, shallowest)
@@ -109,7 +98,7 @@ data Survey { sightings: List<Sighting>, places: List<i32> }
 
 fn survey(filled: [Bool], rough: [F64]) -> Survey {
   var found = Survey { sightings: [], places: List.filled(cell_count, i32(-1)) }
-  for cell in filled_cells(filled) {
+  for cell in grid.flagged_cells(filled) {
     for side, step in steps {
       if filled[cell + step] { continue }
       along = crossing(rough[cell], rough[cell + step])

@@ -4,7 +4,7 @@
 // first. No others are touched.
 import ../rules/grid { Cell }
 import ../rules/neighbors
-import ./shapes { mix }
+import ./arithmetic { mix }
 import ./weak_places { find_hairs, patches_round }
 import ./wearing { differ_only_in, wear_away }
 

@@ -1,7 +1,7 @@
 // The ready-made shapes. Each is a function that says how deep inside it a point is.
 import vectors { vec3 }
 import ../rules/grid { Point }
-import ./field { fade }
+import ./arithmetic { fade, joined, mix, without }
 
 pub table Shape | label: Str {
   doughnut      | "Doughnut"
@@ -43,16 +43,6 @@ pub fn doughnut_to_mug(stage: F64, point: Point) -> F64 {
   without(joined(handle, block), dent)
 }
 
-// How wide a fillet is left where two shapes meet.
-pub const softness = 1.2
-
-pub fn joined(one: F64, other: F64) -> F64 {
-  overlap = max(softness - (one - other).abs(), 0.0)
-  max(one, other) + overlap * overlap / (4.0 * softness)
-}
-
-pub fn without(kept: F64, removed: F64) -> F64 { -joined(-kept, removed) }
-
 fn pretzel(point: Point) -> F64 {
   left = ring(point - vec3(-5.4, 3.4, 0.0), 5.3, 2.45)
   right = ring(point - vec3(5.4, 3.4, 0.0), 5.3, 2.45)
@@ -70,5 +60,3 @@ fn cylinder(point: Point, radius: F64, half_height: F64, rounding: F64) -> F64 {
   up = point.y.abs() - half_height + rounding
   rounding - min(max(out, up), 0.0) - vec3(max(out, 0.0), max(up, 0.0), 0.0).length()
 }
-
-pub fn mix(from: F64, to: F64, along: F64) -> F64 { from + (to - from) * along }

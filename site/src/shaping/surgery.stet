@@ -3,10 +3,10 @@
 import ../rules/clay { Clay }
 import ../rules/grid { Point, cell_count, position, steps }
 import ../rules/regions
+import ./arithmetic { joined, softness, without }
 import ./lump { Lump }
 import ./mending
 import ./seams
-import ./shapes
 
 // The space that a tool has swept through, as the depth of each cell in it.
 pub type Trail { depth: List<F64> }
@@ -72,15 +72,15 @@ pub spec fn is_glued_from(after: Clay, before: Clay, trail: Trail) -> Bool {
 pub fn punched(dough: Lump, trail: Trail) -> Lump {
   claim is_punched_from(result.clay, dough.clay, trail)
 
-  var depth = combined(dough, trail, shapes.without)
+  var depth = combined(dough, trail, without)
   clear_specks(edit depth, dough.clay.filled, trail, true)
   var filled = List.filled_by(cell_count, cell => {
     is_spared = trail.depth[cell] < -reach or (trail.depth[cell] < leeway and depth[cell] > 0.0)
     dough.clay.filled[cell] and is_spared
   })
 
-  edge = lump.filled_cells(dough.clay.filled)
-    .filter(cell => -shapes.softness < trail.depth[cell] < leeway)
+  edge = dough.clay.cells()
+    .filter(cell => -softness < trail.depth[cell] < leeway)
     .sorted_by(cell => -depth[cell])
   mending.mend(
     edit filled,
@@ -94,9 +94,9 @@ pub fn punched(dough: Lump, trail: Trail) -> Lump {
 pub fn glued(dough: Lump, trail: Trail) -> Lump {
   claim is_glued_from(result.clay, dough.clay, trail)
 
-  var depth = combined(dough, trail, shapes.joined)
+  var depth = combined(dough, trail, joined)
   clear_specks(edit depth, dough.clay.filled, trail, true)
-  near = lump.filled_cells(List.filled_by(cell_count, cell => {
+  near = grid.flagged_cells(List.filled_by(cell_count, cell => {
     trail.depth[cell] >= -reach and not dough.clay.filled[cell] and grid.is_in_room(cell)
   }))
 

@@ -24,7 +24,7 @@ fn touches_clay(dough: Lump, cell: Int) -> Bool {
 // README.md's rule, done the slow way: put back a whole layer of cells, and count again.
 fn has_pinhole(after: Lump, before: Lump, trail: Trail) -> Bool {
   var coated = copy after.clay.filled
-  for cell in lump.filled_cells(before.clay.filled) {
+  for cell in before.clay.cells() {
     if trail.depth[cell] < 0.5 and touches_clay(after, cell) { coated[cell] = true }
   }
 
@@ -44,7 +44,7 @@ test "no punch leaves a tunnel that's too small to see, or changes clay far from
     expect after.clay.counts.cavities <= dough.clay.counts.cavities
 
     // Beyond the rounded lip, clay only goes as a crumb that has been cut loose.
-    lost = lump.filled_cells(dough.clay.filled).filter(cell => not after.clay.filled[cell])
+    lost = dough.clay.cells().filter(cell => not after.clay.filled[cell])
     expect lost.all(cell => trail.depth[cell] > -1.2 or not touches_clay(after, cell))
     expect after.depth.map(it => it > 0.0) == after.clay.filled
     dough = after
@@ -68,7 +68,7 @@ fn region_sizes(dough: Lump, kind: Bool) -> List<Int> {
 
 // Whether the glue, just as it falls, would leave a count hanging on a chink or on a slight join.
 fn needs_mending(dough: Lump, trail: Trail) -> Bool {
-  depth = combined(dough, trail, shapes.joined)
+  depth = combined(dough, trail, joined)
   plain = Lump.from_depth(depth)
 
   // It's pared in two steps, since one join that breaks and one hole that opens would cancel out.
@@ -84,7 +84,7 @@ test "glue leaves no crumb or bubble, and beyond its fillet it only fills bubble
     trail = any_rope(edit rng)
     after = glued(dough, trail)
     expect (region_sizes(after, true) + region_sizes(after, false)).all(size => size >= 6)
-    gained = lump.filled_cells(after.clay.filled).filter(cell => not dough.clay.filled[cell])
+    gained = after.clay.cells().filter(cell => not dough.clay.filled[cell])
     for cell in gained.filter(cell => trail.depth[cell] <= -1.2) {
       is_mend = needs_mending(dough, trail) and dough.depth[cell] > -0.5
       expect is_mend or steps.all(step => after.clay.filled[cell + step])
@@ -98,7 +98,7 @@ test "glue leaves no crumb or bubble, and beyond its fillet it only fills bubble
 // A stroke of glue that starts and ends within a few widths of the clay, so that it often grazes
 // it.
 fn any_graze(dough: Lump, edit rng: random.Rng) -> Trail {
-  cells = lump.filled_cells(dough.clay.filled)
+  cells = dough.clay.cells()
   ends = List.filled_by(2, _ => {
     aside = vec3(rng.float() - 0.5, rng.float() - 0.5, rng.float() - 0.5) * 10.0
     position(cells[rng.below(cells.size)]) + aside
@@ -165,7 +165,7 @@ test "a pinhole, a bubble or a crack that the glue doesn't reach is kept" (seed:
 test "a dab of glue that's nearly all outside the room leaves nothing" {
   var trail = Trail()
   trail.add_rope(vec3(0.0, 0.0, 16.2), vec3(0.0, 0.0, 16.2), 1.3)
-  expect lump.filled_cells(grid.cells_where(_ => true)).any(cell => trail.depth[cell] > 0.0)
+  expect grid.flagged_cells(grid.cells_where(_ => true)).any(cell => trail.depth[cell] > 0.0)
   expect glued(made(:ball), trail).clay == made(:ball).clay
 }
 

@@ -1,6 +1,7 @@
 // The tools, their sizes, and what each of the kneading ones wishes for.
 import ../rules/grid { Cell, Point, position, steps }
-import ./field { fade }
+import ./arithmetic { fade }
+import ./field
 
 pub type Kneader = pull | push | dent | pinch | swell | smooth
 

@@ -40,7 +40,7 @@ pub fn within_reach(dough: Lump, axes: Axes, spot: Spot, reach: F64) -> Point? {
 
 // This is level with the clay that makes the outline there, however near to the eye or far it is.
 fn beside_outline(dough: Lump, axes: Axes, spot: Spot) -> Point? {
-  seen = lump.filled_cells(dough.clay.filled).map(cell => axes.seen(position(cell)))
+  seen = dough.clay.cells().map(cell => axes.seen(position(cell)))
   beside = try seen.min_by(point => {
     gap = point - vec3(spot.x, spot.y, 0.0)
 
@@ -67,8 +67,7 @@ pub fn skin_under(dough: Lump, axes: Axes, spot: Spot) -> Point? {
 // The filled cell that looks closest to a point, as the camera sees it. Of those that look about as
 // close as each other, it prefers one that's at the point's own distance from the eye.
 pub fn nearest_clay(dough: Lump, axes: Axes, point: Point) -> Point? {
-  nearest = try lump.filled_cells(dough.clay.filled)
-    .min_by(cell => remoteness(axes.seen(position(cell) - point)))
+  nearest = try dough.clay.cells().min_by(cell => remoteness(axes.seen(position(cell) - point)))
   position(nearest)
 }
 

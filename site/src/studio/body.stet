@@ -23,7 +23,7 @@ const worth_of_coffee = 3
 
 // It's none if there's no clay.
 pub fn of(held: Coffee) -> Body? {
-  clay = lump.filled_cells(held.solid.filled).map(cell => position(cell))
+  clay = held.solid.points()
   drink = held.cells.map(cell => position(cell))
   both = clay + drink
 
@@ -43,7 +43,7 @@ pub fn of(held: Coffee) -> Body? {
 pub fn Body.place_to_swell(self, dough: Lump, axes: Axes) -> Spot? {
   near = axes.seen(@middle).xy()
   spots = List.filled_by(21 * 21, n => near + vec2(F64(n % 21 - 10), F64(n / 21 - 10)) * 1.5)
-  center = mean(lump.filled_cells(dough.clay.filled).map(cell => position(cell)))
+  center = mean(dough.clay.points())
   best = try spots
     .filter_map(spot => aim.skin_under(dough, axes, spot))
     .filter(point => trouble_at(point) < 2.5)

@@ -3,26 +3,22 @@ import random
 import vectors { vec2 }
 
 import ../rules/coffee { Coffee }
-import ../rules/grid { Point, position }
+import ../rules/grid { Point }
 import ../shaping/helpers as lumps { keeps_the_rules, made }
 import ../shaping/lump { Lump }
 import ../shaping/tools { Tool }
 import ./bench { Bench, Order }
 import ./helpers { any_kneader, run, use_anywhere }
 
-fn points(dough: Lump) -> List<Point> {
-  lump.filled_cells(dough.clay.filled).map(cell => position(cell))
-}
-
 // How far every cell has gone. It's none unless they've all gone the same way.
 fn slide_between(before: Lump, after: Lump) -> Point? {
-  slide = points(after)[0] - points(before)[0]
-  if points(after) == points(before).map(point => point + slide) { slide } else { none }
+  slide = after.clay.points()[0] - before.clay.points()[0]
+  if after.clay.points() == before.clay.points().map(point => point + slide) { slide } else { none }
 }
 
 fn off_middle(dough: Lump) -> F64 {
   var sum = Point.zero()
-  for point in points(dough) { sum += point }
+  for point in dough.clay.points() { sum += point }
   sum.length() / F64(dough.clay.size)
 }
 
@@ -132,7 +128,7 @@ test "an arm that meets the wall stops the lump short, and can then be kneaded a
   before = copy work.dough
   work.obey(:center)
   expect 0.6 < off_middle(work.dough) < off_middle(before) - 0.5
-  expect points(work.dough).any(point => point.length() > 15.5)
+  expect work.dough.clay.points().any(point => point.length() > 15.5)
   for tool in tools.kneading_tools {
     work.obey(:press(tool, 5.0, vec2(-15.0, 0.0)))
     run(edit work, 20)

@@ -2,7 +2,7 @@
 import ../picture/camera { Axes, Spot }
 import ../rules/clay { Clay }
 import ../rules/grid { Point, room_radius }
-import ../shaping/field { limited }
+import ../shaping/arithmetic { limited }
 import ../shaping/lump { Lump }
 import ../shaping/surgery { Trail, is_glued_from, is_punched_from }
 import ./aim

@@ -7,7 +7,6 @@ import ../picture/helpers { clay_in, drawn, spread }
 import ../picture/model { Look }
 import ../rules/grid { position }
 import ../shaping/helpers as lumps { any_radius }
-import ../shaping/lump
 import ../shaping/tools { Kneader, Tool }
 import ./bench { Bench, Order }
 
@@ -25,7 +24,7 @@ pub fn run(edit work: Bench, steps: Int) {
 // Turns the view, presses a tool of any size on the clay, drags it twice, and lets go.
 pub fn use_anywhere(edit work: Bench, tool: Tool, edit dice: random.Rng) {
   work.obey(:turn(6.3 * dice.float(), 2.0 * dice.float() - 1.0))
-  cells = lump.filled_cells(work.dough.clay.filled)
+  cells = work.dough.clay.cells()
   if cells.is_empty() { return }
   var spot = work.camera.axes().seen(position(cells[dice.below(cells.size)])).xy()
   work.obey(:press(tool, any_radius(tool, edit dice), spot))

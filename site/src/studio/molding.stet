@@ -4,7 +4,7 @@ import ../rules/clay { Clay, is_kneaded_from }
 import ../rules/grid { Cell, Point, position }
 import ../rules/holes { Counts }
 import ../rules/pieces { keeps_pieces }
-import ../shaping/field { fade }
+import ../shaping/arithmetic { fade, mix }
 import ../shaping/hoop { Hoop }
 import ../shaping/kneading
 import ../shaping/likeness { counts_of, fewest_cells, has_shape, most_cells }
@@ -106,9 +106,7 @@ fn plan(dough: Lump, goal: Shape, stage: F64?) -> List<Mold> {
 // The ball starts where the lump is, since a mold that's far off has no hold on a small one.
 fn roll_to_middle(dough: Lump) -> List<Mold> {
   var start = Point.zero()
-  for cell in lump.filled_cells(dough.clay.filled) {
-    start += position(cell) / F64(dough.clay.size)
-  }
+  for cell in dough.clay.cells() { start += position(cell) / F64(dough.clay.size) }
 
   arrival = F64(rounding_steps - settling_steps)
   List.filled_by(rounding_steps, done => Mold.whole(:ball, start * fade(F64(done), 0.0, arrival)))
@@ -124,16 +122,14 @@ fn route(dough: Lump, stage: F64?, last: F64) -> List<Mold> {
 
   first = stage else 0.0
   count = ((last - first).abs() * doughnut_to_mug_steps).to_int_clamped(0, 1000)
-  for done in 0..count {
-    molds.push(:stage(shapes.mix(first, last, F64(done) / F64(count))))
-  }
+  for done in 0..count { molds.push(:stage(mix(first, last, F64(done) / F64(count)))) }
 
   molds + List.filled(settling_steps, Mold.stage(last))
 }
 
 // The stage between the doughnut and the mug that the lump is at, if it's close to one.
 fn closest_stage(dough: Lump, scale: F64) -> F64? {
-  points = lump.filled_cells(dough.clay.filled).map(cell => position(cell) / scale)
+  points = dough.clay.cells().map(cell => position(cell) / scale)
   stages = List.filled_by(21, n => F64(n) / 20.0)
   stage = try stages.min_by(it => points.count(point => shapes.doughnut_to_mug(it, point) < 0.0))
   strays = points.count(point => shapes.doughnut_to_mug(stage, point) < -0.8)

@@ -16,7 +16,7 @@ fn molded(edit dough: Lump, goal: Shape) -> Outcome {
 // Whether at least 19 in 20 of the lump's cells are also the shape's.
 fn looks_like(dough: Lump, shape: Shape) -> Bool {
   wanted = made(shape).clay.filled
-  lump.filled_cells(dough.clay.filled).count(cell => wanted[cell]) * 20 >= dough.clay.size * 19
+  dough.clay.cells().count(cell => wanted[cell]) * 20 >= dough.clay.size * 19
 }
 
 test "the doughnut kneads into the mug, and back" {
@@ -80,5 +80,5 @@ test "a crumb near the room's wall is rolled to the middle, and becomes a ball" 
   set_time_limit(3m)
   var crumb = Lump.shaped(point => 1.7 - (point - vec3(14.0, 0.0, 0.0)).max_abs_component())
   expect molded(edit crumb, :ball) == :reached
-  expect lump.filled_cells(crumb.clay.filled).all(cell => position(cell).length() < 2.6)
+  expect crumb.clay.cells().all(cell => position(cell).length() < 2.6)
 }

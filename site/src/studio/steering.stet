@@ -1,8 +1,7 @@
 // The page's own turning of the view, to show the tunnel that kept a lump from becoming a ball.
 import math { pi }
 import ../picture/camera { Camera }
-import ../shaping/field { fade }
-import ../shaping/shapes { mix }
+import ../shaping/arithmetic { fade, mix }
 
 // The page may only turn the view if the student has left it alone since asking for a shape.
 pub type Steering = hands_off | awaiting_verdict | showing_tunnel(from: Camera, steps_done: Int)

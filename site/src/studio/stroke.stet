@@ -4,7 +4,7 @@ import ../picture/camera { Axes, Spot }
 import ../rules/clay { is_kneaded_from }
 import ../rules/grid { Point, room_radius }
 import ../rules/pieces { keeps_pieces }
-import ../shaping/field { limited }
+import ../shaping/arithmetic { limited }
 import ../shaping/kneading { longest_move }
 import ../shaping/lump { Lump }
 import ../shaping/rubber { Resistance }

@@ -1,6 +1,6 @@
 // When the view is tipped by its button, the camera goes there at once, and the picture catches up.
 import ../picture/camera { Camera }
-import ../shaping/field { fade }
+import ../shaping/arithmetic { fade }
 
 // `lag` is how many radians of tilt the picture began behind the camera.
 pub type Tipping { lag: F64, steps_done: Int = 0 }
