@@ -41,13 +41,13 @@ pub fn tick_off(edit achieved: Set<Challenge>, report: Report, reading: Gauge?) 
 
 // The second to sixth lines go by the clay itself. `Studio.advance` only gives reports that are
 // true of it.
-pub proof fn ticks_follow_the_clay(report: Report, reading: Gauge?, solid: Clay) {
-  require report.is_true_of(solid)
+pub proof fn ticks_follow_the_clay(report: Report, reading: Gauge?, clay: Clay) {
+  require report.is_true_of(clay)
 
-  spec counts = holes.count(solid.filled)
+  spec counts = holes.count(clay.filled)
   claim if Challenge.seal.is_met_by(report, reading) { counts.tunnels > 0 }
   claim Challenge.mug.is_met_by(report, reading)
-    == (report.news is some(:molded(:mug, _, _)) and has_shape(solid, :mug))
+    == (report.news is some(:molded(:mug, _, _)) and has_shape(clay, :mug))
   claim Challenge.ball.is_met_by(report, reading)
     == (report.news is some(:molded(:ball, _, _))
       and (counts.pieces, counts.tunnels, counts.cavities) != (1, 0, 0))
@@ -70,8 +70,8 @@ pub proof fn ticks_follow_the_coffee(report: Report, reading: Gauge, work: Bench
   require reading.is_true_of(work)
 
   claim Challenge.handmade.is_met_by(report, reading)
-    == (work.dough.is_handmade
+    == (work.lump.is_handmade
       and work.is_at_rest()
-      and cells_of_coffee(work.dough.clay.filled) >= 250)
+      and cells_of_coffee(work.lump.clay.filled) >= 250)
   claim not Challenge.handmade.is_met_by(report, none)
 }

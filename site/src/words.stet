@@ -79,26 +79,26 @@ pub fn caption(report: Report, tool: Tool) -> Text {
 }
 
 // No student is told that a lump is what it isn't, or that it can't become what its counts allow.
-pub proof fn never_misleads(report: Report, solid: Clay, tool: Tool, goal: Shape) {
-  require report.is_true_of(solid)
+pub proof fn never_misleads(report: Report, clay: Clay, tool: Tool, goal: Shape) {
+  require report.is_true_of(clay)
 
   spec said = caption(report, tool)
-  claim if said.starts_with("It's a {goal.name}") { has_shape(solid, goal) }
+  claim if said.starts_with("It's a {goal.name}") { has_shape(clay, goal) }
   claim if said.starts_with("No kneading can do that. A {goal.name}") {
-    solid.counts != counts_of(goal)
+    clay.counts != counts_of(goal)
   }
 }
 
 // Only a lump with a tunnel is said to have a hole, and only one with none to have a mere hollow.
-pub proof fn tells_holes_from_hollows(report: Report, solid: Clay, tool: Tool) {
-  require report.is_true_of(solid)
+pub proof fn tells_holes_from_hollows(report: Report, clay: Clay, tool: Tool) {
+  require report.is_true_of(clay)
 
   spec said = caption(report, tool)
   spec is_warned = report.size != 0 and report.news is none and report.danger == :seal
   claim (said == "It won't close. Going on would seal this hole.")
-    == (is_warned and solid.counts.tunnels > 0)
+    == (is_warned and clay.counts.tunnels > 0)
   claim (said == "It won't close. Going on would seal this hollow.")
-    == (is_warned and solid.counts.tunnels <= 0)
+    == (is_warned and clay.counts.tunnels <= 0)
 }
 
 spec fn verdict_on(goal: Shape, report: Report) -> Outcome? {
@@ -169,7 +169,7 @@ pub proof fn never_flatters(reading: Gauge, counts: Counts, work: Bench) {
   require reading.is_true_of(work)
 
   claim if advice(reading, counts).starts_with("You made a mug!") {
-    work.dough.is_handmade and cells_of_coffee(work.dough.clay.filled) >= 250
+    work.lump.is_handmade and cells_of_coffee(work.lump.clay.filled) >= 250
   }
 }
 

@@ -57,7 +57,7 @@ pub fn whole(held: Coffee, depth: [F64]) -> Mesh {
 fn vertex_between(held: Coffee, depth: [F64], inner: Cell, outer: Cell) -> Vertex {
   // The top has to pass above the cells that it closes in.
   level = level_of(held.brims[inner]) + 0.05
-  if held.solid.filled[outer] {
+  if held.clay.filled[outer] {
     wall = skin.vertex_between(depth, outer, inner)
     if wall.at.y <= level { return Vertex { at: wall.at, normal: -wall.normal } }
   }

@@ -10,7 +10,7 @@ import ./raster { Patch }
 
 // The canvas is square, and this many pixels across.
 pub fn drawn(
-  dough: Lump,
+  lump: Lump,
   camera: Camera,
   pixels: Int,
   look: Look = :skin,
@@ -19,7 +19,7 @@ pub fn drawn(
   held: read Coffee? = none,
 ) -> Patch {
   frame = Frame { width: F64(pixels), height: F64(pixels) }
-  Model(dough, look, held: held).picture(Viewing { frame, axes: camera.axes(), jelly, glow }).clay
+  Model(lump, look, held: held).picture(Viewing { frame, axes: camera.axes(), jelly, glow }).clay
 }
 
 // Says for each pixel whether it shows clay.

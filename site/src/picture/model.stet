@@ -31,44 +31,44 @@ pub data Viewing { frame: Frame, axes: Axes, jelly: Jelly?, glow: Glow }
 
 pub type Model {
   pub readonly look: Look,
-  pub readonly dough: Lump,
+  pub readonly lump: Lump,
   pub readonly has_coffee: Bool,
   mesh: Mesh,
   coffee_mesh: Mesh,
   crowding: List<F64>,
   wiring: Core,
 }
-  claim identical(@mesh, mesh_of(@dough, @look))
+  claim identical(@mesh, mesh_of(@lump, @look))
 
 // This is nearer than any clay.
 const in_front = 100.0
 
-pub fn Model.new(dough: Lump, look: Look, held: read Coffee? = none) -> Model {
-  proved require if held is some(it) { it.solid == dough.clay }
+pub fn Model.new(lump: Lump, look: Look, held: read Coffee? = none) -> Model {
+  proved require if held is some(it) { it.clay == lump.clay }
 
-  var wiring = if look == :x_ray { core.of(dough) } else { Core {} }
+  var wiring = if look == :x_ray { core.of(lump) } else { Core {} }
   wiring.tighten(4, _ => true)
   Model {
     look,
-    dough,
+    lump,
     has_coffee: held is not none,
-    mesh: mesh_of(dough, look),
+    mesh: mesh_of(lump, look),
     coffee_mesh: held.map(it => if look == :x_ray {
-      drink.whole(it, dough.depth)
+      drink.whole(it, lump.depth)
     } else {
       drink.top(it)
     }) else Mesh {},
-    crowding: light.crowding(dough.clay.filled),
+    crowding: light.crowding(lump.clay.filled),
     wiring,
   }
 }
 
-fn mesh_of(dough: Lump, look: Look) -> Mesh {
-  if look == :cells { facets.of(dough.clay.filled) } else { skin.of(dough) }
+fn mesh_of(lump: Lump, look: Look) -> Mesh {
+  if look == :cells { facets.of(lump.clay.filled) } else { skin.of(lump) }
 }
 
-pub fn Model.shows(self, dough: Lump, look: Look, has_coffee: Bool) -> Bool {
-  @look == look and @has_coffee == has_coffee and @dough == dough
+pub fn Model.shows(self, lump: Lump, look: Look, has_coffee: Bool) -> Bool {
+  @look == look and @has_coffee == has_coffee and @lump == lump
 }
 
 pub fn Model.picture(self, viewing: Viewing) -> Picture {
@@ -98,7 +98,7 @@ fn Model.draw_coffee(self, edit canvas: Raster, viewing: Viewing) {
       x: pixel.x,
       y: pixel.y,
       nearness: if @look == :x_ray { nearness + in_front } else { nearness },
-      color: light.coffee(vertex, viewing.axes, @dough.depth),
+      color: light.coffee(vertex, viewing.axes, @lump.depth),
     }
   })
 

@@ -34,11 +34,11 @@ test "a piece shows as one piece from any side, however fine its strands are" (s
   var dice = random.new(seed)
 
   // With no ball, the hair is a piece by itself.
-  dough = hairy_ball(5.0 * F64(dice.below(2)), edit dice)
-  expect dough.clay.counts.pieces == 1
+  lump = hairy_ball(5.0 * F64(dice.below(2)), edit dice)
+  expect lump.clay.counts.pieces == 1
   for _ in 0..3 {
     view = Camera { yaw: 6.3 * dice.float(), pitch: dice.float() }
-    expect pieces_in(drawn(dough, view, phone)) == 1
+    expect pieces_in(drawn(lump, view, phone)) == 1
   }
 }
 

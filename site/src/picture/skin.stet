@@ -4,7 +4,7 @@
 // filled corners and its empty ones. So the skin has just the holes that the cells have.
 import ../rules/grid { Cell, Point, cell_count, position, steps }
 import ../shaping/field
-import ../shaping/lump { Lump }
+import ../shaping/lump { Lump, crossing }
 import ../shaping/wearing { wear_away }
 
 pub data Vertex { at: Point, normal: Point }
@@ -35,9 +35,9 @@ fn find_tetrahedra() -> List<[Int; 3]> {
   found
 }
 
-pub fn of(dough: Lump) -> Mesh {
-  filled = dough.clay.filled
-  var depth = copy dough.depth
+pub fn of(lump: Lump) -> Mesh {
+  filled = lump.clay.filled
+  var depth = copy lump.depth
   for is_clay in [true, false] { widen_hairs(edit depth, filled, is_clay) }
   around(filled, (inner, outer) => vertex_between(depth, inner, outer))
 }
@@ -97,7 +97,7 @@ fn Mesh.relax(edit self) {
 fn edge(inner: Int, outer: Int) -> Int { inner * cell_count + outer }
 
 pub fn vertex_between(depth: [F64], inner: Cell, outer: Cell) -> Vertex {
-  along = lump.crossing(depth[inner], depth[outer])
+  along = crossing(depth[inner], depth[outer])
   Vertex {
     at: position(inner).mix(position(outer), along),
     normal: -field.slope(depth, inner).mix(field.slope(depth, outer), along).normalize_or_zero(),

@@ -18,8 +18,8 @@ test "a ball's skin is round, and faces outward" {
 }
 
 test "each shape's skin is watertight, and has as many handles as the clay has tunnels" {
-  dough = made(Shape.all[each(0..5)])
-  mesh = of(dough)
+  lump = made(Shape.all[each(0..5)])
+  mesh = of(lump)
   var edges = Map<(Int, Int), Int>()
   for (a, b, c) in mesh.triangles {
     for (from, to) in [(a, b), (b, c), (c, a)] {
@@ -28,7 +28,7 @@ test "each shape's skin is watertight, and has as many handles as the clay has t
   }
 
   expect edges.all((_, uses) => uses == 2)
-  counts = dough.clay.counts
+  counts = lump.clay.counts
   expect mesh.vertices.size - edges.size + mesh.triangles.size
     == 2 * (counts.pieces + counts.cavities - counts.tunnels)
 }
@@ -103,11 +103,11 @@ fn counts_in(mesh: Mesh) -> (Int, Int, Int) {
 
 // Smoothing could close a hole, or thin a strand to nothing, and still leave the same triangles. So
 // this asks whether the cells that are a quarter of a width from the skin are on the right side.
-fn runs_between_cells(mesh: Mesh, dough: Lump) -> Bool {
-  every cell, depth in dough.depth {
+fn runs_between_cells(mesh: Mesh, lump: Lump) -> Bool {
+  every cell, depth in lump.depth {
     if 0.25 < depth.abs() < 0.3 {
       point = position(cell) + nudge
-      (mesh.triangles.count(it => is_ahead(mesh, it, point)) % 2 == 1) == dough.clay.filled[cell]
+      (mesh.triangles.count(it => is_ahead(mesh, it, point)) % 2 == 1) == lump.clay.filled[cell]
     }
   }
 }
@@ -119,10 +119,10 @@ test "a lump that's been kneaded, glued and punched has a skin with just its hol
   work.obey(:start_with(Shape.all[seed % 5]))
   for tool in [any_kneader(edit dice), :glue, :punch, :glue, any_kneader(edit dice)] {
     use_anywhere(edit work, tool, edit dice)
-    expect counts_in(of(work.dough)) == recount(work.dough)
+    expect counts_in(of(work.lump)) == recount(work.lump)
   }
 
-  expect runs_between_cells(of(work.dough), work.dough)
+  expect runs_between_cells(of(work.lump), work.lump)
 }
 
 test "so does one that's been kneaded for as far as the rubber lets it" {
@@ -136,9 +136,9 @@ test "so does one that's been kneaded for as far as the rubber lets it" {
   work.obey(:start_with(shape))
   work.obey(:press(:knead(tool), 3.0, vec2(x, 0.0)))
   for _ in 0..120 { work.step() }
-  mesh = of(work.dough)
+  mesh = of(work.lump)
   expect work.report().danger == danger
-  expect counts_in(mesh) == recount(made(shape)) and runs_between_cells(mesh, work.dough)
+  expect counts_in(mesh) == recount(made(shape)) and runs_between_cells(mesh, work.lump)
 }
 
 test "so does a ragged sponge, full of crumbs, pinholes and bubbles" {

@@ -51,27 +51,27 @@ pub proof fn never_floats(filled: [Bool], cell: Int, lower_cell: Int) {
 
 // A cell's brim is the least height that a way out from it has to rise to.
 pub type Coffee {
-  pub readonly solid: Clay,
+  pub readonly clay: Clay,
   pub readonly cells: List<Cell>,
   pub readonly brims: List<i8>,
 }
-  claim @cells == range_list(0, cell_count).filter(cell => holds_coffee(@solid.filled, cell))
+  claim @cells == range_list(0, cell_count).filter(cell => holds_coffee(@clay.filled, cell))
 
 // The brim of the clay, and of a cavity.
 const no_way_out: i8 = 127
 
-pub fn Coffee.new(solid: Clay) -> Coffee {
-  claim result.solid == solid
+pub fn Coffee.new(clay: Clay) -> Coffee {
+  claim result.clay == clay
 
-  (first_brims, unsure) = drain_straight_down(solid.filled)
-  brims = settled(solid.filled, first_brims, unsure)
+  (first_brims, unsure) = drain_straight_down(clay.filled)
+  brims = settled(clay.filled, first_brims, unsure)
   prove every cell in unsure {
-    holds_coffee(solid.filled, cell) == (height(cell) < brims[cell] < no_way_out)
+    holds_coffee(clay.filled, cell) == (height(cell) < brims[cell] < no_way_out)
   } by {
-    brim_decides(solid.filled, brims, cell)
+    brim_decides(clay.filled, brims, cell)
   }
 
-  Coffee { solid, cells: unsure.filter(cell => height(cell) < brims[cell] < no_way_out), brims }
+  Coffee { clay, cells: unsure.filter(cell => height(cell) < brims[cell] < no_way_out), brims }
 }
 
 // Gives the brims of the air that has no clay under it, which is most, and lists the rest.

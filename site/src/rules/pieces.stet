@@ -29,22 +29,22 @@ pub spec fn of_clay(filled: [Bool], owners: [Int]) -> [Int] {
 }
 
 // Makes a move, unless it would take the bit to another piece.
-pub fn move(edit solid: Clay, edit owners: List<Int>, from: Cell, to: Cell) -> Bool {
-  proved require is_painting(solid.filled, true, owners)
-  claim is_kneaded_from(solid, old solid)
-  claim follows(solid.filled, owners, old solid.filled, old owners)
-  claim every cell, is_filled in solid.filled {
-    not is_filled or old solid.filled[cell] or cell == to
+pub fn move(edit clay: Clay, edit owners: List<Int>, from: Cell, to: Cell) -> Bool {
+  proved require is_painting(clay.filled, true, owners)
+  claim is_kneaded_from(clay, old clay)
+  claim follows(clay.filled, owners, old clay.filled, old owners)
+  claim every cell, is_filled in clay.filled {
+    not is_filled or old clay.filled[cell] or cell == to
   }
 
   piece = owners[from]
   if owners[to] != -1 and owners[to] != piece { return false }
-  if steps.any(step => solid.filled[to + step] and owners[to + step] != piece) { return false }
-  if not solid.move(from, to) { return false }
+  if steps.any(step => clay.filled[to + step] and owners[to + step] != piece) { return false }
+  if not clay.move(from, to) { return false }
   owners[to] = piece
 
   // The two cells have swapped their owners.
-  spec was = of_clay(old solid.filled, old owners)
-  prove of_clay(solid.filled, owners) == was.with_item_at(from, was[to]).with_item_at(to, was[from])
+  spec was = of_clay(old clay.filled, old owners)
+  prove of_clay(clay.filled, owners) == was.with_item_at(from, was[to]).with_item_at(to, was[from])
   true
 }

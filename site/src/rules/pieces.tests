@@ -8,17 +8,17 @@ fn two_threads() -> Clay {
 }
 
 test "a bit may go to the other end of its own piece, but not to another piece" {
-  var solid = two_threads()
-  var owners = regions.find(solid.filled, true).labels
-  expect not move(edit solid, edit owners, middle + along_z, middle - 4 * along_z)
+  var clay = two_threads()
+  var owners = regions.find(clay.filled, true).labels
+  expect not move(edit clay, edit owners, middle + along_z, middle - 4 * along_z)
 
   // The gap touches both pieces, but only the other one once this bit has been lifted.
-  expect not move(edit solid, edit owners, middle + along_z, middle)
-  expect solid == two_threads()
-  expect move(edit solid, edit owners, middle + along_z, middle + 4 * along_z)
+  expect not move(edit clay, edit owners, middle + along_z, middle)
+  expect clay == two_threads()
+  expect move(edit clay, edit owners, middle + along_z, middle + 4 * along_z)
 }
 
 test "the check of a cell's neighbors would let it cross the gap" {
-  var solid = two_threads()
-  expect solid.move(middle + along_z, middle)
+  var clay = two_threads()
+  expect clay.move(middle + along_z, middle)
 }

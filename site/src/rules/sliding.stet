@@ -31,9 +31,9 @@ pub spec fn is_slid(after: Clay, before: Clay, slide: Offset) -> Bool {
 }
 
 // The slide takes every bit of clay onto a cell of the room.
-pub spec fn fits(solid: Clay, slide: Offset) -> Bool {
+pub spec fn fits(clay: Clay, slide: Offset) -> Bool {
   every from in 0..cell_count {
-    if solid.filled[from] { lands_in_room(from, slide) }
+    if clay.filled[from] { lands_in_room(from, slide) }
   }
 }
 
@@ -61,43 +61,43 @@ pub spec fn squared(x: Int, y: Int, z: Int) -> Int {
 }
 
 // How far a slide would leave the clay's middle from the room's, times its size, and then squared.
-pub spec fn distance_after(solid: Clay, slide: Offset) -> Int {
+pub spec fn distance_after(clay: Clay, slide: Offset) -> Int {
   opaque
-  (sum, size) = (sum_before(solid.filled, cell_count), solid.size)
+  (sum, size) = (sum_before(clay.filled, cell_count), clay.size)
   squared(sum.x + size * slide.x, sum.y + size * slide.y, sum.z + size * slide.z)
 }
 
 // The rule: no slide that fits ends nearer, and none that ends as near is shorter.
-pub spec fn is_best(solid: Clay, slide: Offset) -> Bool {
-  fits(solid, slide) and every other: Offset {
-    if fits(solid, other) { is_as_good(solid, slide, other) }
+pub spec fn is_best(clay: Clay, slide: Offset) -> Bool {
+  fits(clay, slide) and every other: Offset {
+    if fits(clay, other) { is_as_good(clay, slide, other) }
   }
 }
 
-pub spec fn is_as_good(solid: Clay, slide: Offset, other: Offset) -> Bool {
-  distance_after(solid, slide) < distance_after(solid, other)
-    or (distance_after(solid, slide) == distance_after(solid, other)
+pub spec fn is_as_good(clay: Clay, slide: Offset, other: Offset) -> Bool {
+  distance_after(clay, slide) < distance_after(clay, other)
+    or (distance_after(clay, slide) == distance_after(clay, other)
       and squared(slide.x, slide.y, slide.z) <= squared(other.x, other.y, other.z))
 }
 
 // A slide, with the two numbers that it's judged by.
 data Choice { slide: Offset, distance: Int, length: Int }
 
-spec fn Choice.is_true_of(self, solid: Clay) -> Bool {
-  @distance == distance_after(solid, @slide) and @length == squared(@slide.x, @slide.y, @slide.z)
+spec fn Choice.is_true_of(self, clay: Clay) -> Bool {
+  @distance == distance_after(clay, @slide) and @length == squared(@slide.x, @slide.y, @slide.z)
 }
 
-pub fn toward_middle(solid: Clay) -> Offset {
-  claim is_best(solid, result)
+pub fn toward_middle(clay: Clay) -> Offset {
+  claim is_best(clay, result)
 
-  (cells, total) = survey(solid.filled)
+  (cells, total) = survey(clay.filled)
   anchor = cells.first() else return Offset {}
-  choices = gainful_choices(solid, total, anchor).sorted_by(it => (it.distance, it.length))
+  choices = gainful_choices(clay, total, anchor).sorted_by(it => (it.distance, it.length))
 
   // The cells that stick out are the likeliest to meet the wall, so they're tried first.
-  outermost = cells.sorted_by(cell => -total.plus(offset(cell).times(-solid.size)).length_squared())
+  outermost = cells.sorted_by(cell => -total.plus(offset(cell).times(-clay.size)).length_squared())
   for tried, choice in choices {
-    invariant every it in choices[..tried] { not fits(solid, it.slide) }
+    invariant every it in choices[..tried] { not fits(clay, it.slide) }
 
     if outermost.all(cell => stays_in_room(cell, choice.slide)) { return choice.slide }
   }
@@ -106,28 +106,28 @@ pub fn toward_middle(solid: Clay) -> Offset {
 }
 
 // The slides that would bring the clay's middle nearer, and keep one cell of it in the room.
-fn gainful_choices(solid: Clay, total: Offset, anchor: Int) -> List<Choice> {
-  proved require is_of(solid.filled, true, anchor) and is_total(total, solid.filled)
-  claim every it in result { it.is_true_of(solid) and is_gainful(solid, it.slide) }
+fn gainful_choices(clay: Clay, total: Offset, anchor: Int) -> List<Choice> {
+  proved require is_of(clay.filled, true, anchor) and is_total(total, clay.filled)
+  claim every it in result { it.is_true_of(clay) and is_gainful(clay, it.slide) }
   claim every slide: Offset {
-    if is_gainful(solid, slide) and lands_in_room(anchor, slide) {
+    if is_gainful(clay, slide) and lands_in_room(anchor, slide) {
       any it in result { it.slide == slide }
     }
   }
 
-  staying = weigh(solid, total, Offset {})
+  staying = weigh(clay, total, Offset {})
   var choices = List<Choice>()
   for to in 0..cell_count {
     invariant every slide: Offset {
       every done in 0..to {
-        if is_gainful(solid, slide) and is_in_room(done) and leads(slide, anchor, done) {
+        if is_gainful(clay, slide) and is_in_room(done) and leads(slide, anchor, done) {
           any it in choices { it.slide == slide }
         }
       }
     }
 
     if not is_in_room(to) { continue }
-    choice = weigh(solid, total, offset(to).plus(offset(anchor).times(-1)))
+    choice = weigh(clay, total, offset(to).plus(offset(anchor).times(-1)))
 
     if choice.distance < staying.distance { choices.push(choice) }
   }
@@ -135,11 +135,11 @@ fn gainful_choices(solid: Clay, total: Offset, anchor: Int) -> List<Choice> {
   choices
 }
 
-fn weigh(solid: Clay, total: Offset, slide: Offset) -> Choice {
-  proved require is_total(total, solid.filled)
-  claim result.slide == slide and result.is_true_of(solid)
+fn weigh(clay: Clay, total: Offset, slide: Offset) -> Choice {
+  proved require is_total(total, clay.filled)
+  claim result.slide == slide and result.is_true_of(clay)
 
-  distance = total.plus(slide.times(solid.size)).length_squared()
+  distance = total.plus(slide.times(clay.size)).length_squared()
   Choice { slide, distance, length: slide.length_squared() }
 }
 
@@ -147,17 +147,17 @@ spec fn is_total(total: Offset, filled: [Bool]) -> Bool {
   sum_before(filled, cell_count) == Sum { x: total.x, y: total.y, z: total.z }
 }
 
-spec fn is_gainful(solid: Clay, slide: Offset) -> Bool {
-  distance_after(solid, slide) < distance_after(solid, Offset {})
+spec fn is_gainful(clay: Clay, slide: Offset) -> Bool {
+  distance_after(clay, slide) < distance_after(clay, Offset {})
 }
 
 // The new clay is counted afresh, though it's proved to come out the same.
-pub fn slid(solid: Clay, slide: Offset) -> Clay {
-  proved require fits(solid, slide)
-  claim is_slid(result, solid, slide)
+pub fn slid(clay: Clay, slide: Offset) -> Clay {
+  proved require fits(clay, slide)
+  claim is_slid(result, clay, slide)
 
   step = slide.step()
-  Clay(List.filled_by(cell_count, cell => solid.filled.get(cell - step) == true))
+  Clay(List.filled_by(cell_count, cell => clay.filled.get(cell - step) == true))
 }
 
 // The filled cells, and the sum of their offsets.

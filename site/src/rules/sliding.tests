@@ -2,8 +2,8 @@ import random
 import vectors { vec3 }
 import ./grid { Point, cells_where, position }
 
-fn points(solid: Clay) -> List<Point> {
-  List.filled_by(cell_count, it => it).filter(cell => solid.filled[cell]).map(it => position(it))
+fn points(clay: Clay) -> List<Point> {
+  List.filled_by(cell_count, it => it).filter(cell => clay.filled[cell]).map(it => position(it))
 }
 
 fn in_widths(slide: Offset) -> Point { vec3(F64(slide.x), F64(slide.y), F64(slide.z)) / 2.0 }
@@ -68,14 +68,14 @@ test "of two slides that are equally good, the shorter is taken, even if it's no
 
 test "a crumb that meets the wall stops the whole lump short" {
   // Its middle would need a slide of 9 widths, and the crumb only has room for 3½.
-  solid = balls([vec3(9.0, 0.0, 0.0), vec3(-12.0, 0.0, 0.0)], [4.0, 0.1])
-  expect in_widths(toward_middle(solid)).x == -3.5
-  expect slid(solid, toward_middle(solid)).size == solid.size
+  clay = balls([vec3(9.0, 0.0, 0.0), vec3(-12.0, 0.0, 0.0)], [4.0, 0.1])
+  expect in_widths(toward_middle(clay)).x == -3.5
+  expect slid(clay, toward_middle(clay)).size == clay.size
 }
 
 test "a crumb isn't slid out through one wall and in through the other" {
-  solid = balls([vec3(13.0, 0.0, 0.0), vec3(-15.5, 0.5, 0.5)], [2.5, 0.1])
-  expect toward_middle(solid) == Offset {}
+  clay = balls([vec3(13.0, 0.0, 0.0), vec3(-15.5, 0.5, 0.5)], [2.5, 0.1])
+  expect toward_middle(clay) == Offset {}
   expect not stays_in_room(grid.middle - 15, Offset { x: -26 })
 }
 

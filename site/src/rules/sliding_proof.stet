@@ -37,10 +37,10 @@ pub proof fn leaves_nothing_to_gain(after: Clay, before: Clay, slide: Offset) {
   }
 }
 
-proof fn stays_put(solid: Clay) { claim fits(solid, Offset {}) }
+proof fn stays_put(clay: Clay) { claim fits(clay, Offset {}) }
 
-proof fn is_short(solid: Clay, slide: Offset, cell: Int) {
-  require fits(solid, slide) and is_of(solid.filled, true, cell)
+proof fn is_short(clay: Clay, slide: Offset, cell: Int) {
+  require fits(clay, slide) and is_of(clay.filled, true, cell)
   claim -84 <= slide.x <= 84 and -84 <= slide.y <= 84 and -84 <= slide.z <= 84
 }
 

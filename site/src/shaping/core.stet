@@ -7,10 +7,10 @@ import ./wearing { wear_away }
 // `links` has, for each point, the positions of those that it touches.
 pub data Core { points: List<Point> = [], links: List<List<Int>> = [] }
 
-pub fn of(dough: Lump) -> Core {
-  var solid = copy dough.clay.filled
-  shallow_first = grid.flagged_cells(solid).sorted_by(cell => dough.depth[cell])
-  cells = wear_away(edit solid, shallow_first)
+pub fn of(lump: Lump) -> Core {
+  var worn = copy lump.clay.filled
+  shallow_first = grid.flagged_cells(worn).sorted_by(cell => lump.depth[cell])
+  cells = wear_away(edit worn, shallow_first)
   var places = Map<Int, Int>()
   for place, cell in cells { places[cell] = place }
   Core {

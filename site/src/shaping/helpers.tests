@@ -10,8 +10,8 @@ pub fn made(shape: Shape) -> Lump { Lump.ready_made(shape) }
 pub fn any_radius(tool: Tool, edit dice: random.Rng) -> F64 { tool.radius(1 + dice.below(9)) }
 
 // Pieces, tunnels and cavities, counted afresh.
-pub fn recount(dough: Lump) -> (Int, Int, Int) {
-  found = holes.count(dough.clay.filled)
+pub fn recount(lump: Lump) -> (Int, Int, Int) {
+  found = holes.count(lump.clay.filled)
   (found.pieces, found.tunnels, found.cavities)
 }
 

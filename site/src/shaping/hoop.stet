@@ -14,9 +14,9 @@ pub data Hoop { center: Point, axis: Point, radius: F64 }
 
 const first_thickness = 1.3
 
-pub fn around_tunnel(dough: Lump) -> Hoop? {
-  var loop_of_clay = core.of(dough)
-  loop_of_clay.tighten(300, point => field.sample(dough.depth, point) > 0.8)
+pub fn around_tunnel(lump: Lump) -> Hoop? {
+  var loop_of_clay = core.of(lump)
+  loop_of_clay.tighten(300, point => field.sample(lump.depth, point) > 0.8)
   points = in_order(loop_of_clay)
   if points.size < 3 { return none }
 

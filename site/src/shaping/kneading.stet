@@ -5,7 +5,7 @@ import ../rules/grid { Cell, cell_count, position, steps }
 import ../rules/neighbors
 import ../rules/pieces { follows, keeps_pieces }
 import ../rules/regions { Regions, is_painting }
-import ./lump { Lump }
+import ./lump { Lump, headroom, remeasured }
 import ./rubber { Resistance, Rubber, Wish }
 import ./sightline { Sightline, keeps_clear }
 
@@ -15,38 +15,38 @@ pub const longest_move = 0.4
 // `wished_at` is given a cell and the depths, and says how much deeper that cell should be. No clay
 // is put in the way of `sight`.
 pub fn knead(
-  edit dough: Lump,
+  edit lump: Lump,
   wished_at: fn(Cell, [F64]) -> F64,
   sight: Sightline? = none,
 ) -> Resistance? {
-  claim is_kneaded_from(dough.clay, old dough.clay) and keeps_pieces(dough.clay, old dough.clay)
-  claim keeps_clear(dough.clay, old dough.clay, sight)
-  claim dough.is_handmade == old dough.is_handmade
+  claim is_kneaded_from(lump.clay, old lump.clay) and keeps_pieces(lump.clay, old lump.clay)
+  claim keeps_clear(lump.clay, old lump.clay, sight)
+  claim lump.is_handmade == old lump.is_handmade
 
-  found = regions.find(dough.clay.filled, true)
-  skins = cells_near_skins(dough.clay.filled, found).map(cells => cells.map(cell => Wish {
+  found = regions.find(lump.clay.filled, true)
+  skins = cells_near_skins(lump.clay.filled, found).map(cells => cells.map(cell => Wish {
     cell,
-    change: wished_at(cell, dough.depth).clamp(-longest_move, longest_move),
+    change: wished_at(cell, lump.depth).clamp(-longest_move, longest_move),
   }))
 
   stiffness = Rubber(
-    dough.clay.filled,
-    dough.depth,
-    skins.flat_map(wishes => balanced(dough.depth, wishes, (_, change) => change)),
+    lump.clay.filled,
+    lump.depth,
+    skins.flat_map(wishes => balanced(lump.depth, wishes, (_, change) => change)),
     sight,
   )
 
   spec labels = found.labels
   var owners = take found.labels
   for wishes in skins {
-    invariant follows(dough.clay.filled, owners, old dough.clay.filled, labels)
+    invariant follows(lump.clay.filled, owners, old lump.clay.filled, labels)
 
-    granted = balanced(dough.depth, wishes, (cell, change) => stiffness.allow(cell, change))
-    for wish in granted { dough.depth[wish.cell] += wish.change }
-    follow_depth(edit dough.clay, edit owners, dough.depth, wishes.map(wish => wish.cell), sight)
+    granted = balanced(lump.depth, wishes, (cell, change) => stiffness.allow(cell, change))
+    for wish in granted { lump.depth[wish.cell] += wish.change }
+    follow_depth(edit lump.clay, edit owners, lump.depth, wishes.map(wish => wish.cell), sight)
   }
 
-  dough.depth = lump.remeasured(dough.clay.filled, dough.depth)
+  lump.depth = remeasured(lump.clay.filled, lump.depth)
   stiffness.resistance(skins.flat_map(wishes => wishes))
 }
 
@@ -105,34 +105,34 @@ fn balanced(depth: [F64], wishes: [Wish], allow: fn(Cell, F64) -> F64) -> List<W
 
 // The clay can't swell through the room's wall.
 fn most_gain(depth: [F64], cell: Cell) -> F64 {
-  (lump.headroom(position(cell)) - depth[cell]).clamp(0.0, longest_move)
+  (headroom(position(cell)) - depth[cell]).clamp(0.0, longest_move)
 }
 
 // Moves clay from the cells that are now outside the skin to those that are now inside it, the most
 // urgent first. A cell that's refused, or has no partner, stays as it is.
 fn follow_depth(
-  edit solid: Clay,
+  edit clay: Clay,
   edit owners: List<Int>,
   depth: [F64],
   cells: [Cell],
   sight: Sightline?,
 ) {
-  proved require is_painting(solid.filled, true, owners)
-  claim is_kneaded_from(solid, old solid)
-  claim follows(solid.filled, owners, old solid.filled, old owners)
-  claim keeps_clear(solid, old solid, sight)
+  proved require is_painting(clay.filled, true, owners)
+  claim is_kneaded_from(clay, old clay)
+  claim follows(clay.filled, owners, old clay.filled, old owners)
+  claim keeps_clear(clay, old clay, sight)
 
   leaving =
-    cells.filter(cell => solid.filled[cell] and depth[cell] < 0.0).sorted_by(cell => depth[cell])
+    cells.filter(cell => clay.filled[cell] and depth[cell] < 0.0).sorted_by(cell => depth[cell])
   var arriving = cells
-    .filter(cell => not solid.filled[cell] and depth[cell] > 0.0 and sight?.covers(cell) != true)
+    .filter(cell => not clay.filled[cell] and depth[cell] > 0.0 and sight?.covers(cell) != true)
     .sorted_by(cell => -depth[cell])
   for from in leaving {
     invariant every cell in arriving { sight?.covers(cell) != true }
 
-    if not solid.is_safe(from) { continue }
+    if not clay.is_safe(from) { continue }
     for place in 0..arriving.size {
-      if pieces.move(edit solid, edit owners, from, arriving[place]) {
+      if pieces.move(edit clay, edit owners, from, arriving[place]) {
         _ = arriving.remove(place)
         break
       }

@@ -3,7 +3,7 @@
 import ../rules/clay { Clay }
 import ../rules/grid { position }
 import ../rules/holes { Counts }
-import ./lump
+import ./lump { headroom }
 import ./shapes { Shape }
 
 // Bumps and nicks are in cell widths at the ready-made size, and grow and shrink with the shape.
@@ -46,21 +46,21 @@ table ready_made_cells(shape: Shape) -> Int {
 }
 
 // How many times as wide as the ready-made shape is one that's made of this clay.
-pub fn scale_for(solid: Clay, shape: Shape) -> F64 {
-  (F64(solid.size) / F64(ready_made_cells(shape))).cbrt()
+pub fn scale_for(clay: Clay, shape: Shape) -> F64 {
+  (F64(clay.size) / F64(ready_made_cells(shape))).cbrt()
 }
 
-pub fn has_shape(solid: Clay, shape: Shape) -> Bool {
+pub fn has_shape(clay: Clay, shape: Shape) -> Bool {
   // However alike they look, a lump with the wrong holes never passes.
-  claim if result { holes.count(solid.filled) == counts_of(shape) }
-  claim if result { fewest_cells(shape) <= solid.size <= most_cells(shape) }
+  claim if result { holes.count(clay.filled) == counts_of(shape) }
+  claim if result { fewest_cells(shape) <= clay.size <= most_cells(shape) }
 
-  if solid.counts != counts_of(shape) { return false }
-  if solid.size < fewest_cells(shape) or solid.size > most_cells(shape) { return false }
-  scale = scale_for(solid, shape)
-  for cell, is_filled in solid.filled {
+  if clay.counts != counts_of(shape) { return false }
+  if clay.size < fewest_cells(shape) or clay.size > most_cells(shape) { return false }
+  scale = scale_for(clay, shape)
+  for cell, is_filled in clay.filled {
     point = position(cell)
-    if lump.headroom(point) <= 0.0 { continue }
+    if headroom(point) <= 0.0 { continue }
     depth = shape.depth_at(point / scale)
     is_astray = if is_filled { depth < -highest_bump } else { depth > deepest_nick(shape) }
     if is_astray { return false }

@@ -8,15 +8,15 @@ fn mug(point: Point) -> F64 { Shape.mug.depth_at(point) }
 
 test "the tables describe the ready-made shapes" {
   shape = Shape.all[each(0..5)]
-  solid = made(shape).clay
-  expect (solid.counts, solid.size) == (counts_of(shape), ready_made_cells(shape))
+  clay = made(shape).clay
+  expect (clay.counts, clay.size) == (counts_of(shape), ready_made_cells(shape))
 }
 
 test "a shape, small or large, passes for itself, and for no other" {
   shape = each(Shape.mug, :doughnut, :ball)
   scale = each(0.72, 1.0, 1.5)
-  solid = Lump.shaped(point => shape.depth_at(point / scale)).clay
-  expect Shape.all.filter(it => has_shape(solid, it)) == [shape]
+  clay = Lump.shaped(point => shape.depth_at(point / scale)).clay
+  expect Shape.all.filter(it => has_shape(clay, it)) == [shape]
 }
 
 test "a mug that's too fine for the grid, or far too large for the room, doesn't pass" {
@@ -46,9 +46,9 @@ fn Flaw.depth_at(self, point: Point) -> F64 {
 test "a lump with a mug's counts isn't one unless it has the cup, and its tunnel is the handle" {
   flaw = Flaw.all[each(0..4)]
   scale = each(0.6, 0.7, 0.8, 1.0, 1.25)
-  dough = Lump.shaped(point => flaw.depth_at(point / scale))
-  expect recount(dough) == (1, 1, 0)
-  expect not has_shape(dough.clay, :mug)
+  lump = Lump.shaped(point => flaw.depth_at(point / scale))
+  expect recount(lump) == (1, 1, 0)
+  expect not has_shape(lump.clay, :mug)
 }
 
 test "a ball with a hole punched in it isn't yet a doughnut" {

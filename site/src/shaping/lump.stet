@@ -1,4 +1,5 @@
-// A lump is the clay's cells, and a finer record of where its skin lies between them.
+// A `Lump` is a `Clay`, which says which cells are filled, and a finer record of where the skin
+// lies between them.
 import ../rules/clay { Clay, is_kneaded_from }
 import ../rules/grid { Cell, Offset, Point, cell_count, position, steps }
 import ../rules/sliding { is_best, is_slid }
@@ -60,10 +61,10 @@ pub fn Lump.centered(self) -> Lump? {
 
   // Beyond the grid's ends there's only open air.
   depth = List.filled_by(cell_count, cell => @depth.get(cell - step) else -deepest)
-  solid = sliding.slid(@clay, slide)
-  proof sliding.keeps_the_figures(solid, @clay, slide)
-  proof sliding.leaves_nothing_to_gain(solid, @clay, slide)
-  Lump { clay: solid, depth, is_handmade: @is_handmade }
+  clay = sliding.slid(@clay, slide)
+  proof sliding.keeps_the_figures(clay, @clay, slide)
+  proof sliding.leaves_nothing_to_gain(clay, @clay, slide)
+  Lump { clay: clay, depth, is_handmade: @is_handmade }
 }
 
 // How far a point is inside the room's wall.

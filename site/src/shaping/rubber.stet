@@ -115,11 +115,11 @@ fn rehearse(
   }
 
   doomed.sort_by(it => it.0)
-  var solid = filled.map(it => it == is_clay)
-  stuck = wear_away(edit solid, doomed.map(it => it.1))
+  var worn = filled.map(it => it == is_clay)
+  stuck = wear_away(edit worn, doomed.map(it => it.1))
   stuck.map(cell => Snag {
     cell,
-    danger: danger_of(is_clay, neighbors.is_one_patch(neighbors.filled_around(solid, cell))),
+    danger: danger_of(is_clay, neighbors.is_one_patch(neighbors.filled_around(worn, cell))),
   })
 }
 

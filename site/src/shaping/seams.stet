@@ -3,7 +3,7 @@
 import ../rules/grid { Cell, position, steps }
 import ../rules/neighbors { filled_around, is_one_patch }
 import ./field
-import ./lump
+import ./lump { crossing, headroom, remeasured }
 import ./weak_places { find_hairs, patches_round }
 import ./wearing { wear_away }
 
@@ -27,7 +27,7 @@ pub fn close(edit depth: [F64], before: [Bool], near: [Cell]) {
   // A bead can narrow a gap beside it, so this goes on until there's none to close.
   loop {
     raise_beads(edit filled, edit depth, near, weak)
-    stoppers = find_stoppers(filled, lump.remeasured(filled, depth), near)
+    stoppers = find_stoppers(filled, remeasured(filled, depth), near)
     spared = in_old_flaws(stoppers, filled, before)
     weak = stoppers.filter(cell => not spared.has(cell))
     if weak.is_empty() { return }
@@ -42,7 +42,7 @@ pub fn close(edit depth: [F64], before: [Bool], near: [Cell]) {
 fn raise_beads(edit filled: [Bool], edit depth: [F64], near: [Cell], weak: [Cell]) {
   shares = patches_round(weak)
   for cell in near {
-    depth[cell] = min(depth[cell] + bead * shares[cell], lump.headroom(position(cell)))
+    depth[cell] = min(depth[cell] + bead * shares[cell], headroom(position(cell)))
   }
 
   covered = near.filter(cell => not filled[cell] and depth[cell] > 0.0)
@@ -79,7 +79,7 @@ fn is_chink(depth: [F64], cell: Cell) -> Bool {
   for side in 0..7 {
     (ahead, behind) = (depth[cell + steps[side]], depth[cell - steps[side]])
     if ahead < 0.0 or behind < 0.0 { continue }
-    share = 2.0 - lump.crossing(ahead, depth[cell]) - lump.crossing(behind, depth[cell])
+    share = 2.0 - crossing(ahead, depth[cell]) - crossing(behind, depth[cell])
     if share * field.directions[side].length() < narrowest_gap { return true }
   }
 

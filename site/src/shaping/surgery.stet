@@ -4,7 +4,7 @@ import ../rules/clay { Clay }
 import ../rules/grid { Point, cell_count, position, steps }
 import ../rules/regions
 import ./arithmetic { joined, softness, without }
-import ./lump { Lump }
+import ./lump { Lump, headroom, remeasured }
 import ./mending
 import ./seams
 
@@ -69,51 +69,51 @@ pub spec fn is_glued_from(after: Clay, before: Clay, trail: Trail) -> Bool {
   }
 }
 
-pub fn punched(dough: Lump, trail: Trail) -> Lump {
-  claim is_punched_from(result.clay, dough.clay, trail)
+pub fn punched(lump: Lump, trail: Trail) -> Lump {
+  claim is_punched_from(result.clay, lump.clay, trail)
 
-  var depth = combined(dough, trail, without)
-  clear_specks(edit depth, dough.clay.filled, trail, true)
+  var depth = combined(lump, trail, without)
+  clear_specks(edit depth, lump.clay.filled, trail, true)
   var filled = List.filled_by(cell_count, cell => {
     is_spared = trail.depth[cell] < -reach or (trail.depth[cell] < leeway and depth[cell] > 0.0)
-    dough.clay.filled[cell] and is_spared
+    lump.clay.filled[cell] and is_spared
   })
 
-  edge = dough.clay.cells()
+  edge = lump.clay.cells()
     .filter(cell => -softness < trail.depth[cell] < leeway)
     .sorted_by(cell => -depth[cell])
   mending.mend(
     edit filled,
     edit depth,
     edge,
-    cell => min(dough.depth[cell], leeway - trail.depth[cell]),
+    cell => min(lump.depth[cell], leeway - trail.depth[cell]),
   )
-  Lump { depth: lump.remeasured(filled, depth), clay: Clay(filled) }
+  Lump { depth: remeasured(filled, depth), clay: Clay(filled) }
 }
 
-pub fn glued(dough: Lump, trail: Trail) -> Lump {
-  claim is_glued_from(result.clay, dough.clay, trail)
+pub fn glued(lump: Lump, trail: Trail) -> Lump {
+  claim is_glued_from(result.clay, lump.clay, trail)
 
-  var depth = combined(dough, trail, joined)
-  clear_specks(edit depth, dough.clay.filled, trail, true)
+  var depth = combined(lump, trail, joined)
+  clear_specks(edit depth, lump.clay.filled, trail, true)
   near = grid.flagged_cells(List.filled_by(cell_count, cell => {
-    trail.depth[cell] >= -reach and not dough.clay.filled[cell] and grid.is_in_room(cell)
+    trail.depth[cell] >= -reach and not lump.clay.filled[cell] and grid.is_in_room(cell)
   }))
 
-  seams.close(edit depth, dough.clay.filled, near)
-  clear_specks(edit depth, dough.clay.filled, trail, false)
+  seams.close(edit depth, lump.clay.filled, near)
+  clear_specks(edit depth, lump.clay.filled, trail, false)
   filled = List.filled_by(cell_count, cell => {
     is_added = (trail.depth[cell] >= -reach and depth[cell] > 0.0)
       or (trail.depth[cell] >= leeway and position(cell).length() < clear_of_wall)
-    dough.clay.filled[cell] or (is_added and grid.is_in_room(cell))
+    lump.clay.filled[cell] or (is_added and grid.is_in_room(cell))
   })
 
-  Lump { depth: lump.remeasured(filled, depth), clay: Clay(filled) }
+  Lump { depth: remeasured(filled, depth), clay: Clay(filled) }
 }
 
-fn combined(dough: Lump, trail: Trail, combine: fn(F64, F64) -> F64) -> List<F64> {
+fn combined(lump: Lump, trail: Trail, combine: fn(F64, F64) -> F64) -> List<F64> {
   List.filled_by(cell_count, cell => {
-    min(combine(dough.depth[cell], trail.depth[cell]), lump.headroom(position(cell)))
+    min(combine(lump.depth[cell], trail.depth[cell]), headroom(position(cell)))
   })
 }
 

@@ -17,9 +17,7 @@ fn any_trail(seed: u64) -> Trail {
   trail
 }
 
-fn touches_clay(dough: Lump, cell: Int) -> Bool {
-  steps.any(step => dough.clay.filled[cell + step])
-}
+fn touches_clay(lump: Lump, cell: Int) -> Bool { steps.any(step => lump.clay.filled[cell + step]) }
 
 // README.md's rule, done the slow way: put back a whole layer of cells, and count again.
 fn has_pinhole(after: Lump, before: Lump, trail: Trail) -> Bool {
@@ -36,18 +34,18 @@ test "no punch leaves a tunnel that's too small to see, or changes clay far from
   seed: u32,
 ) {
   set_time_limit(5m)
-  var dough = made(shape)
+  var lump = made(shape)
   for turn in 0..4 {
     trail = any_trail(4 * u64(seed) + u64(turn))
-    after = punched(dough, trail)
-    expect not has_pinhole(after, dough, trail)
-    expect after.clay.counts.cavities <= dough.clay.counts.cavities
+    after = punched(lump, trail)
+    expect not has_pinhole(after, lump, trail)
+    expect after.clay.counts.cavities <= lump.clay.counts.cavities
 
     // Beyond the rounded lip, clay only goes as a crumb that has been cut loose.
-    lost = dough.clay.cells().filter(cell => not after.clay.filled[cell])
+    lost = lump.clay.cells().filter(cell => not after.clay.filled[cell])
     expect lost.all(cell => trail.depth[cell] > -1.2 or not touches_clay(after, cell))
     expect after.depth.map(it => it > 0.0) == after.clay.filled
-    dough = after
+    lump = after
   }
 }
 
@@ -61,14 +59,14 @@ fn any_rope(edit rng: random.Rng) -> Trail {
 }
 
 // How many cells each piece has, or each region of air.
-fn region_sizes(dough: Lump, kind: Bool) -> List<Int> {
-  found = regions.find(dough.clay.filled, kind)
+fn region_sizes(lump: Lump, kind: Bool) -> List<Int> {
+  found = regions.find(lump.clay.filled, kind)
   List.filled_by(found.seeds.size, label => found.labels.count(it => it == label))
 }
 
 // Whether the glue, just as it falls, would leave a count hanging on a chink or on a slight join.
-fn needs_mending(dough: Lump, trail: Trail) -> Bool {
-  depth = combined(dough, trail, joined)
+fn needs_mending(lump: Lump, trail: Trail) -> Bool {
+  depth = combined(lump, trail, joined)
   plain = Lump.from_depth(depth)
 
   // It's pared in two steps, since one join that breaks and one hole that opens would cancel out.
@@ -79,26 +77,26 @@ fn needs_mending(dough: Lump, trail: Trail) -> Bool {
 test "glue leaves no crumb or bubble, and beyond its fillet it only fills bubbles and mends" {
   set_time_limit(5m)
   seed = each(0..40)
-  var dough = made(Shape.all[seed % 5]), rng = random.new(seed)
+  var lump = made(Shape.all[seed % 5]), rng = random.new(seed)
   for _ in 0..6 {
     trail = any_rope(edit rng)
-    after = glued(dough, trail)
+    after = glued(lump, trail)
     expect (region_sizes(after, true) + region_sizes(after, false)).all(size => size >= 6)
-    gained = after.clay.cells().filter(cell => not dough.clay.filled[cell])
+    gained = after.clay.cells().filter(cell => not lump.clay.filled[cell])
     for cell in gained.filter(cell => trail.depth[cell] <= -1.2) {
-      is_mend = needs_mending(dough, trail) and dough.depth[cell] > -0.5
+      is_mend = needs_mending(lump, trail) and lump.depth[cell] > -0.5
       expect is_mend or steps.all(step => after.clay.filled[cell + step])
     }
 
     expect after.depth.map(it => it > 0.0) == after.clay.filled
-    dough = after
+    lump = after
   }
 }
 
 // A stroke of glue that starts and ends within a few widths of the clay, so that it often grazes
 // it.
-fn any_graze(dough: Lump, edit rng: random.Rng) -> Trail {
-  cells = dough.clay.cells()
+fn any_graze(lump: Lump, edit rng: random.Rng) -> Trail {
+  cells = lump.clay.cells()
   ends = List.filled_by(2, _ => {
     aside = vec3(rng.float() - 0.5, rng.float() - 0.5, rng.float() - 0.5) * 10.0
     position(cells[rng.below(cells.size)]) + aside
@@ -110,33 +108,33 @@ fn any_graze(dough: Lump, edit rng: random.Rng) -> Trail {
 }
 
 // How far it is from a cell of air to the skin, on the way to a neighbor.
-fn to_skin(dough: Lump, cell: Int, step: Int) -> F64 {
-  if not dough.clay.filled[cell + step] { return 99.0 }
-  (air, clay) = (-dough.depth[cell], dough.depth[cell + step])
+fn to_skin(lump: Lump, cell: Int, step: Int) -> F64 {
+  if not lump.clay.filled[cell + step] { return 99.0 }
+  (air, clay) = (-lump.depth[cell], lump.depth[cell + step])
   (position(cell + step) - position(cell)).length() * air / (air + clay)
 }
 
 // README.md's rule, done the slow way: fill every chink near the path, and count again.
-fn hangs_on_chinks(dough: Lump, trail: Trail, scale: F64 = 1.0) -> Bool {
+fn hangs_on_chinks(lump: Lump, trail: Trail, scale: F64 = 1.0) -> Bool {
   coated = List.filled_by(cell_count, cell => {
-    if trail.depth[cell] < -3.0 or not grid.is_in_room(cell) { return dough.clay.filled[cell] }
-    dough.depth[cell] > -0.1 * scale
-      or steps.any(step => to_skin(dough, cell, step) + to_skin(dough, cell, -step) < 0.8 * scale)
+    if trail.depth[cell] < -3.0 or not grid.is_in_room(cell) { return lump.clay.filled[cell] }
+    lump.depth[cell] > -0.1 * scale
+      or steps.any(step => to_skin(lump, cell, step) + to_skin(lump, cell, -step) < 0.8 * scale)
   })
 
-  holes.count(coated) != dough.clay.counts
+  holes.count(coated) != lump.clay.counts
 }
 
 test "no glue leaves a tunnel or a crack that's too small to see" (shape: Shape, seed: u32) {
   set_time_limit(5m)
-  var dough = made(shape), rng = random.new(seed)
+  var lump = made(shape), rng = random.new(seed)
   for _ in 0..4 {
-    trail = any_graze(dough, edit rng)
-    after = glued(dough, trail)
+    trail = any_graze(lump, edit rng)
+    after = glued(lump, trail)
 
     // One that was there before may stay, though the fillet has narrowed it a little.
-    expect not hangs_on_chinks(after, trail) or hangs_on_chinks(dough, trail, scale: 1.5)
-    dough = after
+    expect not hangs_on_chinks(after, trail) or hangs_on_chinks(lump, trail, scale: 1.5)
+    lump = after
   }
 }
 
@@ -152,13 +150,13 @@ test "a pinhole, a bubble or a crack that the glue doesn't reach is kept" (seed:
     Lump.shaped(point => min(slab(point), (point.x + 0.25).abs() - 0.3)),
   ]
   expect flaws.map(recount) == [(1, 1, 0), (1, 0, 1), (2, 0, 0)]
-  for dough in flaws {
+  for lump in flaws {
     // The dab stops from 1.2 to 3 widths short of the flaw, so its fillet doesn't get there.
     radius = any_radius(:glue, edit rng)
     at = vec3(radius + 1.2 + 1.8 * rng.float(), rng.float() - 0.5, 4.0 * rng.float() - 2.0)
     var trail = Trail()
     trail.add_rope(at, at, radius)
-    expect recount(glued(dough, trail)) == recount(dough)
+    expect recount(glued(lump, trail)) == recount(lump)
   }
 }
 

@@ -5,19 +5,19 @@ import ../rules/neighbors
 
 // Empties as many of the cells as is safe, trying them in order, and returns the rest. If `is_clay`
 // is false, it's the air that's worn away, and they're filled.
-pub fn wear_away(edit solid: [Bool], take cells: List<Cell>, is_clay: Bool = true) -> List<Cell> {
-  claim differ_only_in(solid, old solid, cells)
+pub fn wear_away(edit filled: [Bool], take cells: List<Cell>, is_clay: Bool = true) -> List<Cell> {
+  claim differ_only_in(filled, old filled, cells)
   claim every cell in result { cells.has(cell) }
 
   spec given = cells
   var left = cells
   loop {
-    invariant differ_only_in(solid, old solid, given) and every cell in left { given.has(cell) }
+    invariant differ_only_in(filled, old filled, given) and every cell in left { given.has(cell) }
 
     var stuck = List<Cell>()
     for cell in left {
-      if neighbors.is_safe(neighbors.filled_around(solid, cell)) {
-        solid[cell] = not is_clay
+      if neighbors.is_safe(neighbors.filled_around(filled, cell)) {
+        filled[cell] = not is_clay
       } else {
         stuck.push(cell)
       }

@@ -26,7 +26,7 @@ fn with_any_lump(edit dice: random.Rng) -> Bench {
 test "a press beside any lump turns the view or uses the tool, by how far off it looks" {
   set_time_limit(10m)
   var dice = random.new(each(0..12)), work = with_any_lump(edit dice)
-  (screen, axes, before) = (Screen(work), work.camera.axes(), copy work.dough)
+  (screen, axes, before) = (Screen(work), work.camera.axes(), copy work.lump)
   for _ in 0..150 {
     spot = vec2(dice.float() - 0.5, dice.float() - 0.5) * 26.0
 

@@ -67,7 +67,7 @@ type Activity = idle | stroking(Stroke) | cutting(Cut) | molding(Molding)
 // while the student drags the view round, which can be done while the page is molding. `steering`
 // is the page's own turning of the view.
 pub type Bench {
-  pub readonly dough: Lump,
+  pub readonly lump: Lump,
   pub readonly camera: Camera = Camera {},
   pub readonly jelly: Jelly = Jelly(),
   pub readonly glow: Glow = Glow(),
@@ -80,31 +80,31 @@ pub type Bench {
   history: undo.History<Lump> = undo.History<Lump>.new(max_steps: 50),
 }
   // For as long as a verdict is shown, it agrees with the clay that's on the bench.
-  claim if @news is some(:molded(goal, outcome, _)) { is_fair(outcome, @dough.clay, goal) }
+  claim if @news is some(:molded(goal, outcome, _)) { is_fair(outcome, @lump.clay, goal) }
   claim @news is none or @activity is :idle
 
   // The clay is always what the activity's tool may make of the clay that it began on.
   claim match (@activity, @before) {
     (:idle, none) => true
-    (:stroking(_) | :molding(_), some(earlier)) => is_kneaded_from(@dough.clay, earlier.clay)
+    (:stroking(_) | :molding(_), some(earlier)) => is_kneaded_from(@lump.clay, earlier.clay)
     (:cutting(under_way), some(earlier)) =>
-      identical(under_way.original, earlier) and under_way.leads(earlier.clay, @dough.clay)
+      identical(under_way.original, earlier) and under_way.leads(earlier.clay, @lump.clay)
     else => false
   }
 
   // All through a stroke, no clay has come into the line of sight that it keeps clear.
   claim if @activity is :stroking(under_way) and @before is some(earlier) {
-    keeps_clear(@dough.clay, earlier.clay, under_way.sight)
+    keeps_clear(@lump.clay, earlier.clay, under_way.sight)
   }
 
   // A cut that has changed no cell has changed nothing, so it can't use up a step of Undo or Redo.
-  claim if @activity is :cutting(_) and @before is some(earlier) and earlier.clay == @dough.clay {
-    identical(@dough, earlier)
+  claim if @activity is :cutting(_) and @before is some(earlier) and earlier.clay == @lump.clay {
+    identical(@lump, earlier)
   }
 
   // A lump that the punch, the glue or the page has changed isn't handmade.
   claim if @activity is :cutting(_) | :molding(_) and @before is some(earlier) {
-    not @dough.is_handmade or (earlier.is_handmade and earlier.clay == @dough.clay)
+    not @lump.is_handmade or (earlier.is_handmade and earlier.clay == @lump.clay)
   }
 
   // The view is never dragged with a tool in hand, so Escape always calls off a tool's move.
@@ -116,7 +116,7 @@ pub type Bench {
   // The page never turns to a view with no gap in it, under a verdict that doesn't say so.
   claim if @steering is :showing_tunnel(from, _) and @news is some(shown) {
     shown is :molded(_, _, is_tunnel_hidden)
-      and is_tunnel_hidden == not Outline(@dough, facing_tunnel(from).axes()).shows_gap()
+      and is_tunnel_hidden == not Outline(@lump, facing_tunnel(from).axes()).shows_gap()
   }
 
   // A tool is aimed by the very view that's shown.
@@ -130,10 +130,10 @@ pub const seconds_per_step = 1.0 / 60.0
 // A drag on the background turns the camera this many radians for each cell width.
 pub const turning_rate = 0.17
 
-pub fn Bench.new() -> Bench { Bench { dough: Lump.ready_made(:doughnut) } }
+pub fn Bench.new() -> Bench { Bench { lump: Lump.ready_made(:doughnut) } }
 
 pub fn Bench.obey(edit self, order: Order) {
-  claim if not is_deliberate(order, old @activity) { identical(@dough, old @dough) }
+  claim if not is_deliberate(order, old @activity) { identical(@lump, old @lump) }
   claim if @is_cutting() { old @is_cutting() or order is :press(:punch | :glue, _, _) }
   claim @cuts_as_told(old self, order)
   claim @keeps_sight(old self, order)
@@ -144,11 +144,11 @@ pub fn Bench.obey(edit self, order: Order) {
 
   // Center changes neither a figure nor the view, and neither makes nor spoils a handmade lump.
   claim if order is :center {
-    is_kneaded_from(@dough.clay, old @dough.clay)
-      and @dough.is_handmade == old @dough.is_handmade
+    is_kneaded_from(@lump.clay, old @lump.clay)
+      and @lump.is_handmade == old @lump.is_handmade
       and identical(@shown_camera(), old @shown_camera())
       and identical(@camera, old @camera)
-      and (@steering is :hands_off or identical(@dough, old @dough))
+      and (@steering is :hands_off or identical(@lump, old @lump))
   }
 
   // No order can pass off what the page ran into as the student's doing.
@@ -191,14 +191,14 @@ pub fn Bench.obey(edit self, order: Order) {
 // Lets a sixtieth of a second pass. All kneading happens here. `is_still` is for someone who has
 // asked for less motion.
 pub fn Bench.step(edit self, is_still: Bool = false) {
-  claim is_kneaded_from(@dough.clay, old @dough.clay) and keeps_pieces(@dough.clay, old @dough.clay)
+  claim is_kneaded_from(@lump.clay, old @lump.clay) and keeps_pieces(@lump.clay, old @lump.clay)
 
   // A hole that Swell is held in stays in sight, right to the stroke's last step.
-  claim keeps_clear(@dough.clay, old @dough.clay, old @sight())
+  claim keeps_clear(@lump.clay, old @lump.clay, old @sight())
 
   // The student's own kneading leaves a lump as handmade as it was, and the page's doesn't.
-  claim @dough.is_handmade
-    == (old @dough.is_handmade and (old @goal() is none or @dough.clay == old @dough.clay))
+  claim @lump.is_handmade
+    == (old @lump.is_handmade and (old @goal() is none or @lump.clay == old @lump.clay))
 
   // Clay that's made afresh would skip the check of each cell's neighbors.
   claim Clay.new never called
@@ -218,14 +218,13 @@ pub fn Bench.step(edit self, is_still: Bool = false) {
     @steering is :hands_off and identical(@camera, old @camera)
   }
 
-  claim identical(@camera, old @camera)
-    or (old @activity is :idle and identical(@dough, old @dough))
+  claim identical(@camera, old @camera) or (old @activity is :idle and identical(@lump, old @lump))
 
   // A move that ends by itself is one step too.
   spec start = old @if_called_off()
   claim identical(
     @if_called_off(),
-    if old @activity is not :idle and @activity is :idle { start.then(@dough) } else { start },
+    if old @activity is not :idle and @activity is :idle { start.then(@lump) } else { start },
   )
 
   @camera = @steering.step(@camera, is_still)
@@ -237,11 +236,11 @@ pub fn Bench.step(edit self, is_still: Bool = false) {
 }
 
 pub fn Bench.report(self) -> Report {
-  claim result.is_true_of(@dough.clay)
+  claim result.is_true_of(@lump.clay)
 
   Report {
-    counts: @dough.clay.counts,
-    size: @dough.clay.size,
+    counts: @lump.clay.counts,
+    size: @lump.clay.size,
     danger: @glow.danger(),
     molding_into: @goal(),
     news: @news,
@@ -265,18 +264,18 @@ fn Bench.goal(self) -> Shape? {
 fn Bench.knead(edit self) -> Resistance? {
   match edit @activity {
     :stroking(under_way) => {
-      felt = under_way.step(edit @dough)
+      felt = under_way.step(edit @lump)
       @jelly.hold(under_way.hand, under_way.stretch(), seconds_per_step)
       felt
     }
-    :molding(under_way) => under_way.step(edit @dough)
+    :molding(under_way) => under_way.step(edit @lump)
     else => none
   }
 }
 
 fn Bench.finish_if_over(edit self) {
   if @activity is :stroking(under_way) and under_way.is_over() { @finish() }
-  if @activity is :molding(under_way) and under_way.outcome(@dough) is some(outcome) {
+  if @activity is :molding(under_way) and under_way.outcome(@lump) is some(outcome) {
     @give_verdict(under_way.goal, outcome)
   }
 }
@@ -284,8 +283,8 @@ fn Bench.finish_if_over(edit self) {
 // If one tunnel kept the lump from becoming a ball, the page goes on to show it.
 fn Bench.give_verdict(edit self, goal: Shape, outcome: Outcome) {
   @finish()
-  turns = goal == :ball and @dough.clay.counts.tunnels == 1 and @steering is :awaiting_verdict
-  is_tunnel_hidden = turns and not Outline(@dough, facing_tunnel(@camera).axes()).shows_gap()
+  turns = goal == :ball and @lump.clay.counts.tunnels == 1 and @steering is :awaiting_verdict
+  is_tunnel_hidden = turns and not Outline(@lump, facing_tunnel(@camera).axes()).shows_gap()
   @news = :molded(goal, outcome, is_tunnel_hidden)
   if turns { @steering = :showing_tunnel(@camera, 0) }
   @bounce()
@@ -294,7 +293,7 @@ fn Bench.give_verdict(edit self, goal: Shape, outcome: Outcome) {
 fn Bench.press(edit self, tool: Tool, radius: F64, spot: Spot) {
   @steering = :hands_off
   axes = @camera.axes()
-  landing = aim.where_tool_lands(tool, radius, @dough, axes, spot) else {
+  landing = aim.where_tool_lands(tool, radius, @lump, axes, spot) else {
     @lift_tool()
     @background_drag = spot
     return
@@ -303,13 +302,13 @@ fn Bench.press(edit self, tool: Tool, radius: F64, spot: Spot) {
   @make_way()
   @tipping = none
   @jelly.poke(landing, axes.toward * -8.0 - axes.up * 4.0)
-  @before = @dough
+  @before = @lump
   if tool is :knead(kneader) {
-    sight = if kneader == :swell { Outline(@dough, axes).line_through(spot) } else { none }
+    sight = if kneader == :swell { Outline(@lump, axes).line_through(spot) } else { none }
     @activity = :stroking(Stroke(Brush { tool: kneader, radius }, axes, landing, sight: sight))
   } else {
-    begun = Cut(@dough, axes, landing, radius, tool == :glue)
-    @dough = begun.outcome()
+    begun = Cut(@lump, axes, landing, radius, tool == :glue)
+    @lump = begun.outcome()
     @activity = :cutting(begun)
   }
 }
@@ -324,7 +323,7 @@ fn Bench.drag(edit self, spot: Spot) {
     :stroking(under_way) => under_way.follow(spot)
     :cutting(under_way) => {
       under_way.follow(spot)
-      @dough = under_way.outcome()
+      @lump = under_way.outcome()
     }
     else => {}
   }
@@ -354,8 +353,8 @@ fn Bench.tip_to(edit self, pitch: F64) {
 
 fn Bench.start_with(edit self, shape: Shape) {
   @make_way()
-  earlier = replace(edit @dough, Lump.ready_made(shape))
-  if earlier != @dough { @history.record(earlier) }
+  earlier = replace(edit @lump, Lump.ready_made(shape))
+  if earlier != @lump { @history.record(earlier) }
   @steering = :hands_off
   @camera = Camera {}
   @tipping = none
@@ -364,20 +363,20 @@ fn Bench.start_with(edit self, shape: Shape) {
 
 fn Bench.mold_into(edit self, goal: Shape) {
   @make_way()
-  @before = @dough
+  @before = @lump
   @steering = :awaiting_verdict
-  @activity = :molding(Molding(@dough, goal))
+  @activity = :molding(Molding(@lump, goal))
 }
 
 fn Bench.center(edit self) {
   ends_a_cut = @activity is :cutting(_)
   @interrupt()
-  centered = @dough.centered() else return
+  centered = @lump.centered() else return
   @steering = :hands_off
 
   // A verdict may no longer be true, but the student has yet to hear what a cut has changed.
   if not ends_a_cut { @dismiss_news() }
-  @history.record(replace(edit @dough, centered))
+  @history.record(replace(edit @lump, centered))
   @bounce()
 }
 
@@ -389,7 +388,7 @@ fn Bench.travel(edit self, is_backward: Bool) {
   if not can_move { return }
   @steering = :hands_off
   @dismiss_news()
-  _ = if is_backward { @history.undo(edit @dough) } else { @history.redo(edit @dough) }
+  _ = if is_backward { @history.undo(edit @lump) } else { @history.redo(edit @lump) }
   @bounce()
 }
 
@@ -422,7 +421,7 @@ fn Bench.finish(edit self) {
   }
 
   @activity = :idle
-  if @before.take() is some(earlier) and earlier != @dough { @history.record(earlier) }
+  if @before.take() is some(earlier) and earlier != @lump { @history.record(earlier) }
 }
 
 // Ends the activity as if it had never begun.
@@ -430,5 +429,5 @@ fn Bench.cancel(edit self) {
   if @background_drag.take() is not none { return }
   @activity = :idle
   @glow = Glow()
-  if @before.take() is some(earlier) { @dough = earlier }
+  if @before.take() is some(earlier) { @lump = earlier }
 }

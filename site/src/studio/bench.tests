@@ -39,7 +39,7 @@ fn Gesture.order(self) -> Order {
 }
 
 fn Bench.is_visible(self, look: Look) -> Bool {
-  drawn(@dough, @camera, 60, look: look, jelly: @jelly, glow: @glow).bytes.any(it => it > 0)
+  drawn(@lump, @camera, 60, look: look, jelly: @jelly, glow: @glow).bytes.any(it => it > 0)
 }
 
 test "whatever orders come, time keeps the rules and Undo leads back to the doughnut" (
@@ -50,14 +50,14 @@ test "whatever orders come, time keeps the rules and Undo leads back to the doug
   var bench = Bench()
   for gesture in gestures {
     bench.obey(gesture.order())
-    before = copy bench.dough
+    before = copy bench.lump
     for _ in 0..3 { bench.step() }
-    expect keeps_the_rules(bench.dough, before)
+    expect keeps_the_rules(bench.lump, before)
   }
 
   expect bench.is_visible(look) == (bench.report().size > 0)
   while bench.report().can_undo { bench.obey(:undo) }
-  expect bench.dough == made(:doughnut)
+  expect bench.lump == made(:doughnut)
 }
 
 test "all the clay can be punched away, and glue can start again from nothing" {
@@ -102,7 +102,7 @@ test "from any side, the punch and the glue work where the pointer went, as wide
   for spot in path[1..] { bench.obey(:drag(spot)) }
   bench.obey(:release)
 
-  (before, after) = (made(:ball).clay.filled, bench.dough.clay.filled)
+  (before, after) = (made(:ball).clay.filled, bench.lump.clay.filled)
   axes = bench.camera.axes()
   for cell, was_clay in before {
     if not was_clay and not after[cell] { continue }
@@ -112,7 +112,7 @@ test "from any side, the punch and the glue work where the pointer went, as wide
   }
 
   for spot in path {
-    expect (aim.skin_under(bench.dough, axes, spot) is none) == (tool == :punch)
+    expect (aim.skin_under(bench.lump, axes, spot) is none) == (tool == :punch)
   }
 
   expect after != before
@@ -157,11 +157,11 @@ test "calling off a cut, or the page's kneading, leaves what there was to undo a
   bench.obey(:undo)
   bench.obey(order)
   for _ in 0..5 { bench.step() }
-  expect bench.dough != made(:ball) and not bench.report().can_redo
+  expect bench.lump != made(:ball) and not bench.report().can_redo
   bench.obey(:cancel)
-  expect bench.dough == made(:ball)
+  expect bench.lump == made(:ball)
   bench.obey(:redo)
-  expect bench.dough == made(:pretzel)
+  expect bench.lump == made(:pretzel)
   for _ in 0..2 { bench.obey(:undo) }
-  expect bench.dough == made(:doughnut) and not bench.report().can_undo
+  expect bench.lump == made(:doughnut) and not bench.report().can_undo
 }

@@ -23,7 +23,7 @@ const worth_of_coffee = 3
 
 // It's none if there's no clay.
 pub fn of(held: Coffee) -> Body? {
-  clay = held.solid.points()
+  clay = held.clay.points()
   drink = held.cells.map(cell => position(cell))
   both = clay + drink
 
@@ -40,16 +40,16 @@ pub fn of(held: Coffee) -> Body? {
 
 // Swell gathers the body round the place where it lands. This finds a good such place, as near as
 // it can to where the body is already. It's none if there's none in sight.
-pub fn Body.place_to_swell(self, dough: Lump, axes: Axes) -> Spot? {
+pub fn Body.place_to_swell(self, lump: Lump, axes: Axes) -> Spot? {
   near = axes.seen(@middle).xy()
   spots = List.filled_by(21 * 21, n => near + vec2(F64(n % 21 - 10), F64(n / 21 - 10)) * 1.5)
-  center = mean(dough.clay.points())
+  center = mean(lump.clay.points())
   best = try spots
-    .filter_map(spot => aim.skin_under(dough, axes, spot))
+    .filter_map(spot => aim.skin_under(lump, axes, spot))
     .filter(point => trouble_at(point) < 2.5)
     .min_by(point => {
       detour = (axes.seen(point).xy() - near).length()
-      detour + 4.0 * trouble_at(point) + 8.0 * risk_of_burying(dough, axes, center, point)
+      detour + 4.0 * trouble_at(point) + 8.0 * risk_of_burying(lump, axes, center, point)
     })
 
   axes.seen(best).xy()
@@ -61,8 +61,8 @@ fn trouble_at(middle: Point) -> F64 { max(middle.length() - 8.5, 0.0) + max(-3.0
 // A body that's gathered on the tunnel's wall, near the lump's center, has the tunnel inside it,
 // and more Swell seldom gets it out. A press on skin that's seen edge on may slip off onto that
 // wall.
-fn risk_of_burying(dough: Lump, axes: Axes, center: Point, landing: Point) -> F64 {
-  slant = max(field.sample(dough.depth, landing + axes.toward) + 0.75, 0.0)
+fn risk_of_burying(lump: Lump, axes: Axes, center: Point, landing: Point) -> F64 {
+  slant = max(field.sample(lump.depth, landing + axes.toward) + 0.75, 0.0)
   max(5.7 - (landing - center).length(), 0.0) + 2.0 * slant
 }
 

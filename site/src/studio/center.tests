@@ -5,7 +5,7 @@ import vectors { vec2 }
 import ../rules/coffee { Coffee }
 import ../rules/grid { Point }
 import ../shaping/helpers as lumps { keeps_the_rules, made }
-import ../shaping/lump { Lump }
+import ../shaping/lump { Lump, deepest }
 import ../shaping/tools { Tool }
 import ./bench { Bench, Order }
 import ./helpers { any_kneader, run, use_anywhere }
@@ -16,10 +16,10 @@ fn slide_between(before: Lump, after: Lump) -> Point? {
   if after.clay.points() == before.clay.points().map(point => point + slide) { slide } else { none }
 }
 
-fn off_middle(dough: Lump) -> F64 {
+fn off_middle(lump: Lump) -> F64 {
   var sum = Point.zero()
-  for point in dough.clay.points() { sum += point }
-  sum.length() / F64(dough.clay.size)
+  for point in lump.clay.points() { sum += point }
+  sum.length() / F64(lump.clay.size)
 }
 
 fn with_mug() -> Bench {
@@ -39,16 +39,16 @@ test "any lump only slides, once, and Undo takes that back exactly" {
 
   before = copy work
   work.obey(:center)
-  centered = copy work.dough
-  expect slide_between(before.dough, centered) is not none
-  expect off_middle(centered) <= off_middle(before.dough)
-  expect keeps_the_rules(centered, before.dough) and work.camera == before.camera
-  expect centered.is_handmade == before.dough.is_handmade
-  expect Coffee(centered.clay).cells.size == Coffee(before.dough.clay).cells.size
+  centered = copy work.lump
+  expect slide_between(before.lump, centered) is not none
+  expect off_middle(centered) <= off_middle(before.lump)
+  expect keeps_the_rules(centered, before.lump) and work.camera == before.camera
+  expect centered.is_handmade == before.lump.is_handmade
+  expect Coffee(centered.clay).cells.size == Coffee(before.lump.clay).cells.size
   work.obey(:center)
-  expect work.dough == centered
-  if centered != before.dough { work.obey(:undo) }
-  expect work.dough == before.dough
+  expect work.lump == centered
+  if centered != before.lump { work.obey(:undo) }
+  expect work.lump == before.lump
 }
 
 test "the skin slides with the cells, and wobbles as it does for Undo" {
@@ -56,9 +56,9 @@ test "the skin slides with the cells, and wobbles as it does for Undo" {
   work.obey(:center)
   undone.obey(:undo)
   expect work.jelly == undone.jelly
-  expect slide_between(made(:mug), work.dough) == vectors.vec3(3.0, 1.0, 0.0)
-  is_near_skin = made(:mug).depth.filter(depth => depth > -lump.deepest)
-  expect work.dough.depth.filter(depth => depth > -lump.deepest) == is_near_skin
+  expect slide_between(made(:mug), work.lump) == vectors.vec3(3.0, 1.0, 0.0)
+  is_near_skin = made(:mug).depth.filter(depth => depth > -deepest)
+  expect work.lump.depth.filter(depth => depth > -deepest) == is_near_skin
 }
 
 test "a move that's under way is ended, and kept as a step of its own" {
@@ -72,20 +72,20 @@ test "a move that's under way is ended, and kept as a step of its own" {
   var work = with_mug()
   work.obey(order)
   run(edit work, 20)
-  so_far = copy work.dough
+  so_far = copy work.lump
   work.obey(:center)
-  centered = copy work.dough
+  centered = copy work.lump
   expect so_far != made(:mug) and centered != so_far and slide_between(so_far, centered) is not none
   expect work.is_at_rest() and work.report().danger is none
 
   // The rest of the drag does nothing.
   for late in [Order.drag(vec2(5.0, 5.0)), :release, :cancel] { work.obey(late) }
   run(edit work, 5)
-  expect work.dough == centered
+  expect work.lump == centered
   work.obey(:undo)
-  expect work.dough == so_far
+  expect work.lump == so_far
   work.obey(:undo)
-  expect work.dough == made(:mug)
+  expect work.lump == made(:mug)
 }
 
 test "with nothing to gain, a move is still ended, and is the only step" {
@@ -93,11 +93,11 @@ test "with nothing to gain, a move is still ended, and is the only step" {
   var work = Bench()
   work.obey(order)
   run(edit work, 10)
-  so_far = copy work.dough
+  so_far = copy work.lump
   work.obey(:center)
-  expect work.is_at_rest() and work.dough == so_far and work.report().news is none
+  expect work.is_at_rest() and work.lump == so_far and work.report().news is none
   work.obey(:undo)
-  expect work.dough == made(:doughnut) and not work.report().can_undo
+  expect work.lump == made(:doughnut) and not work.report().can_undo
 }
 
 test "a slide takes away a verdict, but a cut that it ends is still told of" {
@@ -125,18 +125,18 @@ test "an arm that meets the wall stops the lump short, and can then be kneaded a
     work.obey(:drag(vec2(x, y)))
   }
 
-  before = copy work.dough
+  before = copy work.lump
   work.obey(:center)
-  expect 0.6 < off_middle(work.dough) < off_middle(before) - 0.5
-  expect work.dough.clay.points().any(point => point.length() > 15.5)
+  expect 0.6 < off_middle(work.lump) < off_middle(before) - 0.5
+  expect work.lump.clay.points().any(point => point.length() > 15.5)
   for tool in tools.kneading_tools {
     work.obey(:press(tool, 5.0, vec2(-15.0, 0.0)))
     run(edit work, 20)
-    expect keeps_the_rules(work.dough, before)
+    expect keeps_the_rules(work.lump, before)
   }
 
   for tool in [Tool.glue, :punch] { use_anywhere(edit work, tool, edit dice) }
-  expect work.dough.depth.map(it => it > 0.0) == work.dough.clay.filled
+  expect work.lump.depth.map(it => it > 0.0) == work.lump.clay.filled
 }
 
 test "a ball that was swollen against the wall ends within 0.6 of the middle" {
@@ -149,9 +149,9 @@ test "a ball that was swollen against the wall ends within 0.6 of the middle" {
     work.obey(:stop)
   }
 
-  expect off_middle(work.dough) > 8.0
+  expect off_middle(work.lump) > 8.0
   work.obey(:center)
-  expect off_middle(work.dough) < 0.6
+  expect off_middle(work.lump) < 0.6
 }
 
 test "so does a lump that the page has kneaded halfway to a mug" {
@@ -159,9 +159,9 @@ test "so does a lump that the page has kneaded halfway to a mug" {
   var work = Bench()
   work.obey(:mold_into(:mug))
   run(edit work, 120)
-  expect off_middle(work.dough) > 0.6
+  expect off_middle(work.lump) > 0.6
   work.obey(:center)
-  expect off_middle(work.dough) < 0.6
+  expect off_middle(work.lump) < 0.6
 }
 
 test "both pieces of a cut doughnut slide 2 widths toward the smaller one" {
@@ -169,10 +169,10 @@ test "both pieces of a cut doughnut slide 2 widths toward the smaller one" {
   work.obey(:press(:punch, 3.0, vec2(3.0, -11.0)))
   work.obey(:drag(vec2(3.0, 11.0)))
   work.obey(:release)
-  before = copy work.dough
+  before = copy work.lump
   work.obey(:center)
   expect before.clay.counts.pieces == 2
-  expect slide_between(before, work.dough) == vectors.vec3(2.0, 0.0, 0.0)
+  expect slide_between(before, work.lump) == vectors.vec3(2.0, 0.0, 0.0)
 }
 
 test "the page can knead a mug that's been slid back into place" {

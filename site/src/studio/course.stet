@@ -46,11 +46,11 @@ pub fn Course.show(edit self, reading: Gauge?) {
 
 // This comes just before an order is obeyed. If the order may begin or end a move, it saves the
 // lump's count, and starts timing a press that follows the advice.
-pub fn Course.note_order(edit self, order: Order, solid: Clay) {
+pub fn Course.note_order(edit self, order: Order, clay: Clay) {
   claim @steps == old @steps
 
   if order is :drag(_) | :turn(_, _) | :dismiss_news { return }
-  @save_count(solid)
+  @save_count(clay)
   @turn_left = 0.0
   @hold = none
   if @to_follow() is some(reading) and reading.is_followed_by(order) {
@@ -60,12 +60,12 @@ pub fn Course.note_order(edit self, order: Order, solid: Clay) {
 }
 
 // This comes just after it. If the order brought back a lump, that lump's count comes back too.
-pub fn Course.restore_count(edit self, order: Order, solid: Clay) {
+pub fn Course.restore_count(edit self, order: Order, clay: Clay) {
   claim @steps == old @steps or order is :undo | :redo | :cancel | :start_with(_)
   claim if order is :start_with(_) { @steps == 0 }
 
   match order {
-    :undo | :redo | :cancel => @steps = @left_behind.first_where(it => it.0 == solid)?.1 else 0
+    :undo | :redo | :cancel => @steps = @left_behind.first_where(it => it.0 == clay)?.1 else 0
     :start_with(_) => @steps = 0
     else => return
   }
@@ -108,8 +108,8 @@ fn Course.to_follow(self) -> Gauge? {
   if @is_outdated { none } else { @shown }
 }
 
-fn Course.save_count(edit self, solid: Clay) {
-  @left_behind.retain(it => it.0 != solid)
-  if @steps > 0 { @left_behind.push((solid, @steps)) }
+fn Course.save_count(edit self, clay: Clay) {
+  @left_behind.retain(it => it.0 != clay)
+  if @steps > 0 { @left_behind.push((clay, @steps)) }
   if @left_behind.size > most_left_behind { _ = @left_behind.remove(0) }
 }

@@ -20,11 +20,11 @@ test "a hold counts once, if it's of the tool and size that are asked for, on th
     (:swell, :dent, 7, -7.0, 120, 0),
     (:look_down, :swell, 9, -7.0, 120, 0),
   )
-  var course = Course(), solid = made(:doughnut).clay
+  var course = Course(), clay = made(:doughnut).clay
   course.show(asking_for(advice))
-  course.note_order(pressing(tool, size, vec2(x, 0.0)), solid)
+  course.note_order(pressing(tool, size, vec2(x, 0.0)), clay)
   for _ in 0..ticks { course.count_steps(1, Camera {}) }
-  course.note_order(:release, solid)
+  course.note_order(:release, clay)
   course.count_steps(60, Camera {})
   expect course.steps == steps
 }
@@ -45,11 +45,11 @@ test "five presses of an arrow key are one turn, if it's asked for while Coffee 
 
 test "advice isn't followed once Undo has changed the lump, until the gauge has been read again" {
   (advice, is_read_again) = (each(Advice.turn_round, :swell), each(true, false))
-  var course = Course(), solid = made(:doughnut).clay
+  var course = Course(), clay = made(:doughnut).clay
   course.show(asking_for(advice))
-  course.restore_count(:undo, solid)
+  course.restore_count(:undo, clay)
   if is_read_again { course.show(asking_for(advice)) }
-  course.note_order(pressing(:swell, 9, vec2(-7.0, 0.0)), solid)
+  course.note_order(pressing(:swell, 9, vec2(-7.0, 0.0)), clay)
   course.count_steps(60, Camera {}.turned(0.15, 0.0))
   expect course.steps == Int(is_read_again)
 }

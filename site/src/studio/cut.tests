@@ -9,14 +9,14 @@ const head_on = Camera { yaw: 0.0, pitch: 0.0 }.axes()
 const overhead = Camera { yaw: 0.0 }.turned(0.0, 9.0).axes()
 
 fn traced(
-  dough: Lump,
+  lump: Lump,
   path: [Spot],
   radius: F64,
   is_glue: Bool = false,
   axes: Axes = head_on,
 ) -> Lump {
-  landing = aim.within_reach(dough, axes, path[0], 9.0) else panic("the path starts near the clay")
-  var cut = Cut(dough, axes, landing, radius, is_glue)
+  landing = aim.within_reach(lump, axes, path[0], 9.0) else panic("the path starts near the clay")
+  var cut = Cut(lump, axes, landing, radius, is_glue)
   for spot in path { cut.follow(spot) }
   cut.outcome()
 }
@@ -51,10 +51,10 @@ test "a crumb that the punch leaves is cleared, but a tiny cavity far from it is
 }
 
 // One click of the punch, in the page's first view. It's none if the click misses the clay.
-fn clicked(dough: Lump, size: Int, spot: Spot) -> Lump? {
+fn clicked(lump: Lump, size: Int, spot: Spot) -> Lump? {
   radius = Tool.punch.radius(size)
   axes = Camera {}.axes()
-  Cut(dough, axes, try aim.within_reach(dough, axes, spot, radius + 2.0), radius, false).outcome()
+  Cut(lump, axes, try aim.within_reach(lump, axes, spot, radius + 2.0), radius, false).outcome()
 }
 
 test "one click on the ball leaves one tunnel or none, at every size and whole-numbered place" {
@@ -70,7 +70,7 @@ test "one click on the ball leaves one tunnel or none, at every size and whole-n
 }
 
 // These are on a phone's canvas in the first view.
-fn holes_on_screen(dough: Lump) -> Int { holes_in(drawn(dough, Camera {}, 300)) }
+fn holes_on_screen(lump: Lump) -> Int { holes_in(drawn(lump, Camera {}, 300)) }
 
 test "a hole whose wall the punch leaves as thin as a hair still shows as a hole" {
   after = clicked(made(:doughnut), 6, vec2(-7.0, 1.0)) else panic("that's on the doughnut")
@@ -119,8 +119,8 @@ test "a thick wall isn't mended, and a wide window in a thin one stays open" {
 }
 
 // One straight stroke of the glue, in the page's first view.
-fn smeared(dough: Lump, size: Int, from: Spot, to: Spot) -> Lump {
-  traced(dough, [from, to], Tool.glue.radius(size), is_glue: true, axes: Camera {}.axes())
+fn smeared(lump: Lump, size: Int, from: Spot, to: Spot) -> Lump {
+  traced(lump, [from, to], Tool.glue.radius(size), is_glue: true, axes: Camera {}.axes())
 }
 
 test "a stroke of glue across the doughnut's hole adds one tunnel that shows, or none" {

@@ -29,9 +29,9 @@ pub data Gauge { cells: Int, advice: Advice, mark: Spot? = none }
 // The number is a fresh count by the rule, and only a handmade lump that's at rest and holds 250
 // cells or more is called a mug.
 pub spec fn Gauge.is_true_of(self, work: Bench) -> Bool {
-  @cells == cells_of_coffee(work.dough.clay.filled)
-    and (@advice == :knead_by_hand) == not work.dough.is_handmade
-    and (@advice == :made_a_mug) == (work.dough.is_handmade and work.is_at_rest() and @cells >= 250)
+  @cells == cells_of_coffee(work.lump.clay.filled)
+    and (@advice == :knead_by_hand) == not work.lump.is_handmade
+    and (@advice == :made_a_mug) == (work.lump.is_handmade and work.is_at_rest() and @cells >= 250)
 }
 
 // After this many steps of the advice, it only asks for more if a mug could still be made by the
@@ -47,12 +47,12 @@ pub spec fn Gauge.keeps_to_twelve(self, steps: Int) -> Bool {
 
 // `last` is the advice that's showing, and `steps` is how many steps of it have been followed.
 pub fn Gauge.new(work: Bench, held: Coffee, last: Advice?, steps: Int) -> Gauge {
-  proved require held.solid == work.dough.clay
+  proved require held.clay == work.lump.clay
   claim result.is_true_of(work)
   claim if work.is_at_rest() { result.keeps_to_twelve(steps) }
 
   cells = held.cells.size
-  if not work.dough.is_handmade { return Gauge { cells, advice: :knead_by_hand } }
+  if not work.lump.is_handmade { return Gauge { cells, advice: :knead_by_hand } }
   is_from_above = work.camera.is_from_above()
   if not work.is_at_rest() {
     if last == :start_again { return Gauge { cells, advice: :start_again } }
@@ -72,7 +72,7 @@ pub fn Gauge.new(work: Bench, held: Coffee, last: Advice?, steps: Int) -> Gauge 
     return Gauge { cells, advice, mark: axes.seen(thickest.middle).xy() }
   }
 
-  mark = thickest.place_to_swell(work.dough, axes)
+  mark = thickest.place_to_swell(work.lump, axes)
   Gauge { cells, advice: if mark is none { :turn_round } else { :swell }, mark }
 }
 

@@ -7,7 +7,7 @@ import ./helpers { any_kneader, pressing, run, use_anywhere }
 import ./moves { Move, advised, holding }
 
 fn reading(work: Bench, last: Advice? = none) -> Gauge {
-  Gauge(work, Coffee(work.dough.clay), last, 0)
+  Gauge(work, Coffee(work.lump.clay), last, 0)
 }
 
 fn play(edit work: Bench, moves: [Move]) {

@@ -11,11 +11,11 @@ test "of the ready-made shapes, only the doughnut is handmade, and kneading does
   set_time_limit(3m)
   shape = each(Shape.all)
   var work = Bench(), dice = random.new(1)
-  expect work.dough.is_handmade
+  expect work.lump.is_handmade
   work.obey(:start_with(shape))
   for tool in tools.kneading_tools {
     use_anywhere(edit work, tool, edit dice)
-    expect work.dough.is_handmade == (shape == :doughnut)
+    expect work.lump.is_handmade == (shape == :doughnut)
   }
 }
 
@@ -28,19 +28,19 @@ test "a lump that's been cut, or kneaded by the page, is only handmade again onc
   var work = Bench()
   work.obey(order)
   run(edit work, 20)
-  expect not work.dough.is_handmade
+  expect not work.lump.is_handmade
 
   var called_off = copy work
   called_off.obey(:cancel)
-  expect called_off.dough.is_handmade
+  expect called_off.lump.is_handmade
 
   work.obey(:stop)
   work.obey(:undo)
-  expect work.dough.is_handmade
+  expect work.lump.is_handmade
   work.obey(:redo)
-  expect not work.dough.is_handmade
+  expect not work.lump.is_handmade
   work.obey(:start_with(:doughnut))
-  expect work.dough.is_handmade
+  expect work.lump.is_handmade
 }
 
 test "a punch that hits nothing, or the page stopped before it moves a cell, leaves it handmade" {
@@ -48,5 +48,5 @@ test "a punch that hits nothing, or the page stopped before it moves a cell, lea
   work.obey(each(Order.press(:punch, 1.8, vec2(0.0, 0.0)), :mold_into(:mug)))
   expect work.report().can_undo
   work.obey(:stop)
-  expect work.dough.is_handmade and not work.report().can_undo
+  expect work.lump.is_handmade and not work.report().can_undo
 }

@@ -24,7 +24,7 @@ pub fn run(edit work: Bench, steps: Int) {
 // Turns the view, presses a tool of any size on the clay, drags it twice, and lets go.
 pub fn use_anywhere(edit work: Bench, tool: Tool, edit dice: random.Rng) {
   work.obey(:turn(6.3 * dice.float(), 2.0 * dice.float() - 1.0))
-  cells = work.dough.clay.cells()
+  cells = work.lump.clay.cells()
   if cells.is_empty() { return }
   var spot = work.camera.axes().seen(position(cells[dice.below(cells.size)])).xy()
   work.obey(:press(tool, any_radius(tool, edit dice), spot))
@@ -45,7 +45,7 @@ const side = 310
 const frame = Frame { width: 310.0, height: 310.0 }
 
 pub fn Screen.new(work: Bench, look: Look = :skin) -> Screen {
-  patch = drawn(work.dough, work.camera, side, look: look, jelly: work.jelly, glow: work.glow)
+  patch = drawn(work.lump, work.camera, side, look: look, jelly: work.jelly, glow: work.glow)
   var is_clay = List.filled(side * side, false)
   for place, is_covered in clay_in(patch) {
     is_clay[(patch.top + place / patch.width) * side + patch.left + place % patch.width] =

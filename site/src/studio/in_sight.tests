@@ -27,7 +27,7 @@ test "at every size, the doughnut's hole shrinks by half under Swell, and can be
   work.obey(:release)
   run(edit work, 30)
   for look in Look.all { expect Screen(work, look: look).gap_in(hole) > 1.0 }
-  expect keeps_the_rules(work.dough, Bench().dough)
+  expect keeps_the_rules(work.lump, Bench().lump)
 }
 
 // Kneads and cuts a ready-made shape at random, and turns it until a hole shows.
@@ -51,7 +51,7 @@ test "any hole that Swell is pressed in stays in sight, from any side and at any
   pixels = first.holes()
   spot = spot_of(pixels[dice.below(pixels.size)])
   hole = first.hole_at(spot)
-  before = copy work.dough
+  before = copy work.lump
 
   // The quiver can take 0.2 off a gap, and a gap is measured to 0.2.
   narrowest = min(first.gap_in(hole) - 0.3, 1.0)
@@ -64,7 +64,7 @@ test "any hole that Swell is pressed in stays in sight, from any side and at any
   expect work.report().danger_by_hand() == :seal
   work.obey(:release)
   run(edit work, 10)
-  expect Screen(work).gap_in(hole) > narrowest and keeps_the_rules(work.dough, before)
+  expect Screen(work).gap_in(hole) > narrowest and keeps_the_rules(work.lump, before)
 }
 
 fn knead_to_verdict(edit work: Bench) {
@@ -78,7 +78,7 @@ test "a lump with one tunnel that fails to become a ball is turned smoothly to s
   work.obey(:turn(60.0 * dice.float() - 30.0, 4.0 * dice.float() - 2.0))
   work.obey(:mold_into(:ball))
   knead_to_verdict(edit work)
-  (judged, verdict) = (copy work.dough, work.report())
+  (judged, verdict) = (copy work.lump, work.report())
   for _ in 0..60 {
     before = work.camera.axes()
     work.step()
@@ -88,7 +88,7 @@ test "a lump with one tunnel that fails to become a ball is turned smoothly to s
 
   screen = Screen(work)
   expect screen.gap_in(screen.holes()) > 1.0
-  expect work.dough == judged and work.report().news == verdict.news
+  expect work.lump == judged and work.report().news == verdict.news
 }
 
 // The tunnel may run any way, and the lump may have a loose piece or a cavity too.

@@ -30,92 +30,92 @@ const doughnut_to_mug_steps = 260.0
 const settling_steps = 35
 const most_tries = 3
 
-pub fn Molding.new(dough: Lump, goal: Shape) -> Molding {
-  scale = likeness.scale_for(dough.clay, goal)
+pub fn Molding.new(lump: Lump, goal: Shape) -> Molding {
+  scale = likeness.scale_for(lump.clay, goal)
 
   // With the wrong amount of clay there's nothing to try, so the page says so at once.
-  if judge(dough.clay, goal) is :too_little_clay | :too_much_clay {
+  if judge(lump.clay, goal) is :too_little_clay | :too_much_clay {
     return Molding { goal, scale, molds: [] }
   }
 
-  Molding { goal, scale, molds: plan(dough, goal, closest_stage(dough, scale)).reversed() }
+  Molding { goal, scale, molds: plan(lump, goal, closest_stage(lump, scale)).reversed() }
 }
 
-pub fn Molding.step(edit self, edit dough: Lump) -> Resistance? {
-  claim is_kneaded_from(dough.clay, old dough.clay) and keeps_pieces(dough.clay, old dough.clay)
-  claim dough.is_handmade == (old dough.is_handmade and dough.clay == old dough.clay)
+pub fn Molding.step(edit self, edit lump: Lump) -> Resistance? {
+  claim is_kneaded_from(lump.clay, old lump.clay) and keeps_pieces(lump.clay, old lump.clay)
+  claim lump.is_handmade == (old lump.is_handmade and lump.clay == old lump.clay)
 
   mold = try @molds.pop()
-  earlier = copy dough.clay
-  felt = kneading.knead(edit dough, (cell, depth) => mold.wish(@scale, cell, depth))
-  if dough.clay != earlier { dough.is_handmade = false }
+  earlier = copy lump.clay
+  felt = kneading.knead(edit lump, (cell, depth) => mold.wish(@scale, cell, depth))
+  if lump.clay != earlier { lump.is_handmade = false }
 
   // A tunnel that was missed has been squeezed small by now, which makes it easier to find.
-  if @outcome(dough) == :stuck and @tries < most_tries {
+  if @outcome(lump) == :stuck and @tries < most_tries {
     @tries += 1
-    @molds = plan(dough, @goal, none).reversed()
+    @molds = plan(lump, @goal, none).reversed()
   }
 
   felt
 }
 
 // It's none until the work is over.
-pub fn Molding.outcome(self, dough: Lump) -> Outcome? {
-  claim (result == :reached) == (@molds.is_empty() and has_shape(dough.clay, @goal))
+pub fn Molding.outcome(self, lump: Lump) -> Outcome? {
+  claim (result == :reached) == (@molds.is_empty() and has_shape(lump.clay, @goal))
 
-  if @molds.is_empty() { judge(dough.clay, @goal) } else { none }
+  if @molds.is_empty() { judge(lump.clay, @goal) } else { none }
 }
 
 // The shape is announced just when it's there, the holes get the blame just when they're wrong, and
 // otherwise the amount does, just when it could never pass.
-pub spec fn is_fair(verdict: Outcome, solid: Clay, goal: Shape) -> Bool {
-  (verdict == :reached) == has_shape(solid, goal)
-    and (verdict is :impossible(_)) == (holes.count(solid.filled) != counts_of(goal))
+pub spec fn is_fair(verdict: Outcome, clay: Clay, goal: Shape) -> Bool {
+  (verdict == :reached) == has_shape(clay, goal)
+    and (verdict is :impossible(_)) == (holes.count(clay.filled) != counts_of(goal))
     and match verdict {
       :impossible(needed) => needed == counts_of(goal)
-      :too_little_clay => solid.size < fewest_cells(goal)
-      :too_much_clay => solid.size > most_cells(goal)
-      :reached | :stuck => fewest_cells(goal) <= solid.size <= most_cells(goal)
+      :too_little_clay => clay.size < fewest_cells(goal)
+      :too_much_clay => clay.size > most_cells(goal)
+      :reached | :stuck => fewest_cells(goal) <= clay.size <= most_cells(goal)
     }
 }
 
-fn judge(solid: Clay, goal: Shape) -> Outcome {
-  claim is_fair(result, solid, goal)
+fn judge(clay: Clay, goal: Shape) -> Outcome {
+  claim is_fair(result, clay, goal)
 
-  if solid.counts != counts_of(goal) { return :impossible(counts_of(goal)) }
-  if has_shape(solid, goal) { return :reached }
-  if solid.size < fewest_cells(goal) { return :too_little_clay }
-  if solid.size > most_cells(goal) { return :too_much_clay }
+  if clay.counts != counts_of(goal) { return :impossible(counts_of(goal)) }
+  if has_shape(clay, goal) { return :reached }
+  if clay.size < fewest_cells(goal) { return :too_little_clay }
+  if clay.size > most_cells(goal) { return :too_much_clay }
   :stuck
 }
 
 // A lump with one tunnel goes by way of the doughnut, even toward a ball. Any other lump is pressed
 // straight toward its goal.
-fn plan(dough: Lump, goal: Shape, stage: F64?) -> List<Mold> {
-  if goal == :ball and dough.clay.counts == counts_of(:ball) { return roll_to_middle(dough) }
+fn plan(lump: Lump, goal: Shape, stage: F64?) -> List<Mold> {
+  if goal == :ball and lump.clay.counts == counts_of(:ball) { return roll_to_middle(lump) }
   straight = List.filled(rounding_steps, Mold.whole(goal, Point.zero()))
-  if dough.clay.counts != one_tunnel { return straight }
+  if lump.clay.counts != one_tunnel { return straight }
   match goal {
-    :mug => route(dough, stage, 1.0)
-    :doughnut => route(dough, stage, 0.0)
+    :mug => route(lump, stage, 1.0)
+    :doughnut => route(lump, stage, 0.0)
     _ if stage == 0.0 => straight
-    else => route(dough, stage, 0.0) + straight
+    else => route(lump, stage, 0.0) + straight
   }
 }
 
 // The ball starts where the lump is, since a mold that's far off has no hold on a small one.
-fn roll_to_middle(dough: Lump) -> List<Mold> {
+fn roll_to_middle(lump: Lump) -> List<Mold> {
   var start = Point.zero()
-  for cell in dough.clay.cells() { start += position(cell) / F64(dough.clay.size) }
+  for cell in lump.clay.cells() { start += position(cell) / F64(lump.clay.size) }
 
   arrival = F64(rounding_steps - settling_steps)
   List.filled_by(rounding_steps, done => Mold.whole(:ball, start * fade(F64(done), 0.0, arrival)))
 }
 
 // Leads from one stage to another. A lump that isn't at any is first rounded into a doughnut.
-fn route(dough: Lump, stage: F64?, last: F64) -> List<Mold> {
+fn route(lump: Lump, stage: F64?, last: F64) -> List<Mold> {
   var molds = List<Mold>()
-  if stage is none and hoop.around_tunnel(dough) is some(found) {
+  if stage is none and hoop.around_tunnel(lump) is some(found) {
     molds =
       List.filled_by(rounding_steps, done => Mold.rounding(found, F64(done) / F64(rounding_steps)))
   }
@@ -128,8 +128,8 @@ fn route(dough: Lump, stage: F64?, last: F64) -> List<Mold> {
 }
 
 // The stage between the doughnut and the mug that the lump is at, if it's close to one.
-fn closest_stage(dough: Lump, scale: F64) -> F64? {
-  points = dough.clay.cells().map(cell => position(cell) / scale)
+fn closest_stage(lump: Lump, scale: F64) -> F64? {
+  points = lump.clay.cells().map(cell => position(cell) / scale)
   stages = List.filled_by(21, n => F64(n) / 20.0)
   stage = try stages.min_by(it => points.count(point => shapes.doughnut_to_mug(it, point) < 0.0))
   strays = points.count(point => shapes.doughnut_to_mug(stage, point) < -0.8)

@@ -2,43 +2,43 @@ import vectors { vec3 }
 
 import ../shaping/helpers { keeps_the_rules, made }
 
-fn molded(edit dough: Lump, goal: Shape) -> Outcome {
-  before = copy dough
-  var work = Molding(dough, goal)
+fn molded(edit lump: Lump, goal: Shape) -> Outcome {
+  before = copy lump
+  var work = Molding(lump, goal)
   loop {
-    _ = work.step(edit dough)
-    outcome = work.outcome(dough) else continue
-    expect keeps_the_rules(dough, before)
+    _ = work.step(edit lump)
+    outcome = work.outcome(lump) else continue
+    expect keeps_the_rules(lump, before)
     return outcome
   }
 }
 
 // Whether at least 19 in 20 of the lump's cells are also the shape's.
-fn looks_like(dough: Lump, shape: Shape) -> Bool {
+fn looks_like(lump: Lump, shape: Shape) -> Bool {
   wanted = made(shape).clay.filled
-  dough.clay.cells().count(cell => wanted[cell]) * 20 >= dough.clay.size * 19
+  lump.clay.cells().count(cell => wanted[cell]) * 20 >= lump.clay.size * 19
 }
 
 test "the doughnut kneads into the mug, and back" {
   set_time_limit(3m)
-  var dough = made(:doughnut)
-  expect molded(edit dough, :mug) == :reached and looks_like(dough, :mug)
-  expect molded(edit dough, :doughnut) == :reached and looks_like(dough, :doughnut)
+  var lump = made(:doughnut)
+  expect molded(edit lump, :mug) == :reached and looks_like(lump, :mug)
+  expect molded(edit lump, :doughnut) == :reached and looks_like(lump, :doughnut)
 }
 
 test "the mug can't become a ball, and what's left of its hole can still become the doughnut's" {
   set_time_limit(3m)
-  var dough = made(:mug)
-  expect molded(edit dough, :ball) == :impossible(Counts { pieces: 1, tunnels: 0, cavities: 0 })
-  expect molded(edit dough, :doughnut) == :reached and looks_like(dough, :doughnut)
+  var lump = made(:mug)
+  expect molded(edit lump, :ball) == :impossible(Counts { pieces: 1, tunnels: 0, cavities: 0 })
+  expect molded(edit lump, :doughnut) == :reached and looks_like(lump, :doughnut)
 }
 
 test "a ball with a tunnel that runs sideways, off center, is a doughnut too" {
   set_time_limit(3m)
-  var dough = Lump.shaped(
+  var lump = Lump.shaped(
     point => min(7.3 - point.length(), vec3(0.0, point.y - 3.0, point.z).length() - 1.8)
   )
-  expect molded(edit dough, :doughnut) == :reached and looks_like(dough, :doughnut)
+  expect molded(edit lump, :doughnut) == :reached and looks_like(lump, :doughnut)
 }
 
 fn bead(radius: F64) -> Lump {
@@ -48,9 +48,9 @@ fn bead(radius: F64) -> Lump {
 test "a bead with nearly the least or the most clay that a shape takes becomes that shape" {
   set_time_limit(10m)
   (goal, radius) = each((Shape.mug, 5.3), (:mug, 11.9), (:doughnut, 3.3), (:doughnut, 13.4))
-  var dough = bead(radius)
-  expect dough.clay.size < fewest_cells(goal) + 100 or dough.clay.size > most_cells(goal) - 600
-  expect molded(edit dough, goal) == :reached
+  var lump = bead(radius)
+  expect lump.clay.size < fewest_cells(goal) + 100 or lump.clay.size > most_cells(goal) - 600
+  expect molded(edit lump, goal) == :reached
 }
 
 test "with a little less or more than that, the amount gets the blame and the clay is left alone" {
@@ -60,8 +60,8 @@ test "with a little less or more than that, the amount gets the blame and the cl
     (:doughnut, 3.1, :too_little_clay),
     (:doughnut, 13.6, :too_much_clay),
   )
-  var dough = bead(radius)
-  expect molded(edit dough, goal) == outcome and dough == bead(radius)
+  var lump = bead(radius)
+  expect molded(edit lump, goal) == outcome and lump == bead(radius)
 }
 
 test "when the holes and the amount are both wrong, the holes get the blame" {

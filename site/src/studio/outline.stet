@@ -24,8 +24,8 @@ const side = 204
 // A gap with this radius stays open through the quiver, and between the cells when they're shown.
 const plain_gap = 0.65
 
-pub fn Outline.new(dough: Lump, axes: Axes) -> Outline {
-  mesh = skin.of(dough)
+pub fn Outline.new(lump: Lump, axes: Axes) -> Outline {
+  mesh = skin.of(lump)
   corners = mesh.vertices.map(vertex => {
     pixel = pixel_at(axes.seen(vertex.at).xy())
     Corner { x: pixel.x, y: pixel.y, nearness: 0.0, color: Color.zero() }

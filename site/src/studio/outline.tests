@@ -4,8 +4,8 @@ import ../shaping/helpers { made }
 
 const head_on = Camera { yaw: 0.0, pitch: 0.0 }.axes()
 
-fn middle_of(dough: Lump, x: F64, y: F64) -> Spot? {
-  Outline(dough, head_on).line_through(vec2(x, y))?.through.xy()
+fn middle_of(lump: Lump, x: F64, y: F64) -> Spot? {
+  Outline(lump, head_on).line_through(vec2(x, y))?.through.xy()
 }
 
 test "the line goes through the middle of the hole that was pressed in, and no other" {

@@ -3,10 +3,10 @@
 part of bench
 
 // The figures are a fresh count of this clay, and any verdict is fair to it.
-pub spec fn Report.is_true_of(self, solid: Clay) -> Bool {
-  @counts == holes.count(solid.filled)
-    and @size == solid.filled.count(it => it)
-    and if @news is some(:molded(goal, outcome, _)) { is_fair(outcome, solid, goal) }
+pub spec fn Report.is_true_of(self, clay: Clay) -> Bool {
+  @counts == holes.count(clay.filled)
+    and @size == clay.filled.count(it => it)
+    and if @news is some(:molded(goal, outcome, _)) { is_fair(outcome, clay, goal) }
 }
 
 // These orders may put other clay on the bench. No other order changes it at all.
@@ -23,14 +23,14 @@ spec fn is_deliberate(order: Order, activity: Activity) -> Bool {
 spec fn Bench.cuts_as_told(self, was: Bench, order: Order) -> Bool {
   match order {
     :press(tool, radius, spot) if tool is :punch | :glue => {
-      if aim.within_reach(was.dough, was.camera.axes(), spot, radius + aim.landing_margin) is none {
-        return identical(@dough, was.dough)
+      if aim.within_reach(was.lump, was.camera.axes(), spot, radius + aim.landing_margin) is none {
+        return identical(@lump, was.lump)
       }
 
       @activity is :cutting(begun)
         and begun.is_glue == (tool == :glue)
         and identical(begun.radius, radius)
-        and begun.leads(was.dough.clay, @dough.clay)
+        and begun.leads(was.lump.clay, @lump.clay)
     }
     :drag(_) if was.activity is :cutting(earlier) => @activity is :cutting(now)
       and now.is_glue == earlier.is_glue
@@ -51,7 +51,7 @@ spec fn Bench.sight(self) -> Sightline? {
 spec fn Bench.keeps_sight(self, was: Bench, order: Order) -> Bool {
   @activity is not :stroking(_)
     or identical(@camera, was.camera) and identical(@sight(), match order {
-      :press(:knead(:swell), _, spot) => Outline(was.dough, was.camera.axes()).line_through(spot)
+      :press(:knead(:swell), _, spot) => Outline(was.lump, was.camera.axes()).line_through(spot)
       :press(_, _, _) => none
       else => was.sight()
     })
@@ -61,7 +61,7 @@ spec fn Bench.keeps_sight(self, was: Bench, order: Order) -> Bool {
 // drag nor letting go changes the lump, or what there is to undo and redo. Nor does any other
 // turn.
 spec fn Bench.turns_for_free(self, was: Bench, order: Order) -> Bool {
-  is_free = identical(@dough, was.dough) and identical(@if_finished(), was.if_finished())
+  is_free = identical(@lump, was.lump) and identical(@if_finished(), was.if_finished())
   match order {
     :press(_, _, _) => @background_drag is none or is_free
     :drag(_) | :release if was.background_drag is none => identical(@camera, was.camera)
@@ -77,7 +77,7 @@ spec fn Bench.keeps_history(self, was: Bench, order: Order) -> Bool {
     :undo => @rests_at(was.if_finished().undone())
     :redo => @rests_at(was.if_finished().redone())
     :start_with(shape) => @rests_at(was.if_finished().then(Lump.ready_made(shape)))
-    :center => @rests_at(match was.dough.centered() {
+    :center => @rests_at(match was.lump.centered() {
       some(centered) => was.if_finished().then(centered)
       none => was.if_finished()
     })
@@ -92,11 +92,11 @@ spec fn Bench.keeps_history(self, was: Bench, order: Order) -> Bool {
 
 // The lump and its history, as they'd be if the move that's under way had never begun.
 spec fn Bench.if_called_off(self) -> Timeline {
-  Timeline { now: @before else @dough, history: @history }
+  Timeline { now: @before else @lump, history: @history }
 }
 
 spec fn Bench.if_finished(self) -> Timeline {
-  if @before is none { @if_called_off() } else { @if_called_off().then(@dough) }
+  if @before is none { @if_called_off() } else { @if_called_off().then(@lump) }
 }
 
 spec fn Bench.has_finished(self, was: Bench) -> Bool {
@@ -104,7 +104,7 @@ spec fn Bench.has_finished(self, was: Bench) -> Bool {
 }
 
 spec fn Bench.rests_at(self, line: Timeline) -> Bool {
-  @activity is :idle and identical(Timeline { now: @dough, history: @history }, line)
+  @activity is :idle and identical(Timeline { now: @lump, history: @history }, line)
 }
 
 // An order never makes up a verdict, and news of a cut has the counts from before that cut. The
@@ -114,10 +114,10 @@ spec fn Bench.has_true_news(self, was: Bench, order: Order) -> Bool {
     none => true
     some(:cut(counts)) if was.is_cutting() => counts == was.if_called_off().now.clay.counts
       and identical(
-        @dough,
-        if order is :center { was.dough.centered() else was.dough } else { was.dough },
+        @lump,
+        if order is :center { was.lump.centered() else was.lump } else { was.lump },
       )
-    else => @news == was.news and identical(@dough, was.dough)
+    else => @news == was.news and identical(@lump, was.lump)
   }
 }
 
@@ -129,7 +129,7 @@ spec fn Bench.credits_no_new_danger(self, was: Bench) -> Bool {
 pub fn centers_once_and_undoes(take work: Bench) -> ProofOnly<Bool> {
   claim result
 
-  start = copy work.dough
+  start = copy work.lump
   work.obey(:center)
   once = copy work
   work.obey(:center)
@@ -137,6 +137,6 @@ pub fn centers_once_and_undoes(take work: Bench) -> ProofOnly<Bool> {
   work.obey(:undo)
   proof_only(
     identical(twice.if_called_off(), once.if_called_off())
-      and (identical(once.dough, start) or identical(work.dough, start))
+      and (identical(once.lump, start) or identical(work.lump, start))
   )
 }

@@ -55,9 +55,9 @@ pub fn Stroke.is_over(self) -> Bool {
   @steps_left is some(left) and (left <= 0 or @tension > 0.4 or @is_resting())
 }
 
-pub fn Stroke.step(edit self, edit dough: Lump) -> Resistance? {
-  claim is_kneaded_from(dough.clay, old dough.clay) and keeps_pieces(dough.clay, old dough.clay)
-  claim keeps_clear(dough.clay, old dough.clay, @sight)
+pub fn Stroke.step(edit self, edit lump: Lump) -> Resistance? {
+  claim is_kneaded_from(lump.clay, old lump.clay) and keeps_pieces(lump.clay, old lump.clay)
+  claim keeps_clear(lump.clay, old lump.clay, @sight)
 
   @steps_taken += 1
   @steps_left = @steps_left.map(left => left - 1)
@@ -66,22 +66,22 @@ pub fn Stroke.step(edit self, edit dough: Lump) -> Resistance? {
     return none
   }
 
-  if not @drags() { @hand = @place_on_skin(dough) }
+  if not @drags() { @hand = @place_on_skin(lump) }
   motion = limited(@goal() - @hand, longest_move * (1.0 - 0.85 * @tension))
   hand = Hand { at: @hand, motion, toward: @axes.toward }
-  felt = kneading.knead(edit dough, (cell, depth) => @brush.wish(hand, cell, depth), sight: @sight)
+  felt = kneading.knead(edit lump, (cell, depth) => @brush.wish(hand, cell, depth), sight: @sight)
   @tension += 0.2 * ((felt?.force else 0.0) - @tension)
   @hand += motion * (1.0 - @tension * @tension)
-  felt.map(it => Resistance { ..it, at: @mouth_of_hole(dough, it) else it.at })
+  felt.map(it => Resistance { ..it, at: @mouth_of_hole(lump, it) else it.at })
 }
 
 // The near end of the hole that's kept in sight, if that's what resists. A glow that was further in
 // would hardly show.
-fn Stroke.mouth_of_hole(self, dough: Lump, felt: Resistance) -> Point? {
+fn Stroke.mouth_of_hole(self, lump: Lump, felt: Resistance) -> Point? {
   line = try @sight
   if felt.danger != :seal or line.clearance(felt.at) > lip_distance { return none }
   middle = @axes.seen(line.through).xy()
-  lips = sides.filter_map(side => aim.skin_under(dough, @axes, middle + side * lip_distance))
+  lips = sides.filter_map(side => aim.skin_under(lump, @axes, middle + side * lip_distance))
   @axes.point_at(middle, try lips.map(lip => lip.dot(@axes.toward)).max())
 }
 
@@ -96,9 +96,9 @@ pub fn Stroke.stretch(self) -> Point {
 
 // A dent follows the skin down as it sinks. The others only rise or fall as they slide over it, or
 // a swelling would grow into a pillar.
-fn Stroke.place_on_skin(self, dough: Lump) -> Point {
+fn Stroke.place_on_skin(self, lump: Lump) -> Point {
   level = @goal()
-  on_skin = aim.skin_under(dough, @axes, @pointer) else return level
+  on_skin = aim.skin_under(lump, @axes, @pointer) else return level
   if @brush.tool == :dent { return on_skin }
   level + limited(on_skin - level, 2.0 * (level - @hand).length())
 }

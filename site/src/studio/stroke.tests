@@ -8,19 +8,18 @@ const head_on = Camera { yaw: 0.0, pitch: 0.0 }.axes()
 
 // Presses at one spot, moves to another, waits for some steps, and lets go.
 fn stroked(before: Lump, tool: Kneader, from: Spot, to: Spot, steps: Int) -> Lump {
-  var dough = copy before
-  landing =
-    aim.within_reach(dough, head_on, from, 3.0) else panic("the stroke starts near the clay")
+  var lump = copy before
+  landing = aim.within_reach(lump, head_on, from, 3.0) else panic("the stroke starts near the clay")
   var stroke = Stroke(Brush { tool, radius: 3.0 }, head_on, landing)
   stroke.follow(to)
-  for _ in 0..steps { _ = stroke.step(edit dough) }
+  for _ in 0..steps { _ = stroke.step(edit lump) }
   stroke.let_go()
-  while not stroke.is_over() { _ = stroke.step(edit dough) }
-  expect keeps_the_rules(dough, before)
-  dough
+  while not stroke.is_over() { _ = stroke.step(edit lump) }
+  expect keeps_the_rules(lump, before)
+  lump
 }
 
-fn front_at(dough: Lump, x: F64, y: F64) -> F64? { aim.skin_under(dough, head_on, vec2(x, y))?.z }
+fn front_at(lump: Lump, x: F64, y: F64) -> F64? { aim.skin_under(lump, head_on, vec2(x, y))?.z }
 
 test "a tool lands on the skin, or beside it, but not far from it" {
   ball = made(:ball)
@@ -30,8 +29,8 @@ test "a tool lands on the skin, or beside it, but not far from it" {
 }
 
 test "a flick of a pull draws out a limb as far as the pointer went" {
-  dough = stroked(made(:ball), :pull, vec2(6.0, 0.0), vec2(12.0, 0.0), 0)
-  expect front_at(dough, 12.0, 0.0) is not none and front_at(dough, 12.0, 4.0) is none
+  lump = stroked(made(:ball), :pull, vec2(6.0, 0.0), vec2(12.0, 0.0), 0)
+  expect front_at(lump, 12.0, 0.0) is not none and front_at(lump, 12.0, 4.0) is none
 }
 
 test "a push makes a notch all the way through to the back" {
@@ -58,10 +57,10 @@ test "a pointer that's dragged far off the page does no harm" {
 
 test "a push that would seal the hole is held back like rubber, where one into a ball flows" {
   shape = each(Shape.doughnut, Shape.ball)
-  var dough = made(shape)
+  var lump = made(shape)
   var stroke = Stroke(Brush { tool: :push, radius: 3.0 }, head_on, vec3(7.0, 0.0, 0.0))
   stroke.follow(vec2(-9.0, 0.0))
-  for _ in 0..44 { _ = stroke.step(edit dough) }
+  for _ in 0..44 { _ = stroke.step(edit lump) }
   if shape == :ball {
     expect stroke.hand.x < -8.5 and stroke.stretch().length() < 0.1
   } else {

@@ -15,16 +15,16 @@ pub unique type Studio { bench: Bench, model: Model, coffee: Coffee, course: Cou
 
 export fn open() -> Studio {
   fresh = Bench()
-  Studio { model: Model(fresh.dough, :skin), coffee: Coffee(fresh.dough.clay), bench: fresh }
+  Studio { model: Model(fresh.lump, :skin), coffee: Coffee(fresh.lump.clay), bench: fresh }
 }
 
 export fn Studio.advance(edit self, orders: [Order], steps: Int, is_still: Bool = false) -> Report {
-  claim result == @bench.report() and result.is_true_of(@bench.dough.clay)
+  claim result == @bench.report() and result.is_true_of(@bench.lump.clay)
 
   // The figures only change if the student breaks the rules on purpose.
   spec is_only_kneading = not old @bench.is_cutting() and not orders.any(breaks_the_rules)
   claim if is_only_kneading {
-    is_kneaded_from(@bench.dough.clay, old @bench.dough.clay) and not @bench.is_cutting()
+    is_kneaded_from(@bench.lump.clay, old @bench.lump.clay) and not @bench.is_cutting()
   }
 
   // No order is lost, repeated or taken out of turn.
@@ -33,12 +33,12 @@ export fn Studio.advance(edit self, orders: [Order], steps: Int, is_still: Bool 
 
   for order in orders {
     invariant if is_only_kneading {
-      is_kneaded_from(@bench.dough.clay, old @bench.dough.clay) and not @bench.is_cutting()
+      is_kneaded_from(@bench.lump.clay, old @bench.lump.clay) and not @bench.is_cutting()
     }
 
-    @course.note_order(order, @bench.dough.clay)
+    @course.note_order(order, @bench.lump.clay)
     @bench.obey(order)
-    @course.restore_count(order, @bench.dough.clay)
+    @course.restore_count(order, @bench.lump.clay)
   }
 
   for _ in 0..steps { @bench.step(is_still: is_still) }
@@ -69,7 +69,7 @@ export fn Studio.gauge(edit self, is_coffee_on: Bool) -> Gauge? {
 }
 
 fn Studio.refill(edit self) {
-  if @coffee.solid != @bench.dough.clay { @coffee = Coffee(@bench.dough.clay) }
+  if @coffee.clay != @bench.lump.clay { @coffee = Coffee(@bench.lump.clay) }
 }
 
 export fn Studio.picture(
@@ -83,12 +83,12 @@ export fn Studio.picture(
   claim before Model.picture(drawn, _) {
     drawn.look == look
       and drawn.has_coffee == has_coffee
-      and (drawn.dough == old @bench.dough or identical(drawn.dough, old @bench.dough))
+      and (drawn.lump == old @bench.lump or identical(drawn.lump, old @bench.lump))
   }
 
-  if not @model.shows(@bench.dough, look, has_coffee) {
+  if not @model.shows(@bench.lump, look, has_coffee) {
     if has_coffee { @refill() }
-    @model = Model(@bench.dough, look, held: if has_coffee { some(@coffee) } else { none })
+    @model = Model(@bench.lump, look, held: if has_coffee { some(@coffee) } else { none })
   }
 
   jelly = if is_still { none } else { some(@bench.jelly) }

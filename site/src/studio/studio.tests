@@ -74,7 +74,7 @@ test "the same moves leave the very same cells and steps of Undo, however Coffee
 
   expect full.gauge(true)?.advice == :made_a_mug
   for _ in 0..3 {
-    expect dry.bench.dough == full.bench.dough
+    expect dry.bench.lump == full.bench.lump
     expect dry.advance([:undo], 0) == full.advance([:undo], 0)
   }
 }

@@ -38,7 +38,7 @@ test "a tool that's pressed while the view is tipping works as it would have onc
   run(edit late, 24)
   early.obey(:press(:punch, 1.8, vec2(0.0, 0.0)))
   late.obey(:press(:punch, 1.8, vec2(0.0, 0.0)))
-  expect early.dough == late.dough and early.shown_camera() == late.shown_camera()
+  expect early.lump == late.lump and early.shown_camera() == late.shown_camera()
   expect early.report().size < 2992
 }
 
@@ -47,9 +47,9 @@ test "tipping keeps a stroke as one step of Undo, and leaves the page kneading" 
   work.obey(:press(:knead(:dent), 3.0, vec2(7.0, 0.0)))
   run(edit work, 10)
   work.obey(:look_from_above)
-  dented = copy work.dough
+  dented = copy work.lump
   run(edit work, 10)
-  expect work.dough == dented and dented != Bench().dough
+  expect work.lump == dented and dented != Bench().lump
 
   work.obey(:mold_into(:mug))
   work.obey(:look_from_the_side)
