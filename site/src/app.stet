@@ -1,7 +1,8 @@
 import site
 import ./keys
-import ./ledger { CoffeeGauge, Goals, Starters, Tally }
+import ./ledger { CoffeeGauge, Tally }
 import ./lesson { Challenges, Explanation }
+import ./shape_buttons { Goals, Starters }
 import ./stage { Stage }
 import ./toolbox { Toolbox }
 

@@ -1,6 +1,5 @@
-// The panels that keep count, and offer shapes to knead toward or to start from.
+// The panels that keep count: the lump's four figures, and the coffee's gauge.
 import ./session
-import ./shaping/shapes { Shape }
 import ./studio/gauge { mugful }
 import ./words
 
@@ -37,33 +36,5 @@ pub view CoffeeGauge() {
       <small>{mugful}</small>
     </div>
     <p aria-live="polite">{words.advice(reading, session.report.counts)}</p>
-  </section>
-}
-
-pub view Goals() {
-  <section>
-    <h2>"Watch it knead into"</h2>
-    <div class="choices goals">
-      for goal in [Shape.mug, Shape.doughnut, Shape.ball] {
-        is_under_way = session.report.molding_into == goal
-        <button
-          class.primary={goal == :mug}
-          on.click={session.send(if is_under_way { :stop } else { :mold_into(goal) })}
-        >
-          if is_under_way { "Stop" } else { "A {goal.name}" }
-        </button>
-      }
-    </div>
-  </section>
-}
-
-pub view Starters() {
-  <section>
-    <h2>"Start again with a"</h2>
-    <div class="choices starters">
-      for shape in Shape.all {
-        <button class="small" on.click={session.send(:start_with(shape))}>{shape.label}</button>
-      }
-    </div>
   </section>
 }

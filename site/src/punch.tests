@@ -1,4 +1,4 @@
-// What the page counts and shows after one click of the punch.
+// What the page counts and shows after one use of the punch.
 import test_tabs { BrowserTab }
 
 import ./page_helpers {
@@ -56,4 +56,13 @@ test "a hole that's been squeezed almost shut outlasts a punch beside it" {
   pick(tab, "Punch", 1)
   drag(tab, [(-6.0, 0.0)])
   expect counts(tab) == "1 2 0"
+}
+
+test "the page says what a cut changed" {
+  tab = open_page()
+  tab.click("Punch")
+  drag(tab, [(0.0, 11.0), (0.0, -12.0)])
+  expect counts(tab) == "2 0 0"
+  expect caption(tab)
+    == "That's a new shape. It had 1 piece and 1 tunnel, and now it has 2 pieces and 0 tunnels."
 }

@@ -1,4 +1,4 @@
-// On a phone, the buttons that change the whole lump are far below it.
+// Scrolls back to the lump, since on a phone the buttons that change all of it are far below it.
 import browser
 
 // Where the counts and the clay don't fit together, the clay comes first.

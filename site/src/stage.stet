@@ -1,4 +1,5 @@
-// The canvas, with the tool's ring over it and a caption below.
+// The canvas, with its own buttons, the tool's ring and the advice's cross over it, and a caption
+// below.
 import browser
 import ./picture/camera { span }
 import ./picture/model { Look }

@@ -1,4 +1,4 @@
-// The choice of tool, and its size.
+// The choice of tool and its size, with the buttons for Undo and Redo.
 import icons { Icon }
 import ./session
 import ./shaping/tools { Tool, largest_size }

@@ -1,4 +1,4 @@
-// What the page says once it has kneaded, for lumps with more or less clay than it starts with.
+// What the page says once it has kneaded, and which way it then turns the view.
 import test_tabs { BrowserTab, becomes_true, wait }
 
 import ./page_helpers {

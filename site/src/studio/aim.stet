@@ -1,4 +1,4 @@
-// Finds the place in the grid that the pointer means.
+// Finds the place in the grid that the pointer means, or that it's on the background.
 import vectors { vec3 }
 import ../picture/camera { Axes, Spot }
 import ../rules/grid { Point, position, room_radius }

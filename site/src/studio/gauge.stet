@@ -1,4 +1,4 @@
-// What the page shows while Coffee is on.
+// What the gauge reads while Coffee is on: how much the lump holds, and the next step to a mug.
 import ../picture/camera { Spot }
 import ../rules/coffee { Coffee, cells_of_coffee }
 import ./bench { Bench, Order }

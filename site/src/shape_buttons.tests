@@ -46,12 +46,3 @@ test "turning the view leaves the page kneading, but Stop or a touch of the clay
   release(tab)
   expect not tab.is_visible("Stop")
 }
-
-test "the page says what a cut changed" {
-  tab = open_page()
-  tab.click("Punch")
-  drag(tab, [(0.0, 11.0), (0.0, -12.0)])
-  expect counts(tab) == "2 0 0"
-  expect caption(tab)
-    == "That's a new shape. It had 1 piece and 1 tunnel, and now it has 2 pieces and 0 tunnels."
-}
