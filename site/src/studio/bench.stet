@@ -282,6 +282,8 @@ fn Bench.finish_if_over(edit self) {
 
 // If one tunnel kept the lump from becoming a ball, the page goes on to show it.
 fn Bench.give_verdict(edit self, goal: Shape, outcome: Outcome) {
+  proved require @goal() == goal and is_fair(outcome, @lump.clay, goal)
+
   @finish()
   turns = goal == :ball and @lump.clay.counts.tunnels == 1 and @steering is :awaiting_verdict
   is_tunnel_hidden = turns and not Outline(@lump, facing_tunnel(@camera).axes()).shows_gap()
