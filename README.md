@@ -1,128 +1,57 @@
 # Doughnut into Mug
 
-A wobbling lump of clay that lets you change anything about its shape, except the number of holes through it. It's a web page for students who are meeting topology, written in Stet and drawn on a 2D canvas. Stet's pages are experimental, and this one has only been tried in Chromium.
+This is a web page for students who are meeting topology. It lets them feel why a doughnut and a mug count as the same shape. They push, pull and dent a wobbling piece of clay, and can change anything about it except the number of holes through it. A punch and a glue tool break that rule on purpose, and a lesson of seven lines suggests things to try.
 
-    stet run --watch    # serves it at http://127.0.0.1:8080
-    stet release        # writes the site to site/dist
+The page is written in Stet and drawn on a 2D canvas. Stet's pages are experimental, and this one has only been tried in Chromium.
 
-## Using it
+## Make a mug
 
-- **Knead** with Pull, Push, Dent, Pinch, Swell and Smooth. Where the clay would tear it glows gold and holds, and where it would seal it glows blue. A hole that Swell is held in narrows, but can still be seen through.
-- **Punch** and **Glue** break the rules on purpose, and the page says what changed. They also take away and add clay.
-- **Watch it knead into** a mug, a doughnut or a ball. The page goes by the same rules as you do, and makes the shape as large or as small as the clay allows. If it can't be done, it says whether the counts or the amount of clay are to blame, and if it blames a cavity or a tunnel that it can't show, it points to the X-ray. Now and then it misses a way that exists, and says that it's stuck.
-- **Cells** shows the grid under the skin. **X-ray** shows the lump's core, which is one loop for both the doughnut and the mug.
-- **Coffee** fills every hollow to the brim, and a gauge counts it. A dent holds coffee, and a hole lets it out. Tools ignore it.
-- **Make your own** starts again with the doughnut and switches Coffee on. The gauge then gives the steps to a mug, which is the lesson's seventh line.
-- **From above** tips the view to look straight down, and **From the side** tips it back to the starting tilt.
-- **Center** slides the lump back to the middle of the room, where there's space to go on kneading.
-- The number beside **Tool size** is the size that the gauge's advice means, from 1 to 9.
-- To turn the lump, drag the background, or use two fingers, the right button or the arrow keys. Keys 1 to 8 pick a tool, and Escape calls off a move.
-- Two fingers that land within ¼ of a second of each other leave no mark. A second finger that lands later ends the move as lifting the first would, so it's kept as one step of Undo, and the two then turn the lump.
-- You can turn the lump while the page is kneading. Pressing a tool on the clay stops the page, and so does a finger, unless a second one follows within ¼ of a second.
-- Undo goes back 50 steps. Redo can't bring back a move that was called off.
+You need Stet, and node 22.15 or later. In this folder, run:
 
-## Limits
+    stet run
 
-- The page says that it's stuck on about 1 in 60 lumps that have the right counts after up to three random cuts. Most are long and curled, as a pretzel is once all its loops are cut. Their ends are left folded together, so they can seem to have handles, with 0 tunnels.
-- The tools need a pointer. The keyboard can pick a tool, turn the lump and ask the page to knead, so it can only tick two of the lesson's seven lines.
-- A reload starts afresh, and loses the lump and the ticks.
-- The canvas shows 31 cell widths of a room that's 32 wide, so clay at the room's wall can be cropped.
-- Each rule below has its own limits too, among them a large mug's rounded corners, the two slivers that a dab of glue can show, and the tunnels from a punch across a squeezed hole.
+1. Open http://127.0.0.1:8080. You'll see a doughnut, which has 1 piece, 1 tunnel and 0 cavities.
+2. Press **Make your own**. A coffee gauge appears, and a cross shows on the clay.
+3. Pick **Swell**, set **Tool size** to 9, and hold the pointer down on the cross for 2 seconds. That side of the ring swells into a body.
+4. Press **From above**.
+5. Pick **Dent**, set **Tool size** to 7, and hold the pointer down on the cross for 2 seconds.
 
-## The rules
+When you let go, the gauge says "You made a mug! It holds 442 cells of coffee, and still has 1 tunnel." Your number may differ a little. Press **From the side** to see that the doughnut's hole is now the handle.
 
-1. Kneading never changes the number of pieces, tunnels or sealed cavities.
-2. A bit of clay moves only if a check of its immediate neighbors shows that the move is safe.
-3. The number of filled cells stays the same while kneading, and each piece keeps its own.
-4. When the page has finished kneading, it says that it has made a shape exactly when the lump has that shape, by the rule below.
-5. The punch and the glue leave no new tunnel that's too small to see, each by its rule below, and change no clay more than 3 cell widths from their path.
-6. The punch never adds clay, and the glue never takes any away.
-7. The skin has just the holes that the cells have.
-8. A hole that Swell is pressed in stays in sight, by the rule below.
-9. A second finger never loses a move that has gone on for more than ¼ of a second.
-10. The gauge gives exactly the cells that hold coffee, by the rule below.
-11. Only a handmade lump that holds 250 cells of coffee or more earns the seventh tick, or is told "You made a mug!"
-12. Coffee changes no cell, count, verdict or step of Undo.
-13. Center only slides the lump, by the rule below. A second press, straight after the first, changes no cell, and one Undo takes back a slide exactly.
-14. Following the advice ends within twelve steps, in a mug or in being told to start again.
-15. A drag that turns the view changes no cell, and uses no step of Undo.
-16. A lump with no tunnel never earns "Try to close the hole".
+`stet run --watch` also rebuilds the page as you edit it, and `stet release` writes the site to site/dist.
 
-The cells are stacked like oranges, so each shares a face with 14 others, and none meet only at a corner. A cell is safe to fill or empty if the clay among those 14 is one patch, and so is the air. A move lifts one safe cell and puts it down at another, which may be far off, since a dent in one place swells the rest. The clay stays inside an unseen ball 32 cells wide, which is called the room.
+## What you can rely on
 
-The punch and the glue clear away any crumb or bubble of fewer than six cells that they've made or cut into, since it could hardly be seen. They leave one that was there before, or that reaches more than 3 cell widths from their path. So about one punch in 3,000 leaves a fine thread, which counts as a piece.
+Stet's compiler proves that kneading never changes the number of pieces, tunnels or sealed cavities, or the amount of clay. It also proves that the numbers to be shown are a true count, that the punch only takes clay away and the glue only adds it, and that Undo brings back the clay as it was.
 
-However fine a strand, a thread, a pinhole or a crack is, it's drawn wide enough to see, at about ⅓ of a cell width. That changes no cell.
+That the picture shows those same holes, that the tools move the clay as they should, that the page finds its way to a shape and that its advice leads to a mug are only tested. So are all the buttons and pixels. [What's proved](#whats-proved) and [What's only tested](#whats-only-tested) give the full account.
 
-### Where Center puts the lump
+## Words used here
 
-The lump's middle is the average position of its cells. **Of all the slides that take cells onto cells and keep the clay in the room, Center takes one that brings the lump's middle nearest to the room's, and of those a shortest.** All pieces slide together, at once and with Undo's wobble. Nothing is turned, the view stays as it is, and the counts, the coffee and whether the lump is handmade don't change. A slide isn't kneading, so it needs no check of a cell's neighbors.
+- A **cell** is one bit of the grid, and is either filled with clay or empty. Cells are stacked like oranges, so each shares a face with 14 others, and none meet only at a corner.
+- A **cell width**, or just a width, is the distance from one cell to the next in a row. The doughnut is about 20 widths across.
+- The **lump** is all of the clay, even if it's in several pieces. Its **skin** is the smooth surface that's drawn round it.
+- The **room** is an unseen ball, 32 widths across, that the clay stays inside.
+- The **counts** are the lump's pieces, tunnels and cavities. A tunnel is a hole that you could thread a string through, and a cavity is a sealed pocket of air.
+- A **verdict** is what the page says once it has tried to knead the lump into a shape for you.
 
-Center first ends any move that's under way, or stops the page's kneading with no verdict, and what was done so far is kept as a step of Undo. The slide is then one more step. If there's nothing to gain, or no clay, it changes no cell and uses up no step of Undo or Redo.
+Below, each thing that a student does has its rules, followed by their limits.
 
-The rule has its limits:
+## Kneading
 
-- It goes by whole cells, so the lump's middle may be left up to 0.56 of a cell width from the room's.
-- No clay is cut off or squashed to make way. If a long arm or a far piece meets the room's wall, the lump stops short, or slides sideways if that's nearer. One that reaches from wall to wall may not move at all.
-- It goes by the clay, and not by the outline or the coffee. A mug's handle sticks out further than its body does, and the ready-made mug slides too.
-- A side that the wall has flattened stays flat.
-- On a phone the button is at the top left of the picture, and on a small one it can cover clay that's near the room's wall.
-- A slide clears the caption and stops the page from turning the view, as Undo does. A mug that's been slid may no longer have the mug's shape by the rule below, until the page has kneaded it back into place. But if Center has ended a cut, the page still says what the cut changed.
+The kneading tools are Pull, Push, Dent, Pinch, Swell and Smooth. Every tool comes in sizes 1 to 9, and the number beside **Tool size** says which is set. Keys 1 to 8 pick those six, Punch and Glue, and `[` and `]` change the size.
 
-### When a cell holds coffee
+**Kneading never changes the counts or the number of filled cells, and each piece keeps its own clay.** It lifts one cell and puts it down at another, which may be far off, since a dent in one place swells the rest. **It only does so if a check of each cell's neighbors shows that it's safe,** which means that the clay among those 14 is one patch, and so is the air.
 
-**An empty cell holds coffee exactly when there's a way from it out of the room, through empty cells that share a face, but every such way goes higher than that cell.** So a cavity holds none. Up is the ready-made mug's up, whatever the view. The coffee is worked out afresh in each frame in which the clay has changed.
+Where the clay would tear, it glows gold and holds, and where it would seal, it glows blue. While the lump has no tunnel, that blue warning reads "It won't close. Going on would seal this hollow." **A lump with no tunnel never earns the tick for "Try to close the hole".**
 
-The rule has its limits:
+- That goes by the count of tunnels, and not by the place that glows. With a tunnel anywhere, a narrow dent is called a hole, and earns the tick. With none, a gap between two parts that only overlap in the picture is called a hollow too.
+- Dent or Pinch on a round crumb, such as one of 15 cells, warns that "Going on would snap this strand", though there's no strand.
+- The tools need a pointer. The keyboard can pick a tool, turn the lump and ask the page to knead, so it can only tick two of the lesson's lines.
 
-- Nothing is poured, so turning the lump spills nothing, and a pocket that opens downward into a full cup is full too.
-- It goes by the cells, which come in layers ½ a width apart. So the gauge jumps as a brim passes a layer, one missing cell can drain a cup, and a crease can hold a few cells.
-- A way has to reach a cell outside the room, and that cell's height counts too.
-- The top is drawn a little under the brim, and quivers with the skin. A film that's one layer deep may be hidden by the skin, though it's counted. In X-ray the coffee is drawn in front of all the clay.
+### Holding Swell in a hole
 
-### When a mug is made by hand
-
-A lump is handmade if it came from the ready-made doughnut by the six kneading tools and Center alone. It stops being so once Punch, Glue or the page's kneading has changed a cell, even if the page was stopped early. Undo, Redo and calling off a move bring back a lump as handmade as it was. **The seventh line is ticked when Coffee is on, the clay is at rest, and a handmade lump holds 250 cells or more.** It then stays ticked.
-
-The advice for any other handmade lump is to swell one side into a body, then to look from above, and then to dent the body. A cross on the clay shows where to hold each tool. The advice goes by the lump, the view and how much of it has been followed. It follows Undo, and it goes back to Swell once a dent has spoiled the body. It never goes back in the middle of a move.
-
-The rule has its limits:
-
-- Any shape will do, however narrow its handle, and all its hollows count together.
-- The clay isn't at rest while a tool is held on it, even if it's held still.
-- A cut that changes no cell leaves the lump handmade. A cell that the page moves and then puts back doesn't.
-- From the fresh doughnut, three steps are enough from any view, and two from above, if each press is within about ½ a cell width of the cross. That held for each of 1,200 random views, edge on and from below among them. A dent that's 1½ widths off usually breaks the cup's wall down.
-- A lump that's been kneaded another way first may need Swell more than once. About 1 in 10 that were kneaded at random needed more than three steps. If there's nowhere in sight to swell, as when the body is squashed against the room's wall, the advice is to turn the lump first.
-- While Coffee is on, the gauge pushes the lesson down on a laptop, and the tools down on a phone, so they may need scrolling. It never moves the clay.
-
-### When the advice ends
-
-A step is one hold, one turn or "From above". **From any handmade lump and view, following the advice ends within twelve steps.** Once too few are left to make a mug, the cross goes, and the gauge says "This lump is hard to make into a mug. Press “Make your own” to start again." The student may still knead on and earn the tick. The fresh doughnut ends in a mug, and so did all but 2 of 400 lumps that were kneaded at random.
-
-The rule has its limits:
-
-- Only following the advice is counted, while Coffee is on. A hold counts if it's of the tool and size that are named, has the cross inside its ring, and lasts ½ a second. That's by the clay's clock, which runs slow below 20 frames a second.
-- A dent counts as two steps, with its "From above", so tipping the view to and fro costs nothing.
-- While a turn is asked for, each drag or each 40° is one, which is five presses of an arrow key. From straight above or below, turning left or right shows nothing new, so it uses the steps up.
-- "Hard" only means that the steps ran out. Turning the view or Center doesn't bring the advice back, but a body that the student makes may, for one more dent.
-- Undo, Redo and calling off a move bring back the count with the lump, for the last 100 lumps. Starting again or making a mug sets it back to 0.
-
-### When a drag turns the view
-
-**With Pull, Dent, Pinch, Swell or Smooth, at any size, a press more than 2 cell widths outside the lump's outline turns the view, and one within 1 width uses the tool.** The line between the two is at about 1½.
-
-The rule has its limits:
-
-- Push, Punch and Glue often start beside the clay, so they're used from up to about 2 widths beyond their ring. At size 9 that's much of the background.
-- Every tool has that same reach in a hole, which is a patch of background with clay all round it in the picture. A notch that's open at one end is outside the outline.
-- Only the press decides. A drag that began by turning the view goes on turning it as it crosses the clay.
-- The outline is the skin's at rest, even while the cells are shown or the lump is wobbling. With no clay there's none, so those five tools turn the view.
-
-### When a hole stays in sight
-
-A hole, here, is a patch of background with clay all round it in the picture. **When Swell is pressed in a hole, it fills no cell within 1.1 cell widths of the line of sight through that hole's widest part.** The clay closes in round that line, glows blue and says that it won't close. That leaves a gap of nearly 2 widths in the skin, and over 1 between the cells.
-
-The rule has its limits:
+A hole, here and under "Turning the view", is a patch of background with clay all round it in the picture. **When Swell is pressed in a hole, it fills no cell within 1.1 widths of the line of sight through that hole's widest part.** The clay closes in round that line, glows blue and says that it won't close. That leaves a gap of nearly 2 widths in the skin, and over 1 between the cells.
 
 - It goes by the view, so the same press acts differently from another side, and the hole may be hidden once you turn the lump. Two parts that only overlap in the picture make a hole too, and bring a warning.
 - A hole that began narrower than that gap gets no narrower across, and may open a little. A speck that's under about ¼ of a width may be missed, or lost in the quiver.
@@ -130,79 +59,142 @@ The rule has its limits:
 - The line stays where it is until Swell is let go, even if it's dragged away. The other tools, the page's kneading, and Swell that's pressed on the clay or beside the lump have no such line.
 - Holes are found in the skin, even while the cells are shown.
 
-### When a hollow isn't called a hole
+## Looking at the lump
 
-**While the lump has no tunnel, the blue warning reads "It won't close. Going on would seal this hollow.", and earns no tick.** The clay glows and holds just as it does for a hole.
+**The skin has just the holes that the cells have.** However fine a strand, a thread, a pinhole or a crack is, it's drawn wide enough to see, at about ⅓ of a width, which changes no cell. **Cells** shows the grid under the skin. **X-ray** shows the lump's core, which is one loop for both the doughnut and the mug.
 
-The rule has its limits:
+- The canvas shows 31 of the room's 32 widths, so clay at the room's wall can be cropped.
 
-- It goes by the count of tunnels, and not by the place that glows. With a tunnel anywhere, a narrow dent is called a hole, and earns the tick.
-- With no tunnel, a gap between two parts that only overlap in the picture is called a hollow too.
+### Turning the view
 
-### When the page turns the view
+To turn the lump, drag the background, or use two fingers, the right button or the arrow keys. **From above** tips the view to look straight down, and **From the side** tips it back to the starting tilt. Those two only change the tilt, which takes ⅖ of a second, or jumps for someone who has asked for less motion.
 
-**When the page has failed to make a ball of a lump with one tunnel, it turns the view to look along that tunnel.** That takes ⅔ of a second from the verdict, or jumps for someone who has asked for less motion, and changes no cell. It leaves the view alone if you've turned it, or pressed on the canvas, since asking, and stops if you do that, start again, ask for another shape, undo, redo or slide the lump with Center.
+**Turning the view changes no cell, and uses no step of Undo.** It ends a move that's under way as letting go would, and it leaves the page kneading.
 
-**When it turns the view, either the background shows through the lump, or the verdict ends with "X-ray shows what's inside."** That's said once, even if there's a cavity too.
+**With Pull, Dent, Pinch, Swell or Smooth, at any size, a press more than 2 widths outside the lump's outline turns the view, and one within 1 width uses the tool.** The line between the two is at about 1½.
 
-The rule has its limits:
+Two fingers that land within ¼ of a second of each other leave no mark. **A second finger that lands later never loses the move.** It ends it as lifting the first would, so it's kept as one step of Undo, and the two then turn the lump.
 
-- The page looks from straight in front or behind, whichever is nearer, since its kneading leads the tunnel to run that way. It doesn't search for a view.
-- It only leads the tunnel there in a lump that's one piece with no cavity. In any other, or one that's too thin to knead, the tunnel may stay hidden, and now and then it ends up bent.
-- The hint is left out only for a gap that's about 1⅓ cell widths across in the skin, so it may come with a narrower one. Any gap counts, even one between two parts that only overlap in the picture.
-- The hint goes by the view that the page is turning to. It comes with the verdict, and stays if you then turn the lump. If you've turned it since asking, the page neither turns it nor gives this hint.
-- With two tunnels or more, or any other goal, the view isn't turned.
-
-### When the view is tipped
-
-"From above" and "From the side" count as your own turn, as an arrow key does. So they end a move as letting go would, leave the page kneading, and stop it from turning the view. They only change the tilt. That takes ⅖ of a second, or jumps for someone who has asked for less motion.
-
+- Push, Punch and Glue often start beside the clay, so they're used from up to about 2 widths beyond their ring. At size 9 that's much of the background.
+- Every tool has that same reach in a hole. A notch that's open at one end is outside the outline.
+- Only the press decides. A drag that began by turning the view goes on turning it as it crosses the clay.
+- The outline is the skin's at rest, even while the cells are shown or the lump is wobbling. With no clay there's none, so those five tools turn the view.
 - The button reads "From the side" whenever the view is within about 6° of straight down, however it got there.
 - A tool that's pressed while the view is tipping is aimed by the final view, which then shows at once.
 
-### When the page scrolls
+## Punching and gluing
 
-**Starting again with a shape, which "Make your own" does too, or asking the page to knead one, brings the counts and the whole canvas into sight.** If they're in sight already, nothing scrolls. The page jumps, and goes no further than it has to.
+Punch and Glue change the counts on purpose, and the page says what changed. **The punch takes clay away and never adds any, and the glue adds clay and never takes any away. Neither changes clay more than 3 widths from its path, or leaves a new tunnel that's too small to see.**
 
-The rule has its limits:
+They clear away any crumb or bubble of fewer than six cells that they've made or cut into, since it could hardly be seen.
 
-- Where they don't fit together, as on a phone that's held sideways, the canvas comes first. In a short window the gauge can cover the bottom of it.
-- The button may go out of sight, and so may "Stop". A touch of the clay stops the page too.
-- Stop, Undo and Redo don't scroll.
+- They leave a crumb or a bubble that was there before, or that reaches more than 3 widths from their path. So about one punch in 3,000 leaves a fine thread, which counts as a piece.
+- "Too small to see" goes by size, and not by the view, and isn't applied to kneading. Until you turn the lump, a tunnel may be hidden inside the cup, round the back or behind the glue, or show as a speck. A groove's lips may overlap, and glue that's clear of the clay may seem to touch it. A big dab in the doughnut's hole can show two slivers for one tunnel.
+- The page only tells of the latest cut. So a double click with Punch that makes a tunnel ends by saying that the counts "came out the same".
 
-### When a punched tunnel is too small to see
+### The punch
 
-**A tunnel is too small to see if it would be plugged by putting back one layer of the cells that the punch took, going no more than ½ a cell width into the punch's path.** That's a hole in a thin wall that's up to about 2 cell widths across, which is a little narrower than the smallest punch. The punch leaves the wall whole there instead. It also thickens a wall that it would leave as thin as a hair, so that the hole beside it shows as a hole. A cut that needs neither isn't mended at all.
+**A punched tunnel is too small to see if it would be plugged by putting back one layer of the cells that the punch took, going no more than ½ a width into its path.** That's a hole in a thin wall that's up to about 2 widths across, which is a little narrower than the smallest punch. The punch leaves the wall whole there instead. It also thickens a wall that it would leave as thin as a hair, so that the hole beside it shows as a hole. A cut that needs neither isn't mended at all.
 
-The rule has its limits:
+- A mended wall bulges into the hole by up to ½ a width. A long slit is plugged if it's narrow, and a cavity that the punch only nicks stays sealed.
+- Any gap that was there before stays open, however small. If the punch cuts across a hole that's been squeezed thin, each narrow end may count as a tunnel.
 
-- A mended wall bulges into the hole by up to ½ a cell width. A long slit is plugged if it's narrow, and a cavity that the punch only nicks stays sealed.
-- The punch never adds clay, so any gap that was there before stays open, however small. If it cuts across a hole that's been squeezed thin, each narrow end may count as a tunnel.
-- The rule goes by size, and not by the view. A tunnel may be hidden inside the cup or round the back, and a groove's lips may overlap, until you turn the lump.
-- It isn't applied to kneading.
+### The glue
 
-### When a glued tunnel is too small to see
+Call a cell of air a chink if it's in a gap that's less than ⅘ of a width from clay to clay, or is within ⅒ of a width of the skin. **A glued tunnel is too small to see if it would be plugged by filling the chinks that are within 3 widths of the glue's path.** The glue plugs it instead. It joins up any crack that those chinks would close, too, and thickens a join that it has barely made, so that it shows as a join. Glue that needs none of that isn't mended at all.
 
-Call a cell of air a chink if it's in a gap that's less than ⅘ of a cell width from clay to clay, or is within ⅒ of a width of the skin. **A tunnel is too small to see if it would be plugged by filling the chinks that are within 3 cell widths of the glue's path.** The glue plugs it instead. It joins up any crack that those chinks would close, too, and thickens a join that it has barely made, so that it shows as a join. Glue that needs none of that isn't mended at all.
-
-The rule has its limits:
-
-- Gaps are measured at the cells, so a hole that's about 1 width across may go either way. A long slit is plugged if it's narrow.
+- Gaps are measured at the cells, so a hole that's about 1 width across may go either way. A long slit is plugged if it's narrow, but one that runs on for more than 3 widths from the path can't be, and counts as a tunnel.
 - A hole, a bubble or a crack that was there before stays, however small, unless the glue reaches it. The glue reaches as far as its fillet, which is up to 1.2 widths from its path, and the small bead that it raises round each mend.
-- A slit that runs on for more than 3 widths from the path can't be plugged, and counts as a tunnel.
 - Closing a gap may seal a pocket of air, which is then a cavity, so a lid with only a pinhole in it is airtight. Very rarely it's a mere bubble that's too far from the path to be cleared.
-- The rule goes by size, and not by the view. Until you turn the lump, a real hole may be hidden behind the glue or show as a speck, and glue that's clear of the clay may seem to touch it. A big dab in the doughnut's hole can show two slivers for one tunnel.
+- A lid's glue has to start on the mug's rim, which the lesson's hint doesn't say. From inside the rim it lands on the cup's floor, and from outside it goes round the mug's foot.
 
-### When a lump has a shape
+## Asking the page for a shape
 
-Take the ready-made mug, doughnut or ball, and resize it to have as much clay as the lump. **The lump has that shape if their counts match, no clay is more than 2½ cell widths outside it, and no air is more than 2 inside it, or ½ for the thin-walled mug.** Those widths are resized along with the shape.
+**Watch it knead into** offers a mug, a doughnut and a ball. The page kneads by the same rules as you do, and makes the shape as large or as small as the clay allows. "Stop" stops it, and so does pressing a tool on the clay, or a finger that no second one follows within ¼ of a second.
 
-The rule has its limits:
+**The verdict says that the shape was made exactly when the lump has that shape.** Otherwise it says whether the counts or the amount of clay are to blame, or that the page is stuck. If it blames a cavity, or a tunnel that it can't show, it ends with "X-ray shows what's inside.", which is only said once.
+
+To tell whether a lump has a shape, take the ready-made one and resize it to have as much clay. **The lump has that shape if their counts match, no clay is more than 2½ widths outside it, and no air is more than 2 inside it, or ½ for the thin-walled mug.** Those widths are resized along with the shape.
 
 - A mug takes 1,000 to 14,000 cells, a doughnut 150 to 20,000, and a ball at least 20. No other amount passes, whatever it looks like. If the counts match, the page then says that there's too little or too much clay, without kneading.
-- It ignores any part of the shape that's outside the unseen ball. So a mug of more than about 6,500 cells has its corners rounded off, and the largest look like jugs.
-- It knows one of each shape, upright in the middle. A mug that's turned round, or a thin hoop, doesn't pass until the page has kneaded it into place.
-- A small crease or bump passes.
+- Any part of the shape that's outside the room is ignored. So a mug of more than about 6,500 cells has its corners rounded off, and the largest look like jugs.
+- The page knows one of each shape, upright in the middle. A mug that's been turned round or slid by Center, or a thin hoop, may not pass until the page has kneaded it into place. A small crease or bump passes.
+- **The page can get stuck though a way exists,** and asking again may not help. On the way to a ball, it was stuck on 8 of 76 lumps that had a ball's counts after up to three straight cuts, and one cut can be enough. Most such lumps are long and curled. Their ends are left folded together, so they can seem to have handles, with 0 tunnels.
+- It was also stuck on about 1 in 75 doughnuts that had only been kneaded hard, and on 5 of 74 that had been glued larger, punched and left with one tunnel.
+- With no clay at all, "A ball" still ticks "See it fail to become a ball".
+
+### When it fails to make a ball
+
+**When the page has failed to make a ball of a lump with one tunnel, it turns the view to look along that tunnel. Then either the background shows through the lump, or the verdict points to the X-ray.** The turn takes ⅔ of a second from the verdict, or jumps for someone who has asked for less motion, and changes no cell.
+
+If you've turned or tipped the view since asking, or pressed on the canvas, the page neither turns it nor gives that hint for the tunnel. It stops turning if you do one of those, start again, ask for another shape, undo, redo or slide the lump with Center.
+
+- The page looks from straight in front or behind, whichever is nearer, since its kneading leads the tunnel to run that way. It doesn't search for a view.
+- It only leads the tunnel there in a lump that's one piece with no cavity. In any other, or one that's too thin to knead, the tunnel may stay hidden, and now and then it ends up bent.
+- The hint is left out only for a gap that's about 1⅓ widths across in the skin, so it may come with a narrower one. Any gap counts, even one between two parts that only overlap in the picture.
+- The hint goes by the view that the page is turning to. It comes with the verdict, and stays if you then turn the lump.
+- With two tunnels or more, or any other goal, the view isn't turned.
+
+## Filling it with coffee
+
+**Coffee** fills every hollow to the brim, and the gauge gives exactly the number of cells that hold it. A dent holds coffee, and a hole lets it out. Tools ignore it, and **it changes no cell, count, verdict or step of Undo.**
+
+**An empty cell holds coffee exactly when there's a way from it out of the room, through empty cells that share a face, but every such way goes higher than that cell.** So a cavity holds none. Up is the ready-made mug's up, whatever the view. The coffee is worked out afresh in each frame in which the clay has changed.
+
+- Nothing is poured, so turning the lump spills nothing, and a pocket that opens downward into a full cup is full too.
+- It goes by the cells, which come in layers ½ a width apart. So the gauge jumps as a brim passes a layer, one missing cell can drain a cup, and a crease can hold a few cells.
+- A way has to reach a cell outside the room, and that cell's height counts too.
+- The top is drawn a little under the brim, and quivers with the skin. A film that's one layer deep may be hidden by the skin, though it's counted. In X-ray the coffee is drawn in front of all the clay.
+- The gauge never moves the clay. It pushes the lesson down on a laptop, and the tools down on a phone, so they may need scrolling. In a short window, such as 780 by 390, it can cover up to half of the clay until the page is scrolled.
+
+## Making a mug by hand
+
+**Make your own** starts again with the doughnut and switches Coffee on.
+
+A lump is handmade if it came from the ready-made doughnut by the six kneading tools and Center alone. It stops being so once Punch, Glue or the page's kneading has changed a cell, even if the page was stopped early. Undo, Redo and calling off a move bring back a lump as handmade as it was.
+
+**The gauge says "You made a mug!", and the lesson's seventh line is ticked, just when Coffee is on, the clay is at rest, and a handmade lump holds 250 cells or more.** The line then stays ticked.
+
+- Any shape will do, however narrow its handle, and all its hollows count together.
+- The clay isn't at rest while a tool is held on it, even if it's held still.
+- A cut that changes no cell leaves the lump handmade. A cell that the page moves and then puts back doesn't.
+
+### Following the advice
+
+For any other handmade lump, the gauge's advice is to swell one side into a body, to look from above, and to dent the body. It names each tool's size, and a cross on the clay shows where to hold it. If there's nowhere in sight to swell, as when the body is squashed against the room's wall, the advice is to turn the lump first. It goes by the lump, the view and how much of it has been followed. It goes back to Swell once a dent has spoiled the body, but never in the middle of a move.
+
+A step is one hold, one turn or "From above". **From any handmade lump and view, following the advice ends within twelve steps, in a mug or in being told to start again.** Once too few steps are left to make a mug, the cross goes, and the gauge says "This lump is hard to make into a mug. Press “Make your own” to start again." The student may still knead on and earn the tick.
+
+- The fresh doughnut ends in a mug. Three steps are enough from any view, and two from above, if each press is within about ⅓ of a width of the cross. That held for each of 1,200 random views, edge on and from below among them. With presses up to ½ a width off, 2 of 400 views took more steps. A dent that's 1½ widths off usually breaks the cup's wall down.
+- A lump that's been kneaded another way first may need Swell more than once. Of 400 that were kneaded at random, all but 2 ended in a mug, and about 1 in 10 needed more than three steps.
+- Only following the advice is counted, while Coffee is on. A hold counts if it's of the tool and size that are named, has the cross inside its ring, and lasts ½ a second. That's by the clay's clock, which runs slow below 20 frames a second.
+- A dent counts as two steps, with its "From above", so tipping the view to and fro costs nothing.
+- While a turn is asked for, each drag or each 40° is one step, which is five presses of an arrow key. From straight above or below, turning left or right shows nothing new, so it uses the steps up.
+- "Hard" only means that the steps ran out. Turning the view or Center doesn't bring the advice back, but a body that the student makes may, for one more dent.
+- Undo, Redo and calling off a move bring back the advice and its count with the lump, for the last 100 lumps. Starting again or making a mug sets the count back to 0.
+
+## Centering the lump
+
+**Center** slides the lump back to the middle of the room, where there's space to go on kneading. The lump's middle is the average position of its cells. **Of all the slides that take cells onto cells and keep the clay in the room, Center takes one that brings the lump's middle nearest to the room's, and of those a shortest.** All pieces slide together, at once and with Undo's wobble. Nothing is turned, the view stays as it is, and the counts, the coffee and whether the lump is handmade don't change. A slide isn't kneading, so it needs no check of a cell's neighbors.
+
+Center first ends any move that's under way, or stops the page's kneading with no verdict, and what was done so far is kept as a step of Undo. **The slide is then one more step, which one Undo takes back exactly.** If there's nothing to gain, as there never is straight after a first press, or if there's no clay, it changes no cell and uses up no step of Undo or Redo.
+
+- It goes by whole cells, so the lump's middle may be left up to 0.56 of a width from the room's.
+- No clay is cut off or squashed to make way. If a long arm or a far piece meets the room's wall, the lump stops short, or slides sideways if that's nearer. One that reaches from wall to wall may not move at all.
+- It goes by the clay, and not by the outline or the coffee. A mug's handle sticks out further than its body does, and the ready-made mug slides too.
+- A side that the wall has flattened stays flat.
+- A slide clears the caption, as Undo does. But if Center has ended a cut, the page still says what the cut changed.
+- On a phone the button is at the top left of the picture. On a small one it can cover clay that's near the room's wall, and at 320 by 568 it touches the ready-made mug's rim.
+
+## Undoing and starting again
+
+Escape calls off a move that's under way. Undo goes back 50 steps, and Redo can't bring back a move that was called off.
+
+**Starting again with a shape, or asking the page to knead one, brings the counts and the whole canvas into sight.** "Make your own" does too. If they're in sight already, nothing scrolls. The page jumps, and goes no further than it has to. Stop, Undo and Redo don't scroll.
+
+- Where the counts and the canvas don't fit together, as on a phone that's held sideways, the canvas comes first.
+- The button may go out of sight, and so may "Stop".
+- A reload starts afresh, and loses the lump and the ticks with no warning.
 
 ## What's proved
 
@@ -284,7 +276,7 @@ The proofs are about the cells, and about the numbers and words that are worked 
 - That the page turns the view after just the verdicts above, smoothly, and that the tunnel then shows. It's tried on the doughnut, the mug and random lumps with their counts, from any view. For lumps with a tunnel that runs any way, or with a loose piece or a cavity, the picture is compared with whether the verdict points to the X-ray.
 - That a press uses the tool or turns the view as the rule above says. It's measured in the pixels, for every tool and size, beside random lumps from any side.
 - That the check for a shape measures what the rule above says, with those limits. It's tried on small and large shapes, and on spoiled ones such as a dish, or a mug whose tunnel is in its wall.
-- That doing what the advice says makes a mug. It's tried with an unsteady hand, from the doughnut, from lumps that were kneaded at random, after Center, and after a spoiled dent. Three steps are tried from 40 random views of the fresh doughnut.
+- That doing what the advice says makes a mug. It's tried with an unsteady hand, from the doughnut, from lumps that were kneaded at random, after Center, and after a spoiled dent. Three steps are tried from 40 random views of the fresh doughnut, with a slightly steadier hand.
 - That the advice ends within twelve steps, and that its count follows Undo and leaves out your own moves. It's tried on lumps whose tunnel is buried or that are squashed against the wall, and with dents that always miss.
 - That each button for a shape brings the counts and the canvas into sight, in six sizes of window, and scrolls nothing if they're there already.
 - That the coffee's top is level at each hollow's brim, and that clay hides it except in X-ray.
@@ -303,9 +295,11 @@ To check it all, run `stet prove --thorough` and `stet test --thorough --scripts
 | In site/src | What it has |
 |-|-|
 | rules/ | The grid, the check, the counts, the clay, the coffee, the slide to the middle and their proofs |
-| shaping/ | Where the skin lies between cells, the moves that each tool proposes, the punch and its mending, the glue and its seams, and the rule for when a lump has a shape |
+| shaping/ | Where the skin lies between cells, the ready-made shapes, the tools and their sizes, kneading and its rubber, the punch and its mending, the glue and its seams, and the rule for when a lump has a shape. They share `wearing.stet`, `weak_places.stet` and `arithmetic.stet` |
 | picture/ | Triangles, light and pixels |
-| studio/ | Where a press lands, strokes, the lump's outline and its holes, history, the page's own kneading and turning, and the gauge, its advice and the count of steps followed. `promises.stet` and `timeline.stet` spell out what's claimed of each order. With the folders above, it runs as Wasm |
-| the rest | The page's state and views |
+| studio/ | The bench, which obeys each order and keeps the history. Also where a press lands, strokes and cuts, the lump's outline and its holes, the page's own kneading and turning, the gauge, and the course, which keeps the advice on show and counts the steps followed. `promises.stet` and `timeline.stet` spell out what's claimed of each order. With the folders above, it runs as Wasm |
+| the rest | The page's state, views and words |
+
+In the code, a `Clay` is the filled cells with their counts, and a `Lump` is a `Clay` with its skin. The tests share `page_helpers.tests`, `studio/moves.tests`, and the `helpers.tests` in three of the folders.
 
 It uses Stet's look, icons, dialog, shortcuts, extra/gestures and extra/undo. It leaves toasts, since the caption has to last just as long as the clay resists; tooltips, since every tool has a label and a hint in the caption; and tabs, since the three looks are settings of one canvas and not separate panels.
